@@ -1,0 +1,23 @@
+# Notes
+
+## Open questions about the spec
+- **Which merges are ambiguous?** All of them, here. A beam can't see what happens inside one
+  shadow, so two bags that touched may have changed places. The input has no label scans, so nothing
+  makes an identity certain again.
+- **When has a bag left a sensor?** When its tail has cleared the beam. But a long bag on a short
+  section blocks both beams at once, so a shadow that's over half as long as the section has left
+  once its front has.
+- **Which pairings are possible?** Those in which the bag arrives after it left, and within a set
+  distance of where the belt should have carried it. Bags don't overtake each other.
+- **Do conveyors branch?** Not here. A run covers one line of sensors, so a bag that's diverted
+  vanishes, and one that joins from a side belt appears.
+- **Is "most often" a count or a rate?** A rate, so that a busy section isn't blamed for being busy.
+
+## Rules that must always hold
+1. Every sensor event is used exactly once, in a match, a merge, a split or an unmatched entry, in
+   each section that its sensor borders.
+2. An alignment costs exactly what the plain table says that the cheapest one costs.
+3. A bag never arrives before it left.
+4. Once a bag has been in a merge, its identity is marked uncertain for the rest of its journey.
+5. No shadow is left out of the journeys, and no bag is in two places at one sensor.
+6. A section where tracking goes wrong more often is never ranked below one where it does less often.
