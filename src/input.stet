@@ -1,0 +1,126 @@
+// Reads the three CSV files that describe a conveyor, and refuses what can't have happened.
+import csv
+import ./belt { Belt }
+import ./conveyor { Conveyor, Event, Sensor }
+import ./units { Distance, Speed, Time }
+
+pub type Source = sensors | events | speeds
+pub data InputError { source: Source, message: Text }
+
+data SensorRow { sensor: Text, position_m: Distance, speed_m_s: Speed }
+data EventRow { sensor: Text, blocked_s: Time, cleared_s: Time }
+data SpeedRow { sensor: Text, time_s: Time, speed_m_s: Speed }
+
+SensorRow is csv.Csv
+EventRow is csv.Csv
+SpeedRow is csv.Csv
+
+type SpeedChange { time: Time, speed: Speed, line: Size }
+
+// Each sensor's place in the line, by its name.
+type Places = Map<Text, Size>
+
+pub fn read_conveyor(sensors_csv: Str, events_csv: Str, speeds_csv: Str? = none) -> Conveyor {
+  var (sensors, places) = read_sensors(sensors_csv)
+  if speeds_csv is some(text) { read_speeds(text, places, edit sensors) }
+  read_events(events_csv, places, edit sensors)
+  Conveyor { sensors }
+}
+
+fn Source.error(self, line: Size, message: Str) -> InputError {
+  InputError { source: self, message: "{message}, on line {line}" }
+}
+
+// Calls `handle` with each row and its line number.
+fn each_row<Row: csv.Csv + Owned>(
+  source: Source,
+  text: Str,
+  handle: fn(Row, Size) fails InputError,
+) {
+  {
+    var reader = csv.named_reader(text, ',')
+    while reader.next() {
+      handle(reader.decode<Row>(csv.RecordOptions { trim_cells: true }), reader.line)
+    }
+  } catch e {
+    fail match e {
+      csv.ParseError(reason) => InputError { source, message: "{reason}" }
+      csv.RecordError(reason) => InputError { source, message: reason.text() }
+      InputError(reason) => reason
+    }
+  }
+}
+
+fn place_of(places: Places, name: Str, source: Source, line: Size) -> Size {
+  places.get(name) else fail source.error(line, "there's no sensor named \"{name}\"")
+}
+
+fn read_sensors(text: Str) -> (List<Sensor>, Places) {
+  var sensors = List<Sensor>(), places = Places()
+  each_row<SensorRow>(:sensors, text, (row, line) => {
+    if row.sensor.is_empty() or row.sensor.has_controls() {
+      fail Source.sensors.error(line, "a sensor needs a name, with no control characters")
+    }
+
+    if places.has(row.sensor) {
+      fail Source.sensors.error(line, "{row.sensor} is listed twice")
+    }
+
+    if sensors.last() is some(previous) and row.position_m <= previous.position {
+      fail Source.sensors.error(line, "{row.sensor} isn't farther along than {previous.name}")
+    }
+
+    places[row.sensor] = sensors.size
+    belt = Belt.new(row.speed_m_s)
+    sensors.push(Sensor { name: row.sensor, position: row.position_m, belt, events: [] })
+  })
+
+  if sensors.size < 2 {
+    fail InputError { source: :sensors, message: "at least two sensors are needed" }
+  }
+
+  (sensors, places)
+}
+
+fn read_speeds(text: Str, places: Places, edit sensors: [Sensor]) {
+  var changes_by_sensor = List.filled(sensors.size, List<SpeedChange>())
+  each_row<SpeedRow>(:speeds, text, (row, line) => {
+    place = place_of(places, row.sensor, :speeds, line)
+    changes_by_sensor[place].push(SpeedChange { time: row.time_s, speed: row.speed_m_s, line })
+  })
+
+  for place, edit changes in changes_by_sensor {
+    changes.sort_by_int(change => change.time.units)
+    for at, change in changes {
+      if at > 0 and changes[at - 1].time == change.time {
+        message = "the speed from line {changes[at - 1].line} is set again for the same time"
+        fail Source.speeds.error(change.line, message)
+      }
+
+      sensors[place].belt.change_speed(change.time, change.speed)
+    }
+  }
+}
+
+fn read_events(text: Str, places: Places, edit sensors: [Sensor]) {
+  each_row<EventRow>(:events, text, (row, line) => {
+    place = place_of(places, row.sensor, :events, line)
+    if row.cleared_s <= row.blocked_s {
+      fail Source.events.error(line, "the beam has to clear after it's blocked")
+    }
+
+    sensors[place].events.push(Event { blocked: row.blocked_s, cleared: row.cleared_s, line })
+  })
+
+  for edit sensor in sensors { put_in_order(edit sensor.events) }
+}
+
+fn put_in_order(edit events: [Event]) {
+  events.sort_by_int(event => event.blocked.units)
+  for at in 1..events.size {
+    if events[at].blocked < events[at - 1].cleared {
+      message = "the beam is blocked again before line {events[at - 1].line} clears it"
+      fail Source.events.error(events[at].line, message)
+    }
+  }
+}

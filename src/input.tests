@@ -1,0 +1,56 @@
+const sensors_header = "sensor,position_m,speed_m_s\n"
+const events_header = "sensor,blocked_s,cleared_s\n"
+const speeds_header = "sensor,time_s,speed_m_s\n"
+
+fn read_rows(sensors: Str = "A,0,1\nB,10,2", events: Str = "", speeds: Str = "") -> Conveyor {
+  read_conveyor(sensors_header + sensors, events_header + events, speeds_header + speeds)
+}
+
+fn refusal(sensors: Str = "A,0,1\nB,10,2", events: Str = "", speeds: Str = "") -> Text {
+  _ = read_rows(sensors, events, speeds) catch e { return "{e.source}: {e.message}" }
+  "accepted"
+}
+
+test "events and speeds may come in any order" {
+  conveyor = read_rows(events: "B,20,23\nA,1,1.5\nB, 6, 6.25", speeds: "B,22,1\nB,20.5,0")
+  second = conveyor.sensors[1]
+  expect second.events.map(event => event.line) == [4, 2]
+  expect second.events.map(event => second.length_of(event)) == [0.5, 2]
+}
+
+test "columns are found by name, and others are ignored" {
+  events = "cleared_s,plc,sensor,blocked_s\r\n2,x,A,1\r\n"
+  conveyor = read_conveyor(sensors_header + "A,0,1\nB,1,1", events)
+  expect conveyor.sensors[0].events == [Event { blocked: 1, cleared: 2, line: 2 }]
+}
+
+test "a line of sensors has to make sense" {
+  expect refusal("A,0,1") == "sensors: at least two sensors are needed"
+  expect refusal("A,0,1\nA,1,1") == "sensors: A is listed twice, on line 3"
+  expect refusal("A,5,1\nB,5,1") == "sensors: B isn't farther along than A, on line 3"
+  expect refusal(",0,1") == "sensors: a sensor needs a name, with no control characters, on line 2"
+  expect refusal("A,0,-1") == "sensors: speed_m_s: must be 0 to 100, on line 2"
+}
+
+test "impossible events are refused" {
+  expect refusal(events: "C,1,2") == "events: there's no sensor named \"C\", on line 2"
+  expect refusal(events: "A,2,2") == "events: the beam has to clear after it's blocked, on line 2"
+  expect refusal(events: "A,2,4\nA,1,3")
+    == "events: the beam is blocked again before line 3 clears it, on line 2"
+  expect refusal(events: "A,1,2\nA,2,3\nB,1,3") == "accepted"
+}
+
+test "malformed rows are refused" {
+  expect refusal(events: "A,1")
+    == "events: a row has a different number of cells than the header, on line 2"
+  expect refusal(events: "A,1.0001,2")
+    == "events: blocked_s: must be a number with at most 3 decimal places, on line 2"
+  expect refusal(events: "A,1,10000000001")
+    == "events: cleared_s: must be 0 to 10000000000, on line 2"
+}
+
+test "a belt has one speed at a time" {
+  expect refusal(speeds: "A,5,0\nB,5,0\nA,5,1")
+    == "speeds: the speed from line 2 is set again for the same time, on line 4"
+  expect refusal(speeds: "C,5,0") == "speeds: there's no sensor named \"C\", on line 2"
+}
