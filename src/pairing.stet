@@ -1,0 +1,70 @@
+// Which shadows at two neighboring sensors can be the same bag, and what it costs to say that they
+// are. Here times are in milliseconds, and distances in millimeters.
+
+// A longer shadow is a stuck beam, and a wider gap is an idle belt. Neither's size says anything
+// about which bag it is, so they count as this much.
+pub const longest_length = 100_000
+pub const widest_gap = 5_000
+
+pub type Length = Int where 0 <= it <= longest_length
+pub type Gap = Int where 0 <= it <= widest_gap
+
+// How far a bag can be from where its belt should have carried it, and still be recognized.
+pub type Reach = Int where 0 <= it <= 1_000_000_000
+
+// An event, as the aligner sees it. At the section's first sensor it's a departure, and at the
+// second it's an arrival.
+pub data Shadow {
+  time: Int,      // when it left or arrived
+  position: Int,  // the belt's odometer when its front is at the second sensor, or is due there
+  length: Length,
+  gap: Gap,  // the empty belt ahead of it
+}
+
+// The ways to account for the next events, with how many of each sensor's they use.
+pub table Move | departures: Size | arrivals: Size {
+  pair         | 1                | 1
+  merge        | 2                | 1
+  split        | 1                | 2
+  vanish       | 1                | 0
+  appear       | 0                | 1
+}
+
+pub const unmatched_cost = 1000
+pub const merge_or_split_cost = 500
+pub const length_weight = 2
+
+// A slip changes the gaps around one bag, and a stop that wasn't logged shifts a whole row of bags.
+// So these errors count only up to a point, and leave the other measures to decide.
+pub const gap_error_limit = 600
+pub const gap_divisor = 2
+pub const offset_limit = 1600
+pub const offset_divisor = 4
+
+pub fn is_too_early(departure: Shadow, arrival: Shadow, reach: Reach) -> Bool {
+  arrival.time <= departure.time or arrival.position < departure.position - reach
+}
+
+pub fn is_too_late(departure: Shadow, arrival: Shadow, reach: Reach) -> Bool {
+  arrival.position > departure.position + reach
+}
+
+fn offset_cost(offset: Int) -> Int { min(offset.abs(), offset_limit) / offset_divisor }
+
+fn Shadow.tail(self) -> Int { @position + @length }
+
+// Returns the cost of one move, given the shadows that it uses.
+pub fn cost_of(departures: [Shadow], arrivals: [Shadow]) -> Int {
+  if departures.is_empty() or arrivals.is_empty() { return unmatched_cost }
+
+  length_error = departures.sum(each => each.length) - arrivals.sum(each => each.length)
+  gap_error = departures[0].gap - arrivals[0].gap
+  cost = length_weight * length_error.abs()
+    + min(gap_error.abs(), gap_error_limit) / gap_divisor
+    + offset_cost(arrivals[0].position - departures[0].position)
+  if departures.size == 1 and arrivals.size == 1 { return cost }
+
+  // Two bags that were far apart are less likely to touch, and that shows at the tail.
+  tail_offset = arrivals[arrivals.size - 1].tail() - departures[departures.size - 1].tail()
+  cost + merge_or_split_cost + offset_cost(tail_offset)
+}
