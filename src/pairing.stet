@@ -51,7 +51,7 @@ pub fn is_too_late(departure: Shadow, arrival: Shadow, reach: Reach) -> Bool {
 
 fn offset_cost(offset: Int) -> Int { min(offset.abs(), offset_limit) / offset_divisor }
 
-fn Shadow.tail(self) -> Int { @position + @length }
+pub fn Shadow.tail(self) -> Int { @position + @length }
 
 // Returns the cost of one move, given the shadows that it uses.
 pub fn cost_of(departures: [Shadow], arrivals: [Shadow]) -> Int {

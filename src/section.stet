@@ -1,0 +1,119 @@
+// Works out what happened to the bags between each sensor and the next.
+import parallel
+import ./alignment { Entry, align }
+import ./conveyor { Conveyor, Sensor }
+import ./pairing { Shadow, longest_length, widest_gap }
+import ./units { Distance, Meters, Time }
+
+// `reach` is the farthest that a bag can be from where it's due and still be recognized.
+// `tolerance` is the farthest that it can be without having slipped.
+pub data Settings { reach: Distance, tolerance: Distance }
+
+// The last two are bags that were between the sensors as the recording began or ended.
+pub type Outcome =
+  | matched
+  | slipped
+  | merged
+  | split
+  | vanished
+  | appeared
+  | already_on_belt
+  | still_on_belt
+
+// `lag` is how far the first shadow's front arrived behind where it was due.
+pub data Finding { entry: Entry, outcome: Outcome, lag: Meters?, cost: Int }
+
+pub data Section { findings: List<Finding> }
+
+// From the first beam that was blocked to the last that cleared.
+type Recording { start: Time, end: Time }
+
+// Returns a section for each sensor but the last.
+pub fn reconcile(conveyor: Conveyor, settings: Settings) -> List<Section> {
+  sensors = conveyor.sensors
+  start = sensors.filter_map(sensor => sensor.events.first()?.blocked).min()
+  end = sensors.filter_map(sensor => sensor.events.last()?.cleared).max()
+  recording = Recording { start: start else 0, end: end else 0 }  // With no events, it's not used.
+  parallel.filled_by(sensors.size - 1, at => {
+    reconcile_section(sensors[at], sensors[at + 1], recording, settings)
+  })
+}
+
+fn reconcile_section(
+  from: Sensor,
+  to: Sensor,
+  recording: Recording,
+  settings: Settings,
+) -> Section {
+  departures = departure_shadows(from, to)
+  arrivals = arrival_shadows(to)
+
+  // A bag isn't expected at a sensor that it would have passed outside the recording.
+  tolerance = settings.tolerance.units
+  earliest_front =
+    (to.belt.traveled(recording.start) + (to.position - from.position)).units + tolerance
+  latest_tail = to.belt.traveled(recording.end).units - tolerance
+
+  findings = align(departures, arrivals, settings.reach.units).map(entry => {
+    lag = lag_of(entry, departures, arrivals)
+    outcome: Outcome = match entry.move {
+      :pair if lag is some(behind) and behind.abs() > settings.tolerance => :slipped
+      :pair => :matched
+      :merge => :merged
+      :split => :split
+      :vanish if departures[entry.departure].tail() > latest_tail => :still_on_belt
+      :vanish => :vanished
+      :appear if arrivals[entry.arrival].position < earliest_front => :already_on_belt
+      :appear => :appeared
+    }
+
+    Finding { entry, outcome, lag, cost: entry.cost(departures, arrivals) }
+  })
+
+  Section { findings }
+}
+
+fn lag_of(entry: Entry, departures: [Shadow], arrivals: [Shadow]) -> Meters? {
+  departure = try entry.departures_in(departures).first()
+  arrival = try entry.arrivals_in(arrivals).first()
+  Meters.units(arrival.position - departure.position)
+}
+
+fn departure_shadows(from: Sensor, to: Sensor) -> List<Shadow> {
+  distance = to.position - from.position
+  var shadows = List<Shadow>()
+  for event in from.events {
+    length = from.length_of(event)
+
+    // A long bag on a short section can reach the second beam while it still blocks the first.
+    left = if length * 2 > distance { event.blocked } else { event.cleared }
+    push_shadow(edit shadows, left, to.belt.traveled(event.blocked) + distance, length)
+  }
+
+  shadows
+}
+
+fn arrival_shadows(to: Sensor) -> List<Shadow> {
+  var shadows = List<Shadow>()
+  for event in to.events {
+    push_shadow(edit shadows, event.blocked, to.belt.traveled(event.blocked), to.length_of(event))
+  }
+
+  shadows
+}
+
+fn push_shadow(edit shadows: List<Shadow>, time: Time, position: Meters, length: Meters) {
+  // A slower belt can leave a bag due before the one ahead has passed. They'll touch, with no gap.
+  gap = if shadows.last() is some(ahead) {
+    (position.units - ahead.tail()).clamp(0, widest_gap)
+  } else {
+    widest_gap
+  }
+
+  shadows.push(Shadow {
+    time: time.units,
+    position: position.units,
+    length: min(length.units, longest_length),
+    gap,
+  })
+}
