@@ -1,0 +1,40 @@
+// Writes the results for people and for other programs.
+import csv
+import ./conveyor { Conveyor, Event }
+import ./section { Section }
+
+// Lists every entry of every section's alignment, as CSV.
+pub fn write_entries<E>(conveyor: Conveyor, sections: [Section], write: fn([u8]) fails E) {
+  write("from,to,outcome,from_lines,to_lines,lag_m,cost\n")
+  names = name_cells(conveyor)
+  var row = ""
+  for at, section in sections {
+    for finding in section.findings {
+      row.clear()
+      row.add("{names[at]},{names[at + 1]},{finding.outcome.name},")
+      add_lines(edit row, finding.entry.departures_in(conveyor.sensors[at].events))
+      add_lines(edit row, finding.entry.arrivals_in(conveyor.sensors[at + 1].events))
+      if finding.lag is some(lag) { row.add("{lag}") }
+      row.add(",{finding.cost}\n")
+      write(row)
+    }
+  }
+}
+
+fn add_lines(edit row: Text, events: [Event]) {
+  for at, event in events {
+    if at > 0 { row.push(' ') }
+    row.add_int(event.line)
+  }
+
+  row.push(',')
+}
+
+// The sensors' names are the only cells that may need quotes.
+fn name_cells(conveyor: Conveyor) -> List<Text> {
+  conveyor.sensors.map(sensor => {
+    var writer = csv.Writer.for_programs(',', line_ending: :lf)
+    writer.write_row([sensor.name])
+    Text(writer.take_text().trim_suffix("\n"))
+  })
+}
