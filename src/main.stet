@@ -8,11 +8,14 @@ import ./reports
 import ./section { Settings, reconcile }
 import ./units { Distance }
 
+type Report = ranking | entries
+
 // Aligns the bags seen at successive conveyor sensors, and finds where tracking goes wrong.
 data Options {
   sensors: cli.File,          // CSV of sensor,position_m,speed_m_s
   events: cli.File,           // CSV of sensor,blocked_s,cleared_s
   speeds: cli.File?,          // CSV of sensor,time_s,speed_m_s, for belts that change speed
+  report: Report = :ranking,  // what to print
   reach: Distance = 5,        // the farthest that a bag can slip and still be recognized
   tolerance: Distance = 0.3,  // the farthest that a bag can be off without having slipped
 }
@@ -21,6 +24,7 @@ Options is cli.Cli {
   sensors as "SENSORS",
   events as "EVENTS",
   speeds as "--speeds FILE",
+  report as "--report",
   reach as "--reach METERS",
   tolerance as "--tolerance METERS"
 }
@@ -44,7 +48,10 @@ fn load(options: Options) -> Conveyor {
 fn run(options: Options) {
   conveyor = load(options)
   sections = reconcile(conveyor, Settings { reach: options.reach, tolerance: options.tolerance })
-  io.with_stdout(write => reports.write_entries(conveyor, sections, write)) catch e {
+  io.with_stdout(write => match options.report {
+    :ranking => write(reports.ranking_table(conveyor, sections))
+    :entries => reports.write_entries(conveyor, sections, write)
+  }) catch e {
     fail Failure.write_failed("the output is incomplete: {e.text()}")
   }
 }

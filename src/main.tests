@@ -12,6 +12,31 @@ fn with_tool(scene: fn()) {
   scenarios.run(main, autostart: false, files: files.map(x => (x.0, x.1.bytes)), scene)
 }
 
+fn entries(options: Str) -> CommandResult {
+  run_command("sensors events --report entries {options}")
+}
+
+test "the example's ranking" with scenarios {
+  stdout = """
+    section             faults  passages  slipped  merged  split  vanished  appeared  median lag
+    scanner -> incline  28.57%         7        1       0      0         1         0     0.000 m
+    incline -> curve    20.00%         5        0       1      0         0         0     0.000 m
+    curve -> sorter     20.00%         5        0       0      1         0         0     0.000 m
+
+    """
+  with_tool(() => {
+    expect run_command("sensors events --speeds speeds") == CommandResult { stdout }
+  })
+}
+
+test "with no events, no section has a rate" with scenarios {
+  with_tool(() => {
+    write_file("events", "sensor,blocked_s,cleared_s\n")
+    expect run_command("sensors events").stdout.lines()[1].words().list()
+      == ["scanner", "->", "incline", "-", "0", "0", "0", "0", "0", "0", "-"]
+  })
+}
+
 test "the example's entries" with scenarios {
   stdout = """
     from,to,outcome,from_lines,to_lines,lag_m,cost
@@ -35,16 +60,16 @@ test "the example's entries" with scenarios {
 
     """
   with_tool(() => {
-    expect run_command("sensors events --speeds speeds") == CommandResult { stdout }
+    expect entries("--speeds speeds") == CommandResult { stdout }
   })
 }
 
 test "the reach and the tolerance can be set" with scenarios {
   with_tool(() => {
-    expect run_command("sensors events --tolerance 0.8").stdout.contains(",matched,3,9,")
-    expect run_command("sensors events --reach 0.5").stdout.contains(",vanished,3,,")
-    expect run_command("sensors events --reach 40").stdout.contains(",slipped,23,25,30.000,")
-    expect run_command("sensors events --reach=-1").exit_code == 2
+    expect entries("--tolerance 0.8").stdout.contains(",matched,3,9,")
+    expect entries("--reach 0.5").stdout.contains(",vanished,3,,")
+    expect entries("--reach 40").stdout.contains(",slipped,23,25,30.000,")
+    expect entries("--reach=-1").exit_code == 2
   })
 }
 
@@ -52,7 +77,7 @@ test "a name is quoted if it needs to be" with scenarios {
   with_tool(() => {
     write_file("sensors", "sensor,position_m,speed_m_s\n\"A,1\",0,1\nB,2,1")
     write_file("events", "sensor,blocked_s,cleared_s\n\"A,1\",0,0.5\nB,2,2.5")
-    expect run_command("sensors events").stdout.ends_with("\n\"A,1\",B,matched,2,3,0.000,0\n")
+    expect entries("").stdout.ends_with("\n\"A,1\",B,matched,2,3,0.000,0\n")
   })
 }
 

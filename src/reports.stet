@@ -1,7 +1,36 @@
 // Writes the results for people and for other programs.
 import csv
+import unicode
 import ./conveyor { Conveyor, Event }
+import ./ranking { Tally, fault_kinds, rank }
 import ./section { Section }
+
+// Returns a table of the sections, with the worst first.
+pub fn ranking_table(conveyor: Conveyor, sections: [Section]) -> Text {
+  var headings: List<Text> = ["section", "faults", "passages"]
+  for outcome in fault_kinds { headings.push(outcome.name) }
+  headings.push("median lag")
+
+  var alignments = List.filled(headings.size, unicode.Align.right)
+  alignments[0] = :left
+  rows = rank(sections).map(tally => ranking_row(conveyor, tally))
+  unicode.format_table([headings] + rows, alignments)
+}
+
+fn ranking_row(conveyor: Conveyor, tally: Tally) -> List<Text> {
+  var cells: List<Text> = [
+    "{conveyor.sensors[tally.section].name} -> {conveyor.sensors[tally.section + 1].name}",
+    if tally.passages == 0 {
+      "-"
+    } else {
+      "{(100.0 * F64(tally.faults) / F64(tally.passages)).to_fixed(2)}%"
+    },
+    tally.passages.with_commas(),
+  ]
+  for outcome in fault_kinds { cells.push(tally.counts[outcome].with_commas()) }
+  cells.push(if tally.median_lag is some(lag) { "{lag} m" } else { "-" })
+  cells
+}
 
 // Lists every entry of every section's alignment, as CSV.
 pub fn write_entries<E>(conveyor: Conveyor, sections: [Section], write: fn([u8]) fails E) {

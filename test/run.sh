@@ -20,7 +20,7 @@ expect_text() {
 
 printf 'sensor,position_m,speed_m_s\nA,0,1\nB,10,1\n' > sensors.csv
 printf 'sensor,blocked_s,cleared_s\nA,0,0.7\nA,1,1.5\nB,10,11.2\n' > events.csv
-expect_exit 0 "$PROGRAM" sensors.csv events.csv
+expect_exit 0 "$PROGRAM" sensors.csv events.csv --report entries
 expect_text out 'A,B,merged,2 3,4,0.000,575'
 
 expect_exit 1 "$PROGRAM" events.csv sensors.csv
