@@ -1,0 +1,95 @@
+import random
+import ./scenes { four_sensors, scene, usual }
+import ./section { reconcile }
+
+// Writes each journey as its steps. "B1" is sensor B's event 1, and "?" marks a doubt.
+fn stories(events: Str) -> List<Text> {
+  conveyor = scene(four_sensors, events)
+  trace_journeys(conveyor, reconcile(conveyor, usual)).map(journey => {
+    var words = List<Text>()
+    for at, step in journey.steps {
+      name = conveyor.sensors[journey.first_sensor + at].name
+      word = if step.event is some(event) { "{name}{event}" } else { "lost" }
+      words.push(if step.doubt is none { word } else { "{word}?" })
+    }
+
+    words.join(" ")
+  })
+}
+
+test "a bag that only slips stays certain" {
+  expect stories("A,0,0.7 B,11,11.7 C,21,21.7 D,31,31.7") == ["A0 B0 C0 D0"]
+}
+
+test "bags that merged stay uncertain after they part" {
+  events = "A,0,0.7 A,1,1.5 B,10,11.2 C,20,20.7 C,21,21.5 D,30,30.7 D,31,31.5"
+  expect stories(events) == ["A0 B0? C0? D0?", "A1 B0? C1? D1?"]
+}
+
+test "a missed bag doesn't come back as certain" {
+  expect stories("A,0,0.7 C,20,20.7 D,30,30.7") == ["A0 lost", "C0? D0?"]
+}
+
+test "a shadow that splits was two bags, and one that vanishes loses both" {
+  expect stories("A,0,1.2 B,10,10.7 B,11,11.5 C,20,21.2") == ["A0 B0? C0? lost?", "B1? C0? lost?"]
+}
+
+test "three bags in a shadow are parted by their lengths" {
+  merges = "A,0,0.5 A,0.6,1.3 A,1.7,2.6 B,10,11.2 B,11.7,12.6 C,20,22.1"
+  expect stories("{merges} D,30,30.5 D,31,32.6")
+    == ["A0 B0? C0? D0?", "A1 B0? C0? D1?", "A2 B1 C0? D1?"]
+  expect stories("{merges} D,30,31.2 D,31.5,32.4")
+    == ["A0 B0? C0? D0?", "A1 B0? C0? D0?", "A2 B1 C0? D1?"]
+}
+
+// The sensors see unrelated shadows, on belts that stop and start, so that anything can happen.
+fn chaos(seed: Int) -> Conveyor {
+  var rng = random.new(seed), position = 0
+  var sensors = List<Text>(), events = List<Text>(), speeds = List<Text>()
+  for name in ["A", "B", "C", "D", "E"] {
+    position += 1 + rng.below(4)
+    sensors.push("{name},{position},1")
+    for second in 0..40 by 8 {
+      speeds.push("{name},{second},{[0, 1, 1, 1, 2][rng.below(5)]}")
+    }
+
+    var tenths = 0
+    for _ in 0..rng.below(30) {
+      blocked = tenths + rng.below(8)
+      tenths = blocked + 1 + rng.below(16)
+      events.push("{name},{blocked / 10}.{blocked % 10},{tenths / 10}.{tenths % 10}")
+    }
+  }
+
+  scene(sensors.join(" "), events.join(" "), speeds.join(" "))
+}
+
+test "journeys cover every shadow, go forward in time, and doubt every shared shadow" (seed: Int) {
+  conveyor = chaos(seed)
+  sensors = conveyor.sensors
+  journeys = trace_journeys(conveyor, reconcile(conveyor, usual))
+  var doubts_by_event = sensors.map(sensor => List.filled(sensor.events.size, List<Bool>()))
+  for journey in journeys {
+    last = journey.steps[journey.steps.size - 1]
+    expect last.event is none or journey.first_sensor + journey.steps.size == sensors.size
+    for at, step in journey.steps {
+      place = journey.first_sensor + at
+      index = step.event else continue
+      doubts_by_event[place][index].push(step.doubt is not none)
+      if journey.first_sensor > 0 { expect step.doubt is not none }
+      if at == 0 { continue }
+
+      left = sensors[place - 1].events[journey.steps[at - 1].event else panic("a lost bag went on")]
+      distance = sensors[place].position - sensors[place - 1].position
+      is_long = sensors[place - 1].length_of(left) * 2 > distance
+      expect sensors[place].events[index].blocked
+        > if is_long { left.blocked } else { left.cleared }
+    }
+  }
+
+  for events in doubts_by_event {
+    for doubts in events {
+      expect doubts.size == 1 or (doubts.size > 1 and not doubts.has(false))
+    }
+  }
+}
