@@ -8,7 +8,7 @@ import ./reports
 import ./section { Settings, reconcile }
 import ./units { Distance }
 
-type Report = ranking | entries
+type Report = ranking | journeys | entries
 
 // Aligns the bags seen at successive conveyor sensors, and finds where tracking goes wrong.
 data Options {
@@ -50,6 +50,7 @@ fn run(options: Options) {
   sections = reconcile(conveyor, Settings { reach: options.reach, tolerance: options.tolerance })
   io.with_stdout(write => match options.report {
     :ranking => write(reports.ranking_table(conveyor, sections))
+    :journeys => reports.write_journeys(conveyor, sections, write)
     :entries => reports.write_entries(conveyor, sections, write)
   }) catch e {
     fail Failure.write_failed("the output is incomplete: {e.text()}")

@@ -64,6 +64,26 @@ test "the example's entries" with scenarios {
   })
 }
 
+test "the example's journeys" with scenarios {
+  merged_bags = """
+    3,scanner,entered,4,6.000,6.900,certain,
+    3,incline,matched,10,18.000,18.900,certain,
+    3,curve,merged,17,34.000,37.000,uncertain,merged
+    3,sorter,split,21,44.000,44.600,uncertain,merged
+    4,scanner,entered,5,7.500,8.100,certain,
+    4,incline,matched,12,19.500,20.100,certain,
+    4,curve,merged,17,34.000,37.000,uncertain,merged
+    4,sorter,split,22,45.800,46.200,uncertain,merged
+    """
+  with_tool(() => {
+    stdout = run_command("sensors events --speeds speeds --report journeys").stdout
+    expect stdout.starts_with("bag,sensor,outcome,line,blocked_s,cleared_s,identity,doubt\n1,")
+    expect stdout.contains(merged_bags)
+    expect stdout.contains("\n6,incline,vanished,,,,certain,\n7,")
+    expect stdout.lines().size == 1 + 6 * 4 + 2
+  })
+}
+
 test "the reach and the tolerance can be set" with scenarios {
   with_tool(() => {
     expect entries("--tolerance 0.8").stdout.contains(",matched,3,9,")

@@ -4,6 +4,7 @@ import unicode
 import ./conveyor { Conveyor, Event }
 import ./ranking { Tally, fault_kinds, rank }
 import ./section { Section }
+import ./tracking { trace_journeys }
 
 // Returns a table of the sections, with the worst first.
 pub fn ranking_table(conveyor: Conveyor, sections: [Section]) -> Text {
@@ -57,6 +58,34 @@ fn add_lines(edit row: Text, events: [Event]) {
   }
 
   row.push(',')
+}
+
+// Lists each bag's steps, as CSV.
+pub fn write_journeys<E>(conveyor: Conveyor, sections: [Section], write: fn([u8]) fails E) {
+  write("bag,sensor,outcome,line,blocked_s,cleared_s,identity,doubt\n")
+  names = name_cells(conveyor)
+  var row = ""
+  for index, journey in trace_journeys(conveyor, sections) {
+    for at, step in journey.steps {
+      place = journey.first_sensor + at
+      row.clear()
+      row.add("{index + 1},{names[place]},{step.outcome?.name else "entered"},")
+      if step.event is some(number) {
+        event = conveyor.sensors[place].events[number]
+        row.add("{event.line},{event.blocked},{event.cleared},")
+      } else {
+        row.add(",,,")
+      }
+
+      if step.doubt is some(doubt) {
+        row.add("uncertain,{doubt.name}\n")
+      } else {
+        row.add("certain,\n")
+      }
+
+      write(row)
+    }
+  }
 }
 
 // The sensors' names are the only cells that may need quotes.
