@@ -5,6 +5,7 @@ import ./section { Outcome }
 pub type Doubt =
   | merged     // it has shared a shadow with another bag
   | split      // its shadow came apart
+  | crowded    // a bag that vanished may be hidden in its shadow
   | untracked  // it wasn't followed from the first sensor
 
 // What one sensor made of the bag. `outcome` is none at the line's first sensor, and `event`, an
@@ -38,7 +39,8 @@ pub fn Journey.new(first_sensor: Size, outcome: Outcome?, event: u32) -> Journey
   Journey { first_sensor, steps: [Step { outcome, event, doubt: doubt_from(outcome) }] }
 }
 
-pub fn Journey.add_step(edit self, outcome: Outcome, event: u32?) {
-  doubt = @steps[@steps.size - 1].doubt else doubt_from(outcome)
+pub fn Journey.add_step(edit self, outcome: Outcome, event: u32?, may_hide_bag: Bool = false) {
+  new_doubt: Doubt? = if may_hide_bag { :crowded } else { doubt_from(outcome) }
+  doubt = @steps[@steps.size - 1].doubt else new_doubt
   @steps.push(Step { outcome, event, doubt })
 }

@@ -20,8 +20,15 @@ pub type Outcome =
   | already_on_belt
   | still_on_belt
 
-// `lag` is how far the first shadow's front arrived behind where it was due.
-pub data Finding { entry: Entry, outcome: Outcome, lag: Meters?, cost: Int }
+// `lag` is how far the first shadow's front arrived behind where it was due. A pair
+// `may_hide_bag` if a bag that never arrived was due at its shadow.
+pub data Finding {
+  entry: Entry,
+  outcome: Outcome,
+  lag: Meters?,
+  cost: Int,
+  may_hide_bag: Bool = false,
+}
 
 pub data Section { findings: List<Finding> }
 
@@ -54,7 +61,9 @@ fn reconcile_section(
     (to.belt.traveled(recording.start) + (to.position - from.position)).units + tolerance
   latest_tail = to.belt.traveled(recording.end).units - tolerance
 
-  findings = align(departures, arrivals, settings.reach.units).map(entry => {
+  entries = align(departures, arrivals, settings.reach.units)
+  is_hiding_place = find_hiding_places(entries, departures, arrivals, tolerance)
+  findings = entries.map(entry => {
     lag = lag_of(entry, departures, arrivals)
     outcome: Outcome = match entry.move {
       :pair if lag is some(behind) and behind.abs() > settings.tolerance => :slipped
@@ -67,10 +76,32 @@ fn reconcile_section(
       :appear => :appeared
     }
 
-    Finding { entry, outcome, lag, cost: entry.cost(departures, arrivals) }
+    may_hide_bag = entry.move is :pair and is_hiding_place[entry.arrival]
+    Finding { entry, outcome, lag, cost: entry.cost(departures, arrivals), may_hide_bag }
   })
 
   Section { findings }
+}
+
+// Two bags that ride side by side cast the shadow of one, which looks the same as if the other had
+// vanished. Returns, for each arrival, whether it's within `tolerance` of where such a bag was due.
+fn find_hiding_places(
+  entries: [Entry],
+  departures: [Shadow],
+  arrivals: [Shadow],
+  tolerance: Int,
+) -> List<Bool> {
+  var is_hiding_place = List.filled(arrivals.size, false), next: Size = 0
+  for entry in entries {
+    if entry.move is not :vanish { continue }
+    due = departures[entry.departure]
+    while next < arrivals.size and arrivals[next].position <= due.tail() + tolerance {
+      is_hiding_place[next] = arrivals[next].tail() >= due.position - tolerance
+      next += 1
+    }
+  }
+
+  is_hiding_place
 }
 
 fn lag_of(entry: Entry, departures: [Shadow], arrivals: [Shadow]) -> Meters? {

@@ -37,19 +37,19 @@ fn Tracker.cross(edit self, section: Section, to: Sensor) {
 fn Tracker.follow(edit self, bags: [Rider], finding: Finding, to: Sensor) {
   arrival = finding.entry.arrival
   match finding.entry.move {
-    :pair | :merge => @carry(bags, to, finding.outcome, arrival)
+    :pair | :merge => @carry(bags, to, finding, arrival)
     :vanish => for bag in bags { @journeys[bag.journey].add_step(finding.outcome, none) }
     :appear => @start(to, finding.outcome, arrival)
 
     // What was taken for one bag turns out to be two.
     :split if bags.size == 1 => {
-      @carry(bags, to, :split, arrival)
+      @carry(bags, to, finding, arrival)
       @start(to, :split, arrival + 1)
     }
     :split => {
       cut = best_cut(bags, to.length_of(to.events[arrival]), to.length_of(to.events[arrival + 1]))
-      @carry(bags[..cut], to, :split, arrival)
-      @carry(bags[cut..], to, :split, arrival + 1)
+      @carry(bags[..cut], to, finding, arrival)
+      @carry(bags[cut..], to, finding, arrival + 1)
     }
   }
 }
@@ -60,9 +60,9 @@ fn Tracker.start(edit self, sensor: Sensor, outcome: Outcome?, event: Size) {
   @journeys.push(Journey.new(@place, outcome, u32(event)))
 }
 
-fn Tracker.carry(edit self, bags: [Rider], to: Sensor, outcome: Outcome, event: Size) {
+fn Tracker.carry(edit self, bags: [Rider], to: Sensor, finding: Finding, event: Size) {
   for bag in bags {
-    @journeys[bag.journey].add_step(outcome, u32(event))
+    @journeys[bag.journey].add_step(finding.outcome, u32(event), finding.may_hide_bag)
     length = if bags.size == 1 { to.length_of(to.events[event]) } else { bag.length }
     @riders.push(Rider { journey: bag.journey, event, length })
   }

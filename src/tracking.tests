@@ -26,6 +26,18 @@ test "bags that merged stay uncertain after they part" {
   expect stories(events) == ["A0 B0? C0? D0?", "A1 B0? C1? D1?"]
 }
 
+test "a bag is uncertain if another may be riding beside it" {
+  // The long bag slips back to where the short one was due, and only one shadow arrives.
+  onward = "C,20.8,21.7 D,30.8,31.7"
+  expect stories("A,0,0.9 A,1.2,1.7 B,10.8,11.7 {onward}") == ["A0 B0? C0? D0?", "A1 lost"]
+
+  // These two are within the tolerance of it, on either side, and then just outside it.
+  expect stories("A,0,0.5 A,0.8,1.7 B,10.8,11.7 {onward}") == ["A0 lost", "A1 B0? C0? D0?"]
+  expect stories("A,0.8,1.7 A,2,2.5 B,10.8,11.7 {onward}") == ["A0 B0? C0? D0?", "A1 lost"]
+  expect stories("A,0,0.499 A,0.8,1.7 B,10.8,11.7 {onward}") == ["A0 lost", "A1 B0 C0 D0"]
+  expect stories("A,0.8,1.7 A,2.001,2.5 B,10.8,11.7 {onward}") == ["A0 B0 C0 D0", "A1 lost"]
+}
+
 test "a missed bag doesn't come back as certain" {
   expect stories("A,0,0.7 C,20,20.7 D,30,30.7") == ["A0 lost", "C0? D0?"]
 }
