@@ -1,0 +1,151 @@
+#!/usr/bin/env python3
+"""Simulates a conveyor with known faults, and checks the built program's reports against the truth.
+
+Usage: busy_day.py [BAGS]. It runs $PROGRAM, and writes its input files in the current folder.
+"""
+import csv
+import os
+import random
+import subprocess
+import sys
+import time
+from collections import defaultdict
+
+BAGS = int(sys.argv[1]) if len(sys.argv) > 1 else 50_000
+
+# Each sensor's position, its belt's speed, and how often a bag goes wrong on the way to it.
+SENSORS = [(0, 1.5, 0), (14, 1.5, 0.002), (20, 1.8, 0.01), (45, 1.5, 0.06), (53, 1.5, 0.002),
+           (90, 2.0, 0.03), (98, 2.0, 0.002), (120, 1.6, 0.002)]
+WORST_SECTIONS = ["S2", "S4"]
+
+# All the belts stop together for a minute after every ten that they run.
+EPOCH, RUN, STOP = 1_800_000_000, 600, 60
+
+rng = random.Random(1)
+
+
+def clock(running_time):
+    return EPOCH + running_time + running_time // RUN * STOP
+
+
+def simulate():
+    """Yields each sensor's shadows as [blocked, cleared, bags], timed as if nothing stopped."""
+    bags, front = [], 0
+    for number in range(BAGS):
+        length = rng.uniform(0.4, 1.1)
+        bags.append((front, length, number))
+        front += (length + 0.4 + rng.expovariate(1)) / SENSORS[0][1]
+
+    previous_position = 0
+    for position, speed, fault_rate in SENSORS:
+        moved = []
+        for front, length, number in bags:
+            lag = rng.gauss(0, 0.03)
+            if rng.random() < fault_rate:
+                fault = rng.choice(["slip", "slip", "vanish", "appear"])
+                if fault == "vanish":
+                    continue
+                if fault == "slip":
+                    lag += rng.uniform(0.4, 1.5)
+            else:
+                fault = None
+            arrival = front + (position - previous_position + lag) / speed
+            moved.append((arrival, length, number))
+            if fault == "appear":
+                moved.append((arrival + (length + 0.4) / speed, 0.5, f"stray {position} {number}"))
+
+        # A bag that catches up with the one ahead is held back, and they share a shadow.
+        bags, shadows, tail = [], [], -1
+        for front, length, number in moved:
+            is_touching = front < tail + 0.05 / speed
+            front = max(front, tail)
+            tail = front + length / speed
+            bags.append((front, length, number))
+            cleared = tail + rng.uniform(-0.02, 0.02) / speed
+            if is_touching:
+                shadows[-1][1:] = cleared, shadows[-1][2] + [number]
+            else:
+                shadows.append([front, cleared, [number]])
+        previous_position = position
+        yield shadows
+
+
+def write_inputs():
+    """Returns the sensor, the times and the bags of each line of events.csv."""
+    events = [(f"S{place}", round(clock(blocked + 1), 3), round(clock(cleared + 1), 3), bags)
+              for place, shadows in enumerate(simulate()) for blocked, cleared, bags in shadows]
+    events.sort(key=lambda event: event[1])
+    with open("events.csv", "w") as out:
+        out.write("sensor,blocked_s,cleared_s\n")
+        out.writelines(f"{name},{blocked},{cleared}\n" for name, blocked, cleared, _ in events)
+    with open("sensors.csv", "w") as sensors, open("speeds.csv", "w") as speeds:
+        sensors.write("sensor,position_m,speed_m_s\n")
+        speeds.write("sensor,time_s,speed_m_s\n")
+        for place, (position, speed, _) in enumerate(SENSORS):
+            sensors.write(f"S{place},{position},{speed}\n")
+            for start in range(EPOCH + RUN, int(events[-1][2]) + 1, RUN + STOP):
+                speeds.write(f"S{place},{start},0\nS{place},{start + STOP},{speed}\n")
+    return dict(enumerate(events, start=2))
+
+
+def report(name):
+    started = time.monotonic()
+    command = ["sensors.csv", "events.csv", "--speeds", "speeds.csv", "--report", name]
+    output = subprocess.run([os.environ["PROGRAM"], *command], check=True, stdout=subprocess.PIPE)
+    print(f"{name}: {time.monotonic() - started:.2f} s")
+    return output.stdout.decode().splitlines()
+
+
+def check_entries(events):
+    departed, arrived, pairings, wrong = [], [], 0, 0
+    for entry in csv.DictReader(report("entries")):
+        departures = [int(line) for line in entry["from_lines"].split()]
+        arrivals = [int(line) for line in entry["to_lines"].split()]
+        departed += departures
+        arrived += arrivals
+        for left in departures:
+            for came in arrivals:
+                assert (events[left][0], events[came][0]) == (entry["from"], entry["to"]), entry
+                assert events[left][2] < events[came][1], f"arrived before it left: {entry}"
+                pairings += 1
+                wrong += set(events[left][3]).isdisjoint(events[came][3])
+
+    last = f"S{len(SENSORS) - 1}"
+    assert sorted(departed) == [line for line, event in events.items() if event[0] != last]
+    assert sorted(arrived) == [line for line, event in events.items() if event[0] != "S0"]
+    print(f"{wrong} of {pairings} pairings join different bags")
+    assert wrong < pairings / 500
+
+
+def check_journeys(events):
+    journeys = defaultdict(list)
+    for step in csv.DictReader(report("journeys")):
+        if step["line"]:
+            journeys[step["bag"]].append((int(step["line"]), step["outcome"], step["identity"]))
+
+    assert {line for steps in journeys.values() for line, _, _ in steps} == events.keys()
+    certain, wrong = 0, 0
+    for steps in journeys.values():
+        has_merged = False
+        for _, outcome, identity in steps:
+            has_merged |= outcome == "merged"
+            assert not has_merged or identity == "uncertain", steps
+        if steps[-1][2] == "certain":
+            certain += 1
+            wrong += events[steps[0][0]][3][0] not in events[steps[-1][0]][3]
+
+    print(f"{wrong} of {certain} certain journeys end at another bag")
+    assert certain > BAGS * 0.8 and wrong < certain / 500
+
+
+def check_ranking():
+    table = report("ranking")
+    print("\n".join(table))
+    assert [row.split()[0] for row in table[1:3]] == WORST_SECTIONS
+
+
+all_events = write_inputs()
+print(f"{len(all_events)} events")
+check_ranking()
+check_entries(all_events)
+check_journeys(all_events)
