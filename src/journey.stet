@@ -5,7 +5,7 @@ import ./section { Outcome }
 pub type Doubt =
   | merged     // it has shared a shadow with another bag
   | split      // its shadow came apart
-  | crowded    // a bag that vanished may be hidden in its shadow
+  | crowded    // another bag may have been hidden in its shadow
   | untracked  // it wasn't followed from the first sensor
 
 // What one sensor made of the bag. `outcome` is none at the line's first sensor, and `event`, an

@@ -6,7 +6,8 @@ import ./pairing { Shadow, longest_length, widest_gap }
 import ./units { Distance, Meters, Time }
 
 // `reach` is the farthest that a bag can be from where it's due and still be recognized.
-// `tolerance` is the farthest that it can be without having slipped.
+// `tolerance` is the farthest that it can be without having slipped, and the most that its length
+// can change without raising a doubt.
 pub data Settings { reach: Distance, tolerance: Distance }
 
 // The last two are bags that were between the sensors as the recording began or ended.
@@ -21,7 +22,8 @@ pub type Outcome =
   | still_on_belt
 
 // `lag` is how far the first shadow's front arrived behind where it was due. A pair
-// `may_hide_bag` if a bag that never arrived was due at its shadow.
+// `may_hide_bag` if a bag that never arrived was due at its shadow, or if its length changed by
+// more than the tolerance, as it does when an unseen bag joins or leaves it.
 pub data Finding {
   entry: Entry,
   outcome: Outcome,
@@ -76,7 +78,9 @@ fn reconcile_section(
       :appear => :appeared
     }
 
-    may_hide_bag = entry.move is :pair and is_hiding_place[entry.arrival]
+    may_hide_bag = entry.move is :pair
+      and (is_hiding_place[entry.arrival]
+        or (arrivals[entry.arrival].length - departures[entry.departure].length).abs() > tolerance)
     Finding { entry, outcome, lag, cost: entry.cost(departures, arrivals), may_hide_bag }
   })
 

@@ -38,6 +38,11 @@ test "a bag is uncertain if another may be riding beside it" {
   expect stories("A,0.8,1.7 A,2.001,2.5 B,10.8,11.7 {onward}") == ["A0 B0 C0 D0", "A1 lost"]
 }
 
+test "a shadow that grows or shrinks may have gained or lost a bag" {
+  expect stories("A,0,0.7 B,10,11 C,20,21.301 D,30,31.3") == ["A0 B0 C0? D0?"]
+  expect stories("A,0,1.2 B,10,10.7 C,20,20.7 D,30,30.7") == ["A0 B0? C0? D0?"]
+}
+
 test "a missed bag doesn't come back as certain" {
   expect stories("A,0,0.7 C,20,20.7 D,30,30.7") == ["A0 lost", "C0? D0?"]
 }
