@@ -21,3 +21,19 @@
 4. Once a bag has been in a merge, its identity is marked uncertain for the rest of its journey.
 5. No shadow is left out of the journeys, and no bag is in two places at one sensor.
 6. A section where tracking goes wrong more often is never ranked below one where it does less often.
+
+## Other rules that a user would notice
+- At most two shadows merge in one section. A third bag that joins them there is reported as vanished.
+- A bag that would have passed a sensor before the first event, or after the last, give or take the
+  tolerance, is `already_on_belt` or `still_on_belt`. It's neither a fault nor a passage.
+- A merge or a split is one fault and one passage. A `crowded` doubt isn't a fault.
+- Sections with the same rate keep the line's order, and one that nothing passed has a rate of zero.
+- The median of an even number of lags is the higher of the middle two.
+- Bags are numbered in the order that they passed the first sensor, and then come those first seen
+  at each later sensor. A bag that one sensor missed starts again under a new number.
+- When a shadow of several bags splits, they're assumed to have kept their order, and are parted
+  where their lengths fit best. When one bag's shadow splits, the front part keeps its number.
+- A sensor's speed in SENSORS holds from time 0 until its first change.
+- The whole input is refused if a sensor's events overlap, an event takes no time, or a belt has two
+  speeds at one time. So is a time beyond 10^10 s, a speed over 100 m/s, a position beyond 1,000 km,
+  or a negative one of those.
