@@ -73,7 +73,6 @@ fn trace_back(rows: Size, columns: Size, band: Band, last_moves: [u8]) -> List<E
 
   var entries = List<Entry>(), row: Size = rows, column: Size = columns
   while row > 0 or column > 0 {
-    invariant row <= rows and column <= columns
     invariant every i: Int {
       entries.count(entry => uses_departure(entry, i)) == Int(row <= i < rows)
     }
