@@ -1,7 +1,9 @@
 // Builds small conveyors for tests.
+import random
 import ./conveyor { Conveyor }
 import ./input { read_conveyor }
 import ./section { Settings }
+import ./units { Seconds }
 
 pub const usual = Settings { reach: 5, tolerance: 0.3 }
 
@@ -16,4 +18,70 @@ pub fn scene(sensors: Str, events: Str, speeds: Str = "") -> Conveyor {
     "sensor,blocked_s,cleared_s\n" + events.replace(" ", "\n"),
     "sensor,time_s,speed_m_s\n" + speeds.replace(" ", "\n"),
   )
+}
+
+// The sensors see unrelated shadows, on belts that stop and start, so that anything can happen.
+pub fn chaos(seed: Int) -> Conveyor {
+  var rng = random.new(seed), position = 0
+  var sensors = List<Text>(), events = List<Text>(), speeds = List<Text>()
+  for name in ["A", "B", "C", "D", "E"] {
+    position += 1 + rng.below(4)
+    sensors.push("{name},{position},1")
+    for second in 0..40 by 8 {
+      speeds.push("{name},{second},{[0, 1, 1, 1, 2][rng.below(5)]}")
+    }
+
+    var tenths = 0
+    for _ in 0..rng.below(30) {
+      blocked = tenths + rng.below(8)
+      tenths = blocked + 1 + rng.below(16)
+      events.push("{name},{blocked / 10}.{blocked % 10},{tenths / 10}.{tenths % 10}")
+    }
+  }
+
+  scene(sensors.join(" "), events.join(" "), speeds.join(" "))
+}
+
+// Bags ride a line of belts at 1 m/s, and some of them slip, touch, vanish or appear. Measures are
+// multiples of `grain`, since a coarse one makes ties.
+pub fn traffic(seed: Int, bag_count: Int) -> Conveyor {
+  var rng = random.new(seed), sensors = List<Text>(), events = List<Text>()
+  grain = [1, 1, 100, 400][rng.below(4)]
+  fault_rate = [0.0, 0.02, 0.1, 0.3][rng.below(4)]
+  var bags = List<(Int, Int)>(), next_front = [0, 9_990_000, 1_800_000_000_000][rng.below(3)]
+  for _ in 0..bag_count {
+    length = if rng.chance(0.01) { 9000 } else { 400 + grain * rng.below(700 / grain) }
+    bags.push((next_front, length))
+    next_front += length
+      + if rng.chance(0.02) { 70_000 } else { 400 + grain * rng.below(2600 / grain) }
+  }
+
+  for place, name in ["A", "B", "a_name_that_takes_more_than_one_vector", "D"] {
+    sensors.push("{name},{8 * place},1")
+    var moved = List<(Int, Int)>(), shadows = List<(Int, Int)>()
+    for (front, length) in bags {
+      fault = if rng.chance(fault_rate) { rng.below(4) } else { 4 }
+      slip = if fault < 2 { grain * rng.below(2400 / grain) } else { 0 }
+      arrival = front + 8000 + slip + (rng.below(60) - 30) / grain * grain
+      if fault != 2 { moved.push((arrival, length)) }
+      if fault == 3 { moved.push((arrival + length + 400, 400)) }
+    }
+
+    // A bag that catches up with the one ahead shares its shadow.
+    for (front, length) in moved {
+      if edit shadows.last() is some(ahead) and front <= ahead.1 {
+        ahead.1 += length
+      } else {
+        shadows.push((front, front + length))
+      }
+    }
+
+    for (front, tail) in shadows {
+      events.push("{name},{Seconds.units(front)},{Seconds.units(tail)}")
+    }
+
+    bags = moved
+  }
+
+  scene(sensors.join(" "), events.join(" "))
 }

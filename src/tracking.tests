@@ -1,5 +1,4 @@
-import random
-import ./scenes { four_sensors, scene, usual }
+import ./scenes { chaos, four_sensors, scene, usual }
 import ./section { reconcile }
 
 // Writes each journey as its steps. "B1" is sensor B's event 1, and "?" marks a doubt.
@@ -57,28 +56,6 @@ test "three bags in a shadow are parted by their lengths" {
     == ["A0 B0? C0? D0?", "A1 B0? C0? D1?", "A2 B1 C0? D1?"]
   expect stories("{merges} D,30,31.2 D,31.5,32.4")
     == ["A0 B0? C0? D0?", "A1 B0? C0? D0?", "A2 B1 C0? D1?"]
-}
-
-// The sensors see unrelated shadows, on belts that stop and start, so that anything can happen.
-fn chaos(seed: Int) -> Conveyor {
-  var rng = random.new(seed), position = 0
-  var sensors = List<Text>(), events = List<Text>(), speeds = List<Text>()
-  for name in ["A", "B", "C", "D", "E"] {
-    position += 1 + rng.below(4)
-    sensors.push("{name},{position},1")
-    for second in 0..40 by 8 {
-      speeds.push("{name},{second},{[0, 1, 1, 1, 2][rng.below(5)]}")
-    }
-
-    var tenths = 0
-    for _ in 0..rng.below(30) {
-      blocked = tenths + rng.below(8)
-      tenths = blocked + 1 + rng.below(16)
-      events.push("{name},{blocked / 10}.{blocked % 10},{tenths / 10}.{tenths % 10}")
-    }
-  }
-
-  scene(sensors.join(" "), events.join(" "), speeds.join(" "))
 }
 
 test "journeys cover every shadow, go forward in time, and doubt every shared shadow" (seed: Int) {

@@ -5,11 +5,12 @@ Usage: busy_day.py [BAGS]. It runs $PROGRAM, and writes its input files in the c
 """
 import csv
 import os
-import random
 import subprocess
 import sys
 import time
 from collections import defaultdict
+
+from simulation import write_inputs
 
 BAGS = int(sys.argv[1]) if len(sys.argv) > 1 else 50_000
 
@@ -17,75 +18,6 @@ BAGS = int(sys.argv[1]) if len(sys.argv) > 1 else 50_000
 SENSORS = [(0, 1.5, 0), (14, 1.5, 0.002), (20, 1.8, 0.01), (45, 1.5, 0.06), (53, 1.5, 0.002),
            (90, 2.0, 0.03), (98, 2.0, 0.002), (120, 1.6, 0.002)]
 WORST_SECTIONS = ["S2", "S4"]
-
-# All the belts stop together for a minute after every ten that they run.
-EPOCH, RUN, STOP = 1_800_000_000, 600, 60
-
-rng = random.Random(1)
-
-
-def clock(running_time):
-    return EPOCH + running_time + running_time // RUN * STOP
-
-
-def simulate():
-    """Yields each sensor's shadows as [blocked, cleared, bags], timed as if nothing stopped."""
-    bags, front = [], 0
-    for number in range(BAGS):
-        length = rng.uniform(0.4, 1.1)
-        bags.append((front, length, number))
-        front += (length + 0.4 + rng.expovariate(1)) / SENSORS[0][1]
-
-    previous_position = 0
-    for position, speed, fault_rate in SENSORS:
-        moved = []
-        for front, length, number in bags:
-            lag = rng.gauss(0, 0.03)
-            if rng.random() < fault_rate:
-                fault = rng.choice(["slip", "slip", "vanish", "appear"])
-                if fault == "vanish":
-                    continue
-                if fault == "slip":
-                    lag += rng.uniform(0.4, 1.5)
-            else:
-                fault = None
-            arrival = front + (position - previous_position + lag) / speed
-            moved.append((arrival, length, number))
-            if fault == "appear":
-                moved.append((arrival + (length + 0.4) / speed, 0.5, f"stray {position} {number}"))
-
-        # A bag that catches up with the one ahead is held back, and they share a shadow.
-        bags, shadows, tail = [], [], -1
-        for front, length, number in moved:
-            is_touching = front < tail + 0.05 / speed
-            front = max(front, tail)
-            tail = front + length / speed
-            bags.append((front, length, number))
-            cleared = tail + rng.uniform(-0.02, 0.02) / speed
-            if is_touching:
-                shadows[-1][1:] = cleared, shadows[-1][2] + [number]
-            else:
-                shadows.append([front, cleared, [number]])
-        previous_position = position
-        yield shadows
-
-
-def write_inputs():
-    """Returns the sensor, the times and the bags of each line of events.csv."""
-    events = [(f"S{place}", round(clock(blocked + 1), 3), round(clock(cleared + 1), 3), bags)
-              for place, shadows in enumerate(simulate()) for blocked, cleared, bags in shadows]
-    events.sort(key=lambda event: event[1])
-    with open("events.csv", "w") as out:
-        out.write("sensor,blocked_s,cleared_s\n")
-        out.writelines(f"{name},{blocked},{cleared}\n" for name, blocked, cleared, _ in events)
-    with open("sensors.csv", "w") as sensors, open("speeds.csv", "w") as speeds:
-        sensors.write("sensor,position_m,speed_m_s\n")
-        speeds.write("sensor,time_s,speed_m_s\n")
-        for place, (position, speed, _) in enumerate(SENSORS):
-            sensors.write(f"S{place},{position},{speed}\n")
-            for start in range(EPOCH + RUN, int(events[-1][2]) + 1, RUN + STOP):
-                speeds.write(f"S{place},{start},0\nS{place},{start + STOP},{speed}\n")
-    return dict(enumerate(events, start=2))
 
 
 def report(name):
@@ -144,7 +76,7 @@ def check_ranking():
     assert [row.split()[0] for row in table[1:3]] == WORST_SECTIONS
 
 
-all_events = write_inputs()
+all_events = dict(enumerate(write_inputs(SENSORS, BAGS), start=2))
 print(f"{len(all_events)} events")
 check_ranking()
 check_entries(all_events)

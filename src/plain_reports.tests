@@ -1,0 +1,201 @@
+// A plain version of everything after the input has been read, which the program has to agree with
+// byte for byte. It handles one event at a time, and aligns each section whole in the plain table.
+import ./conveyor { Conveyor, Event, Sensor }
+import ./pairing { Shadow }
+import ./plain_table { PlainEntry, plain_alignment }
+import ./section { Settings }
+import ./units { Meters, Time }
+
+type Finding { entry: PlainEntry, outcome: Text, lag: Int?, is_crowded: Bool }
+
+fn events_of(sensor: Sensor) -> List<Event> { sensor.events }
+
+fn traveled(sensor: Sensor, time: Time) -> Int { sensor.belt.traveled(time).units }
+
+fn length_of(sensor: Sensor, event: Event) -> Int {
+  traveled(sensor, event.cleared) - traveled(sensor, event.blocked)
+}
+
+// Returns what `sensor` saw, as the section that ends at `to` measures it.
+pub fn plain_shadows(sensor: Sensor, to: Sensor) -> List<Shadow> {
+  distance = (to.position - sensor.position).units
+  var shadows = List<Shadow>()
+  for event in events_of(sensor) {
+    length = length_of(sensor, event)
+    time = if distance == 0 or length * 2 > distance { event.blocked } else { event.cleared }
+    position = traveled(to, event.blocked) + distance
+    gap = if shadows.last() is some(ahead) {
+      position - ahead.position - ahead.length
+    } else {
+      5000
+    }
+
+    shadows.push(Shadow {
+      time: time.units,
+      position,
+      length: min(length, 100_000),
+      gap: gap.clamp(0, 5000),
+    })
+  }
+
+  shadows
+}
+
+fn findings_of(conveyor: Conveyor, section: Int, settings: Settings) -> List<Finding> {
+  (from, to) = (conveyor.sensors[section], conveyor.sensors[section + 1])
+  (departures, arrivals) = (plain_shadows(from, to), plain_shadows(to, to))
+  everything = conveyor.sensors.flat_map(sensor => events_of(sensor))
+  tolerance = settings.tolerance.units
+  earliest_front = traveled(to, everything.map(event => event.blocked).min() else 0)
+    + (to.position - from.position).units
+    + tolerance
+  latest_tail = traveled(to, everything.map(event => event.cleared).max() else 0) - tolerance
+
+  entries = plain_alignment(departures, arrivals, settings.reach.units)
+  var is_hiding_place = List.filled(arrivals.size, false), next = 0
+  for entry in entries.filter(entry => entry.arrivals == 0) {
+    due = departures[entry.departure]
+    while next < arrivals.size and arrivals[next].position <= due.tail() + tolerance {
+      is_hiding_place[next] = arrivals[next].tail() >= due.position - tolerance
+      next += 1
+    }
+  }
+
+  entries.map(entry => {
+    if entry.arrivals == 0 {
+      is_late = departures[entry.departure].tail() > latest_tail
+      outcome = if is_late { "still_on_belt" } else { "vanished" }
+      return Finding { entry, outcome, lag: none, is_crowded: false }
+    }
+
+    arrival = arrivals[entry.arrival]
+    if entry.departures == 0 {
+      outcome = if arrival.position < earliest_front { "already_on_belt" } else { "appeared" }
+      return Finding { entry, outcome, lag: none, is_crowded: false }
+    }
+
+    departure = departures[entry.departure]
+    lag = arrival.position - departure.position
+    if entry.departures != entry.arrivals {
+      outcome = if entry.departures == 2 { "merged" } else { "split" }
+      return Finding { entry, outcome, lag, is_crowded: false }
+    }
+
+    is_crowded =
+      is_hiding_place[entry.arrival] or (arrival.length - departure.length).abs() > tolerance
+    Finding {
+      entry,
+      outcome: if lag.abs() > tolerance { "slipped" } else { "matched" },
+      lag,
+      is_crowded,
+    }
+  })
+}
+
+// Returns the cells of each section's row of the ranking, in the line's order, with its rate left
+// out.
+pub fn plain_tallies(conveyor: Conveyor, settings: Settings) -> List<Text> {
+  List.filled_by(conveyor.sensors.size - 1, section => {
+    findings = findings_of(conveyor, section, settings)
+    counts = ["matched", "slipped", "merged", "split", "vanished", "appeared"].map(
+      outcome => findings.count(finding => finding.outcome == outcome)
+    )
+    lags = findings.filter_map(finding => finding.lag).sorted()
+    median = if lags.get(lags.size / 2) is some(lag) { "{Meters.units(lag)} m" } else { "-" }
+    "{counts.sum()} {counts[1..].map(count => "{count}").join(" ")} {median}"
+  })
+}
+
+fn lines_of(events: [Event]) -> Text { events.map(event => "{event.line}").join(" ") }
+
+// The sensors' names mustn't need quotes.
+pub fn plain_entries(conveyor: Conveyor, settings: Settings) -> Text {
+  var text = "from,to,outcome,from_lines,to_lines,lag_m,cost\n"
+  for section in 0..conveyor.sensors.size - 1 {
+    (from, to) = (conveyor.sensors[section], conveyor.sensors[section + 1])
+    (departures, arrivals) = (events_of(from), events_of(to))
+    for finding in findings_of(conveyor, section, settings) {
+      entry = finding.entry
+      from_lines = lines_of(departures[entry.departure..entry.departure + entry.departures])
+      to_lines = lines_of(arrivals[entry.arrival..entry.arrival + entry.arrivals])
+      lag = if finding.lag is some(behind) { "{Meters.units(behind)}" } else { "" }
+      text.add(
+        "{from.name},{to.name},{finding.outcome},{from_lines},{to_lines},{lag},{entry.cost}\n"
+      )
+    }
+  }
+
+  text
+}
+
+type Journey { rows: Text = "", doubt: Text = "" }
+
+// A bag in a shadow. `length` is from the last time that it had a shadow to itself.
+type Rider { bag: Size, length: Int }
+
+// `riders` has the bags in each of the latest sensor's shadows, from the front to the back.
+type Tracker { journeys: List<Journey> = [], riders: List<List<Rider>> = [] }
+
+fn Tracker.add_row(edit self, bag: Size, sensor: Sensor, outcome: Str, event: Event?, doubt: Str) {
+  edit journey = @journeys[bag]
+  if journey.doubt.is_empty() { journey.doubt = doubt }
+  cells = if event is some(seen) { "{seen.line},{seen.blocked},{seen.cleared}" } else { ",," }
+  identity = if journey.doubt.is_empty() { "certain" } else { "uncertain" }
+  journey.rows.add("{bag + 1},{sensor.name},{outcome},{cells},{identity},{journey.doubt}\n")
+}
+
+fn Tracker.carry(edit self, bags: [Rider], sensor: Sensor, outcome: Str, event: Event, doubt: Str) {
+  for rider in bags { @add_row(rider.bag, sensor, outcome, event, doubt) }
+  @riders.push(bags.list())
+  if bags.size == 1 {
+    @riders[@riders.size - 1][0].length = length_of(sensor, event)
+  }
+}
+
+fn Tracker.start(edit self, sensor: Sensor, outcome: Str, event: Event, doubt: Str) {
+  @journeys.push(Journey {})
+  @carry([Rider { bag: @journeys.size - 1, length: 0 }], sensor, outcome, event, doubt)
+}
+
+fn Tracker.follow(edit self, bags: [Rider], to: Sensor, finding: Finding, events: [Event]) {
+  outcome = finding.outcome
+  if events.is_empty() {
+    for rider in bags { @add_row(rider.bag, to, outcome, none, "") }
+  } else if bags.is_empty() {
+    @start(to, outcome, events[0], "untracked")
+  } else if events.size == 1 {
+    doubt = if outcome == "merged" { "merged" } else if finding.is_crowded { "crowded" } else { "" }
+    @carry(bags, to, outcome, events[0], doubt)
+  } else if bags.size == 1 {
+    @carry(bags, to, outcome, events[0], "split")
+    @start(to, outcome, events[1], "split")
+  } else {
+    errors = List.filled_by(bags.size - 1, at => {
+      (bags[..at + 1].sum(rider => rider.length) - length_of(to, events[0])).abs()
+        + (bags[at + 1..].sum(rider => rider.length) - length_of(to, events[1])).abs()
+    })
+
+    cut = 1 + (errors.find_min_by(error => error) else panic("two bags have a cut between them"))
+    @carry(bags[..cut], to, outcome, events[0], "split")
+    @carry(bags[cut..], to, outcome, events[1], "split")
+  }
+}
+
+// The sensors' names mustn't need quotes.
+pub fn plain_journeys(conveyor: Conveyor, settings: Settings) -> Text {
+  var tracker = Tracker {}
+  first = conveyor.sensors[0]
+  for event in events_of(first) { tracker.start(first, "entered", event, "") }
+  for section, to in conveyor.sensors[1..] {
+    leaving = replace(edit tracker.riders, [])
+    arrivals = events_of(to)
+    for finding in findings_of(conveyor, section, settings) {
+      entry = finding.entry
+      bags = leaving[entry.departure..entry.departure + entry.departures].flatten()
+      tracker.follow(bags, to, finding, arrivals[entry.arrival..entry.arrival + entry.arrivals])
+    }
+  }
+
+  "bag,sensor,outcome,line,blocked_s,cleared_s,identity,doubt\n"
+    + tracker.journeys.map(journey => journey.rows).join("")
+}
