@@ -1,12 +1,10 @@
 // A line of sensors, and what each of them saw.
 import ./belt { Belt }
-import ./units { Distance, Meters, Time }
-
-// One time that a beam was blocked. It's known by its line in the events file.
-pub data Event { blocked: Time, cleared: Time, line: Size } where blocked < cleared
+import ./event_log { Event, EventLog }
+import ./units { Distance, Meters }
 
 // `belt` is the one that carries bags to this sensor. The events are in order, and don't overlap.
-pub data Sensor { name: Text, position: Distance, belt: Belt, events: List<Event> }
+pub data Sensor { name: Text, position: Distance, belt: Belt, events: EventLog }
 
 // The sensors are in the order that bags pass them. A section runs from each to the next.
 pub data Conveyor { sensors: List<Sensor> } where sensors.size >= 2

@@ -1,7 +1,8 @@
 // Reads the three CSV files that describe a conveyor, and refuses what can't have happened.
 import csv
 import ./belt { Belt }
-import ./conveyor { Conveyor, Event, Sensor }
+import ./conveyor { Conveyor, Sensor }
+import ./event_log { EventLog, Packer }
 import ./units { Distance, Speed, Time }
 
 pub type Source = sensors | events | speeds
@@ -72,7 +73,12 @@ fn read_sensors(text: Str) -> (List<Sensor>, Places) {
 
     places[row.sensor] = sensors.size
     belt = Belt.new(row.speed_m_s)
-    sensors.push(Sensor { name: row.sensor, position: row.position_m, belt, events: [] })
+    sensors.push(Sensor {
+      name: row.sensor,
+      position: row.position_m,
+      belt,
+      events: EventLog.new(),
+    })
   })
 
   if sensors.size < 2 {
@@ -103,19 +109,24 @@ fn read_speeds(text: Str, places: Places, edit sensors: [Sensor]) {
 }
 
 fn read_events(text: Str, places: Places, edit sensors: [Sensor]) {
+  var packers = List.filled(sensors.size, Packer.new())
   each_row<EventRow>(:events, text, (row, line) => {
     place = place_of(places, row.sensor, :events, line)
     if row.cleared_s <= row.blocked_s {
       fail Source.events.error(line, "the beam has to clear after it's blocked")
     }
 
-    sensors[place].events.push(Event { blocked: row.blocked_s, cleared: row.cleared_s, line })
+    packers[place].add(row.blocked_s.units, row.cleared_s.units, line)
   })
 
-  for edit sensor in sensors { put_in_order(edit sensor.events) }
+  for place, packer in take packers { sensors[place].events = packer.finish() }
+  sensors.parallel_each((_, edit sensor) => put_in_order(edit sensor.events))
 }
 
-fn put_in_order(edit events: [Event]) {
+fn put_in_order(edit log: EventLog) {
+  if log.is_in_order() { return }
+
+  var events = log.events()
   events.sort_by_int(event => event.blocked.units)
   for at in 1..events.size {
     if events[at].blocked < events[at - 1].cleared {
@@ -123,4 +134,6 @@ fn put_in_order(edit events: [Event]) {
       fail Source.events.error(events[at].line, message)
     }
   }
+
+  log = EventLog.new(events)
 }

@@ -1,3 +1,5 @@
+import ./event_log { Event }
+
 const sensors_header = "sensor,position_m,speed_m_s\n"
 const events_header = "sensor,blocked_s,cleared_s\n"
 const speeds_header = "sensor,time_s,speed_m_s\n"
@@ -14,14 +16,14 @@ fn refusal(sensors: Str = "A,0,1\nB,10,2", events: Str = "", speeds: Str = "") -
 test "events and speeds may come in any order" {
   conveyor = read_rows(events: "B,20,23\nA,1,1.5\nB, 6, 6.25", speeds: "B,22,1\nB,20.5,0")
   second = conveyor.sensors[1]
-  expect second.events.map(event => event.line) == [4, 2]
-  expect second.events.map(event => second.length_of(event)) == [0.5, 2]
+  expect second.events.events().map(event => event.line) == [4, 2]
+  expect second.events.events().map(event => second.length_of(event)) == [0.5, 2]
 }
 
 test "columns are found by name, and others are ignored" {
   events = "cleared_s,plc,sensor,blocked_s\r\n2,x,A,1\r\n"
   conveyor = read_conveyor(sensors_header + "A,0,1\nB,1,1", events)
-  expect conveyor.sensors[0].events == [Event { blocked: 1, cleared: 2, line: 2 }]
+  expect conveyor.sensors[0].events.events() == [Event { blocked: 1, cleared: 2, line: 2 }]
 }
 
 test "a line of sensors has to make sense" {

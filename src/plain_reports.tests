@@ -1,6 +1,7 @@
 // A plain version of everything after the input has been read, which the program has to agree with
 // byte for byte. It handles one event at a time, and aligns each section whole in the plain table.
-import ./conveyor { Conveyor, Event, Sensor }
+import ./conveyor { Conveyor, Sensor }
+import ./event_log { Event }
 import ./pairing { Shadow }
 import ./plain_table { PlainEntry, plain_alignment }
 import ./section { Settings }
@@ -8,7 +9,7 @@ import ./units { Meters, Time }
 
 type Finding { entry: PlainEntry, outcome: Text, lag: Int?, is_crowded: Bool }
 
-fn events_of(sensor: Sensor) -> List<Event> { sensor.events }
+fn events_of(sensor: Sensor) -> List<Event> { sensor.events.events() }
 
 fn traveled(sensor: Sensor, time: Time) -> Int { sensor.belt.traveled(time).units }
 

@@ -1,7 +1,8 @@
 // Writes the results for people and for other programs.
 import csv
 import unicode
-import ./conveyor { Conveyor, Event }
+import ./conveyor { Conveyor }
+import ./event_log { Event }
 import ./ranking { Tally, fault_kinds, rank }
 import ./section { Section }
 import ./tracking { trace_journeys }
@@ -37,13 +38,14 @@ fn ranking_row(conveyor: Conveyor, tally: Tally) -> List<Text> {
 pub fn write_entries<E>(conveyor: Conveyor, sections: [Section], write: fn([u8]) fails E) {
   write("from,to,outcome,from_lines,to_lines,lag_m,cost\n")
   names = name_cells(conveyor)
+  events = conveyor.sensors.map(sensor => sensor.events.events())
   var row = ""
   for at, section in sections {
     for finding in section.findings {
       row.clear()
       row.add("{names[at]},{names[at + 1]},{finding.outcome.name},")
-      add_lines(edit row, finding.entry.departures_in(conveyor.sensors[at].events))
-      add_lines(edit row, finding.entry.arrivals_in(conveyor.sensors[at + 1].events))
+      add_lines(edit row, finding.entry.departures_in(events[at]))
+      add_lines(edit row, finding.entry.arrivals_in(events[at + 1]))
       if finding.lag is some(lag) { row.add("{lag}") }
       row.add(",{finding.cost}\n")
       write(row)
@@ -64,6 +66,7 @@ fn add_lines(edit row: Text, events: [Event]) {
 pub fn write_journeys<E>(conveyor: Conveyor, sections: [Section], write: fn([u8]) fails E) {
   write("bag,sensor,outcome,line,blocked_s,cleared_s,identity,doubt\n")
   names = name_cells(conveyor)
+  events = conveyor.sensors.map(sensor => sensor.events.events())
   var row = ""
   for index, journey in trace_journeys(conveyor, sections) {
     for at, step in journey.steps {
@@ -71,7 +74,7 @@ pub fn write_journeys<E>(conveyor: Conveyor, sections: [Section], write: fn([u8]
       row.clear()
       row.add("{index + 1},{names[place]},{step.outcome?.name else "entered"},")
       if step.event is some(number) {
-        event = conveyor.sensors[place].events[number]
+        event = events[place][number]
         row.add("{event.line},{event.blocked},{event.cleared},")
       } else {
         row.add(",,,")

@@ -40,8 +40,8 @@ type Recording { start: Time, end: Time }
 // Returns a section for each sensor but the last.
 pub fn reconcile(conveyor: Conveyor, settings: Settings) -> List<Section> {
   sensors = conveyor.sensors
-  start = sensors.filter_map(sensor => sensor.events.first()?.blocked).min()
-  end = sensors.filter_map(sensor => sensor.events.last()?.cleared).max()
+  start = sensors.filter_map(sensor => sensor.events.start()).min()
+  end = sensors.filter_map(sensor => sensor.events.end()).max()
   recording = Recording { start: start else 0, end: end else 0 }  // With no events, it's not used.
   parallel.filled_by(sensors.size - 1, at => {
     reconcile_section(sensors[at], sensors[at + 1], recording, settings)
@@ -117,7 +117,7 @@ fn lag_of(entry: Entry, departures: [Shadow], arrivals: [Shadow]) -> Meters? {
 fn departure_shadows(from: Sensor, to: Sensor) -> List<Shadow> {
   distance = to.position - from.position
   var shadows = List<Shadow>()
-  for event in from.events {
+  for event in from.events.events() {
     length = from.length_of(event)
 
     // A long bag on a short section can reach the second beam while it still blocks the first.
@@ -130,7 +130,7 @@ fn departure_shadows(from: Sensor, to: Sensor) -> List<Shadow> {
 
 fn arrival_shadows(to: Sensor) -> List<Shadow> {
   var shadows = List<Shadow>()
-  for event in to.events {
+  for event in to.events.events() {
     push_shadow(edit shadows, event.blocked, to.belt.traveled(event.blocked), to.length_of(event))
   }
 

@@ -47,7 +47,11 @@ fn Tracker.follow(edit self, bags: [Rider], finding: Finding, to: Sensor) {
       @start(to, :split, arrival + 1)
     }
     :split => {
-      cut = best_cut(bags, to.length_of(to.events[arrival]), to.length_of(to.events[arrival + 1]))
+      cut = best_cut(
+        bags,
+        to.length_of(to.events.event(arrival)),
+        to.length_of(to.events.event(arrival + 1)),
+      )
       @carry(bags[..cut], to, finding, arrival)
       @carry(bags[cut..], to, finding, arrival + 1)
     }
@@ -55,7 +59,7 @@ fn Tracker.follow(edit self, bags: [Rider], finding: Finding, to: Sensor) {
 }
 
 fn Tracker.start(edit self, sensor: Sensor, outcome: Outcome?, event: Size) {
-  length = sensor.length_of(sensor.events[event])
+  length = sensor.length_of(sensor.events.event(event))
   @riders.push(Rider { journey: @journeys.size, event, length })
   @journeys.push(Journey.new(@place, outcome, u32(event)))
 }
@@ -63,7 +67,7 @@ fn Tracker.start(edit self, sensor: Sensor, outcome: Outcome?, event: Size) {
 fn Tracker.carry(edit self, bags: [Rider], to: Sensor, finding: Finding, event: Size) {
   for bag in bags {
     @journeys[bag.journey].add_step(finding.outcome, u32(event), finding.may_hide_bag)
-    length = if bags.size == 1 { to.length_of(to.events[event]) } else { bag.length }
+    length = if bags.size == 1 { to.length_of(to.events.event(event)) } else { bag.length }
     @riders.push(Rider { journey: bag.journey, event, length })
   }
 }

@@ -73,10 +73,12 @@ test "journeys cover every shadow, go forward in time, and doubt every shared sh
       if journey.first_sensor > 0 { expect step.doubt is not none }
       if at == 0 { continue }
 
-      left = sensors[place - 1].events[journey.steps[at - 1].event else panic("a lost bag went on")]
+      left = sensors[place - 1].events.event(
+        journey.steps[at - 1].event else panic("a lost bag went on")
+      )
       distance = sensors[place].position - sensors[place - 1].position
       is_long = sensors[place - 1].length_of(left) * 2 > distance
-      expect sensors[place].events[index].blocked
+      expect sensors[place].events.event(index).blocked
         > if is_long { left.blocked } else { left.cleared }
     }
   }

@@ -1,0 +1,193 @@
+// One sensor's events, packed into about four bytes each. Times are in milliseconds, except in an
+// Event.
+import hint
+import ./units { Seconds, Time }
+
+// One time that a beam was blocked. It's known by its line in the events file.
+pub data Event { blocked: Time, cleared: Time, line: Size } where blocked < cleared
+
+// A step leads from one event to the next. From its lowest bits up, it holds how long the beam was
+// clear, how long it was then blocked, and how many lines further on the event is.
+const clear_bits = 13
+const blocked_bits = 12
+const line_bits = 7
+
+type Step = u32
+
+inline fn time_clear(step: Step) -> u32 { step & ((1 << clear_bits) - 1) }
+
+inline fn time_blocked(step: Step) -> u32 { (step >> clear_bits) & ((1 << blocked_bits) - 1) }
+
+inline fn lines_passed(step: Step) -> u32 { step >> (clear_bits + blocked_bits) }
+
+// An event that's too far from the one before it for a step begins a new run. So does one that
+// would give a run more steps than this, which limits the work of finding an event by its index.
+const max_steps = 511
+
+// Event number `index` and those that follow it, of which the last clears at `end`.
+type Run { index: Size, first: Event, end: Time, steps: List<Step> }
+
+pub type EventLog { runs: List<Run>, pub readonly size: Size }
+
+pub fn EventLog.new(events: [Event] = []) -> EventLog {
+  var packer = Packer.new()
+  for event in events {
+    packer.add(event.blocked.units, event.cleared.units, event.line)
+  }
+
+  packer.finish()
+}
+
+// Adds the events of a later part of the file, whose lines were counted from `lines_before`.
+pub fn EventLog.append(edit self, take later: EventLog, lines_before: Size) {
+  for edit run in later.runs {
+    run.index += @size
+    run.first.line += lines_before
+  }
+
+  @size += later.size
+  @runs.append(take later.runs)
+}
+
+// Returns true if each event clears before the next one blocks the beam. A step can't go back in
+// time, so only the ends of the runs have to be compared.
+pub fn EventLog.is_in_order(self) -> Bool {
+  for at in 1..@runs.size {
+    if @runs[at].first.blocked < @runs[at - 1].end { return false }
+  }
+
+  true
+}
+
+pub fn EventLog.start(self) -> Time? { @runs.first()?.first.blocked }
+
+pub fn EventLog.end(self) -> Time? { @runs.last()?.end }
+
+pub fn EventLog.events(self) -> List<Event> {
+  var events = List<Event>(), cursor = Cursor {}
+  events.reserve(@size)
+  for index in 0..@size {
+    cursor.move_to(self, index)
+    events.push(cursor.event())
+  }
+
+  events
+}
+
+pub fn EventLog.event(self, index: Size) -> Event {
+  var cursor = Cursor {}
+  cursor.move_to(self, index)
+  cursor.event()
+}
+
+fn EventLog.run_of(self, index: Size) -> Size {
+  require index < @size
+
+  @runs.partition_point(run => run.index <= index) - 1
+}
+
+// Builds a log, an event at a time. `first` is the first event of the run that it's working on.
+pub type Packer {
+  log: EventLog,
+  first: Event? = none,
+  steps: List<Step> = [],
+  cleared: Int = Int.max_value(),  // No step leads to the log's first event.
+  line: Int = 0,
+}
+
+pub fn Packer.new() -> Packer { Packer { log: EventLog { runs: [], size: 0 } } }
+
+// The times have to be an Event's.
+pub inline fn Packer.add(edit self, blocked: Int, cleared: Int, line: Size) {
+  // A difference that's negative wraps to a number that doesn't fit.
+  clear_for = u64.wrap(blocked -% @cleared)
+  blocked_for = u64.wrap(cleared -% blocked)
+  lines = u64.wrap(line -% @line)
+  excess = (clear_for >> clear_bits) | (blocked_for >> blocked_bits) | (lines >> line_bits)
+  if excess == 0 and @steps.size < max_steps {
+    @steps.push(u32.wrap(clear_for | ((blocked_for | (lines <<% blocked_bits)) <<% clear_bits)))
+  } else {
+    hint.cold_path()
+    @end_run()
+    @first = Event { blocked: Seconds.units(blocked), cleared: Seconds.units(cleared), line }
+  }
+
+  (@cleared, @line) = (cleared, line)
+}
+
+fn Packer.end_run(edit self) {
+  hint.no_inline()
+  first = @first.take() else return
+  @log.runs.push(Run { index: @log.size, first, end: Seconds.units(@cleared), steps: copy @steps })
+  @log.size += 1 + @steps.size
+  @steps.clear()
+}
+
+pub fn Packer.finish(take self) -> EventLog {
+  @end_run()
+  take @log
+}
+
+// A place in a log, and the event that's there. It's quickest at moving forward by one.
+pub type Cursor {
+  run: Size = 0,
+  index: Int = -1,
+  steps_taken: Size = max_steps,  // No step leads on from before the first event.
+  pub readonly blocked: Int = 0,
+  pub readonly cleared: Int = 0,
+  pub readonly line: Int = 0,
+}
+
+pub inline fn Cursor.move_to(edit self, log: EventLog, index: Size) {
+  steps = log.runs[@run].steps
+  if index - 1 == @index and @steps_taken < steps.size {
+    @take_step(steps[@steps_taken])
+  } else {
+    @seek(log, index)
+  }
+}
+
+inline fn Cursor.take_step(edit self, step: Step) {
+  @index += 1
+  @steps_taken += 1
+  @blocked = @cleared + time_clear(step)
+  @cleared = @blocked + time_blocked(step)
+  @line += lines_passed(step)
+}
+
+simd fn Cursor.seek(edit self, log: EventLog, index: Size) {
+  if not 0 <= @index <= index or index - @index > log.runs[@run].steps.size - @steps_taken {
+    is_next_run = log.runs.get(@run + 1)?.index == index
+    run = if is_next_run { @run + 1 } else { log.run_of(index) }
+    Event { blocked, cleared, line } = log.runs[run].first
+    self = Cursor {
+      run,
+      index: log.runs[run].index,
+      steps_taken: 0,
+      blocked: blocked.units,
+      cleared: cleared.units,
+      line,
+    }
+  }
+
+  if index == @index { return }
+
+  // All the steps but the last are only added up. A run has too few for the sums to wrap.
+  steps = log.runs[@run].steps
+  skipped = steps[@steps_taken..@steps_taken + (index - @index - 1)]
+  var time: u32 = 0, lines: u32 = 0
+  for step in skipped {
+    time = time +% time_clear(step) +% time_blocked(step)
+    lines = lines +% lines_passed(step)
+  }
+
+  @index += skipped.size
+  @steps_taken += skipped.size
+  @cleared += time
+  @line += lines
+  @take_step(steps[@steps_taken])
+}
+
+pub fn Cursor.event(self) -> Event {
+  Event { blocked: Seconds.units(@blocked), cleared: Seconds.units(@cleared), line: @line }
+}

@@ -1,0 +1,48 @@
+import random
+
+// Most events are a step from the one before. The rest are at the edge of a step's range, or past
+// it.
+fn random_events(seed: Int) -> List<Event> {
+  var rng = random.new(seed), events = List<Event>(), time = 1_000_000, line: Size = 1
+  odd_rate = [0.0, 0.01, 0.3][rng.below(3)]
+  for _ in 0..[0, 1, 30, 1200][rng.below(4)] {
+    blocked = time + if rng.chance(odd_rate) { [-1, 0, 8191, 8192][rng.below(4)] } else { 900 }
+    time = blocked
+      + if rng.chance(odd_rate) { [1, 4095, 4096][rng.below(3)] } else { 1 + rng.below(900) }
+    line += if rng.chance(odd_rate) { [-1, 127, 128][rng.below(3)].clamp(-line, 128) } else { 12 }
+    events.push(Event { blocked: Seconds.units(blocked), cleared: Seconds.units(time), line })
+  }
+
+  events
+}
+
+test "a log gives back its events, and knows whether they're in order" (seed: Int) {
+  events = random_events(seed)
+  log = EventLog.new(events)
+  expect log.events() == events
+  expect log.start() == events.first()?.blocked and log.end() == events.last()?.cleared
+
+  var is_in_order = true
+  for at in 1..events.size { is_in_order &= events[at - 1].cleared <= events[at].blocked }
+  expect log.is_in_order() == is_in_order
+}
+
+test "a cursor can move anywhere" (seed: Int, hops: List<i8>) {
+  events = random_events(seed)
+  if events.is_empty() { return }
+
+  log = EventLog.new(events)
+  var cursor = Cursor {}, index = seed.floor_mod(events.size)
+  for hop in hops {
+    index = (index + hop).floor_mod(events.size)
+    cursor.move_to(log, index)
+    expect cursor.event() == events[index]
+  }
+}
+
+test "a later log's lines are counted on" (first_seed: Int, second_seed: Int) {
+  (first, second) = (random_events(first_seed), random_events(second_seed))
+  var log = EventLog.new(first)
+  log.append(EventLog.new(second), 70)
+  expect log.events() == first + second.map(event => Event { ..event, line: event.line + 70 })
+}
