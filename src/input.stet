@@ -9,17 +9,17 @@ pub type Source = sensors | events | speeds
 pub data InputError { source: Source, message: Text }
 
 data SensorRow { sensor: Text, position_m: Distance, speed_m_s: Speed }
-data EventRow { sensor: Text, blocked_s: Time, cleared_s: Time }
-data SpeedRow { sensor: Text, time_s: Time, speed_m_s: Speed }
+pub data EventRow { sensor: Text, blocked_s: Time, cleared_s: Time }
+pub data SpeedRow { sensor: Text, time_s: Time, speed_m_s: Speed }
 
 SensorRow is csv.Csv
-EventRow is csv.Csv
-SpeedRow is csv.Csv
+pub EventRow is csv.Csv
+pub SpeedRow is csv.Csv
 
-type SpeedChange { time: Time, speed: Speed, line: Size }
+pub data SpeedChange { time: Time, speed: Speed, line: Size }
 
 // Each sensor's place in the line, by its name.
-type Places = Map<Text, Size>
+pub type Places = Map<Text, Size>
 
 pub fn read_conveyor(sensors_csv: Str, events_csv: Str, speeds_csv: Str? = none) -> Conveyor {
   var (sensors, places) = read_sensors(sensors_csv)
@@ -56,7 +56,7 @@ fn place_of(places: Places, name: Str, source: Source, line: Size) -> Size {
   places.get(name) else fail source.error(line, "there's no sensor named \"{name}\"")
 }
 
-fn read_sensors(text: Str) -> (List<Sensor>, Places) {
+pub fn read_sensors(text: Str) -> (List<Sensor>, Places) {
   var sensors = List<Sensor>(), places = Places()
   each_row<SensorRow>(:sensors, text, (row, line) => {
     if row.sensor.is_empty() or row.sensor.has_controls() {
@@ -95,6 +95,10 @@ fn read_speeds(text: Str, places: Places, edit sensors: [Sensor]) {
     changes_by_sensor[place].push(SpeedChange { time: row.time_s, speed: row.speed_m_s, line })
   })
 
+  set_speeds(changes_by_sensor, edit sensors)
+}
+
+pub fn set_speeds(take changes_by_sensor: List<List<SpeedChange>>, edit sensors: [Sensor]) {
   for place, edit changes in changes_by_sensor {
     changes.sort_by_int(change => change.time.units)
     for at, change in changes {
@@ -120,12 +124,16 @@ fn read_events(text: Str, places: Places, edit sensors: [Sensor]) {
   })
 
   for place, packer in take packers { sensors[place].events = packer.finish() }
-  sensors.parallel_each((_, edit sensor) => put_in_order(edit sensor.events))
+  put_in_order(edit sensors)
 }
 
-fn put_in_order(edit log: EventLog) {
-  if log.is_in_order() { return }
+pub fn put_in_order(edit sensors: [Sensor]) {
+  sensors.parallel_each((_, edit sensor) => {
+    if not sensor.events.is_in_order() { sort_events(edit sensor.events) }
+  })
+}
 
+fn sort_events(edit log: EventLog) {
   var events = log.events()
   events.sort_by_int(event => event.blocked.units)
   for at in 1..events.size {

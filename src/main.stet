@@ -2,6 +2,7 @@
 import cli
 import io
 import system
+import ./bulk_input { Sizes, read_from_bytes, read_in_bulk }
 import ./conveyor { Conveyor }
 import ./input { read_conveyor }
 import ./reports
@@ -36,11 +37,59 @@ fn read_file(file: cli.File) -> Text {
   io.read_text(file.path()) catch e { fail Failure.read_failed("{e}") }
 }
 
+// A regular file is read in pieces. Anything else, such as a pipe, can only be read once, in order.
+type Events = file(io.File) | text(Text)
+
+fn open_events(file: cli.File) -> Events {
+  // If this fails, reading the file says why.
+  {
+    if io.stat(file.path())?.kind is some(:file) { return :file(io.open(file.path())) }
+  } catch _ {}
+
+  :text(read_file(file))
+}
+
+fn load_in_bulk(sensors: Str, events: Events, speeds: Str?) -> Conveyor? {
+  match events {
+    :file(file) => file.fail_if_changed(() => {
+      read_in_bulk(
+        sensors,
+        speeds,
+        file.size(),
+        Sizes {},
+        (at, edit buffer) => file.read_at(at, edit buffer),
+      )
+    }) catch _ {
+      none
+    }
+    :text(text) => read_in_bulk(sensors, speeds, text.size, Sizes {}, (at, edit buffer) => {
+      read_from_bytes(text, at, edit buffer)
+    }) catch _ {
+      none
+    }
+  }
+}
+
 fn load(options: Options) -> Conveyor {
   sensors = read_file(options.sensors)
-  events = read_file(options.events)
-  speeds: Text? = if options.speeds is some(file) { read_file(file) } else { none }
-  read_conveyor(sensors, events, speeds) catch e {
+  events = open_events(options.events)
+  speeds: Text? = if options.speeds is some(file) {
+    read_file(file) catch failure {
+      if events is :file(_) { _ = read_file(options.events) }  // Its failure would come first.
+      fail failure
+    }
+  } else {
+    none
+  }
+
+  if load_in_bulk(sensors, events, speeds) is some(conveyor) { return conveyor }
+
+  text = match take events {
+    :file(_) => read_file(options.events)
+    :text(whole) => whole
+  }
+
+  read_conveyor(sensors, text, speeds) catch e {
     fail Failure.bad_input("in the {e.source} file, {e.message}")
   }
 }

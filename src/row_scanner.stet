@@ -2,133 +2,101 @@
 // signs or spaces. It refuses nothing, and leaves any other line to a real CSV reader.
 import hint
 import masks { bitmask_x64, clear_first_set_bit, first_set_bit }
+import ./sensor_names { Key, Names, max_name_bytes }
 
 // Vectors load past both ends of a row, so the text needs this many spare bytes on either side.
-pub const margin = 64
-
-// A cell is loaded as the two words that end where it does, so it can be at most this long.
-const cell_bytes = 16
+pub const margin = 96
 
 const lanes = 8
 const batch_rows = 128
 
-const each_byte: u64 = 0x0101_0101_0101_0101
-
-// A cell's two words, with zeros in place of the bytes that come before it.
-type Cell { front: u64, back: u64 }
-
-// Keeps a word's last `count` bytes.
-inline fn last_bytes(word: u64, count: Int) -> u64 {
-  if count >= 8 { word } else { word & ~(u64.max_value() >> (8 * (max(count, 0) & 7))) }
-}
-
-// `zero` is the byte that becomes 0, and the others change by the same bits.
-inline fn Cell.new(front: u64, back: u64, size: Int, zero: u8) -> Cell {
-  Cell {
-    front: last_bytes(front ^ (each_byte *% u64(zero)), size -% 8),
-    back: last_bytes(back ^ (each_byte *% u64(zero)), size),
-  }
-}
-
-// No name that's scanned has a comma, so the zeros in its key can't be mistaken for part of it.
-inline fn name_key(front: u64, back: u64, size: Int) -> Cell { Cell.new(front, back, size, ',') }
-
-inline fn Cell.hash(self) -> u64 {
-  (((@front *% 0x9e37_79b9_7f4a_7c15) +% @back) *% 0xd6e8_feb8_6659_fd93) >> 32
-}
-
-// A hash table of the sensors' places in the line, by name.
-pub type Names { slots: List<Slot> } where slots.size.is_power_of_two()
-
-type Slot { key: Cell, place: Int }
-
-const empty_slot = Slot { key: Cell { front: u64.max_value(), back: u64.max_value() }, place: -1 }
-
-// Leaves out the names that a simple row can't spell.
-pub fn Names.new(names: [Text]) -> Names {
-  // The table is sparse, since a collision costs a mispredicted branch on many rows.
-  var slots = List.filled(1 << max(12, (4 * names.size).bit_width()), empty_slot)
-  for place, name in names {
-    if name.size > cell_bytes or name.has(',') or name.has('"') { continue }
-    padded = concat([" ".repeat(cell_bytes - name.size), name])
-    key = name_key(padded.load_le64(0), padded.load_le64(8), name.size)
-    var at = Int(key.hash()) % slots.size
-    while slots[at].place >= 0 { at = (at + 1) % slots.size }
-    slots[at] = Slot { key, place }
-  }
-
-  Names { slots }
-}
-
-// Returns -1 if there's no such name.
-inline fn Names.place_of(self, key: Cell, hash: u32) -> Int {
-  var at = Int(hash) & (@slots.size - 1)
-  while @slots[at].key != key and @slots[at].place >= 0 {
-    hint.cold_path()
-    at = (at + 1) & (@slots.size - 1)
-  }
-
-  @slots[at].place
-}
-
-// Turns eight digits into two numbers of four, with the first in the low half.
-inline fn digits_in_fours(digits: u64) -> u64 {
-  pairs = ((digits *% ((10 << 8) + 1)) >> 8) & 0x00ff_00ff_00ff_00ff
-  ((pairs *% ((100 << 16) + 1)) >> 16) & 0x0000_ffff_0000_ffff
-}
-
-inline fn join_fours(fours: u64, scale: u64) -> u64 { ((fours *% ((scale << 32) + 1)) >> 32) }
-
-// Returns a number in thousandths, or -1 unless it's digits with up to three decimal places.
-inline fn thousandths(front_word: u64, back_word: u64, size: Int) -> Int {
-  cell = Cell.new(front_word, back_word, size, '0')
-  point = u64('.' ^ '0')
-
-  // The cell is moved up to make room for the rest of ".000", and its point becomes a 0.
-  missing: u64 = if (cell.back & (0xff << 32)) == point << 32 {
-    0
-  } else if (cell.back & (0xff << 40)) == point << 40 {
-    1
-  } else if (cell.back & (0xff << 48)) == point << 48 {
-    2
-  } else {
-    4
-  }
-
-  shift = Int((missing <<% 3) & 63)
-  front = (cell.front >> shift) | ((cell.back <<% 1) <<% (63 - shift))
-  back = (cell.back >> shift) ^ (if missing == 4 { 0 } else { point << 32 })
-
-  above_nine = each_byte * (0x80 - 10)
-  non_digits = (front | (front +% above_nine) | back | (back +% above_nine)) & (each_byte * 0x80)
-  full_size = size +% Int.wrap(missing)
-  value = (join_fours(digits_in_fours(front), 10_000) *% 10_000_000)
-    +% join_fours(digits_in_fours(back), 1000)
-  if (non_digits == 0) & ("0.000".size <= full_size) & (full_size <= cell_bytes) {
-    Int.wrap(value)
-  } else {
-    -1
-  }
-}
-
-// One cell of each row, as the bytes that end with it. Sizes are found by subtracting `ends`.
-type Column {
-  bytes: [u8; batch_rows * cell_bytes] = [0; batch_rows * cell_bytes],
-  ends: [u8; batch_rows] = [0; batch_rows],
-}
-
 type RowNumber = Int where 0 <= it < batch_rows
 
-inline fn Column.set(edit self, row: RowNumber, padded_line: [u8], end: Int) {
-  require padded_line.size == cell_bytes + 64, 0 <= end <= 64
+// A number is loaded as 16 bytes that are laid out like this, so its point has a fixed place.
+const template = "000000000000.000"
+const max_whole_digits = 12
 
-  @bytes[row * cell_bytes..(row + 1) * cell_bytes].copy_from(padded_line[end..end + cell_bytes])
-  @ends[row] = u8(end)
+type WholeDigits = Int where 1 <= it <= max_whole_digits
+
+// Sixteen bytes of one cell from each row, and where that cell ends in its line.
+type Column {
+  bytes: [u8; batch_rows * 16] = [0; batch_rows * 16],
+  ends: [Int; batch_rows] = [0; batch_rows],
 }
 
-inline fn Column.front(self, row: RowNumber) -> u64 { @bytes.load_le64(row * cell_bytes) }
+inline fn Column.set(edit self, row: RowNumber, bytes: [u8], end: Int) {
+  require bytes.size >= 16
 
-inline fn Column.back(self, row: RowNumber) -> u64 { @bytes.load_le64(row * cell_bytes + 8) }
+  @bytes[row * 16..(row + 1) * 16].copy_from(bytes[..16])
+  @ends[row] = end
+}
+
+inline fn Column.front(self, row: RowNumber) -> u64 { @bytes.load_le64(row * 16) }
+
+inline fn Column.back(self, row: RowNumber) -> u64 { @bytes.load_le64(row * 16 + 8) }
+
+// Turns the eight digits of each word into two numbers of four, with the first in the low half.
+// Each multiplication adds a lane's low half, scaled, to its high half.
+inline fn in_fours(words: [u64; lanes]) -> [u64; lanes] {
+  var digits = [u8(0); 8 * lanes], pairs = [u8(0); 8 * lanes], fours = [u8(0); 8 * lanes]
+  for k in 0..lanes { digits.store_le64(8 * k, words[k]) }
+  for k in 0..4 * lanes {
+    pairs.store_le16(2 * k, (digits.load_le16(2 * k) *% ((10 << 8) + 1)) >> 8)
+  }
+
+  for k in 0..2 * lanes {
+    fours.store_le32(4 * k, (pairs.load_le32(4 * k) *% ((100 << 16) + 1)) >> 16)
+  }
+
+  var out = [u64(0); lanes]
+  for k in 0..lanes { out[k] = fours.load_le64(8 * k) }
+  out
+}
+
+inline fn join_fours(fours: u64, scale: u64) -> u64 {
+  ((fours & 0xffff_ffff) *% scale) +% (fours >> 32)
+}
+
+// Reads a vector of the column's numbers in thousandths. Gives -1 for any that isn't `whole_digits`
+// digits, with up to three decimal places. `before` is the column to the left.
+inline fn Column.numbers(
+  self,
+  before: Column,
+  first_row: Size,
+  whole_digits: WholeDigits,
+) -> [Int; lanes] {
+  require first_row + lanes <= batch_rows
+
+  unused_bits = 8 * (max_whole_digits - whole_digits)
+  front_mask = if unused_bits < 64 { u64.max_value() <<% unused_bits } else { 0 }
+  back_mask = u64.max_value() <<% max(unused_bits - 64, 0)
+
+  // Taking away the template leaves each digit's value, and a zero for the point.
+  var fronts = [u64(0); lanes], backs = [u64(0); lanes], rests = [u64(0); lanes]
+  for k in 0..lanes {
+    row = first_row + k
+    rests[k] = u64.wrap(@ends[row] -% before.ends[row] -% (whole_digits + 1))
+    rest_mask = u64.max_value() >> Int((32 -% (rests[k] <<% 3)) & 63)
+    fronts[k] = (@front(row) ^ template.load_le64(0)) & front_mask
+    backs[k] = (@back(row) ^ template.load_le64(8)) & back_mask & rest_mask
+  }
+
+  high = in_fours(fronts)
+  low = in_fours(backs)
+  var numbers = [0; lanes]
+  for k in 0..lanes {
+    // These sums set the top bit of a digit that's above 9, or of a point that's above 0.
+    front_faults = fronts[k] | (fronts[k] +% 0x7676_7676_7676_7676)
+    back_faults = backs[k] | (backs[k] +% 0x7676_767f_7676_7676)
+    is_simple = (((front_faults | back_faults) & 0x8080_8080_8080_8080) == 0)
+      & (rests[k] <= u64(".000".size))
+      & (rests[k] != u64(".".size))
+    number = ((join_fours(high[k], 10_000) & 0xffff_ffff) *% 10_000_000) +% join_fours(low[k], 1000)
+    numbers[k] = if is_simple { Int.wrap(number) } else { -1 }
+  }
+
+  numbers
+}
 
 // Each stage of scanning runs over a whole batch of rows, which is small enough to stay in cache.
 // Row r is at `starts[r]..starts[r + 1]`, and has a negative number unless its shape is simple.
@@ -149,10 +117,23 @@ simd fn Batch.scan(edit self, text: [u8], start: Size, end: Size) -> Size {
   claim result <= batch_rows
 
   count = @find_lines(text, start, end)
-  for row in 0..count { @cut_line(row, text) }
-  for row in 0..batch_rows by lanes { @convert(row) }
+  first_cell = after_comma(text[start..@starts[1]])
+  first_digits = count_whole_digits(first_cell)
+  second_digits = count_whole_digits(after_comma(first_cell))
+  for row in 0..count { @cut_line(row, text, first_digits, second_digits) }
+  for row in 0..count by lanes { @convert(row, first_digits, second_digits) }
   count
 }
+
+inline fn after_comma(text: [u8]) -> [u8] { text.cut(',').1 else text }
+
+// A column's numbers seldom change their width, so the whole batch is taken to have its first
+// row's.
+inline fn count_whole_digits(text: [u8]) -> WholeDigits {
+  text.skip(0, digit_bytes).clamp(1, max_whole_digits)
+}
+
+const digit_bytes = ascii_set("0123456789")
 
 inline fn Batch.find_lines(edit self, text: [u8], start: Size, end: Size) -> Size {
   claim result <= batch_rows
@@ -186,40 +167,54 @@ inline fn Batch.find_lines(edit self, text: [u8], start: Size, end: Size) -> Siz
 }
 
 // Too many commas leave one in a number, and too few give a cell a size below one.
-inline fn Batch.cut_line(edit self, row: RowNumber, text: [u8]) {
+inline fn Batch.cut_line(
+  edit self,
+  row: RowNumber,
+  text: [u8],
+  first_digits: WholeDigits,
+  second_digits: WholeDigits,
+) {
+  // A number's 16 bytes begin this far before the comma that precedes it, less its whole digits.
+  lead = max_whole_digits - 1
   start = Int(@starts[row])
-  padded = text[start - cell_bytes..start + 64]
-  commas = bitmask_x64(k => padded[cell_bytes + k] == ',')
-  newline = Int(min(@starts[row + 1] -% @starts[row] -% 1, 64))
-  @name_cells.set(row, padded, first_set_bit(commas))
-  @first_cells.set(row, padded, first_set_bit(clear_first_set_bit(commas)))
-  @second_cells.set(row, padded, max(newline - Int(padded[cell_bytes + newline - 1] == '\r'), 0))
+  padded = text[start - lead..start + margin - lead]
+  commas = bitmask_x64(k => padded[lead + k] == ',')
+  first_comma = first_set_bit(commas)
+  second_comma = first_set_bit(clear_first_set_bit(commas))
+  newline = Int(@starts[row + 1]) - start - 1
+  @name_cells.set(row, padded[lead..], first_comma)
+  @first_cells.set(row, padded[first_comma + first_digits..], second_comma)
+  @second_cells.set(
+    row,
+    padded[second_comma + second_digits..],
+    newline - Int(padded[lead - 1 + (newline & 63)] == '\r'),
+  )
 }
 
-inline fn Batch.convert(edit self, first_row: Size) {
+inline fn Batch.convert(
+  edit self,
+  first_row: Size,
+  first_digits: WholeDigits,
+  second_digits: WholeDigits,
+) {
   require first_row + lanes <= batch_rows
 
-  var firsts = [0; lanes], seconds = [0; lanes], fronts = [u64(0); lanes], backs = [u64(0); lanes]
-  var hashes = [u64(0); lanes]
+  var firsts = @first_cells.numbers(@name_cells, first_row, first_digits)
+  seconds = @second_cells.numbers(@first_cells, first_row, second_digits)
+  var fronts = [u64(0); lanes], backs = [u64(0); lanes], hashes = [u32(0); lanes]
   for k in 0..lanes {
     row = first_row + k
-    name_end = Int(@name_cells.ends[row])
-    first_end = Int(@first_cells.ends[row])
-    second_end = Int(@second_cells.ends[row])
-    key = name_key(@name_cells.front(row), @name_cells.back(row), name_end)
-    first = thousandths(@first_cells.front(row), @first_cells.back(row), first_end - name_end - 1)
-    second =
-      thousandths(@second_cells.front(row), @second_cells.back(row), second_end - first_end - 1)
-    firsts[k] = if name_end <= cell_bytes { first } else { -1 }
-    seconds[k] = second
+    size = @name_cells.ends[row]
+    key = Key.new(@name_cells.front(row), @name_cells.back(row), size)
     (fronts[k], backs[k], hashes[k]) = (key.front, key.back, key.hash())
+    firsts[k] = if size <= max_name_bytes { firsts[k] } else { -1 }
   }
 
-  for k in 0..lanes {
-    row = first_row + k
-    (@firsts[row], @seconds[row]) = (firsts[k], seconds[k])
-    (@key_fronts[row], @key_backs[row], @hashes[row]) = (fronts[k], backs[k], u32.wrap(hashes[k]))
-  }
+  @firsts[first_row..first_row + lanes].copy_from(firsts)
+  @seconds[first_row..first_row + lanes].copy_from(seconds)
+  @key_fronts[first_row..first_row + lanes].copy_from(fronts)
+  @key_backs[first_row..first_row + lanes].copy_from(backs)
+  @hashes[first_row..first_row + lanes].copy_from(hashes)
 }
 
 // A sensor's place, and two numbers in thousandths.
@@ -237,14 +232,13 @@ pub inline fn scan_rows<E>(
   read_other: fn([u8]) -> Row? fails E,
   handle: fn(Row, Size) fails E,
 ) -> Size {
-  require margin <= start <= end <= text.size - margin
+  require margin <= start <= end <= text.size - margin, start == end or text[end - 1] == '\n'
 
   var batch = Batch {}, at = start, line = first_line
   while at < end {
     count = batch.scan(text, at, end)
-    if count == 0 { panic("the text ends with a newline") }
     for r in 0..count {
-      key = Cell { front: batch.key_fronts[r], back: batch.key_backs[r] }
+      key = Key { front: batch.key_fronts[r], back: batch.key_backs[r] }
       var row = Row {
         place: names.place_of(key, batch.hashes[r]),
         first: batch.firsts[r],

@@ -23,6 +23,12 @@ printf 'sensor,blocked_s,cleared_s\nA,0,0.7\nA,1,1.5\nB,10,11.2\n' > events.csv
 expect_exit 0 "$PROGRAM" sensors.csv events.csv --report entries
 expect_text out 'A,B,merged,2 3,4,0.000,575'
 
+# A pipe can't be read twice, whether its rows are valid or not.
+cat events.csv | expect_exit 0 "$PROGRAM" sensors.csv /dev/stdin --report entries
+expect_text out 'A,B,merged,2 3,4,0.000,575'
+{ cat events.csv; echo A,x,1; } | expect_exit 1 "$PROGRAM" sensors.csv /dev/stdin
+expect_text err 'on line 5'
+
 expect_exit 1 "$PROGRAM" events.csv sensors.csv
 expect_text err 'in the sensors file'
 

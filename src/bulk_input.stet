@@ -1,0 +1,203 @@
+// Reads a large input quickly, in stripes of the file that are scanned on all cores. It either
+// gives what input.stet would, or fails. Then input.stet has to read it, and explains what's wrong,
+// if anything is.
+import cores
+import csv
+import ./conveyor { Conveyor, Sensor }
+import ./event_log { EventLog, Packer }
+import ./input { EventRow, Places, SpeedChange, SpeedRow, put_in_order, read_sensors, set_speeds }
+import ./row_scanner { Row, margin, scan_rows }
+import ./sensor_names { Names }
+import ./units { MetersPerSecond, Seconds, Speed, Time }
+
+// The input is invalid, or it has a row that isn't one line of ordinary length.
+pub data Declined {}
+
+// A stripe is one core's job, and it's read a window at a time so that the text stays in cache.
+pub data Sizes { stripe: Size = 4 << 20, window: Size = 256 << 10 } where stripe > 0 and window > 0
+
+// The lines that begin in `start..end`.
+type Stripe { start: Size, end: Size }
+
+// Fills the buffer from an offset in a file, or as much as it can, and returns the number of bytes.
+pub fn read_from_bytes(contents: [u8], offset: Int, edit buffer: [u8]) -> Int {
+  bytes = contents[min(offset, contents.size)..].first_items(buffer.size)
+  buffer[..bytes.size].copy_from(bytes)
+  bytes.size
+}
+
+// What's needed to read any of a file's lines.
+type Layout { header: List<u8>, names: Names, places: Places }
+
+fn Layout.new<E>(
+  usual_header: Str,
+  places: Places,
+  sizes: Sizes,
+  read_at: fn(Int, edit [u8]) -> Int fails E,
+) -> Layout {
+  var window = List.filled(sizes.window, u8(0))
+  size = read_at(0, edit window)
+  header = window[..1 + (window[..size].find('\n') else fail Declined {})]
+
+  // With other columns no row is simple, so the scanner is given no names to recognize.
+  is_usual =
+    header.trim_end() == usual_header.bytes or header.trim_end() == "\u{feff}{usual_header}".bytes
+  layout = Layout {
+    header: copy header,
+    names: Names.new(if is_usual { places.keys() } else { [] }),
+    places,
+  }
+
+  _ = layout.csv_reader()
+  layout
+}
+
+fn Layout.csv_reader(self) -> csv.LineReader {
+  var reader = csv.named_line_reader(',')
+  if reader.add_line(@header) is not :need_input or reader.names.is_empty() { fail Declined {} }
+  reader
+}
+
+// Passes the stripe's rows to `handle`, with lines counted from 0, and returns the number of lines.
+inline fn Layout.each_row<Record: csv.Csv + Owned, E>(
+  self,
+  stripe: Stripe,
+  sizes: Sizes,
+  read_at: fn(Int, edit [u8]) -> Int fails E,
+  parts: fn(Record) -> (Text, Int, Int),
+  handle: fn(Row, Size) fails Declined,
+) -> Size {
+  var reader = @csv_reader(), line: Size = 0
+  each_window(stripe, sizes.window, read_at, (text, start, end) => {
+    line = scan_rows(text, start, end, line, @names, other => {
+      (name, first, second) = parts(try decode<Record>(edit reader, other))
+      Row { place: @places.get(name) else fail Declined {}, first, second }
+    }, handle)
+  })
+
+  line
+}
+
+// Returns none for a blank line.
+fn decode<Record: csv.Csv + Owned>(edit reader: csv.LineReader, line: [u8]) -> Record? {
+  match reader.add_line(line) {
+    :row => reader.decode<Record>(csv.RecordOptions { trim_cells: true }) catch _ {
+      fail Declined {}
+    }
+    :need_input if not reader.is_mid_row() => none
+    :need_input | :invalid(_) => fail Declined {}
+  }
+}
+
+// Passes the stripe's lines to `handle`, many at a time, as a range of a text that has margins.
+inline fn each_window<E>(
+  stripe: Stripe,
+  size: Size,
+  read_at: fn(Int, edit [u8]) -> Int fails E,
+  handle: fn([u8], Size, Size) fails E,
+) {
+  // Each window begins with the end of a line that has been dealt with.
+  var text = List.filled(margin + size + margin, u8(0)), offset = stripe.start - 1
+  while offset + 1 < stripe.end {
+    var end = margin + read_at(offset, edit text[margin..margin + size])
+    if end < margin + size {
+      // The last line needs no ending, but a CR alone isn't one.
+      if text[end - 1] == '\r' { fail Declined {} }
+      text[end] = '\n'
+      end += 1
+    }
+
+    window = text[margin..end]
+    stripe_end = min(stripe.end - 1 - offset, window.size)
+    first = window.find('\n') else fail Declined {}
+    last = if window[stripe_end..].find('\n') is some(at) {
+      stripe_end + at
+    } else {
+      window.find_last('\n') else first
+    }
+
+    if last == 0 { fail Declined {} }
+    handle(text, margin + first + 1, margin + last + 1)
+    offset += last
+  }
+}
+
+// The events in one stripe, by the place of each sensor that has any.
+type Events { line_count: Size, logs: List<(Size, EventLog)> }
+
+fn read_events<E>(
+  layout: Layout,
+  stripe: Stripe,
+  sizes: Sizes,
+  read_at: fn(Int, edit [u8]) -> Int fails E,
+) -> Events {
+  var packers = List.filled(layout.places.size, Packer.new())
+  line_count = layout.each_row<EventRow>(
+    stripe,
+    sizes,
+    read_at,
+    row => (row.sensor, row.blocked_s.units, row.cleared_s.units),
+    (row, line) => {
+      if row.second <= row.first or Time.of(Seconds.units(row.second)) is none { fail Declined {} }
+      packers[row.place].add(row.first, row.second, line)
+    },
+  )
+
+  var logs = List<(Size, EventLog)>()
+  for place, packer in take packers {
+    log = packer.finish()
+    if log.size > 0 { logs.push((place, log)) }
+  }
+
+  Events { line_count, logs }
+}
+
+fn read_speeds(text: Str, places: Places, sizes: Sizes, edit sensors: [Sensor]) {
+  layout = Layout.new(
+    "sensor,time_s,speed_m_s",
+    places,
+    sizes,
+    (offset, edit buffer) => read_from_bytes(text, offset, edit buffer),
+  )
+  var changes_by_sensor = List.filled(sensors.size, List<SpeedChange>())
+  _ = layout.each_row<SpeedRow>(
+    Stripe { start: layout.header.size, end: text.size },
+    sizes,
+    (offset, edit buffer) => read_from_bytes(text, offset, edit buffer),
+    row => (row.sensor, row.time_s.units, row.speed_m_s.units),
+    (row, line) => changes_by_sensor[row.place].push(SpeedChange {
+      time: Time.of(Seconds.units(row.first)) else fail Declined {},
+      speed: Speed.of(MetersPerSecond.units(row.second)) else fail Declined {},
+      line: line + 2,
+    }),
+  )
+
+  set_speeds(changes_by_sensor, edit sensors)
+}
+
+// `read_at` reads from the events file, as `read_from_bytes` does from memory.
+pub fn read_in_bulk<E: Copy>(
+  sensors_csv: Str,
+  speeds_csv: Str?,
+  events_size: Size,
+  sizes: Sizes,
+  read_at: concurrent fn(Int, edit [u8]) -> Int fails E,
+) -> Conveyor {
+  var (sensors, places) = read_sensors(sensors_csv)
+  if speeds_csv is some(text) { read_speeds(text, places, sizes, edit sensors) }
+
+  layout = Layout.new("sensor,blocked_s,cleared_s", places, sizes, read_at)
+  var stripes = List<Stripe>()
+  for start in layout.header.size..events_size by sizes.stripe {
+    stripes.push(Stripe { start, end: min(start + sizes.stripe, events_size) })
+  }
+
+  var first_line: Size = 2
+  for events in take cores.map(stripes, stripe => read_events(layout, stripe, sizes, read_at)) {
+    for (place, log) in take events.logs { sensors[place].events.append(log, first_line) }
+    first_line += events.line_count
+  }
+
+  put_in_order(edit sensors)
+  Conveyor { sensors }
+}
