@@ -1,6 +1,6 @@
 // A belt's odometer. Measuring in distance traveled, and not in time, makes a bag's length and
 // spacing the same whether the belt runs fast, slows down or stops.
-import ./units { Meters, Speed, Time }
+import ./units { Meters, Seconds, Speed, Time }
 
 // A period of constant speed, which lasts until the next one starts. The distance that was traveled
 // before it is kept in micrometers, so that rounding errors don't build up.
@@ -27,4 +27,37 @@ pub fn Belt.change_speed(edit self, time: Time, speed: Speed) {
 pub fn Belt.traveled(self, time: Time) -> Meters {
   stretch = @stretches[@stretches.partition_point(each => each.start <= time) - 1]
   Meters.units(stretch.micrometers_at(time) / 1000)
+}
+
+// Returns `traveled` in millimeters, for times in milliseconds that are in order.
+pub simd fn Belt.readings(self, times: [Int]) -> List<Int> {
+  var readings = List.filled(times.size, 0), done: Size = 0, next: Size = 0
+  while done < times.size {
+    start = times[done]
+    next += count_leading(@stretches[next..], stretch => stretch.start.units <= start)
+    stretch = @stretches[next - 1]
+    micrometers = stretch.micrometers_at(Seconds.units(start))
+
+    // Vectors divide only 32 bits, so each group of times is measured from its first, and ends
+    // before that would wrap.
+    longest = (Int(u32.max_value()) - 999) / max(stretch.speed.units, 1)
+    end = min(start + longest, @stretches.get(next)?.start.units else Int.max_value())
+    group = times[done..done + count_leading(times[done..], time => time < end)]
+    (base, rest, speed) = (micrometers / 1000, u32(micrometers % 1000), u32(stretch.speed.units))
+    edit group_readings = readings[done..done + group.size]
+    for at, time in group {
+      group_readings[at] = base +% Int((rest +% (u32.wrap(time -% start) *% speed)) / 1000)
+    }
+
+    done += group.size
+  }
+
+  readings
+}
+
+// A binary search that's quicker the nearer its answer is to the start.
+inline fn count_leading<T>(items: [T], test: fn(T) -> Bool) -> Size {
+  var bound: Size = 1
+  while bound < items.size and test(items[bound]) { bound *= 8 }
+  items.first_items(bound).partition_point(test)
 }

@@ -1,4 +1,4 @@
-import ./units { MetersPerSecond, Seconds }
+import ./units { MetersPerSecond }
 
 test "a stopped belt travels nowhere" {
   var belt = Belt.new(2)
@@ -23,4 +23,27 @@ test "the odometer agrees with adding up each millisecond" (periods: List<(u8, u
       expect belt.traveled(Seconds.units(now)).units == micrometers / 1000
     }
   }
+}
+
+test "readings in bulk are the odometer's" (periods: List<(u32, u32)>, waits: List<u32>) {
+  var belt = Belt.new(100), start = 0, times = List<Int>(), now = 0
+  for (milliseconds, speed) in periods {
+    start += milliseconds >> (milliseconds % 32)
+    belt.change_speed(Seconds.units(start), MetersPerSecond.units(speed % 100_001))
+  }
+
+  for wait in waits {
+    now += wait >> (wait % 32)
+    times.push(now)
+  }
+
+  expect belt.readings(times) == times.map(time => belt.traveled(Seconds.units(time)).units)
+}
+
+test "readings are right on both sides of where 32 bits would wrap" {
+  var belt = Belt.new(0.999)
+  belt.change_speed(0.001, each(0, 0.001, 1.5, 100))
+  wrap = (1 << 32) / max(belt.stretches[1].speed.units, 1)
+  times = [1] + List.filled_by(2000, at => wrap - 1500 + at)
+  expect belt.readings(times) == times.map(time => belt.traveled(Seconds.units(time)).units)
 }

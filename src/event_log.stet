@@ -80,6 +80,41 @@ pub fn EventLog.event(self, index: Size) -> Event {
   cursor.event()
 }
 
+// Returns the times when events `first..end` blocked the beam, and those when they cleared it.
+pub fn EventLog.times(self, first: Size, end: Size) -> (List<Int>, List<Int>) {
+  var blocked = List.filled(end - first, 0), cleared = List.filled(end - first, 0)
+  @each_run(first, end, (at, start, steps) => {
+    (blocked[at], cleared[at]) = (start.blocked, start.cleared)
+    unpack_times(start.cleared, steps, edit blocked[at + 1..], edit cleared[at + 1..])
+  })
+
+  (blocked, cleared)
+}
+
+// A run is too short to take a time near the end of an Int's range.
+fn unpack_times(start: Int, steps: [Step], edit blocked: [Int], edit cleared: [Int]) {
+  require blocked.size >= steps.size, cleared.size >= steps.size
+
+  var time = start
+  for at, step in steps {
+    blocked[at] = time +% Int(time_clear(step))
+    time = time +% Int(time_clear(step) + time_blocked(step))
+    cleared[at] = time
+  }
+}
+
+// Passes each run's share of events `first..end` to `visit`, as the number of those before it, its
+// first event and the steps to the rest.
+inline fn EventLog.each_run(self, first: Size, end: Size, visit: fn(Size, Cursor, [Step])) {
+  var cursor = Cursor {}, index = first
+  while index < end {
+    cursor.seek(self, index)
+    steps = @runs[cursor.run].steps[cursor.steps_taken..].first_items(end - index - 1)
+    visit(index - first, cursor, steps)
+    index += 1 + steps.size
+  }
+}
+
 fn EventLog.run_of(self, index: Size) -> Size {
   require index < @size
 

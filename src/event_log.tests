@@ -40,6 +40,14 @@ test "a cursor can move anywhere" (seed: Int, hops: List<i8>) {
   }
 }
 
+test "any range of times can be unpacked" (seed: Int, start: u16, count: u16) {
+  events = random_events(seed)
+  first = Int(start) % (events.size + 1)
+  range = events[first..].first_items(count)
+  expect EventLog.new(events).times(first, first + range.size)
+    == (range.map(event => event.blocked.units), range.map(event => event.cleared.units))
+}
+
 test "a later log's lines are counted on" (first_seed: Int, second_seed: Int) {
   (first, second) = (random_events(first_seed), random_events(second_seed))
   var log = EventLog.new(first)

@@ -2,7 +2,8 @@
 import parallel
 import ./alignment { Entry, align }
 import ./conveyor { Conveyor, Sensor }
-import ./pairing { Shadow, longest_length, widest_gap }
+import ./pairing { Shadow }
+import ./shadows { arrival_shadows, departure_shadows }
 import ./units { Distance, Meters, Time }
 
 // `reach` is the farthest that a bag can be from where it's due and still be recognized.
@@ -54,8 +55,8 @@ fn reconcile_section(
   recording: Recording,
   settings: Settings,
 ) -> Section {
-  departures = departure_shadows(from, to)
-  arrivals = arrival_shadows(to)
+  departures = departure_shadows(from, to, 0, from.events.size).list()
+  arrivals = arrival_shadows(to, 0, to.events.size).list()
 
   // A bag isn't expected at a sensor that it would have passed outside the recording.
   tolerance = settings.tolerance.units
@@ -112,43 +113,4 @@ fn lag_of(entry: Entry, departures: [Shadow], arrivals: [Shadow]) -> Meters? {
   departure = try entry.departures_in(departures).first()
   arrival = try entry.arrivals_in(arrivals).first()
   Meters.units(arrival.position - departure.position)
-}
-
-fn departure_shadows(from: Sensor, to: Sensor) -> List<Shadow> {
-  distance = to.position - from.position
-  var shadows = List<Shadow>()
-  for event in from.events.events() {
-    length = from.length_of(event)
-
-    // A long bag on a short section can reach the second beam while it still blocks the first.
-    left = if length * 2 > distance { event.blocked } else { event.cleared }
-    push_shadow(edit shadows, left, to.belt.traveled(event.blocked) + distance, length)
-  }
-
-  shadows
-}
-
-fn arrival_shadows(to: Sensor) -> List<Shadow> {
-  var shadows = List<Shadow>()
-  for event in to.events.events() {
-    push_shadow(edit shadows, event.blocked, to.belt.traveled(event.blocked), to.length_of(event))
-  }
-
-  shadows
-}
-
-fn push_shadow(edit shadows: List<Shadow>, time: Time, position: Meters, length: Meters) {
-  // A slower belt can leave a bag due before the one ahead has passed. They'll touch, with no gap.
-  gap = if shadows.last() is some(ahead) {
-    (position.units - ahead.tail()).clamp(0, widest_gap)
-  } else {
-    widest_gap
-  }
-
-  shadows.push(Shadow {
-    time: time.units,
-    position: position.units,
-    length: min(length.units, longest_length),
-    gap,
-  })
 }
