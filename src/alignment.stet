@@ -1,92 +1,157 @@
 // Finds the cheapest way to account for two neighboring sensors' events.
 import ./band { Band }
 import ./diagonals
-import ./pairing { Move, Reach, Shadow, cost_of }
+import ./pairing { Move, Reach, cost_of, pair_cost, unmatched_cost }
+import ./shadows { Shadows }
 
-// A move, with the first departure and the first arrival that it uses. If it uses none of one
-// sensor's events, it has the index of the next one.
-pub data Entry { move: Move, departure: Size, arrival: Size }
+// `count` entries in a row that make the same move, with the first departure and the first arrival
+// that they use. If they use none of one sensor's events, it's the index of the next one. Only
+// pairs come more than one to a span.
+pub data Span { move: Move, departure: Size, arrival: Size, count: Size }
 
-pub fn Entry.departures_in<T>(self, departures: [T]) -> [T] {
-  departures[@departure..@departure + @move.departures]
+pub inline fn Span.departure_end(self) -> Int { @departure + @count * @move.departures }
+
+pub inline fn Span.arrival_end(self) -> Int { @arrival + @count * @move.arrivals }
+
+pub spec fn uses_departure(span: Span, index: Int) -> Bool {
+  span.departure <= index < span.departure_end()
 }
 
-pub fn Entry.arrivals_in<T>(self, arrivals: [T]) -> [T] {
-  arrivals[@arrival..@arrival + @move.arrivals]
+pub spec fn uses_arrival(span: Span, index: Int) -> Bool {
+  span.arrival <= index < span.arrival_end()
 }
 
-pub fn Entry.cost(self, departures: [Shadow], arrivals: [Shadow]) -> Int {
-  cost_of(@departures_in(departures), @arrivals_in(arrivals))
-}
+// `lags` and `costs` have an item for each entry that uses both sensors' events. A lag is how far
+// the first shadow's front arrived behind where it was due.
+pub data Alignment { spans: List<Span>, lags: List<i32>, costs: List<i32> }
 
-pub spec fn uses_departure(entry: Entry, index: Int) -> Bool {
-  entry.departure <= index < entry.departure + entry.move.departures
-}
-
-pub spec fn uses_arrival(entry: Entry, index: Int) -> Bool {
-  entry.arrival <= index < entry.arrival + entry.move.arrivals
-}
-
-// Both lists have to be in order of time and of position. The entries are in that order too.
-pub fn align(departures: [Shadow], arrivals: [Shadow], reach: Reach) -> List<Entry> {
+// Both sensors' shadows have to be in order of time and of position. So are the spans.
+pub fn align(departures: Shadows, arrivals: Shadows, reach: Reach) -> Alignment {
   // Every event is used exactly once, and no other index is used at all.
-  claim every i: Int {
-    result.count(entry => uses_departure(entry, i)) == Int(0 <= i < departures.size)
+  tested claim every i: Int {
+    result.spans.count(span => uses_departure(span, i)) == Int(0 <= i < departures.size())
   }
 
-  claim every j: Int {
-    result.count(entry => uses_arrival(entry, j)) == Int(0 <= j < arrivals.size)
+  tested claim every j: Int {
+    result.spans.count(span => uses_arrival(span, j)) == Int(0 <= j < arrivals.size())
   }
 
   // No bag arrives before it left.
-  claim every entry in result { goes_forward(entry, departures, arrivals) }
+  tested claim every span in result.spans { goes_forward(span, departures, arrivals) }
 
-  band = Band.new(departures, arrivals, reach)
-  filled = diagonals.fill(departures, arrivals, band)
-  entries = trace_back(departures.size, arrivals.size, band, filled.last_moves)
-  if not entries.all(entry => goes_forward(entry, departures, arrivals)) {
-    panic("a bag arrives after it left")
-  }
+  (departure_list, arrival_list) = (departures.list(), arrivals.list())
+  band = Band.new(departure_list, arrival_list, reach)
+  filled = diagonals.fill(departure_list, arrival_list, band)
+  spans = trace_back(departures.size(), arrivals.size(), (row, column) => {
+    Move.all[Int(filled.last_moves[band.cell(row, column)])]
+  })
 
-  if u32.wrap(entries.sum(entry => entry.cost(departures, arrivals))) != filled.low_cost_bits {
-    panic("the entries cost what the table says")
-  }
-
-  entries
+  measure(spans, departures, arrivals, filled.low_cost_bits)
 }
 
-fn goes_forward(entry: Entry, departures: [Shadow], arrivals: [Shadow]) -> Bool {
-  entry.departures_in(departures).all(departure => {
-    entry.arrivals_in(arrivals).all(arrival => departure.time < arrival.time)
-  })
+spec fn goes_forward(span: Span, departures: Shadows, arrivals: Shadows) -> Bool {
+  every k in 0..span.count {
+    every i in 0..span.move.departures {
+      every j in 0..span.move.arrivals {
+        departures.times[span.departure + k + i] < arrivals.times[span.arrival + k + j]
+      }
+    }
+  }
 }
 
 // Follows the moves from the table's last cell to its first.
-fn trace_back(rows: Size, columns: Size, band: Band, last_moves: [u8]) -> List<Entry> {
-  claim every i: Int {
-    result.count(entry => uses_departure(entry, i)) == Int(0 <= i < rows)
-  }
-
-  claim every j: Int {
-    result.count(entry => uses_arrival(entry, j)) == Int(0 <= j < columns)
-  }
-
-  var entries = List<Entry>(), row: Size = rows, column: Size = columns
+inline fn trace_back(rows: Size, columns: Size, last_move: fn(Size, Size) -> Move) -> List<Span> {
+  var spans = List<Span>(), row: Size = rows, column: Size = columns
   while row > 0 or column > 0 {
-    invariant every i: Int {
-      entries.count(entry => uses_departure(entry, i)) == Int(row <= i < rows)
+    move = last_move(row, column)
+    var count: Size = 1
+    if move is :pair {
+      most = min(row, column)
+      while count < most and last_move(row - count, column - count) is :pair { count += 1 }
     }
 
-    invariant every j: Int {
-      entries.count(entry => uses_arrival(entry, j)) == Int(column <= j < columns)
-    }
-
-    move = Move.all[Int(last_moves[band.cell(row, column)])]
-    row -= move.departures
-    column -= move.arrivals
-    entries.push(Entry { move, departure: row, arrival: column })
+    row -= count * move.departures
+    column -= count * move.arrivals
+    spans.push(Span { move, departure: row, arrival: column, count })
   }
 
-  entries.reverse()
-  entries
+  spans.reverse()
+  spans
+}
+
+// Works out the lags and the costs, and checks the spans without relying on the table.
+simd fn measure(
+  take spans: List<Span>,
+  departures: Shadows,
+  arrivals: Shadows,
+  low_cost_bits: u32,
+) -> Alignment {
+  size = min(departures.size(), arrivals.size())
+  var lags = List.filled(size, i32(0)), costs = List.filled(size, i32(0))
+  var done: Size = 0, unmatched: Size = 0, is_forward = true
+  for span in spans {
+    Span { move, departure, arrival, count } = span
+    match move {
+      :vanish | :appear => unmatched += 1
+      :pair => {
+        is_forward &= measure_pairs(
+          departures,
+          departure,
+          arrivals,
+          arrival,
+          edit lags[done..done + count],
+          edit costs[done..done + count],
+        )
+        done += count
+      }
+      :merge | :split => {
+        left = [departures.at(departure), departures.at(span.departure_end() - 1)]
+        came = [arrivals.at(arrival), arrivals.at(span.arrival_end() - 1)]
+        is_forward &= max(left[0].time, left[1].time) < min(came[0].time, came[1].time)
+        lags[done] = i32(came[0].position - left[0].position)
+        costs[done] = i32(cost_of(left[..move.departures], came[..move.arrivals]))
+        done += 1
+      }
+    }
+  }
+
+  lags.truncate(done)
+  costs.truncate(done)
+  if not is_forward { panic("a bag arrives after it left") }
+
+  var total = u32.wrap(unmatched * unmatched_cost)
+  for cost in costs { total = total +% u32.wrap(cost) }
+  if total != low_cost_bits { panic("the entries cost what the table says") }
+
+  Alignment { spans, lags, costs }
+}
+
+// Returns true if all of the bags arrived after they left.
+inline fn measure_pairs(
+  departures: Shadows,
+  departure: Size,
+  arrivals: Shadows,
+  arrival: Size,
+  edit lags: [i32],
+  edit costs: [i32],
+) -> Bool {
+  require costs.size == lags.size
+  require departure + lags.size <= departures.size(), arrival + lags.size <= arrivals.size()
+
+  var backward = 0
+  for k in 0..lags.size {
+    (i, j) = (departure + k, arrival + k)
+    backward |= Int(arrivals.times[j] <= departures.times[i])
+
+    // A pair is within reach, so its lag fits.
+    lag = i32.wrap(arrivals.positions[j] -% departures.positions[i])
+    lags[k] = lag
+    costs[k] = pair_cost(
+      arrivals.lengths[j] -% departures.lengths[i],
+      arrivals.gaps[j] -% departures.gaps[i],
+      lag,
+    )
+  }
+
+  backward == 0
 }

@@ -68,3 +68,14 @@ pub fn cost_of(departures: [Shadow], arrivals: [Shadow]) -> Int {
   tail_offset = arrivals[arrivals.size - 1].tail() - departures[departures.size - 1].tail()
   cost + merge_or_split_cost + offset_cost(tail_offset)
 }
+
+// `cost_of` a pair, from the differences between its measures, in a form that suits vectors.
+pub inline fn pair_cost(length_error: i32, gap_error: i32, offset: i32) -> i32 {
+  i32.wrap(
+    (magnitude(length_error) *% length_weight)
+      +% (min(magnitude(gap_error), gap_error_limit) / gap_divisor)
+      +% (min(magnitude(offset), offset_limit) / offset_divisor)
+  )
+}
+
+inline fn magnitude(n: i32) -> u32 { u32.wrap(max(n, 0 -% n)) }

@@ -1,5 +1,4 @@
-import ./alignment { Entry }
-import ./section { Finding }
+import ./section { Entry, Finding }
 
 fn section_of(outcomes: [Outcome]) -> Section {
   entry = Entry { move: :pair, departure: 0, arrival: 0 }

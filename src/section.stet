@@ -1,8 +1,8 @@
 // Works out what happened to the bags between each sensor and the next.
 import parallel
-import ./alignment { Entry, align }
+import ./alignment { align }
 import ./conveyor { Conveyor, Sensor }
-import ./pairing { Shadow }
+import ./pairing { Move, Shadow, cost_of }
 import ./shadows { arrival_shadows, departure_shadows }
 import ./units { Distance, Meters, Time }
 
@@ -21,6 +21,21 @@ pub type Outcome =
   | appeared
   | already_on_belt
   | still_on_belt
+
+// A move, with the first departure and the first arrival that it uses.
+pub data Entry { move: Move, departure: Size, arrival: Size }
+
+pub fn Entry.departures_in<T>(self, departures: [T]) -> [T] {
+  departures[@departure..@departure + @move.departures]
+}
+
+pub fn Entry.arrivals_in<T>(self, arrivals: [T]) -> [T] {
+  arrivals[@arrival..@arrival + @move.arrivals]
+}
+
+fn Entry.cost(self, departures: [Shadow], arrivals: [Shadow]) -> Int {
+  cost_of(@departures_in(departures), @arrivals_in(arrivals))
+}
 
 // `lag` is how far the first shadow's front arrived behind where it was due. A pair
 // `may_hide_bag` if a bag that never arrived was due at its shadow, or if its length changed by
@@ -55,8 +70,9 @@ fn reconcile_section(
   recording: Recording,
   settings: Settings,
 ) -> Section {
-  departures = departure_shadows(from, to, 0, from.events.size).list()
-  arrivals = arrival_shadows(to, 0, to.events.size).list()
+  left = departure_shadows(from, to, 0, from.events.size)
+  came = arrival_shadows(to, 0, to.events.size)
+  (departures, arrivals) = (left.list(), came.list())
 
   // A bag isn't expected at a sensor that it would have passed outside the recording.
   tolerance = settings.tolerance.units
@@ -64,7 +80,17 @@ fn reconcile_section(
     (to.belt.traveled(recording.start) + (to.position - from.position)).units + tolerance
   latest_tail = to.belt.traveled(recording.end).units - tolerance
 
-  entries = align(departures, arrivals, settings.reach.units)
+  var entries = List<Entry>()
+  for span in align(left, came, settings.reach.units).spans {
+    for k in 0..span.count {
+      entries.push(Entry {
+        move: span.move,
+        departure: span.departure + k,
+        arrival: span.arrival + k,
+      })
+    }
+  }
+
   is_hiding_place = find_hiding_places(entries, departures, arrivals, tolerance)
   findings = entries.map(entry => {
     lag = lag_of(entry, departures, arrivals)
