@@ -39,7 +39,7 @@ pub fn Band.new(departures: [Shadow], arrivals: [Shadow], reach: Reach) -> Band 
   Band { partners, diagonals, cell_count }
 }
 
-fn find_partners(departures: [Shadow], arrivals: [Shadow], reach: Reach) -> List<Partners> {
+pub fn find_partners(departures: [Shadow], arrivals: [Shadow], reach: Reach) -> List<Partners> {
   var partners = List<Partners>(), first: Size = 0, end: Size = 0
   partners.reserve(departures.size)
   for departure in departures {
