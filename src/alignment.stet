@@ -13,6 +13,11 @@ pub inline fn Span.departure_end(self) -> Int { @departure + @count * @move.depa
 
 pub inline fn Span.arrival_end(self) -> Int { @arrival + @count * @move.arrivals }
 
+// The number of its entries that use both sensors' events.
+pub inline fn Span.pairings(self) -> Size {
+  if @move is :vanish | :appear { 0 } else { @count }
+}
+
 pub spec fn uses_departure(span: Span, index: Int) -> Bool {
   span.departure <= index < span.departure_end()
 }

@@ -91,6 +91,26 @@ pub fn EventLog.times(self, first: Size, end: Size) -> (List<Int>, List<Int>) {
   (blocked, cleared)
 }
 
+// Returns the number of events whose times pass a test, which all the later ones have to fail.
+pub fn EventLog.partition_point(self, test: fn(Time, Time) -> Bool) -> Size {
+  runs_begun = @runs.partition_point(run => test(run.first.blocked, run.first.cleared))
+  if runs_begun == 0 { return 0 }
+
+  run = @runs[runs_begun - 1]
+  (blocked, cleared) = @times(run.index, run.index + 1 + run.steps.size)
+  var low: Size = 1, high = blocked.size
+  while low < high {
+    middle = (low + high) / 2
+    if test(Seconds.units(blocked[middle]), Seconds.units(cleared[middle])) {
+      low = middle + 1
+    } else {
+      high = middle
+    }
+  }
+
+  run.index + low
+}
+
 // A run is too short to take a time near the end of an Int's range.
 fn unpack_times(start: Int, steps: [Step], edit blocked: [Int], edit cleared: [Int]) {
   require blocked.size >= steps.size, cleared.size >= steps.size

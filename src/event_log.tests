@@ -48,6 +48,13 @@ test "any range of times can be unpacked" (seed: Int, start: u16, count: u16) {
     == (range.map(event => event.blocked.units), range.map(event => event.cleared.units))
 }
 
+test "a log can be searched by time" (seed: Int, milliseconds: u32) {
+  events = random_events(seed)
+  limit = Seconds.units(999_000 + milliseconds % 2_000_000)
+  expect EventLog.new(events).partition_point((_, cleared) => cleared < limit)
+    == events.count(event => event.cleared < limit)
+}
+
 test "a later log's lines are counted on" (first_seed: Int, second_seed: Int) {
   (first, second) = (random_events(first_seed), random_events(second_seed))
   var log = EventLog.new(first)

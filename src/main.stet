@@ -5,8 +5,9 @@ import system
 import ./bulk_input { Sizes, read_from_bytes, read_in_bulk }
 import ./conveyor { Conveyor }
 import ./input { read_conveyor }
+import ./pieces { cut_into_pieces }
 import ./reports
-import ./section { Settings, reconcile }
+import ./section { Settings, reconcile, sections_of }
 import ./units { Distance }
 
 type Report = ranking | journeys | entries
@@ -96,11 +97,13 @@ fn load(options: Options) -> Conveyor {
 
 fn run(options: Options) {
   conveyor = load(options)
-  sections = reconcile(conveyor, Settings { reach: options.reach, tolerance: options.tolerance })
+  settings = Settings { reach: options.reach, tolerance: options.tolerance }
+  sections = sections_of(conveyor, settings)
+  pieces = cut_into_pieces(sections)
   io.with_stdout(write => match options.report {
-    :ranking => write(reports.ranking_table(conveyor, sections))
-    :journeys => reports.write_journeys(conveyor, sections, write)
-    :entries => reports.write_entries(conveyor, sections, write)
+    :ranking => write(reports.ranking_table(sections, pieces))
+    :journeys => reports.write_journeys(conveyor, reconcile(conveyor, settings), write)
+    :entries => reports.write_entries(conveyor, reconcile(conveyor, settings), write)
   }) catch e {
     fail Failure.write_failed("the output is incomplete: {e.text()}")
   }

@@ -1,8 +1,13 @@
-import ./section { Entry, Finding }
+import ./pieces { cut_into_pieces }
+import ./scenes { scene, two_sensors, usual }
+import ./section { sections_of }
 
-fn section_of(outcomes: [Outcome]) -> Section {
-  entry = Entry { move: :pair, departure: 0, arrival: 0 }
-  Section { findings: outcomes.map(outcome => Finding { entry, outcome, lag: none, cost: 0 }) }
+fn tallies_of(line: [List<Outcome>]) -> List<Tally> {
+  List.filled_by(line.size, at => {
+    var counts: Counts = [0; Outcome.all.size]
+    for outcome in line[at] { counts[Int(outcome)] += 1 }
+    Tally.new(at, counts, none)
+  })
 }
 
 fn fault_rate(outcomes: [Outcome]) -> F64 {
@@ -15,23 +20,19 @@ fn fault_rate(outcomes: [Outcome]) -> F64 {
 }
 
 test "each section is ranked once, by its rate and then by its place" (line: List<List<Outcome>>) {
-  order = rank(line.map(outcomes => section_of(outcomes))).map(tally => Int(tally.section))
+  order = rank(tallies_of(line)).map(tally => Int(tally.section))
   expect order == List.filled_by(line.size, at => Int(at)).sorted_by(at => -fault_rate(line[at]))
 }
 
 test "a quiet section that often fails ranks above a busy one with more faults" {
-  busy = section_of(List.filled(97, Outcome.matched) + List.filled(3, Outcome.slipped))
-  quiet = section_of([:matched, :vanished, :still_on_belt])
-  tallies = rank([section_of([]), busy, quiet])
+  busy = List.filled(97, Outcome.matched) + List.filled(3, Outcome.slipped)
+  tallies = rank(tallies_of([[], busy, [:matched, :vanished, :still_on_belt]]))
   expect tallies.map(tally => (tally.section, tally.faults, tally.passages))
     == [(2, 1, 2), (1, 3, 100), (0, 0, 0)]
 }
 
 test "the median lag ignores an outlier, and bags that didn't arrive" {
-  var section = section_of([:matched, :slipped, :vanished, :matched])
-  for (at, millimeters) in [(0, 200), (1, 4000), (3, -100)] {
-    section.findings[at].lag = Meters.units(millimeters)
-  }
-
-  expect rank([section])[0].median_lag == 0.2
+  conveyor = scene(two_sensors, "A,0,1 A,20,21 A,40,41 A,60,61 B,10.2,11.2 B,34,35 B,69.9,70.9")
+  sections = sections_of(conveyor, usual)
+  expect tally_sections(sections, cut_into_pieces(sections))[0].median_lag == 0.2
 }

@@ -3,25 +3,26 @@ import csv
 import unicode
 import ./conveyor { Conveyor }
 import ./event_log { Event }
-import ./ranking { Tally, fault_kinds, rank }
-import ./section { Section }
+import ./ranking { Tally, fault_kinds, rank, tally_sections }
+import ./section { Piece, Reconciled, Section }
 import ./tracking { trace_journeys }
 
 // Returns a table of the sections, with the worst first.
-pub fn ranking_table(conveyor: Conveyor, sections: [Section]) -> Text {
+pub fn ranking_table(sections: [Section], pieces: [Piece]) -> Text {
   var headings: List<Text> = ["section", "faults", "passages"]
   for outcome in fault_kinds { headings.push(outcome.name) }
   headings.push("median lag")
 
   var alignments = List.filled(headings.size, unicode.Align.right)
   alignments[0] = :left
-  rows = rank(sections).map(tally => ranking_row(conveyor, tally))
+  rows =
+    rank(tally_sections(sections, pieces)).map(tally => ranking_row(sections[tally.section], tally))
   unicode.format_table([headings] + rows, alignments)
 }
 
-fn ranking_row(conveyor: Conveyor, tally: Tally) -> List<Text> {
+fn ranking_row(section: Section, tally: Tally) -> List<Text> {
   var cells: List<Text> = [
-    "{conveyor.sensors[tally.section].name} -> {conveyor.sensors[tally.section + 1].name}",
+    "{section.from.name} -> {section.to.name}",
     if tally.passages == 0 {
       "-"
     } else {
@@ -29,13 +30,13 @@ fn ranking_row(conveyor: Conveyor, tally: Tally) -> List<Text> {
     },
     tally.passages.with_commas(),
   ]
-  for outcome in fault_kinds { cells.push(tally.counts[outcome].with_commas()) }
+  for outcome in fault_kinds { cells.push(tally.counts[Int(outcome)].with_commas()) }
   cells.push(if tally.median_lag is some(lag) { "{lag} m" } else { "-" })
   cells
 }
 
 // Lists every entry of every section's alignment, as CSV.
-pub fn write_entries<E>(conveyor: Conveyor, sections: [Section], write: fn([u8]) fails E) {
+pub fn write_entries<E>(conveyor: Conveyor, sections: [Reconciled], write: fn([u8]) fails E) {
   write("from,to,outcome,from_lines,to_lines,lag_m,cost\n")
   names = name_cells(conveyor)
   events = conveyor.sensors.map(sensor => sensor.events.events())
@@ -63,7 +64,7 @@ fn add_lines(edit row: Text, events: [Event]) {
 }
 
 // Lists each bag's steps, as CSV.
-pub fn write_journeys<E>(conveyor: Conveyor, sections: [Section], write: fn([u8]) fails E) {
+pub fn write_journeys<E>(conveyor: Conveyor, sections: [Reconciled], write: fn([u8]) fails E) {
   write("bag,sensor,outcome,line,blocked_s,cleared_s,identity,doubt\n")
   names = name_cells(conveyor)
   events = conveyor.sensors.map(sensor => sensor.events.events())

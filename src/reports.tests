@@ -1,7 +1,8 @@
 import random
+import ./pieces { cut_into_pieces }
 import ./plain_reports { plain_entries, plain_journeys, plain_tallies }
 import ./scenes { chaos, traffic }
-import ./section { Settings, reconcile }
+import ./section { Settings, reconcile, sections_of }
 import ./units { Meters }
 
 fn any_settings(seed: Int) -> Settings {
@@ -20,8 +21,9 @@ fn expect_plain_reports(conveyor: Conveyor, settings: Settings) {
   expect entries.utf8() == plain_entries(conveyor, settings)
   expect journeys.utf8() == plain_journeys(conveyor, settings)
 
-  tallies = rank(sections).sorted_by(tally => tally.section)
-  expect tallies.map(tally => ranking_row(conveyor, tally)[2..].join(" "))
+  belts = sections_of(conveyor, settings)
+  tallies = tally_sections(belts, cut_into_pieces(belts, 10))
+  expect tallies.map(tally => ranking_row(belts[tally.section], tally)[2..].join(" "))
     == plain_tallies(conveyor, settings)
 }
 

@@ -1,10 +1,11 @@
 // Works out what happened to the bags between each sensor and the next.
 import parallel
-import ./alignment { align }
+import ./alignment { Alignment, Span, align }
 import ./conveyor { Conveyor, Sensor }
-import ./pairing { Move, Shadow, cost_of }
-import ./shadows { arrival_shadows, departure_shadows }
-import ./units { Distance, Meters, Time }
+import ./pairing { Move, Reach, Shadow, cost_of }
+import ./shadows { Shadows, arrival_shadows, departure_shadows }
+import ./units { Distance, Meters, Seconds, Time }
+import ./waypoints { Waypoint }
 
 // `reach` is the farthest that a bag can be from where it's due and still be recognized.
 // `tolerance` is the farthest that it can be without having slipped, and the most that its length
@@ -21,6 +22,86 @@ pub type Outcome =
   | appeared
   | already_on_belt
   | still_on_belt
+
+// The belt from one sensor to the next. Distances are in millimeters, on that belt's odometer.
+//
+// A bag isn't expected at a sensor that it would have passed outside the recording. That's one
+// whose front is before `earliest_front`, or whose tail is due after `latest_tail`.
+pub data Section {
+  index: Size,
+  from: read Sensor,
+  to: read Sensor,
+  reach: Reach,
+  tolerance: i32,
+  earliest_front: Int,
+  latest_tail: Int,
+}
+
+// Returns a section for each sensor but the last.
+pub fn sections_of(conveyor: Conveyor, settings: Settings) -> List<Section> {
+  sensors = conveyor.sensors
+
+  // With no events, these aren't used.
+  start: Time = sensors.filter_map(sensor => sensor.events.start()).min() else 0
+  end: Time = sensors.filter_map(sensor => sensor.events.end()).max() else 0
+  var sections = List<Section>()
+  for index, to in sensors[1..] {
+    from = sensors[index]
+    sections.push(Section {
+      index,
+      from,
+      to,
+      reach: settings.reach.units,
+      tolerance: i32(settings.tolerance.units),
+      earliest_front: (
+        to.belt.traveled(start) + (to.position - from.position) + settings.tolerance
+      ).units,
+      latest_tail: (to.belt.traveled(end) - settings.tolerance).units,
+    })
+  }
+
+  sections
+}
+
+// Returns the number of arrivals whose fronts are before this position.
+pub fn Section.arrivals_before(self, position: Int) -> Size {
+  @to.events.partition_point((blocked, _) => @to.belt.traveled(blocked).units < position)
+}
+
+// Part of a section's table, from one waypoint to another. Its `middle` is a third, or is its end.
+pub data Piece { section: Size, start: Waypoint, middle: Waypoint, end: Waypoint }
+
+// A piece's shadows and their alignment. Indexes here count from the piece's start.
+pub data Findings { departures: Shadows, arrivals: Shadows, alignment: Alignment }
+
+pub fn Section.examine(self, piece: Piece) -> Findings {
+  Piece { start, end, .. } = piece
+  departures = departure_shadows(@from, @to, start.departure, end.departure)
+  arrivals = arrival_shadows(@to, start.arrival, end.arrival)
+  alignment = align(departures, arrivals, @reach)
+  Findings { departures, arrivals, alignment }
+}
+
+pub inline fn Section.is_slip(self, lag: i32) -> Bool {
+  (lag > @tolerance) | (lag < 0 -% @tolerance)
+}
+
+pub inline fn Section.pair_outcome(self, lag: i32) -> Outcome {
+  if @is_slip(lag) { :slipped } else { :matched }
+}
+
+// Returns none for pairs, which each have their own outcome.
+pub inline fn Section.fault_outcome(self, findings: Findings, span: Span) -> Outcome? {
+  match span.move {
+    :pair => none
+    :merge => :merged
+    :split => :split
+    :vanish if findings.departures.at(span.departure).tail() > @latest_tail => :still_on_belt
+    :vanish => :vanished
+    :appear if findings.arrivals.positions[span.arrival] < @earliest_front => :already_on_belt
+    :appear => :appeared
+  }
+}
 
 // A move, with the first departure and the first arrival that it uses.
 pub data Entry { move: Move, departure: Size, arrival: Size }
@@ -48,13 +129,13 @@ pub data Finding {
   may_hide_bag: Bool = false,
 }
 
-pub data Section { findings: List<Finding> }
+pub data Reconciled { findings: List<Finding> }
 
 // From the first beam that was blocked to the last that cleared.
 type Recording { start: Time, end: Time }
 
 // Returns a section for each sensor but the last.
-pub fn reconcile(conveyor: Conveyor, settings: Settings) -> List<Section> {
+pub fn reconcile(conveyor: Conveyor, settings: Settings) -> List<Reconciled> {
   sensors = conveyor.sensors
   start = sensors.filter_map(sensor => sensor.events.start()).min()
   end = sensors.filter_map(sensor => sensor.events.end()).max()
@@ -69,7 +150,7 @@ fn reconcile_section(
   to: Sensor,
   recording: Recording,
   settings: Settings,
-) -> Section {
+) -> Reconciled {
   left = departure_shadows(from, to, 0, from.events.size)
   came = arrival_shadows(to, 0, to.events.size)
   (departures, arrivals) = (left.list(), came.list())
@@ -111,7 +192,7 @@ fn reconcile_section(
     Finding { entry, outcome, lag, cost: entry.cost(departures, arrivals), may_hide_bag }
   })
 
-  Section { findings }
+  Reconciled { findings }
 }
 
 // Two bags that ride side by side cast the shadow of one, which looks the same as if the other had

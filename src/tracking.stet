@@ -1,7 +1,7 @@
 // Chains the sections' alignments into journeys.
 import ./conveyor { Conveyor, Sensor }
 import ./journey { Journey }
-import ./section { Finding, Outcome, Section }
+import ./section { Finding, Outcome, Reconciled }
 import ./units { Meters }
 
 // A bag in one of a sensor's shadows. `length` is from the last time that it had a shadow to
@@ -13,7 +13,7 @@ type Tracker { journeys: List<Journey> = [], place: Size = 0, riders: List<Rider
 
 // Returns the bags that passed the first sensor, in order, and then those first seen at each later
 // one.
-pub fn trace_journeys(conveyor: Conveyor, sections: [Section]) -> List<Journey> {
+pub fn trace_journeys(conveyor: Conveyor, sections: [Reconciled]) -> List<Journey> {
   var tracker = Tracker {}
   first = conveyor.sensors[0]
   for event in 0..first.events.size { tracker.start(first, none, event) }
@@ -21,7 +21,7 @@ pub fn trace_journeys(conveyor: Conveyor, sections: [Section]) -> List<Journey> 
   take tracker.journeys
 }
 
-fn Tracker.cross(edit self, section: Section, to: Sensor) {
+fn Tracker.cross(edit self, section: Reconciled, to: Sensor) {
   leaving = replace(edit @riders, [])
   @place += 1
   var next: Size = 0
