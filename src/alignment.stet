@@ -1,8 +1,12 @@
 // Finds the cheapest way to account for two neighboring sensors' events.
 import ./band { Band }
 import ./diagonals
-import ./pairing { Move, Reach, cost_of, pair_cost, unmatched_cost }
+import ./narrow_band
+import ./pairing {
+  Move, Reach, Shadow, cost_of, is_too_early, is_too_late, pair_cost, unmatched_cost,
+}
 import ./shadows { Shadows }
+import ./waypoints { Waypoint }
 
 // `count` entries in a row that make the same move, with the first departure and the first arrival
 // that they use. If they use none of one sensor's events, it's the index of the next one. Only
@@ -30,8 +34,14 @@ pub spec fn uses_arrival(span: Span, index: Int) -> Bool {
 // the first shadow's front arrived behind where it was due.
 pub data Alignment { spans: List<Span>, lags: List<i32>, costs: List<i32> }
 
-// Both sensors' shadows have to be in order of time and of position. So are the spans.
-pub fn align(departures: Shadows, arrivals: Shadows, reach: Reach) -> Alignment {
+// Both sensors' shadows have to be in order of time and of position. So are the spans. `middle`
+// is a waypoint, if one is known.
+pub fn align(
+  departures: Shadows,
+  arrivals: Shadows,
+  reach: Reach,
+  middle: Waypoint? = none,
+) -> Alignment {
   // Every event is used exactly once, and no other index is used at all.
   tested claim every i: Int {
     result.spans.count(span => uses_departure(span, i)) == Int(0 <= i < departures.size())
@@ -44,14 +54,39 @@ pub fn align(departures: Shadows, arrivals: Shadows, reach: Reach) -> Alignment 
   // No bag arrives before it left.
   tested claim every span in result.spans { goes_forward(span, departures, arrivals) }
 
+  (rows, columns) = (departures.size(), arrivals.size())
+  if narrow_band.fill(
+    departures,
+    arrivals,
+    middle else Waypoint { departure: rows, arrival: columns },
+    reach,
+  ) is some(table) {
+    spans = trace_back(rows, columns, (row, column) => {
+      move = table.last_move(row, column)
+      if move is :vanish
+          and column > 0
+          and is_after_band(departures.at(row - 1), arrivals.at(column - 1), reach) {
+        :appear
+      } else {
+        move
+      }
+    })
+
+    return measure(spans, departures, arrivals, u32.wrap(table.cost))
+  }
+
   (departure_list, arrival_list) = (departures.list(), arrivals.list())
   band = Band.new(departure_list, arrival_list, reach)
   filled = diagonals.fill(departure_list, arrival_list, band)
-  spans = trace_back(departures.size(), arrivals.size(), (row, column) => {
+  spans = trace_back(rows, columns, (row, column) => {
     Move.all[Int(filled.last_moves[band.cell(row, column)])]
   })
 
   measure(spans, departures, arrivals, filled.low_cost_bits)
+}
+
+fn is_after_band(departure: Shadow, arrival: Shadow, reach: Reach) -> Bool {
+  is_too_late(departure, arrival, reach) and not is_too_early(departure, arrival, reach)
 }
 
 spec fn goes_forward(span: Span, departures: Shadows, arrivals: Shadows) -> Bool {

@@ -1,4 +1,3 @@
-import ./pairing { Shadow }
 import ./plain_table { PlainEntry, plain_alignment }
 import ./random_shadows { Problem, random_problem }
 

@@ -75,10 +75,15 @@ pub data Piece { section: Size, start: Waypoint, middle: Waypoint, end: Waypoint
 pub data Findings { departures: Shadows, arrivals: Shadows, alignment: Alignment }
 
 pub fn Section.examine(self, piece: Piece) -> Findings {
-  Piece { start, end, .. } = piece
+  Piece { start, middle, end, .. } = piece
   departures = departure_shadows(@from, @to, start.departure, end.departure)
   arrivals = arrival_shadows(@to, start.arrival, end.arrival)
-  alignment = align(departures, arrivals, @reach)
+  halfway = Waypoint {
+    departure: middle.departure - start.departure,
+    arrival: middle.arrival - start.arrival,
+  }
+
+  alignment = align(departures, arrivals, @reach, halfway)
   Findings { departures, arrivals, alignment }
 }
 
