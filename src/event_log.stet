@@ -91,6 +91,22 @@ pub fn EventLog.times(self, first: Size, end: Size) -> (List<Int>, List<Int>) {
   (blocked, cleared)
 }
 
+// Returns the lines of events `first..end`.
+pub fn EventLog.lines(self, first: Size, end: Size) -> List<Int> {
+  var lines = List.filled(end - first, 0)
+  @each_run(first, end, (at, start, steps) => {
+    var line = start.line
+    lines[at] = line
+    edit rest = lines[at + 1..at + 1 + steps.size]
+    for k, step in steps {
+      line = line +% Int(lines_passed(step))
+      rest[k] = line
+    }
+  })
+
+  lines
+}
+
 // Returns the number of events whose times pass a test, which all the later ones have to fail.
 pub fn EventLog.partition_point(self, test: fn(Time, Time) -> Bool) -> Size {
   runs_begun = @runs.partition_point(run => test(run.first.blocked, run.first.cleared))

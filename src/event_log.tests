@@ -40,12 +40,14 @@ test "a cursor can move anywhere" (seed: Int, hops: List<i8>) {
   }
 }
 
-test "any range of times can be unpacked" (seed: Int, start: u16, count: u16) {
+test "any range of events can be unpacked" (seed: Int, start: u16, count: u16) {
   events = random_events(seed)
   first = Int(start) % (events.size + 1)
   range = events[first..].first_items(count)
   expect EventLog.new(events).times(first, first + range.size)
     == (range.map(event => event.blocked.units), range.map(event => event.cleared.units))
+  expect EventLog.new(events).lines(first, first + range.size)
+    == range.map(event => Int(event.line))
 }
 
 test "a log can be searched by time" (seed: Int, milliseconds: u32) {

@@ -1,9 +1,11 @@
 // The command: it reads the files that it's given, and prints one report.
 import cli
+import cores
 import io
 import system
 import ./bulk_input { Sizes, read_from_bytes, read_in_bulk }
 import ./conveyor { Conveyor }
+import ./entries_report { entries_header, entry_rows }
 import ./input { read_conveyor }
 import ./pieces { cut_into_pieces }
 import ./reports
@@ -95,6 +97,13 @@ fn load(options: Options) -> Conveyor {
   }
 }
 
+// Makes each part's text on any core, and prints it in its turn. Stops if any output is lost.
+fn print_in_order<Part>(parts: [Part], text_of: concurrent fn(Part) -> List<u8>) {
+  _ = cores.fold(parts, :in_order, 0, text_of, (edit _, take text) => {
+    io.with_stdout(write => write(text))
+  })
+}
+
 fn run(options: Options) {
   conveyor = load(options)
   settings = Settings { reach: options.reach, tolerance: options.tolerance }
@@ -103,7 +112,10 @@ fn run(options: Options) {
   io.with_stdout(write => match options.report {
     :ranking => write(reports.ranking_table(sections, pieces))
     :journeys => reports.write_journeys(conveyor, reconcile(conveyor, settings), write)
-    :entries => reports.write_entries(conveyor, reconcile(conveyor, settings), write)
+    :entries => {
+      write(entries_header)
+      print_in_order(pieces, piece => entry_rows(sections[piece.section], piece))
+    }
   }) catch e {
     fail Failure.write_failed("the output is incomplete: {e.text()}")
   }

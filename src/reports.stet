@@ -1,8 +1,6 @@
 // Writes the results for people and for other programs.
-import csv
 import unicode
 import ./conveyor { Conveyor }
-import ./event_log { Event }
 import ./ranking { Tally, fault_kinds, rank, tally_sections }
 import ./section { Piece, Reconciled, Section }
 import ./tracking { trace_journeys }
@@ -35,38 +33,10 @@ fn ranking_row(section: Section, tally: Tally) -> List<Text> {
   cells
 }
 
-// Lists every entry of every section's alignment, as CSV.
-pub fn write_entries<E>(conveyor: Conveyor, sections: [Reconciled], write: fn([u8]) fails E) {
-  write("from,to,outcome,from_lines,to_lines,lag_m,cost\n")
-  names = name_cells(conveyor)
-  events = conveyor.sensors.map(sensor => sensor.events.events())
-  var row = ""
-  for at, section in sections {
-    for finding in section.findings {
-      row.clear()
-      row.add("{names[at]},{names[at + 1]},{finding.outcome.name},")
-      add_lines(edit row, finding.entry.departures_in(events[at]))
-      add_lines(edit row, finding.entry.arrivals_in(events[at + 1]))
-      if finding.lag is some(lag) { row.add("{lag}") }
-      row.add(",{finding.cost}\n")
-      write(row)
-    }
-  }
-}
-
-fn add_lines(edit row: Text, events: [Event]) {
-  for at, event in events {
-    if at > 0 { row.push(' ') }
-    row.add_int(event.line)
-  }
-
-  row.push(',')
-}
-
 // Lists each bag's steps, as CSV.
 pub fn write_journeys<E>(conveyor: Conveyor, sections: [Reconciled], write: fn([u8]) fails E) {
   write("bag,sensor,outcome,line,blocked_s,cleared_s,identity,doubt\n")
-  names = name_cells(conveyor)
+  names = conveyor.sensors.map(sensor => sensor.name_cell())
   events = conveyor.sensors.map(sensor => sensor.events.events())
   var row = ""
   for index, journey in trace_journeys(conveyor, sections) {
@@ -90,13 +60,4 @@ pub fn write_journeys<E>(conveyor: Conveyor, sections: [Reconciled], write: fn([
       write(row)
     }
   }
-}
-
-// The sensors' names are the only cells that may need quotes.
-fn name_cells(conveyor: Conveyor) -> List<Text> {
-  conveyor.sensors.map(sensor => {
-    var writer = csv.Writer.for_programs(',', line_ending: :lf)
-    writer.write_row([sensor.name])
-    Text(writer.take_text().trim_suffix("\n"))
-  })
 }

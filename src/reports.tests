@@ -1,4 +1,5 @@
 import random
+import ./entries_report { entries_header, entry_rows }
 import ./pieces { cut_into_pieces }
 import ./plain_reports { plain_entries, plain_journeys, plain_tallies }
 import ./scenes { chaos, traffic }
@@ -15,14 +16,16 @@ fn any_settings(seed: Int) -> Settings {
 
 fn expect_plain_reports(conveyor: Conveyor, settings: Settings) {
   sections = reconcile(conveyor, settings)
-  var entries = List<u8>(), journeys = List<u8>()
-  write_entries(conveyor, sections, bytes => entries.extend(bytes))
+  belts = sections_of(conveyor, settings)
+  pieces = cut_into_pieces(belts, 10)
+  entries =
+    concat([entries_header, pieces.flat_map(piece => entry_rows(belts[piece.section], piece))])
+  var journeys = List<u8>()
   write_journeys(conveyor, sections, bytes => journeys.extend(bytes))
   expect entries.utf8() == plain_entries(conveyor, settings)
   expect journeys.utf8() == plain_journeys(conveyor, settings)
 
-  belts = sections_of(conveyor, settings)
-  tallies = tally_sections(belts, cut_into_pieces(belts, 10))
+  tallies = tally_sections(belts, pieces)
   expect tallies.map(tally => ranking_row(belts[tally.section], tally)[2..].join(" "))
     == plain_tallies(conveyor, settings)
 }
