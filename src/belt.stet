@@ -1,5 +1,6 @@
 // A belt's odometer. Measuring in distance traveled, and not in time, makes a bag's length and
 // spacing the same whether the belt runs fast, slows down or stops.
+import ./search { count_leading }
 import ./units { Meters, Seconds, Speed, Time }
 
 // A period of constant speed, which lasts until the next one starts. The distance that was traveled
@@ -53,11 +54,4 @@ pub simd fn Belt.readings(self, times: [Int]) -> List<Int> {
   }
 
   readings
-}
-
-// A binary search that's quicker the nearer its answer is to the start.
-inline fn count_leading<T>(items: [T], test: fn(T) -> Bool) -> Size {
-  var bound: Size = 1
-  while bound < items.size and test(items[bound]) { bound *= 8 }
-  items.first_items(bound).partition_point(test)
 }

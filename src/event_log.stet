@@ -209,6 +209,8 @@ pub type Cursor {
   pub readonly line: Int = 0,
 }
 
+pub fn Cursor.new() -> Cursor { Cursor {} }
+
 pub inline fn Cursor.move_to(edit self, log: EventLog, index: Size) {
   steps = log.runs[@run].steps
   if index - 1 == @index and @steps_taken < steps.size {

@@ -1,4 +1,4 @@
-// One bag's trip along the line, and how far its identity can be trusted.
+// How far a bag's identity can be trusted.
 import ./section { Outcome }
 
 // Why a bag may not be the one that passed the first sensor under its number.
@@ -8,39 +8,26 @@ pub type Doubt =
   | crowded    // another bag may have been hidden in its shadow
   | untracked  // it wasn't followed from the first sensor
 
-// What one sensor made of the bag. `outcome` is none at the line's first sensor, and `event`, an
-// index among the sensor's events, is none if the bag didn't arrive.
-pub data Step { outcome: Outcome?, event: u32?, doubt: Doubt? }
+table doubt_from(outcome: Outcome) -> Doubt? {
+  :merged                       => :merged
+  :split                        => :split
+  :appeared or :already_on_belt => :untracked
+  :matched or :slipped or :vanished or :still_on_belt => none
+}
 
-// There's a step for each sensor from `first_sensor` on, until the bag is lost or the line ends.
-pub type Journey { pub readonly first_sensor: Size, pub readonly steps: List<Step> }
-  claim @steps.size > 0
+// The first doubt that a bag's journey has raised so far. Only `add_step` can change it.
+pub type Identity { pub readonly doubt: Doubt? }
 
+pub fn Identity.new() -> Identity { Identity { doubt: none } }
+
+pub inline fn Identity.add_step(edit self, outcome: Outcome, is_crowded: Bool = false) {
   // A bag that has been in a merge is never shown as certain again.
-  claim every at in 0..@steps.size {
-    if @steps[at].outcome is some(:merged) {
-      every later in at..@steps.size { @steps[later].doubt is not none }
-    }
-  }
+  claim if outcome is :merged { @doubt is not none }
 
   // Nor is any other doubt ever dropped.
-  claim every at in 1..@steps.size {
-    if @steps[at - 1].doubt is not none { @steps[at].doubt == @steps[at - 1].doubt }
+  claim if old @doubt is not none { @doubt == old @doubt }
+
+  if @doubt is none {
+    @doubt = if is_crowded { :crowded } else { doubt_from(outcome) }
   }
-
-table doubt_from(outcome: Outcome?) -> Doubt? {
-  some(:merged)                             => :merged
-  some(:split)                              => :split
-  some(:appeared) or some(:already_on_belt) => :untracked
-  some(:matched) or some(:slipped) or some(:vanished) or some(:still_on_belt) or none => none
-}
-
-pub fn Journey.new(first_sensor: Size, outcome: Outcome?, event: u32) -> Journey {
-  Journey { first_sensor, steps: [Step { outcome, event, doubt: doubt_from(outcome) }] }
-}
-
-pub fn Journey.add_step(edit self, outcome: Outcome, event: u32?, may_hide_bag: Bool = false) {
-  new_doubt: Doubt? = if may_hide_bag { :crowded } else { doubt_from(outcome) }
-  doubt = @steps[@steps.size - 1].doubt else new_doubt
-  @steps.push(Step { outcome, event, doubt })
 }

@@ -7,9 +7,11 @@ import ./bulk_input { Sizes, read_from_bytes, read_in_bulk }
 import ./conveyor { Conveyor }
 import ./entries_report { entries_header, entry_rows }
 import ./input { read_conveyor }
+import ./journeys_report { JourneysReport, journeys_header }
 import ./pieces { cut_into_pieces }
-import ./reports
-import ./section { Settings, reconcile, sections_of }
+import ./ranking_report { ranking_table }
+import ./section { Settings, sections_of }
+import ./tracking { track }
 import ./units { Distance }
 
 type Report = ranking | journeys | entries
@@ -98,25 +100,32 @@ fn load(options: Options) -> Conveyor {
 }
 
 // Makes each part's text on any core, and prints it in its turn. Stops if any output is lost.
-fn print_in_order<Part>(parts: [Part], text_of: concurrent fn(Part) -> List<u8>) {
-  _ = cores.fold(parts, :in_order, 0, text_of, (edit _, take text) => {
-    io.with_stdout(write => write(text))
-  })
+fn print_in_order<Part>(header: Str, parts: [Part], text_of: concurrent fn(Part) -> List<u8>) {
+  print(header)
+  _ = cores.fold(parts, :in_order, 0, text_of, (edit _, take text) => print(text))
+}
+
+fn print(text: [u8]) { io.with_stdout(write => write(text)) }
+
+fn print_report(report: Report, conveyor: Conveyor, settings: Settings) {
+  sections = sections_of(conveyor, settings)
+  pieces = cut_into_pieces(sections)
+  match report {
+    :ranking => print(ranking_table(sections, pieces))
+    :entries =>
+      print_in_order(entries_header, pieces, piece => entry_rows(sections[piece.section], piece))
+    :journeys => {
+      crossings = track(sections, pieces)
+      journeys = JourneysReport.new(conveyor, crossings)
+      print_in_order(journeys_header, journeys.pages(), page => journeys.rows(page))
+    }
+  }
 }
 
 fn run(options: Options) {
-  conveyor = load(options)
   settings = Settings { reach: options.reach, tolerance: options.tolerance }
-  sections = sections_of(conveyor, settings)
-  pieces = cut_into_pieces(sections)
-  io.with_stdout(write => match options.report {
-    :ranking => write(reports.ranking_table(sections, pieces))
-    :journeys => reports.write_journeys(conveyor, reconcile(conveyor, settings), write)
-    :entries => {
-      write(entries_header)
-      print_in_order(pieces, piece => entry_rows(sections[piece.section], piece))
-    }
-  }) catch e {
+  conveyor = load(options)
+  print_report(options.report, conveyor, settings) catch e {
     fail Failure.write_failed("the output is incomplete: {e.text()}")
   }
 }

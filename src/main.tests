@@ -1,6 +1,7 @@
 // These tests run the real main on a simulated machine.
 import tasks
 import server/scenarios { CommandResult, run_command, start_command, write_file }
+import ./printed { entries_text }
 
 const example_sensors: Str = embed "../example/sensors.csv"
 const example_events: Str = embed "../example/events.csv"
@@ -129,6 +130,6 @@ test "damaged input is reconciled or refused" (file: u8, position: u16, new_byte
   texts = files.map(bytes => bytes.utf8_lossy())
   _ = tasks.isolated(limits: tasks.Limits { cpu: :total(1s), memory: 1 << 28 }, () => {
     conveyor = read_conveyor(texts[0], texts[1], texts[2]) catch _ { return 0 }
-    reconcile(conveyor, Settings { reach: 5, tolerance: 0.3 }).size
+    entries_text(conveyor, Settings { reach: 5, tolerance: 0.3 }).size
   })
 }

@@ -45,7 +45,7 @@ fn waypoint_after(section: Section, departure: Size) -> Waypoint? {
     departure_shadows(from, to, departure, min(departure + search_size, from.events.size))
   if departures.size() == 0 { return none }
 
-  nearest = section.arrivals_before(departures.positions[0] - reach)
+  nearest = section.count_arrivals((front, _) => front < departures.positions[0] - reach)
   arrival = max(nearest - 1, 0)
   arrivals =
     arrival_shadows(to, arrival, min(arrival + search_size + spare_arrivals, to.events.size))

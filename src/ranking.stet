@@ -27,7 +27,7 @@ simd fn Subtotal.of(section: Section, piece: Piece) -> Subtotal {
 
   // Every pairing is first taken for a pair, since nearly all of them are.
   var counts: Counts = [0; Outcome.all.size], pairings: Size = 0
-  slips = lags.count(lag => section.is_slip(lag))
+  slips = lags.count(lag => section.exceeds_tolerance(lag))
   counts[Int(Outcome.slipped)] = slips
   counts[Int(Outcome.matched)] = lags.size - slips
   for span in findings.alignment.spans {

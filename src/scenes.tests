@@ -3,7 +3,7 @@ import random
 import ./conveyor { Conveyor }
 import ./input { read_conveyor }
 import ./section { Settings }
-import ./units { Seconds }
+import ./units { Meters, Seconds }
 
 pub const usual = Settings { reach: 5, tolerance: 0.3 }
 
@@ -84,4 +84,15 @@ pub fn traffic(seed: Int, bag_count: Int) -> Conveyor {
   }
 
   scene(sensors.join(" "), events.join(" "))
+}
+
+// Returns a line of either kind, with settings that are often the usual ones and sometimes extreme.
+pub fn any_scene(seed: Int) -> (Conveyor, Settings) {
+  var rng = random.new(seed)
+  settings = Settings {
+    reach: Meters.units([5000, 5000, 5000, 0, 800, 12_000, 1_000_000_000][rng.below(7)]),
+    tolerance: Meters.units([300, 300, 0, 400, 90_000][rng.below(5)]),
+  }
+
+  (if rng.chance(0.5) { chaos(seed) } else { traffic(seed, 60) }, settings)
 }

@@ -1,14 +1,16 @@
+import ./printed { cells_of, entries_text }
 import ./scenes { scene, two_sensors, usual }
 
 fn outcomes(events: Str, sensors: Str = two_sensors, speeds: Str = "") -> List<Outcome> {
-  reconcile(scene(sensors, events, speeds), usual)[0].findings.map(finding => finding.outcome)
+  cells_of(entries_text(scene(sensors, events, speeds), usual))
+    .map(cells => Outcome.from_name(cells[2]) else panic("an entry has an outcome"))
 }
 
 test "a bag has slipped if it's beyond the tolerance, either way" {
   expect outcomes("A,0,0.7 B,10.3,11") == [:matched]
   expect outcomes("A,0,0.7 B,10.301,11") == [:slipped]
   expect outcomes("A,0,0.7 B,9.699,10.4") == [:slipped]
-  expect reconcile(scene(two_sensors, "A,0,0.7 B,12,12.7"), usual)[0].findings[0].lag == 2
+  expect cells_of(entries_text(scene(two_sensors, "A,0,0.7 B,12,12.7"), usual))[0][5] == "2.000"
 }
 
 test "two bags merge, and one shadow splits" {

@@ -92,6 +92,8 @@ pub type Era { start: Int = -era_length, digits: u64 = 0, size: Int where 0 <= i
 
 const era_length = 10_000_000
 
+pub fn Era.new() -> Era { Era {} }
+
 // Writes a Time's milliseconds as seconds, and then a comma.
 pub inline fn Era.put_time(edit self, edit sheet: [u8], at: Size, time: Int) -> Size {
   offset = time -% @start

@@ -1,10 +1,35 @@
+import ./conveyor { Conveyor }
+import ./journey { Doubt }
+import ./printed { cells_of, journeys_text }
 import ./scenes { chaos, four_sensors, scene, usual }
-import ./section { reconcile }
+
+// `event` is an index among the sensor's events, or none if the bag didn't arrive.
+type Step { event: Int?, doubt: Doubt? }
+type Journey { first_sensor: Int, steps: List<Step> }
+
+// Reads the journeys back from their report.
+fn journeys_of(conveyor: Conveyor) -> List<Journey> {
+  rows = cells_of(journeys_text(conveyor, usual))
+  rows.chunks_by(cells => cells[0]).map(own_rows => {
+    first_sensor = conveyor.sensors.find_where(sensor => sensor.name == own_rows[0][1])
+      else panic("a known sensor")
+    steps = List.filled_by(own_rows.size, at => {
+      (cells, sensor) = (own_rows[at], conveyor.sensors[first_sensor + at])
+      expect cells[1] == sensor.name and (cells[6] == "certain") == cells[7].is_empty()
+      Step {
+        event: sensor.events.events().find_where(event => "{event.line}" == cells[3]),
+        doubt: Doubt.from_name(cells[7]),
+      }
+    })
+
+    Journey { first_sensor, steps }
+  })
+}
 
 // Writes each journey as its steps. "B1" is sensor B's event 1, and "?" marks a doubt.
 fn stories(events: Str) -> List<Text> {
   conveyor = scene(four_sensors, events)
-  trace_journeys(conveyor, reconcile(conveyor, usual)).map(journey => {
+  journeys_of(conveyor).map(journey => {
     var words = List<Text>()
     for at, step in journey.steps {
       name = conveyor.sensors[journey.first_sensor + at].name
@@ -61,7 +86,7 @@ test "three bags in a shadow are parted by their lengths" {
 test "journeys cover every shadow, go forward in time, and doubt every shared shadow" (seed: Int) {
   conveyor = chaos(seed)
   sensors = conveyor.sensors
-  journeys = trace_journeys(conveyor, reconcile(conveyor, usual))
+  journeys = journeys_of(conveyor)
   var doubts_by_event = sensors.map(sensor => List.filled(sensor.events.size, List<Bool>()))
   for journey in journeys {
     last = journey.steps[journey.steps.size - 1]
