@@ -55,21 +55,14 @@ pub fn align(
   tested claim every span in result.spans { goes_forward(span, departures, arrivals) }
 
   (rows, columns) = (departures.size(), arrivals.size())
-  if narrow_band.fill(
-    departures,
-    arrivals,
-    middle else Waypoint { departure: rows, arrival: columns },
-    reach,
-  ) is some(table) {
+  halfway = middle else Waypoint { departure: rows, arrival: columns }
+  if narrow_band.fill(departures, arrivals, halfway, reach) is some(table) {
     spans = trace_back(rows, columns, (row, column) => {
-      move = table.last_move(row, column)
-      if move is :vanish
-          and column > 0
-          and is_after_band(departures.at(row - 1), arrivals.at(column - 1), reach) {
-        :appear
-      } else {
-        move
-      }
+      (move, count) = table.last_moves(row, column)
+      leaves_band = move is :vanish
+        and column > 0
+        and is_after_band(departures.at(row - 1), arrivals.at(column - 1), reach)
+      (if leaves_band { :appear } else { move }, count)
     })
 
     return measure(spans, departures, arrivals, u32.wrap(table.cost))
@@ -78,9 +71,7 @@ pub fn align(
   (departure_list, arrival_list) = (departures.list(), arrivals.list())
   band = Band.new(departure_list, arrival_list, reach)
   filled = diagonals.fill(departure_list, arrival_list, band)
-  spans = trace_back(rows, columns, (row, column) => {
-    Move.all[Int(filled.last_moves[band.cell(row, column)])]
-  })
+  spans = trace_back(rows, columns, (row, column) => { filled.last_moves(band, row, column) })
 
   measure(spans, departures, arrivals, filled.low_cost_bits)
 }
@@ -99,17 +90,17 @@ spec fn goes_forward(span: Span, departures: Shadows, arrivals: Shadows) -> Bool
   }
 }
 
-// Follows the moves from the table's last cell to its first.
-inline fn trace_back(rows: Size, columns: Size, last_move: fn(Size, Size) -> Move) -> List<Span> {
+// Follows the moves from the table's last cell to its first. `last_moves` gives the move into a
+// cell, and for a pair, a number of them that come in a row.
+inline fn trace_back(
+  rows: Size,
+  columns: Size,
+  last_moves: fn(Size, Size) -> (Move, Size),
+) -> List<Span> {
   var spans = List<Span>(), row: Size = rows, column: Size = columns
   while row > 0 or column > 0 {
-    move = last_move(row, column)
-    var count: Size = 1
-    if move is :pair {
-      most = min(row, column)
-      while count < most and last_move(row - count, column - count) is :pair { count += 1 }
-    }
-
+    (move, repeats) = last_moves(row, column)
+    count: Size = if move is :pair { repeats } else { 1 }
     row -= count * move.departures
     column -= count * move.arrivals
     spans.push(Span { move, departure: row, arrival: column, count })
@@ -136,11 +127,10 @@ simd fn measure(
       :pair => {
         is_forward &= measure_pairs(
           departures,
-          departure,
           arrivals,
-          arrival,
-          edit lags[done..done + count],
-          edit costs[done..done + count],
+          span,
+          edit lags[done..],
+          edit costs[done..],
         )
         done += count
       }
@@ -166,32 +156,81 @@ simd fn measure(
   Alignment { spans, lags, costs }
 }
 
-// Returns true if all of the bags arrived after they left.
+const lanes = 16
+
+// Stores the lags and costs of a span of pairs, and returns true if all of the bags arrived after
+// they left. Most spans are short, so its last vector runs on past the span's end if it can.
 inline fn measure_pairs(
+  departures: Shadows,
+  arrivals: Shadows,
+  span: Span,
+  edit lags: [i32],
+  edit costs: [i32],
+) -> Bool {
+  var done: Size = 0, is_forward = true
+  room = min(departures.size() - span.departure, arrivals.size() - span.arrival)
+  while done < span.count {
+    (departure, arrival) = (span.departure + done, span.arrival + done)
+    if done + lanes <= room {
+      forward = measure_lanes<lanes>(
+        departures,
+        departure,
+        arrivals,
+        arrival,
+        edit lags[done..],
+        edit costs[done..],
+      )
+      is_forward &= (~forward).trailing_zeros() >= min(span.count - done, lanes)
+      done += lanes
+    } else {
+      is_forward &= measure_lanes<1>(
+        departures,
+        departure,
+        arrivals,
+        arrival,
+        edit lags[done..],
+        edit costs[done..],
+      ) == 1
+      done += 1
+    }
+  }
+
+  is_forward
+}
+
+// Returns a bit for each pair, which is set if the bag arrived after it left.
+inline fn measure_lanes<count>(
   departures: Shadows,
   departure: Size,
   arrivals: Shadows,
   arrival: Size,
   edit lags: [i32],
   edit costs: [i32],
-) -> Bool {
-  require costs.size == lags.size
-  require departure + lags.size <= departures.size(), arrival + lags.size <= arrivals.size()
+) -> u32 {
+  require departure + count <= departures.size(), arrival + count <= arrivals.size()
+  require count <= lags.size, count <= costs.size, count <= 32
 
-  var backward = 0
-  for k in 0..lags.size {
-    (i, j) = (departure + k, arrival + k)
-    backward |= Int(arrivals.times[j] <= departures.times[i])
-
-    // A pair is within reach, so its lag fits.
-    lag = i32.wrap(arrivals.positions[j] -% departures.positions[i])
-    lags[k] = lag
-    costs[k] = pair_cost(
-      arrivals.lengths[j] -% departures.lengths[i],
-      arrivals.gaps[j] -% departures.gaps[i],
-      lag,
-    )
+  var forward: u32 = 0, new_lags = [i32(0); count], new_costs = [i32(0); count]
+  for k in 0..count {
+    forward |= if departures.times[departure + k] < arrivals.times[arrival + k] {
+      u32(1) << k
+    } else {
+      0
+    }
   }
 
-  backward == 0
+  // A pair is within reach, so its lag fits.
+  for k in 0..count {
+    new_lags[k] = i32.wrap(arrivals.positions[arrival + k] -% departures.positions[departure + k])
+  }
+
+  for k in 0..count {
+    growth = arrivals.lengths[arrival + k] -% departures.lengths[departure + k]
+    new_costs[k] =
+      pair_cost(growth, arrivals.gaps[arrival + k] -% departures.gaps[departure + k], new_lags[k])
+  }
+
+  lags[..count].copy_from(new_lags)
+  costs[..count].copy_from(new_costs)
+  forward
 }

@@ -30,6 +30,8 @@ pub fn Belt.traveled(self, time: Time) -> Meters {
   Meters.units(stretch.micrometers_at(time) / 1000)
 }
 
+const lanes = 16
+
 // Returns `traveled` in millimeters, for times in milliseconds that are in order.
 pub simd fn Belt.readings(self, times: [Int]) -> List<Int> {
   var readings = List.filled(times.size, 0), done: Size = 0, next: Size = 0
@@ -43,15 +45,26 @@ pub simd fn Belt.readings(self, times: [Int]) -> List<Int> {
     // before that would wrap.
     longest = (Int(u32.max_value()) - 999) / max(stretch.speed.units, 1)
     end = min(start + longest, @stretches.get(next)?.start.units else Int.max_value())
-    group = times[done..done + count_leading(times[done..], time => time < end)]
     (base, rest, speed) = (micrometers / 1000, u32(micrometers % 1000), u32(stretch.speed.units))
-    edit group_readings = readings[done..done + group.size]
-    for at, time in group {
-      group_readings[at] = base +% Int((rest +% (u32.wrap(time -% start) *% speed)) / 1000)
+    while done + lanes <= times.size and times[done + lanes - 1] < end {
+      var moved = [u32(0); lanes]
+      for k in 0..lanes {
+        moved[k] = millimeters(rest, times[done + k] -% start, speed)
+      }
+
+      for k in 0..lanes { readings[done + k] = base +% Int(moved[k]) }
+      done += lanes
     }
 
-    done += group.size
+    while done < times.size and times[done] < end {
+      readings[done] = base +% Int(millimeters(rest, times[done] -% start, speed))
+      done += 1
+    }
   }
 
   readings
+}
+
+inline fn millimeters(micrometers: u32, milliseconds: Int, speed: u32) -> u32 {
+  (micrometers +% (u32.wrap(milliseconds) *% speed)) / 1000
 }

@@ -19,9 +19,23 @@ const margin = 2
 // Totals start just short of wrapping, so that small tests meet the same wraps as long recordings.
 const starting_total: u32 = 0xffff_f800
 
-// `last_moves` has, for each cell of the band, the position in Move.all of the last move on a
+// `moves` has, for each cell of the band, the position in Move.all of the last move on a
 // cheapest path to it. `low_cost_bits` is the low 32 bits of the whole alignment's cost.
-pub data Filled { last_moves: List<u8>, low_cost_bits: u32 }
+pub data Filled { moves: List<u8>, low_cost_bits: u32 }
+
+// Returns the last move on a cheapest path to a cell of the band, and a number of times that the
+// path makes it in a row.
+pub fn Filled.last_moves(self, band: Band, row: Size, column: Size) -> (Move, Size) {
+  move = Move.all[Int(@moves[band.cell(row, column)])]
+  var count: Size = 1
+  while move is :pair
+      and count < min(row, column)
+      and @moves[band.cell(row - count, column - count)] == Int(move) {
+    count += 1
+  }
+
+  (move, count)
+}
 
 // One sensor's shadows, with a list for each measure so that a vector can load it.
 type Measures { positions: List<u32>, lengths: List<u32>, gaps: List<u32> }
@@ -159,5 +173,5 @@ pub simd fn fill(departures: [Shadow], arrivals: [Shadow], band: Band) -> Filled
     }
   }
 
-  Filled { last_moves, low_cost_bits: current[margin + departures.size] -% starting_total }
+  Filled { moves: last_moves, low_cost_bits: current[margin + departures.size] -% starting_total }
 }

@@ -27,6 +27,11 @@ const max_steps = 511
 // Event number `index` and those that follow it, of which the last clears at `end`.
 type Run { index: Size, first: Event, end: Time, steps: List<Step> }
 
+// Runs lie apart in memory, so the processor can't guess that one is about to be read.
+inline fn Run.prefetch(self) {
+  for at in 0..@steps.size by 16 { @steps.prefetch(at) }
+}
+
 pub type EventLog { runs: List<Run>, pub readonly size: Size }
 
 pub fn EventLog.new(events: [Event] = []) -> EventLog {
@@ -81,7 +86,7 @@ pub fn EventLog.event(self, index: Size) -> Event {
 }
 
 // Returns the times when events `first..end` blocked the beam, and those when they cleared it.
-pub fn EventLog.times(self, first: Size, end: Size) -> (List<Int>, List<Int>) {
+pub simd fn EventLog.times(self, first: Size, end: Size) -> (List<Int>, List<Int>) {
   var blocked = List.filled(end - first, 0), cleared = List.filled(end - first, 0)
   @each_run(first, end, (at, start, steps) => {
     (blocked[at], cleared[at]) = (start.blocked, start.cleared)
@@ -127,14 +132,44 @@ pub fn EventLog.partition_point(self, test: fn(Time, Time) -> Bool) -> Size {
   run.index + low
 }
 
-// A run is too short to take a time near the end of an Int's range.
-fn unpack_times(start: Int, steps: [Step], edit blocked: [Int], edit cleared: [Int]) {
+const lanes = 16
+
+type Lanes = [u32; lanes]
+
+// Adds to each lane all the lanes before it.
+inline fn running_totals(values: Lanes) -> Lanes {
+  add_earlier<8>(add_earlier<4>(add_earlier<2>(add_earlier<1>(values))))
+}
+
+inline fn add_earlier<distance>(values: Lanes) -> Lanes {
+  var earlier: Lanes = [0; lanes], sums: Lanes = [0; lanes]
+  for k in distance..lanes { earlier[k] = values[k - distance] }
+  for k in 0..lanes { sums[k] = values[k] +% earlier[k] }
+  sums
+}
+
+// Steps are too short to wrap a lane, or to take a time near the end of an Int's range.
+inline fn unpack_times(start: Int, steps: [Step], edit blocked: [Int], edit cleared: [Int]) {
   require blocked.size >= steps.size, cleared.size >= steps.size
 
-  var time = start
-  for at, step in steps {
-    blocked[at] = time +% Int(time_clear(step))
-    time = time +% Int(time_clear(step) + time_blocked(step))
+  var time = start, done: Size = 0
+  while done + lanes <= steps.size {
+    var durations: Lanes = [0; lanes], periods: Lanes = [0; lanes]
+    for k in 0..lanes {
+      durations[k] = time_blocked(steps[done + k])
+      periods[k] = time_clear(steps[done + k]) + durations[k]
+    }
+
+    ends = running_totals(periods)
+    for k in 0..lanes { cleared[done + k] = time +% Int(ends[k]) }
+    for k in 0..lanes { blocked[done + k] = time +% Int(ends[k] -% durations[k]) }
+    time = time +% Int(ends[lanes - 1])
+    done += lanes
+  }
+
+  for at in done..steps.size {
+    blocked[at] = time +% Int(time_clear(steps[at]))
+    time = blocked[at] +% Int(time_blocked(steps[at]))
     cleared[at] = time
   }
 }
@@ -145,6 +180,7 @@ inline fn EventLog.each_run(self, first: Size, end: Size, visit: fn(Size, Cursor
   var cursor = Cursor {}, index = first
   while index < end {
     cursor.seek(self, index)
+    if @runs.get(cursor.run + 1) is some(next) and next.index < end { next.prefetch() }
     steps = @runs[cursor.run].steps[cursor.steps_taken..].first_items(end - index - 1)
     visit(index - first, cursor, steps)
     index += 1 + steps.size

@@ -9,6 +9,7 @@
 // A cell holds the most that its pairings can *save*, compared with leaving all of its events
 // unmatched. So an unmatched move adds nothing, and zero stands for a cell that doesn't matter.
 import hint
+import masks { bitmask_x16 }
 import ./pairing {
   Move, Reach, gap_divisor, gap_error_limit, length_weight, merge_or_split_cost, offset_divisor,
   offset_limit, unmatched_cost,
@@ -32,7 +33,8 @@ inline fn tag(move: Move) -> i32 {
 
 const vanish_tag = tag(:vanish)
 const appear_tag = tag(:appear)
-const pair_bonus = i32(2 * unmatched_cost * unit) + tag(:pair)
+const pair_tag = tag(:pair)
+const pair_bonus = i32(2 * unmatched_cost * unit) + pair_tag
 const merge_tag = tag(:merge)
 const joined_bonus = i32((3 * unmatched_cost - merge_or_split_cost) * unit)
 
@@ -40,6 +42,7 @@ const joined_bonus = i32((3 * unmatched_cost - merge_or_split_cost) * unit)
 const position_scale = unit / offset_divisor
 const gap_scale = unit / gap_divisor
 const length_scale = unit * length_weight
+const length_to_position = (length_scale / position_scale).trailing_zeros()
 
 // The table's first cell starts with more than any move can add to a zero.
 const head_start: i32 = 1 << 15
@@ -54,15 +57,7 @@ const max_extent = 1 << 30
 type Half { start: Waypoint, rows: Size, columns: Size, first_departure: Size, first_arrival: Size }
 
 // Shadows, with times and positions counted from the piece's first, and every distance scaled.
-// `doubles` has the sum of each one's length and that of the one ahead.
-type Columns {
-  times: List<i32>,
-  positions: List<i32>,
-  tails: List<i32>,
-  gaps: List<i32>,
-  lengths: List<i32>,
-  doubles: List<i32>,
-}
+type Columns { times: List<i32>, positions: List<i32>, gaps: List<i32>, lengths: List<i32> }
 
 type Origin { time: Int, position: Int }
 
@@ -90,10 +85,8 @@ fn Columns.new(size: Size) -> Columns {
   Columns {
     times: List.filled(size, i32(0)),
     positions: List.filled(size, i32(0)),
-    tails: List.filled(size, i32(0)),
     gaps: List.filled(size, i32(0)),
     lengths: List.filled(size, i32(0)),
-    doubles: List.filled(size, i32(0)),
   }
 }
 
@@ -113,21 +106,13 @@ inline fn Columns.store(
   (lengths, gaps) = (shadows.lengths[first..first + count], shadows.gaps[first..first + count])
   edit new_times = @times[start..start + count]
   edit new_positions = @positions[start..start + count]
-  edit new_tails = @tails[start..start + count]
   edit new_gaps = @gaps[start..start + count]
   edit new_lengths = @lengths[start..start + count]
-  edit new_doubles = @doubles[start..start + count]
   for k in 0..count {
-    position = i32.wrap(positions[k] -% origin.position)
     new_times[place(k)] = i32.wrap(times[k] -% origin.time)
-    new_positions[place(k)] = position *% position_scale
-    new_tails[place(k)] = (position +% lengths[k]) *% position_scale
+    new_positions[place(k)] = i32.wrap(positions[k] -% origin.position) *% position_scale
     new_gaps[place(k)] = gaps[k] *% gap_scale
     new_lengths[place(k)] = lengths[k] *% length_scale
-  }
-
-  for k in 1..count {
-    new_doubles[place(k)] = (lengths[k - 1] +% lengths[k]) *% length_scale
   }
 }
 
@@ -166,15 +151,8 @@ inline fn Columns.add_half(
   Half { start, rows, columns, first_departure, first_arrival: last_arrival + columns - 1 }
 }
 
-// The shadows in both frames' lanes.
-type Loaded {
-  times: Cells,
-  positions: Cells,
-  tails: Cells,
-  gaps: Cells,
-  lengths: Cells,
-  doubles: Cells,
-}
+// The shadows in both frames' lanes, with the lengths of the ones just ahead of them.
+type Loaded { times: Cells, positions: Cells, gaps: Cells, lengths: Cells, lengths_ahead: Cells }
 
 inline fn load(column: [i32], first: Int, second: Int) -> Cells {
   require 0 <= first <= column.size - frame_size, 0 <= second <= column.size - frame_size
@@ -217,9 +195,9 @@ inline fn shifted(cells: Cells, first_shift: Int, second_shift: Int) -> Cells {
   moved
 }
 
-inline fn distance(a: i32, b: i32) -> i32 { max(a -% b, 0 -% (a -% b)) }
+inline fn magnitude(error: i32) -> i32 { max(error, 0 -% error) }
 
-inline fn limited(cost: i32, limit: i32) -> i32 { min(cost, limit) & -unit }
+inline fn limited(error: i32, limit: i32) -> i32 { min(magnitude(error), limit) & -unit }
 
 // Fills one diagonal of both frames, from the cells above, to the left of and diagonally before its
 // own. A cell's *opening* is what a pairing that starts with its last two shadows has saved before
@@ -242,19 +220,20 @@ inline fn fill_diagonal(
 
   var best: Cells = [0; lanes]
   for k in 0..lanes {
-    offset = distance(departures.positions[k], arrivals.positions[k])
-    can_pair = (offset <= reach) & (departures.times[k] < arrivals.times[k])
+    offset = arrivals.positions[k] -% departures.positions[k]
+    growth = arrivals.lengths[k] -% departures.lengths[k]
+    can_pair = (magnitude(offset) <= reach) & (departures.times[k] < arrivals.times[k])
     front_cost = limited(offset, offset_limit * position_scale)
-      +% limited(distance(departures.gaps[k], arrivals.gaps[k]), gap_error_limit * gap_scale)
-    tail_cost =
-      limited(distance(departures.tails[k], arrivals.tails[k]), offset_limit * position_scale)
+      +% limited(arrivals.gaps[k] -% departures.gaps[k], gap_error_limit * gap_scale)
+    tail_cost = limited(offset +% (growth >> length_to_position), offset_limit * position_scale)
     openings[k] = if can_pair { before[k] -% front_cost } else { 0 }
 
-    pair = openings[k] +% (pair_bonus -% distance(departures.lengths[k], arrivals.lengths[k]))
-    merge = openings_above[k] -% (distance(departures.doubles[k], arrivals.lengths[k]) -% merge_tag)
-    split = openings_left[k] -% distance(departures.lengths[k], arrivals.doubles[k])
+    pair = openings[k] +% (pair_bonus -% magnitude(growth))
+    merge = openings_above[k] -% (magnitude(growth -% departures.lengths_ahead[k]) -% merge_tag)
+    split = openings_left[k] -% magnitude(growth +% arrivals.lengths_ahead[k])
     joined = if can_pair { max(merge, split) +% (joined_bonus -% tail_cost) } else { 0 }
-    best[k] = max(max(pair, joined), max(above[k] | vanish_tag, left[k] | appear_tag))
+    paired = max(pair, joined)
+    best[k] = max(paired, max(above[k] | vanish_tag, left[k] | appear_tag))
   }
 
   for k in 0..lanes { savings[k] = best[k] & -unit }
@@ -262,71 +241,73 @@ inline fn fill_diagonal(
 }
 
 // The columns as slices of one size, so that one test of an index covers them all.
-type View {
-  times: [i32],
-  positions: [i32],
-  tails: [i32],
-  gaps: [i32],
-  lengths: [i32],
-  doubles: [i32],
-  reach: i32,
-}
-  where positions.size == times.size
-    and tails.size == times.size
-    and gaps.size == times.size
-    and lengths.size == times.size
-    and doubles.size == times.size
+type View { times: [i32], positions: [i32], gaps: [i32], lengths: [i32], reach: i32 }
+  where positions.size == times.size and gaps.size == times.size and lengths.size == times.size
 
-inline fn View.load(self, first: Int, second: Int) -> Loaded {
-  require 0 <= first <= @times.size - frame_size, 0 <= second <= @times.size - frame_size
+// `ahead` leads from a shadow's index to that of the one before it.
+inline fn View.load(self, first: Int, second: Int, ahead: Int) -> Loaded {
+  require 0 < first < @times.size - frame_size,
+    0 < second < @times.size - frame_size,
+    ahead.abs() == 1
 
   Loaded {
     times: load(@times, first, second),
     positions: load(@positions, first, second),
-    tails: load(@tails, first, second),
     gaps: load(@gaps, first, second),
     lengths: load(@lengths, first, second),
-    doubles: load(@doubles, first, second),
+    lengths_ahead: load(@lengths, first + ahead, second + ahead),
   }
-}
-
-inline fn View.is_before_band(self, departure: Int, arrival: Int) -> Bool {
-  @positions[arrival] < @positions[departure] -% @reach or @times[arrival] <= @times[departure]
-}
-
-inline fn View.is_after_band(self, departure: Int, arrival: Int) -> Bool {
-  @positions[arrival] > @positions[departure] +% @reach and @times[arrival] > @times[departure]
 }
 
 // Where the shadows are that a frame's first lane will try to pair at the end of its next step.
 type Frame { departure: Int, arrival: Int }
 
-// Returns true if the cells that the next step leaves behind, one at each end, are outside the
-// band.
+inline fn Frame.shifted(self, shift: Int) -> Frame {
+  Frame { departure: @departure +% shift, arrival: @arrival +% shift }
+}
+
+// A frame covers the band for its next step if the cells that the step leaves behind, one at each
+// end, are outside it. They are if the first one's arrival is too late to pair, and the last one's
+// too early.
 inline fn View.covers(self, frame: Frame) -> Bool {
-  @is_after_band(frame.departure, frame.arrival)
-    and @is_before_band(frame.departure + frame_size, frame.arrival + frame_size - 1)
+  @positions[frame.arrival] -% @positions[frame.departure] > @reach
+    and @times[frame.arrival] > @times[frame.departure]
+    and @is_too_early(frame.departure + frame_size, frame.arrival + frame_size - 1)
+}
+
+inline fn View.is_too_early(self, departure: Int, arrival: Int) -> Bool {
+  @positions[departure] -% @positions[arrival] > @reach or @times[arrival] <= @times[departure]
+}
+
+// A quick test that both frames cover the band. It has only their own lanes to go by, so it asks
+// for a cell to spare.
+inline fn both_cover(departures: Loaded, arrivals: Loaded, reach: i32) -> Bool {
+  is_forward = bitmask_x16(k => departures.times[k] < arrivals.times[k])
+  is_behind = bitmask_x16(k => arrivals.positions[k] -% departures.positions[k] > reach)
+  is_ahead = bitmask_x16(k => arrivals.positions[k] -% departures.positions[k] < 0 -% reach)
+  (is_forward & is_behind & 0x0101) | ((~is_forward | is_ahead) & 0x8080) == 0x8181
 }
 
 // Returns how far the frame has to move along its diagonal, or none if the band is too wide for it.
-fn View.shift_for(self, half: Half, frame: Frame) -> Int? {
-  Frame { departure, arrival } = frame
-  diagonal = (departure - half.first_departure) + (half.first_arrival - arrival)
-  if diagonal >= half.rows + half.columns or @covers(frame) { return 0 }
+inline fn View.shift_for(self, half: Half, frame: Frame) -> Int? {
+  diagonal = (frame.departure - half.first_departure) + (half.first_arrival - frame.arrival)
+  last = frame.shifted(frame_size - 1)
+  has_room = @covers(frame) and @is_too_early(last.departure, last.arrival)
+  if has_room or diagonal >= half.rows + half.columns { return 0 }
 
-  // The cell that a shift drops has to be outside the band too.
-  if @covers(Frame { departure: departure + 1, arrival: arrival + 1 }) { return 1 }
-  can_drop_last = @is_before_band(departure + frame_size - 2, arrival + frame_size - 1)
-  if can_drop_last and @covers(Frame { departure: departure - 1, arrival: arrival - 1 }) {
+  // The cell that a shift drops has to be outside the band too. Going forward, it must be.
+  if @covers(frame.shifted(1)) { return 1 }
+  if @covers(frame) { return 0 }
+  if @covers(frame.shifted(-1)) and @is_too_early(last.departure - 1, last.arrival) {
     -1
   } else {
     none
   }
 }
 
-// For each step, `tags` has both of its diagonals, and `first_rows` the row of each frame's first
-// lane.
-pub type Table { halves: [Half; 2], tags: List<u8>, first_rows: List<i32>, pub readonly cost: Int }
+// For each step, `tags` has both of its diagonals, and `drifts` has each frame's departure, less
+// the number of steps before it.
+pub type Table { halves: [Half; 2], tags: List<u8>, drifts: List<i32>, pub readonly cost: Int }
 
 // `middle` has to be a waypoint, or the table's last cell. Returns none if the shadows don't suit
 // this way of filling the table.
@@ -348,27 +329,19 @@ pub simd fn fill(departures: Shadows, arrivals: Shadows, middle: Waypoint, reach
   view = View {
     times: columns.times,
     positions: columns.positions,
-    tails: columns.tails,
     gaps: columns.gaps,
     lengths: columns.lengths,
-    doubles: columns.doubles,
     reach: i32(reach * position_scale),
   }
 
-  var tags = List.filled(2 * lanes * steps, u8(0)), first_rows = List.filled(2 * steps, i32(0))
-  saved = try sweep(view, first, second, edit tags, edit first_rows)
-  Table { halves: [first, second], tags, first_rows, cost: events * unmatched_cost - saved }
+  var tags = List.filled(2 * lanes * steps, u8(0)), drifts = List.filled(2 * steps, i32(0))
+  saved = try sweep(view, first, second, edit tags, edit drifts)
+  Table { halves: [first, second], tags, drifts, cost: events * unmatched_cost - saved }
 }
 
 // Returns what the two halves save between them.
-simd fn sweep(
-  view: View,
-  first: Half,
-  second: Half,
-  edit tags: [u8],
-  edit first_rows: [i32],
-) -> Int? {
-  require tags.size == lanes * first_rows.size
+simd fn sweep(view: View, first: Half, second: Half, edit tags: [u8], edit drifts: [i32]) -> Int? {
+  require tags.size == lanes * drifts.size
 
   // Each frame starts with its half's first cell in the middle.
   lead = frame_size / 2
@@ -377,25 +350,27 @@ simd fn sweep(
   var savings: Cells = [head_start; lanes]
   var left: Cells = [head_start; lanes]
   var openings: Cells = [0; lanes]
-  var arrivals = view.load(one.arrival + 1, two.arrival + 1)
-  for step in 0..first_rows.size / 2 {
-    if not (view.covers(one) and view.covers(two)) {
+  var arrivals = view.load(one.arrival + 1, two.arrival + 1, ahead: 1)
+  for step in 0..drifts.size / 2 {
+    var departures = view.load(one.departure, two.departure, ahead: -1)
+    var next_arrivals = view.load(one.arrival, two.arrival, ahead: 1)
+    if not both_cover(departures, next_arrivals, view.reach) {
       hint.cold_path()
       (shift_one, shift_two) = (try view.shift_for(first, one), try view.shift_for(second, two))
-      one = Frame { departure: one.departure + shift_one, arrival: one.arrival + shift_one }
-      two = Frame { departure: two.departure + shift_two, arrival: two.arrival + shift_two }
+      (one, two) = (one.shifted(shift_one), two.shifted(shift_two))
       savings = shifted(savings, shift_one, shift_two)
       left = shifted(left, shift_one, shift_two)
       openings = shifted(openings, shift_one, shift_two)
-      arrivals = view.load(one.arrival + 1, two.arrival + 1)
+      departures = view.load(one.departure, two.departure, ahead: -1)
+      arrivals = view.load(one.arrival + 1, two.arrival + 1, ahead: 1)
+      next_arrivals = view.load(one.arrival, two.arrival, ahead: 1)
     }
 
     edit step_tags = tags[2 * lanes * step..2 * lanes * (step + 1)]
-    first_rows[2 * step] = i32.wrap(one.departure)
-    first_rows[2 * step + 1] = i32.wrap(two.departure)
+    drifts[2 * step] = i32.wrap(one.departure - step)
+    drifts[2 * step + 1] = i32.wrap(two.departure - step)
 
     // Down a row.
-    departures = view.load(one.departure, two.departure)
     above = savings
     openings_above = openings
     fill_diagonal(
@@ -413,7 +388,7 @@ simd fn sweep(
     )
 
     // Right a column.
-    arrivals = view.load(one.arrival, two.arrival)
+    arrivals = next_arrivals
     left = savings
     openings_left = openings
     fill_diagonal(
@@ -443,15 +418,28 @@ simd fn sweep(
   (Int(most_one - head_start) + Int(most_two - head_start)) / unit
 }
 
-// Returns the last move on a cheapest path to a cell of the band, other than the first. Where an
-// unmatched move ties with others, it may say :vanish though the cell above is outside the band.
-pub inline fn Table.last_move(self, row: Size, column: Size) -> Move {
+// Returns the last move on a cheapest path to a cell of the band, other than the first, and a
+// number of times that the path makes it in a row. Where the unmatched moves tie, it may say
+// :vanish though the cell above is outside the band.
+pub inline fn Table.last_moves(self, row: Size, column: Size) -> (Move, Size) {
   side = Int(row + column > @halves[1].start.departure + @halves[1].start.arrival)
   half = @halves[side]
-  if row == half.start.departure { return :appear }
+  (rows, columns) = (row - half.start.departure, column - half.start.arrival)
+  if rows <= 0 { return (:appear, 1) }
+  if columns <= 0 { return (:vanish, 1) }
 
-  diagonal = (row - half.start.departure) + (column - half.start.arrival) - 1
-  lane =
-    half.first_departure + (row - half.start.departure) - 1 - @first_rows[diagonal / 2 * 2 + side]
-  moves_by_tag[Int(@tags[diagonal * lanes + side * frame_size + lane] & (unit - 1))]
+  // Each pair goes back one step, and stays in its lane unless the frame was shifted.
+  (step, phase) = ((rows + columns - 1) / 2, (rows + columns - 1) % 2)
+  origin = phase * lanes + side * frame_size + half.first_departure + (rows - 1) - step
+  move = moves_by_tag[@tag_at(step, side, origin)]
+  if move is not :pair { return (move, 1) }
+
+  first_step = step + 1 - min(rows, columns)
+  var start = step
+  while start > first_step and @tag_at(start - 1, side, origin) == pair_tag { start -= 1 }
+  (:pair, step + 1 - start)
+}
+
+inline fn Table.tag_at(self, step: Int, side: Int, origin: Int) -> Int {
+  @tags[((2 * lanes) *% step) +% origin -% Int(@drifts[(2 *% step) +% side])] & (unit - 1)
 }
