@@ -234,9 +234,11 @@ inline fn fill_diagonal(
     joined = if can_pair { max(merge, split) +% (joined_bonus -% tail_cost) } else { 0 }
     paired = max(pair, joined)
     best[k] = max(paired, max(above[k] | vanish_tag, left[k] | appear_tag))
+
+    // This is `best` without its tag, by a shorter chain, since the next diagonal waits for it.
+    savings[k] = max(paired & -unit, max(above[k], left[k]))
   }
 
-  for k in 0..lanes { savings[k] = best[k] & -unit }
   for k in 0..lanes { tags[k] = u8.wrap(best[k]) }
 }
 
