@@ -1,6 +1,7 @@
 // One sensor's events, packed into about four bytes each. Times are in milliseconds, except in an
 // Event.
 import hint
+import ./search { count_leading }
 import ./units { Seconds, Time }
 
 // One time that a beam was blocked. It's known by its line in the events file.
@@ -24,12 +25,41 @@ inline fn lines_passed(step: Step) -> u32 { step >> (clear_bits + blocked_bits) 
 // would give a run more steps than this, which limits the work of finding an event by its index.
 const max_steps = 511
 
+// The steps in a vector, or in a line of the cache.
+const lanes = 16
+
 // Event number `index` and those that follow it, of which the last clears at `end`.
 type Run { index: Size, first: Event, end: Time, steps: List<Step> }
 
-// Runs lie apart in memory, so the processor can't guess that one is about to be read.
-inline fn Run.prefetch(self) {
-  for at in 0..@steps.size by 16 { @steps.prefetch(at) }
+// Runs lie apart in memory, so the processor can't guess which one's steps are about to be read.
+inline fn Run.prefetch(self, steps: Int) {
+  for at in 0..steps by lanes { @steps.prefetch(at) }
+}
+
+// An Event's numbers, with nothing to check.
+pub data Sighting { blocked: Int, cleared: Int, line: Int }
+
+// `index` is among all of the log's events. A run has too few steps for the sums to wrap.
+simd fn Run.sighting(self, index: Int) -> Sighting {
+  steps = @steps[..index - @index]
+  last = steps.last() else return Sighting {
+    blocked: @first.blocked.units,
+    cleared: @first.cleared.units,
+    line: @first.line,
+  }
+
+  var time: u32 = 0, lines: u32 = 0
+  for step in steps {
+    time = time +% time_clear(step) +% time_blocked(step)
+    lines = lines +% lines_passed(step)
+  }
+
+  cleared = @first.cleared.units + time
+  Sighting { blocked: cleared - time_blocked(last), cleared, line: @first.line + lines }
+}
+
+fn Sighting.event(self) -> Event {
+  Event { blocked: Seconds.units(@blocked), cleared: Seconds.units(@cleared), line: @line }
 }
 
 pub type EventLog { runs: List<Run>, pub readonly size: Size }
@@ -69,20 +99,54 @@ pub fn EventLog.start(self) -> Time? { @runs.first()?.first.blocked }
 pub fn EventLog.end(self) -> Time? { @runs.last()?.end }
 
 pub fn EventLog.events(self) -> List<Event> {
-  var events = List<Event>(), cursor = Cursor {}
-  events.reserve(@size)
-  for index in 0..@size {
-    cursor.move_to(self, index)
-    events.push(cursor.event())
-  }
-
-  events
+  (blocked, cleared) = @times(0, @size)
+  lines = @lines(0, @size)
+  List.filled_by(
+    @size,
+    at => Sighting { blocked: blocked[at], cleared: cleared[at], line: lines[at] }.event(),
+  )
 }
 
-pub fn EventLog.event(self, index: Size) -> Event {
-  var cursor = Cursor {}
-  cursor.move_to(self, index)
-  cursor.event()
+pub fn EventLog.event(self, index: Size) -> Event { @runs[@run_of(index)].sighting(index).event() }
+
+// Events that are this close together, on average, are quicker to unpack with all those between
+// them.
+const dense_spacing = 8
+
+// Scattered events are fetched from memory this many ahead.
+const prefetch_distance = 4
+
+// Passes the event at each of the indexes to `visit`, with its position among them. They have to be
+// in order, and may repeat.
+pub inline fn EventLog.pick(self, indexes: [u32], visit: fn(Size, Sighting)) {
+  first = Int(indexes.first() else return)
+  end = Int(indexes[indexes.size - 1]) + 1
+  if end - first <= dense_spacing * indexes.size {
+    (blocked, cleared) = @times(first, end)
+    lines = @lines(first, end)
+    for k, index in indexes {
+      at = index - first
+      visit(k, Sighting { blocked: blocked[at], cleared: cleared[at], line: lines[at] })
+    }
+  } else {
+    for k, sighting in @scattered(indexes) { visit(k, sighting) }
+  }
+}
+
+fn EventLog.scattered(self, indexes: [u32]) -> List<Sighting> {
+  var runs_begun: Size = 0
+  homes = indexes.map(index => {
+    runs_begun += count_leading(@runs[runs_begun..], run => run.index <= index)
+    runs_begun - 1
+  })
+
+  List.filled_by(indexes.size, k => {
+    if homes.get(k + prefetch_distance) is some(home) {
+      @runs[home].prefetch(indexes[k + prefetch_distance] - @runs[home].index)
+    }
+
+    @runs[homes[k]].sighting(indexes[k])
+  })
 }
 
 // Returns the times when events `first..end` blocked the beam, and those when they cleared it.
@@ -132,8 +196,6 @@ pub fn EventLog.partition_point(self, test: fn(Time, Time) -> Bool) -> Size {
   run.index + low
 }
 
-const lanes = 16
-
 type Lanes = [u32; lanes]
 
 // Adds to each lane all the lanes before it.
@@ -176,15 +238,20 @@ inline fn unpack_times(start: Int, steps: [Step], edit blocked: [Int], edit clea
 
 // Passes each run's share of events `first..end` to `visit`, as the number of those before it, its
 // first event and the steps to the rest.
-inline fn EventLog.each_run(self, first: Size, end: Size, visit: fn(Size, Cursor, [Step])) {
-  var cursor = Cursor {}, index = first
-  while index < end {
-    cursor.seek(self, index)
-    if @runs.get(cursor.run + 1) is some(next) and next.index < end { next.prefetch() }
-    steps = @runs[cursor.run].steps[cursor.steps_taken..].first_items(end - index - 1)
-    visit(index - first, cursor, steps)
+inline fn EventLog.each_run(self, first: Size, end: Size, visit: fn(Size, Sighting, [Step])) {
+  if first >= end { return }
+
+  var index = first
+  runs = @runs[@run_of(first)..]
+  for at, run in runs {
+    if runs.get(at + 1) is some(next) { next.prefetch(min(next.steps.size, end - next.index)) }
+    steps = run.steps[index - run.index..].first_items(end - index - 1)
+    visit(index - first, run.sighting(index), steps)
     index += 1 + steps.size
+    if index == end { return }
   }
+
+  panic("the events are in the log")
 }
 
 fn EventLog.run_of(self, index: Size) -> Size {
@@ -233,70 +300,4 @@ fn Packer.end_run(edit self) {
 pub fn Packer.finish(take self) -> EventLog {
   @end_run()
   take @log
-}
-
-// A place in a log, and the event that's there. It's quickest at moving forward by one.
-pub type Cursor {
-  run: Size = 0,
-  index: Int = -1,
-  steps_taken: Size = max_steps,  // No step leads on from before the first event.
-  pub readonly blocked: Int = 0,
-  pub readonly cleared: Int = 0,
-  pub readonly line: Int = 0,
-}
-
-pub fn Cursor.new() -> Cursor { Cursor {} }
-
-pub inline fn Cursor.move_to(edit self, log: EventLog, index: Size) {
-  steps = log.runs[@run].steps
-  if index - 1 == @index and @steps_taken < steps.size {
-    @take_step(steps[@steps_taken])
-  } else {
-    @seek(log, index)
-  }
-}
-
-inline fn Cursor.take_step(edit self, step: Step) {
-  @index += 1
-  @steps_taken += 1
-  @blocked = @cleared + time_clear(step)
-  @cleared = @blocked + time_blocked(step)
-  @line += lines_passed(step)
-}
-
-simd fn Cursor.seek(edit self, log: EventLog, index: Size) {
-  if not 0 <= @index <= index or index - @index > log.runs[@run].steps.size - @steps_taken {
-    is_next_run = log.runs.get(@run + 1)?.index == index
-    run = if is_next_run { @run + 1 } else { log.run_of(index) }
-    Event { blocked, cleared, line } = log.runs[run].first
-    self = Cursor {
-      run,
-      index: log.runs[run].index,
-      steps_taken: 0,
-      blocked: blocked.units,
-      cleared: cleared.units,
-      line,
-    }
-  }
-
-  if index == @index { return }
-
-  // All the steps but the last are only added up. A run has too few for the sums to wrap.
-  steps = log.runs[@run].steps
-  skipped = steps[@steps_taken..@steps_taken + (index - @index - 1)]
-  var time: u32 = 0, lines: u32 = 0
-  for step in skipped {
-    time = time +% time_clear(step) +% time_blocked(step)
-    lines = lines +% lines_passed(step)
-  }
-
-  @index += skipped.size
-  @steps_taken += skipped.size
-  @cleared += time
-  @line += lines
-  @take_step(steps[@steps_taken])
-}
-
-pub fn Cursor.event(self) -> Event {
-  Event { blocked: Seconds.units(@blocked), cleared: Seconds.units(@cleared), line: @line }
 }

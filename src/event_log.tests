@@ -27,17 +27,20 @@ test "a log gives back its events, and knows whether they're in order" (seed: In
   expect log.is_in_order() == is_in_order
 }
 
-test "a cursor can move anywhere" (seed: Int, hops: List<i8>) {
+test "any events can be picked, near together or far apart" (
+  seed: Int,
+  choices: List<u16>,
+  spread: u8,
+) {
   events = random_events(seed)
   if events.is_empty() { return }
 
   log = EventLog.new(events)
-  var cursor = Cursor {}, index = seed.floor_mod(events.size)
-  for hop in hops {
-    index = (index + hop).floor_mod(events.size)
-    cursor.move_to(log, index)
-    expect cursor.event() == events[index]
-  }
+  indexes = choices.map(choice => u32(Int(choice >> (spread % 16)) % events.size)).sorted()
+  var picked = List<(Size, Event)>()
+  log.pick(indexes, (k, sighting) => picked.push((k, sighting.event())))
+  expect picked == List.filled_by(indexes.size, k => (Size(k), events[indexes[k]]))
+  for index in indexes { expect log.event(index) == events[index] }
 }
 
 test "any range of events can be unpacked" (seed: Int, start: u16, count: u16) {

@@ -1,47 +1,38 @@
 // Lists each bag's steps, as CSV. First come the bags that passed the first sensor, in order, and
 // then those first seen at each later one.
 import ./conveyor { Conveyor, Sensor }
-import ./event_log { Cursor }
-import ./journey { Doubt, Identity }
+import ./event_log { Sighting }
+import ./journey { Doubt }
 import ./section { Outcome }
 import ./sheet { Era, Label, make_room, put_label, put_number, row_room }
-import ./tracking { Crossing, Ferry, Place }
+import ./tracking { Bag, Crossing, Party }
 
 pub const journeys_header = "bag,sensor,outcome,line,blocked_s,cleared_s,identity,doubt\n"
 
 // The length of a typical row, besides its sensor's name.
 const usual_row_size = 68
 
-// A sensor's cell and the next, for a bag that entered the line there and for each outcome. `room`
-// is enough for any of its rows.
-type Labels { entered: Label, by_outcome: List<Label>, room: Size }
-
-fn Labels.new(sensor: Sensor) -> Labels {
-  name = sensor.name_cell()
-  Labels {
-    entered: Label.new("{name},entered,"),
-    by_outcome: Outcome.all.map(outcome => Label.new("{name},{outcome.name},")),
-    room: name.size + row_room,
-  }
-}
-
-// `labels` has an item for each sensor, and `uncertain` for each doubt.
+// A row's `heads` are its sensor and its outcome. Each sensor has one for each outcome, and then
+// one for a bag that entered the line there. Its `tails` are one for each doubt, and then one for
+// none.
 pub type JourneysReport {
   sensors: [Sensor],
   crossings: [Crossing],
-  labels: List<Labels>,
-  certain: Label,
-  uncertain: List<Label>,
+  heads: List<Label>,
+  tails: List<Label>,
 }
 
+const heads_per_sensor = Outcome.all.size + 1
+
 pub fn JourneysReport.new(conveyor: Conveyor, crossings: [Crossing]) -> JourneysReport {
-  JourneysReport {
-    sensors: conveyor.sensors,
-    crossings,
-    labels: conveyor.sensors.map(sensor => Labels.new(sensor)),
-    certain: Label.new("certain,\n"),
-    uncertain: Doubt.all.map(doubt => Label.new("uncertain,{doubt.name}\n")),
-  }
+  outcomes = Outcome.all.map(outcome => Text(outcome.name)) + ["entered"]
+  heads = conveyor.sensors.flat_map(sensor => {
+    name = sensor.name_cell()
+    outcomes.map(outcome => Label.new("{name},{outcome},"))
+  })
+
+  tails = Doubt.all.map(doubt => Label.new("uncertain,{doubt.name}\n")) + [Label.new("certain,\n")]
+  JourneysReport { sensors: conveyor.sensors, crossings, heads, tails }
 }
 
 // Items `first..end` of the bags that were first seen at one sensor. Those at earlier sensors took
@@ -69,62 +60,78 @@ pub fn JourneysReport.pages(self, rows: Size = 8192) -> List<Page> {
   pages
 }
 
-// A page's progress at one sensor, and through the section that leads to it.
-type Station { ferry: Ferry = Ferry.new(), cursor: Cursor = Cursor.new() }
+// One row. If the bag didn't arrive, `is_lost` is true and it's the bag's last.
+type Step {
+  sighting: Sighting = Sighting { blocked: 0, cleared: 0, line: 0 },
+  head: u32 = 0,
+  tail: u8 = 0,
+  is_lost: Bool = true,
+}
+
+inline fn Step.of(bag: Bag, sensor: Size) -> Step {
+  outcome = if bag.outcome is some(latest) { Int(latest) } else { Outcome.all.size }
+  doubt = if bag.identity.doubt is some(first) { Int(first) } else { Doubt.all.size }
+  Step { head: u32(sensor * heads_per_sensor + outcome), tail: u8(doubt) }
+}
+
+fn JourneysReport.party(self, page: Page) -> Party {
+  var bags = List.filled_by(page.end - page.first, at => Bag { number: u32(at) })
+  var events = List.filled_by(bags.size, at => u32(page.first + at))
+  if page.sensor > 0 {
+    for at, newcomer in @crossings[page.sensor - 1].newcomers[page.first..page.end] {
+      bags[at].add_step(newcomer.outcome)
+      events[at] = newcomer.event
+    }
+  }
+
+  Party { bags, events }
+}
+
+// Returns room for a step at each sensor from the page's on, for each of its bags in turn. The bags
+// are followed a sensor at a time, since that's how the events lie in memory.
+fn JourneysReport.steps(self, page: Page) -> List<Step> {
+  width = @sensors.size - page.sensor
+  var party = @party(page), steps = List.filled(width * (page.end - page.first), Step {})
+  for column in 0..width {
+    sensor = page.sensor + column
+    if column > 0 {
+      for bag in @crossings[sensor - 1].carry(edit party) {
+        steps[bag.number * width + column] = Step.of(bag, sensor)
+      }
+    }
+
+    @sensors[sensor].events.pick(party.events, (at, sighting) => {
+      bag = party.bags[at]
+      steps[bag.number * width + column] = Step { ..Step.of(bag, sensor), sighting, is_lost: false }
+    })
+  }
+
+  steps
+}
 
 pub simd fn JourneysReport.rows(self, page: Page) -> List<u8> {
   row_sizes = @sensors[page.sensor..].sum(sensor => sensor.name.size + usual_row_size)
   var sheet = List.filled((page.end - page.first) * row_sizes, u8(0)), at: Size = 0, era = Era.new()
-  var stations = List.filled(@sensors.size - page.sensor, Station {})
-  for bag in page.first..page.end {
-    var number = [u8(0); 32]
-    number_size = put_number(edit number, 0, page.numbers_used + bag + 1, ',')
-
-    var place = Place { event: bag, seat: 0 }, identity = Identity.new(), outcome: Outcome? = none
-    if page.sensor > 0 {
-      newcomer = @crossings[page.sensor - 1].newcomers[bag]
-      (place.event, outcome) = (newcomer.event, newcomer.outcome)
-      identity.add_step(newcomer.outcome)
-    }
-
-    for step, edit station in stations {
-      sensor = page.sensor + step
-      if step > 0 {
-        crossing = @crossings[sensor - 1]
-        latest = station.ferry.carry(crossing, edit place)
-        identity.add_step(
-          latest,
-          latest is :matched | :slipped and crossing.is_crowded(place.event),
-        )
-        outcome = latest
-      }
-
-      labels = @labels[sensor]
-      make_room(edit sheet, at, labels.room)
-      sheet[at..at + number.size].copy_from(number)
-      at = put_label(
-        edit sheet,
-        at + number_size,
-        if outcome is some(known) { labels.by_outcome[Int(known)] } else { labels.entered },
-      )
-
-      is_lost = outcome is some(:vanished | :still_on_belt)
-      if is_lost {
+  var number = page.numbers_used + page.first
+  for journey in @steps(page).chunks(@sensors.size - page.sensor) {
+    number += 1
+    var number_cell = [u8(0); 32]
+    number_size = put_number(edit number_cell, 0, number, ',')
+    for step in journey {
+      head = @heads[step.head]
+      make_room(edit sheet, at, head.size + row_room)
+      sheet[at..at + number_cell.size].copy_from(number_cell)
+      at = put_label(edit sheet, at + number_size, head)
+      if step.is_lost {
         sheet[at..at + 3].copy_from(",,,")
-        at += 3
-      } else {
-        station.cursor.move_to(@sensors[sensor].events, place.event)
-        at = put_number(edit sheet, at, station.cursor.line, ',')
-        at = era.put_time(edit sheet, at, station.cursor.blocked)
-        at = era.put_time(edit sheet, at, station.cursor.cleared)
+        at = put_label(edit sheet, at + 3, @tails[step.tail])
+        break
       }
 
-      at = put_label(
-        edit sheet,
-        at,
-        if identity.doubt is some(doubt) { @uncertain[Int(doubt)] } else { @certain },
-      )
-      if is_lost { break }
+      at = put_number(edit sheet, at, step.sighting.line, ',')
+      at = era.put_time(edit sheet, at, step.sighting.blocked)
+      at = era.put_time(edit sheet, at, step.sighting.cleared)
+      at = put_label(edit sheet, at, @tails[step.tail])
     }
   }
 

@@ -1,6 +1,7 @@
 // Works out where each bag goes in each section, so that any journey can be followed by itself.
 import cores
 import ./incidents { Incident, Incidents }
+import ./journey { Identity }
 import ./search { count_leading }
 import ./section { Outcome, Piece, Section }
 
@@ -153,51 +154,80 @@ fn crowded_bits(found: Incidents, arrivals: Size) -> List<u64> {
   bits
 }
 
-// Where a bag is: in which of a sensor's shadows, and in which seat there.
-pub data Place { event: Size, seat: Size }
+// Bags that are followed together, from the front to the back. Each list has an item for each of
+// them. A bag's event and its seat in that shadow are at the sensor that the party has reached.
+pub data Party { bags: List<Bag>, events: List<u32> } where events.size == bags.size
 
-// Moves bags across a section. They have to come in order, though some may be left out. Departures
-// before `matched_until` are matched, each with the arrival that's `shift` further on.
-pub type Ferry { incident: Size = 0, matched_until: Int = 0, shift: Int = 0 }
+// `number` counts within the party. `outcome` is the latest, or none at the line's first sensor.
+pub data Bag {
+  number: u32,
+  seat: u32 = 0,
+  outcome: Outcome? = none,
+  identity: Identity = Identity.new(),
+}
 
-pub fn Ferry.new() -> Ferry { Ferry {} }
+// Moves the party to the next sensor. The bags that don't arrive are taken out, and returned.
+pub fn Crossing.carry(self, edit party: Party) -> List<Bag> {
+  var lost = List<Bag>(), next: Size = 0, done: Size = 0
+  edit bags = party.bags[..]
+  edit events = party.events[..]
+  while done < bags.size {
+    next += count_leading(@incidents[next..], incident => {
+      incident.departure + incident.move.departures <= events[done]
+    })
 
-// Moves a bag to the next sensor, unless it doesn't arrive, and returns what happened to it.
-pub inline fn Ferry.carry(edit self, crossing: Crossing, edit place: Place) -> Outcome {
-  if place.event >= @matched_until {
-    if @meet_incident(crossing, place) is some((outcome, new_place)) {
-      place = new_place
-      return outcome
+    incident = @incidents[next]
+    if events[done] >= incident.departure {
+      events[done] = @go_through(incident, events[done], edit bags[done])
+      if incident.move is :vanish { lost.push(bags[done]) }
+      done += 1
+    }
+
+    // The departures before an incident are matched, in order, with the arrivals before it.
+    shift = incident.arrival -% incident.departure
+    while done < bags.size and events[done] < incident.departure {
+      events[done] = events[done] +% shift
+      bags[done].add_step(:matched, @is_crowded(events[done]))
+      done += 1
     }
   }
 
-  place.event += @shift
-  :matched
+  if not lost.is_empty() { party.remove(lost) }
+  lost
 }
 
-fn Ferry.meet_incident(edit self, crossing: Crossing, place: Place) -> (Outcome, Place)? {
-  @incident += count_leading(crossing.incidents[@incident..], incident => {
-    incident.departure + incident.move.departures <= place.event
-  })
+// Returns the bag's arrival, or if it has none, the next one.
+inline fn Crossing.go_through(self, incident: Incident, departure: u32, edit bag: Bag) -> u32 {
+  bag.add_step(incident.outcome, incident.move is :pair and @is_crowded(incident.arrival))
+  if incident.move is :merge and departure > incident.departure { bag.seat += incident.front_seats }
+  if incident.move is :split and bag.seat >= incident.front_seats {
+    bag.seat -= incident.front_seats
+    return incident.arrival + 1
+  }
 
-  Incident { departure, arrival, move, outcome, front_seats } = crossing.incidents[@incident]
-  (@matched_until, @shift) = (departure, Int(arrival) - departure)
-  if place.event < departure { return none }
-
-  (
-    outcome,
-    match move {
-      :merge if place.event > departure => Place { event: arrival, seat: place.seat + front_seats }
-      :split if place.seat >= front_seats => Place {
-        event: arrival + 1,
-        seat: place.seat - front_seats,
-      }
-      else => Place { event: arrival, seat: place.seat }
-    },
-  )
+  incident.arrival
 }
 
-// Returns true if the pair that ends at this arrival may hide another bag.
-pub inline fn Crossing.is_crowded(self, arrival: Size) -> Bool {
+inline fn Crossing.is_crowded(self, arrival: u32) -> Bool {
   (@crowded[arrival / 64] >> (arrival % 64)) & 1 == 1
+}
+
+pub inline fn Bag.add_step(edit self, outcome: Outcome, is_crowded: Bool = false) {
+  @outcome = outcome
+  @identity.add_step(outcome, is_crowded)
+}
+
+// `lost` has some of the party's bags, in order.
+fn Party.remove(edit self, lost: [Bag]) {
+  var bags = List<Bag>(), events = List<u32>(), first: Size = 0
+  for gone in lost {
+    end = first + count_leading(@bags[first..], bag => bag.number < gone.number)
+    bags.extend(@bags[first..end])
+    events.extend(@events[first..end])
+    first = end + 1
+  }
+
+  bags.extend(@bags[first..])
+  events.extend(@events[first..])
+  self = Party { bags, events }
 }
