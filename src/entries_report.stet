@@ -1,7 +1,8 @@
 // Lists every entry of every section's alignment, as CSV.
+import hint
 import ./pairing { unmatched_cost }
 import ./section { Outcome, Piece, Section }
-import ./sheet { Label, make_room, put_label, put_number, put_thousandths, row_room }
+import ./sheet { Label, put_number, put_thousandths, row_room, start_row }
 
 pub const entries_header = "from,to,outcome,from_lines,to_lines,lag_m,cost\n"
 
@@ -9,45 +10,32 @@ pub const entries_header = "from,to,outcome,from_lines,to_lines,lag_m,cost\n"
 const usual_row_size = 36
 
 // Returns the rows for one piece.
-pub simd fn entry_rows(section: Section, piece: Piece) -> List<u8> {
+pub fn entry_rows(section: Section, piece: Piece) -> List<u8> {
   findings = section.examine(piece)
-  (lags, costs) = (findings.alignment.lags, findings.alignment.costs)
   from_lines = section.from.events.lines(piece.start.departure, piece.end.departure)
   to_lines = section.to.events.lines(piece.start.arrival, piece.end.arrival)
   names = "{section.from.name_cell()},{section.to.name_cell()},"
   labels = Outcome.all.map(outcome => Label.new("{names}{outcome.name},"))
-  room = names.size + row_room
 
   var sheet = List.filled(from_lines.size * (names.size + usual_row_size), u8(0))
   var at: Size = 0, pairings: Size = 0
   for span in findings.alignment.spans {
     departures = from_lines[span.departure..span.departure_end()]
     arrivals = to_lines[span.arrival..span.arrival_end()]
+    lags = findings.alignment.lags[pairings..pairings + span.pairings()]
+    costs = findings.alignment.costs[pairings..pairings + span.pairings()]
     if section.fault_outcome(findings, span) is some(outcome) {
-      make_room(edit sheet, at, room)
-      at = put_label(edit sheet, at, labels[Int(outcome)])
+      at = start_row(edit sheet, at, labels[Int(outcome)])
       at = put_lines(edit sheet, put_lines(edit sheet, at, departures), arrivals)
-      at = if span.pairings() > 0 {
-        put_thousandths(edit sheet, at, lags[pairings])
+      at = if lags.first() is some(lag) {
+        put_thousandths(edit sheet, at, lag)
       } else {
         put_empty(edit sheet, at)
       }
 
-      at = put_number(
-        edit sheet,
-        at,
-        if span.pairings() > 0 { costs[pairings] } else { unmatched_cost },
-        '\n',
-      )
+      at = put_number(edit sheet, at, costs.first() else unmatched_cost, '\n')
     } else {
-      for k in 0..span.count {
-        make_room(edit sheet, at, room)
-        at = put_label(edit sheet, at, labels[Int(section.pair_outcome(lags[pairings + k]))])
-        at = put_number(edit sheet, at, departures[k], ',')
-        at = put_number(edit sheet, at, arrivals[k], ',')
-        at = put_thousandths(edit sheet, at, lags[pairings + k])
-        at = put_number(edit sheet, at, costs[pairings + k], '\n')
-      }
+      at = put_pairs(edit sheet, at, section, labels, departures, arrivals, lags, costs)
     }
 
     pairings += span.pairings()
@@ -55,6 +43,33 @@ pub simd fn entry_rows(section: Section, piece: Piece) -> List<u8> {
 
   sheet.truncate(at)
   sheet
+}
+
+fn put_pairs(
+  edit sheet: List<u8>,
+  start: Size,
+  section: Section,
+  labels: [Label],
+  departures: [Int],
+  arrivals: [Int],
+  lags: [i32],
+  costs: [i32],
+) -> Size {
+  require departures.size == lags.size, arrivals.size == lags.size, costs.size == lags.size
+  require labels.size == Outcome.all.size
+
+  hint.no_inline()
+  var at = start
+  for k, lag in lags {
+    at = start_row(edit sheet, at, labels[Int(section.pair_outcome(lag))])
+    edit row = sheet[at..at + row_room]
+    var end = put_number(edit row, 0, departures[k], ',')
+    end = put_number(edit row, end, arrivals[k], ',')
+    end = put_thousandths(edit row, end, lag)
+    at += put_number(edit row, end, costs[k], '\n')
+  }
+
+  at
 }
 
 fn put_lines(edit sheet: [u8], at: Size, lines: [Int]) -> Size {

@@ -243,6 +243,7 @@ inline fn EventLog.each_run(self, first: Size, end: Size, visit: fn(Size, Sighti
 
   var index = first
   runs = @runs[@run_of(first)..]
+  runs[0].prefetch(min(runs[0].steps.size, end - runs[0].index))
   for at, run in runs {
     if runs.get(at + 1) is some(next) { next.prefetch(min(next.steps.size, end - next.index)) }
     steps = run.steps[index - run.index..].first_items(end - index - 1)

@@ -1,9 +1,9 @@
 // Picks out what a piece's alignment means for journeys. That's little, since most bags just go
 // from one shadow to the next.
 import arrays
-import ./alignment { Span }
+import ./alignment { Alignment, Span }
 import ./conveyor { Sensor }
-import ./pairing { Move, longest_length }
+import ./pairing { Move, length_weight, longest_length }
 import ./section { Findings, Outcome, Piece, Section }
 
 // An entry that isn't a plain match, with the first departure and the first arrival that it uses.
@@ -47,11 +47,24 @@ pub fn Incidents.append(edit self, later: Incidents) {
 pub fn Incidents.of(section: Section, piece: Piece) -> Incidents {
   findings = section.examine(piece)
   var incidents = Incidents {}, pairings: Size = 0
+  var suspect = next_suspect(section, findings.alignment, 0)
   for span in findings.alignment.spans {
     if section.fault_outcome(findings, span) is some(outcome) {
       incidents.add_fault(section, piece, findings, span, outcome)
-    } else {
-      incidents.add_pairs(section, piece, findings, span, pairings)
+    }
+
+    while suspect < pairings + span.pairings() {
+      if span.move is :pair {
+        incidents.add_pair(
+          section,
+          piece,
+          findings,
+          span.departure + suspect - pairings,
+          span.arrival + suspect - pairings,
+        )
+      }
+
+      suspect = next_suspect(section, findings.alignment, suspect + 1)
     }
 
     pairings += span.pairings()
@@ -60,33 +73,38 @@ pub fn Incidents.of(section: Section, piece: Piece) -> Incidents {
   incidents
 }
 
-inline fn Incidents.add_pairs(
+// Returns the first pairing from `first` on that may have slipped or changed its length, or the
+// number of pairings if none may. A change of length would show in its cost.
+simd fn next_suspect(section: Section, alignment: Alignment, first: Size) -> Size {
+  (lags, costs) = (alignment.lags[first..], alignment.costs[first..alignment.lags.size])
+  for at in 0..lags.size {
+    if section.exceeds_tolerance(lags[at]) | (costs[at] > section.tolerance *% length_weight) {
+      return first + at
+    }
+  }
+
+  alignment.lags.size
+}
+
+// `departure` and `arrival` count from the piece's start.
+fn Incidents.add_pair(
   edit self,
   section: Section,
   piece: Piece,
   findings: Findings,
-  span: Span,
-  pairings: Size,
+  departure: Size,
+  arrival: Size,
 ) {
-  lags = findings.alignment.lags[pairings..pairings + span.count]
-  lengths_before = findings.departures.lengths[span.departure..span.departure + span.count]
-  lengths_after = findings.arrivals.lengths[span.arrival..span.arrival + span.count]
-  (departure, arrival) =
-    (piece.start.departure + span.departure, piece.start.arrival + span.arrival)
-  for k, lag in lags {
-    if section.exceeds_tolerance(lag) {
-      @entries.push(Incident {
-        departure: u32(departure + k),
-        arrival: u32(arrival + k),
-        move: :pair,
-        outcome: :slipped,
-      })
-    }
-
-    if section.exceeds_tolerance(lengths_after[k] -% lengths_before[k]) {
-      @resized.push(u32(arrival + k))
-    }
+  (left, came) = (findings.departures.at(departure), findings.arrivals.at(arrival))
+  slip = Incident {
+    departure: u32(piece.start.departure + departure),
+    arrival: u32(piece.start.arrival + arrival),
+    move: :pair,
+    outcome: :slipped,
   }
+
+  if section.exceeds_tolerance(i32(came.position - left.position)) { @entries.push(slip) }
+  if section.exceeds_tolerance(i32(came.length - left.length)) { @resized.push(slip.arrival) }
 }
 
 inline fn Incidents.add_fault(

@@ -4,7 +4,7 @@ import ./conveyor { Conveyor, Sensor }
 import ./event_log { Sighting }
 import ./journey { Doubt }
 import ./section { Outcome }
-import ./sheet { Era, Label, make_room, put_label, put_number, row_room }
+import ./sheet { Era, Label, cell_room, put_label, put_number, row_room, start_row }
 import ./tracking { Bag, Crossing, Party }
 
 pub const journeys_header = "bag,sensor,outcome,line,blocked_s,cleared_s,identity,doubt\n"
@@ -111,27 +111,28 @@ fn JourneysReport.steps(self, page: Page) -> List<Step> {
 
 pub simd fn JourneysReport.rows(self, page: Page) -> List<u8> {
   row_sizes = @sensors[page.sensor..].sum(sensor => sensor.name.size + usual_row_size)
-  var sheet = List.filled((page.end - page.first) * row_sizes, u8(0)), at: Size = 0, era = Era.new()
+  var sheet = List.filled((page.end - page.first) * row_sizes + cell_room, u8(0))
+  var at: Size = 0
+  var era = Era.new()
   var number = page.numbers_used + page.first
   for journey in @steps(page).chunks(@sensors.size - page.sensor) {
     number += 1
-    var number_cell = [u8(0); 32]
+    var number_cell = [u8(0); cell_room]
     number_size = put_number(edit number_cell, 0, number, ',')
     for step in journey {
-      head = @heads[step.head]
-      make_room(edit sheet, at, head.size + row_room)
-      sheet[at..at + number_cell.size].copy_from(number_cell)
-      at = put_label(edit sheet, at + number_size, head)
+      sheet[at..at + cell_room].copy_from(number_cell)
+      at = start_row(edit sheet, at + number_size, @heads[step.head])
+      edit row = sheet[at..at + row_room]
       if step.is_lost {
-        sheet[at..at + 3].copy_from(",,,")
-        at = put_label(edit sheet, at + 3, @tails[step.tail])
+        row[..3].copy_from(",,,")
+        at += put_label(edit row, 3, @tails[step.tail])
         break
       }
 
-      at = put_number(edit sheet, at, step.sighting.line, ',')
-      at = era.put_time(edit sheet, at, step.sighting.blocked)
-      at = era.put_time(edit sheet, at, step.sighting.cleared)
-      at = put_label(edit sheet, at, @tails[step.tail])
+      var end = put_number(edit row, 0, step.sighting.line, ',')
+      end = era.put_time(edit row, end, step.sighting.blocked)
+      end = era.put_time(edit row, end, step.sighting.cleared)
+      at += put_label(edit row, end, @tails[step.tail])
     }
   }
 

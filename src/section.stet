@@ -91,7 +91,8 @@ pub fn Section.examine(self, piece: Piece) -> Findings {
 }
 
 pub inline fn Section.exceeds_tolerance(self, error: i32) -> Bool {
-  (error > @tolerance) | (error < 0 -% @tolerance)
+  // An error below the negative limit wraps to one above the positive one.
+  u32.wrap(error +% @tolerance) > u32.wrap(@tolerance) *% 2
 }
 
 pub inline fn Section.pair_outcome(self, lag: i32) -> Outcome {

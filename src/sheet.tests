@@ -32,5 +32,7 @@ test "times are written as usual, as they go in and out of an era" (steps: List<
 
 test "a label can be of any length" {
   text = "x".repeat(each(0, 1, 32, 33, 100))
-  expect written((edit sheet, at) => put_label(edit sheet, at, Label.new(text))) == text
+  var sheet = copy "###".bytes
+  end = start_row(edit sheet, 3, Label.new(text))
+  expect sheet[..end] == "###{text}".bytes and sheet.size >= end + row_room
 }

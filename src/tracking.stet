@@ -176,7 +176,13 @@ pub fn Crossing.carry(self, edit party: Party) -> List<Bag> {
       incident.departure + incident.move.departures <= events[done]
     })
 
+    // The next bag may be far behind, and then its incident and its bit aren't in the cache.
+    for line in 1..=4 { @incidents.prefetch(next + 16 + 4 * line) }
     incident = @incidents[next]
+    if events.get(done + 4) is some(later) {
+      @crowded.prefetch((Int(later) + incident.arrival - incident.departure) / 64)
+    }
+
     if events[done] >= incident.departure {
       events[done] = @go_through(incident, events[done], edit bags[done])
       if incident.move is :vanish { lost.push(bags[done]) }
