@@ -13,8 +13,12 @@ import ./units { MetersPerSecond, Seconds, Speed, Time }
 // The input is invalid, or it has a row that isn't one line of ordinary length.
 pub data Declined {}
 
-// A stripe is one core's job, and it's read a window at a time so that the text stays in cache.
-pub data Sizes { stripe: Size = 4 << 20, window: Size = 256 << 10 } where stripe > 0 and window > 0
+// A stripe is one core's job, and it's read a window at a time so that the text stays in cache. A
+// round is a number of stripes that are read before anything else is done.
+pub data Sizes { stripe: Size = 4 << 20, window: Size = 128 << 10, round: Size? = none }
+  where stripe > 0 and window > 0
+
+pub const in_rounds = Sizes { stripe: 2 << 20, round: 32 }
 
 // The lines that begin in `start..end`.
 type Stripe { start: Size, end: Size }
@@ -175,13 +179,16 @@ fn read_speeds(text: Str, places: Places, sizes: Sizes, edit sensors: [Sensor]) 
   set_speeds(changes_by_sensor, edit sensors)
 }
 
-// `read_at` reads from the events file, as `read_from_bytes` does from memory.
+// `read_at` reads from the events file, as `read_from_bytes` does from memory. If `sizes` has
+// rounds, the events have to be in order already, and `after_round` is given those that have been
+// read so far.
 pub fn read_in_bulk<E: Copy>(
   sensors_csv: Str,
   speeds_csv: Str?,
   events_size: Size,
   sizes: Sizes,
   read_at: concurrent fn(Int, edit [u8]) -> Int fails E,
+  after_round: fn(edit Conveyor),
 ) -> Conveyor {
   var (sensors, places) = read_sensors(sensors_csv)
   if speeds_csv is some(text) { read_speeds(text, places, sizes, edit sensors) }
@@ -192,12 +199,21 @@ pub fn read_in_bulk<E: Copy>(
     stripes.push(Stripe { start, end: min(start + sizes.stripe, events_size) })
   }
 
-  var first_line: Size = 2
-  for events in take cores.map(stripes, stripe => read_events(layout, stripe, sizes, read_at)) {
-    for (place, log) in take events.logs { sensors[place].events.append(log, first_line) }
-    first_line += events.line_count
+  var conveyor = Conveyor { sensors }, first_line: Size = 2
+  for round in stripes.chunks(sizes.round else max(stripes.size, 1)) {
+    for events in take cores.map(round, stripe => read_events(layout, stripe, sizes, read_at)) {
+      for (place, log) in take events.logs {
+        conveyor.sensors[place].events.append(log, first_line)
+      }
+
+      first_line += events.line_count
+    }
+
+    if sizes.round is none { break }
+    if not conveyor.sensors.all(sensor => sensor.events.is_in_order()) { fail Declined {} }
+    after_round(edit conveyor)
   }
 
-  put_in_order(edit sensors)
-  Conveyor { sensors }
+  put_in_order(edit conveyor.sensors)
+  conveyor
 }

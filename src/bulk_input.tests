@@ -7,9 +7,14 @@ const sensors_csv =
 const cells = ["A", "B", "\"C,1\"", "a_name_too_long_to_scan"]
 
 fn in_bulk(events: [u8], speeds: Str?, sizes: Sizes = Sizes {}) -> Conveyor? {
-  read_in_bulk(sensors_csv, speeds, events.size, sizes, (offset, edit buffer) => {
-    read_from_bytes(events, offset, edit buffer)
-  }) catch _ {
+  read_in_bulk(
+    sensors_csv,
+    speeds,
+    events.size,
+    sizes,
+    (offset, edit buffer) => { read_from_bytes(events, offset, edit buffer) },
+    (edit _) => {},
+  ) catch _ {
     none
   }
 }

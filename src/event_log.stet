@@ -62,7 +62,8 @@ fn Sighting.event(self) -> Event {
   Event { blocked: Seconds.units(@blocked), cleared: Seconds.units(@cleared), line: @line }
 }
 
-pub type EventLog { runs: List<Run>, pub readonly size: Size }
+// `size` and `start` still count the events that have been forgotten.
+pub type EventLog { runs: List<Run>, pub readonly size: Size, pub readonly start: Time? = none }
 
 pub fn EventLog.new(events: [Event] = []) -> EventLog {
   var packer = Packer.new()
@@ -81,6 +82,7 @@ pub fn EventLog.append(edit self, take later: EventLog, lines_before: Size) {
   }
 
   @size += later.size
+  @start = @start else later.start
   @runs.append(take later.runs)
 }
 
@@ -94,7 +96,10 @@ pub fn EventLog.is_in_order(self) -> Bool {
   true
 }
 
-pub fn EventLog.start(self) -> Time? { @runs.first()?.first.blocked }
+// Frees most of the events before this one, which mustn't be asked for again.
+pub fn EventLog.forget_before(edit self, index: Int) {
+  @runs.remove_range(0, max(@runs.partition_point(run => run.index <= index) - 1, 0))
+}
 
 pub fn EventLog.end(self) -> Time? { @runs.last()?.end }
 
@@ -176,10 +181,11 @@ pub fn EventLog.lines(self, first: Size, end: Size) -> List<Int> {
   lines
 }
 
-// Returns the number of events whose times pass a test, which all the later ones have to fail.
+// Returns the number of events whose times pass a test, which all the later ones have to fail. Any
+// that have been forgotten are taken to pass.
 pub fn EventLog.partition_point(self, test: fn(Time, Time) -> Bool) -> Size {
   runs_begun = @runs.partition_point(run => test(run.first.blocked, run.first.cleared))
-  if runs_begun == 0 { return 0 }
+  if runs_begun == 0 { return @runs.first()?.index else 0 }
 
   run = @runs[runs_begun - 1]
   (blocked, cleared) = @times(run.index, run.index + 1 + run.steps.size)
@@ -295,6 +301,7 @@ fn Packer.end_run(edit self) {
   first = @first.take() else return
   @log.runs.push(Run { index: @log.size, first, end: Seconds.units(@cleared), steps: copy @steps })
   @log.size += 1 + @steps.size
+  @log.start = @log.start else first.blocked
   @steps.clear()
 }
 

@@ -20,7 +20,7 @@ test "a log gives back its events, and knows whether they're in order" (seed: In
   events = random_events(seed)
   log = EventLog.new(events)
   expect log.events() == events
-  expect log.start() == events.first()?.blocked and log.end() == events.last()?.cleared
+  expect log.start == events.first()?.blocked and log.end() == events.last()?.cleared
 
   var is_in_order = true
   for at in 1..events.size { is_in_order &= events[at - 1].cleared <= events[at].blocked }
@@ -58,6 +58,15 @@ test "a log can be searched by time" (seed: Int, milliseconds: u32) {
   limit = Seconds.units(999_000 + milliseconds % 2_000_000)
   expect EventLog.new(events).partition_point((_, cleared) => cleared < limit)
     == events.count(event => event.cleared < limit)
+}
+
+test "a log keeps the events that it wasn't told to forget" (seed: Int, choice: u16) {
+  events = random_events(seed)
+  first = Int(choice) % (events.size + 1)
+  var log = EventLog.new(events)
+  log.forget_before(first)
+  expect log.lines(first, events.size) == events[first..].map(event => Int(event.line))
+  expect log.start == events.first()?.blocked and log.end() == events.last()?.cleared
 }
 
 test "a later log's lines are counted on" (first_seed: Int, second_seed: Int) {

@@ -3,12 +3,13 @@ import cli
 import cores
 import io
 import system
-import ./bulk_input { Sizes, read_from_bytes, read_in_bulk }
+import ./bulk_input { Sizes, in_rounds, read_from_bytes, read_in_bulk }
 import ./conveyor { Conveyor }
 import ./entries_report { entries_header, entry_rows }
 import ./input { read_conveyor }
 import ./journeys_report { JourneysReport, journeys_header }
 import ./pieces { cut_into_pieces }
+import ./ranking { Tallier }
 import ./ranking_report { ranking_table }
 import ./section { Settings, sections_of }
 import ./tracking { track }
@@ -54,28 +55,10 @@ fn open_events(file: cli.File) -> Events {
   :text(read_file(file))
 }
 
-fn load_in_bulk(sensors: Str, events: Events, speeds: Str?) -> Conveyor? {
-  match events {
-    :file(file) => file.fail_if_changed(() => {
-      read_in_bulk(
-        sensors,
-        speeds,
-        file.size(),
-        Sizes {},
-        (at, edit buffer) => file.read_at(at, edit buffer),
-      )
-    }) catch _ {
-      none
-    }
-    :text(text) => read_in_bulk(sensors, speeds, text.size, Sizes {}, (at, edit buffer) => {
-      read_from_bytes(text, at, edit buffer)
-    }) catch _ {
-      none
-    }
-  }
-}
+// What the three files hold.
+type Input { sensors: Text, events: Events, speeds: Text? }
 
-fn load(options: Options) -> Conveyor {
+fn open_input(options: Options) -> Input {
   sensors = read_file(options.sensors)
   events = open_events(options.events)
   speeds: Text? = if options.speeds is some(file) {
@@ -87,16 +70,60 @@ fn load(options: Options) -> Conveyor {
     none
   }
 
-  if load_in_bulk(sensors, events, speeds) is some(conveyor) { return conveyor }
+  Input { sensors, events, speeds }
+}
 
-  text = match take events {
+fn Input.read_in_bulk(self, sizes: Sizes, after_round: fn(edit Conveyor)) -> Conveyor? {
+  {
+    match @events {
+      :file(file) => file.fail_if_changed(() => {
+        read_in_bulk(
+          @sensors,
+          @speeds,
+          file.size(),
+          sizes,
+          (at, edit buffer) => file.read_at(at, edit buffer),
+          after_round,
+        )
+      })
+      :text(text) => read_in_bulk(
+        @sensors,
+        @speeds,
+        text.size,
+        sizes,
+        (at, edit buffer) => read_from_bytes(text, at, edit buffer),
+        after_round,
+      )
+    }
+  } catch _ {
+    none
+  }
+}
+
+// If the quick way fails, for any reason, the plain way either succeeds or says why not.
+fn Input.load(take self, options: Options) -> Conveyor {
+  if @read_in_bulk(Sizes {}, (edit _) => {}) is some(conveyor) { return conveyor }
+
+  events = match take @events {
     :file(_) => read_file(options.events)
     :text(whole) => whole
   }
 
-  read_conveyor(sensors, text, speeds) catch e {
+  read_conveyor(@sensors, events, @speeds) catch e {
     fail Failure.bad_input("in the {e.source} file, {e.message}")
   }
+}
+
+// Events that are in order are tallied as they're read, so that few of them have to be kept.
+fn Input.ranking(take self, options: Options, settings: Settings) -> Text {
+  var tallier = Tallier.new(settings)
+  if @read_in_bulk(in_rounds, (edit conveyor) => tallier.catch_up(edit conveyor))
+      is some(conveyor) {
+    return ranking_table(conveyor, tallier.finish(conveyor))
+  }
+
+  conveyor = @load(options)
+  ranking_table(conveyor, Tallier.new(settings).finish(conveyor))
 }
 
 // Makes each part's text on any core, and prints it in its turn. Stops if any output is lost.
@@ -105,28 +132,35 @@ fn print_in_order<Part>(header: Str, parts: [Part], text_of: concurrent fn(Part)
   _ = cores.fold(parts, :in_order, 0, text_of, (edit _, take text) => print(text))
 }
 
-fn print(text: [u8]) { io.with_stdout(write => write(text)) }
-
-fn print_report(report: Report, conveyor: Conveyor, settings: Settings) {
-  sections = sections_of(conveyor, settings)
-  pieces = cut_into_pieces(sections)
-  match report {
-    :ranking => print(ranking_table(sections, pieces))
-    :entries =>
-      print_in_order(entries_header, pieces, piece => entry_rows(sections[piece.section], piece))
-    :journeys => {
-      crossings = track(sections, pieces)
-      journeys = JourneysReport.new(conveyor, crossings)
-      print_in_order(journeys_header, journeys.pages(), page => journeys.rows(page))
-    }
+fn print(text: [u8]) {
+  io.with_stdout(write => write(text)) catch e {
+    fail Failure.write_failed("the output is incomplete: {e.text()}")
   }
+}
+
+fn print_entries(conveyor: Conveyor, settings: Settings) {
+  sections = sections_of(conveyor, settings)
+  print_in_order(
+    entries_header,
+    cut_into_pieces(sections),
+    piece => entry_rows(sections[piece.section], piece),
+  )
+}
+
+fn print_journeys(conveyor: Conveyor, settings: Settings) {
+  sections = sections_of(conveyor, settings)
+  crossings = track(sections, cut_into_pieces(sections))
+  journeys = JourneysReport.new(conveyor, crossings)
+  print_in_order(journeys_header, journeys.pages(), page => journeys.rows(page))
 }
 
 fn run(options: Options) {
   settings = Settings { reach: options.reach, tolerance: options.tolerance }
-  conveyor = load(options)
-  print_report(options.report, conveyor, settings) catch e {
-    fail Failure.write_failed("the output is incomplete: {e.text()}")
+  input = open_input(options)
+  match options.report {
+    :ranking => print(input.ranking(options, settings))
+    :entries => print_entries(input.load(options), settings)
+    :journeys => print_journeys(input.load(options), settings)
   }
 }
 

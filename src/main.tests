@@ -102,6 +102,15 @@ test "a name is quoted if it needs to be" with scenarios {
   })
 }
 
+test "events that are out of order are ranked the same" with scenarios {
+  with_tool(() => {
+    [header, ..] = example_events.lines() else panic("the example has a header")
+    write_file("reversed", "{header}\n{example_events.lines()[1..].reversed().join("\n")}")
+    expect run_command("sensors reversed --speeds speeds")
+      == run_command("sensors events --speeds speeds")
+  })
+}
+
 test "each failure has its exit code" with scenarios {
   with_tool(() => {
     write_file("bad", "sensor,blocked_s,cleared_s\ngate,1,2\n")

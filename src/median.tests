@@ -2,7 +2,7 @@ test "the median is the middle of all the lags, sorted" (parts: List<List<i8>>, 
   var lags = Lags.new([]), all = List<Int>()
   for part in parts {
     scaled = part.map(step => i32(8 * (Int(step) + shift) + Int(step) % 2))
-    lags.add(Lags.new(scaled))
+    lags.add(if part.size % 2 == 0 { Lags.new(scaled) } else { Lags.counted(scaled) })
     for lag in scaled { all.push(lag) }
   }
 

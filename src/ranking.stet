@@ -1,8 +1,12 @@
 // Ranks the sections by how often tracking goes wrong in them.
 import cores
+import parallel
+import ./conveyor { Conveyor }
 import ./median { Lags }
-import ./section { Outcome, Piece, Section }
+import ./pieces { pieces_after, usual_spacing }
+import ./section { Outcome, Piece, Section, Settings, sections_of }
 import ./units { Meters }
+import ./waypoints { Waypoint, first_cell }
 
 // `section` is its index. `passages` counts its entries, apart from those that the recording cut
 // off. A `median_lag` that's far from zero suggests a wrong position or speed in the input.
@@ -18,53 +22,122 @@ fn Tally.new(section: Size, counts: Counts, median_lag: Meters?) -> Tally {
   Tally { section, passages: counts[Int(Outcome.matched)] + faults, faults, counts, median_lag }
 }
 
-// What has been found in some of a section's pieces.
-type Subtotal { counts: Counts = [0; Outcome.all.size], lags: Lags = Lags.new([]) }
+// What has been found in some of a section's pieces. An unmatched entry's outcome depends on when
+// the recording starts and ends, which may not be known yet. So `counts` leaves those out, and the
+// lists have where each one's tail was due or its front arrived.
+type Subtotal {
+  counts: Counts = [0; Outcome.all.size],
+  lags: Lags = Lags.new([]),
+  lost_tails: List<Int> = [],
+  new_fronts: List<Int> = [],
+}
 
 simd fn Subtotal.of(section: Section, piece: Piece) -> Subtotal {
   findings = section.examine(piece)
   lags = findings.alignment.lags
 
   // Every pairing is first taken for a pair, since nearly all of them are.
-  var counts: Counts = [0; Outcome.all.size], pairings: Size = 0
+  var subtotal = Subtotal { lags: Lags.new(lags) }, pairings: Size = 0
   slips = lags.count(lag => section.exceeds_tolerance(lag))
-  counts[Int(Outcome.slipped)] = slips
-  counts[Int(Outcome.matched)] = lags.size - slips
+  subtotal.counts[Int(Outcome.slipped)] = slips
+  subtotal.counts[Int(Outcome.matched)] = lags.size - slips
   for span in findings.alignment.spans {
-    if span.move is :merge | :split { counts[Int(section.pair_outcome(lags[pairings]))] -= 1 }
-    if section.fault_outcome(findings, span) is some(outcome) { counts[Int(outcome)] += 1 }
+    match span.move {
+      :pair => {}
+      :merge | :split => {
+        subtotal.counts[Int(section.pair_outcome(lags[pairings]))] -= 1
+        subtotal.counts[Int(if span.move is :merge { Outcome.merged } else { Outcome.split })] += 1
+      }
+      :vanish => subtotal.lost_tails.push(findings.departures.at(span.departure).tail())
+      :appear => subtotal.new_fronts.push(findings.arrivals.positions[span.arrival])
+    }
+
     pairings += span.pairings()
   }
 
-  Subtotal { counts, lags: Lags.new(lags) }
+  subtotal
 }
 
-// Adds up subtotals that come in order. `open` is for the section after those in `tallies`.
-type Ledger { tallies: List<Tally> = [], open: Subtotal = Subtotal {} }
-
-fn Ledger.add(edit self, section: Size, subtotal: Subtotal) {
-  if section > @tallies.size { @close_section() }
-  for at, count in subtotal.counts { @open.counts[at] += count }
-  @open.lags.add(subtotal.lags)
+fn Subtotal.add(edit self, more: Subtotal) {
+  for at, count in more.counts { @counts[at] += count }
+  @lags.add(more.lags)
+  @lost_tails.extend(more.lost_tails)
+  @new_fronts.extend(more.new_fronts)
 }
 
-fn Ledger.close_section(edit self) {
-  Subtotal { counts, lags } = replace(edit @open, Subtotal {})
-  @tallies.push(Tally.new(@tallies.size, counts, lags.median().map(lag => Meters.units(lag))))
+fn Subtotal.into_tally(take self, section: Section) -> Tally {
+  for tail in @lost_tails { @counts[Int(section.vanish_outcome(tail))] += 1 }
+  for front in @new_fronts { @counts[Int(section.appear_outcome(front))] += 1 }
+  Tally.new(section.index, @counts, @lags.median().map(lag => Meters.units(lag)))
+}
+
+// A section's table has been tallied up to `reached`. `pending` departures were left over then.
+type Progress {
+  reached: Waypoint = first_cell,
+  pending: Size = 0,
+  subtotal: Subtotal = Subtotal {},
+}
+
+// Tallies the sections, and can do so while their events are still being read.
+pub type Tallier { settings: Settings, spacing: Size, sections: List<Progress> }
+
+pub fn Tallier.new(settings: Settings, spacing: Size = usual_spacing) -> Tallier {
+  Tallier { settings, spacing, sections: [] }
+}
+
+// Tallies what no later event can change, and has the logs forget the events that it's done with.
+// The logs have to be in order, and to stay so as they grow.
+pub fn Tallier.catch_up(edit self, edit conveyor: Conveyor) {
+  @advance(sections_of(conveyor, @settings), is_complete: false)
+  for place, edit sensor in conveyor.sensors {
+    departures_done = @sections.get(place)?.reached.departure else sensor.events.size
+    arrivals_done = @sections.get(place - 1)?.reached.arrival else sensor.events.size
+
+    // A shadow's gap is measured from the event before it.
+    sensor.events.forget_before(min(departures_done, arrivals_done) - 1)
+  }
 }
 
 // Returns a tally for each section, in the line's order.
-pub fn tally_sections(sections: [Section], pieces: [Piece]) -> List<Tally> {
-  var ledger = cores.fold(
+pub fn Tallier.finish(take self, conveyor: Conveyor) -> List<Tally> {
+  sections = sections_of(conveyor, @settings)
+  @advance(sections, is_complete: true)
+  var tallies = List<Tally>()
+  for index, progress in take @sections {
+    tallies.push(progress.subtotal.into_tally(sections[index]))
+  }
+
+  tallies
+}
+
+fn Tallier.advance(edit self, sections: [Section], is_complete: Bool) {
+  @sections.grow_to(sections.size, Progress {})
+
+  // A section that had no waypoints isn't searched again until it's twice as long.
+  due = sections.filter(section => {
+    progress = @sections[section.index]
+    is_complete or section.from.events.size - progress.reached.departure >= 2 * progress.pending
+  })
+
+  pieces = parallel
+    .map(
+      due,
+      section => pieces_after(section, @sections[section.index].reached, @spacing, is_complete),
+    )
+    .flatten()
+  @sections = cores.fold(
     pieces,
-    :in_order,
-    Ledger {},
+    :any_order,
+    @sections.take(),
     piece => (piece.section, Subtotal.of(sections[piece.section], piece)),
-    (edit ledger, take found) => ledger.add(found.0, found.1),
+    (edit progress, take found) => progress[found.0].subtotal.add(found.1),
   )
 
-  ledger.close_section()
-  take ledger.tallies
+  for piece in pieces { @sections[piece.section].reached = piece.end }
+  for section in due {
+    edit progress = @sections[section.index]
+    progress.pending = section.from.events.size - progress.reached.departure
+  }
 }
 
 // Compares the two rates of faults exactly. A section that nothing passed has a rate of zero.

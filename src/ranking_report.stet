@@ -1,24 +1,23 @@
 // Writes the ranking for people to read.
 import unicode
-import ./ranking { Tally, fault_kinds, rank, tally_sections }
-import ./section { Piece, Section }
+import ./conveyor { Conveyor }
+import ./ranking { Tally, fault_kinds, rank }
 
 // Returns a table of the sections, with the worst first.
-pub fn ranking_table(sections: [Section], pieces: [Piece]) -> Text {
+pub fn ranking_table(conveyor: Conveyor, take tallies: List<Tally>) -> Text {
   var headings: List<Text> = ["section", "faults", "passages"]
   for outcome in fault_kinds { headings.push(outcome.name) }
   headings.push("median lag")
 
   var alignments = List.filled(headings.size, unicode.Align.right)
   alignments[0] = :left
-  rows =
-    rank(tally_sections(sections, pieces)).map(tally => ranking_row(sections[tally.section], tally))
+  rows = rank(tallies).map(tally => ranking_row(conveyor, tally))
   unicode.format_table([headings] + rows, alignments)
 }
 
-fn ranking_row(section: Section, tally: Tally) -> List<Text> {
+fn ranking_row(conveyor: Conveyor, tally: Tally) -> List<Text> {
   var cells: List<Text> = [
-    "{section.from.name} -> {section.to.name}",
+    "{conveyor.sensors[tally.section].name} -> {conveyor.sensors[tally.section + 1].name}",
     if tally.passages == 0 {
       "-"
     } else {

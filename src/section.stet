@@ -41,7 +41,7 @@ pub fn sections_of(conveyor: Conveyor, settings: Settings) -> List<Section> {
   sensors = conveyor.sensors
 
   // With no events, these aren't used.
-  start: Time = sensors.filter_map(sensor => sensor.events.start()).min() else 0
+  start: Time = sensors.filter_map(sensor => sensor.events.start).min() else 0
   end: Time = sensors.filter_map(sensor => sensor.events.end()).max() else 0
   var sections = List<Section>()
   for index, to in sensors[1..] {
@@ -105,9 +105,16 @@ pub inline fn Section.fault_outcome(self, findings: Findings, span: Span) -> Out
     :pair => none
     :merge => :merged
     :split => :split
-    :vanish if findings.departures.at(span.departure).tail() > @latest_tail => :still_on_belt
-    :vanish => :vanished
-    :appear if findings.arrivals.positions[span.arrival] < @earliest_front => :already_on_belt
-    :appear => :appeared
+    :vanish => @vanish_outcome(findings.departures.at(span.departure).tail())
+    :appear => @appear_outcome(findings.arrivals.positions[span.arrival])
   }
+}
+
+// `tail` is where the bag's tail was due.
+pub fn Section.vanish_outcome(self, tail: Int) -> Outcome {
+  if tail > @latest_tail { :still_on_belt } else { :vanished }
+}
+
+pub fn Section.appear_outcome(self, front: Int) -> Outcome {
+  if front < @earliest_front { :already_on_belt } else { :appeared }
 }

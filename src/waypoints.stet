@@ -7,6 +7,8 @@ import ./pairing { Move, Reach, Shadow, cost_of, unmatched_cost }
 // The cell for the first `departure` departures and the first `arrival` arrivals.
 pub data Waypoint { departure: Size, arrival: Size }
 
+pub const first_cell = Waypoint { departure: 0, arrival: 0 }
+
 // A waypoint is in the middle of a run of pairs, with at least this many on either side.
 const min_depth = 8
 
