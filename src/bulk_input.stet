@@ -3,6 +3,7 @@
 // if anything is.
 import cores
 import csv
+import ./belt { Belt }
 import ./conveyor { Conveyor, Sensor }
 import ./event_log { EventLog, Packer }
 import ./input { EventRow, Places, SpeedChange, SpeedRow, put_in_order, read_sensors, set_speeds }
@@ -14,7 +15,7 @@ import ./units { MetersPerSecond, Seconds, Speed, Time }
 pub data Declined {}
 
 // A stripe is one core's job, and it's read a window at a time so that the text stays in cache. A
-// round is a number of stripes that are read before anything else is done.
+// round is a number of jobs that are read before anything else is done.
 pub data Sizes { stripe: Size = 4 << 20, window: Size = 128 << 10, round: Size? = none }
   where stripe > 0 and window > 0
 
@@ -156,7 +157,9 @@ fn read_events<E>(
   Events { line_count, logs }
 }
 
-fn read_speeds(text: Str, places: Places, sizes: Sizes, edit sensors: [Sensor]) {
+fn read_belts(speeds_csv: Str?, sensors: [Sensor], places: Places, sizes: Sizes) -> List<Belt> {
+  var belts = sensors.map(sensor => sensor.belt)
+  text = speeds_csv else return belts
   layout = Layout.new(
     "sensor,time_s,speed_m_s",
     places,
@@ -176,8 +179,13 @@ fn read_speeds(text: Str, places: Places, sizes: Sizes, edit sensors: [Sensor]) 
     }),
   )
 
-  set_speeds(changes_by_sensor, edit sensors)
+  for place, changes in take changes_by_sensor { set_speeds(edit belts[place], changes) }
+  belts
 }
+
+// The speeds are read beside the first stripes of events.
+type Job = speeds | events(Stripe)
+type Found = belts(List<Belt>) | events(Events)
 
 // `read_at` reads from the events file, as `read_from_bytes` does from memory. If `sizes` has
 // rounds, the events have to be in order already, and `after_round` is given those that have been
@@ -190,23 +198,31 @@ pub fn read_in_bulk<E: Copy>(
   read_at: concurrent fn(Int, edit [u8]) -> Int fails E,
   after_round: fn(edit Conveyor),
 ) -> Conveyor {
-  var (sensors, places) = read_sensors(sensors_csv)
-  if speeds_csv is some(text) { read_speeds(text, places, sizes, edit sensors) }
-
+  (sensors, places) = read_sensors(sensors_csv)
   layout = Layout.new("sensor,blocked_s,cleared_s", places, sizes, read_at)
-  var stripes = List<Stripe>()
+  var jobs: List<Job> = [:speeds]
   for start in layout.header.size..events_size by sizes.stripe {
-    stripes.push(Stripe { start, end: min(start + sizes.stripe, events_size) })
+    jobs.push(:events(Stripe { start, end: min(start + sizes.stripe, events_size) }))
   }
 
   var conveyor = Conveyor { sensors }, first_line: Size = 2
-  for round in stripes.chunks(sizes.round else max(stripes.size, 1)) {
-    for events in take cores.map(round, stripe => read_events(layout, stripe, sizes, read_at)) {
-      for (place, log) in take events.logs {
-        conveyor.sensors[place].events.append(log, first_line)
-      }
+  for round in jobs.chunks(sizes.round else jobs.size) {
+    results = cores.map(round, job => match job {
+      :speeds => Found.belts(read_belts(speeds_csv, sensors, places, sizes))
+      :events(stripe) => Found.events(read_events(layout, stripe, sizes, read_at))
+    })
 
-      first_line += events.line_count
+    for found in take results {
+      match take found {
+        :belts(belts) => for place, belt in take belts { conveyor.sensors[place].belt = belt }
+        :events(events) => {
+          for (place, log) in take events.logs {
+            conveyor.sensors[place].events.append(log, first_line)
+          }
+
+          first_line += events.line_count
+        }
+      }
     }
 
     if sizes.round is none { break }

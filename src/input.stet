@@ -95,20 +95,21 @@ fn read_speeds(text: Str, places: Places, edit sensors: [Sensor]) {
     changes_by_sensor[place].push(SpeedChange { time: row.time_s, speed: row.speed_m_s, line })
   })
 
-  set_speeds(changes_by_sensor, edit sensors)
+  for place, changes in take changes_by_sensor { set_speeds(edit sensors[place].belt, changes) }
 }
 
-pub fn set_speeds(take changes_by_sensor: List<List<SpeedChange>>, edit sensors: [Sensor]) {
-  for place, edit changes in changes_by_sensor {
+pub fn set_speeds(edit belt: Belt, take changes: List<SpeedChange>) {
+  if not changes.is_sorted_by(change => change.time) {
     changes.sort_by_int(change => change.time.units)
-    for at, change in changes {
-      if at > 0 and changes[at - 1].time == change.time {
-        message = "the speed from line {changes[at - 1].line} is set again for the same time"
-        fail Source.speeds.error(change.line, message)
-      }
+  }
 
-      sensors[place].belt.change_speed(change.time, change.speed)
+  for at, change in changes {
+    if at > 0 and changes[at - 1].time == change.time {
+      message = "the speed from line {changes[at - 1].line} is set again for the same time"
+      fail Source.speeds.error(change.line, message)
     }
+
+    belt.change_speed(change.time, change.speed)
   }
 }
 
