@@ -12,6 +12,7 @@ import ./waypoints { Waypoint }
 // that they use. If they use none of one sensor's events, it's the index of the next one. Only
 // pairs come more than one to a span.
 pub data Span { move: Move, departure: Size, arrival: Size, count: Size }
+  where move is :pair or count == 1
 
 pub inline fn Span.departure_end(self) -> Int { @departure + @count * @move.departures }
 
@@ -43,16 +44,16 @@ pub fn align(
   middle: Waypoint? = none,
 ) -> Alignment {
   // Every event is used exactly once, and no other index is used at all.
-  tested claim every i: Int {
+  claim every i: Int {
     result.spans.count(span => uses_departure(span, i)) == Int(0 <= i < departures.size())
   }
 
-  tested claim every j: Int {
+  claim every j: Int {
     result.spans.count(span => uses_arrival(span, j)) == Int(0 <= j < arrivals.size())
   }
 
   // No bag arrives before it left.
-  tested claim every span in result.spans { goes_forward(span, departures, arrivals) }
+  claim every span in result.spans { goes_forward(span, departures, arrivals) }
 
   (rows, columns) = (departures.size(), arrivals.size())
   halfway = middle else Waypoint { departure: rows, arrival: columns }
@@ -84,10 +85,16 @@ spec fn goes_forward(span: Span, departures: Shadows, arrivals: Shadows) -> Bool
   every k in 0..span.count {
     every i in 0..span.move.departures {
       every j in 0..span.move.arrivals {
-        departures.times[span.departure + k + i] < arrivals.times[span.arrival + k + j]
+        left_before(departures, span.departure + k + i, arrivals, span.arrival + k + j)
       }
     }
   }
+}
+
+spec fn left_before(departures: Shadows, departure: Int, arrivals: Shadows, arrival: Int) -> Bool {
+  0 <= departure < departures.size()
+    and 0 <= arrival < arrivals.size()
+    and departures.times[departure] < arrivals.times[arrival]
 }
 
 // Follows the moves from the table's last cell to its first. `last_moves` gives the move into a
@@ -97,8 +104,25 @@ inline fn trace_back(
   columns: Size,
   last_moves: fn(Size, Size) -> (Move, Size),
 ) -> List<Span> {
+  claim every i: Int {
+    result.count(span => uses_departure(span, i)) == Int(0 <= i < rows)
+  }
+
+  claim every j: Int {
+    result.count(span => uses_arrival(span, j)) == Int(0 <= j < columns)
+  }
+
   var spans = List<Span>(), row: Size = rows, column: Size = columns
   while row > 0 or column > 0 {
+    invariant row <= rows and column <= columns
+    invariant every i: Int {
+      spans.count(span => uses_departure(span, i)) == Int(row <= i < rows)
+    }
+
+    invariant every j: Int {
+      spans.count(span => uses_arrival(span, j)) == Int(column <= j < columns)
+    }
+
     (move, repeats) = last_moves(row, column)
     count: Size = if move is :pair { repeats } else { 1 }
     row -= count * move.departures
@@ -117,10 +141,17 @@ simd fn measure(
   arrivals: Shadows,
   low_cost_bits: u32,
 ) -> Alignment {
+  claim result.spans == old spans
+  claim every span in result.spans { goes_forward(span, departures, arrivals) }
+
   size = min(departures.size(), arrivals.size())
   var lags = List.filled(size, i32(0)), costs = List.filled(size, i32(0))
   var done: Size = 0, unmatched: Size = 0, is_forward = true
-  for span in spans {
+  for at, span in spans {
+    invariant if is_forward {
+      every checked in spans[..at] { goes_forward(checked, departures, arrivals) }
+    }
+
     Span { move, departure, arrival, count } = span
     match move {
       :vanish | :appear => unmatched += 1
@@ -167,9 +198,21 @@ inline fn measure_pairs(
   edit lags: [i32],
   edit costs: [i32],
 ) -> Bool {
+  claim if result {
+    every k in 0..span.count {
+      left_before(departures, span.departure + k, arrivals, span.arrival + k)
+    }
+  }
+
   var done: Size = 0, is_forward = true
   room = min(departures.size() - span.departure, arrivals.size() - span.arrival)
   while done < span.count {
+    invariant if is_forward {
+      every k in 0..min(done, span.count) {
+        left_before(departures, span.departure + k, arrivals, span.arrival + k)
+      }
+    }
+
     (departure, arrival) = (span.departure + done, span.arrival + done)
     if done + lanes <= room {
       forward = measure_lanes<lanes>(
