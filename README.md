@@ -65,29 +65,56 @@ finds the cheapest way to account for both sensors' events, in order:
 | Unmatched | 1000 |
 
 Fractions round down, lengths count up to 100 m, and gaps count up to 5 m. Every possible pairing
-lies in a band of the table (src/band.stet), which is filled along its diagonals, eight cells to a
-vector (src/diagonals.stet). Sections are aligned in parallel.
+lies in a band of the table (src/band.stet).
 
-On four cores of an AMD EPYC, a million bags past eight sensors (260 MB of events) are ranked in
-1.4 s and 0.9 GB, and over half of that time is reading the CSV. Each pairing within reach takes
-about 1.7 ns and one byte. So a reach that spans the whole recording takes time and memory in the
-square of the number of bags, as does a section that's shorter than the reach, if its belt is logged
-as stopped while bags keep passing.
+1. The events are scanned on all cores (src/bulk_input.stet), and most are packed into four bytes
+   (src/event_log.stet).
+2. Each table is cut into pieces, at *waypoints*: cells that every cheapest alignment has to go
+   through (src/waypoints.stet). So the pieces can be aligned on any core, within its cache.
+3. A piece is filled along its diagonals. A band of up to eight cells across stays in vector
+   registers (src/narrow_band.stet), and a wider one goes through memory (src/diagonals.stet).
+4. The ranking and the entries are made a piece at a time. For the journeys, only what went wrong
+   in each section is kept, and bags are followed as they're printed (src/tracking.stet).
+
+## Speed
+slow/month.py simulates a month of one busy line, which is 18 million events at 12 sensors (584 MB).
+On four cores of an AMD EPYC, with the file in the system's cache and the output discarded:
+
+| Report | Time | Without AVX-512 | Memory |
+|-|-|-|-|
+| `ranking` | 0.14 s | 0.20 s | 33 MB |
+| `entries` | 0.17 s | 0.23 s | 105 MB |
+| `journeys` | 0.25 s | 0.32 s | 117 MB |
+
+Other input can cost more:
+- A run takes about six times as long if the events have quotes, other columns than those above in
+  that order, or names of over 16 bytes.
+- An event takes about 110 bytes if it's out of order, lasts over 4 s, or comes over 8 s or 127
+  lines after its sensor's previous one. So a shuffled file takes up to eight times as long, and
+  about four times its size in memory.
+- A pipe is read into memory whole. So is an invalid file, to find its first error.
+- A section in which few bags match has no waypoints, so it's aligned whole, on one core.
+- A reach that spans the whole recording takes time and memory in the square of the number of bags.
+  So does a section that's shorter than the reach, if its belt is logged as stopped while bags keep
+  passing.
 
 ## What's proved, and what's tested
 Proved:
-- A section's alignment uses each of its two sensors' events exactly once. Printing the entries is
-  only tested.
-- Once a journey has a merge in it, that step and all later ones are in doubt, and no doubt is ever
-  dropped. Giving each merge to the right journeys is only tested.
+- A piece's alignment uses each of the piece's events exactly once. That the pieces make up the
+  whole section is only tested, and so is printing the entries.
+- A step that merges a bag puts its identity in doubt, and no step drops or changes a doubt. Giving
+  each step to the right bags, and printing their doubts, is only tested.
 
-Checked on every run, which stops if one fails:
+Checked for every piece, on every run. If one fails the run stops, perhaps partway through a report:
 - No entry has a bag arrive before it left. Working out when it left is only tested.
 - The entries' costs add up to the vector table's total, in the 32 bits that it keeps.
 
 Only tested:
-- An alignment costs exactly what a plain, full table says (src/plain_table.tests), on thousands of
-  generated sequences that include ties, and positions and totals that wrap in the vector lanes.
+- An alignment is exactly the one that a plain, full table gives (src/plain_table.tests), on
+  thousands of generated sequences that include ties, and positions and totals that wrap in the
+  vector lanes. Cutting it at waypoints doesn't change it.
+- Each report is what a plain version prints (src/plain_reports.tests), and the quick reader agrees
+  with the plain one (src/input.stet).
 - Every shadow is in a journey, and bags that share a shadow are all uncertain.
 - The ranking's order, the belts' odometers, and the refusal of bad input.
 - In a simulated day of 50,000 bags with known faults, over 99.8% of the pairings are right, and the
