@@ -1,5 +1,4 @@
 // Lists every entry of every section's alignment, as CSV.
-import hint
 import ./pairing { unmatched_cost }
 import ./section { Outcome, Piece, Section }
 import ./sheet { Label, put_number, put_thousandths, row_room, start_row }
@@ -58,7 +57,6 @@ fn put_pairs(
   require departures.size == lags.size, arrivals.size == lags.size, costs.size == lags.size
   require labels.size == Outcome.all.size
 
-  hint.no_inline()
   var at = start
   for k, lag in lags {
     at = start_row(edit sheet, at, labels[Int(section.pair_outcome(lag))])

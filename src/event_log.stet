@@ -1,6 +1,5 @@
 // One sensor's events, packed into about four bytes each. Times are in milliseconds, except in an
 // Event.
-import hint
 import ./search { count_leading }
 import ./units { Seconds, Time }
 
@@ -288,7 +287,6 @@ pub inline fn Packer.add(edit self, blocked: Int, cleared: Int, line: Size) {
   if excess == 0 and @steps.size < max_steps {
     @steps.push(u32.wrap(clear_for | ((blocked_for | (lines <<% blocked_bits)) <<% clear_bits)))
   } else {
-    hint.cold_path()
     @end_run()
     @first = Event { blocked: Seconds.units(blocked), cleared: Seconds.units(cleared), line }
   }
@@ -297,7 +295,6 @@ pub inline fn Packer.add(edit self, blocked: Int, cleared: Int, line: Size) {
 }
 
 fn Packer.end_run(edit self) {
-  hint.no_inline()
   first = @first.take() else return
   @log.runs.push(Run { index: @log.size, first, end: Seconds.units(@cleared), steps: copy @steps })
   @log.size += 1 + @steps.size

@@ -1,6 +1,5 @@
 // Picks out what a piece's alignment means for journeys. That's little, since most bags just go
 // from one shadow to the next.
-import arrays
 import ./alignment { Alignment, Span }
 import ./conveyor { Sensor }
 import ./pairing { Move, length_weight, longest_length }
@@ -158,13 +157,15 @@ inline fn Incidents.add_fault(
 // Returns the lengths of an event and the next. `lengths` begins with those of their shadows, which
 // stop at a limit.
 fn full_lengths(sensor: Sensor, event: Size, lengths: [i32]) -> [Int; 2] {
-  arrays.map([0, 1], k => {
-    if lengths[k] < longest_length {
-      Int(lengths[k])
-    } else {
-      sensor.length_of(sensor.events.event(event + k)).units
-    }
-  })
+  [full_length(sensor, event, lengths[0]), full_length(sensor, event + 1, lengths[1])]
+}
+
+fn full_length(sensor: Sensor, event: Size, length: i32) -> Int {
+  if length < longest_length {
+    Int(length)
+  } else {
+    sensor.length_of(sensor.events.event(event)).units
+  }
 }
 
 // Returns the number of the section's arrivals whose fronts and tails pass a test, which all the

@@ -8,7 +8,6 @@
 //
 // A cell holds the most that its pairings can *save*, compared with leaving all of its events
 // unmatched. So an unmatched move adds nothing, and zero stands for a cell that doesn't matter.
-import hint
 import masks { bitmask_x16 }
 import ./pairing {
   Move, Reach, gap_divisor, gap_error_limit, length_weight, merge_or_split_cost, offset_divisor,
@@ -357,7 +356,6 @@ simd fn sweep(view: View, first: Half, second: Half, edit tags: [u8], edit drift
     var departures = view.load(one.departure, two.departure, ahead: -1)
     var next_arrivals = view.load(one.arrival, two.arrival, ahead: 1)
     if not both_cover(departures, next_arrivals, view.reach) {
-      hint.cold_path()
       (shift_one, shift_two) = (try view.shift_for(first, one), try view.shift_for(second, two))
       (one, two) = (one.shifted(shift_one), two.shifted(shift_two))
       savings = shifted(savings, shift_one, shift_two)

@@ -1,6 +1,5 @@
 // Reads CSV rows of one simple shape with vectors: a sensor's name and two numbers, with no quotes,
 // signs or spaces. It refuses nothing, and leaves any other line to a real CSV reader.
-import hint
 import masks { bitmask_x64, clear_first_set_bit, first_set_bit }
 import ./sensor_names { Key, Names, max_name_bytes }
 
@@ -246,7 +245,6 @@ pub inline fn scan_rows<E>(
       }
 
       if (row.place | row.first | row.second) < 0 {
-        hint.cold_path()
         row = read_other(text[batch.starts[r]..batch.starts[r + 1]]) else continue
       }
 

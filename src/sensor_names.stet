@@ -1,5 +1,4 @@
 // Finds a sensor by its name, as a vector of text spells it.
-import hint
 
 pub const max_name_bytes = 16
 
@@ -33,7 +32,6 @@ const empty_slot = Slot { key: Key { front: 0, back: 0 }, place: -1 }
 
 // Returns the slot that has the key, or the empty one where it would go.
 fn find_slot(slots: [Slot], key: Key) -> Size {
-  hint.no_inline()
   var at = Int(key.hash()) % slots.size
   while slots[at].key != key and slots[at].place >= 0 { at = (at + 1) % slots.size }
   at
@@ -57,6 +55,5 @@ pub fn Names.new(names: [Text]) -> Names {
 pub inline fn Names.place_of(self, key: Key, hash: u32) -> Int {
   slot = @slots[Int(hash) & (@slots.size - 1)]
   if ((slot.key.front ^ key.front) | (slot.key.back ^ key.back)) == 0 { return slot.place }
-  hint.cold_path()
   @slots[find_slot(@slots, key)].place
 }

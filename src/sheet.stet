@@ -1,6 +1,5 @@
 // Writes the cells of a long report quickly. Text is stored a word or a vector at a time, which may
 // run past the cell's end, and the next cell overwrites the excess.
-import hint
 import ./units { Seconds }
 
 const label_step = 32
@@ -25,15 +24,11 @@ pub const row_room = 6 * cell_room
 // in.
 pub inline fn start_row(edit sheet: List<u8>, at: Size, label: Label) -> Size {
   if at + label.text.size + label_step + row_room > sheet.size {
-    hint.cold_path()
     sheet.grow_by(label.text.size + label_step + row_room + sheet.size / 4, 0)
   }
 
   sheet[at..at + label_step].copy_from(label.start)
-  if label.text.size > label_step {
-    hint.cold_path()
-    sheet[at..at + label.text.size].copy_from(label.text)
-  }
+  if label.text.size > label_step { sheet[at..at + label.text.size].copy_from(label.text) }
 
   at + label.text.size
 }
@@ -70,14 +65,12 @@ const small_thousandths: List<Word> =
 
 // Writes a number of any size, with a separator, and returns the number of bytes.
 fn put_rare<N: Shown>(edit cell: [u8], number: N, separator: Ascii) -> Size {
-  hint.no_inline()
   text = "{number}{Char(separator)}"
   cell[..text.size].copy_from(text)
   text.size
 }
 
 inline fn put_any<N: Shown>(edit row: [u8], at: Size, number: N, separator: Ascii) -> Size {
-  hint.cold_path()
   size = put_rare(edit row[at..at + cell_room], number, separator)
   if size > cell_room { panic("it wrote inside the cell") }
   at + size
@@ -119,7 +112,6 @@ pub fn Era.new() -> Era { Era {} }
 pub inline fn Era.put_time(edit self, edit row: [u8], at: Size, time: Int) -> Size {
   offset = time -% @start
   if not 0 <= offset < era_length {
-    hint.cold_path()
     self = Era.of(time)
     return put_any(edit row, at, Seconds.units(time), ',')
   }
@@ -134,7 +126,6 @@ pub inline fn Era.put_time(edit self, edit row: [u8], at: Size, time: Int) -> Si
 // The first era has no digits of its own, and its times mustn't have leading zeros, so it's never
 // kept.
 fn Era.of(time: Int) -> Era {
-  hint.no_inline()
   if time < era_length { return Era {} }
   Era { start: time - time % era_length, digits: word_of("{time / era_length}") }
 }
