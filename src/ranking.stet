@@ -10,12 +10,27 @@ import ./waypoints { Waypoint, first_cell }
 
 // `section` is its index. `passages` counts its entries, apart from those that the recording cut
 // off. A `median_lag` that's far from zero suggests a wrong position or speed in the input.
-pub data Tally { section: Size, passages: Size, faults: Size, counts: Counts, median_lag: Meters? }
+pub type Tally {
+  pub readonly section: Size,
+  pub readonly passages: Size,
+  pub readonly faults: Size,
+  pub readonly counts: Counts,
+  pub readonly median_lag: Meters?,
+}
+  claim @faults
+    == count_of(@counts, :slipped)
+      + count_of(@counts, :merged)
+      + count_of(@counts, :split)
+      + count_of(@counts, :vanished)
+      + count_of(@counts, :appeared)
+  claim @passages == count_of(@counts, :matched) + @faults
 
 pub const fault_kinds: List<Outcome> = [:slipped, :merged, :split, :vanished, :appeared]
 
 // The number of entries with each outcome, by its position in Outcome.all.
-pub type Counts = [Int; Outcome.all.size]
+pub type Counts = [Size; Outcome.all.size]
+
+spec fn count_of(counts: Counts, outcome: Outcome) -> Int { counts[Int(outcome)] }
 
 fn Tally.new(section: Size, counts: Counts, median_lag: Meters?) -> Tally {
   faults = fault_kinds.sum(outcome => counts[Int(outcome)])
@@ -140,13 +155,47 @@ fn Tallier.advance(edit self, sections: [Section], is_complete: Bool) {
   }
 }
 
-// Compares the two rates of faults exactly. A section that nothing passed has a rate of zero.
+// Whether a's share of faults is the greater. A section that nothing passed has a share of zero.
+spec fn fails_more_often(a: Tally, b: Tally) -> Bool {
+  if a.passages == 0 { return false }
+  if b.passages == 0 { return a.faults > 0 }
+  a.faults * b.passages > b.faults * a.passages
+}
+
+proof fn rates_are_ordered(a: Tally, b: Tally, c: Tally) {
+  require fails_more_often(a, c)
+  claim fails_more_often(a, b) or fails_more_often(b, c)
+}
+
 fn Tally.is_worse_than(self, other: Tally) -> Bool {
+  claim result == fails_more_often(self, other)
+
   i128(@faults) * max(other.passages, 1) > i128(other.faults) * max(@passages, 1)
 }
 
 // Returns the worst section first. Sections with the same rate stay in the line's order.
 pub fn rank(take tallies: List<Tally>) -> List<Tally> {
+  claim is_permutation(result, old tallies)
+
+  // No section is below one where tracking goes wrong less often.
+  claim every low in 0..result.size {
+    every high in 0..low { not fails_more_often(result[low], result[high]) }
+  }
+
+  claim keeps_ties(result, old tallies, (a, b) => fails_more_often(a, b))
+
+  prove is_strict_weak_order(tallies, (a, b) => a.is_worse_than(b)) by {
+    prove every a in tallies {
+      every b in tallies {
+        every c in tallies {
+          not fails_more_often(a, c) or fails_more_often(a, b) or fails_more_often(b, c)
+        }
+      }
+    } by {
+      rates_are_ordered(a, b, c)
+    }
+  }
+
   tallies.sort_with((a, b) => a.is_worse_than(b))
   tallies
 }
