@@ -129,6 +129,7 @@ inline fn each_window<E>(
 
 // The events in one stripe, by the place of each sensor that has any.
 type Events { line_count: Size, logs: List<(Size, EventLog)> }
+  claim every found in @logs { found.1.forgotten() == 0 }
 
 fn read_events<E>(
   layout: Layout,
@@ -143,7 +144,10 @@ fn read_events<E>(
     read_at,
     row => (row.sensor, row.blocked_s.units, row.cleared_s.units),
     (row, line) => {
-      if row.second <= row.first or Time.of(Seconds.units(row.second)) is none { fail Declined {} }
+      if not 0 <= row.first < row.second or Time.of(Seconds.units(row.second)) is none {
+        fail Declined {}
+      }
+
       packers[row.place].add(row.first, row.second, line)
     },
   )
