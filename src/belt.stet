@@ -1,5 +1,7 @@
 // A belt's odometer. Measuring in distance traveled, and not in time, makes a bag's length and
 // spacing the same whether the belt runs fast, slows down or stops.
+part proofs/belt
+
 import ./search { count_leading }
 import ./units { Meters, Seconds, Speed, Time }
 
@@ -8,6 +10,33 @@ import ./units { Meters, Seconds, Speed, Time }
 type Stretch { start: Time, speed: Speed, micrometers_before: Int }
 
 pub type Belt { stretches: List<Stretch> } where stretches.size > 0
+  claim are_consecutive(@stretches)
+
+// How far the belt has moved at a time in milliseconds, rounded down to a millimeter.
+pub spec fn Belt.reading(self, time: Int) -> Int {
+  opaque
+
+  micrometers_moved(@stretches, time) / 1000
+}
+
+// Adds up each stretch's speed, times as much of it as has passed.
+spec fn micrometers_moved(stretches: [Stretch], time: Int) -> Int {
+  latest = stretches.last() else return 0
+  micrometers_moved(stretches[..stretches.size - 1], min(time, latest.start.units))
+    + max(time - latest.start.units, 0) * latest.speed.units
+}
+
+// A belt never runs backward, or faster than a Speed can be.
+pub proof fn runs_forward(belt: Belt, earlier: Int, later: Int) {
+  require 0 <= earlier <= later
+  claim 0 <= belt.reading(earlier) <= belt.reading(later) <= 100 * later
+
+  moves_forward(belt.stretches, 0, earlier)
+  moves_forward(belt.stretches, earlier, later)
+  starts_at_zero(belt.stretches)
+  unfold belt.reading(earlier)
+  unfold belt.reading(later)
+}
 
 pub fn Belt.new(speed: Speed) -> Belt {
   Belt { stretches: [Stretch { start: 0, speed, micrometers_before: 0 }] }
@@ -26,16 +55,34 @@ pub fn Belt.change_speed(edit self, time: Time, speed: Speed) {
 
 // Returns how far the belt has moved since time 0, rounded down to a millimeter.
 pub fn Belt.traveled(self, time: Time) -> Meters {
-  stretch = @stretches[@stretches.partition_point(each => each.start <= time) - 1]
-  Meters.units(stretch.micrometers_at(time) / 1000)
+  claim result.units == @reading(time.units)
+
+  index = @stretches.partition_point(each => each.start <= time) - 1
+  proof reading_in_stretch(self, index, time.units)
+  Meters.units(@stretches[index].micrometers_at(time) / 1000)
 }
 
 const lanes = 16
 
-// Returns `traveled` in millimeters, for times in milliseconds that are in order.
+pub spec fn are_times_in_order(times: [Int]) -> Bool {
+  every later in 0..times.size {
+    0 <= times[later] <= 10_000_000_000_000
+      and every earlier in 0..later { times[earlier] <= times[later] }
+  }
+}
+
+// Returns `traveled` in millimeters, for times in milliseconds.
 pub simd fn Belt.readings(self, times: [Int]) -> List<Int> {
+  proved require are_times_in_order(times)
+  claim result.size == times.size
+  claim every k in 0..times.size { result[k] == @reading(times[k]) }
+
   var readings = List.filled(times.size, 0), done: Size = 0, next: Size = 0
   while done < times.size {
+    invariant readings.size == times.size and done <= times.size and next <= @stretches.size
+    invariant next == 0 or done == times.size or @stretches[next - 1].start.units <= times[done]
+    invariant every k in 0..done { readings[k] == @reading(times[k]) }
+
     start = times[done]
     next += count_leading(@stretches[next..], stretch => stretch.start.units <= start)
     stretch = @stretches[next - 1]
@@ -46,17 +93,31 @@ pub simd fn Belt.readings(self, times: [Int]) -> List<Int> {
     longest = (Int(u32.max_value()) - 999) / max(stretch.speed.units, 1)
     end = min(start + longest, @stretches.get(next)?.start.units else Int.max_value())
     (base, rest, speed) = (micrometers / 1000, u32(micrometers % 1000), u32(stretch.speed.units))
+    spec first = done
+    prove every k in first..times.size {
+      if times[k] < end { reads_from(self, times[k], start, base, rest, speed) }
+    } by {
+      measured_from(self, next - 1, start, times[k])
+    }
+
     while done + lanes <= times.size and times[done + lanes - 1] < end {
+      invariant readings.size == times.size and first <= done <= times.size
+      invariant every k in 0..done { readings[k] == @reading(times[k]) }
+
       var moved = [u32(0); lanes]
       for k in 0..lanes {
         moved[k] = millimeters(rest, times[done + k] -% start, speed)
       }
 
+      prove every k in 0..lanes { (base +% Int(moved[k])) == @reading(times[done + k]) }
       for k in 0..lanes { readings[done + k] = base +% Int(moved[k]) }
       done += lanes
     }
 
     while done < times.size and times[done] < end {
+      invariant readings.size == times.size and first <= done <= times.size
+      invariant every k in 0..done { readings[k] == @reading(times[k]) }
+
       readings[done] = base +% Int(millimeters(rest, times[done] -% start, speed))
       done += 1
     }

@@ -1,0 +1,96 @@
+// Why the odometer needs only the stretch that a time is in.
+part of belt
+
+spec fn Stretch.exact_micrometers(self, time: Int) -> Int {
+  @micrometers_before + (time - @start.units) * @speed.units
+}
+
+spec fn are_consecutive(stretches: [Stretch]) -> Bool {
+  stretches.size > 0
+    and stretches[0].start.units == 0
+    and stretches[0].micrometers_before == 0
+    and every i in 1..stretches.size {
+      stretches[i - 1].start.units <= stretches[i].start.units
+        and stretches[i].micrometers_before
+          == stretches[i - 1].exact_micrometers(stretches[i].start.units)
+    }
+}
+
+proof fn starts_at_zero(stretches: [Stretch]) { claim micrometers_moved(stretches, 0) == 0 }
+
+proof fn moves_forward(stretches: [Stretch], earlier: Int, later: Int) {
+  require earlier <= later
+  claim 0
+    <= micrometers_moved(stretches, later) - micrometers_moved(stretches, earlier)
+    <= 100_000 * (later - earlier)
+
+  if stretches.last() is some(latest) {
+    start = latest.start.units
+    moves_forward(stretches[..stretches.size - 1], min(earlier, start), min(later, start))
+    passed = max(later - start, 0) - max(earlier - start, 0)
+    prove 0 <= passed * latest.speed.units <= 100_000 * passed
+  }
+}
+
+proof fn starts_are_sorted(stretches: [Stretch], earlier: Int, later: Int) {
+  require are_consecutive(stretches), 0 <= earlier <= later < stretches.size
+  claim stretches[earlier].start.units <= stretches[later].start.units
+
+  if earlier < later { starts_are_sorted(stretches, earlier, later - 1) }
+}
+
+spec fn is_in_stretch(stretches: [Stretch], index: Int, time: Int) -> Bool {
+  0 <= index < stretches.size
+    and stretches[index].start.units <= time
+    and (index == stretches.size - 1 or time <= stretches[index + 1].start.units)
+}
+
+proof fn moved_in_stretch(stretches: [Stretch], index: Int, time: Int) {
+  require are_consecutive(stretches), is_in_stretch(stretches, index, time)
+  decreases stretches.size
+  claim micrometers_moved(stretches, time) == stretches[index].exact_micrometers(time)
+
+  last = stretches.size - 1
+  if index < last {
+    starts_are_sorted(stretches, index + 1, last)
+    moved_in_stretch(stretches[..last], index, time)
+  } else if last > 0 {
+    moved_in_stretch(stretches[..last], last - 1, stretches[last].start.units)
+  }
+}
+
+proof fn reading_in_stretch(belt: Belt, index: Int, time: Int) {
+  require is_in_stretch(belt.stretches, index, time)
+  claim belt.reading(time) == belt.stretches[index].exact_micrometers(time) / 1000
+  claim 0 <= belt.stretches[index].exact_micrometers(time) <= 100_000 * time
+
+  moved_in_stretch(belt.stretches, index, time)
+  moves_forward(belt.stretches, 0, time)
+  starts_at_zero(belt.stretches)
+  unfold belt.reading(time)
+}
+
+// What `readings` works out in 32 bits is right for this time.
+spec fn reads_from(belt: Belt, time: Int, start: Int, base: Int, rest: u32, speed: u32) -> Bool {
+  0 <= start <= time <= 10_000_000_000_000
+    and 0 <= base <= 1 << 60
+    and belt.reading(time) == base + millimeters(rest, time - start, speed)
+}
+
+proof fn measured_from(belt: Belt, index: Int, start: Int, time: Int) {
+  require is_in_stretch(belt.stretches, index, start), is_in_stretch(belt.stretches, index, time)
+  require start <= time <= 10_000_000_000_000
+  require time - start < ((1 << 32) - 1000) / max(belt.stretches[index].speed.units, 1)
+
+  spec speed = belt.stretches[index].speed.units
+  spec moved = belt.stretches[index].exact_micrometers(start)
+  claim 0 <= moved <= 100_000 * start
+  claim reads_from(belt, time, start, moved / 1000, u32(moved % 1000), u32(speed))
+
+  reading_in_stretch(belt, index, start)
+  reading_in_stretch(belt, index, time)
+  prove 0 <= (time - start) * speed <= (1 << 32) - 1000
+  prove belt.stretches[index].exact_micrometers(time) == moved + (time - start) * speed
+  prove millimeters(u32(moved % 1000), time - start, u32(speed))
+    == (moved % 1000 + (time - start) * speed) / 1000
+}
