@@ -6,7 +6,7 @@ import csv
 import ./belt { Belt }
 import ./conveyor { Conveyor, Sensor }
 import ./event_log { EventLog, Packer }
-import ./input { EventRow, Places, SpeedChange, SpeedRow, put_in_order, read_sensors, set_speeds }
+import ./input { EventRow, Places, SpeedChange, SpeedRow, give_events, read_sensors, set_speeds }
 import ./row_scanner { Row, margin, scan_rows }
 import ./sensor_names { Names }
 import ./units { MetersPerSecond, Seconds, Speed, Time }
@@ -16,10 +16,10 @@ pub data Declined {}
 
 // A stripe is one core's job, and it's read a window at a time so that the text stays in cache. A
 // round is a number of jobs that are read before anything else is done.
-pub data Sizes { stripe: Size = 4 << 20, window: Size = 128 << 10, round: Size? = none }
-  where stripe > 0 and window > 0
+pub data Sizes { stripe: Size = 4 << 20, window: Size = 128 << 10, round: Size = 32 }
+  where stripe > 0 and window > 0 and round > 0
 
-pub const in_rounds = Sizes { stripe: 2 << 20, round: 32 }
+pub const in_rounds = Sizes { stripe: 2 << 20 }
 
 // The lines that begin in `start..end`.
 type Stripe { start: Size, end: Size }
@@ -191,17 +191,25 @@ fn read_belts(speeds_csv: Str?, sensors: [Sensor], places: Places, sizes: Sizes)
 type Job = speeds | events(Stripe)
 type Found = belts(List<Belt>) | events(Events)
 
-// `read_at` reads from the events file, as `read_from_bytes` does from memory. If `sizes` has
-// rounds, the events have to be in order already, and `after_round` is given those that have been
-// read so far.
-pub fn read_in_bulk<E: Copy>(
+// `sensors` have no events. `done` of the jobs have been read, and the next begins at `first_line`.
+pub type BulkReader {
+  sensors: List<Sensor>,
+  speeds_csv: Str?,
+  layout: Layout,
+  sizes: Sizes,
+  jobs: List<Job>,
+  done: Size = 0,
+  first_line: Size = 2,
+}
+
+// Here and below, `read_at` reads from the events file, as `read_from_bytes` does from memory.
+pub fn BulkReader.new<E>(
   sensors_csv: Str,
   speeds_csv: Str?,
   events_size: Size,
   sizes: Sizes,
-  read_at: concurrent fn(Int, edit [u8]) -> Int fails E,
-  after_round: fn(edit Conveyor),
-) -> Conveyor {
+  read_at: fn(Int, edit [u8]) -> Int fails E,
+) -> BulkReader {
   (sensors, places) = read_sensors(sensors_csv)
   layout = Layout.new("sensor,blocked_s,cleared_s", places, sizes, read_at)
   var jobs: List<Job> = [:speeds]
@@ -209,31 +217,65 @@ pub fn read_in_bulk<E: Copy>(
     jobs.push(:events(Stripe { start, end: min(start + sizes.stripe, events_size) }))
   }
 
-  var conveyor = Conveyor { sensors }, first_line: Size = 2
-  for round in jobs.chunks(sizes.round else jobs.size) {
-    results = cores.map(round, job => match job {
-      :speeds => Found.belts(read_belts(speeds_csv, sensors, places, sizes))
-      :events(stripe) => Found.events(read_events(layout, stripe, sizes, read_at))
-    })
+  BulkReader { sensors, speeds_csv, layout, sizes, jobs }
+}
 
-    for found in take results {
-      match take found {
-        :belts(belts) => for place, belt in take belts { conveyor.sensors[place].belt = belt }
-        :events(events) => {
-          for (place, log) in take events.logs {
-            conveyor.sensors[place].events.append(log, first_line)
-          }
+// Returns the line of sensors, as it is before anything has been read into it.
+pub fn BulkReader.empty_conveyor(self) -> Conveyor { Conveyor { sensors: @sensors } }
 
-          first_line += events.line_count
-        }
-      }
-    }
+pub fn BulkReader.is_done(self) -> Bool { @done >= @jobs.size }
 
-    if sizes.round is none { break }
-    if not conveyor.sensors.all(sensor => sensor.events.is_in_order()) { fail Declined {} }
-    after_round(edit conveyor)
+pub fn BulkReader.read_all<E: Copy>(
+  take self,
+  read_at: concurrent fn(Int, edit [u8]) -> Int fails E,
+) -> Conveyor {
+  var conveyor = @empty_conveyor()
+  logs = @read_jobs(@jobs.size, edit conveyor, read_at)
+  give_events(edit conveyor.sensors, logs)
+  conveyor
+}
+
+// Adds the next round's events to the conveyor. They have to be in order already.
+pub fn BulkReader.read_round<E: Copy>(
+  edit self,
+  edit conveyor: Conveyor,
+  read_at: concurrent fn(Int, edit [u8]) -> Int fails E,
+) {
+  logs = @read_jobs(@sizes.round, edit conveyor, read_at)
+  for place, log in take logs {
+    if not conveyor.sensors[place].add_events(log) { fail Declined {} }
+  }
+}
+
+// Does up to `count` more jobs, and returns each sensor's events. Speeds go into the conveyor.
+fn BulkReader.read_jobs<E: Copy>(
+  edit self,
+  count: Size,
+  edit conveyor: Conveyor,
+  read_at: concurrent fn(Int, edit [u8]) -> Int fails E,
+) -> List<EventLog> {
+  claim if succeeds {
+    every log in result { log.forgotten() == 0 }
   }
 
-  put_in_order(edit conveyor.sensors)
-  conveyor
+  results = cores.map(@jobs[@done..].first_items(count), job => match job {
+    :speeds => Found.belts(read_belts(@speeds_csv, @sensors, @layout.places, @sizes))
+    :events(stripe) => Found.events(read_events(@layout, stripe, @sizes, read_at))
+  })
+
+  @done += results.size
+  var logs = List.filled(conveyor.sensors.size, EventLog.new())
+  for found in take results {
+    invariant every log in logs { log.forgotten() == 0 }
+
+    match take found {
+      :belts(belts) => for place, belt in take belts { conveyor.sensors[place].belt = belt }
+      :events(events) => {
+        for (place, log) in take events.logs { logs[place].append(log, @first_line) }
+        @first_line += events.line_count
+      }
+    }
+  }
+
+  logs
 }

@@ -7,14 +7,11 @@ const sensors_csv =
 const cells = ["A", "B", "\"C,1\"", "a_name_too_long_to_scan"]
 
 fn in_bulk(events: [u8], speeds: Str?, sizes: Sizes = Sizes {}) -> Conveyor? {
-  read_in_bulk(
-    sensors_csv,
-    speeds,
-    events.size,
-    sizes,
-    (offset, edit buffer) => { read_from_bytes(events, offset, edit buffer) },
-    (edit _) => {},
-  ) catch _ {
+  BulkReader
+      .new(sensors_csv, speeds, events.size, sizes, (at, edit into) => {
+        read_from_bytes(events, at, edit into)
+      })
+      .read_all((at, edit into) => read_from_bytes(events, at, edit into)) catch _ {
     none
   }
 }

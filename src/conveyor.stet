@@ -1,14 +1,44 @@
 // A line of sensors, and what each of them saw.
 import csv
 import ./belt { Belt }
-import ./event_log { Event, EventLog }
+import ./event_log { Event, EventLog, in_order_from }
 import ./units { Distance, Meters }
 
-// `belt` is the one that carries bags to this sensor. The events are in order, and don't overlap.
-pub data Sensor { name: Text, position: Distance, belt: Belt, events: EventLog }
+// `belt` is the one that carries bags to this sensor.
+pub type Sensor {
+  pub name: Text,
+  pub position: Distance,
+  pub belt: Belt,
+  pub readonly events: EventLog,
+}
+  // The events are in order, and don't overlap.
+  claim in_order_from(@events.history, 0)
 
 // The sensors are in the order that bags pass them. A section runs from each to the next.
 pub data Conveyor { sensors: List<Sensor> } where sensors.size >= 2
+
+pub fn Sensor.new(take name: Text, position: Distance, take belt: Belt) -> Sensor {
+  Sensor { name, position, belt, events: EventLog.new() }
+}
+
+pub fn Sensor.set_events(edit self, take events: EventLog) {
+  proved require in_order_from(events.history, 0)
+
+  @events = events
+}
+
+// Returns false, and adds nothing, unless they're in order and come after those that it has.
+pub fn Sensor.add_events(edit self, take later: EventLog) -> Bool {
+  proved require later.forgotten() == 0
+
+  if not later.is_in_order() { return false }
+  if @events.end() is some(end) and later.start is some(start) and start < end { return false }
+
+  @events.append(later, 0)
+  true
+}
+
+pub fn Sensor.forget_before(edit self, index: Int) { @events.forget_before(index) }
 
 // Returns the length of the event's shadow, which is how far the belt moved during it.
 pub fn Sensor.length_of(self, event: Event) -> Meters {

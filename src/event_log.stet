@@ -116,6 +116,11 @@ pub type EventLog {
   pub readonly history: ProofOnly<List<Logged>> = proof_only([]),
 }
   claim @history.size == @size
+  claim if @start is some(time) {
+    @size > 0 and time.units == @history[0].blocked
+  } else {
+    @size == 0
+  }
   claim every event in @history { are_an_events_times(event.blocked, event.cleared) }
   claim every run in @runs { run.holds(@history) }
   claim every r in 1..@runs.size { @runs[r].index == @runs[r - 1].index_end() }
@@ -126,6 +131,12 @@ pub spec fn EventLog.forgotten(self) -> Int {
   claim 0 <= result <= max(@size - 1, 0)
 
   if @runs.size == 0 { 0 } else { @runs[0].index }
+}
+
+pub fn EventLog.is_whole(self) -> Bool {
+  claim result == (@forgotten() == 0)
+
+  @runs.is_empty() or @runs[0].index == 0
 }
 
 // Events come out of a log as they went in.
@@ -215,7 +226,15 @@ pub fn EventLog.forget_before(edit self, index: Int) {
   @runs.remove_range(0, max(@runs.partition_point(run => run.index <= index) - 1, 0))
 }
 
-pub fn EventLog.end(self) -> Time? { @runs.last()?.end }
+pub fn EventLog.end(self) -> Time? {
+  claim if result is some(time) {
+    @size > 0 and time.units == @history[@size - 1].cleared
+  } else {
+    @size == 0
+  }
+
+  @runs.last()?.end
+}
 
 pub fn EventLog.events(self) -> List<Event> {
   claim result.size == @size

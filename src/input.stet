@@ -2,7 +2,7 @@
 import csv
 import ./belt { Belt }
 import ./conveyor { Conveyor, Sensor }
-import ./event_log { EventLog, Packer }
+import ./event_log { Event, EventLog, Packer }
 import ./units { Distance, Speed, Time }
 
 pub type Source = sensors | events | speeds
@@ -72,13 +72,7 @@ pub fn read_sensors(text: Str) -> (List<Sensor>, Places) {
     }
 
     places[row.sensor] = sensors.size
-    belt = Belt.new(row.speed_m_s)
-    sensors.push(Sensor {
-      name: row.sensor,
-      position: row.position_m,
-      belt,
-      events: EventLog.new(),
-    })
+    sensors.push(Sensor.new(row.sensor, row.position_m, Belt.new(row.speed_m_s)))
   })
 
   if sensors.size < 2 {
@@ -124,25 +118,43 @@ fn read_events(text: Str, places: Places, edit sensors: [Sensor]) {
     packers[place].add(row.blocked_s.units, row.cleared_s.units, line)
   })
 
-  for place, packer in take packers { sensors[place].events = packer.finish() }
-  put_in_order(edit sensors)
+  var logs = List<EventLog>()
+  for packer in take packers { logs.push(packer.finish()) }
+  give_events(edit sensors, logs)
 }
 
-pub fn put_in_order(edit sensors: [Sensor]) {
-  sensors.parallel_each((_, edit sensor) => {
-    if not sensor.events.is_in_order() { sort_events(edit sensor.events) }
-  })
+// Gives each sensor its log, once that's in order.
+pub fn give_events(edit sensors: [Sensor], take logs: List<EventLog>) {
+  logs.parallel_each((_, edit log) => sort_events(edit log))
+  for place, log in take logs {
+    if not log.is_whole() { panic("no event has been forgotten yet") }
+    if not log.is_in_order() { fail overlap_error(log.events()) }
+    sensors[place].set_events(log)
+  }
 }
 
 fn sort_events(edit log: EventLog) {
+  require log.is_whole()
+
+  // No event is lost, repeated or changed.
+  claim is_permutation(log.history, (old log).history)
+
+  if log.is_in_order() { return }
+
   var events = log.events()
+  prove log.history == events.map(event => event.logged())
   events.sort_by_int(event => event.blocked.units)
+  log = EventLog.new(events)
+  prove log.history == events.map(event => event.logged())
+}
+
+fn overlap_error(events: [Event]) -> InputError {
   for at in 1..events.size {
     if events[at].blocked < events[at - 1].cleared {
       message = "the beam is blocked again before line {events[at - 1].line} clears it"
-      fail Source.events.error(events[at].line, message)
+      return Source.events.error(events[at].line, message)
     }
   }
 
-  log = EventLog.new(events)
+  panic("sorted events that aren't in order overlap")
 }

@@ -3,13 +3,13 @@ import cli
 import cores
 import io
 import system
-import ./bulk_input { Sizes, in_rounds, read_from_bytes, read_in_bulk }
+import ./bulk_input { BulkReader, Sizes, in_rounds, read_from_bytes }
 import ./conveyor { Conveyor }
 import ./entries_report { entries_header, entry_rows }
 import ./input { read_conveyor }
 import ./journeys_report { JourneysReport, journeys_header }
 import ./pieces { cut_into_pieces }
-import ./ranking { Tallier }
+import ./ranking { tally_sections, tally_while_reading }
 import ./ranking_report { ranking_table }
 import ./section { Settings, sections_of }
 import ./tracking { track }
@@ -55,6 +55,13 @@ fn open_events(file: cli.File) -> Events {
   :text(read_file(file))
 }
 
+fn Events.read_at(self, at: Int, edit buffer: [u8]) -> Int {
+  match self {
+    :file(file) => file.read_at(at, edit buffer)
+    :text(text) => read_from_bytes(text, at, edit buffer)
+  }
+}
+
 // What the three files hold.
 type Input { sensors: Text, events: Events, speeds: Text? }
 
@@ -73,27 +80,18 @@ fn open_input(options: Options) -> Input {
   Input { sensors, events, speeds }
 }
 
-fn Input.read_in_bulk(self, sizes: Sizes, after_round: fn(edit Conveyor)) -> Conveyor? {
+fn Input.reader(self, events_size: Size, sizes: Sizes) -> BulkReader {
+  BulkReader.new(@sensors, @speeds, events_size, sizes, (at, edit buffer) => {
+    @events.read_at(at, edit buffer)
+  })
+}
+
+// Returns what `use` makes of a reader, or none if anything fails.
+fn Input.in_bulk<R: Owned, E>(self, sizes: Sizes, use: fn(take BulkReader) -> R fails E) -> R? {
   {
     match @events {
-      :file(file) => file.fail_if_changed(() => {
-        read_in_bulk(
-          @sensors,
-          @speeds,
-          file.size(),
-          sizes,
-          (at, edit buffer) => file.read_at(at, edit buffer),
-          after_round,
-        )
-      })
-      :text(text) => read_in_bulk(
-        @sensors,
-        @speeds,
-        text.size,
-        sizes,
-        (at, edit buffer) => read_from_bytes(text, at, edit buffer),
-        after_round,
-      )
+      :file(file) => file.fail_if_changed(() => use(@reader(file.size(), sizes)))
+      :text(text) => use(@reader(text.size, sizes))
     }
   } catch _ {
     none
@@ -102,7 +100,11 @@ fn Input.read_in_bulk(self, sizes: Sizes, after_round: fn(edit Conveyor)) -> Con
 
 // If the quick way fails, for any reason, the plain way either succeeds or says why not.
 fn Input.load(take self, options: Options) -> Conveyor {
-  if @read_in_bulk(Sizes {}, (edit _) => {}) is some(conveyor) { return conveyor }
+  if @in_bulk(Sizes {}, (take reader) => {
+    reader.read_all((at, edit buffer) => @events.read_at(at, edit buffer))
+  }) is some(conveyor) {
+    return conveyor
+  }
 
   events = match take @events {
     :file(_) => read_file(options.events)
@@ -116,14 +118,14 @@ fn Input.load(take self, options: Options) -> Conveyor {
 
 // Events that are in order are tallied as they're read, so that few of them have to be kept.
 fn Input.ranking(take self, options: Options, settings: Settings) -> Text {
-  var tallier = Tallier.new(settings)
-  if @read_in_bulk(in_rounds, (edit conveyor) => tallier.catch_up(edit conveyor))
-      is some(conveyor) {
-    return ranking_table(conveyor, tallier.finish(conveyor))
-  }
+  tallied = @in_bulk(in_rounds, (take reader) => {
+    tally_while_reading(reader, (at, edit buffer) => @events.read_at(at, edit buffer), settings)
+  })
+
+  if tallied is some((conveyor, tallies)) { return ranking_table(conveyor, tallies) }
 
   conveyor = @load(options)
-  ranking_table(conveyor, Tallier.new(settings).finish(conveyor))
+  ranking_table(conveyor, tally_sections(conveyor, settings))
 }
 
 // Makes each part's text on any core, and prints it in its turn. Stops if any output is lost.

@@ -1,6 +1,7 @@
 // Ranks the sections by how often tracking goes wrong in them.
 import cores
 import parallel
+import ./bulk_input { BulkReader }
 import ./conveyor { Conveyor }
 import ./median { Lags }
 import ./pieces { pieces_after, usual_spacing }
@@ -93,28 +94,52 @@ type Progress {
   subtotal: Subtotal = Subtotal {},
 }
 
-// Tallies the sections, and can do so while their events are still being read.
-pub type Tallier { settings: Settings, spacing: Size, sections: List<Progress> }
+// Returns a tally for each section, in the line's order.
+pub fn tally_sections(
+  conveyor: Conveyor,
+  settings: Settings,
+  spacing: Size = usual_spacing,
+) -> List<Tally> {
+  Tallier.new(settings, spacing).finish(conveyor)
+}
 
-pub fn Tallier.new(settings: Settings, spacing: Size = usual_spacing) -> Tallier {
+// Does the same while the events are read, so that few of them have to be kept. The conveyor that
+// it returns has forgotten most of them.
+pub fn tally_while_reading<E: Copy>(
+  take reader: BulkReader,
+  read_at: concurrent fn(Int, edit [u8]) -> Int fails E,
+  settings: Settings,
+  spacing: Size = usual_spacing,
+) -> (Conveyor, List<Tally>) {
+  var conveyor = reader.empty_conveyor(), tallier = Tallier.new(settings, spacing)
+  while not reader.is_done() {
+    reader.read_round(edit conveyor, read_at)
+    tallier.catch_up(edit conveyor)
+  }
+
+  tallies = tallier.finish(conveyor)
+  (conveyor, tallies)
+}
+
+type Tallier { settings: Settings, spacing: Size, sections: List<Progress> }
+
+fn Tallier.new(settings: Settings, spacing: Size) -> Tallier {
   Tallier { settings, spacing, sections: [] }
 }
 
 // Tallies what no later event can change, and has the logs forget the events that it's done with.
-// The logs have to be in order, and to stay so as they grow.
-pub fn Tallier.catch_up(edit self, edit conveyor: Conveyor) {
+fn Tallier.catch_up(edit self, edit conveyor: Conveyor) {
   @advance(sections_of(conveyor, @settings), is_complete: false)
   for place, edit sensor in conveyor.sensors {
     departures_done = @sections.get(place)?.reached.departure else sensor.events.size
     arrivals_done = @sections.get(place - 1)?.reached.arrival else sensor.events.size
 
     // A shadow's gap is measured from the event before it.
-    sensor.events.forget_before(min(departures_done, arrivals_done) - 1)
+    sensor.forget_before(min(departures_done, arrivals_done) - 1)
   }
 }
 
-// Returns a tally for each section, in the line's order.
-pub fn Tallier.finish(take self, conveyor: Conveyor) -> List<Tally> {
+fn Tallier.finish(take self, conveyor: Conveyor) -> List<Tally> {
   sections = sections_of(conveyor, @settings)
   @advance(sections, is_complete: true)
   var tallies = List<Tally>()

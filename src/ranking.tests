@@ -31,5 +31,5 @@ test "a quiet section that often fails ranks above a busy one with more faults" 
 
 test "the median lag ignores an outlier, and bags that didn't arrive" {
   conveyor = scene(two_sensors, "A,0,1 A,20,21 A,40,41 A,60,61 B,10.2,11.2 B,34,35 B,69.9,70.9")
-  expect Tallier.new(usual).finish(conveyor)[0].median_lag == 0.2
+  expect tally_sections(conveyor, usual)[0].median_lag == 0.2
 }

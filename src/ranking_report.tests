@@ -1,7 +1,7 @@
-import ./bulk_input { Sizes, read_from_bytes, read_in_bulk }
+import ./bulk_input { BulkReader, Sizes, read_from_bytes }
 import ./plain_reports { plain_tallies }
 import ./printed { small_spacing }
-import ./ranking { Tallier }
+import ./ranking { tally_sections, tally_while_reading }
 import ./scenes { any_scene, traffic, usual }
 
 fn cells(conveyor: Conveyor, tallies: [Tally]) -> List<Text> {
@@ -10,7 +10,7 @@ fn cells(conveyor: Conveyor, tallies: [Tally]) -> List<Text> {
 
 test "each section's counts and median are the plain ones" (seed: Int) {
   (conveyor, settings) = any_scene(seed)
-  expect cells(conveyor, Tallier.new(settings, small_spacing).finish(conveyor))
+  expect cells(conveyor, tally_sections(conveyor, settings, small_spacing))
     == plain_tallies(conveyor, settings)
 }
 
@@ -30,16 +30,17 @@ test "they're the same if they're tallied while the events are read" (
   sensors = "sensor,position_m,speed_m_s\n"
     + whole.sensors.map(sensor => "{sensor.name},{sensor.position},1\n").join("")
 
-  var tallier = Tallier.new(usual, small_spacing)
   sizes = Sizes { stripe: 200 + 8 * Int(stripe), window: 400, round: 3 }
-  conveyor = read_in_bulk(
-    sensors,
-    none,
-    events.size,
-    sizes,
-    (offset, edit buffer) => read_from_bytes(events, offset, edit buffer),
-    (edit so_far) => tallier.catch_up(edit so_far),
+  reader = BulkReader.new(sensors, none, events.size, sizes, (at, edit buffer) => {
+    read_from_bytes(events, at, edit buffer)
+  })
+
+  (_, tallies) = tally_while_reading(
+    reader,
+    (at, edit buffer) => read_from_bytes(events, at, edit buffer),
+    usual,
+    small_spacing,
   )
 
-  expect tallier.finish(conveyor) == Tallier.new(usual, spacing: 1000).finish(whole)
+  expect tallies == tally_sections(whole, usual, spacing: 1000)
 }
