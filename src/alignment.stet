@@ -3,7 +3,7 @@ import ./band { Band }
 import ./diagonals
 import ./narrow_band
 import ./pairing {
-  Move, Reach, Shadow, cost_of, is_too_early, is_too_late, pair_cost, unmatched_cost,
+  Move, Reach, Shadow, are_in_order, cost_of, is_too_early, is_too_late, pair_cost, unmatched_cost,
 }
 import ./shadows { Shadows }
 import ./waypoints { Waypoint }
@@ -35,14 +35,15 @@ pub spec fn uses_arrival(span: Span, index: Int) -> Bool {
 // the first shadow's front arrived behind where it was due.
 pub data Alignment { spans: List<Span>, lags: List<i32>, costs: List<i32> }
 
-// Both sensors' shadows have to be in order of time and of position. So are the spans. `middle`
-// is a waypoint, if one is known.
+// `middle` is a waypoint, if one is known.
 pub fn align(
   departures: Shadows,
   arrivals: Shadows,
   reach: Reach,
   middle: Waypoint? = none,
 ) -> Alignment {
+  proved require are_in_order(departures.plain()), are_in_order(arrivals.plain())
+
   // Every event is used exactly once, and no other index is used at all.
   claim every i: Int {
     result.spans.count(span => uses_departure(span, i)) == Int(0 <= i < departures.size())

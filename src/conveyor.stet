@@ -51,3 +51,10 @@ pub fn Sensor.name_cell(self) -> Text {
   writer.write_row([@name])
   Text(writer.take_text().trim_suffix("\n"))
 }
+
+pub proof fn events_are_in_order(sensor: Sensor, earlier: Int, later: Int) {
+  require 0 <= earlier < later < sensor.events.size
+  claim sensor.events.history[earlier].cleared <= sensor.events.history[later].blocked
+
+  if earlier + 1 < later { events_are_in_order(sensor, earlier, later - 1) }
+}

@@ -21,6 +21,29 @@ pub data Shadow {
   gap: Gap,  // the empty belt ahead of it
 }
 
+// A shadow, as claims describe it.
+pub spec data PlainShadow { time: Int, position: Int, length: Int, gap: Int }
+
+pub spec fn Shadow.plain(self) -> PlainShadow {
+  PlainShadow { time: @time, position: @position, length: @length, gap: @gap }
+}
+
+pub spec fn PlainShadow.is_in_range(self) -> Bool {
+  0 <= @time <= 1 << 60
+    and -(1 << 60) <= @position <= 1 << 60
+    and 0 <= @length <= longest_length
+    and 0 <= @gap <= widest_gap
+}
+
+// What the aligner needs of one sensor's shadows: an order of time that's one of position too.
+pub spec fn are_in_order(shadows: [PlainShadow]) -> Bool {
+  (every i in 0..shadows.size { shadows[i].is_in_range() }) and every j in 0..shadows.size {
+    every i in 0..j {
+      shadows[i].time <= shadows[j].time and shadows[i].position <= shadows[j].position
+    }
+  }
+}
+
 // The ways to account for the next events, with how many of each sensor's they use.
 pub table Move | departures: Size | arrivals: Size {
   pair         | 1                | 1

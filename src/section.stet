@@ -2,7 +2,9 @@
 import ./alignment { Alignment, Span, align }
 import ./conveyor { Conveyor, Sensor }
 import ./pairing { Reach, longest_length }
-import ./shadows { Shadows, arrival_shadows, departure_shadows }
+import ./shadows {
+  Shadows, arrival_shadows, departure_shadows, shadows_are_in_order, time_of_leaving,
+}
 import ./units { Distance, Time }
 import ./waypoints { Waypoint }
 
@@ -77,7 +79,28 @@ pub data Piece { section: Size, start: Waypoint, middle: Waypoint, end: Waypoint
 // A piece's shadows and their alignment. Indexes here count from the piece's start.
 pub data Findings { departures: Shadows, arrivals: Shadows, alignment: Alignment }
 
+// The second sensor's beam is blocked after the bag has left the first.
+spec fn Section.arrives_after_leaving(self, departure: Int, arrival: Int) -> Bool {
+  0 <= departure < @from.events.size
+    and 0 <= arrival < @to.events.size
+    and time_of_leaving(@from, @to, departure) < @to.events.history[arrival].blocked
+}
+
 pub fn Section.examine(self, piece: Piece) -> Findings {
+  // A bag never arrives before it left.
+  claim every span in result.alignment.spans {
+    every k in 0..span.count {
+      every i in 0..span.move.departures {
+        every j in 0..span.move.arrivals {
+          @arrives_after_leaving(
+            piece.start.departure + span.departure + k + i,
+            piece.start.arrival + span.arrival + k + j,
+          )
+        }
+      }
+    }
+  }
+
   Piece { start, middle, end, .. } = piece
   departures = departure_shadows(@from, @to, start.departure, end.departure)
   arrivals = arrival_shadows(@to, start.arrival, end.arrival)
@@ -86,6 +109,7 @@ pub fn Section.examine(self, piece: Piece) -> Findings {
     arrival: middle.arrival - start.arrival,
   }
 
+  proof shadows_are_in_order(@from, @to)
   alignment = align(departures, arrivals, @reach, halfway)
   Findings { departures, arrivals, alignment }
 }

@@ -1,7 +1,85 @@
 // Turns a range of a sensor's events into shadows. Times are in milliseconds, and distances in
 // millimeters.
-import ./conveyor { Sensor }
-import ./pairing { Shadow, longest_length, widest_gap }
+part proofs/shadows
+
+import ./belt { are_times_in_order, runs_forward }
+import ./conveyor { Sensor, events_are_in_order }
+import ./pairing { PlainShadow, Shadow, are_in_order, longest_length, widest_gap }
+
+// The length of an event's shadow: how far its sensor's belt moved during it.
+pub spec fn full_length(sensor: Sensor, index: Int) -> Int {
+  require 0 <= index < sensor.events.size
+
+  event = sensor.events.history[index]
+  sensor.belt.reading(event.cleared) - sensor.belt.reading(event.blocked)
+}
+
+// A bag has left when its tail has cleared the beam. But one that's over half as long as the
+// section has left once its front has.
+pub spec fn time_of_leaving(from: Sensor, to: Sensor, index: Int) -> Int {
+  require 0 <= index < from.events.size
+
+  event = from.events.history[index]
+  is_long = full_length(from, index) > (to.position.units - from.position.units) / 2
+  if is_long { event.blocked } else { event.cleared }
+}
+
+// The reading of `to`'s odometer when the front of one of `sensor`'s shadows is due at `to`.
+spec fn front_at(sensor: Sensor, to: Sensor, index: Int) -> Int {
+  require 0 <= index < sensor.events.size
+
+  to.belt.reading(sensor.events.history[index].blocked) + to.position.units - sensor.position.units
+}
+
+spec fn tail_at(sensor: Sensor, to: Sensor, index: Int) -> Int {
+  require 0 <= index < sensor.events.size
+
+  front_at(sensor, to, index) + min(full_length(sensor, index), longest_length)
+}
+
+spec fn shadow_of(sensor: Sensor, to: Sensor, index: Int, time: Int) -> PlainShadow {
+  require 0 <= index < sensor.events.size
+
+  position = front_at(sensor, to, index)
+  gap = if index == 0 { widest_gap } else { position - tail_at(sensor, to, index - 1) }
+  PlainShadow {
+    time,
+    position,
+    length: min(full_length(sensor, index), longest_length),
+    gap: max(0, min(gap, widest_gap)),
+  }
+}
+
+// All of a section's departures.
+pub spec fn departures_of(from: Sensor, to: Sensor) -> [PlainShadow] {
+  opaque
+
+  claim result.size == from.events.size
+  claim every i in 0..result.size {
+    result[i] == shadow_of(from, to, i, time_of_leaving(from, to, i))
+  }
+
+  range_list(0, from.events.size).map(i => shadow_of(from, to, i, time_of_leaving(from, to, i)))
+}
+
+// All of a section's arrivals.
+pub spec fn arrivals_of(to: Sensor) -> [PlainShadow] {
+  opaque
+
+  claim result.size == to.events.size
+  claim every j in 0..result.size {
+    result[j] == shadow_of(to, to, j, to.events.history[j].blocked)
+  }
+
+  range_list(0, to.events.size).map(j => shadow_of(to, to, j, to.events.history[j].blocked))
+}
+
+pub proof fn shadows_are_in_order(from: Sensor, to: Sensor) {
+  claim are_in_order(departures_of(from, to)) and are_in_order(arrivals_of(to))
+
+  departures_are_in_order(from, to)
+  arrivals_are_in_order(to)
+}
 
 // There's a list for each of a Shadow's measures, so that a vector can load it.
 pub data Shadows { times: List<Int>, positions: List<Int>, lengths: List<i32>, gaps: List<i32> }
@@ -27,31 +105,93 @@ pub inline fn Shadows.at(self, index: Int) -> Shadow {
   }
 }
 
-pub fn Shadows.list(self) -> List<Shadow> { List.filled_by(@size(), index => @at(index)) }
+pub spec fn Shadows.plain_at(self, index: Int) -> PlainShadow {
+  require 0 <= index < @times.size
+
+  PlainShadow {
+    time: @times[index],
+    position: @positions[index],
+    length: @lengths[index],
+    gap: @gaps[index],
+  }
+}
+
+pub spec fn Shadows.plain(self) -> [PlainShadow] {
+  opaque
+
+  claim result.size == @times.size
+  claim every i in 0..@times.size { result[i] == @plain_at(i) }
+
+  range_list(0, @times.size).map(i => @plain_at(i))
+}
+
+pub fn Shadows.list(self) -> List<Shadow> {
+  claim result.size == @size()
+  claim every i in 0..@size() { result[i].plain() == @plain_at(i) }
+
+  List.filled_by(@size(), index => @at(index))
+}
 
 // Returns events `first..end` of `from`, as they leave it for `to`.
 pub simd fn departure_shadows(from: Sensor, to: Sensor, first: Size, end: Size) -> Shadows {
+  require first <= end <= from.events.size
+  claim result.plain() == departures_of(from, to)[first..end]
+
   distance = (to.position - from.position).units
   var (times, cleared) = from.events.times(first, end)
+  proof times_are_in_order(from, first, times, cleared)
   fronts = from.belt.readings(times)
   tails = from.belt.readings(cleared)
   var positions = to.belt.readings(times)
 
+  lengths = lengths_between(fronts, tails)
+  prove every k in 0..times.size {
+    lengths[k] == min(full_length(from, first + k), longest_length)
+      and (tails[k] -% fronts[k]) == full_length(from, first + k)
+      and (positions[k] +% distance) == front_at(from, to, first + k)
+  } by {
+    is_measured_in_range(from, to, first + k)
+  }
+
+  spec blocked = times
+  spec readings = positions
+
   // A long bag on a short section can reach the second beam while it still blocks the first.
   for at in 0..times.size {
+    invariant times.size == end - first and positions.size == end - first
+    invariant every k in at..times.size { times[k] == blocked[k] and positions[k] == readings[k] }
+    invariant every k in 0..at {
+      times[k] == time_of_leaving(from, to, first + k)
+        and positions[k] == front_at(from, to, first + k)
+    }
+
     times[at] = if tails[at] -% fronts[at] > distance / 2 { times[at] } else { cleared[at] }
     positions[at] = positions[at] +% distance
   }
 
-  Shadows.new(times, positions, lengths_between(fronts, tails), tail_before(from, to, first))
+  shadows = Shadows.new(times, positions, lengths, from, to, first)
+  prove every k in 0..end - first { shadows.plain()[k] == departures_of(from, to)[first + k] }
+  shadows
 }
 
 // Returns events `first..end` of `to`, as they arrive there.
 pub simd fn arrival_shadows(to: Sensor, first: Size, end: Size) -> Shadows {
+  require first <= end <= to.events.size
+  claim result.plain() == arrivals_of(to)[first..end]
+
   (blocked, cleared) = to.events.times(first, end)
+  proof times_are_in_order(to, first, blocked, cleared)
   fronts = to.belt.readings(blocked)
   lengths = lengths_between(fronts, to.belt.readings(cleared))
-  Shadows.new(blocked, fronts, lengths, tail_before(to, to, first))
+  prove every k in 0..end - first {
+    lengths[k] == min(full_length(to, first + k), longest_length)
+  } by {
+    is_measured_in_range(to, to, first + k)
+  }
+
+  shadows = Shadows.new(blocked, fronts, lengths, to, to, first)
+  prove every k in 0..end - first { shadows.plain()[k] == arrivals_of(to)[first + k] }
+  shadows
 }
 
 inline fn lengths_between(fronts: [Int], tails: [Int]) -> List<i32> {
@@ -62,6 +202,12 @@ inline fn lengths_between(fronts: [Int], tails: [Int]) -> List<i32> {
 
 // Returns where the shadow ahead of one of `sensor`'s events ends, as `to` measures it.
 fn tail_before(sensor: Sensor, to: Sensor, index: Size) -> Int? {
+  claim if result is some(tail) {
+    0 < index <= sensor.events.size and tail == tail_at(sensor, to, index - 1)
+  } else {
+    index == 0
+  }
+
   if index == 0 { return none }
 
   ahead = sensor.events.event(index - 1)
@@ -69,17 +215,44 @@ fn tail_before(sensor: Sensor, to: Sensor, index: Size) -> Int? {
   position.units + min(sensor.length_of(ahead).units, longest_length)
 }
 
+// Works out the gaps of `sensor`'s shadows from `first` on, as `to` measures them.
 inline fn Shadows.new(
   take times: List<Int>,
   take positions: List<Int>,
   take lengths: List<i32>,
-  tail_ahead: Int?,
+  sensor: Sensor,
+  to: Sensor,
+  first: Size,
 ) -> Shadows {
   require positions.size == times.size, lengths.size == times.size
+  proved require first + times.size <= sensor.events.size
+  proved require every k in 0..times.size {
+    positions[k] == front_at(sensor, to, first + k)
+      and lengths[k] == min(full_length(sensor, first + k), longest_length)
+  }
+
+  claim result.size() == (old times).size
+  claim every k in 0..result.size() {
+    result.plain_at(k) == shadow_of(sensor, to, first + k, (old times)[k])
+  }
+
+  prove every i in 0..sensor.events.size {
+    front_at(sensor, to, i).abs() <= 1 << 59 and full_length(sensor, i) >= 0
+  } by {
+    is_measured_in_range(sensor, to, i)
+  }
 
   var gaps = List.filled(times.size, i32(widest_gap))
-  if tail_ahead is some(tail) and times.size > 0 { gaps[0] = gap_between(tail, positions[0]) }
+  if tail_before(sensor, to, first) is some(tail) and times.size > 0 {
+    gaps[0] = gap_between(tail, positions[0])
+  }
+
   for at in 1..times.size {
+    invariant gaps.size == times.size
+    invariant every k in 0..min(at, times.size) {
+      gaps[k] == shadow_of(sensor, to, first + k, 0).gap
+    }
+
     gaps[at] = gap_between(positions[at - 1] +% Int(lengths[at - 1]), positions[at])
   }
 

@@ -1,0 +1,74 @@
+// Events that are in order cast shadows that are in order, since no belt runs backward.
+part of shadows
+
+proof fn times_are_in_order(sensor: Sensor, first: Int, blocked: [Int], cleared: [Int]) {
+  require 0 <= first <= sensor.events.size - blocked.size, cleared.size == blocked.size
+  require every k in 0..blocked.size {
+    blocked[k] == sensor.events.history[first + k].blocked
+      and cleared[k] == sensor.events.history[first + k].cleared
+  }
+
+  claim are_times_in_order(blocked) and are_times_in_order(cleared)
+
+  prove every later in 0..blocked.size {
+    every earlier in 0..later { cleared[earlier] <= blocked[later] }
+  } by {
+    events_are_in_order(sensor, first + earlier, first + later)
+  }
+}
+
+proof fn is_measured_in_range(sensor: Sensor, to: Sensor, index: Int) {
+  require 0 <= index < sensor.events.size
+
+  spec event = sensor.events.history[index]
+  claim 0 <= sensor.belt.reading(event.blocked) <= sensor.belt.reading(event.cleared) <= 1 << 58
+  claim 0 <= to.belt.reading(event.blocked) <= 1 << 58
+
+  runs_forward(sensor.belt, event.blocked, event.cleared)
+  runs_forward(to.belt, event.blocked, event.cleared)
+}
+
+proof fn fronts_are_in_order(sensor: Sensor, to: Sensor, earlier: Int, later: Int) {
+  require 0 <= earlier < later < sensor.events.size
+
+  spec history = sensor.events.history
+  claim history[earlier].cleared <= history[later].blocked
+  claim front_at(sensor, to, earlier) <= front_at(sensor, to, later)
+
+  events_are_in_order(sensor, earlier, later)
+  runs_forward(to.belt, history[earlier].blocked, history[later].blocked)
+}
+
+proof fn departures_are_in_order(from: Sensor, to: Sensor) {
+  spec shadows = departures_of(from, to)
+  claim are_in_order(shadows)
+
+  prove every i in 0..shadows.size { shadows[i].is_in_range() } by {
+    is_measured_in_range(from, to, i)
+  }
+
+  prove every j in 0..shadows.size {
+    every i in 0..j {
+      shadows[i].time <= shadows[j].time and shadows[i].position <= shadows[j].position
+    }
+  } by {
+    fronts_are_in_order(from, to, i, j)
+  }
+}
+
+proof fn arrivals_are_in_order(to: Sensor) {
+  spec shadows = arrivals_of(to)
+  claim are_in_order(shadows)
+
+  prove every i in 0..shadows.size { shadows[i].is_in_range() } by {
+    is_measured_in_range(to, to, i)
+  }
+
+  prove every j in 0..shadows.size {
+    every i in 0..j {
+      shadows[i].time <= shadows[j].time and shadows[i].position <= shadows[j].position
+    }
+  } by {
+    fronts_are_in_order(to, to, i, j)
+  }
+}
