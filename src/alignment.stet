@@ -31,6 +31,31 @@ pub spec fn uses_arrival(span: Span, index: Int) -> Bool {
   span.arrival <= index < span.arrival_end()
 }
 
+// The events that the first `count` spans use up.
+pub spec fn departures_before(spans: [Span], count: Int) -> Int {
+  if 0 < count <= spans.size { spans[count - 1].departure_end() } else { 0 }
+}
+
+pub spec fn arrivals_before(spans: [Span], count: Int) -> Int {
+  if 0 < count <= spans.size { spans[count - 1].arrival_end() } else { 0 }
+}
+
+// Each span begins where the one before it ends, from the table's first cell to its last.
+pub spec fn is_path(spans: [Span], rows: Int, columns: Int) -> Bool {
+  departures_before(spans, spans.size) == rows
+    and arrivals_before(spans, spans.size) == columns
+    and every s in 0..spans.size {
+      spans[s].departure == departures_before(spans, s)
+        and spans[s].arrival == arrivals_before(spans, s)
+        and spans[s].departure_end() <= rows
+        and spans[s].arrival_end() <= columns
+    }
+}
+
+pub spec fn pairings_in(spans: [Span]) -> Int {
+  spans.sum(span => if span.move is :vanish | :appear { 0 } else { span.count })
+}
+
 // `lags` and `costs` have an item for each entry that uses both sensors' events. A lag is how far
 // the first shadow's front arrived behind where it was due.
 pub data Alignment { spans: List<Span>, lags: List<i32>, costs: List<i32> }
@@ -52,6 +77,9 @@ pub fn align(
   claim every j: Int {
     result.spans.count(span => uses_arrival(span, j)) == Int(0 <= j < arrivals.size())
   }
+
+  claim is_path(result.spans, departures.size(), arrivals.size())
+  claim result.lags.size == pairings_in(result.spans)
 
   // No bag arrives before it left.
   claim every span in result.spans { goes_forward(span, departures, arrivals) }
@@ -82,7 +110,7 @@ fn is_after_band(departure: Shadow, arrival: Shadow, reach: Reach) -> Bool {
   is_too_late(departure, arrival, reach) and not is_too_early(departure, arrival, reach)
 }
 
-spec fn goes_forward(span: Span, departures: Shadows, arrivals: Shadows) -> Bool {
+pub spec fn goes_forward(span: Span, departures: Shadows, arrivals: Shadows) -> Bool {
   every k in 0..span.count {
     every i in 0..span.move.departures {
       every j in 0..span.move.arrivals {
@@ -92,10 +120,30 @@ spec fn goes_forward(span: Span, departures: Shadows, arrivals: Shadows) -> Bool
   }
 }
 
-spec fn left_before(departures: Shadows, departure: Int, arrivals: Shadows, arrival: Int) -> Bool {
+pub spec fn left_before(
+  departures: Shadows,
+  departure: Int,
+  arrivals: Shadows,
+  arrival: Int,
+) -> Bool {
   0 <= departure < departures.size()
     and 0 <= arrival < arrivals.size()
     and departures.times[departure] < arrivals.times[arrival]
+}
+
+// The spans lead back from the table's last cell to this one.
+spec fn lead_back(spans: [Span], rows: Int, columns: Int, row: Int, column: Int) -> Bool {
+  (if spans.last() is some(span) {
+    span.departure == row and span.arrival == column
+  } else {
+    row == rows and column == columns
+  })
+    and every s in 0..spans.size {
+      spans[s].departure_end() == (if s == 0 { rows } else { spans[s - 1].departure })
+        and spans[s].arrival_end() == (if s == 0 { columns } else { spans[s - 1].arrival })
+        and spans[s].departure_end() <= rows
+        and spans[s].arrival_end() <= columns
+    }
 }
 
 // Follows the moves from the table's last cell to its first. `last_moves` gives the move into a
@@ -113,6 +161,8 @@ inline fn trace_back(
     result.count(span => uses_arrival(span, j)) == Int(0 <= j < columns)
   }
 
+  claim is_path(result, rows, columns)
+
   var spans = List<Span>(), row: Size = rows, column: Size = columns
   while row > 0 or column > 0 {
     invariant row <= rows and column <= columns
@@ -123,6 +173,8 @@ inline fn trace_back(
     invariant every j: Int {
       spans.count(span => uses_arrival(span, j)) == Int(column <= j < columns)
     }
+
+    invariant lead_back(spans, rows, columns, row, column)
 
     (move, repeats) = last_moves(row, column)
     count: Size = if move is :pair { repeats } else { 1 }
@@ -143,6 +195,7 @@ simd fn measure(
   low_cost_bits: u32,
 ) -> Alignment {
   claim result.spans == old spans
+  claim result.lags.size == pairings_in(result.spans)
   claim every span in result.spans { goes_forward(span, departures, arrivals) }
 
   size = min(departures.size(), arrivals.size())
@@ -152,6 +205,8 @@ simd fn measure(
     invariant if is_forward {
       every checked in spans[..at] { goes_forward(checked, departures, arrivals) }
     }
+
+    invariant done == pairings_in(spans[..at]) and done <= lags.size
 
     Span { move, departure, arrival, count } = span
     match move {

@@ -40,6 +40,9 @@ pub fn Band.new(departures: [Shadow], arrivals: [Shadow], reach: Reach) -> Band 
 }
 
 pub fn find_partners(departures: [Shadow], arrivals: [Shadow], reach: Reach) -> List<Partners> {
+  claim result.size == departures.size
+  claim every partners in result { partners.end <= arrivals.size }
+
   var partners = List<Partners>(), first: Size = 0, end: Size = 0
   partners.reserve(departures.size)
   for departure in departures {

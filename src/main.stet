@@ -144,14 +144,14 @@ fn print_entries(conveyor: Conveyor, settings: Settings) {
   sections = sections_of(conveyor, settings)
   print_in_order(
     entries_header,
-    cut_into_pieces(sections),
+    cut_into_pieces(sections).flatten(),
     piece => entry_rows(sections[piece.section], piece),
   )
 }
 
 fn print_journeys(conveyor: Conveyor, settings: Settings) {
   sections = sections_of(conveyor, settings)
-  crossings = track(sections, cut_into_pieces(sections))
+  crossings = track(sections, cut_into_pieces(sections).flatten())
   journeys = JourneysReport.new(conveyor, crossings)
   print_in_order(journeys_header, journeys.pages(), page => journeys.rows(page))
 }

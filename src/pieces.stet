@@ -1,5 +1,8 @@
 // Cuts the sections' tables at waypoints, into pieces that fit in a core's cache.
+part proofs/pieces
+
 import parallel
+import ./alignment { Alignment }
 import ./section { Piece, Section }
 import ./shadows { arrival_shadows, departure_shadows }
 import ./waypoints { Waypoint, find_waypoint, first_cell }
@@ -11,9 +14,89 @@ pub const usual_spacing = 4096
 const search_size = 96
 const spare_arrivals = 32
 
-// Returns every section's pieces, in order. A section that has no waypoints is one piece.
-pub fn cut_into_pieces(sections: [Section], spacing: Size = usual_spacing) -> List<Piece> {
-  parallel.map(sections, section => pieces_after(section, first_cell, spacing, true)).flatten()
+// Where the first `count` of some pieces end, if they begin at `start`.
+pub spec fn end_of(pieces: [Piece], count: Int, start: Waypoint) -> Waypoint {
+  if 0 < count <= pieces.size { pieces[count - 1].end } else { start }
+}
+
+// The pieces lead from `start` to `end` of one section's table, with no gap or overlap.
+pub spec fn lead(pieces: [Piece], section: Int, start: Waypoint, end: Waypoint) -> Bool {
+  end_of(pieces, pieces.size, start) == end and every k in 0..pieces.size {
+    pieces[k].section == section and pieces[k].start == end_of(pieces, k, start)
+  }
+}
+
+pub spec fn cover(pieces: [Piece], section: Section) -> Bool {
+  lead(pieces, section.index, first_cell, section.last_cell())
+}
+
+// `pieces` has a list for each section.
+pub spec fn cover_all(pieces: [List<Piece>], sections: [Section]) -> Bool {
+  pieces.size == sections.size
+    and every s in 0..sections.size { sections[s].index == s and cover(pieces[s], sections[s]) }
+}
+
+// Between them, the alignments of pieces that cover a section use each of its events exactly once.
+pub proof fn each_event_is_used_once(section: Section, pieces: [Piece], alignments: [Alignment]) {
+  require cover(pieces, section), alignments.size == pieces.size
+  require every k in 0..pieces.size {
+    section.examine(pieces[k]) returns _ and section.examine(pieces[k]).alignment == alignments[k]
+  }
+
+  claim every i: Size {
+    range_list(0, pieces.size).sum(k => pieces[k].uses_of_departure(alignments[k], i))
+      == Int(i < section.from.events.size)
+  } by {
+    departure_is_used_once(section, pieces, alignments, pieces.size, i)
+  }
+
+  claim every j: Size {
+    range_list(0, pieces.size).sum(k => pieces[k].uses_of_arrival(alignments[k], j))
+      == Int(j < section.to.events.size)
+  } by {
+    arrival_is_used_once(section, pieces, alignments, pieces.size, j)
+  }
+
+  prove every k in 0..pieces.size { pieces[k].is_used_up_by(alignments[k]) }
+}
+
+// Returns each section's pieces, in order. A section that has no waypoints is one piece.
+pub fn cut_into_pieces(sections: [Section], spacing: Size = usual_spacing) -> List<List<Piece>> {
+  claim result.size == sections.size
+  claim every s in 0..sections.size { cover(result[s], sections[s]) }
+
+  parallel.map(sections, section => pieces_after(section, first_cell, spacing, true))
+}
+
+// Returns `f` of each section's pieces. All of them share the cores, however long each section is.
+pub inline fn map_pieces<R: Copy + Owned>(
+  pieces: [List<Piece>],
+  f: pure fn(Piece) -> R,
+) -> List<List<R>> {
+  claim result.size == pieces.size
+  claim every s in 0..pieces.size {
+    result[s].size == pieces[s].size
+      and every k in 0..pieces[s].size { identical(result[s][k], f(pieces[s][k])) }
+  }
+
+  all = pieces.flatten()
+  var flat = parallel.map(all, f), grouped = List.filled(pieces.size, List<R>())
+  for at in reverse 0..pieces.size {
+    invariant grouped.size == pieces.size
+    invariant flat.size == pieces[..at].flat_map(own => own).size
+    invariant pieces[..at].flat_map(own => own).is_prefix_of(all)
+    invariant every k in 0..flat.size { identical(flat[k], f(all[k])) }
+    invariant every s in at..pieces.size {
+      grouped[s].size == pieces[s].size
+        and every k in 0..pieces[s].size { identical(grouped[s][k], f(pieces[s][k])) }
+    }
+
+    prove pieces[..at + 1].flat_map(own => own) == pieces[..at].flat_map(own => own) + pieces[at]
+    prove every k in 0..pieces[at].size { all[flat.size - pieces[at].size + k] == pieces[at][k] }
+    grouped[at] = flat.split_off(flat.size - pieces[at].size)
+  }
+
+  grouped
 }
 
 // Returns a section's pieces from `start` on. Unless `is_complete`, more events may follow those in
@@ -25,6 +108,10 @@ pub fn pieces_after(
   is_complete: Bool,
 ) -> List<Piece> {
   require spacing > 0
+  proved require start.is_up_to(section.last_cell())
+  claim lead(result, section.index, start, end_of(result, result.size, start))
+  claim end_of(result, result.size, start).is_up_to(section.last_cell())
+  claim if is_complete { end_of(result, result.size, start) == section.last_cell() }
 
   candidates = parallel.filled_by((section.from.events.size - start.departure) / spacing, at => {
     find_near(section, start.departure + (at + 1) * spacing, start.arrival)
@@ -32,14 +119,17 @@ pub fn pieces_after(
 
   var cuts: List<Waypoint> = [start]
   for candidate in candidates {
-    if candidate is some(cut) and cut.departure > cuts[cuts.size - 1].departure { cuts.push(cut) }
+    invariant cuts.size > 0 and cuts[0] == start
+    invariant every cut in cuts { cut.is_up_to(section.last_cell()) }
+
+    latest = cuts[cuts.size - 1]
+    if candidate is some(cut) and cut.departure > latest.departure and latest.is_up_to(cut) {
+      cuts.push(cut)
+    }
   }
 
   // A piece has two halves, and the last one's second half may be empty.
-  if is_complete {
-    end = Waypoint { departure: section.from.events.size, arrival: section.to.events.size }
-    cuts.grow_by(1 + cuts.size % 2, end)
-  }
+  if is_complete { cuts.grow_by(1 + cuts.size % 2, section.last_cell()) }
 
   List.filled_by((cuts.size - 1) / 2, at => Piece {
     section: section.index,
@@ -51,6 +141,8 @@ pub fn pieces_after(
 
 // Looks for a waypoint soon after this departure, and at no arrival before `first_arrival`.
 fn find_near(section: Section, departure: Size, first_arrival: Size) -> Waypoint? {
+  claim if result is some(cut) { cut.is_up_to(section.last_cell()) }
+
   Section { from, to, reach, .. } = section
   departures =
     departure_shadows(from, to, departure, min(departure + search_size, from.events.size))

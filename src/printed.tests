@@ -10,13 +10,13 @@ pub const small_spacing = 10
 
 pub fn entries_text(conveyor: Conveyor, settings: Settings) -> Text {
   sections = sections_of(conveyor, settings)
-  pieces = cut_into_pieces(sections, small_spacing)
+  pieces = cut_into_pieces(sections, small_spacing).flatten()
   entries_header + pieces.flat_map(piece => entry_rows(sections[piece.section], piece)).utf8_lossy()
 }
 
 pub fn journeys_text(conveyor: Conveyor, settings: Settings) -> Text {
   sections = sections_of(conveyor, settings)
-  crossings = track(sections, cut_into_pieces(sections, small_spacing))
+  crossings = track(sections, cut_into_pieces(sections, small_spacing).flatten())
   report = JourneysReport.new(conveyor, crossings)
   journeys_header + report.pages(50).flat_map(page => report.rows(page)).utf8_lossy()
 }

@@ -1,9 +1,15 @@
 // Works out what happened to the bags between each sensor and the next.
-import ./alignment { Alignment, Span, align }
+part proofs/section
+
+import ./alignment {
+  Alignment, Span, align, goes_forward, left_before, is_path, pairings_in, uses_arrival,
+  uses_departure,
+}
 import ./conveyor { Conveyor, Sensor }
 import ./pairing { Reach, longest_length }
 import ./shadows {
-  Shadows, arrival_shadows, departure_shadows, shadows_are_in_order, time_of_leaving,
+  Shadows, arrival_shadows, arrivals_of, departure_shadows, departures_of, shadows_are_in_order,
+  time_of_leaving,
 }
 import ./units { Distance, Time }
 import ./waypoints { Waypoint }
@@ -38,8 +44,24 @@ pub data Section {
   latest_tail: Int,
 }
 
+pub spec fn Section.is_section_of(
+  self,
+  conveyor: Conveyor,
+  index: Int,
+  settings: Settings,
+) -> Bool {
+  0 <= index < conveyor.sensors.size - 1
+    and @index == index
+    and identical(@from, conveyor.sensors[index])
+    and identical(@to, conveyor.sensors[index + 1])
+    and @reach == settings.reach.units
+}
+
 // Returns a section for each sensor but the last.
 pub fn sections_of(conveyor: Conveyor, settings: Settings) -> List<Section> {
+  claim result.size == conveyor.sensors.size - 1
+  claim every s in 0..result.size { result[s].is_section_of(conveyor, s, settings) }
+
   sensors = conveyor.sensors
 
   // With no events, these aren't used.
@@ -47,6 +69,9 @@ pub fn sections_of(conveyor: Conveyor, settings: Settings) -> List<Section> {
   end: Time = sensors.filter_map(sensor => sensor.events.end()).max() else 0
   var sections = List<Section>()
   for index, to in sensors[1..] {
+    invariant sections.size == index
+    invariant every s in 0..index { sections[s].is_section_of(conveyor, s, settings) }
+
     from = sensors[index]
     sections.push(Section {
       index,
@@ -75,6 +100,38 @@ pub fn Section.count_arrivals(self, test: fn(Int, Int) -> Bool) -> Size {
 
 // Part of a section's table, from one waypoint to another. Its `middle` is a third, or is its end.
 pub data Piece { section: Size, start: Waypoint, middle: Waypoint, end: Waypoint }
+  where start.is_up_to(middle) and middle.is_up_to(end)
+
+pub spec fn Piece.rows(self) -> Int { @end.departure - @start.departure }
+
+pub spec fn Piece.columns(self) -> Int { @end.arrival - @start.arrival }
+
+// The number of the entries in a piece's alignment that use one of its section's events.
+pub spec fn Piece.uses_of_departure(self, alignment: Alignment, index: Int) -> Int {
+  within = index - @start.departure
+  alignment.spans.count(span => uses_departure(span, within))
+}
+
+pub spec fn Piece.uses_of_arrival(self, alignment: Alignment, index: Int) -> Int {
+  within = index - @start.arrival
+  alignment.spans.count(span => uses_arrival(span, within))
+}
+
+// The alignment uses each of the piece's events once, and no others.
+pub spec fn Piece.is_used_up_by(self, alignment: Alignment) -> Bool {
+  opaque
+
+  (every i: Size {
+    @uses_of_departure(alignment, i) == Int(@start.departure <= i < @end.departure)
+  })
+    and every j: Size {
+      @uses_of_arrival(alignment, j) == Int(@start.arrival <= j < @end.arrival)
+    }
+}
+
+pub fn Section.last_cell(self) -> Waypoint {
+  Waypoint { departure: @from.events.size, arrival: @to.events.size }
+}
 
 // A piece's shadows and their alignment. Indexes here count from the piece's start.
 pub data Findings { departures: Shadows, arrivals: Shadows, alignment: Alignment }
@@ -86,20 +143,29 @@ spec fn Section.arrives_after_leaving(self, departure: Int, arrival: Int) -> Boo
     and time_of_leaving(@from, @to, departure) < @to.events.history[arrival].blocked
 }
 
-pub fn Section.examine(self, piece: Piece) -> Findings {
-  // A bag never arrives before it left.
-  claim every span in result.alignment.spans {
-    every k in 0..span.count {
-      every i in 0..span.move.departures {
-        every j in 0..span.move.arrivals {
-          @arrives_after_leaving(
-            piece.start.departure + span.departure + k + i,
-            piece.start.arrival + span.arrival + k + j,
-          )
-        }
+// That's so of each departure and each arrival that any of the span's entries joins.
+spec fn Section.bags_arrive_after_leaving(self, piece: Piece, span: Span) -> Bool {
+  opaque
+
+  every k in 0..span.count {
+    every i in 0..span.move.departures {
+      every j in 0..span.move.arrivals {
+        @arrives_after_leaving(
+          piece.start.departure + span.departure + k + i,
+          piece.start.arrival + span.arrival + k + j,
+        )
       }
     }
   }
+}
+
+pub fn Section.examine(self, piece: Piece) -> Findings {
+  claim piece.is_used_up_by(result.alignment)
+  claim is_path(result.alignment.spans, piece.rows(), piece.columns())
+  claim result.alignment.lags.size == pairings_in(result.alignment.spans)
+
+  // A bag never arrives before it left.
+  claim every span in result.alignment.spans { @bags_arrive_after_leaving(piece, span) }
 
   Piece { start, middle, end, .. } = piece
   departures = departure_shadows(@from, @to, start.departure, end.departure)
@@ -111,6 +177,11 @@ pub fn Section.examine(self, piece: Piece) -> Findings {
 
   proof shadows_are_in_order(@from, @to)
   alignment = align(departures, arrivals, @reach, halfway)
+  proof uses_up(piece, alignment)
+  prove every span in alignment.spans { @bags_arrive_after_leaving(piece, span) } by {
+    span_goes_forward(self, piece, departures, arrivals, span)
+  }
+
   Findings { departures, arrivals, alignment }
 }
 

@@ -9,6 +9,10 @@ pub data Waypoint { departure: Size, arrival: Size }
 
 pub const first_cell = Waypoint { departure: 0, arrival: 0 }
 
+pub fn Waypoint.is_up_to(self, later: Waypoint) -> Bool {
+  @departure <= later.departure and @arrival <= later.arrival
+}
+
 // A waypoint is in the middle of a run of pairs, with at least this many on either side.
 const min_depth = 8
 
@@ -17,14 +21,22 @@ const unreached = 1 << 40
 
 // Some of a section's shadows, in order, with none left out between them.
 type Window { departures: [Shadow], arrivals: [Shadow], partners: List<Partners> }
+  claim @partners.size == @departures.size
+  claim every partners in @partners { partners.end <= @arrivals.size }
 
 // Returns none if it finds no waypoint among these shadows.
 pub fn find_waypoint(departures: [Shadow], arrivals: [Shadow], reach: Reach) -> Waypoint? {
+  claim if result is some(cell) {
+    cell.departure <= departures.size and cell.arrival <= arrivals.size
+  }
+
   window = Window { departures, arrivals, partners: find_partners(departures, arrivals, reach) }
 
   // Follow a run of likely pairs until it's long enough. These guesses don't have to be right.
   var column: Size = 0, run: Size = 0, depth: Size = 0
   for row, partners in window.partners {
+    invariant column <= arrivals.size
+
     if run == 0 or not window.is_likely(row, column) {
       column = window.likeliest_partner(row) else {
         run = 0
