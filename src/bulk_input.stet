@@ -241,8 +241,12 @@ pub fn BulkReader.read_round<E: Copy>(
   edit conveyor: Conveyor,
   read_at: concurrent fn(Int, edit [u8]) -> Int fails E,
 ) {
+  claim if succeeds { conveyor.goes_on_from(old conveyor) }
+
   logs = @read_jobs(@sizes.round, edit conveyor, read_at)
   for place, log in take logs {
+    invariant conveyor.goes_on_from(old conveyor)
+
     if not conveyor.sensors[place].add_events(log) { fail Declined {} }
   }
 }
@@ -258,6 +262,8 @@ fn BulkReader.read_jobs<E: Copy>(
     every log in result { log.forgotten() == 0 }
   }
 
+  claim if succeeds { conveyor.goes_on_from(old conveyor) }
+
   results = cores.map(@jobs[@done..].first_items(count), job => match job {
     :speeds => Found.belts(read_belts(@speeds_csv, @sensors, @layout.places, @sizes))
     :events(stripe) => Found.events(read_events(@layout, stripe, @sizes, read_at))
@@ -268,8 +274,14 @@ fn BulkReader.read_jobs<E: Copy>(
   for found in take results {
     invariant every log in logs { log.forgotten() == 0 }
 
+    invariant conveyor.goes_on_from(old conveyor)
+
     match take found {
-      :belts(belts) => for place, belt in take belts { conveyor.sensors[place].belt = belt }
+      :belts(belts) => for place, belt in take belts {
+        invariant conveyor.goes_on_from(old conveyor)
+
+        conveyor.sensors[place].belt = belt
+      }
       :events(events) => {
         for (place, log) in take events.logs { logs[place].append(log, @first_line) }
         @first_line += events.line_count

@@ -17,6 +17,18 @@ pub type Sensor {
 // The sensors are in the order that bags pass them. A section runs from each to the next.
 pub data Conveyor { sensors: List<Sensor> } where sensors.size >= 2
 
+// It's the same sensor, with any number of later events.
+pub spec fn Sensor.goes_on_from(self, earlier: Sensor) -> Bool {
+  @position == earlier.position
+    and earlier.events.history.is_prefix_of(@events.history)
+    and @events.forgotten() == earlier.events.forgotten()
+}
+
+pub spec fn Conveyor.goes_on_from(self, earlier: Conveyor) -> Bool {
+  @sensors.size == earlier.sensors.size
+    and every s in 0..@sensors.size { @sensors[s].goes_on_from(earlier.sensors[s]) }
+}
+
 pub fn Sensor.new(take name: Text, position: Distance, take belt: Belt) -> Sensor {
   Sensor { name, position, belt, events: EventLog.new() }
 }
@@ -30,6 +42,8 @@ pub fn Sensor.set_events(edit self, take events: EventLog) {
 // Returns false, and adds nothing, unless they're in order and come after those that it has.
 pub fn Sensor.add_events(edit self, take later: EventLog) -> Bool {
   proved require later.forgotten() == 0
+  claim @goes_on_from(old self) and identical(@belt, old @belt)
+  claim if result { @events.history == old @events.history + (old later).history }
 
   if not later.is_in_order() { return false }
   if @events.end() is some(end) and later.start is some(start) and start < end { return false }

@@ -26,6 +26,18 @@ pub spec fn lead(pieces: [Piece], section: Int, start: Waypoint, end: Waypoint) 
   }
 }
 
+pub proof fn lead_on(
+  first: [Piece],
+  second: [Piece],
+  section: Int,
+  start: Waypoint,
+  middle: Waypoint,
+  end: Waypoint,
+) {
+  require lead(first, section, start, middle), lead(second, section, middle, end)
+  claim lead(first + second, section, start, end)
+}
+
 pub spec fn cover(pieces: [Piece], section: Section) -> Bool {
   lead(pieces, section.index, first_cell, section.last_cell())
 }

@@ -1,10 +1,10 @@
 // Ranks the sections by how often tracking goes wrong in them.
-import cores
 import parallel
+import ./alignment { arrivals_before, departures_before, pairings_in }
 import ./bulk_input { BulkReader }
 import ./conveyor { Conveyor }
 import ./median { Lags }
-import ./pieces { pieces_after, usual_spacing }
+import ./pieces { cover, end_of, lead, lead_on, map_pieces, pieces_after, usual_spacing }
 import ./section { Outcome, Piece, Section, Settings, sections_of }
 import ./units { Meters }
 import ./waypoints { Waypoint, first_cell }
@@ -33,6 +33,34 @@ pub type Counts = [Size; Outcome.all.size]
 
 spec fn count_of(counts: Counts, outcome: Outcome) -> Int { counts[Int(outcome)] }
 
+// The number of departures that entries with these outcomes use between them.
+spec fn departures_in(counts: Counts) -> Int {
+  count_of(counts, :matched)
+    + count_of(counts, :slipped)
+    + 2 * count_of(counts, :merged)
+    + count_of(counts, :split)
+    + count_of(counts, :vanished)
+    + count_of(counts, :still_on_belt)
+}
+
+spec fn arrivals_in(counts: Counts) -> Int {
+  count_of(counts, :matched)
+    + count_of(counts, :slipped)
+    + count_of(counts, :merged)
+    + 2 * count_of(counts, :split)
+    + count_of(counts, :appeared)
+    + count_of(counts, :already_on_belt)
+}
+
+// There's a tally for each section, whose entries add up to all of both sensors' events.
+pub spec fn account_for(tallies: [Tally], conveyor: Conveyor) -> Bool {
+  tallies.size == conveyor.sensors.size - 1 and every s in 0..tallies.size {
+    tallies[s].section == s
+      and departures_in(tallies[s].counts) == conveyor.sensors[s].events.size
+      and arrivals_in(tallies[s].counts) == conveyor.sensors[s + 1].events.size
+  }
+}
+
 fn Tally.new(section: Size, counts: Counts, median_lag: Meters?) -> Tally {
   faults = fault_kinds.sum(outcome => counts[Int(outcome)])
   Tally { section, passages: counts[Int(Outcome.matched)] + faults, faults, counts, median_lag }
@@ -48,7 +76,13 @@ type Subtotal {
   new_fronts: List<Int> = [],
 }
 
+spec fn Subtotal.departures(self) -> Int { departures_in(@counts) + @lost_tails.size }
+
+spec fn Subtotal.arrivals(self) -> Int { arrivals_in(@counts) + @new_fronts.size }
+
 simd fn Subtotal.of(section: Section, piece: Piece) -> Subtotal {
+  claim result.departures() == piece.rows() and result.arrivals() == piece.columns()
+
   findings = section.examine(piece)
   lags = findings.alignment.lags
 
@@ -57,7 +91,12 @@ simd fn Subtotal.of(section: Section, piece: Piece) -> Subtotal {
   slips = lags.count(lag => section.exceeds_tolerance(lag))
   subtotal.counts[Int(Outcome.slipped)] = slips
   subtotal.counts[Int(Outcome.matched)] = lags.size - slips
-  for span in findings.alignment.spans {
+  spans = findings.alignment.spans
+  for _done, span in spans {
+    invariant pairings == pairings_in(spans[.._done])
+    invariant subtotal.departures() == departures_before(spans, _done) + lags.size - pairings
+    invariant subtotal.arrivals() == arrivals_before(spans, _done) + lags.size - pairings
+
     match span.move {
       :pair => {}
       :merge | :split => {
@@ -75,23 +114,85 @@ simd fn Subtotal.of(section: Section, piece: Piece) -> Subtotal {
 }
 
 fn Subtotal.add(edit self, more: Subtotal) {
+  claim @departures() == (old self).departures() + more.departures()
+  claim @arrivals() == (old self).arrivals() + more.arrivals()
+
   for at, count in more.counts { @counts[at] += count }
   @lags.add(more.lags)
   @lost_tails.extend(more.lost_tails)
   @new_fronts.extend(more.new_fronts)
 }
 
-fn Subtotal.into_tally(take self, section: Section) -> Tally {
-  for tail in @lost_tails { @counts[Int(section.vanish_outcome(tail))] += 1 }
-  for front in @new_fronts { @counts[Int(section.appear_outcome(front))] += 1 }
-  Tally.new(section.index, @counts, @lags.median().map(lag => Meters.units(lag)))
+fn Subtotal.tally(self, section: Section) -> Tally {
+  claim result.section == section.index
+  claim departures_in(result.counts) == @departures()
+  claim arrivals_in(result.counts) == @arrivals()
+
+  var counts = copy @counts
+  for _done, tail in @lost_tails {
+    invariant departures_in(counts) == departures_in(@counts) + _done
+    invariant arrivals_in(counts) == arrivals_in(@counts)
+
+    counts[Int(section.vanish_outcome(tail))] += 1
+  }
+
+  for _done, front in @new_fronts {
+    invariant departures_in(counts) == @departures()
+    invariant arrivals_in(counts) == arrivals_in(@counts) + _done
+
+    counts[Int(section.appear_outcome(front))] += 1
+  }
+
+  Tally.new(section.index, counts, @lags.median().map(lag => Meters.units(lag)))
 }
 
 // A section's table has been tallied up to `reached`. `pending` departures were left over then.
 type Progress {
+  section: Size,
   reached: Waypoint = first_cell,
   pending: Size = 0,
   subtotal: Subtotal = Subtotal {},
+  tallied: ProofOnly<List<Piece>> = proof_only([]),
+}
+  // Each piece, in whichever round, was tallied once and began where the one before it ended.
+  claim lead(@tallied, @section, first_cell, @reached)
+  claim @subtotal.departures() == @reached.departure and @subtotal.arrivals() == @reached.arrival
+
+// Adds the next pieces, and what was found in each.
+fn Progress.add(edit self, pieces: [Piece], found: [Subtotal]) {
+  proved require lead(pieces, @section, @reached, end_of(pieces, pieces.size, @reached))
+  proved require found.size == pieces.size
+  proved require every k in 0..pieces.size {
+    found[k].departures() == pieces[k].rows() and found[k].arrivals() == pieces[k].columns()
+  }
+
+  claim @section == old @section and @tallied == old @tallied + pieces
+  claim @reached == end_of(pieces, pieces.size, old @reached)
+  claim (old @reached).is_up_to(@reached)
+
+  spec start = @reached
+  var subtotal = replace(edit @subtotal, Subtotal {}), reached = @reached
+  for k, piece in pieces {
+    invariant reached == end_of(pieces, k, start) and start.is_up_to(reached)
+    invariant subtotal.departures() == reached.departure and subtotal.arrivals() == reached.arrival
+
+    subtotal.add(found[k])
+    reached = piece.end
+  }
+
+  proof lead_on(@tallied, pieces, @section, first_cell, start, reached)
+  (@subtotal, @reached) = (subtotal, reached)
+  @tallied = proof_only(@tallied + pieces)
+}
+
+fn Progress.tally(self, section: Section) -> Tally {
+  // A section is ranked on pieces that cover it.
+  proved require cover(@tallied, section)
+  claim result.section == section.index
+  claim departures_in(result.counts) == section.from.events.size
+  claim arrivals_in(result.counts) == section.to.events.size
+
+  @subtotal.tally(section)
 }
 
 // Returns a tally for each section, in the line's order.
@@ -100,7 +201,9 @@ pub fn tally_sections(
   settings: Settings,
   spacing: Size = usual_spacing,
 ) -> List<Tally> {
-  Tallier.new(settings, spacing).finish(conveyor)
+  claim account_for(result, conveyor)
+
+  Tallier.new(conveyor, settings, spacing).finish(conveyor)
 }
 
 // Does the same while the events are read, so that few of them have to be kept. The conveyor that
@@ -111,8 +214,12 @@ pub fn tally_while_reading<E: Copy>(
   settings: Settings,
   spacing: Size = usual_spacing,
 ) -> (Conveyor, List<Tally>) {
-  var conveyor = reader.empty_conveyor(), tallier = Tallier.new(settings, spacing)
+  claim if succeeds { account_for(result.1, result.0) }
+
+  var conveyor = reader.empty_conveyor(), tallier = Tallier.new(conveyor, settings, spacing)
   while not reader.is_done() {
+    invariant tallier.is_within(conveyor)
+
     reader.read_round(edit conveyor, read_at)
     tallier.catch_up(edit conveyor)
   }
@@ -122,15 +229,34 @@ pub fn tally_while_reading<E: Copy>(
 }
 
 type Tallier { settings: Settings, spacing: Size, sections: List<Progress> }
+  claim every s in 0..@sections.size { @sections[s].section == s }
 
-fn Tallier.new(settings: Settings, spacing: Size) -> Tallier {
-  Tallier { settings, spacing, sections: [] }
+// It has tallied only events that the conveyor has had.
+spec fn Tallier.is_within(self, conveyor: Conveyor) -> Bool {
+  @sections.size == conveyor.sensors.size - 1 and every s in 0..@sections.size {
+    @sections[s].reached.departure <= conveyor.sensors[s].events.size
+      and @sections[s].reached.arrival <= conveyor.sensors[s + 1].events.size
+  }
+}
+
+fn Tallier.new(conveyor: Conveyor, settings: Settings, spacing: Size) -> Tallier {
+  claim result.is_within(conveyor)
+
+  var sections = List<Progress>()
+  for section in 0..conveyor.sensors.size - 1 { sections.push(Progress { section }) }
+  Tallier { settings, spacing, sections }
 }
 
 // Tallies what no later event can change, and has the logs forget the events that it's done with.
 fn Tallier.catch_up(edit self, edit conveyor: Conveyor) {
-  @advance(sections_of(conveyor, @settings), is_complete: false)
-  for place, edit sensor in conveyor.sensors {
+  proved require @is_within(conveyor)
+  claim @is_within(conveyor)
+
+  @advance(conveyor, is_complete: false)
+  for place in 0..conveyor.sensors.size {
+    invariant @is_within(conveyor)
+
+    edit sensor = conveyor.sensors[place]
     departures_done = @sections.get(place)?.reached.departure else sensor.events.size
     arrivals_done = @sections.get(place - 1)?.reached.arrival else sensor.events.size
 
@@ -140,43 +266,63 @@ fn Tallier.catch_up(edit self, edit conveyor: Conveyor) {
 }
 
 fn Tallier.finish(take self, conveyor: Conveyor) -> List<Tally> {
-  sections = sections_of(conveyor, @settings)
-  @advance(sections, is_complete: true)
-  var tallies = List<Tally>()
-  for index, progress in take @sections {
-    tallies.push(progress.subtotal.into_tally(sections[index]))
-  }
+  proved require @is_within(conveyor)
+  claim account_for(result, conveyor)
 
-  tallies
+  @advance(conveyor, is_complete: true)
+  sections = sections_of(conveyor, @settings)
+  List.filled_by(sections.size, s => @sections[s].tally(sections[s]))
 }
 
-fn Tallier.advance(edit self, sections: [Section], is_complete: Bool) {
-  @sections.grow_to(sections.size, Progress {})
+fn Tallier.advance(edit self, conveyor: Conveyor, is_complete: Bool) {
+  proved require @is_within(conveyor)
+  claim @is_within(conveyor)
+  claim if is_complete {
+    every s in 0..@sections.size {
+      @sections[s].reached.departure == conveyor.sensors[s].events.size
+        and @sections[s].reached.arrival == conveyor.sensors[s + 1].events.size
+    }
+  }
 
-  // A section that had no waypoints isn't searched again until it's twice as long.
-  due = sections.filter(section => {
-    progress = @sections[section.index]
-    is_complete or section.from.events.size - progress.reached.departure >= 2 * progress.pending
+  sections = sections_of(conveyor, @settings)
+  pieces = parallel.filled_by(sections.size, s => {
+    @sections[s].next_pieces(sections[s], @spacing, is_complete)
   })
 
-  pieces = parallel
-    .map(
-      due,
-      section => pieces_after(section, @sections[section.index].reached, @spacing, is_complete),
-    )
-    .flatten()
-  @sections = cores.fold(
-    pieces,
-    :any_order,
-    @sections.take(),
-    piece => (piece.section, Subtotal.of(sections[piece.section], piece)),
-    (edit progress, take found) => progress[found.0].subtotal.add(found.1),
-  )
+  found = map_pieces(pieces, piece => Subtotal.of(sections[piece.section], piece))
+  spec before = @sections
+  for s, section in sections {
+    invariant @sections.size == sections.size
+    invariant every t in s..sections.size { identical(@sections[t], before[t]) }
+    invariant every t in 0..s {
+      @sections[t].section == t
+        and @sections[t].reached == end_of(pieces[t], pieces[t].size, before[t].reached)
+    }
 
-  for piece in pieces { @sections[piece.section].reached = piece.end }
-  for section in due {
-    edit progress = @sections[section.index]
-    progress.pending = section.from.events.size - progress.reached.departure
+    edit progress = @sections[s]
+    was_due = progress.is_due(section)
+    progress.add(pieces[s], found[s])
+    if was_due {
+      progress.pending = section.from.events.size - progress.reached.departure
+    }
+  }
+}
+
+// A section that had no waypoints isn't searched again until it's twice as long.
+fn Progress.is_due(self, section: Section) -> Bool {
+  section.from.events.size - @reached.departure >= 2 * @pending
+}
+
+fn Progress.next_pieces(self, section: Section, spacing: Size, is_complete: Bool) -> List<Piece> {
+  proved require @reached.is_up_to(section.last_cell())
+  claim lead(result, section.index, @reached, end_of(result, result.size, @reached))
+  claim end_of(result, result.size, @reached).is_up_to(section.last_cell())
+  claim if is_complete { end_of(result, result.size, @reached) == section.last_cell() }
+
+  if is_complete or @is_due(section) {
+    pieces_after(section, @reached, spacing, is_complete)
+  } else {
+    []
   }
 }
 
