@@ -4,7 +4,7 @@
 import cores
 import csv
 import ./belt { Belt }
-import ./conveyor { Conveyor, Sensor }
+import ./conveyor { Conveyor, Sensor, are_whole }
 import ./event_log { EventLog, Packer }
 import ./input { EventRow, Places, SpeedChange, SpeedRow, give_events, read_sensors, set_speeds }
 import ./row_scanner { Row, margin, scan_rows }
@@ -201,6 +201,7 @@ pub type BulkReader {
   done: Size = 0,
   first_line: Size = 2,
 }
+  claim are_whole(@sensors)
 
 // Here and below, `read_at` reads from the events file, as `read_from_bytes` does from memory.
 pub fn BulkReader.new<E>(
@@ -221,7 +222,11 @@ pub fn BulkReader.new<E>(
 }
 
 // Returns the line of sensors, as it is before anything has been read into it.
-pub fn BulkReader.empty_conveyor(self) -> Conveyor { Conveyor { sensors: @sensors } }
+pub fn BulkReader.empty_conveyor(self) -> Conveyor {
+  claim are_whole(result.sensors)
+
+  Conveyor { sensors: @sensors }
+}
 
 pub fn BulkReader.is_done(self) -> Bool { @done >= @jobs.size }
 
@@ -229,6 +234,8 @@ pub fn BulkReader.read_all<E: Copy>(
   take self,
   read_at: concurrent fn(Int, edit [u8]) -> Int fails E,
 ) -> Conveyor {
+  claim if succeeds { are_whole(result.sensors) }
+
   var conveyor = @empty_conveyor()
   logs = @read_jobs(@jobs.size, edit conveyor, read_at)
   give_events(edit conveyor.sensors, logs)

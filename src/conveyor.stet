@@ -17,6 +17,14 @@ pub type Sensor {
 // The sensors are in the order that bags pass them. A section runs from each to the next.
 pub data Conveyor { sensors: List<Sensor> } where sensors.size >= 2
 
+// No sensor has forgotten any of its events.
+pub spec fn are_whole(sensors: [Sensor]) -> Bool {
+  every s in 0..sensors.size { sensors[s].events.forgotten() == 0 }
+}
+
+// It still has this event, and the one before it, from which a shadow's gap is measured.
+pub spec fn Sensor.remembers(self, index: Int) -> Bool { @events.forgotten() <= max(index - 1, 0) }
+
 // It's the same sensor, with any number of later events.
 pub spec fn Sensor.goes_on_from(self, earlier: Sensor) -> Bool {
   @position == earlier.position

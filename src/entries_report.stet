@@ -10,6 +10,8 @@ const usual_row_size = 36
 
 // Returns the rows for one piece.
 pub fn entry_rows(section: Section, piece: Piece) -> List<u8> {
+  proved require section.remembers(piece.start)
+
   findings = section.examine(piece)
   from_lines = section.from.events.lines(piece.start.departure, piece.end.departure)
   to_lines = section.to.events.lines(piece.start.arrival, piece.end.arrival)

@@ -237,6 +237,7 @@ pub fn EventLog.end(self) -> Time? {
 }
 
 pub fn EventLog.events(self) -> List<Event> {
+  proved require @forgotten() == 0
   claim result.size == @size
   claim every i in 0..@size { result[i].logged() == @history[i] }
 
@@ -249,6 +250,7 @@ pub fn EventLog.events(self) -> List<Event> {
 }
 
 pub fn EventLog.event(self, index: Size) -> Event {
+  proved require index >= @forgotten()
   claim index < @size and result.logged() == @history[index]
 
   @runs[@run_of(index)].sighting(index, @history).event()
@@ -264,6 +266,8 @@ const prefetch_distance = 4
 // Passes the event at each of the indexes to `visit`, with its position among them. They have to be
 // in order, and may repeat.
 pub inline fn EventLog.pick(self, indexes: [u32], visit: fn(Size, Sighting)) {
+  proved require @forgotten() == 0
+
   first = Int(indexes.first() else return)
   end = Int(indexes[indexes.size - 1]) + 1
   if end - first <= dense_spacing * indexes.size {
@@ -301,6 +305,7 @@ fn EventLog.scattered(self, indexes: [u32]) -> List<Sighting> {
 
 // Returns the times when events `first..end` blocked the beam, and those when they cleared it.
 pub simd fn EventLog.times(self, first: Size, end: Size) -> (List<Int>, List<Int>) {
+  proved require first >= @forgotten()
   claim first <= end and (first == end or end <= @size)
   claim result.0.size == end - first and result.1.size == end - first
   claim every k in 0..end - first {
@@ -335,6 +340,7 @@ inline fn EventLog.history_from(self, first: Int) -> ProofOnly<List<Logged>> {
 
 // Returns the lines of events `first..end`.
 pub fn EventLog.lines(self, first: Size, end: Size) -> List<Int> {
+  proved require first >= @forgotten()
   claim first <= end and (first == end or end <= @size) and result.size == end - first
   claim every k in 0..end - first { result[k] == @history[first + k].line }
 

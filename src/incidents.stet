@@ -4,6 +4,7 @@ import ./alignment { Alignment, Span }
 import ./conveyor { Sensor }
 import ./pairing { Move, length_weight, longest_length }
 import ./section { Findings, Outcome, Piece, Section }
+import ./waypoints { first_cell }
 
 // An entry that isn't a plain match, with the first departure and the first arrival that it uses.
 // Those between two incidents are matched in order.
@@ -44,6 +45,8 @@ pub fn Incidents.append(edit self, later: Incidents) {
 }
 
 pub fn Incidents.of(section: Section, piece: Piece) -> Incidents {
+  proved require section.remembers(first_cell)
+
   findings = section.examine(piece)
   var incidents = Incidents {}, pairings: Size = 0
   var suspect = next_suspect(section, findings.alignment, 0)
@@ -114,6 +117,8 @@ inline fn Incidents.add_fault(
   span: Span,
   outcome: Outcome,
 ) {
+  proved require section.remembers(first_cell)
+
   (departure, arrival) =
     (piece.start.departure + span.departure, piece.start.arrival + span.arrival)
   @entries.push(Incident {
@@ -157,10 +162,14 @@ inline fn Incidents.add_fault(
 // Returns the lengths of an event and the next. `lengths` begins with those of their shadows, which
 // stop at a limit.
 fn full_lengths(sensor: Sensor, event: Size, lengths: [i32]) -> [Int; 2] {
+  proved require sensor.remembers(0)
+
   [full_length(sensor, event, lengths[0]), full_length(sensor, event + 1, lengths[1])]
 }
 
 fn full_length(sensor: Sensor, event: Size, length: i32) -> Int {
+  proved require sensor.remembers(0)
+
   if length < longest_length {
     Int(length)
   } else {

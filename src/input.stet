@@ -1,7 +1,7 @@
 // Reads the three CSV files that describe a conveyor, and refuses what can't have happened.
 import csv
 import ./belt { Belt }
-import ./conveyor { Conveyor, Sensor }
+import ./conveyor { Conveyor, Sensor, are_whole }
 import ./event_log { Event, EventLog, Packer }
 import ./units { Distance, Speed, Time }
 
@@ -22,6 +22,8 @@ pub data SpeedChange { time: Time, speed: Speed, line: Size }
 pub type Places = Map<Text, Size>
 
 pub fn read_conveyor(sensors_csv: Str, events_csv: Str, speeds_csv: Str? = none) -> Conveyor {
+  claim if succeeds { are_whole(result.sensors) }
+
   var (sensors, places) = read_sensors(sensors_csv)
   if speeds_csv is some(text) { read_speeds(text, places, edit sensors) }
   read_events(events_csv, places, edit sensors)
@@ -57,8 +59,12 @@ fn place_of(places: Places, name: Str, source: Source, line: Size) -> Size {
 }
 
 pub fn read_sensors(text: Str) -> (List<Sensor>, Places) {
+  claim if succeeds { are_whole(result.0) }
+
   var sensors = List<Sensor>(), places = Places()
   each_row<SensorRow>(:sensors, text, (row, line) => {
+    invariant are_whole(sensors)
+
     if row.sensor.is_empty() or row.sensor.has_controls() {
       fail Source.sensors.error(line, "a sensor needs a name, with no control characters")
     }
@@ -108,6 +114,8 @@ pub fn set_speeds(edit belt: Belt, take changes: List<SpeedChange>) {
 }
 
 fn read_events(text: Str, places: Places, edit sensors: [Sensor]) {
+  claim if succeeds { are_whole(sensors) }
+
   var packers = List.filled(sensors.size, Packer.new())
   each_row<EventRow>(:events, text, (row, line) => {
     place = place_of(places, row.sensor, :events, line)
@@ -125,8 +133,13 @@ fn read_events(text: Str, places: Places, edit sensors: [Sensor]) {
 
 // Gives each sensor its log, once that's in order.
 pub fn give_events(edit sensors: [Sensor], take logs: List<EventLog>) {
+  require logs.size == sensors.size
+  claim if succeeds { are_whole(sensors) }
+
   logs.parallel_each((_, edit log) => sort_events(edit log))
   for place, log in take logs {
+    invariant every s in 0..place { sensors[s].events.forgotten() == 0 }
+
     if not log.is_whole() { panic("no event has been forgotten yet") }
     if not log.is_in_order() { fail overlap_error(log.events()) }
     sensors[place].set_events(log)

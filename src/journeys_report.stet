@@ -1,6 +1,6 @@
 // Lists each bag's steps, as CSV. First come the bags that passed the first sensor, in order, and
 // then those first seen at each later one.
-import ./conveyor { Conveyor, Sensor }
+import ./conveyor { Conveyor, Sensor, are_whole }
 import ./event_log { Sighting }
 import ./journey { Doubt }
 import ./section { Outcome }
@@ -21,10 +21,13 @@ pub type JourneysReport {
   heads: List<Label>,
   tails: List<Label>,
 }
+  claim are_whole(@sensors)
 
 const heads_per_sensor = Outcome.all.size + 1
 
 pub fn JourneysReport.new(conveyor: Conveyor, crossings: [Crossing]) -> JourneysReport {
+  proved require are_whole(conveyor.sensors)
+
   outcomes = Outcome.all.map(outcome => Text(outcome.name)) + ["entered"]
   heads = conveyor.sensors.flat_map(sensor => {
     name = sensor.name_cell()

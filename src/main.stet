@@ -4,7 +4,7 @@ import cores
 import io
 import system
 import ./bulk_input { BulkReader, Sizes, in_rounds, read_from_bytes }
-import ./conveyor { Conveyor }
+import ./conveyor { Conveyor, are_whole }
 import ./entries_report { entries_header, entry_rows }
 import ./input { read_conveyor }
 import ./journeys_report { JourneysReport, journeys_header }
@@ -100,6 +100,8 @@ fn Input.in_bulk<R: Owned, E>(self, sizes: Sizes, use: fn(take BulkReader) -> R 
 
 // If the quick way fails, for any reason, the plain way either succeeds or says why not.
 fn Input.load(take self, options: Options) -> Conveyor {
+  claim if succeeds { are_whole(result.sensors) }
+
   if @in_bulk(Sizes {}, (take reader) => {
     reader.read_all((at, edit buffer) => @events.read_at(at, edit buffer))
   }) is some(conveyor) {
@@ -141,6 +143,8 @@ fn print(text: [u8]) {
 }
 
 fn print_entries(conveyor: Conveyor, settings: Settings) {
+  proved require are_whole(conveyor.sensors)
+
   sections = sections_of(conveyor, settings)
   print_in_order(
     entries_header,
@@ -150,6 +154,8 @@ fn print_entries(conveyor: Conveyor, settings: Settings) {
 }
 
 fn print_journeys(conveyor: Conveyor, settings: Settings) {
+  proved require are_whole(conveyor.sensors)
+
   sections = sections_of(conveyor, settings)
   crossings = track(sections, cut_into_pieces(sections).flatten())
   journeys = JourneysReport.new(conveyor, crossings)

@@ -51,6 +51,7 @@ pub spec fn cover_all(pieces: [List<Piece>], sections: [Section]) -> Bool {
 // Between them, the alignments of pieces that cover a section use each of its events exactly once.
 pub proof fn each_event_is_used_once(section: Section, pieces: [Piece], alignments: [Alignment]) {
   require cover(pieces, section), alignments.size == pieces.size
+  require section.remembers(first_cell)
   require every k in 0..pieces.size {
     section.examine(pieces[k]) returns _ and section.examine(pieces[k]).alignment == alignments[k]
   }
@@ -74,38 +75,50 @@ pub proof fn each_event_is_used_once(section: Section, pieces: [Piece], alignmen
 
 // Returns each section's pieces, in order. A section that has no waypoints is one piece.
 pub fn cut_into_pieces(sections: [Section], spacing: Size = usual_spacing) -> List<List<Piece>> {
+  proved require every section in sections { section.remembers(first_cell) }
   claim result.size == sections.size
   claim every s in 0..sections.size { cover(result[s], sections[s]) }
 
   parallel.map(sections, section => pieces_after(section, first_cell, spacing, true))
 }
 
-// Returns `f` of each section's pieces. All of them share the cores, however long each section is.
-pub inline fn map_pieces<R: Copy + Owned>(
+// The number of pieces that the first `count` sections have.
+pub spec fn pieces_in(pieces: [List<Piece>], count: Int) -> Int {
+  require 0 <= count <= pieces.size
+
+  pieces[..count].flat_map(own => own).size
+}
+
+// Takes what was found in each of `pieces.flatten()`, and returns a list of it for each section.
+pub fn by_section<Found: Owned>(
+  take found: List<Found>,
   pieces: [List<Piece>],
-  f: pure fn(Piece) -> R,
-) -> List<List<R>> {
+) -> List<List<Found>> {
+  spec all = pieces.flat_map(own => own)
+  proved require found.size == all.size
   claim result.size == pieces.size
   claim every s in 0..pieces.size {
-    result[s].size == pieces[s].size
-      and every k in 0..pieces[s].size { identical(result[s][k], f(pieces[s][k])) }
+    result[s].size == pieces[s].size and every k in 0..pieces[s].size {
+      at = pieces_in(pieces, s) + k
+      at < all.size and all[at] == pieces[s][k] and identical(result[s][k], (old found)[at])
+    }
   }
 
-  all = pieces.flatten()
-  var flat = parallel.map(all, f), grouped = List.filled(pieces.size, List<R>())
-  for at in reverse 0..pieces.size {
-    invariant grouped.size == pieces.size
-    invariant flat.size == pieces[..at].flat_map(own => own).size
-    invariant pieces[..at].flat_map(own => own).is_prefix_of(all)
-    invariant every k in 0..flat.size { identical(flat[k], f(all[k])) }
-    invariant every s in at..pieces.size {
-      grouped[s].size == pieces[s].size
-        and every k in 0..pieces[s].size { identical(grouped[s][k], f(pieces[s][k])) }
+  var grouped = List.filled_by(pieces.size, _ => List<Found>())
+  for done in reverse 0..pieces.size {
+    invariant grouped.size == pieces.size and found.size == pieces_in(pieces, done)
+    invariant pieces[..done].flat_map(own => own).is_prefix_of(all)
+    invariant every at in 0..found.size { identical(found[at], (old found)[at]) }
+    invariant every s in done..pieces.size {
+      grouped[s].size == pieces[s].size and every k in 0..pieces[s].size {
+        at = pieces_in(pieces, s) + k
+        at < all.size and all[at] == pieces[s][k] and identical(grouped[s][k], (old found)[at])
+      }
     }
 
-    prove pieces[..at + 1].flat_map(own => own) == pieces[..at].flat_map(own => own) + pieces[at]
-    prove every k in 0..pieces[at].size { all[flat.size - pieces[at].size + k] == pieces[at][k] }
-    grouped[at] = flat.split_off(flat.size - pieces[at].size)
+    prove pieces[..done + 1].flat_map(own => own)
+      == pieces[..done].flat_map(own => own) + pieces[done]
+    grouped[done] = found.split_off(found.size - pieces[done].size)
   }
 
   grouped
@@ -120,8 +133,9 @@ pub fn pieces_after(
   is_complete: Bool,
 ) -> List<Piece> {
   require spacing > 0
-  proved require start.is_up_to(section.last_cell())
+  proved require start.is_up_to(section.last_cell()), section.remembers(start)
   claim lead(result, section.index, start, end_of(result, result.size, start))
+  claim every piece in result { start.is_up_to(piece.start) }
   claim end_of(result, result.size, start).is_up_to(section.last_cell())
   claim if is_complete { end_of(result, result.size, start) == section.last_cell() }
 
@@ -132,7 +146,7 @@ pub fn pieces_after(
   var cuts: List<Waypoint> = [start]
   for candidate in candidates {
     invariant cuts.size > 0 and cuts[0] == start
-    invariant every cut in cuts { cut.is_up_to(section.last_cell()) }
+    invariant every cut in cuts { start.is_up_to(cut) and cut.is_up_to(section.last_cell()) }
 
     latest = cuts[cuts.size - 1]
     if candidate is some(cut) and cut.departure > latest.departure and latest.is_up_to(cut) {
@@ -153,6 +167,7 @@ pub fn pieces_after(
 
 // Looks for a waypoint soon after this departure, and at no arrival before `first_arrival`.
 fn find_near(section: Section, departure: Size, first_arrival: Size) -> Waypoint? {
+  proved require section.from.remembers(departure), section.to.remembers(first_arrival)
   claim if result is some(cut) { cut.is_up_to(section.last_cell()) }
 
   Section { from, to, reach, .. } = section

@@ -2,9 +2,9 @@
 import parallel
 import ./alignment { arrivals_before, departures_before, pairings_in }
 import ./bulk_input { BulkReader }
-import ./conveyor { Conveyor }
+import ./conveyor { Conveyor, are_whole }
 import ./median { Lags }
-import ./pieces { cover, end_of, lead, lead_on, map_pieces, pieces_after, usual_spacing }
+import ./pieces { by_section, cover, end_of, lead, lead_on, pieces_after, usual_spacing }
 import ./section { Outcome, Piece, Section, Settings, sections_of }
 import ./units { Meters }
 import ./waypoints { Waypoint, first_cell }
@@ -81,6 +81,7 @@ spec fn Subtotal.departures(self) -> Int { departures_in(@counts) + @lost_tails.
 spec fn Subtotal.arrivals(self) -> Int { arrivals_in(@counts) + @new_fronts.size }
 
 simd fn Subtotal.of(section: Section, piece: Piece) -> Subtotal {
+  proved require section.remembers(piece.start)
   claim result.departures() == piece.rows() and result.arrivals() == piece.columns()
 
   findings = section.examine(piece)
@@ -201,6 +202,7 @@ pub fn tally_sections(
   settings: Settings,
   spacing: Size = usual_spacing,
 ) -> List<Tally> {
+  proved require are_whole(conveyor.sensors)
   claim account_for(result, conveyor)
 
   Tallier.new(conveyor, settings, spacing).finish(conveyor)
@@ -231,15 +233,18 @@ pub fn tally_while_reading<E: Copy>(
 type Tallier { settings: Settings, spacing: Size, sections: List<Progress> }
   claim every s in 0..@sections.size { @sections[s].section == s }
 
-// It has tallied only events that the conveyor has had.
+// It has tallied only events that the conveyor has had, and none that it needs is forgotten.
 spec fn Tallier.is_within(self, conveyor: Conveyor) -> Bool {
   @sections.size == conveyor.sensors.size - 1 and every s in 0..@sections.size {
     @sections[s].reached.departure <= conveyor.sensors[s].events.size
       and @sections[s].reached.arrival <= conveyor.sensors[s + 1].events.size
+      and conveyor.sensors[s].remembers(@sections[s].reached.departure)
+      and conveyor.sensors[s + 1].remembers(@sections[s].reached.arrival)
   }
 }
 
 fn Tallier.new(conveyor: Conveyor, settings: Settings, spacing: Size) -> Tallier {
+  proved require are_whole(conveyor.sensors)
   claim result.is_within(conveyor)
 
   var sections = List<Progress>()
@@ -289,13 +294,22 @@ fn Tallier.advance(edit self, conveyor: Conveyor, is_complete: Bool) {
     @sections[s].next_pieces(sections[s], @spacing, is_complete)
   })
 
-  found = map_pieces(pieces, piece => Subtotal.of(sections[piece.section], piece))
+  prove every piece in pieces.flat_map(own => own) {
+    piece.section < sections.size and sections[piece.section].remembers(piece.start)
+  }
+
+  found = by_section(
+    parallel.map(pieces.flatten(), piece => Subtotal.of(sections[piece.section], piece)),
+    pieces,
+  )
+
   spec before = @sections
   for s, section in sections {
     invariant @sections.size == sections.size
     invariant every t in s..sections.size { identical(@sections[t], before[t]) }
     invariant every t in 0..s {
       @sections[t].section == t
+        and before[t].reached.is_up_to(@sections[t].reached)
         and @sections[t].reached == end_of(pieces[t], pieces[t].size, before[t].reached)
     }
 
@@ -314,8 +328,9 @@ fn Progress.is_due(self, section: Section) -> Bool {
 }
 
 fn Progress.next_pieces(self, section: Section, spacing: Size, is_complete: Bool) -> List<Piece> {
-  proved require @reached.is_up_to(section.last_cell())
+  proved require @reached.is_up_to(section.last_cell()), section.remembers(@reached)
   claim lead(result, section.index, @reached, end_of(result, result.size, @reached))
+  claim every piece in result { @reached.is_up_to(piece.start) }
   claim end_of(result, result.size, @reached).is_up_to(section.last_cell())
   claim if is_complete { end_of(result, result.size, @reached) == section.last_cell() }
 

@@ -129,6 +129,11 @@ pub spec fn Piece.is_used_up_by(self, alignment: Alignment) -> Bool {
     }
 }
 
+// Its sensors still have the events that are needed to go on from this cell.
+pub spec fn Section.remembers(self, cell: Waypoint) -> Bool {
+  @from.remembers(cell.departure) and @to.remembers(cell.arrival)
+}
+
 pub fn Section.last_cell(self) -> Waypoint {
   Waypoint { departure: @from.events.size, arrival: @to.events.size }
 }
@@ -160,6 +165,7 @@ spec fn Section.bags_arrive_after_leaving(self, piece: Piece, span: Span) -> Boo
 }
 
 pub fn Section.examine(self, piece: Piece) -> Findings {
+  proved require @remembers(piece.start)
   claim piece.is_used_up_by(result.alignment)
   claim is_path(result.alignment.spans, piece.rows(), piece.columns())
   claim result.alignment.lags.size == pairings_in(result.alignment.spans)

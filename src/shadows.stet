@@ -135,6 +135,7 @@ pub fn Shadows.list(self) -> List<Shadow> {
 // Returns events `first..end` of `from`, as they leave it for `to`.
 pub simd fn departure_shadows(from: Sensor, to: Sensor, first: Size, end: Size) -> Shadows {
   require first <= end <= from.events.size
+  proved require from.remembers(first)
   claim result.plain() == departures_of(from, to)[first..end]
 
   distance = (to.position - from.position).units
@@ -177,6 +178,7 @@ pub simd fn departure_shadows(from: Sensor, to: Sensor, first: Size, end: Size) 
 // Returns events `first..end` of `to`, as they arrive there.
 pub simd fn arrival_shadows(to: Sensor, first: Size, end: Size) -> Shadows {
   require first <= end <= to.events.size
+  proved require to.remembers(first)
   claim result.plain() == arrivals_of(to)[first..end]
 
   (blocked, cleared) = to.events.times(first, end)
@@ -202,6 +204,7 @@ inline fn lengths_between(fronts: [Int], tails: [Int]) -> List<i32> {
 
 // Returns where the shadow ahead of one of `sensor`'s events ends, as `to` measures it.
 fn tail_before(sensor: Sensor, to: Sensor, index: Size) -> Int? {
+  proved require sensor.remembers(index)
   claim if result is some(tail) {
     0 < index <= sensor.events.size and tail == tail_at(sensor, to, index - 1)
   } else {
@@ -225,7 +228,7 @@ inline fn Shadows.new(
   first: Size,
 ) -> Shadows {
   require positions.size == times.size, lengths.size == times.size
-  proved require first + times.size <= sensor.events.size
+  proved require first + times.size <= sensor.events.size, sensor.remembers(first)
   proved require every k in 0..times.size {
     positions[k] == front_at(sensor, to, first + k)
       and lengths[k] == min(full_length(sensor, first + k), longest_length)

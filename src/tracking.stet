@@ -4,6 +4,7 @@ import ./incidents { Incident, Incidents }
 import ./journey { Identity }
 import ./search { count_leading }
 import ./section { Outcome, Piece, Section }
+import ./waypoints { first_cell }
 
 // A bag that's first seen at this event.
 pub data Newcomer { event: u32, outcome: Outcome }
@@ -18,6 +19,8 @@ pub type Crossing {
 
 // Returns a crossing for each section.
 pub fn track(sections: [Section], pieces: [Piece]) -> List<Crossing> {
+  proved require every section in sections { section.remembers(first_cell) }
+
   var tracker = cores.fold(
     pieces,
     :in_order,
