@@ -1,10 +1,13 @@
 // Picks out what a piece's alignment means for journeys. That's little, since most bags just go
 // from one shadow to the next.
-import ./alignment { Alignment, Span }
+part proofs/incidents
+
+import ./alignment { Alignment, Span, arrivals_before, departures_before }
 import ./conveyor { Sensor }
 import ./pairing { Move, length_weight, longest_length }
+import ./pieces { cover, end_of }
 import ./section { Findings, Outcome, Piece, Section }
-import ./waypoints { first_cell }
+import ./waypoints { Waypoint, first_cell }
 
 // An entry that isn't a plain match, with the first departure and the first arrival that it uses.
 // Those between two incidents are matched in order.
@@ -18,6 +21,72 @@ pub data Incident {
   move: Move,
   outcome: Outcome,
   front_seats: u32 = 1,
+}
+
+pub spec fn Incident.departure_end(self) -> Int { @departure + @move.departures }
+
+pub spec fn Incident.arrival_end(self) -> Int { @arrival + @move.arrivals }
+
+// Its outcome is its move's, and so it raises the doubt that the move should.
+pub spec fn Incident.has_right_outcome(self) -> Bool {
+  match @move {
+    :pair => @outcome is :matched | :slipped
+    :merge => @outcome is :merged
+    :split => @outcome is :split
+    :vanish => @outcome is :vanished | :still_on_belt
+    :appear => @outcome is :appeared | :already_on_belt
+  }
+}
+
+// A cell of a section's table.
+pub spec data Cell { departure: Int, arrival: Int }
+
+pub spec fn cell_of(waypoint: Waypoint) -> Cell {
+  Cell { departure: waypoint.departure, arrival: waypoint.arrival }
+}
+
+// Where the first `count` incidents end, if they come after `start`.
+pub spec fn cell_after(incidents: [Incident], count: Int, start: Cell) -> Cell {
+  if not 0 < count <= incidents.size { return start }
+
+  last = incidents[count - 1]
+  Cell { departure: last.departure_end(), arrival: last.arrival_end() }
+}
+
+// Plain matches lead from this cell to that one.
+pub spec fn Cell.is_matched_up_to(self, departure: Int, arrival: Int) -> Bool {
+  departure - @departure == arrival - @arrival and departure >= @departure
+}
+
+// The incidents, with plain matches between them, lead from `start` to `end`.
+pub spec fn link(incidents: [Incident], start: Cell, end: Cell) -> Bool {
+  cell_after(incidents, incidents.size, start).is_matched_up_to(end.departure, end.arrival)
+    and every k in 0..incidents.size {
+      cell_after(incidents, k, start).is_matched_up_to(incidents[k].departure, incidents[k].arrival)
+        and incidents[k].has_right_outcome()
+        and incidents[k].front_seats == 1
+    }
+}
+
+pub spec fn has_incident(incidents: [Incident], move: Move, departure: Int, arrival: Int) -> Bool {
+  any k in 0..incidents.size {
+    incidents[k].move == move
+      and incidents[k].departure == departure
+      and incidents[k].arrival == arrival
+  }
+}
+
+// Each merge, split and unmatched entry among a piece's spans is one of the incidents.
+pub spec fn include_faults(incidents: [Incident], piece: Piece, spans: [Span]) -> Bool {
+  every span in spans {
+    span.move is :pair
+      or has_incident(
+        incidents,
+        span.move,
+        piece.start.departure + span.departure,
+        piece.start.arrival + span.arrival,
+      )
+  }
 }
 
 // The arrivals in `first..end`.
@@ -37,7 +106,48 @@ pub data Incidents {
   hiding_places: List<Range> = [],
 }
 
-pub fn Incidents.append(edit self, later: Incidents) {
+// Joins what was found in each of the pieces that cover a section.
+pub fn Incidents.join(
+  take found: List<Incidents>,
+  _pieces: [Piece],
+  _section: Section,
+) -> Incidents {
+  proved require cover(_pieces, _section), found.size == _pieces.size
+  proved require every k in 0..found.size {
+    link(found[k].entries, cell_of(_pieces[k].start), cell_of(_pieces[k].end))
+  }
+
+  claim link(result.entries, cell_of(first_cell), cell_of(_section.last_cell()))
+  claim every k in 0.._pieces.size { are_among((old found)[k].entries, result.entries) }
+
+  var joined = Incidents {}
+  for _done, later in take found {
+    invariant link(joined.entries, cell_of(first_cell), cell_of(end_of(_pieces, _done, first_cell)))
+    invariant every k in 0.._done { are_among((old found)[k].entries, joined.entries) }
+
+    spec piece = _pieces[_done]
+    proof link_on(
+      joined.entries,
+      later.entries,
+      cell_of(first_cell),
+      cell_of(piece.start),
+      cell_of(piece.end),
+    )
+    prove every k in 0.._done + 1 {
+      are_among((old found)[k].entries, joined.entries + later.entries)
+    } by {
+      are_among_more((old found)[k].entries, joined.entries, later.entries)
+    }
+
+    joined.append(later)
+  }
+
+  joined
+}
+
+fn Incidents.append(edit self, later: Incidents) {
+  claim @entries == old @entries + later.entries
+
   @entries.extend(later.entries)
   @part_lengths.extend(later.part_lengths)
   @resized.extend(later.resized)
@@ -46,16 +156,45 @@ pub fn Incidents.append(edit self, later: Incidents) {
 
 pub fn Incidents.of(section: Section, piece: Piece) -> Incidents {
   proved require section.remembers(first_cell)
+  claim link(result.entries, cell_of(piece.start), cell_of(piece.end))
+  claim section.examine(piece) returns _
+  claim include_faults(result.entries, piece, section.examine(piece).alignment.spans)
 
   findings = section.examine(piece)
+  spans = findings.alignment.spans
   var incidents = Incidents {}, pairings: Size = 0
   var suspect = next_suspect(section, findings.alignment, 0)
-  for span in findings.alignment.spans {
+  for _done, span in spans {
+    invariant suspect >= pairings
+    invariant link(
+      incidents.entries,
+      cell_of(piece.start),
+      cell_in(piece, departures_before(spans, _done), arrivals_before(spans, _done)),
+    )
+
+    invariant include_faults(incidents.entries, piece, spans[.._done])
+
     if section.fault_outcome(findings, span) is some(outcome) {
       incidents.add_fault(section, piece, findings, span, outcome)
     }
 
+    prove include_faults(incidents.entries, piece, spans[.._done + 1])
     while suspect < pairings + span.pairings() {
+      spec matched = min(suspect - pairings, span.count)
+
+      invariant suspect >= pairings
+      invariant link(
+        incidents.entries,
+        cell_of(piece.start),
+        if span.move is :pair {
+          cell_in(piece, span.departure + matched, span.arrival + matched)
+        } else {
+          cell_in(piece, span.departure_end(), span.arrival_end())
+        },
+      )
+
+      invariant include_faults(incidents.entries, piece, spans[.._done + 1])
+
       if span.move is :pair {
         incidents.add_pair(
           section,
@@ -78,6 +217,8 @@ pub fn Incidents.of(section: Section, piece: Piece) -> Incidents {
 // Returns the first pairing from `first` on that may have slipped or changed its length, or the
 // number of pairings if none may. A change of length would show in its cost.
 simd fn next_suspect(section: Section, alignment: Alignment, first: Size) -> Size {
+  claim result >= first
+
   (lags, costs) = (alignment.lags[first..], alignment.costs[first..alignment.lags.size])
   for at in 0..lags.size {
     if section.exceeds_tolerance(lags[at]) | (costs[at] > section.tolerance *% length_weight) {
@@ -97,6 +238,9 @@ fn Incidents.add_pair(
   departure: Size,
   arrival: Size,
 ) {
+  claim @entries == old @entries
+    or adds_one(old @entries, @entries, :pair, :slipped, cell_in(piece, departure, arrival))
+
   (left, came) = (findings.departures.at(departure), findings.arrivals.at(arrival))
   slip = Incident {
     departure: u32(piece.start.departure + departure),
@@ -118,6 +262,13 @@ inline fn Incidents.add_fault(
   outcome: Outcome,
 ) {
   proved require section.remembers(first_cell)
+  claim adds_one(
+    old @entries,
+    @entries,
+    span.move,
+    outcome,
+    cell_in(piece, span.departure, span.arrival),
+  )
 
   (departure, arrival) =
     (piece.start.departure + span.departure, piece.start.arrival + span.arrival)

@@ -157,7 +157,7 @@ fn print_journeys(conveyor: Conveyor, settings: Settings) {
   proved require are_whole(conveyor.sensors)
 
   sections = sections_of(conveyor, settings)
-  crossings = track(sections, cut_into_pieces(sections).flatten())
+  crossings = track(sections, cut_into_pieces(sections))
   journeys = JourneysReport.new(conveyor, crossings)
   print_in_order(journeys_header, journeys.pages(), page => journeys.rows(page))
 }

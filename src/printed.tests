@@ -16,7 +16,7 @@ pub fn entries_text(conveyor: Conveyor, settings: Settings) -> Text {
 
 pub fn journeys_text(conveyor: Conveyor, settings: Settings) -> Text {
   sections = sections_of(conveyor, settings)
-  crossings = track(sections, cut_into_pieces(sections, small_spacing).flatten())
+  crossings = track(sections, cut_into_pieces(sections, small_spacing))
   report = JourneysReport.new(conveyor, crossings)
   journeys_header + report.pages(50).flat_map(page => report.rows(page)).utf8_lossy()
 }
