@@ -15,6 +15,10 @@ table doubt_from(outcome: Outcome) -> Doubt? {
   :matched or :slipped or :vanished or :still_on_belt => none
 }
 
+pub spec fn doubt_after(doubt: Doubt?, outcome: Outcome, is_crowded: Bool) -> Doubt? {
+  if doubt is not none { doubt } else if is_crowded { :crowded } else { doubt_from(outcome) }
+}
+
 // The first doubt that a bag's journey has raised so far. Only `add_step` can change it.
 pub type Identity { pub readonly doubt: Doubt? }
 

@@ -78,16 +78,8 @@ inline fn Step.of(bag: Bag, sensor: Size) -> Step {
 }
 
 fn JourneysReport.party(self, page: Page) -> Party {
-  var bags = List.filled_by(page.end - page.first, at => Bag { number: u32(at) })
-  var events = List.filled_by(bags.size, at => u32(page.first + at))
-  if page.sensor > 0 {
-    for at, newcomer in @crossings[page.sensor - 1].newcomers[page.first..page.end] {
-      bags[at].add_step(newcomer.outcome)
-      events[at] = newcomer.event
-    }
-  }
-
-  Party { bags, events }
+  if page.sensor == 0 { return Party.entering(page.first, page.end) }
+  Party.of(@crossings[page.sensor - 1].newcomers[page.first..page.end])
 }
 
 // Returns room for a step at each sensor from the page's on, for each of its bags in turn. The bags
