@@ -265,7 +265,7 @@ const prefetch_distance = 4
 
 // Passes the event at each of the indexes to `visit`, with its position among them. They have to be
 // in order, and may repeat.
-pub inline fn EventLog.pick(self, indexes: [u32], visit: fn(Size, Sighting)) {
+pub inline fn EventLog.pick(self, indexes: [u32], visit: fn(Int, Sighting)) {
   proved require @forgotten() == 0
 
   first = Int(indexes.first() else return)

@@ -2,10 +2,11 @@
 // then those first seen at each later one.
 import ./conveyor { Conveyor, Sensor, are_whole }
 import ./event_log { Sighting }
+import ./itineraries { BagId, bags_first_seen, events_at, form_a_line, is_seated, stay_in_line }
 import ./journey { Doubt }
 import ./section { Outcome }
 import ./sheet { Era, Label, cell_room, put_label, put_number, row_room, start_row }
-import ./tracking { Bag, Crossing, Party }
+import ./tracking { Bag, Crossing, Party, Traveler, are_in_line }
 
 pub const journeys_header = "bag,sensor,outcome,line,blocked_s,cleared_s,identity,doubt\n"
 
@@ -21,12 +22,19 @@ pub type JourneysReport {
   heads: List<Label>,
   tails: List<Label>,
 }
-  claim are_whole(@sensors)
+  claim are_whole(@sensors) and cross_between(@crossings, @sensors)
+
+// The crossings lead from each sensor's events to the next one's.
+pub spec fn cross_between(crossings: [Crossing], sensors: [Sensor]) -> Bool {
+  form_a_line(crossings)
+    and sensors.size == crossings.size + 1
+    and every s in 0..sensors.size { events_at(crossings, s) == sensors[s].events.size }
+}
 
 const heads_per_sensor = Outcome.all.size + 1
 
 pub fn JourneysReport.new(conveyor: Conveyor, crossings: [Crossing]) -> JourneysReport {
-  proved require are_whole(conveyor.sensors)
+  proved require are_whole(conveyor.sensors), cross_between(crossings, conveyor.sensors)
 
   outcomes = Outcome.all.map(outcome => Text(outcome.name)) + ["entered"]
   heads = conveyor.sensors.flat_map(sensor => {
@@ -42,10 +50,38 @@ pub fn JourneysReport.new(conveyor: Conveyor, crossings: [Crossing]) -> Journeys
 // `numbers_used` numbers.
 pub data Page { sensor: Size, first: Size, end: Size, numbers_used: Size }
 
+spec fn Page.has(self, bag: BagId) -> Bool { bag.sensor == @sensor and @first <= bag.item < @end }
+
+spec fn Page.bag(self, number: Int) -> BagId { BagId { sensor: @sensor, item: @first + number } }
+
+// The number of bags that were first seen before this sensor.
+spec fn bags_before(crossings: [Crossing], sensor: Int) -> Int {
+  if sensor <= 0 {
+    0
+  } else {
+    bags_before(crossings, sensor - 1) + bags_first_seen(crossings, sensor - 1)
+  }
+}
+
 // Returns the pages in order. Each has about `rows` rows at most, unless one journey has more.
 pub fn JourneysReport.pages(self, rows: Size = 8192) -> List<Page> {
+  // Each bag is on exactly one page, and no two bags get the same number.
+  claim every bag: BagId {
+    result.count(page => page.has(bag))
+      == Int(0 <= bag.item < bags_first_seen(@crossings, bag.sensor))
+  }
+
+  claim every page in result { page.numbers_used == bags_before(@crossings, page.sensor) }
+
   var pages = List<Page>(), numbers_used: Size = 0
   for sensor in 0..@sensors.size {
+    invariant numbers_used == bags_before(@crossings, sensor)
+    invariant every page in pages { page.numbers_used == bags_before(@crossings, page.sensor) }
+    invariant every bag: BagId {
+      pages.count(page => page.has(bag))
+        == Int(bag.sensor < sensor and 0 <= bag.item < bags_first_seen(@crossings, bag.sensor))
+    }
+
     count = if sensor == 0 {
       @sensors[0].events.size
     } else {
@@ -53,8 +89,20 @@ pub fn JourneysReport.pages(self, rows: Size = 8192) -> List<Page> {
     }
 
     size = max(rows / (@sensors.size - sensor), 1)
-    for first in 0..count by size {
-      pages.push(Page { sensor, first, end: min(first + size, count), numbers_used })
+    var first: Size = 0
+    while first < count {
+      invariant first <= count
+      invariant every page in pages { page.numbers_used == bags_before(@crossings, page.sensor) }
+      invariant every bag: BagId {
+        pages.count(page => page.has(bag)) == Int(
+          (bag.sensor < sensor and 0 <= bag.item < bags_first_seen(@crossings, bag.sensor))
+            or (bag.sensor == sensor and 0 <= bag.item < first)
+        )
+      }
+
+      end = min(first + size, count)
+      pages.push(Page { sensor, first, end, numbers_used })
+      first = end
     }
 
     numbers_used += count
@@ -71,6 +119,67 @@ type Step {
   is_lost: Bool = true,
 }
 
+// The step has the traveler's outcome and doubt, and the event whose shadow it's in.
+spec fn JourneysReport.shows(self, step: Step, traveler: Traveler, sensor: Int) -> Bool {
+  outcome = if traveler.outcome is some(latest) { Int(latest) } else { Outcome.all.size }
+  doubt = if traveler.doubt is some(first) { Int(first) } else { Doubt.all.size }
+  0 <= sensor < @sensors.size
+    and step.head == sensor * heads_per_sensor + outcome
+    and step.tail == doubt
+    and if traveler.seat is some(seat) {
+      not step.is_lost and @sensors[sensor].events.history.get(seat.event) == step.sighting.logged()
+    } else {
+      step.is_lost
+    }
+}
+
+// In a table with `width` steps for each bag, this one's step in this column.
+spec fn step_at(steps: [Step], width: Int, number: Int, column: Int) -> Step {
+  opaque
+
+  steps.get(number * width + column) else Step {}
+}
+
+inline fn put_step(edit steps: [Step], width: Size, number: u32, column: Size, step: Step) {
+  proved require column < width
+  claim every n in 0..1 << 56 {
+    every c in 0..width {
+      step_at(steps, width, n, c)
+        == if n == number and c == column { step } else { step_at(old steps, width, n, c) }
+    }
+  } by {
+    slots_differ(width, n, c, number, column)
+  }
+
+  steps[number * width + column] = step
+}
+
+proof fn slots_differ(width: Int, n: Int, c: Int, number: Int, column: Int) {
+  require 0 <= c < width, 0 <= column < width
+  claim n * width + c != number * width + column or (n == number and c == column)
+}
+
+// The table shows one of a page's bags in this column, unless it was lost before then.
+spec fn JourneysReport.lists(self, steps: [Step], page: Page, number: Int, column: Int) -> Bool {
+  (bag, sensor) = (page.bag(number), page.sensor + column)
+  step = step_at(steps, @sensors.size - page.sensor, number, column)
+  (column > 0 and bag.at(@crossings, sensor - 1).seat is none)
+    or @shows(step, bag.at(@crossings, sensor), sensor)
+}
+
+spec fn JourneysReport.lists_up_to(self, steps: [Step], page: Page, columns: Int) -> Bool {
+  every number in 0..page.end - page.first {
+    every column in 0..columns { @lists(steps, page, number, column) }
+  }
+}
+
+spec fn JourneysReport.has_reached(self, travelers: [Traveler], page: Page, sensor: Int) -> Bool {
+  travelers.size == page.end - page.first and every n in 0..travelers.size {
+    page.bag(n).is_seen_by(@crossings, sensor)
+      and travelers[n] == page.bag(n).at(@crossings, sensor)
+  }
+}
+
 inline fn Step.of(bag: Bag, sensor: Size) -> Step {
   outcome = if bag.outcome is some(latest) { Int(latest) } else { Outcome.all.size }
   doubt = if bag.identity.doubt is some(first) { Int(first) } else { Doubt.all.size }
@@ -78,6 +187,9 @@ inline fn Step.of(bag: Bag, sensor: Size) -> Step {
 }
 
 fn JourneysReport.party(self, page: Page) -> Party {
+  require page.sensor > 0 or page.end <= @sensors[0].events.size
+  claim @has_reached(result.travelers, page, page.sensor)
+
   if page.sensor == 0 { return Party.entering(page.first, page.end) }
   Party.of(@crossings[page.sensor - 1].newcomers[page.first..page.end])
 }
@@ -85,23 +197,103 @@ fn JourneysReport.party(self, page: Page) -> Party {
 // Returns room for a step at each sensor from the page's on, for each of its bags in turn. The bags
 // are followed a sensor at a time, since that's how the events lie in memory.
 fn JourneysReport.steps(self, page: Page) -> List<Step> {
+  // Each row of a bag's journey is from the same itinerary, from its first sensor to its last.
+  claim @lists_up_to(result, page, @sensors.size - page.sensor)
+
   width = @sensors.size - page.sensor
   var party = @party(page), steps = List.filled(width * (page.end - page.first), Step {})
   for column in 0..width {
-    sensor = page.sensor + column
-    if column > 0 {
-      for bag in @crossings[sensor - 1].carry(edit party) {
-        steps[bag.number * width + column] = Step.of(bag, sensor)
-      }
-    }
+    invariant @has_reached(party.travelers, page, page.sensor + max(column - 1, 0))
+    invariant @lists_up_to(steps, page, column)
 
-    @sensors[sensor].events.pick(party.events, (at, sighting) => {
-      bag = party.bags[at]
-      steps[bag.number * width + column] = Step { ..Step.of(bag, sensor), sighting, is_lost: false }
-    })
+    if column > 0 { @carry(edit party, edit steps, page, column) }
+    @add_sightings(party, edit steps, page, column)
   }
 
   steps
+}
+
+// Moves the party to this column's sensor, and adds the steps of the bags that don't arrive.
+inline fn JourneysReport.carry(
+  self,
+  edit party: Party,
+  edit steps: [Step],
+  page: Page,
+  column: Size,
+) {
+  proved require 0 < column < @sensors.size - page.sensor
+  proved require @has_reached(party.travelers, page, page.sensor + column - 1)
+  proved require @lists_up_to(steps, page, column)
+  claim @has_reached(party.travelers, page, page.sensor + column)
+  claim @lists_up_to(steps, page, column)
+  claim every n in 0..party.travelers.size {
+    party.travelers[n].seat is not none or @lists(steps, page, n, column)
+  }
+
+  sensor = page.sensor + column
+  proof can_leave(self, party.travelers, page, sensor - 1)
+  lost = @crossings[sensor - 1].carry(edit party)
+  prove @has_reached(party.travelers, page, sensor)
+  for _done, bag in lost {
+    invariant @lists_up_to(steps, page, column)
+    invariant every k in 0.._done { @lists(steps, page, lost[k].number, column) }
+
+    put_step(edit steps, @sensors.size - page.sensor, bag.number, column, Step.of(bag, sensor))
+  }
+}
+
+proof fn can_leave(report: JourneysReport, travelers: [Traveler], page: Page, sensor: Int) {
+  require 0 <= sensor < report.crossings.size, report.has_reached(travelers, page, sensor)
+  claim are_in_line(travelers)
+  claim every n in 0..travelers.size {
+    if travelers[n].seat is some(seat) { report.crossings[sensor].has_leaving(seat) }
+  } by {
+    is_seated(report.crossings, page.bag(n), sensor)
+  }
+
+  prove every n in 0..travelers.size {
+    every m in 0..n {
+      if travelers[m].seat is some(ahead) and travelers[n].seat is some(behind) {
+        ahead.is_ahead_of(behind)
+      }
+    }
+  } by {
+    stay_in_line(report.crossings, page.bag(m), page.bag(n), sensor)
+  }
+}
+
+// Adds the steps of the bags that have reached this column's sensor.
+inline fn JourneysReport.add_sightings(
+  self,
+  party: Party,
+  edit steps: [Step],
+  page: Page,
+  column: Size,
+) {
+  proved require column < @sensors.size - page.sensor
+  proved require @has_reached(party.travelers, page, page.sensor + column)
+  proved require @lists_up_to(steps, page, column)
+  proved require every n in 0..party.travelers.size {
+    party.travelers[n].seat is not none or @lists(steps, page, n, column)
+  }
+
+  claim @lists_up_to(steps, page, column + 1)
+
+  sensor = page.sensor + column
+  @sensors[sensor].events.pick(party.events, (at, sighting) => {
+    invariant @lists_up_to(steps, page, column)
+    invariant every k in 0..at { @lists(steps, page, party.bags[k].number, column) }
+    invariant every n in 0..party.travelers.size {
+      party.travelers[n].seat is not none or @lists(steps, page, n, column)
+    }
+
+    bag = party.bags[at]
+    step = Step { ..Step.of(bag, sensor), sighting, is_lost: false }
+    prove @shows(step, party.travelers[bag.number], sensor)
+    put_step(edit steps, @sensors.size - page.sensor, bag.number, column, step)
+  })
+
+  prove every n in 0..party.travelers.size { @lists(steps, page, n, column) }
 }
 
 pub simd fn JourneysReport.rows(self, page: Page) -> List<u8> {

@@ -2,7 +2,7 @@
 part proofs/crossing, proofs/routes, proofs/party
 
 import parallel
-import ./alignment { Span }
+import ./alignment { Span, uses_departure }
 import ./incidents {
   Cell, Incident, Incidents, are_among, cell_after, cell_of, faults_stay, has_incident,
   include_faults, link,

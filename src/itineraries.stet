@@ -1,0 +1,119 @@
+// Each bag's whole journey, as claims describe it, and the rules that every journey keeps. Nothing
+// here runs. journeys_report.stet is proved to list these journeys.
+part proofs/itineraries
+
+import ./alignment { Span, uses_departure }
+import ./section { Piece, Section }
+import ./tracking {
+  Crossing, Seat, Traveler, entrant, join_up, merge_is_carried, route_arrives, route_keeps_order,
+  seat_is_filled,
+}
+
+// There's a crossing from each sensor to the next.
+pub spec fn form_a_line(crossings: [Crossing]) -> Bool {
+  crossings.size > 0
+    and join_up(crossings)
+    and every s in 1..crossings.size { crossings[s].departures() == crossings[s - 1].arrivals() }
+}
+
+// A bag is known by the sensor that first saw it, and its place among those first seen there.
+pub spec data BagId { sensor: Int, item: Int }
+
+pub spec fn bags_first_seen(crossings: [Crossing], sensor: Int) -> Int {
+  if not 0 <= sensor <= crossings.size or crossings.size == 0 { return 0 }
+  if sensor == 0 { crossings[0].departures() } else { crossings[sensor - 1].newcomers.size }
+}
+
+// The bag exists, and was first seen no later than at this sensor.
+pub spec fn BagId.is_seen_by(self, crossings: [Crossing], sensor: Int) -> Bool {
+  0 <= @item < bags_first_seen(crossings, @sensor) and @sensor <= sensor <= crossings.size
+}
+
+// The bag's state at a sensor. So it's in one place there, at most.
+pub spec fn BagId.at(self, crossings: [Crossing], sensor: Int) -> Traveler {
+  decreases sensor
+
+  if not @is_seen_by(crossings, sensor) {
+    return Traveler { seat: none, outcome: none, doubt: none }
+  }
+
+  if sensor > @sensor {
+    return crossings[sensor - 1].carried(@at(crossings, sensor - 1))
+  }
+
+  if sensor == 0 { entrant(@item) } else { crossings[sensor - 1].newcomers[@item].traveler() }
+}
+
+pub spec fn BagId.is_in_shadow(self, crossings: [Crossing], sensor: Int, event: Int) -> Bool {
+  @at(crossings, sensor).seat is some(seat) and seat.event == event
+}
+
+// Once a bag is in doubt, it keeps that same doubt to the end of its journey.
+pub proof fn doubt_is_kept(crossings: [Crossing], bag: BagId, sensor: Int, later: Int) {
+  require bag.at(crossings, sensor).doubt is not none, sensor <= later <= crossings.size
+  claim bag.at(crossings, later).doubt == bag.at(crossings, sensor).doubt
+
+  if later > sensor { doubt_is_kept(crossings, bag, sensor, later - 1) }
+}
+
+// If a section's alignment has a merge, every bag in either of its two shadows goes into the merged
+// one, and is in doubt from there on.
+pub proof fn merged_bags_are_in_doubt(
+  crossings: [Crossing],
+  section: Section,
+  pieces: [Piece],
+  piece: Piece,
+  span: Span,
+  bag: BagId,
+  event: Int,
+) {
+  spec next = section.index + 1
+
+  require next <= crossings.size, crossings[section.index].is_of(section, pieces), pieces.has(piece)
+  require section.examine(piece).alignment.spans.has(span), span.move is :merge
+  require uses_departure(span, event - piece.start.departure)
+  require bag.is_in_shadow(crossings, section.index, event)
+
+  claim bag.is_in_shadow(crossings, next, piece.start.arrival + span.arrival)
+  claim bag.at(crossings, next).outcome == :merged
+  claim every later in next..=crossings.size { bag.at(crossings, later).doubt is not none } by {
+    doubt_is_kept(crossings, bag, next, later)
+  }
+
+  spans = section.examine(piece).alignment.spans
+  merge_is_carried(crossings[section.index], piece, spans, span, bag.at(crossings, section.index))
+}
+
+// However they came to share a shadow, no bag in it is shown as certain.
+pub proof fn bags_that_share_are_in_doubt(
+  crossings: [Crossing],
+  bag: BagId,
+  other: BagId,
+  sensor: Int,
+  event: Int,
+) {
+  require form_a_line(crossings), bag != other
+  require bag.is_in_shadow(crossings, sensor, event), other.is_in_shadow(crossings, sensor, event)
+  claim bag.at(crossings, sensor).doubt is not none
+
+  is_seated(crossings, bag, sensor)
+  is_seated(crossings, other, sensor)
+  seats_differ(crossings, bag, other, sensor)
+}
+
+// No shadow is left out of the journeys.
+pub proof fn every_shadow_has_a_bag(crossings: [Crossing], sensor: Int, event: Int) {
+  require form_a_line(crossings), 0 <= sensor <= crossings.size
+  require 0 <= event < events_at(crossings, sensor)
+  claim any bag: BagId { bag.is_in_shadow(crossings, sensor, event) }
+
+  seat = Seat { event, rank: 0 }
+  seat_has_occupant(crossings, sensor, seat)
+  prove occupant(crossings, sensor, seat).is_in_shadow(crossings, sensor, event)
+}
+
+pub spec fn events_at(crossings: [Crossing], sensor: Int) -> Int {
+  require crossings.size > 0, 0 <= sensor <= crossings.size
+
+  if sensor == 0 { crossings[0].departures() } else { crossings[sensor - 1].arrivals() }
+}
