@@ -4,7 +4,29 @@
 // departure can only pair with a run of arrivals, and those runs move forward, so all the possible
 // pairings lie in a band. Outside it a path can only leave events unmatched, which costs the same
 // in any order. So keeping to the band loses nothing.
-import ./pairing { Reach, Shadow, is_too_early, is_too_late }
+part proofs/band
+
+import ./cheapest { PlainTable, has_last_move, no_move_is_cheaper }
+import ./pairing { Move, Reach, Shadow, is_too_early, is_too_late }
+
+// The arrival comes before those that the departure can pair with, or after them.
+pub spec fn is_early(table: PlainTable, departure: Int, arrival: Int) -> Bool {
+  table.has_events(departure, arrival)
+    and (table.arrivals[arrival].time <= table.departures[departure].time
+      or table.arrivals[arrival].position < table.departures[departure].position - table.reach)
+}
+
+pub spec fn is_late(table: PlainTable, departure: Int, arrival: Int) -> Bool {
+  table.has_events(departure, arrival)
+    and not is_early(table, departure, arrival)
+    and table.arrivals[arrival].position > table.departures[departure].position + table.reach
+}
+
+pub spec fn is_in_band(table: PlainTable, row: Int, column: Int) -> Bool {
+  table.has_cell(row, column)
+    and not is_early(table, row - 1, column)
+    and not is_late(table, row, column - 1)
+}
 
 // The arrivals in `first..end`.
 pub data Partners { first: u32, end: u32 }

@@ -1,0 +1,88 @@
+// Why keeping to the band loses nothing.
+part of band
+
+// An arrival that's too early for one departure is so for all the later ones, and so on.
+pub proof fn band_moves_forward(table: PlainTable, i: Int, later_i: Int, j: Int, later_j: Int) {
+  require table.is_ordered()
+  claim if 0 <= i <= later_i < table.rows() and 0 <= j <= later_j < table.columns() {
+    (not is_early(table, i, later_j) or is_early(table, later_i, j))
+      and (not is_late(table, later_i, j) or is_late(table, i, later_j))
+  }
+
+  unfold table.is_ordered()
+}
+
+// A pairing's four corners are in the band.
+pub proof fn pairings_are_in_band(table: PlainTable, i: Int, j: Int) {
+  require table.is_ordered(), table.can_pair(i, j)
+  claim is_in_band(table, i, j) and is_in_band(table, i + 1, j + 1)
+  claim is_in_band(table, i + 1, j) and is_in_band(table, i, j + 1)
+
+  band_moves_forward(table, i - 1, i, j, j)
+  band_moves_forward(table, i, i, j - 1, j)
+  band_moves_forward(table, i, i + 1, j, j)
+  band_moves_forward(table, i, i, j, j + 1)
+  band_moves_forward(table, i + 1, i + 1, j - 1, j)
+  band_moves_forward(table, i - 1, i - 1, j, j + 1)
+}
+
+proof fn late_arrival_is_unmatched(table: PlainTable, row: Int, column: Int) {
+  require table.is_ordered(), table.has_cell(row, column), column > 0
+  require row == 0 or is_late(table, row - 1, column - 1)
+  decreases row
+  claim table.cheapest(row, column) == table.cheapest(row, column - 1) + 1000
+
+  has_last_move(table, row, column)
+  no_move_is_cheaper(table, :appear, row, column)
+  if row > 0 {
+    band_moves_forward(table, row - 2, row - 1, column - 1, column - 1)
+    late_arrival_is_unmatched(table, row - 1, column)
+    no_move_is_cheaper(table, :vanish, row, column - 1)
+  }
+}
+
+proof fn late_departure_is_unmatched(table: PlainTable, row: Int, column: Int) {
+  require table.is_ordered(), table.has_cell(row, column), row > 0
+  require column == 0 or is_early(table, row - 1, column - 1)
+  decreases column
+  claim table.cheapest(row, column) == table.cheapest(row - 1, column) + 1000
+
+  has_last_move(table, row, column)
+  no_move_is_cheaper(table, :vanish, row, column)
+  if column > 0 {
+    band_moves_forward(table, row - 1, row - 1, column - 2, column - 1)
+    late_departure_is_unmatched(table, row, column - 1)
+    no_move_is_cheaper(table, :appear, row - 1, column)
+  }
+}
+
+// The last move on a cheapest path to a cell, among those that keep to the band.
+pub spec fn last_band_move(table: PlainTable, row: Int, column: Int) -> Move {
+  opaque
+
+  if row == 0 or is_late(table, row - 1, column - 1) { return :appear }
+  if column == 0 or is_early(table, row - 1, column - 1) { return :vanish }
+  table.last_move(row, column)
+}
+
+pub proof fn band_loses_nothing(table: PlainTable, row: Int, column: Int) {
+  require table.is_ordered(), is_in_band(table, row, column), row + column > 0
+
+  spec move = last_band_move(table, row, column)
+  claim table.is_last_move(move, row, column)
+  claim is_in_band(table, row - move.departures, column - move.arrivals)
+
+  unfold last_band_move(table, row, column)
+  if row == 0 or is_late(table, row - 1, column - 1) {
+    late_arrival_is_unmatched(table, row, column)
+    band_moves_forward(table, row, row, column - 2, column - 1)
+  } else if column == 0 or is_early(table, row - 1, column - 1) {
+    late_departure_is_unmatched(table, row, column)
+    band_moves_forward(table, row - 2, row - 1, column, column)
+  } else {
+    has_last_move(table, row, column)
+    pairings_are_in_band(table, row - 1, column - 1)
+    if move is :merge { pairings_are_in_band(table, row - 2, column - 1) }
+    if move is :split { pairings_are_in_band(table, row - 1, column - 2) }
+  }
+}
