@@ -103,7 +103,7 @@ pub fn align(
   filled = diagonals.fill(departure_list, arrival_list, band)
   spans = trace_back(rows, columns, (row, column) => { filled.last_moves(band, row, column) })
 
-  measure(spans, departures, arrivals, filled.low_cost_bits)
+  measure(spans, departures, arrivals, u32.wrap(filled.cost))
 }
 
 fn is_after_band(departure: Shadow, arrival: Shadow, reach: Reach) -> Bool {

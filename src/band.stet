@@ -6,7 +6,7 @@
 // in any order. So keeping to the band loses nothing.
 part proofs/band
 
-import ./cheapest { PlainTable, has_last_move, no_move_is_cheaper }
+import ./cheapest { PlainTable, has_last_move, no_move_is_cheaper, table_of }
 import ./pairing { Move, Reach, Shadow, is_too_early, is_too_late }
 
 // The arrival comes before those that the departure can pair with, or after them.
@@ -35,43 +35,124 @@ pub data Partners { first: u32, end: u32 }
 // a diagonal at a time, this one's start at `first_cell`.
 pub data Diagonal { first_row: u32, last_row: u32, first_cell: Size }
 
-// There's an item of `partners` for each departure.
-pub data Band { partners: List<Partners>, diagonals: List<Diagonal>, cell_count: Size }
+// Each departure's partners are just the arrivals that it can pair with.
+pub spec fn are_partners(partners: [Partners], table: PlainTable) -> Bool {
+  partners.size == table.rows()
+    and every i in 0..partners.size { partners[i].are_those_of(table, i) }
+}
 
-// Both lists have to be in order of time and of position.
+pub spec fn Partners.are_those_of(self, table: PlainTable, departure: Int) -> Bool {
+  @first <= @end <= table.columns() and every j in 0..table.columns() {
+    is_early(table, departure, j) == (j < @first) and is_late(table, departure, j) == (j >= @end)
+  }
+}
+
+// It has just the band's cells whose row and column add up to `sum`.
+pub spec fn Diagonal.is_at(self, table: PlainTable, sum: Int) -> Bool {
+  @first_row <= @last_row <= min(table.rows(), sum) and every row in 0..=table.rows() {
+    is_in_band(table, row, sum - row) == (@first_row <= row <= @last_row)
+  }
+}
+
+pub type Band {
+  pub readonly partners: List<Partners>,
+  pub readonly diagonals: List<Diagonal>,
+  pub readonly cell_count: Size,
+  pub readonly table: ProofOnly<PlainTable>,
+}
+  claim @table.is_ordered() and are_partners(@partners, @table)
+  claim @diagonals.size == @table.rows() + @table.columns() + 1
+  claim are_diagonals(@diagonals, @table)
+
+pub spec fn are_diagonals(diagonals: [Diagonal], table: PlainTable) -> Bool {
+  every sum in 0..diagonals.size {
+    diagonals[sum].is_at(table, sum)
+      and (sum == 0 or 0 <= diagonals[sum].first_row - diagonals[sum - 1].first_row <= 1)
+  }
+}
+
 pub fn Band.new(departures: [Shadow], arrivals: [Shadow], reach: Reach) -> Band {
+  spec table = table_of(departures, arrivals, reach)
+  proved require table.is_ordered()
+  claim result.table == table
+
   partners = find_partners(departures, arrivals, reach)
 
   // A row's cells run from where the departure before it can first pair, to where the departure
   // after it can last pair. So each row overlaps the next, and the band has no breaks.
   var diagonals = List<Diagonal>(), first_row: Size = 0, last_row: Size = 0, cell_count: Size = 0
   diagonals.reserve(departures.size + arrivals.size + 1)
-  for sum in 0..=departures.size + arrivals.size {
+  for sum in 0..departures.size + arrivals.size + 1 {
+    invariant diagonals.size == sum and are_diagonals(diagonals, table)
+    invariant if sum == 0 {
+      first_row == 0 and last_row == 0
+    } else {
+      diagonals[sum - 1].first_row == first_row
+    }
+
+    invariant are_ends(partners, table, max(sum - 1, 0), first_row, last_row)
+
+    proof {
+      partners_move_forward(partners, table, first_row, first_row + 1)
+      partners_move_forward(partners, table, last_row - 1, last_row)
+      partners_move_forward(partners, table, last_row, last_row + 1)
+    }
+
     if first_row < partners.size { first_row += Int(first_row + partners[first_row].end < sum) }
     if last_row < partners.size { last_row += Int(last_row + partners[last_row].first < sum) }
-    diagonals.push(Diagonal {
+    diagonal = Diagonal {
       first_row: u32(first_row),
       last_row: u32(last_row),
       first_cell: cell_count,
-    })
+    }
 
+    proof ends_bound_the_band(partners, table, sum, diagonal)
+    diagonals.push(diagonal)
     cell_count += last_row - first_row + 1
   }
 
-  Band { partners, diagonals, cell_count }
+  Band { partners, diagonals, cell_count, table: proof_only(table) }
 }
 
 pub fn find_partners(departures: [Shadow], arrivals: [Shadow], reach: Reach) -> List<Partners> {
-  claim result.size == departures.size
-  claim every partners in result { partners.end <= arrivals.size }
+  spec table = table_of(departures, arrivals, reach)
+  proved require table.is_ordered()
+  claim are_partners(result, table)
 
   var partners = List<Partners>(), first: Size = 0, end: Size = 0
   partners.reserve(departures.size)
-  for departure in departures {
-    while first < arrivals.size and is_too_early(departure, arrivals[first], reach) { first += 1 }
+  for i, departure in departures {
+    invariant partners.size == i and first <= end <= arrivals.size
+    invariant every done in 0..i { partners[done].are_those_of(table, done) }
+    invariant first == 0 or is_early(table, i - 1, first - 1)
+    invariant end == 0 or (i > 0 and not is_late(table, i - 1, end - 1))
+
+    proof {
+      band_moves_forward(table, i - 1, i, first - 1, first - 1)
+      band_moves_forward(table, i - 1, i, end - 1, end - 1)
+    }
+
+    while first < arrivals.size and is_too_early(departure, arrivals[first], reach) {
+      invariant first <= arrivals.size and (first == 0 or is_early(table, i, first - 1))
+
+      first += 1
+    }
+
+    prove first == arrivals.size or not is_early(table, i, first)
     end = max(end, first)
-    while end < arrivals.size and not is_too_late(departure, arrivals[end], reach) { end += 1 }
-    partners.push(Partners { first: u32(first), end: u32(end) })
+    while end < arrivals.size and not is_too_late(departure, arrivals[end], reach) {
+      invariant first <= end <= arrivals.size and not is_late(table, i, end - 1)
+
+      end += 1
+    }
+
+    found = Partners { first: u32(first), end: u32(end) }
+    proof {
+      band_moves_forward(table, i, i, first, end)
+      edges_decide(table, i, found)
+    }
+
+    partners.push(found)
   }
 
   partners

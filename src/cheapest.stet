@@ -2,10 +2,25 @@
 // and it shares no numbers with the code that's proved to agree with it.
 part proofs/cheapest
 
-import ./pairing { Move, PlainShadow, are_in_order }
+import ./pairing { Move, PlainShadow, Shadow, are_in_order }
 
 // The cell in row i and column j stands for the first i departures and the first j arrivals.
 pub spec data PlainTable { departures: List<PlainShadow>, arrivals: List<PlainShadow>, reach: Int }
+
+pub spec fn table_of(departures: [Shadow], arrivals: [Shadow], reach: Int) -> PlainTable {
+  opaque
+
+  claim result.rows() == departures.size and result.columns() == arrivals.size
+  claim result.reach == reach
+  claim every i in 0..departures.size { result.departures[i] == departures[i].plain() }
+  claim every j in 0..arrivals.size { result.arrivals[j] == arrivals[j].plain() }
+
+  PlainTable {
+    departures: departures.map(shadow => shadow.plain()),
+    arrivals: arrivals.map(shadow => shadow.plain()),
+    reach,
+  }
+}
 
 pub spec fn PlainTable.rows(self) -> Int { @departures.size }
 

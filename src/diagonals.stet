@@ -5,10 +5,19 @@
 // meant to wrap here. Only their differences are used, and the ones that count are small: two
 // shadows that can pair are within reach of each other, and neighboring cells differ by a few
 // moves.
-import ./band { Band }
+part proofs/diagonals
+
+import ./band {
+  Band, Diagonal, band_loses_nothing, has_no_breaks, is_in_band, pairings_are_in_band,
+  partners_move_forward,
+}
+import ./cheapest {
+  PlainTable, joined_cost, match_cost, neighbors_are_close, no_move_is_cheaper,
+  shadows_are_in_range, starts_at_zero, table_of,
+}
 import ./pairing {
-  Move, Shadow, gap_divisor, gap_error_limit, length_weight, merge_or_split_cost, offset_divisor,
-  offset_limit, unmatched_cost,
+  Move, PlainShadow, Shadow, gap_divisor, gap_error_limit, length_weight, merge_or_split_cost,
+  offset_divisor, offset_limit, unmatched_cost,
 }
 
 const lanes = 8
@@ -20,8 +29,8 @@ const margin = 2
 const starting_total: u32 = 0xffff_f800
 
 // `moves` has, for each cell of the band, the position in Move.all of the last move on a
-// cheapest path to it. `low_cost_bits` is the low 32 bits of the whole alignment's cost.
-pub data Filled { moves: List<u8>, low_cost_bits: u32 }
+// cheapest path to it. `cost` is the whole alignment's.
+pub data Filled { moves: List<u8>, cost: Int }
 
 // Returns the last move on a cheapest path to a cell of the band, and a number of times that the
 // path makes it in a row.
@@ -44,11 +53,24 @@ type Measures { positions: List<u32>, lengths: List<u32>, gaps: List<u32> }
 // One shadow in one lane.
 type Lane { position: u32, length: u32, gap: u32 }
 
-// Makes lists of `size` items, with shadow i at `place(i)` and zeros elsewhere.
-fn Measures.new(shadows: [Shadow], size: Size, place: fn(Int) -> Int) -> Measures {
+// Makes lists with room for a vector to run past either end of the shadows. Those begin after the
+// margin, or else are in reverse and end before it.
+fn Measures.new(shadows: [Shadow], is_reversed: Bool) -> Measures {
+  claim result.positions.size == margin + shadows.size + lanes
+  claim every i in 0..shadows.size {
+    result.has(if is_reversed { shadows.size - 1 - i } else { margin + i }, shadows[i].plain())
+  }
+
+  size = margin + shadows.size + lanes
   var positions = List.filled(size, u32(0)), lengths = positions, gaps = positions
-  for i, shadow in shadows {
-    at = place(i)
+  for done, shadow in shadows {
+    invariant positions.size == size and lengths.size == size and gaps.size == size
+    invariant every i in 0..done {
+      at = if is_reversed { shadows.size - 1 - i } else { margin + i }
+      Lane { position: positions[at], length: lengths[at], gap: gaps[at] }.is_of(shadows[i].plain())
+    }
+
+    at = if is_reversed { shadows.size - 1 - done } else { margin + done }
     (positions[at], lengths[at], gaps[at]) =
       (u32.wrap(shadow.position), u32(shadow.length), u32(shadow.gap))
   }
@@ -76,7 +98,7 @@ inline fn pair_cost(a: Lane, b: Lane) -> u32 {
 }
 
 // The cost of a merge or a split, in which `first` and `second` are seen elsewhere as `whole`.
-inline fn joined_cost(first: Lane, second: Lane, whole: Lane) -> u32 {
+inline fn merge_or_split(first: Lane, second: Lane, whole: Lane) -> u32 {
   (distance(first.length +% second.length, whole.length) *% length_weight)
     +% front_cost(first, whole)
     +% offset_cost(second.position +% second.length, whole.position +% whole.length)
@@ -96,22 +118,48 @@ inline fn Choice.or_cheaper(self, is_possible: Bool, other: Choice) -> Choice {
   }
 }
 
+// The band has no breaks, so a cell can always be reached by one of the unmatched moves.
+inline fn best_of(possible: [Bool; 5], choices: [Choice; 5]) -> Choice {
+  (if possible[0] { choices[0] } else { choices[1] })
+    .or_cheaper(possible[1], choices[1])
+    .or_cheaper(possible[2], choices[2])
+    .or_cheaper(possible[3], choices[3])
+    .or_cheaper(possible[4], choices[4])
+}
+
 pub simd fn fill(departures: [Shadow], arrivals: [Shadow], band: Band) -> Filled {
+  require departures.size + lanes < 1 << 31, arrivals.size + lanes < 1 << 31
+  spec table = band.table
+  proved require table == table_of(departures, arrivals, table.reach)
+  claim result.cost == table.total()
+
   // Along a diagonal the rows go up as the columns go down, so the arrivals are stored in reverse.
-  // All the lists have room for a vector to run past either end.
-  size = margin + departures.size + lanes
-  upstream = Measures.new(departures, size, i => margin + i)
-  downstream = Measures.new(arrivals, margin + arrivals.size + lanes, j => arrivals.size - 1 - j)
+  upstream = Measures.new(departures, is_reversed: false)
+  downstream = Measures.new(arrivals, is_reversed: true)
+  size = upstream.positions.size
   var firsts = List.filled(size, i32(0)), ends = copy firsts
-  for i, partners in band.partners {
-    (firsts[margin + i], ends[margin + i]) = (i32(partners.first), i32(partners.end))
+  for done, partners in band.partners {
+    invariant firsts.size == size and ends.size == size
+    invariant list_partners(firsts, ends, band, done)
+
+    (firsts[margin + done], ends[margin + done]) = (i32(partners.first), i32(partners.end))
   }
 
-  // The totals of the latest four diagonals, with row i at `margin + i`.
+  prove are_loaded(upstream, downstream, table)
+
+  // The totals of the latest four diagonals, with row i at `margin + i`. `cost` is the whole total
+  // of the latest one's first cell.
   var current = List.filled(size, starting_total), back1 = copy current, back2 = copy current
-  var back3 = copy current
+  var back3 = copy current, cost = 0
   var last_moves = List.filled(band.cell_count + lanes, u8(0))
+  proof first_diagonals(current, table)
   for sum in 1..band.diagonals.size {
+    spec corner = Int(band.diagonals[sum - 1].first_row)
+
+    invariant hold_diagonal(current, table, sum - 1) and hold_diagonal(back1, table, sum - 2)
+    invariant hold_diagonal(back2, table, sum - 3)
+    invariant cost == table.cheapest(corner, sum - 1 - corner)
+
     swap(edit back3, edit back2)
     swap(edit back2, edit back1)
     swap(edit back1, edit current)
@@ -120,7 +168,13 @@ pub simd fn fill(departures: [Shadow], arrivals: [Shadow], band: Band) -> Filled
 
     // Lanes past the diagonal's end compute nonsense. No possible move reads their totals, and the
     // next diagonal overwrites their moves.
-    for row in Int(diagonal.first_row)..=Int(diagonal.last_row) by lanes {
+    var row = Int(diagonal.first_row)
+    while row <= diagonal.last_row {
+      invariant row >= diagonal.first_row
+      invariant every r in Int(diagonal.first_row)..min(row, diagonal.last_row + 1) {
+        holds_cell(current, table, r, sum - r)
+      }
+
       column = sum - row
       reversed = arrivals.size - column
       span = margin + lanes
@@ -137,6 +191,10 @@ pub simd fn fill(departures: [Shadow], arrivals: [Shadow], band: Band) -> Filled
 
       var totals = [u32(0); lanes], moves = [u32(0); lanes]
       for k in 0..lanes {
+        invariant every m in 0..k {
+          row + m > diagonal.last_row or stands_for(totals[m], table.cheapest(row + m, column - m))
+        }
+
         departure = upstream.lane(row + k + 1)
         earlier_departure = upstream.lane(row + k)
         arrival = downstream.lane(reversed + k)
@@ -153,16 +211,30 @@ pub simd fn fill(departures: [Shadow], arrivals: [Shadow], band: Band) -> Filled
         vanish = Choice.new(totals1[k + 1] +% unmatched_cost, :vanish)
         appear = Choice.new(totals1[k + 2] +% unmatched_cost, :appear)
         pair = Choice.new(totals2[k + 1] +% pair_cost(departure, arrival), :pair)
-        merge = Choice.new(totals3[k] +% joined_cost(earlier_departure, departure, arrival), :merge)
+        merge =
+          Choice.new(totals3[k] +% merge_or_split(earlier_departure, departure, arrival), :merge)
         split =
-          Choice.new(totals3[k + 1] +% joined_cost(earlier_arrival, arrival, departure), :split)
+          Choice.new(totals3[k + 1] +% merge_or_split(earlier_arrival, arrival, departure), :split)
 
-        // The band has no breaks, so a cell can always be reached by one of the unmatched moves.
-        best = (if can_vanish { vanish } else { appear })
-          .or_cheaper(can_appear, appear)
-          .or_cheaper(can_pair, pair)
-          .or_cheaper(can_merge, merge)
-          .or_cheaper(can_split, split)
+        possible = [can_vanish, can_appear, can_pair, can_merge, can_split]
+        choices = [vanish, appear, pair, merge, split]
+        best = best_of(possible, choices)
+        proof if row + k <= diagonal.last_row {
+          (r, c) = (row + k, column - k)
+          prove is_in_band(table, r, c) and i == r and j == c - 1
+          unmatched_ways(table, previous, back1, r, c)
+          prove is_way(can_vanish, vanish.total, table, :vanish, r, c)
+          prove is_way(can_appear, appear.total, table, :appear, r, c)
+          pairings_allowed(band, firsts, ends, r, c)
+          pair_way(table, upstream, downstream, back2, r, c)
+          prove is_way(can_pair, pair.total, table, :pair, r, c)
+          merge_way(table, upstream, downstream, back3, r, c)
+          prove is_way(can_merge, merge.total, table, :merge, r, c)
+          split_way(table, upstream, downstream, back3, r, c)
+          prove is_way(can_split, split.total, table, :split, r, c)
+          best_is_cheapest(table, possible, choices, r, c)
+        }
+
         (totals[k], moves[k]) = (best.total, best.move)
       }
 
@@ -170,8 +242,15 @@ pub simd fn fill(departures: [Shadow], arrivals: [Shadow], band: Band) -> Filled
       cell = diagonal.first_cell + (row - diagonal.first_row)
       edit cells = last_moves[cell..cell + lanes]
       for k in 0..lanes { cells[k] = u8.wrap(moves[k]) }
+      row += lanes
     }
+
+    proof diagonal_is_filled(table, previous, diagonal, back1, current, sum)
+    cost += i32.wrap(
+      current[margin + Int(diagonal.first_row)] -% back1[margin + Int(previous.first_row)]
+    )
   }
 
-  Filled { moves: last_moves, low_cost_bits: current[margin + departures.size] -% starting_total }
+  prove is_in_band(table, table.rows(), table.columns())
+  Filled { moves: last_moves, cost }
 }

@@ -4,7 +4,7 @@ import ./random_shadows { random_problem }
 fn expect_plain_cost(seed: Int, most_events: Int) {
   problem = random_problem(seed, most_events)
   band = Band.new(problem.departures, problem.arrivals, problem.reach)
-  expect Int(fill(problem.departures, problem.arrivals, band).low_cost_bits)
+  expect fill(problem.departures, problem.arrivals, band).cost
     == plain_cost(problem.departures, problem.arrivals, problem.reach)
 }
 

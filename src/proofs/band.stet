@@ -12,6 +12,14 @@ pub proof fn band_moves_forward(table: PlainTable, i: Int, later_i: Int, j: Int,
   unfold table.is_ordered()
 }
 
+pub proof fn has_no_breaks(table: PlainTable, row: Int, column: Int) {
+  require table.is_ordered(), is_in_band(table, row, column), row + column > 0
+  claim is_in_band(table, row - 1, column) or is_in_band(table, row, column - 1)
+
+  band_moves_forward(table, row - 2, row - 1, column, column)
+  band_moves_forward(table, row, row, column - 2, column - 1)
+}
+
 // A pairing's four corners are in the band.
 pub proof fn pairings_are_in_band(table: PlainTable, i: Int, j: Int) {
   require table.is_ordered(), table.can_pair(i, j)
@@ -84,5 +92,92 @@ pub proof fn band_loses_nothing(table: PlainTable, row: Int, column: Int) {
     pairings_are_in_band(table, row - 1, column - 1)
     if move is :merge { pairings_are_in_band(table, row - 2, column - 1) }
     if move is :split { pairings_are_in_band(table, row - 1, column - 2) }
+  }
+}
+
+proof fn edges_decide(table: PlainTable, i: Int, found: Partners) {
+  require table.is_ordered(), 0 <= i < table.rows(), found.first <= found.end <= table.columns()
+  require found.first == 0 or is_early(table, i, found.first - 1),
+    not is_early(table, i, found.first)
+  require found.end == table.columns() or is_late(table, i, found.end),
+    not is_late(table, i, found.end - 1)
+  claim found.are_those_of(table, i)
+
+  prove every j in 0..table.columns() {
+    is_early(table, i, j) == (j < found.first) and is_late(table, i, j) == (j >= found.end)
+  } by {
+    band_moves_forward(table, i, i, j, found.first - 1)
+    band_moves_forward(table, i, i, found.first, j)
+    band_moves_forward(table, i, i, j, found.end - 1)
+    band_moves_forward(table, i, i, found.end, j)
+  }
+}
+
+pub proof fn partners_move_forward(partners: [Partners], table: PlainTable, i: Int, later: Int) {
+  require table.is_ordered(), are_partners(partners, table)
+  claim if 0 <= i <= later < partners.size {
+    partners[i].first <= partners[later].first and partners[i].end <= partners[later].end
+  }
+
+  if 0 <= i <= later < partners.size {
+    band_moves_forward(table, i, later, partners[later].first, partners[later].first)
+    band_moves_forward(table, i, later, partners[later].end, partners[later].end)
+  }
+}
+
+// The first and the last column of a row's cells in the band.
+pub spec fn first_column(partners: [Partners], row: Int) -> Int {
+  if 0 < row <= partners.size { partners[row - 1].first } else { 0 }
+}
+
+pub spec fn last_column(partners: [Partners], table: PlainTable, row: Int) -> Int {
+  if 0 <= row < partners.size { partners[row].end } else { table.columns() }
+}
+
+pub proof fn columns_bound_the_band(
+  partners: [Partners],
+  table: PlainTable,
+  row: Int,
+  column: Int,
+) {
+  require are_partners(partners, table), 0 <= row <= table.rows()
+  claim is_in_band(table, row, column)
+    == (first_column(partners, row) <= column <= last_column(partners, table, row))
+}
+
+// These are the first row that reaches the diagonal, and the last that begins by it.
+spec fn are_ends(partners: [Partners], table: PlainTable, sum: Int, first: Int, last: Int) -> Bool {
+  0 <= first <= partners.size
+    and 0 <= last <= partners.size
+    and first + last_column(partners, table, first) >= sum
+    and (first == 0 or first - 1 + last_column(partners, table, first - 1) < sum)
+    and last + first_column(partners, last) <= sum
+    and (last == partners.size or last + 1 + first_column(partners, last + 1) > sum)
+}
+
+proof fn ends_bound_the_band(
+  partners: [Partners],
+  table: PlainTable,
+  sum: Int,
+  diagonal: Diagonal,
+) {
+  spec first = Int(diagonal.first_row)
+  spec last = Int(diagonal.last_row)
+
+  require table.is_ordered(),
+    are_partners(partners, table),
+    are_ends(partners, table, sum, first, last)
+
+  claim diagonal.is_at(table, sum)
+
+  partners_move_forward(partners, table, last, first - 1)
+  prove every row in 0..=table.rows() {
+    is_in_band(table, row, sum - row) == (first <= row <= last)
+  } by {
+    columns_bound_the_band(partners, table, row, sum - row)
+    partners_move_forward(partners, table, row, first - 1)
+    partners_move_forward(partners, table, first, row)
+    partners_move_forward(partners, table, row - 1, last - 1)
+    partners_move_forward(partners, table, last, row - 1)
   }
 }

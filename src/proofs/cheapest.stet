@@ -143,3 +143,28 @@ pub proof fn shadows_are_in_range(table: PlainTable, departure: Int, arrival: In
 
   unfold table.is_ordered()
 }
+
+// One more event changes the least cost by little, either way.
+pub proof fn neighbors_are_close(table: PlainTable, row: Int, column: Int) {
+  require table.has_cell(row, column)
+  decreases row + column
+  claim row == 0 or -2000 <= table.cheapest(row, column) - table.cheapest(row - 1, column) <= 1000
+  claim column == 0
+    or -2000 <= table.cheapest(row, column) - table.cheapest(row, column - 1) <= 1000
+
+  if row + column > 0 {
+    move = table.last_move(row, column)
+    (from_row, from_column) = (row - move.departures, column - move.arrivals)
+    has_last_move(table, row, column)
+    neighbors_are_close(table, from_row, from_column)
+    if row > 0 {
+      no_move_is_cheaper(table, :vanish, row, column)
+      can_skip(table, min(from_row, row - 1), from_column, row - 1, column)
+    }
+
+    if column > 0 {
+      no_move_is_cheaper(table, :appear, row, column)
+      can_skip(table, from_row, min(from_column, column - 1), row, column - 1)
+    }
+  }
+}
