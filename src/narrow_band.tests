@@ -37,11 +37,11 @@ test "shadows are either too far apart for the lanes, or aligned as usual" {
 }
 
 test "the longest piece's savings fit in a lane" {
-  departures = row_of_bags(max_departures, 9000, 0).map(each => Shadow { ..each, length: 1000 })
+  departures = row_of_bags(max_events / 3, 9000, 0).map(each => Shadow { ..each, length: 1000 })
   arrivals = departures.flat_map(whole => [
     Shadow { ..whole, time: 1, length: 500 },
     Shadow { ..whole, time: 1, position: whole.position + 500, length: 500 },
   ])
 
-  expect cost_in_frames(departures, arrivals, 5000) == max_departures * merge_or_split_cost
+  expect cost_in_frames(departures, arrivals, 5000) == departures.size * merge_or_split_cost
 }

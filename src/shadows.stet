@@ -3,6 +3,7 @@
 part proofs/shadows
 
 import ./belt { are_times_in_order, runs_forward }
+import ./cheapest { PlainTable }
 import ./conveyor { Sensor, events_are_in_order }
 import ./pairing { PlainShadow, Shadow, are_in_order, longest_length, widest_gap }
 
@@ -123,6 +124,10 @@ pub spec fn Shadows.plain(self) -> [PlainShadow] {
   claim every i in 0..@times.size { result[i] == @plain_at(i) }
 
   range_list(0, @times.size).map(i => @plain_at(i))
+}
+
+pub spec fn plain_table(departures: Shadows, arrivals: Shadows, reach: Int) -> PlainTable {
+  PlainTable { departures: departures.plain(), arrivals: arrivals.plain(), reach }
 }
 
 pub fn Shadows.list(self) -> List<Shadow> {

@@ -181,3 +181,27 @@ proof fn ends_bound_the_band(
     partners_move_forward(partners, table, last, row - 1)
   }
 }
+
+// A row in which the band crosses this diagonal.
+pub spec fn band_row(table: PlainTable, sum: Int) -> Int {
+  opaque
+
+  decreases table.rows() + table.columns() - sum
+
+  if sum >= table.rows() + table.columns() { return table.rows() }
+
+  row = band_row(table, sum + 1)
+  if is_in_band(table, row, sum - row) { row } else { row - 1 }
+}
+
+pub proof fn crosses_each_diagonal(table: PlainTable, sum: Int) {
+  require table.is_ordered(), 0 <= sum <= table.rows() + table.columns()
+  decreases table.rows() + table.columns() - sum
+  claim is_in_band(table, band_row(table, sum), sum - band_row(table, sum))
+
+  unfold band_row(table, sum)
+  if sum < table.rows() + table.columns() {
+    crosses_each_diagonal(table, sum + 1)
+    has_no_breaks(table, band_row(table, sum + 1), sum + 1 - band_row(table, sum + 1))
+  }
+}
