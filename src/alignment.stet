@@ -1,11 +1,17 @@
 // Finds the cheapest way to account for two neighboring sensors' events.
+part proofs/alignment
+
 import ./band { Band }
+import ./cheapest {
+  PlainTable, match_cost, no_detour_is_cheaper, no_move_is_cheaper, shadows_are_in_range,
+  starts_at_zero, table_of,
+}
 import ./diagonals
 import ./narrow_band
 import ./pairing {
-  Move, Reach, Shadow, are_in_order, cost_of, is_too_early, is_too_late, pair_cost, unmatched_cost,
+  Move, PlainShadow, Reach, Shadow, cost_of, is_too_early, is_too_late, pair_cost, unmatched_cost,
 }
-import ./shadows { Shadows }
+import ./shadows { Shadows, plain_table }
 import ./waypoints { Waypoint }
 
 // `count` entries in a row that make the same move, with the first departure and the first arrival
@@ -60,6 +66,31 @@ pub spec fn pairings_in(spans: [Span]) -> Int {
 // the first shadow's front arrived behind where it was due.
 pub data Alignment { spans: List<Span>, lags: List<i32>, costs: List<i32> }
 
+// The total of its entries' costs.
+pub spec fn Alignment.cost(self) -> Int { cost_of_entries(@spans, @costs) }
+
+spec fn cost_of_entries(spans: [Span], costs: [i32]) -> Int {
+  costs.sum() + 1000 * spans.count(span => span.move is :vanish | :appear)
+}
+
+// The table allows each of the entries, and `costs` has what it charges for the pairings.
+pub spec fn are_priced(spans: [Span], costs: [i32], table: PlainTable) -> Bool {
+  opaque
+
+  costs.size == pairings_in(spans)
+    and every s in 0..spans.size { spans[s].is_priced(costs, pairings_in(spans[..s]), table) }
+}
+
+// The costs of its pairings begin at `costs[first]`.
+spec fn Span.is_priced(self, costs: [i32], first: Int, table: PlainTable) -> Bool {
+  every k in 0..@count {
+    (row, column) = (@departure + k + @move.departures, @arrival + k + @move.arrivals)
+    table.allows(@move, row, column)
+      and (@move is :vanish | :appear
+        or (0 <= first + k < costs.size and costs[first + k] == table.cost(@move, row, column)))
+  }
+}
+
 // `middle` is a waypoint, if one is known.
 pub fn align(
   departures: Shadows,
@@ -67,7 +98,17 @@ pub fn align(
   reach: Reach,
   middle: Waypoint? = none,
 ) -> Alignment {
-  proved require are_in_order(departures.plain()), are_in_order(arrivals.plain())
+  spec table = plain_table(departures, arrivals, reach)
+  proved require table.is_ordered()
+  proved require if middle is some(cell) { table.has_cell(cell.departure, cell.arrival) }
+
+  // It costs exactly what the plain table says, if a cheapest alignment does go through `middle`.
+  claim are_priced(result.spans, result.costs, table)
+  claim if middle is some(cell) {
+    table.total() <= result.cost() <= table.total_via(cell.departure, cell.arrival)
+  } else {
+    result.cost() == table.total()
+  }
 
   // Every event is used exactly once, and no other index is used at all.
   claim every i: Int {
@@ -86,24 +127,31 @@ pub fn align(
 
   (rows, columns) = (departures.size(), arrivals.size())
   halfway = middle else Waypoint { departure: rows, arrival: columns }
-  if narrow_band.fill(departures, arrivals, halfway, reach) is some(table) {
+  proof {
+    no_detour_is_cheaper(table, halfway.departure, halfway.arrival)
+    starts_at_zero(table.after(rows, columns))
+  }
+
+  if narrow_band.fill(departures, arrivals, halfway, reach) is some(filled) {
     spans = trace_back(rows, columns, (row, column) => {
-      (move, count) = table.last_moves(row, column)
+      (move, count) = filled.last_moves(row, column)
       leaves_band = move is :vanish
         and column > 0
         and is_after_band(departures.at(row - 1), arrivals.at(column - 1), reach)
       (if leaves_band { :appear } else { move }, count)
     })
 
-    return measure(spans, departures, arrivals, u32.wrap(table.cost))
+    return measure(spans, departures, arrivals, reach, filled.cost)
   }
 
   (departure_list, arrival_list) = (departures.list(), arrivals.list())
+  prove table_of(departure_list, arrival_list, reach).departures == table.departures
+  prove table_of(departure_list, arrival_list, reach).arrivals == table.arrivals
   band = Band.new(departure_list, arrival_list, reach)
   filled = diagonals.fill(departure_list, arrival_list, band)
   spans = trace_back(rows, columns, (row, column) => { filled.last_moves(band, row, column) })
 
-  measure(spans, departures, arrivals, u32.wrap(filled.cost))
+  measure(spans, departures, arrivals, reach, filled.cost)
 }
 
 fn is_after_band(departure: Shadow, arrival: Shadow, reach: Reach) -> Bool {
@@ -187,106 +235,179 @@ inline fn trace_back(
   spans
 }
 
-// Works out the lags and the costs, and checks the spans without relying on the table.
+// Works out the lags and the costs, and checks the spans without relying on the table that chose
+// them: each has to be possible, and they have to cost `table_cost` in all.
 simd fn measure(
   take spans: List<Span>,
   departures: Shadows,
   arrivals: Shadows,
-  low_cost_bits: u32,
+  reach: Reach,
+  table_cost: Int,
 ) -> Alignment {
+  require departures.size() < 1 << 31
+  spec table = plain_table(departures, arrivals, reach)
+  proved require table.is_ordered(), is_path(spans, departures.size(), arrivals.size())
   claim result.spans == old spans
   claim result.lags.size == pairings_in(result.spans)
   claim every span in result.spans { goes_forward(span, departures, arrivals) }
+  claim are_priced(result.spans, result.costs, table)
+  claim table.total() <= result.cost() and result.cost() == table_cost
 
   size = min(departures.size(), arrivals.size())
   var lags = List.filled(size, i32(0)), costs = List.filled(size, i32(0))
-  var done: Size = 0, unmatched: Size = 0, is_forward = true
+  var done: Size = 0, unmatched: Size = 0, is_possible = true
+  proof nothing_is_measured(spans, table)
   for at, span in spans {
-    invariant if is_forward {
+    invariant done == pairings_in(spans[..at]) and done <= size
+    invariant lags.size == size and costs.size == size
+    invariant unmatched == spans[..at].count(each => each.move is :vanish | :appear)
+    invariant if is_possible { are_measured(spans, at, costs[..done], table) }
+    invariant if is_possible {
       every checked in spans[..at] { goes_forward(checked, departures, arrivals) }
     }
 
-    invariant done == pairings_in(spans[..at]) and done <= lags.size
-
-    Span { move, departure, arrival, count } = span
-    match move {
+    spec measured = costs[..done]
+    match span.move {
       :vanish | :appear => unmatched += 1
       :pair => {
-        is_forward &= measure_pairs(
+        is_possible &= measure_pairs(
           departures,
           arrivals,
+          reach,
           span,
           edit lags[done..],
           edit costs[done..],
         )
-        done += count
+        done += span.count
       }
       :merge | :split => {
-        left = [departures.at(departure), departures.at(span.departure_end() - 1)]
-        came = [arrivals.at(arrival), arrivals.at(span.arrival_end() - 1)]
-        is_forward &= max(left[0].time, left[1].time) < min(came[0].time, came[1].time)
-        lags[done] = i32(came[0].position - left[0].position)
-        costs[done] = i32(cost_of(left[..move.departures], came[..move.arrivals]))
+        is_possible &= measure_joined(
+          departures,
+          arrivals,
+          reach,
+          span,
+          edit lags[done],
+          edit costs[done],
+        )
         done += 1
       }
+    }
+
+    proof if is_possible {
+      prove span.is_priced(costs[..done], measured.size, table)
+      one_more_is_measured(spans, at, measured, costs[..done], table)
+      priced_span_goes_forward(span, costs[..done], measured.size, departures, arrivals, reach)
     }
   }
 
   lags.truncate(done)
   costs.truncate(done)
-  if not is_forward { panic("a bag arrives after it left") }
+  if not is_possible { panic("a bag arrives after it left, and within reach") }
 
-  var total = u32.wrap(unmatched * unmatched_cost)
-  for cost in costs { total = total +% u32.wrap(cost) }
-  if total != low_cost_bits { panic("the entries cost what the table says") }
+  var total = 0
+  for at, cost in costs {
+    invariant total == costs[..at].sum() and total.abs() <= at << 31
 
+    total = total +% Int(cost)
+  }
+
+  if total + unmatched * unmatched_cost != table_cost {
+    panic("the entries cost what the table says")
+  }
+
+  prove spans[..spans.size] == spans
   Alignment { spans, lags, costs }
+}
+
+// Stores the lag and the cost of a merge or a split, and returns true if it's possible.
+inline fn measure_joined(
+  departures: Shadows,
+  arrivals: Shadows,
+  reach: Reach,
+  span: Span,
+  edit lag: i32,
+  edit cost: i32,
+) -> Bool {
+  spec table = plain_table(departures, arrivals, reach)
+  proved require span.move is :merge | :split
+  claim if result {
+    table.allows(span.move, span.departure_end(), span.arrival_end())
+      and cost == table.cost(span.move, span.departure_end(), span.arrival_end())
+  }
+
+  left = [departures.at(span.departure), departures.at(span.departure_end() - 1)]
+  came = [arrivals.at(span.arrival), arrivals.at(span.arrival_end() - 1)]
+  lag = i32(came[0].position - left[0].position)
+  cost = i32(cost_of(left[..span.move.departures], came[..span.move.arrivals]))
+  can_pair(left[0], came[0], reach) and can_pair(left[1], came[1], reach)
+}
+
+inline fn can_pair(departure: Shadow, arrival: Shadow, reach: Reach) -> Bool {
+  not is_too_early(departure, arrival, reach) and not is_too_late(departure, arrival, reach)
 }
 
 const lanes = 16
 
-// Stores the lags and costs of a span of pairs, and returns true if all of the bags arrived after
-// they left. Most spans are short, so its last vector runs on past the span's end if it can.
+// Stores the lags and costs of a span of pairs, and returns true if all of them are possible. Most
+// spans are short, so its last vector runs on past the span's end if it can.
 inline fn measure_pairs(
   departures: Shadows,
   arrivals: Shadows,
+  reach: Reach,
   span: Span,
   edit lags: [i32],
   edit costs: [i32],
 ) -> Bool {
+  spec table = plain_table(departures, arrivals, reach)
+  proved require table.is_ordered()
+  claim span.count <= costs.size
   claim if result {
     every k in 0..span.count {
-      left_before(departures, span.departure + k, arrivals, span.arrival + k)
+      is_priced_pair(table, span.departure + k, span.arrival + k, costs[k])
     }
   }
 
-  var done: Size = 0, is_forward = true
+  var done: Size = 0, is_possible = true
   room = min(departures.size() - span.departure, arrivals.size() - span.arrival)
   while done < span.count {
-    invariant if is_forward {
+    invariant done <= costs.size
+    invariant if is_possible {
       every k in 0..min(done, span.count) {
-        left_before(departures, span.departure + k, arrivals, span.arrival + k)
+        is_priced_pair(table, span.departure + k, span.arrival + k, costs[k])
       }
     }
 
     (departure, arrival) = (span.departure + done, span.arrival + done)
     if done + lanes <= room {
-      forward = measure_lanes<lanes>(
+      possible = measure_lanes<lanes>(
         departures,
         departure,
         arrivals,
         arrival,
+        reach,
         edit lags[done..],
         edit costs[done..],
       )
-      is_forward &= (~forward).trailing_zeros() >= min(span.count - done, lanes)
+      is_possible &= (~possible).trailing_zeros() >= min(span.count - done, lanes)
+      prove if is_possible {
+        every k in 0..min(span.count - done, lanes) { (possible >> k) & 1 == 1 }
+      }
+
+      prove if is_possible {
+        every k in done..min(span.count, done + lanes) {
+          (possible >> (k - done)) & 1 == 1
+            and is_priced_pair(table, span.departure + k, span.arrival + k, costs[k])
+        }
+      }
+
       done += lanes
     } else {
-      is_forward &= measure_lanes<1>(
+      is_possible &= measure_lanes<1>(
         departures,
         departure,
         arrivals,
         arrival,
+        reach,
         edit lags[done..],
         edit costs[done..],
       ) == 1
@@ -294,28 +415,40 @@ inline fn measure_pairs(
     }
   }
 
-  is_forward
+  is_possible
 }
 
-// Returns a bit for each pair, which is set if the bag arrived after it left.
+// Returns a bit for each pair, which is set if the bag arrived after it left, and within reach.
 inline fn measure_lanes<count>(
   departures: Shadows,
   departure: Size,
   arrivals: Shadows,
   arrival: Size,
+  reach: Reach,
   edit lags: [i32],
   edit costs: [i32],
 ) -> u32 {
   require departure + count <= departures.size(), arrival + count <= arrivals.size()
   require count <= lags.size, count <= costs.size, count <= 32
+  spec table = plain_table(departures, arrivals, reach)
+  proved require table.is_ordered()
+  claim every k in 0..count {
+    (result >> k) & 1 == 0 or is_priced_pair(table, departure + k, arrival + k, costs[k])
+  }
 
-  var forward: u32 = 0, new_lags = [i32(0); count], new_costs = [i32(0); count]
+  var possible: u32 = 0, new_lags = [i32(0); count], new_costs = [i32(0); count]
   for k in 0..count {
-    forward |= if departures.times[departure + k] < arrivals.times[arrival + k] {
-      u32(1) << k
-    } else {
-      0
+    invariant every m in 0..count {
+      (possible >> m) & 1 == 0 or table.can_pair(departure + m, arrival + m)
     }
+
+    // An offset below the negative limit wraps to one above the positive one.
+    offset = arrivals.positions[arrival + k] -% departures.positions[departure + k]
+    is_possible = (departures.times[departure + k] < arrivals.times[arrival + k])
+      & (u64.wrap(offset +% reach) <= u64.wrap(2 * reach))
+    proof shadows_are_in_range(table, departure + k, arrival + k)
+    prove is_possible == table.can_pair(departure + k, arrival + k)
+    possible |= if is_possible { u32(1) << k } else { 0 }
   }
 
   // A pair is within reach, so its lag fits.
@@ -324,12 +457,28 @@ inline fn measure_lanes<count>(
   }
 
   for k in 0..count {
+    invariant every m in 0..k {
+      not table.can_pair(departure + m, arrival + m)
+        or is_priced_pair(table, departure + m, arrival + m, new_costs[m])
+    }
+
     growth = arrivals.lengths[arrival + k] -% departures.lengths[departure + k]
-    new_costs[k] =
-      pair_cost(growth, arrivals.gaps[arrival + k] -% departures.gaps[departure + k], new_lags[k])
+    gap_error = arrivals.gaps[arrival + k] -% departures.gaps[departure + k]
+    proof if table.can_pair(departure + k, arrival + k) {
+      shadows_are_in_range(table, departure + k, arrival + k)
+      pair_cost_is_plain(
+        table.departures[departure + k],
+        table.arrivals[arrival + k],
+        growth,
+        gap_error,
+        new_lags[k],
+      )
+    }
+
+    new_costs[k] = pair_cost(growth, gap_error, new_lags[k])
   }
 
   lags[..count].copy_from(new_lags)
   costs[..count].copy_from(new_costs)
-  forward
+  possible
 }

@@ -1,5 +1,6 @@
 // Which shadows at two neighboring sensors can be the same bag, and what it costs to say that they
 // are. Here times are in milliseconds, and distances in millimeters.
+import ./cheapest { joined_cost, match_cost }
 
 // A longer shadow is a stuck beam, and a wider gap is an idle belt. Neither's size says anything
 // about which bag it is, so they count as this much.
@@ -78,6 +79,18 @@ pub fn Shadow.tail(self) -> Int { @position + @length }
 
 // Returns the cost of one move, given the shadows that it uses.
 pub fn cost_of(departures: [Shadow], arrivals: [Shadow]) -> Int {
+  claim if departures.size == 1 and arrivals.size == 1 {
+    result == match_cost(departures[0].plain(), arrivals[0].plain())
+  }
+
+  claim if departures.size == 2 and arrivals.size == 1 {
+    result == joined_cost(departures[0].plain(), departures[1].plain(), arrivals[0].plain())
+  }
+
+  claim if departures.size == 1 and arrivals.size == 2 {
+    result == joined_cost(arrivals[0].plain(), arrivals[1].plain(), departures[0].plain())
+  }
+
   if departures.is_empty() or arrivals.is_empty() { return unmatched_cost }
 
   length_error = departures.sum(each => each.length) - arrivals.sum(each => each.length)
