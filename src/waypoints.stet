@@ -1,7 +1,16 @@
 // Finds cells of the alignment table that every cheapest path goes through, by looking only at the
 // events nearby. The parts of the table between such waypoints can be aligned separately, and their
 // alignments laid end to end are exactly the whole table's.
-import ./band { Partners, find_partners }
+part proofs/waypoints
+
+import ./band {
+  Partners, are_partners, band_loses_nothing, band_moves_forward, columns_bound_the_band,
+  find_partners, is_early, is_in_band, is_late, last_band_move, partners_move_forward,
+}
+import ./cheapest {
+  PlainTable, can_skip, moves_agree, no_detour_is_cheaper, no_move_is_cheaper, starts_at_zero,
+  table_of,
+}
 import ./pairing { Move, Reach, Shadow, cost_of, unmatched_cost }
 
 // The cell for the first `departure` departures and the first `arrival` arrivals.
@@ -13,6 +22,21 @@ pub fn Waypoint.is_up_to(self, later: Waypoint) -> Bool {
   @departure <= later.departure and @arrival <= later.arrival
 }
 
+// Where a table lies within a larger one.
+pub spec data Placement { table: PlainTable, top: Int, left: Int }
+
+// Whatever events come before and after those of `window`, nothing is lost by going through this
+// cell of it.
+pub spec fn is_waypoint(window: PlainTable, row: Int, column: Int) -> Bool {
+  opaque
+
+  window.has_cell(row, column) and every place: Placement {
+    if place.table.is_ordered() and window.is_part_of(place.table, place.top, place.left) {
+      place.table.total_via(place.top + row, place.left + column) == place.table.total()
+    }
+  }
+}
+
 // A waypoint is in the middle of a run of pairs, with at least this many on either side.
 const min_depth = 8
 
@@ -20,22 +44,32 @@ const min_depth = 8
 const unreached = 1 << 40
 
 // Some of a section's shadows, in order, with none left out between them.
-type Window { departures: [Shadow], arrivals: [Shadow], partners: List<Partners> }
-  claim @partners.size == @departures.size
-  claim every partners in @partners { partners.end <= @arrivals.size }
+type Window {
+  departures: [Shadow],
+  arrivals: [Shadow],
+  partners: List<Partners>,
+  table: ProofOnly<PlainTable>,
+}
+  claim @table == table_of(@departures, @arrivals, @table.reach)
+  claim @table.is_ordered() and are_partners(@partners, @table)
 
 // Returns none if it finds no waypoint among these shadows.
 pub fn find_waypoint(departures: [Shadow], arrivals: [Shadow], reach: Reach) -> Waypoint? {
+  spec table = table_of(departures, arrivals, reach)
+  proved require table.is_ordered()
   claim if result is some(cell) {
-    cell.departure <= departures.size and cell.arrival <= arrivals.size
+    table.has_cell(cell.departure, cell.arrival)
+      and is_waypoint(table, cell.departure, cell.arrival)
   }
 
-  window = Window { departures, arrivals, partners: find_partners(departures, arrivals, reach) }
+  partners_of = find_partners(departures, arrivals, reach)
+  window = Window { departures, arrivals, partners: partners_of, table: proof_only(table) }
 
   // Follow a run of likely pairs until it's long enough. These guesses don't have to be right.
   var column: Size = 0, run: Size = 0, depth: Size = 0
   for row, partners in window.partners {
-    invariant column <= arrivals.size
+    invariant run == 0 or (depth >= min_depth and run < 2 * depth)
+    invariant every i in row - run..row { table.can_pair(i, i + column - row) }
 
     if run == 0 or not window.is_likely(row, column) {
       column = window.likeliest_partner(row) else {
@@ -58,11 +92,15 @@ pub fn find_waypoint(departures: [Shadow], arrivals: [Shadow], reach: Reach) -> 
 }
 
 inline fn Window.can_pair(self, departure: Int, arrival: Int) -> Bool {
+  claim result == @table.can_pair(departure, arrival)
+
   @partners[departure].first <= arrival < @partners[departure].end
 }
 
 // The cost of a move that ends at this cell.
 inline fn Window.cost(self, move: Move, row: Int, column: Int) -> Int {
+  claim result == @table.cost(move, row, column)
+
   cost_of(@departures[row - move.departures..row], @arrivals[column - move.arrivals..column])
 }
 
@@ -71,6 +109,8 @@ fn Window.is_likely(self, departure: Size, arrival: Size) -> Bool {
 }
 
 fn Window.likeliest_partner(self, departure: Size) -> Size? {
+  claim if result is some(arrival) { @table.can_pair(departure, arrival) }
+
   var best: Size? = none, least = Int.max_value()
   for arrival in Int(@partners[departure].first)..Int(@partners[departure].end) {
     cost = @cost(:pair, departure + 1, arrival + 1)
@@ -80,36 +120,63 @@ fn Window.likeliest_partner(self, departure: Size) -> Size? {
   best
 }
 
-// `cell` has to have `depth` possible pairs on either side of it, along one line of the table.
-//
-// Every path through the band has a cell in the first two rows of that run, and one in the last
-// two.
-// Between them it could be rerouted: by unmatched moves to the line, along the run through `cell`,
-// and by unmatched moves back. If that's cheaper than any way around `cell`, then no cheapest path
-// goes around it, whatever lies outside these rows.
+// Every path through the band has a cell in the first two rows of the run, and one in the last two.
+// Between them it could be rerouted: by unmatched moves to the run's line, along that through
+// `cell`, and by unmatched moves back. If that's cheaper than any way around `cell`, then no
+// cheapest path goes around it, whatever lies outside these rows.
 fn Window.is_unavoidable(self, cell: Waypoint, depth: Size) -> Bool {
+  spec run = Run { window: @table, row: cell.departure, column: cell.arrival, depth }
+  proved require run.is_possible()
+  claim if result { is_waypoint(@table, cell.departure, cell.arrival) }
+
   (top, bottom) = (cell.departure - depth, cell.departure + depth)
   if top < 1 or bottom >= @departures.size { return false }
 
   // The band might go on past the window's first or last arrival.
   if @partners[top - 1].first == 0 or @partners[bottom].end == @arrivals.size { return false }
 
+  prove run.is_enclosed()
   line = cell.arrival - cell.departure
   var run_cost = 0
-  for row in top + 1..=bottom { run_cost += @cost(:pair, row, row + line) }
+  for row in top..bottom {
+    invariant run_cost == run.cost_to(row)
+
+    run_cost += @cost(:pair, row + 1, row + 1 + line)
+  }
 
   // For each row, and each column's offset from the line, this has the least that a path around
   // `cell` can cost so far, less the cost of getting from where it started to the line.
   width = 2 * depth + 1
   var around = List.filled((2 * depth + 3) * width, unreached)
-  for row in top..=bottom {
-    for column in Int(@partners[row - 1].first)..=Int(@partners[row].end) {
+  proof nothing_is_filled(run, around)
+  for row in top..bottom + 1 {
+    invariant run.is_filled_to(around, row, 0)
+
+    (first, end) = (Int(@partners[row - 1].first), Int(@partners[row].end) + 1)
+    prove every column in 0..=@arrivals.size {
+      is_in_band(@table, row, column) == (first <= column < end)
+    } by {
+      columns_bound_the_band(@partners, @table, row, column)
+    }
+
+    proof {
+      partners_move_forward(@partners, @table, row - 1, row)
+      passes_over(run, around, row, 0, row, first)
+    }
+
+    for column in first..end {
+      invariant run.is_filled_to(around, row, column)
+
       offset = column - row - line
       if offset.abs() >= depth { return false }
-      if offset == 0 and row == cell.departure { continue }
+      if offset == 0 and row == cell.departure {
+        proof passes_over(run, around, row, column, row, column + 1)
+        continue
+      }
 
       at = (row - top + 2) * width + depth + offset
       (above, left, diagonal) = (at - width + 1, at - 1, at - width)
+      proof neighbors_are_filled(run, around, row, column, at)
       detour = unmatched_cost * offset.abs()
       var least = min(around[above], around[left]) + unmatched_cost
       if row <= top + 1 { least = min(least, -detour) }
@@ -124,10 +191,15 @@ fn Window.is_unavoidable(self, cell: Waypoint, depth: Size) -> Bool {
         }
       }
 
+      prove least == run.around(row, column) by { unfold run.around(row, column) }
       if row >= bottom - 1 and least <= run_cost + detour { return false }
+      proof one_more_is_filled(run, around, row, column, at)
       around[at] = least
     }
+
+    proof passes_over(run, around, row, end, row + 1, 0)
   }
 
+  proof no_way_around(run, around)
   true
 }
