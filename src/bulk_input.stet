@@ -202,6 +202,7 @@ pub type BulkReader {
   first_line: Size = 2,
 }
   claim are_whole(@sensors)
+  claim every k in 1..@jobs.size { @jobs[k] is :events(_) }
 
 // Here and below, `read_at` reads from the events file, as `read_from_bytes` does from memory.
 pub fn BulkReader.new<E>(
@@ -228,6 +229,9 @@ pub fn BulkReader.empty_conveyor(self) -> Conveyor {
   Conveyor { sensors: @sensors }
 }
 
+// The speeds come first, so no belt changes after this.
+pub spec fn BulkReader.has_begun(self) -> Bool { @done > 0 }
+
 pub fn BulkReader.is_done(self) -> Bool { @done >= @jobs.size }
 
 pub fn BulkReader.read_all<E: Copy>(
@@ -249,10 +253,13 @@ pub fn BulkReader.read_round<E: Copy>(
   read_at: concurrent fn(Int, edit [u8]) -> Int fails E,
 ) {
   claim if succeeds { conveyor.goes_on_from(old conveyor) }
+  claim if succeeds and (old self).has_begun() { conveyor.adds_to(old conveyor) }
+  claim if succeeds { @has_begun() or (old self).is_done() }
 
   logs = @read_jobs(@sizes.round, edit conveyor, read_at)
   for place, log in take logs {
     invariant conveyor.goes_on_from(old conveyor)
+    invariant if (old self).has_begun() { conveyor.adds_to(old conveyor) }
 
     if not conveyor.sensors[place].add_events(log) { fail Declined {} }
   }
@@ -271,10 +278,17 @@ fn BulkReader.read_jobs<E: Copy>(
 
   claim if succeeds { conveyor.goes_on_from(old conveyor) }
 
+  claim if succeeds and (old self).has_begun() { conveyor.adds_to(old conveyor) }
+  claim if succeeds { @has_begun() or (old self).is_done() or count == 0 }
+
   results = cores.map(@jobs[@done..].first_items(count), job => match job {
     :speeds => Found.belts(read_belts(@speeds_csv, @sensors, @layout.places, @sizes))
     :events(stripe) => Found.events(read_events(@layout, stripe, @sizes, read_at))
   })
+
+  prove if @has_begun() {
+    every found in results { found is :events(_) }
+  }
 
   @done += results.size
   var logs = List.filled(conveyor.sensors.size, EventLog.new())
@@ -282,6 +296,8 @@ fn BulkReader.read_jobs<E: Copy>(
     invariant every log in logs { log.forgotten() == 0 }
 
     invariant conveyor.goes_on_from(old conveyor)
+
+    invariant if (old self).has_begun() { conveyor.adds_to(old conveyor) }
 
     match take found {
       :belts(belts) => for place, belt in take belts {

@@ -32,6 +32,18 @@ pub spec fn Sensor.goes_on_from(self, earlier: Sensor) -> Bool {
     and @events.forgotten() == earlier.events.forgotten()
 }
 
+// It has all of the other's events, and measures them the same way.
+pub spec fn Sensor.adds_to(self, earlier: Sensor) -> Bool {
+  @position == earlier.position
+    and @belt == earlier.belt
+    and earlier.events.history.is_prefix_of(@events.history)
+}
+
+pub spec fn Conveyor.adds_to(self, earlier: Conveyor) -> Bool {
+  @sensors.size == earlier.sensors.size
+    and every s in 0..@sensors.size { @sensors[s].adds_to(earlier.sensors[s]) }
+}
+
 pub spec fn Conveyor.goes_on_from(self, earlier: Conveyor) -> Bool {
   @sensors.size == earlier.sensors.size
     and every s in 0..@sensors.size { @sensors[s].goes_on_from(earlier.sensors[s]) }

@@ -11,7 +11,7 @@ import ./journeys_report { JourneysReport, journeys_header }
 import ./pieces { cut_into_pieces }
 import ./ranking { tally_sections, tally_while_reading }
 import ./ranking_report { ranking_table }
-import ./section { Settings, sections_of }
+import ./section { Piece, Settings, sections_of }
 import ./tracking { track }
 import ./units { Distance }
 
@@ -144,6 +144,11 @@ fn print(text: [u8]) {
 
 fn print_entries(conveyor: Conveyor, settings: Settings) {
   proved require are_whole(conveyor.sensors)
+
+  // The parts that it prints are the sections' pieces, each once and in order.
+  claim before print_in_order<Piece>(_, parts, _) {
+    last cut_into_pieces returned pieces and parts == pieces.flat_map(own => own)
+  }
 
   sections = sections_of(conveyor, settings)
   print_in_order(

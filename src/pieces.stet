@@ -2,10 +2,13 @@
 part proofs/pieces
 
 import parallel
-import ./alignment { Alignment }
-import ./section { Piece, Section }
+import ./alignment { Alignment, are_priced }
+import ./cheapest { PlainTable, corners_agree, parts_are_ordered, starts_at_zero, table_of }
+import ./section { Piece, Section, table_is_ordered }
 import ./shadows { arrival_shadows, departure_shadows }
-import ./waypoints { Waypoint, find_waypoint, first_cell }
+import ./waypoints {
+  Waypoint, cost_after, cut_stays, find_waypoint, first_cell, is_cut, waypoint_stays,
+}
 
 // A waypoint is looked for once in this many departures.
 pub const usual_spacing = 4096
@@ -38,8 +41,14 @@ pub proof fn lead_on(
   claim lead(first + second, section, start, end)
 }
 
+pub spec fn are_cut_from(pieces: [Piece], table: PlainTable, is_complete: Bool) -> Bool {
+  every k in 0..pieces.size { pieces[k].is_cut_from(table, is_complete) }
+}
+
+// They make up the whole section, and meet only at waypoints.
 pub spec fn cover(pieces: [Piece], section: Section) -> Bool {
   lead(pieces, section.index, first_cell, section.last_cell())
+    and are_cut_from(pieces, section.table(), true)
 }
 
 // `pieces` has a list for each section.
@@ -71,6 +80,31 @@ pub proof fn each_event_is_used_once(section: Section, pieces: [Piece], alignmen
   }
 
   prove every k in 0..pieces.size { pieces[k].is_used_up_by(alignments[k]) }
+}
+
+// And their entries cost exactly what the section's plain table says that the cheapest do.
+pub proof fn costs_are_the_plain_tables(
+  section: Section,
+  pieces: [Piece],
+  alignments: [Alignment],
+) {
+  require cover(pieces, section), alignments.size == pieces.size
+  require section.remembers(first_cell)
+  require every k in 0..pieces.size {
+    section.examine(pieces[k]) returns _ and section.examine(pieces[k]).alignment == alignments[k]
+  }
+
+  claim every k in 0..pieces.size {
+    are_priced(alignments[k].spans, alignments[k].costs, pieces[k].table(section.table()))
+  }
+
+  claim alignments.sum(alignment => alignment.cost()) == section.table().total()
+
+  table = section.table()
+  prove every k in 0..pieces.size { pieces[k].is_solved_by(alignments[k], table) }
+  costs_add_up(section, pieces, alignments, pieces.size)
+  corners_agree(table.after(0, 0), table, table.rows(), table.columns())
+  starts_at_zero(table.after(table.rows(), table.columns()))
 }
 
 // Returns each section's pieces, in order. A section that has no waypoints is one piece.
@@ -135,6 +169,7 @@ pub fn pieces_after(
   require spacing > 0
   proved require start.is_up_to(section.last_cell()), section.remembers(start)
   claim lead(result, section.index, start, end_of(result, result.size, start))
+  claim are_cut_from(result, section.table(), is_complete)
   claim every piece in result { start.is_up_to(piece.start) }
   claim end_of(result, result.size, start).is_up_to(section.last_cell())
   claim if is_complete { end_of(result, result.size, start) == section.last_cell() }
@@ -148,15 +183,20 @@ pub fn pieces_after(
     invariant cuts.size > 0 and cuts[0] == start
     invariant every cut in cuts { start.is_up_to(cut) and cut.is_up_to(section.last_cell()) }
 
+    invariant every k in 1..cuts.size { is_cut(section.table(), cuts[k - 1], cuts[k], false) }
+
+    // A waypoint holds for any table that has all of the events that were searched for it.
     latest = cuts[cuts.size - 1]
-    if candidate is some(cut) and cut.departure > latest.departure and latest.is_up_to(cut) {
-      cuts.push(cut)
+    if candidate is some(found) and latest.is_up_to(found.corner) {
+      proof cut_stays(section.table(), found.corner, found.cut, section.table(), latest)
+      cuts.push(found.cut)
     }
   }
 
   // A piece has two halves, and the last one's second half may be empty.
   if is_complete { cuts.grow_by(1 + cuts.size % 2, section.last_cell()) }
 
+  prove every k in 1..cuts.size { is_cut(section.table(), cuts[k - 1], cuts[k], is_complete) }
   List.filled_by((cuts.size - 1) / 2, at => Piece {
     section: section.index,
     start: cuts[2 * at],
@@ -165,10 +205,13 @@ pub fn pieces_after(
   })
 }
 
+// `cut` was found among the events after `corner`.
+type Candidate { corner: Waypoint, cut: Waypoint }
+
 // Looks for a waypoint soon after this departure, and at no arrival before `first_arrival`.
-fn find_near(section: Section, departure: Size, first_arrival: Size) -> Waypoint? {
+fn find_near(section: Section, departure: Size, first_arrival: Size) -> Candidate? {
   proved require section.from.remembers(departure), section.to.remembers(first_arrival)
-  claim if result is some(cut) { cut.is_up_to(section.last_cell()) }
+  claim if result is some(found) { is_cut(section.table(), found.corner, found.cut, false) }
 
   Section { from, to, reach, .. } = section
   departures =
@@ -179,6 +222,27 @@ fn find_near(section: Section, departure: Size, first_arrival: Size) -> Waypoint
   arrival = max(nearest - 1, first_arrival)
   arrivals =
     arrival_shadows(to, arrival, min(arrival + search_size + spare_arrivals, to.events.size))
-  found = try find_waypoint(departures.list(), arrivals.list(), reach)
-  Waypoint { departure: departure + found.departure, arrival: arrival + found.arrival }
+  (departure_list, arrival_list) = (departures.list(), arrivals.list())
+  spec window = table_of(departure_list, arrival_list, reach)
+  prove every i in 0..window.rows() { window.departures[i] == departures.plain()[i] }
+  prove every j in 0..window.columns() { window.arrivals[j] == arrivals.plain()[j] }
+  prove window.is_part_of(section.table(), departure, arrival)
+  proof {
+    table_is_ordered(section)
+    parts_are_ordered(window, section.table(), departure, arrival)
+  }
+
+  found = try find_waypoint(departure_list, arrival_list, reach)
+  proof waypoint_stays(
+    window,
+    found.departure,
+    found.arrival,
+    section.table().after(departure, arrival),
+    0,
+    0,
+  )
+  Candidate {
+    corner: Waypoint { departure, arrival },
+    cut: Waypoint { departure: departure + found.departure, arrival: arrival + found.arrival },
+  }
 }

@@ -2,10 +2,14 @@
 import parallel
 import ./alignment { arrivals_before, departures_before, pairings_in }
 import ./bulk_input { BulkReader }
+import ./cheapest { PlainTable }
 import ./conveyor { Conveyor, are_whole }
 import ./median { Lags }
-import ./pieces { by_section, cover, end_of, lead, lead_on, pieces_after, usual_spacing }
+import ./pieces {
+  are_cut_from, by_section, cover, cuts_stay, end_of, lead, lead_on, pieces_after, usual_spacing,
+}
 import ./section { Outcome, Piece, Section, Settings, sections_of }
+import ./shadows { table_between, table_grows }
 import ./units { Meters }
 import ./waypoints { Waypoint, first_cell }
 
@@ -220,9 +224,12 @@ pub fn tally_while_reading<E: Copy>(
 
   var conveyor = reader.empty_conveyor(), tallier = Tallier.new(conveyor, settings, spacing)
   while not reader.is_done() {
-    invariant tallier.is_within(conveyor)
+    invariant tallier.is_within(conveyor) and tallier.has_cut(conveyor, false)
+    invariant reader.has_begun() or tallier.is_new()
 
+    spec before = conveyor
     reader.read_round(edit conveyor, read_at)
+    proof keeps_its_cuts(tallier, before, conveyor)
     tallier.catch_up(edit conveyor)
   }
 
@@ -243,9 +250,47 @@ spec fn Tallier.is_within(self, conveyor: Conveyor) -> Bool {
   }
 }
 
+spec fn Tallier.is_new(self) -> Bool {
+  every s in 0..@sections.size { @sections[s].tallied.size == 0 }
+}
+
+spec fn Tallier.table(self, conveyor: Conveyor, section: Int) -> PlainTable {
+  require 0 <= section < conveyor.sensors.size - 1
+
+  table_between(conveyor.sensors[section], conveyor.sensors[section + 1], @settings.reach.units)
+}
+
+// The pieces that it has tallied meet only at waypoints.
+spec fn Tallier.has_cut(self, conveyor: Conveyor, is_complete: Bool) -> Bool {
+  @sections.size == conveyor.sensors.size - 1 and every s in 0..@sections.size {
+    are_cut_from(@sections[s].tallied, @table(conveyor, s), is_complete)
+  }
+}
+
+proof fn keeps_its_cuts(tallier: Tallier, before: Conveyor, after: Conveyor) {
+  require tallier.has_cut(before, false), after.sensors.size == before.sensors.size
+  require tallier.is_new() or after.adds_to(before)
+  claim tallier.has_cut(after, false)
+
+  if not tallier.is_new() {
+    prove every s in 0..tallier.sections.size {
+      are_cut_from(tallier.sections[s].tallied, tallier.table(after, s), false)
+    } by {
+      table_grows(
+        before.sensors[s],
+        before.sensors[s + 1],
+        after.sensors[s],
+        after.sensors[s + 1],
+        tallier.settings.reach.units,
+      )
+      cuts_stay(tallier.sections[s].tallied, tallier.table(before, s), tallier.table(after, s))
+    }
+  }
+}
+
 fn Tallier.new(conveyor: Conveyor, settings: Settings, spacing: Size) -> Tallier {
   proved require are_whole(conveyor.sensors)
-  claim result.is_within(conveyor)
+  claim result.is_within(conveyor) and result.is_new()
 
   var sections = List<Progress>()
   for section in 0..conveyor.sensors.size - 1 { sections.push(Progress { section }) }
@@ -254,12 +299,12 @@ fn Tallier.new(conveyor: Conveyor, settings: Settings, spacing: Size) -> Tallier
 
 // Tallies what no later event can change, and has the logs forget the events that it's done with.
 fn Tallier.catch_up(edit self, edit conveyor: Conveyor) {
-  proved require @is_within(conveyor)
-  claim @is_within(conveyor)
+  proved require @is_within(conveyor), @has_cut(conveyor, false)
+  claim @is_within(conveyor) and @has_cut(conveyor, false)
 
   @advance(conveyor, is_complete: false)
   for place in 0..conveyor.sensors.size {
-    invariant @is_within(conveyor)
+    invariant @is_within(conveyor) and conveyor.adds_to(old conveyor)
 
     edit sensor = conveyor.sensors[place]
     departures_done = @sections.get(place)?.reached.departure else sensor.events.size
@@ -268,10 +313,12 @@ fn Tallier.catch_up(edit self, edit conveyor: Conveyor) {
     // A shadow's gap is measured from the event before it.
     sensor.forget_before(min(departures_done, arrivals_done) - 1)
   }
+
+  proof keeps_its_cuts(self, old conveyor, conveyor)
 }
 
 fn Tallier.finish(take self, conveyor: Conveyor) -> List<Tally> {
-  proved require @is_within(conveyor)
+  proved require @is_within(conveyor), @has_cut(conveyor, false)
   claim account_for(result, conveyor)
 
   @advance(conveyor, is_complete: true)
@@ -280,8 +327,8 @@ fn Tallier.finish(take self, conveyor: Conveyor) -> List<Tally> {
 }
 
 fn Tallier.advance(edit self, conveyor: Conveyor, is_complete: Bool) {
-  proved require @is_within(conveyor)
-  claim @is_within(conveyor)
+  proved require @is_within(conveyor), @has_cut(conveyor, false)
+  claim @is_within(conveyor) and @has_cut(conveyor, is_complete)
   claim if is_complete {
     every s in 0..@sections.size {
       @sections[s].reached.departure == conveyor.sensors[s].events.size
@@ -304,11 +351,16 @@ fn Tallier.advance(edit self, conveyor: Conveyor, is_complete: Bool) {
   )
 
   spec before = @sections
+  prove every s in 0..sections.size {
+    are_cut_from(before[s].tallied + pieces[s], @table(conveyor, s), is_complete)
+  }
+
   for s, section in sections {
     invariant @sections.size == sections.size
     invariant every t in s..sections.size { identical(@sections[t], before[t]) }
     invariant every t in 0..s {
       @sections[t].section == t
+        and @sections[t].tallied == before[t].tallied + pieces[t]
         and before[t].reached.is_up_to(@sections[t].reached)
         and @sections[t].reached == end_of(pieces[t], pieces[t].size, before[t].reached)
     }
@@ -330,6 +382,7 @@ fn Progress.is_due(self, section: Section) -> Bool {
 fn Progress.next_pieces(self, section: Section, spacing: Size, is_complete: Bool) -> List<Piece> {
   proved require @reached.is_up_to(section.last_cell()), section.remembers(@reached)
   claim lead(result, section.index, @reached, end_of(result, result.size, @reached))
+  claim are_cut_from(result, section.table(), is_complete)
   claim every piece in result { @reached.is_up_to(piece.start) }
   claim end_of(result, result.size, @reached).is_up_to(section.last_cell())
   claim if is_complete { end_of(result, result.size, @reached) == section.last_cell() }

@@ -2,17 +2,18 @@
 part proofs/section
 
 import ./alignment {
-  Alignment, Span, align, goes_forward, left_before, is_path, pairings_in, uses_arrival,
+  Alignment, Span, align, are_priced, goes_forward, left_before, is_path, pairings_in, uses_arrival,
   uses_departure,
 }
+import ./cheapest { PlainTable, parts_are_ordered }
 import ./conveyor { Conveyor, Sensor }
 import ./pairing { Reach, longest_length }
 import ./shadows {
-  Shadows, arrival_shadows, arrivals_of, departure_shadows, departures_of, shadows_are_in_order,
-  time_of_leaving,
+  Shadows, arrival_shadows, arrivals_of, departure_shadows, departures_of, plain_table,
+  table_between, shadows_are_in_order, time_of_leaving,
 }
 import ./units { Distance, Time }
-import ./waypoints { Waypoint }
+import ./waypoints { Waypoint, cost_after, is_cut, parts_add_up, rest_splits }
 
 // `reach` is the farthest that a bag can be from where it's due and still be recognized.
 // `tolerance` is the farthest that it can be without having slipped, and the most that its length
@@ -134,6 +135,30 @@ pub spec fn Section.remembers(self, cell: Waypoint) -> Bool {
   @from.remembers(cell.departure) and @to.remembers(cell.arrival)
 }
 
+pub spec fn Section.table(self) -> PlainTable { table_between(@from, @to, @reach) }
+
+pub proof fn table_is_ordered(section: Section) {
+  claim section.table().is_ordered()
+
+  shadows_are_in_order(section.from, section.to)
+}
+
+// The piece's share of its section's table.
+pub spec fn Piece.table(self, whole: PlainTable) -> PlainTable {
+  whole.part(@start.departure, @start.arrival, @end.departure, @end.arrival)
+}
+
+pub spec fn Piece.is_cut_from(self, table: PlainTable, is_complete: Bool) -> Bool {
+  is_cut(table, @start, @middle, is_complete) and is_cut(table, @middle, @end, is_complete)
+}
+
+// The alignment has only possible entries at their plain costs, and takes just that much off the
+// least that the rest of the table can cost.
+pub spec fn Piece.is_solved_by(self, alignment: Alignment, table: PlainTable) -> Bool {
+  are_priced(alignment.spans, alignment.costs, @table(table))
+    and alignment.cost() == cost_after(table, @start) - cost_after(table, @end)
+}
+
 pub fn Section.last_cell(self) -> Waypoint {
   Waypoint { departure: @from.events.size, arrival: @to.events.size }
 }
@@ -167,6 +192,7 @@ spec fn Section.bags_arrive_after_leaving(self, piece: Piece, span: Span) -> Boo
 pub fn Section.examine(self, piece: Piece) -> Findings {
   proved require @remembers(piece.start)
   claim piece.is_used_up_by(result.alignment)
+  claim if piece.is_cut_from(@table(), true) { piece.is_solved_by(result.alignment, @table()) }
   claim is_path(result.alignment.spans, piece.rows(), piece.columns())
   claim result.alignment.lags.size == pairings_in(result.alignment.spans)
 
@@ -181,9 +207,10 @@ pub fn Section.examine(self, piece: Piece) -> Findings {
     arrival: middle.arrival - start.arrival,
   }
 
-  proof shadows_are_in_order(@from, @to)
+  proof shadows_make_table(self, piece, departures, arrivals)
   alignment = align(departures, arrivals, @reach, halfway)
   proof uses_up(piece, alignment)
+  proof if piece.is_cut_from(@table(), true) { halves_are_enough(self, piece) }
   prove every span in alignment.spans { @bags_arrive_after_leaving(piece, span) } by {
     span_goes_forward(self, piece, departures, arrivals, span)
   }

@@ -75,6 +75,35 @@ pub spec fn arrivals_of(to: Sensor) -> [PlainShadow] {
   range_list(0, to.events.size).map(j => shadow_of(to, to, j, to.events.history[j].blocked))
 }
 
+// The table of a whole section.
+pub spec fn table_between(from: Sensor, to: Sensor, reach: Int) -> PlainTable {
+  PlainTable { departures: departures_of(from, to), arrivals: arrivals_of(to), reach }
+}
+
+// Later events only add to it.
+pub proof fn table_grows(
+  from: Sensor,
+  to: Sensor,
+  later_from: Sensor,
+  later_to: Sensor,
+  reach: Int,
+) {
+  require later_from.adds_to(from), later_to.adds_to(to)
+  claim table_between(from, to, reach).is_part_of(table_between(later_from, later_to, reach), 0, 0)
+
+  prove every i in 0..from.events.size {
+    departures_of(from, to)[i] == departures_of(later_from, later_to)[i]
+  } by {
+    prove from.events.history[i] == later_from.events.history[i]
+    prove i == 0 or from.events.history[i - 1] == later_from.events.history[i - 1]
+  }
+
+  prove every j in 0..to.events.size { arrivals_of(to)[j] == arrivals_of(later_to)[j] } by {
+    prove to.events.history[j] == later_to.events.history[j]
+    prove j == 0 or to.events.history[j - 1] == later_to.events.history[j - 1]
+  }
+}
+
 pub proof fn shadows_are_in_order(from: Sensor, to: Sensor) {
   claim are_in_order(departures_of(from, to)) and are_in_order(arrivals_of(to))
 

@@ -8,8 +8,8 @@ import ./band {
   find_partners, is_early, is_in_band, is_late, last_band_move, partners_move_forward,
 }
 import ./cheapest {
-  PlainTable, can_skip, moves_agree, no_detour_is_cheaper, no_move_is_cheaper, starts_at_zero,
-  table_of,
+  PlainTable, can_skip, corners_agree, moves_agree, no_detour_is_cheaper, no_move_is_cheaper,
+  parts_are_ordered, starts_at_zero, table_of,
 }
 import ./pairing { Move, Reach, Shadow, cost_of, unmatched_cost }
 
@@ -35,6 +35,24 @@ pub spec fn is_waypoint(window: PlainTable, row: Int, column: Int) -> Bool {
       place.table.total_via(place.top + row, place.left + column) == place.table.total()
     }
   }
+}
+
+// `end` is a waypoint of what follows `start`. If the table is complete, its last cell will do too.
+pub spec fn is_cut(table: PlainTable, start: Waypoint, end: Waypoint, is_complete: Bool) -> Bool {
+  rest = table.after(start.departure, start.arrival)
+  start.is_up_to(end)
+    and table.has_cell(end.departure, end.arrival)
+    and ((is_complete and end.departure == table.rows() and end.arrival == table.columns())
+      or is_waypoint(rest, end.departure - start.departure, end.arrival - start.arrival))
+}
+
+// The least that the events between two cells can cost, and those after one.
+pub spec fn cost_between(table: PlainTable, start: Waypoint, end: Waypoint) -> Int {
+  table.part(start.departure, start.arrival, end.departure, end.arrival).total()
+}
+
+pub spec fn cost_after(table: PlainTable, cell: Waypoint) -> Int {
+  table.after(cell.departure, cell.arrival).total()
 }
 
 // A waypoint is in the middle of a run of pairs, with at least this many on either side.

@@ -34,3 +34,25 @@ proof fn arrival_is_used_once(
     arrival_is_used_once(section, pieces, alignments, count - 1, index)
   }
 }
+
+proof fn costs_add_up(section: Section, pieces: [Piece], alignments: [Alignment], count: Int) {
+  spec table = section.table()
+
+  require cover(pieces, section), alignments.size == pieces.size, 0 <= count <= pieces.size
+  require every k in 0..pieces.size { pieces[k].is_solved_by(alignments[k], table) }
+
+  claim alignments[..count].sum(alignment => alignment.cost())
+    == cost_after(table, first_cell) - cost_after(table, end_of(pieces, count, first_cell))
+
+  if count > 0 { costs_add_up(section, pieces, alignments, count - 1) }
+}
+
+pub proof fn cuts_stay(pieces: [Piece], table: PlainTable, larger: PlainTable) {
+  require are_cut_from(pieces, table, false), table.is_part_of(larger, 0, 0)
+  claim are_cut_from(pieces, larger, false)
+
+  prove every k in 0..pieces.size { pieces[k].is_cut_from(larger, false) } by {
+    cut_stays(table, pieces[k].start, pieces[k].middle, larger, pieces[k].start)
+    cut_stays(table, pieces[k].middle, pieces[k].end, larger, pieces[k].middle)
+  }
+}

@@ -72,3 +72,37 @@ proof fn span_goes_forward(
     )
   }
 }
+
+proof fn shadows_make_table(
+  section: Section,
+  piece: Piece,
+  departures: Shadows,
+  arrivals: Shadows,
+) {
+  require section.has_shadows(piece, departures, arrivals)
+
+  spec table = piece.table(section.table())
+  claim plain_table(departures, arrivals, section.reach) == table and table.is_ordered()
+
+  table_is_ordered(section)
+  parts_are_ordered(table, section.table(), piece.start.departure, piece.start.arrival)
+  prove table.departures == departures.plain() and table.arrivals == arrivals.plain()
+}
+
+proof fn halves_are_enough(section: Section, piece: Piece) {
+  require piece.is_cut_from(section.table(), true)
+
+  spec table = piece.table(section.table())
+  spec share = cost_after(section.table(), piece.start) - cost_after(section.table(), piece.end)
+  claim table.total() >= share
+  claim table.total_via(
+    piece.middle.departure - piece.start.departure,
+    piece.middle.arrival - piece.start.arrival,
+  ) == share
+
+  table_is_ordered(section)
+  parts_add_up(section.table(), piece.start, piece.middle, piece.end)
+  rest_splits(section.table(), piece.start, piece.middle, section.last_cell())
+  rest_splits(section.table(), piece.middle, piece.end, section.last_cell())
+  rest_splits(section.table(), piece.start, piece.end, section.last_cell())
+}

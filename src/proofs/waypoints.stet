@@ -535,3 +535,61 @@ pub proof fn waypoint_stays(
 
   unfold is_waypoint(larger, top + row, left + column)
 }
+
+// Within the table from `start` to `end`, the way through `middle` is made of the two parts.
+pub proof fn parts_add_up(table: PlainTable, start: Waypoint, middle: Waypoint, end: Waypoint) {
+  require start.is_up_to(middle), middle.is_up_to(end), table.has_cell(end.departure, end.arrival)
+
+  spec both = table.part(start.departure, start.arrival, end.departure, end.arrival)
+  spec row = middle.departure - start.departure
+  spec column = middle.arrival - start.arrival
+  claim both.total_via(row, column)
+    == cost_between(table, start, middle) + cost_between(table, middle, end)
+
+  first = table.part(start.departure, start.arrival, middle.departure, middle.arrival)
+  second = table.part(middle.departure, middle.arrival, end.departure, end.arrival)
+  corners_agree(first, both, row, column)
+  corners_agree(second, both.after(row, column), second.rows(), second.columns())
+}
+
+// The rest of a table costs at most what its next part and the rest of that do, and at a cut, just
+// that.
+pub proof fn rest_splits(table: PlainTable, start: Waypoint, end: Waypoint, last: Waypoint) {
+  require table.is_ordered(), start.is_up_to(end), end.is_up_to(last)
+  require last.departure == table.rows(), last.arrival == table.columns()
+
+  spec both = cost_between(table, start, end) + cost_after(table, end)
+  claim cost_after(table, start) <= both
+  claim if is_cut(table, start, end, true) { cost_after(table, start) == both }
+
+  rest = table.after(start.departure, start.arrival)
+  (row, column) = (end.departure - start.departure, end.arrival - start.arrival)
+  parts_add_up(table, start, end, last)
+  no_detour_is_cheaper(rest, row, column)
+  starts_at_zero(rest.after(row, column))
+  parts_are_ordered(rest, table, start.departure, start.arrival)
+  if is_waypoint(rest, row, column) {
+    waypoint_holds(rest, row, column, Placement { table: rest, top: 0, left: 0 })
+  }
+}
+
+// A cut stays one if the table grows, or if it's taken from an earlier start.
+pub proof fn cut_stays(
+  table: PlainTable,
+  start: Waypoint,
+  end: Waypoint,
+  larger: PlainTable,
+  earlier: Waypoint,
+) {
+  require is_cut(table, start, end, false), table.is_part_of(larger, 0, 0), earlier.is_up_to(start)
+  claim is_cut(larger, earlier, end, false)
+
+  waypoint_stays(
+    table.after(start.departure, start.arrival),
+    end.departure - start.departure,
+    end.arrival - start.arrival,
+    larger.after(earlier.departure, earlier.arrival),
+    start.departure - earlier.departure,
+    start.arrival - earlier.arrival,
+  )
+}
