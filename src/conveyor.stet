@@ -63,7 +63,11 @@ pub fn Sensor.set_events(edit self, take events: EventLog) {
 pub fn Sensor.add_events(edit self, take later: EventLog) -> Bool {
   proved require later.forgotten() == 0
   claim @goes_on_from(old self) and identical(@belt, old @belt)
-  claim if result { @events.history == old @events.history + (old later).history }
+  spec both = old @events.history + (old later).history
+  claim result == in_order_from(both, 0)
+  claim @events.history == if result { both } else { old @events.history }
+
+  prove every i in 0..later.size { both[@events.size + i] == later.history[i] }
 
   if not later.is_in_order() { return false }
   if @events.end() is some(end) and later.start is some(start) and start < end { return false }

@@ -136,9 +136,26 @@ pub fn give_events(edit sensors: [Sensor], take logs: List<EventLog>) {
   require logs.size == sensors.size
   claim if succeeds { are_whole(sensors) }
 
-  logs.parallel_each((_, edit log) => sort_events(edit log))
+  claim if succeeds {
+    every s in 0..sensors.size {
+      is_permutation(sensors[s].events.history, (old logs)[s].history)
+    }
+  }
+
+  logs.parallel_each((at, edit log) => {
+    invariant logs.size == sensors.size
+    invariant every s in 0..at { is_permutation(logs[s].history, (old logs)[s].history) }
+    invariant every s in at..logs.size { logs[s].history == (old logs)[s].history }
+
+    sort_events(edit log)
+  })
+
   for place, log in take logs {
     invariant every s in 0..place { sensors[s].events.forgotten() == 0 }
+
+    invariant every s in 0..place {
+      is_permutation(sensors[s].events.history, (old logs)[s].history)
+    }
 
     if not log.is_whole() { panic("no event has been forgotten yet") }
     if not log.is_in_order() { fail overlap_error(log.events()) }
