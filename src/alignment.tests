@@ -65,3 +65,24 @@ test "a sensor that saw nothing leaves the other's events unmatched" {
   expect align(empty, one, 5000).spans
     == [Span { move: :appear, departure: 0, arrival: 0, count: 1 }]
 }
+
+// The proofs leave it to the run's own check that the moves are traced back rightly. So this tries
+// every small table whose shadows touch, tie or are at the edge of each other's reach.
+test "every tiny table is aligned as the plain one is" {
+  var rows: List<List<Shadow>> = [[]]
+  for size in 0..3 {
+    for row in rows.filter(shorter => shorter.size == size) {
+      for (step, length) in [(0, 400), (400, 400), (400, 800), (801, 400)] {
+        position = (row.last()?.position else 0) + step
+        rows.push(row + [Shadow { time: size, position, length, gap: 0 }])
+      }
+    }
+  }
+
+  for departures in rows {
+    for seen in rows {
+      arrivals = seen.map(shadow => Shadow { ..shadow, time: shadow.time + 2 })
+      _ = checked_alignment(Problem { departures, arrivals, reach: 800 })
+    }
+  }
+}

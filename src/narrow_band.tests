@@ -45,3 +45,10 @@ test "the longest piece's savings fit in a lane" {
 
   expect cost_in_frames(departures, arrivals, 5000) == departures.size * merge_or_split_cost
 }
+
+test "a longer piece is left to the other way of filling" {
+  extra = each(0, 1)
+  arrivals = row_of_bags(max_events - 1 + extra, 3000, 1)
+  cost = cost_in_frames(row_of_bags(1, 3000, 0), arrivals, 5000)
+  expect cost == if extra == 0 { some((max_events - 2) * unmatched_cost) } else { none }
+}

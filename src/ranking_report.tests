@@ -1,4 +1,5 @@
-import ./bulk_input { BulkReader, Sizes, read_from_bytes }
+import ./bulk_input { BulkReader, Declined, Sizes, read_from_bytes }
+import ./input { read_conveyor }
 import ./plain_reports { plain_tallies }
 import ./printed { small_spacing }
 import ./ranking { tally_sections, tally_while_reading }
@@ -14,33 +15,79 @@ test "each section's counts and median are the plain ones" (seed: Int) {
     == plain_tallies(conveyor, settings)
 }
 
-test "they're the same if they're tallied while the events are read" (
-  seed: Int,
-  is_by_time: Bool,
-  stripe: u8,
-) {
-  whole = traffic(seed, 300)
+const header = "sensor,blocked_s,cleared_s\n"
+
+// Returns the rows of the conveyor's events, a sensor at a time or else in order of time.
+fn event_rows(whole: Conveyor, is_by_time: Bool) -> List<Text> {
   var rows = whole.sensors.flat_map(sensor => {
     sensor.events.events()
       .map(event => (event.blocked, "{sensor.name},{event.blocked},{event.cleared}\n"))
   })
 
   if is_by_time { rows.sort_by(row => row.0) }
-  events = "sensor,blocked_s,cleared_s\n" + rows.map(row => row.1).join("")
-  sensors = "sensor,position_m,speed_m_s\n"
-    + whole.sensors.map(sensor => "{sensor.name},{sensor.position},1\n").join("")
+  rows.map(row => row.1)
+}
 
-  sizes = Sizes { stripe: 200 + 8 * Int(stripe), window: 400, round: 3 }
-  reader = BulkReader.new(sensors, none, events.size, sizes, (at, edit buffer) => {
+fn sensors_csv(whole: Conveyor) -> Text {
+  "sensor,position_m,speed_m_s\n"
+    + whole.sensors.map(sensor => "{sensor.name},{sensor.position},1\n").join("")
+}
+
+fn tally_in_rounds(
+  sensors: Str,
+  events: Str,
+  speeds: Str?,
+  stripe: Size,
+) -> (Conveyor, List<Tally>) {
+  sizes = Sizes { stripe, window: 400, round: 3 }
+  reader = BulkReader.new(sensors, speeds, events.size, sizes, (at, edit buffer) => {
     read_from_bytes(events, at, edit buffer)
   })
 
-  (_, tallies) = tally_while_reading(
+  tally_while_reading(
     reader,
     (at, edit buffer) => read_from_bytes(events, at, edit buffer),
     usual,
     small_spacing,
   )
+}
 
+test "they're the same if they're tallied while the events are read" (
+  seed: Int,
+  is_by_time: Bool,
+  stripe: u8,
+) {
+  whole = traffic(seed, 300)
+  events = header + event_rows(whole, is_by_time).join("")
+  (_, tallies) = tally_in_rounds(sensors_csv(whole), events, none, 200 + 8 * Int(stripe))
   expect tallies == tally_sections(whole, usual, spacing: 1000)
+}
+
+test "even the first round is measured by belts that change speed" (seed: Int) {
+  whole = traffic(seed, 300)
+  (sensors, events) = (sensors_csv(whole), header + event_rows(whole, true).join(""))
+  speeds = "sensor,time_s,speed_m_s\nA,0,1.1\nB,0,1.05\nB,100,0\nB,103,1\n"
+  (_, tallies) = tally_in_rounds(sensors, events, speeds, 2000)
+  expect tallies == tally_sections(read_conveyor(sensors, events, speeds), usual, spacing: 1000)
+}
+
+// The proofs would also hold if nothing were ever forgotten.
+test "ordinary traffic's events are forgotten as they're tallied" {
+  forgetful = List.filled_by(10, seed => {
+    whole = traffic(seed, 300)
+    (conveyor, _) =
+      tally_in_rounds(sensors_csv(whole), header + event_rows(whole, true).join(""), none, 1000)
+    conveyor.sensors.all(sensor => not sensor.events.is_whole())
+  })
+
+  // Some seeds have a fault every few bags, and so no waypoints.
+  expect forgetful.count(has_forgotten => has_forgotten) >= 7
+}
+
+test "an event that's out of order is declined, whichever round it's in" {
+  whole = traffic(1, 60)
+  var rows = event_rows(whole, true)
+  first = rows.remove(0)
+  rows.insert(each(40, 100, rows.size), first)
+  expect tally_in_rounds(sensors_csv(whole), header + rows.join(""), none, 300) fails Declined {}
 }
