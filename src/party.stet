@@ -1,0 +1,385 @@
+// Carries a party of bags through a crossing.
+part of tracking
+
+// A bag's place at a sensor: the event whose shadow it's in, and how many bags are ahead of it
+// there.
+pub spec data Seat { event: Int, rank: Int }
+
+pub spec fn Seat.is_ahead_of(self, other: Seat) -> Bool {
+  @event < other.event or (@event == other.event and @rank < other.rank)
+}
+
+pub spec fn Crossing.has_leaving(self, seat: Seat) -> Bool {
+  0 <= seat.event < @departures() and 0 <= seat.rank < @bags_leaving(seat.event)
+}
+
+pub spec fn Crossing.has_arriving(self, seat: Seat) -> Bool {
+  0 <= seat.event < @arrivals() and 0 <= seat.rank < @bags_arriving(seat.event)
+}
+
+// Where the bag in this seat arrives, or none if it doesn't.
+pub spec fn Crossing.route(self, seat: Seat) -> Seat? {
+  opaque
+
+  route_through(@incidents[@incident_from(seat.event)], seat)
+}
+
+// The incident has to be the first that doesn't end before the seat.
+spec fn route_through(incident: Incident, seat: Seat) -> Seat? {
+  (departure, arrival) = (Int(incident.departure), Int(incident.arrival))
+  if seat.event < departure {
+    return Seat { ..seat, event: seat.event + arrival - departure }
+  }
+
+  match incident.move {
+    :vanish => none
+    :merge if seat.event > departure => Seat {
+      event: arrival,
+      rank: seat.rank + incident.front_seats,
+    }
+    :split if seat.rank >= incident.front_seats => {
+      Seat { event: arrival + 1, rank: seat.rank - incident.front_seats }
+    }
+    :pair | :merge | :split | :appear => Seat { ..seat, event: arrival }
+  }
+}
+
+// One bag at one sensor, as claims describe it. It has no seat once it has failed to arrive.
+pub spec data Traveler { seat: Seat?, outcome: Outcome?, doubt: Doubt? }
+
+// The same bag at the next sensor.
+pub spec fn Crossing.carried(self, traveler: Traveler) -> Traveler {
+  opaque
+
+  claim result.seat == if traveler.seat is some(seat) { @route(seat) } else { none }
+  claim traveler.doubt is none or result.doubt == traveler.doubt
+
+  seat = traveler.seat else return traveler
+  @carried_through(@incidents[@incident_from(seat.event)], seat, traveler.doubt)
+}
+
+spec fn Crossing.carried_through(self, incident: Incident, seat: Seat, doubt: Doubt?) -> Traveler {
+  is_plain = seat.event < incident.departure
+  outcome = if is_plain { Outcome.matched } else { incident.outcome }
+  arrival = route_through(incident, seat)
+  is_crowded = (is_plain or incident.move is :pair)
+    and arrival is some(there)
+    and @has_crowded_bit(there.event)
+  Traveler { seat: arrival, outcome, doubt: doubt_after(doubt, outcome, is_crowded) }
+}
+
+// Those that have seats are listed from the front to the back.
+pub spec fn are_in_line(travelers: [Traveler]) -> Bool {
+  every n in 0..travelers.size {
+    every m in 0..n {
+      if travelers[m].seat is some(ahead) and travelers[n].seat is some(behind) {
+        ahead.is_ahead_of(behind)
+      }
+    }
+  }
+}
+
+// Bags that are followed together, from the front to the back. Each list has an item for each of
+// them. A bag's event and its seat in that shadow are at the sensor that the party has reached.
+// `travelers` has every bag that it began with, by its number.
+pub type Party {
+  pub readonly bags: List<Bag>,
+  pub readonly events: List<u32>,
+  pub readonly travelers: ProofOnly<List<Traveler>>,
+} where events.size == bags.size
+  claim describe(@travelers, @bags, @events)
+  claim every bag in @bags {
+    bag.number < @travelers.size and @travelers[bag.number].seat is not none
+  }
+  claim every n in 0..@travelers.size { @travelers[n].seat is none or has_number(@bags, n) }
+
+// A bag in one of the shadows of the line's first sensor.
+pub spec fn entrant(event: Int) -> Traveler {
+  Traveler { seat: Seat { event, rank: 0 }, outcome: none, doubt: none }
+}
+
+pub spec fn Newcomer.traveler(self) -> Traveler {
+  Traveler {
+    seat: Seat { event: @event, rank: 0 },
+    outcome: @outcome,
+    doubt: doubt_after(none, @outcome, false),
+  }
+}
+
+// Returns the bags of events `first..end` at the line's first sensor.
+pub fn Party.entering(first: Size, end: Size) -> Party {
+  claim result.travelers.size == end - first
+  claim every n in 0..end - first { result.travelers[n] == entrant(first + n) }
+
+  var bags = List.filled(end - first, Bag { number: 0 }), events = List.filled(end - first, u32(0))
+  spec travelers = range_list(first, end).map(event => entrant(event))
+  for n in 0..end - first {
+    invariant bags.size == end - first and events.size == end - first
+    invariant every m in 0..n {
+      bags[m].number == m and bags[m].is_like(events[m], travelers[m])
+    }
+
+    (bags[n], events[n]) = (Bag { number: u32(n) }, u32(first + n))
+  }
+
+  prove every n in 0..bags.size { bags[n].number == n and has_number(bags, n) }
+  Party { bags, events, travelers: proof_only(travelers) }
+}
+
+pub fn Party.of(newcomers: [Newcomer]) -> Party {
+  claim result.travelers == newcomers.map(newcomer => newcomer.traveler())
+
+  var bags = List.filled(newcomers.size, Bag { number: 0 })
+  spec travelers = newcomers.map(newcomer => newcomer.traveler())
+  for n, newcomer in newcomers {
+    invariant bags.size == newcomers.size
+    invariant every m in 0..n {
+      bags[m].number == m and bags[m].is_like(newcomers[m].event, travelers[m])
+    }
+
+    bags[n] = Bag { number: u32(n) }
+    bags[n].add_step(newcomer.outcome)
+  }
+
+  prove every n in 0..bags.size { bags[n].number == n and has_number(bags, n) }
+  Party {
+    bags,
+    events: newcomers.map(newcomer => newcomer.event),
+    travelers: proof_only(travelers),
+  }
+}
+
+// `number` counts within the party. `outcome` is the latest, or none at the line's first sensor.
+pub data Bag {
+  number: u32,
+  seat: u32 = 0,
+  outcome: Outcome? = none,
+  identity: Identity = Identity.new(),
+}
+
+pub spec fn Bag.is_like(self, event: Int, traveler: Traveler) -> Bool {
+  @outcome == traveler.outcome
+    and @identity.doubt == traveler.doubt
+    and (traveler.seat is none or traveler.seat == Seat { event, rank: @seat })
+}
+
+pub spec fn has_number(bags: [Bag], number: Int) -> Bool { bags.any(bag => bag.number == number) }
+
+// The bags are in order of number, and each is like the traveler that has its number.
+pub spec fn describe(travelers: [Traveler], bags: [Bag], events: [u32]) -> Bool {
+  events.size == bags.size and are_numbered_in_order(bags) and every at in 0..bags.size {
+    bags[at].number < travelers.size and bags[at].is_like(events[at], travelers[bags[at].number])
+  }
+}
+
+// Moves the party to the next sensor. The bags that don't arrive are taken out, and returned.
+pub fn Crossing.carry(self, edit party: Party) -> List<Bag> {
+  spec before = (old party).travelers
+  spec after = before.map(traveler => @carried(traveler))
+  proved require are_in_line(before)
+  proved require every traveler in before {
+    if traveler.seat is some(seat) { @has_leaving(seat) }
+  }
+
+  claim party.travelers == after
+  claim every bag in result {
+    bag.number < after.size and after[bag.number].seat is none and bag.is_like(0, after[bag.number])
+  }
+
+  claim every n in 0..after.size {
+    has_number(result, n) == (before[n].seat is not none and after[n].seat is none)
+  }
+
+  spec (bags_before, events_before) = (party.bags, party.events)
+  prove every at in 0..bags_before.size {
+    bags_before[at].number < before.size
+      and before[bags_before[at].number].seat
+        == Seat { event: events_before[at], rank: bags_before[at].seat }
+  }
+
+  lost = @move_each(edit party.bags, edit party.events)
+  prove every at in 0..bags_before.size {
+    @moved(bags_before[at], events_before[at]) == after[bags_before[at].number]
+  }
+
+  proof numbers_are_kept(bags_before, party.bags)
+  party.travelers = proof_only(after)
+  if not lost.is_empty() {
+    remove_lost(edit party.bags, edit party.events, lost, party.travelers)
+  }
+
+  lost
+}
+
+// Moves each bag, whether or not it arrives, and returns those that don't.
+inline fn Crossing.move_each(self, edit bags: [Bag], edit events: [u32]) -> List<Bag> {
+  require events.size == bags.size
+  spec before = old bags
+  spec departures = old events
+  proved require are_numbered_in_order(before)
+  proved require every j in 0..departures.size {
+    departures[j] < @departures() and every i in 0..j { departures[i] <= departures[j] }
+  }
+
+  claim @have_moved(bags.size, before, departures, bags, events, result)
+
+  var lost = List<Bag>(), next: Size = 0, done: Size = 0
+  while done < bags.size {
+    invariant @have_moved(done, before, departures, bags, events, lost)
+    invariant next <= @incidents.size
+    invariant done == bags.size
+      or cell_after(@incidents, next, corner()).departure <= departures[done]
+
+    next += count_leading(@incidents[next..], incident => {
+      incident.departure + incident.move.departures <= events[done]
+    })
+
+    // The next bag may be far behind, and then its incident and its bit aren't in the cache.
+    for line in 1..=4 { @incidents.prefetch(next + 16 + 4 * line) }
+    incident = @incidents[next]
+    if events.get(done + 4) is some(later) {
+      @crowded.prefetch((Int(later) + incident.arrival - incident.departure) / 64)
+    }
+
+    spec start = cell_after(@incidents, next, corner()).departure
+    prove incident.has_right_outcome() by { incident_fits(self, next) }
+    prove every at in done..bags.size {
+      if start <= departures[at] < incident.departure_end() {
+        @moved(before[at], departures[at]) == @moved_through(incident, before[at], departures[at])
+      }
+    } by {
+      is_moved_through(self, next, before[at], departures[at])
+    }
+
+    if events[done] >= incident.departure {
+      spec (bags_then, events_then, lost_then) = (bags[..], events[..], lost)
+      events[done] = @go_through(incident, events[done], edit bags[done])
+      if incident.move is :vanish { lost.push(bags[done]) }
+      proof one_more_has_moved(
+        self,
+        done,
+        before,
+        departures,
+        bags_then,
+        events_then,
+        lost_then,
+        bags[done],
+        events[done],
+      )
+      done += 1
+    }
+
+    // The departures before an incident are matched, in order, with the arrivals before it.
+    shift = incident.arrival -% incident.departure
+    spec first = done
+    while done < bags.size and events[done] < incident.departure {
+      invariant first <= done and @have_moved(done, before, departures, bags, events, lost)
+
+      spec (bags_then, events_then) = (bags[..], events[..])
+      prove start <= departures[done]
+      prove (events[done] +% shift) == Int(events[done]) + incident.arrival - incident.departure
+      events[done] = events[done] +% shift
+      bags[done].add_step(:matched, @is_crowded(events[done]))
+      proof one_more_has_moved(
+        self,
+        done,
+        before,
+        departures,
+        bags_then,
+        events_then,
+        lost,
+        bags[done],
+        events[done],
+      )
+      done += 1
+    }
+  }
+
+  lost
+}
+
+// Returns the bag's arrival, or if it has none, the next one.
+inline fn Crossing.go_through(self, incident: Incident, departure: u32, edit bag: Bag) -> u32 {
+  proved require incident.departure <= departure < incident.departure_end()
+  claim bag.number == old bag.number
+  claim bag.is_like(result, @moved_through(incident, old bag, departure))
+
+  bag.add_step(incident.outcome, incident.move is :pair and @is_crowded(incident.arrival))
+  if incident.move is :merge and departure > incident.departure { bag.seat += incident.front_seats }
+  if incident.move is :split and bag.seat >= incident.front_seats {
+    bag.seat -= incident.front_seats
+    return incident.arrival + 1
+  }
+
+  incident.arrival
+}
+
+inline fn Crossing.is_crowded(self, arrival: u32) -> Bool {
+  claim result == @has_crowded_bit(arrival)
+
+  (@crowded[arrival / 64] >> (arrival % 64)) & 1 == 1
+}
+
+spec fn Crossing.has_crowded_bit(self, arrival: Int) -> Bool {
+  opaque
+
+  0 <= arrival < 64 * @crowded.size and (@crowded[arrival / 64] >> (arrival % 64)) & 1 == 1
+}
+
+pub inline fn Bag.add_step(edit self, outcome: Outcome, is_crowded: Bool = false) {
+  @outcome = outcome
+  @identity.add_step(outcome, is_crowded)
+}
+
+// `lost` has, in order, those of the bags whose travelers have no seats.
+fn remove_lost(
+  edit bags: List<Bag>,
+  edit events: List<u32>,
+  lost: [Bag],
+  _travelers: ProofOnly<List<Traveler>>,
+) {
+  proved require describe(_travelers, bags, events), are_numbered_in_order(lost)
+  proved require every gone in lost {
+    has_number(bags, gone.number)
+      and gone.number < _travelers.size
+      and _travelers[gone.number].seat is none
+  }
+
+  proved require every bag in bags {
+    _travelers[bag.number].seat is not none or has_number(lost, bag.number)
+  }
+
+  claim are_the_rest(bags, events, old bags, _travelers)
+
+  var kept = List<Bag>(), kept_events = List<u32>(), first: Size = 0
+  for _done, gone in lost {
+    invariant first <= bags.size
+    invariant if _done == 0 {
+      first == 0
+    } else {
+      first > 0 and bags[first - 1].number == lost[_done - 1].number
+    }
+
+    invariant are_the_rest(kept, kept_events, bags[..first], _travelers)
+
+    end = first + count_leading(bags[first..], bag => bag.number < gone.number)
+    prove end < bags.size and bags[end].number == gone.number
+    proof {
+      none_is_lost_between(bags, lost, _done, first, end)
+      keep_between(kept, kept_events, bags, events, first, end, end + 1, _travelers)
+    }
+
+    kept.extend(bags[first..end])
+    kept_events.extend(events[first..end])
+    first = end + 1
+  }
+
+  proof {
+    none_is_lost_between(bags, lost, lost.size, first, bags.size)
+    keep_between(kept, kept_events, bags, events, first, bags.size, bags.size, _travelers)
+  }
+
+  kept.extend(bags[first..])
+  kept_events.extend(events[first..])
+  (bags, events) = (kept, kept_events)
+}
