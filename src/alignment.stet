@@ -2,10 +2,7 @@
 part proofs/alignment
 
 import ./band { Band }
-import ./cheapest {
-  PlainTable, match_cost, no_detour_is_cheaper, no_move_is_cheaper, shadows_are_in_range,
-  starts_at_zero, table_of,
-}
+import ./cheapest { PlainTable, match_cost, no_detour_is_cheaper, starts_at_zero, table_of }
 import ./diagonals
 import ./narrow_band
 import ./pairing {
@@ -256,11 +253,8 @@ simd fn measure(
   size = min(departures.size(), arrivals.size())
   var lags = List.filled(size, i32(0)), costs = List.filled(size, i32(0))
   var done: Size = 0, unmatched: Size = 0, is_possible = true
-  proof nothing_is_measured(spans, table)
   for at, span in spans {
     invariant done == pairings_in(spans[..at]) and done <= size
-    invariant lags.size == size and costs.size == size
-    invariant unmatched == spans[..at].count(each => each.move is :vanish | :appear)
     invariant if is_possible { are_measured(spans, at, costs[..done], table) }
     invariant if is_possible {
       every checked in spans[..at] { goes_forward(checked, departures, arrivals) }
@@ -294,9 +288,7 @@ simd fn measure(
     }
 
     proof if is_possible {
-      prove span.is_priced(costs[..done], measured.size, table)
       one_more_is_measured(spans, at, measured, costs[..done], table)
-      priced_span_goes_forward(span, costs[..done], measured.size, departures, arrivals, reach)
     }
   }
 
@@ -315,7 +307,6 @@ simd fn measure(
     panic("the entries cost what the table says")
   }
 
-  prove spans[..spans.size] == spans
   Alignment { spans, lags, costs }
 }
 
@@ -370,7 +361,6 @@ inline fn measure_pairs(
   var done: Size = 0, is_possible = true
   room = min(departures.size() - span.departure, arrivals.size() - span.arrival)
   while done < span.count {
-    invariant done <= costs.size
     invariant if is_possible {
       every k in 0..min(done, span.count) {
         is_priced_pair(table, span.departure + k, span.arrival + k, costs[k])
@@ -389,16 +379,6 @@ inline fn measure_pairs(
         edit costs[done..],
       )
       is_possible &= (~possible).trailing_zeros() >= min(span.count - done, lanes)
-      prove if is_possible {
-        every k in 0..min(span.count - done, lanes) { (possible >> k) & 1 == 1 }
-      }
-
-      prove if is_possible {
-        every k in done..min(span.count, done + lanes) {
-          (possible >> (k - done)) & 1 == 1
-            and is_priced_pair(table, span.departure + k, span.arrival + k, costs[k])
-        }
-      }
 
       done += lanes
     } else {
@@ -446,8 +426,6 @@ inline fn measure_lanes<count>(
     offset = arrivals.positions[arrival + k] -% departures.positions[departure + k]
     is_possible = (departures.times[departure + k] < arrivals.times[arrival + k])
       & (u64.wrap(offset +% reach) <= u64.wrap(2 * reach))
-    proof shadows_are_in_range(table, departure + k, arrival + k)
-    prove is_possible == table.can_pair(departure + k, arrival + k)
     possible |= if is_possible { u32(1) << k } else { 0 }
   }
 
@@ -465,7 +443,6 @@ inline fn measure_lanes<count>(
     growth = arrivals.lengths[arrival + k] -% departures.lengths[departure + k]
     gap_error = arrivals.gaps[arrival + k] -% departures.gaps[departure + k]
     proof if table.can_pair(departure + k, arrival + k) {
-      shadows_are_in_range(table, departure + k, arrival + k)
       pair_cost_is_plain(
         table.departures[departure + k],
         table.arrivals[arrival + k],

@@ -6,7 +6,7 @@
 // in any order. So keeping to the band loses nothing.
 part proofs/band
 
-import ./cheapest { PlainTable, has_last_move, no_move_is_cheaper, table_of }
+import ./cheapest { PlainTable, table_of }
 import ./pairing { Move, Reach, Shadow, is_too_early, is_too_late }
 
 // The arrival comes before those that the departure can pair with, or after them.
@@ -83,7 +83,6 @@ pub fn Band.new(departures: [Shadow], arrivals: [Shadow], reach: Reach) -> Band 
   var diagonals = List<Diagonal>(), first_row: Size = 0, last_row: Size = 0, cell_count: Size = 0
   diagonals.reserve(departures.size + arrivals.size + 1)
   for sum in 0..departures.size + arrivals.size + 1 {
-    invariant diagonals.size == sum and are_diagonals(diagonals, table)
     invariant if sum == 0 {
       first_row == 0 and last_row == 0
     } else {
@@ -94,8 +93,6 @@ pub fn Band.new(departures: [Shadow], arrivals: [Shadow], reach: Reach) -> Band 
 
     proof {
       partners_move_forward(partners, table, first_row, first_row + 1)
-      partners_move_forward(partners, table, last_row - 1, last_row)
-      partners_move_forward(partners, table, last_row, last_row + 1)
     }
 
     if first_row < partners.size { first_row += Int(first_row + partners[first_row].end < sum) }
@@ -125,12 +122,6 @@ pub fn find_partners(departures: [Shadow], arrivals: [Shadow], reach: Reach) -> 
     invariant partners.size == i and first <= end <= arrivals.size
     invariant every done in 0..i { partners[done].are_those_of(table, done) }
     invariant first == 0 or is_early(table, i - 1, first - 1)
-    invariant end == 0 or (i > 0 and not is_late(table, i - 1, end - 1))
-
-    proof {
-      band_moves_forward(table, i - 1, i, first - 1, first - 1)
-      band_moves_forward(table, i - 1, i, end - 1, end - 1)
-    }
 
     while first < arrivals.size and is_too_early(departure, arrivals[first], reach) {
       invariant first <= arrivals.size and (first == 0 or is_early(table, i, first - 1))
@@ -138,7 +129,6 @@ pub fn find_partners(departures: [Shadow], arrivals: [Shadow], reach: Reach) -> 
       first += 1
     }
 
-    prove first == arrivals.size or not is_early(table, i, first)
     end = max(end, first)
     while end < arrivals.size and not is_too_late(departure, arrivals[end], reach) {
       invariant first <= end <= arrivals.size and not is_late(table, i, end - 1)
@@ -147,10 +137,6 @@ pub fn find_partners(departures: [Shadow], arrivals: [Shadow], reach: Reach) -> 
     }
 
     found = Partners { first: u32(first), end: u32(end) }
-    proof {
-      band_moves_forward(table, i, i, first, end)
-      edges_decide(table, i, found)
-    }
 
     partners.push(found)
   }

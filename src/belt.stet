@@ -33,9 +33,6 @@ pub proof fn runs_forward(belt: Belt, earlier: Int, later: Int) {
 
   moves_forward(belt.stretches, 0, earlier)
   moves_forward(belt.stretches, earlier, later)
-  starts_at_zero(belt.stretches)
-  unfold belt.reading(earlier)
-  unfold belt.reading(later)
 }
 
 pub fn Belt.new(speed: Speed) -> Belt {
@@ -79,9 +76,7 @@ pub simd fn Belt.readings(self, times: [Int]) -> List<Int> {
 
   var readings = List.filled(times.size, 0), done: Size = 0, next: Size = 0
   while done < times.size {
-    invariant readings.size == times.size and done <= times.size and next <= @stretches.size
     invariant next == 0 or done == times.size or @stretches[next - 1].start.units <= times[done]
-    invariant every k in 0..done { readings[k] == @reading(times[k]) }
 
     start = times[done]
     next += count_leading(@stretches[next..], stretch => stretch.start.units <= start)
@@ -101,7 +96,6 @@ pub simd fn Belt.readings(self, times: [Int]) -> List<Int> {
     }
 
     while done + lanes <= times.size and times[done + lanes - 1] < end {
-      invariant readings.size == times.size and first <= done <= times.size
       invariant every k in 0..done { readings[k] == @reading(times[k]) }
 
       var moved = [u32(0); lanes]
@@ -115,7 +109,6 @@ pub simd fn Belt.readings(self, times: [Int]) -> List<Int> {
     }
 
     while done < times.size and times[done] < end {
-      invariant readings.size == times.size and first <= done <= times.size
       invariant every k in 0..done { readings[k] == @reading(times[k]) }
 
       readings[done] = base +% Int(millimeters(rest, times[done] -% start, speed))

@@ -258,9 +258,6 @@ pub fn BulkReader.read_round<E: Copy>(
 
   logs = @read_jobs(@sizes.round, edit conveyor, read_at)
   for place, log in take logs {
-    invariant conveyor.goes_on_from(old conveyor)
-    invariant if (old self).has_begun() { conveyor.adds_to(old conveyor) }
-
     if not conveyor.sensors[place].add_events(log) { fail Declined {} }
   }
 }

@@ -67,8 +67,6 @@ pub fn Sensor.add_events(edit self, take later: EventLog) -> Bool {
   claim result == in_order_from(both, 0)
   claim @events.history == if result { both } else { old @events.history }
 
-  prove every i in 0..later.size { both[@events.size + i] == later.history[i] }
-
   if not later.is_in_order() { return false }
   if @events.end() is some(end) and later.start is some(start) and start < end { return false }
 

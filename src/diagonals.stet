@@ -7,14 +7,8 @@
 // moves.
 part proofs/diagonals
 
-import ./band {
-  Band, Diagonal, band_loses_nothing, has_no_breaks, is_in_band, pairings_are_in_band,
-  partners_move_forward,
-}
-import ./cheapest {
-  PlainTable, joined_cost, match_cost, neighbors_are_close, no_move_is_cheaper,
-  shadows_are_in_range, starts_at_zero, table_of,
-}
+import ./band { Band, Diagonal, band_loses_nothing, is_in_band }
+import ./cheapest { PlainTable, joined_cost, match_cost, neighbors_are_close, table_of }
 import ./pairing {
   Move, PlainShadow, Shadow, gap_divisor, gap_error_limit, length_weight, merge_or_split_cost,
   offset_divisor, offset_limit, unmatched_cost,
@@ -64,12 +58,6 @@ fn Measures.new(shadows: [Shadow], is_reversed: Bool) -> Measures {
   size = margin + shadows.size + lanes
   var positions = List.filled(size, u32(0)), lengths = positions, gaps = positions
   for done, shadow in shadows {
-    invariant positions.size == size and lengths.size == size and gaps.size == size
-    invariant every i in 0..done {
-      at = if is_reversed { shadows.size - 1 - i } else { margin + i }
-      Lane { position: positions[at], length: lengths[at], gap: gaps[at] }.is_of(shadows[i].plain())
-    }
-
     at = if is_reversed { shadows.size - 1 - done } else { margin + done }
     (positions[at], lengths[at], gaps[at]) =
       (u32.wrap(shadow.position), u32(shadow.length), u32(shadow.gap))
@@ -139,25 +127,21 @@ pub simd fn fill(departures: [Shadow], arrivals: [Shadow], band: Band) -> Filled
   size = upstream.positions.size
   var firsts = List.filled(size, i32(0)), ends = copy firsts
   for done, partners in band.partners {
-    invariant firsts.size == size and ends.size == size
-    invariant list_partners(firsts, ends, band, done)
-
     (firsts[margin + done], ends[margin + done]) = (i32(partners.first), i32(partners.end))
   }
-
-  prove are_loaded(upstream, downstream, table)
 
   // The totals of the latest four diagonals, with row i at `margin + i`. `cost` is the whole total
   // of the latest one's first cell.
   var current = List.filled(size, starting_total), back1 = copy current, back2 = copy current
   var back3 = copy current, cost = 0
   var last_moves = List.filled(band.cell_count + lanes, u8(0))
-  proof first_diagonals(current, table)
   for sum in 1..band.diagonals.size {
     spec corner = Int(band.diagonals[sum - 1].first_row)
 
-    invariant hold_diagonal(current, table, sum - 1) and hold_diagonal(back1, table, sum - 2)
-    invariant hold_diagonal(back2, table, sum - 3)
+    // In the band, the latest three diagonals are the plain table's.
+    invariant hold_diagonal(current, table, sum - 1)
+      and hold_diagonal(back1, table, sum - 2)
+      and hold_diagonal(back2, table, sum - 3)
     invariant cost == table.cheapest(corner, sum - 1 - corner)
 
     swap(edit back3, edit back2)
@@ -171,9 +155,6 @@ pub simd fn fill(departures: [Shadow], arrivals: [Shadow], band: Band) -> Filled
     var row = Int(diagonal.first_row)
     while row <= diagonal.last_row {
       invariant row >= diagonal.first_row
-      invariant every r in Int(diagonal.first_row)..min(row, diagonal.last_row + 1) {
-        holds_cell(current, table, r, sum - r)
-      }
 
       column = sum - row
       reversed = arrivals.size - column
@@ -231,7 +212,6 @@ pub simd fn fill(departures: [Shadow], arrivals: [Shadow], band: Band) -> Filled
           merge_way(table, upstream, downstream, back3, r, c)
           prove is_way(can_merge, merge.total, table, :merge, r, c)
           split_way(table, upstream, downstream, back3, r, c)
-          prove is_way(can_split, split.total, table, :split, r, c)
           best_is_cheapest(table, possible, choices, r, c)
         }
 
@@ -251,6 +231,5 @@ pub simd fn fill(departures: [Shadow], arrivals: [Shadow], band: Band) -> Filled
     )
   }
 
-  prove is_in_band(table, table.rows(), table.columns())
   Filled { moves: last_moves, cost }
 }

@@ -93,7 +93,6 @@ simd fn Run.sighting(self, index: Int, _history: ProofOnly<List<Logged>>) -> Sig
   for _done, step in steps {
     invariant time <= _done << 14 and lines <= _done << 7
     invariant _history[@index + _done].cleared == @first.cleared.units + time
-    invariant _history[@index + _done].line == @first.line + lines
 
     time = time +% time_clear(step) +% time_blocked(step)
     lines = lines +% lines_passed(step)
@@ -151,10 +150,7 @@ pub fn EventLog.new(events: [Event] = []) -> EventLog {
   claim every i in 0..events.size { result.history[i] == events[i].logged() }
 
   var packer = Packer.new()
-  for _done, event in events {
-    invariant packer.added.size == _done
-    invariant every i in 0.._done { packer.added[i] == events[i].logged() }
-
+  for event in events {
     packer.add(event.blocked.units, event.cleared.units, event.line)
   }
 
@@ -172,26 +168,18 @@ pub fn EventLog.append(edit self, take later: EventLog, lines_before: Size) {
   claim @forgotten() == (old self).forgotten()
 
   spec history = @history + moved_down(later.history, lines_before)
-  spec earlier = @history
   spec unmoved = later.runs
-  spec later_history = later.history
   var EventLog { runs, size, start, .. } = take later
   for _done, edit run in runs {
-    invariant runs.size == unmoved.size
-    invariant every r in _done..runs.size { runs[r] == unmoved[r] }
     invariant every r in 0.._done { is_moved(unmoved[r], runs[r], @size, lines_before) }
 
     run.index += @size
     run.first.line += lines_before
   }
 
-  prove every r in 0..runs.size { runs[r].holds(history) } by {
-    moved_run_holds(unmoved[r], runs[r], earlier, later_history, lines_before)
-  }
+  prove every r in 0..runs.size { runs[r].holds(history) }
 
-  prove every run in @runs { run.holds(history) } by {
-    holds_of_more(run, earlier, moved_down(later_history, lines_before))
-  }
+  prove every run in @runs { run.holds(history) }
 
   @size += size
   @start = @start else start
@@ -203,10 +191,6 @@ pub fn EventLog.append(edit self, take later: EventLog, lines_before: Size) {
 // time, so only the ends of the runs have to be compared.
 pub fn EventLog.is_in_order(self) -> Bool {
   claim result == in_order_from(@history, @forgotten())
-
-  prove every run in @runs { in_order_between(@history, run.index, run.index_end()) } by {
-    run_is_in_order(run, @history)
-  }
 
   for at in 1..@runs.size {
     invariant @runs.size == 0 or in_order_between(@history, @forgotten(), @runs[at - 1].index_end())
@@ -314,7 +298,6 @@ pub simd fn EventLog.times(self, first: Size, end: Size) -> (List<Int>, List<Int
 
   var blocked = List.filled(end - first, 0), cleared = List.filled(end - first, 0)
   @each_run(first, end, (at, start, steps) => {
-    invariant blocked.size == end - first and cleared.size == end - first
     invariant every k in 0..at {
       blocked[k] == @history[first + k].blocked and cleared[k] == @history[first + k].cleared
     }
@@ -346,7 +329,6 @@ pub fn EventLog.lines(self, first: Size, end: Size) -> List<Int> {
 
   var lines = List.filled(end - first, 0)
   @each_run(first, end, (at, start, steps) => {
-    invariant lines.size == end - first
     invariant every k in 0..at { lines[k] == @history[first + k].line }
 
     lines[at] = start.line
@@ -370,7 +352,6 @@ inline fn unpack_lines(
   var line = start
   for done, step in steps {
     invariant line == _events[done].line and 0 <= line <= start + (done << 7)
-    invariant every k in 0..done { lines[k] == _events[k + 1].line }
 
     line = line +% Int(lines_passed(step))
     lines[done] = line
@@ -386,7 +367,6 @@ pub fn EventLog.partition_point(self, test: fn(Time, Time) -> Bool) -> Size {
   if runs_begun == 0 { return @runs.first()?.index else 0 }
 
   run = @runs[runs_begun - 1]
-  proof runs_are_sorted(self, 0, runs_begun - 1)
   (blocked, cleared) = @times(run.index, run.index + 1 + run.steps.size)
   var low: Size = 1, high = blocked.size
   while low < high {
@@ -506,10 +486,6 @@ fn EventLog.add_run(
   proved require every event in history { are_an_events_times(event.blocked, event.cleared) }
   claim @history == history
   claim @forgotten() == (old self).forgotten()
-
-  prove every run in @runs { run.holds(history) } by {
-    holds_of_more(run, @history, history[@size..])
-  }
 
   @runs.push(Run { index: @size, first, end: Seconds.units(end), steps: copy steps })
   @size += 1 + steps.size

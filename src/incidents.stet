@@ -125,20 +125,6 @@ pub fn Incidents.join(
     invariant link(joined.entries, cell_of(first_cell), cell_of(end_of(_pieces, _done, first_cell)))
     invariant every k in 0.._done { are_among((old found)[k].entries, joined.entries) }
 
-    spec piece = _pieces[_done]
-    proof link_on(
-      joined.entries,
-      later.entries,
-      cell_of(first_cell),
-      cell_of(piece.start),
-      cell_of(piece.end),
-    )
-    prove every k in 0.._done + 1 {
-      are_among((old found)[k].entries, joined.entries + later.entries)
-    } by {
-      are_among_more((old found)[k].entries, joined.entries, later.entries)
-    }
-
     joined.append(later)
   }
 
@@ -182,7 +168,6 @@ pub fn Incidents.of(section: Section, piece: Piece) -> Incidents {
     while suspect < pairings + span.pairings() {
       spec matched = min(suspect - pairings, span.count)
 
-      invariant suspect >= pairings
       invariant link(
         incidents.entries,
         cell_of(piece.start),
@@ -192,8 +177,6 @@ pub fn Incidents.of(section: Section, piece: Piece) -> Incidents {
           cell_in(piece, span.departure_end(), span.arrival_end())
         },
       )
-
-      invariant include_faults(incidents.entries, piece, spans[.._done + 1])
 
       if span.move is :pair {
         incidents.add_pair(

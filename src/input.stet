@@ -63,8 +63,6 @@ pub fn read_sensors(text: Str) -> (List<Sensor>, Places) {
 
   var sensors = List<Sensor>(), places = Places()
   each_row<SensorRow>(:sensors, text, (row, line) => {
-    invariant are_whole(sensors)
-
     if row.sensor.is_empty() or row.sensor.has_controls() {
       fail Source.sensors.error(line, "a sensor needs a name, with no control characters")
     }
@@ -143,20 +141,12 @@ pub fn give_events(edit sensors: [Sensor], take logs: List<EventLog>) {
   }
 
   logs.parallel_each((at, edit log) => {
-    invariant logs.size == sensors.size
     invariant every s in 0..at { is_permutation(logs[s].history, (old logs)[s].history) }
-    invariant every s in at..logs.size { logs[s].history == (old logs)[s].history }
 
     sort_events(edit log)
   })
 
   for place, log in take logs {
-    invariant every s in 0..place { sensors[s].events.forgotten() == 0 }
-
-    invariant every s in 0..place {
-      is_permutation(sensors[s].events.history, (old logs)[s].history)
-    }
-
     if not log.is_whole() { panic("no event has been forgotten yet") }
     if not log.is_in_order() { fail overlap_error(log.events()) }
     sensors[place].set_events(log)

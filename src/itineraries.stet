@@ -77,6 +77,7 @@ pub proof fn merged_bags_are_in_doubt(
   claim bag.is_in_shadow(crossings, next, piece.start.arrival + span.arrival)
   claim bag.at(crossings, next).outcome == :merged
   claim every later in next..=crossings.size { bag.at(crossings, later).doubt is not none } by {
+    // The merge raises a doubt, unless there's one already, and no later step drops it.
     doubt_is_kept(crossings, bag, next, later)
   }
 
@@ -109,7 +110,6 @@ pub proof fn every_shadow_has_a_bag(crossings: [Crossing], sensor: Int, event: I
 
   seat = Seat { event, rank: 0 }
   seat_has_occupant(crossings, sensor, seat)
-  prove occupant(crossings, sensor, seat).is_in_shadow(crossings, sensor, event)
 }
 
 pub spec fn events_at(crossings: [Crossing], sensor: Int) -> Int {

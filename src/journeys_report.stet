@@ -76,11 +76,6 @@ pub fn JourneysReport.pages(self, rows: Size = 8192) -> List<Page> {
   var pages = List<Page>(), numbers_used: Size = 0
   for sensor in 0..@sensors.size {
     invariant numbers_used == bags_before(@crossings, sensor)
-    invariant every page in pages { page.numbers_used == bags_before(@crossings, page.sensor) }
-    invariant every bag: BagId {
-      pages.count(page => page.has(bag))
-        == Int(bag.sensor < sensor and 0 <= bag.item < bags_first_seen(@crossings, bag.sensor))
-    }
 
     count = if sensor == 0 {
       @sensors[0].events.size
@@ -91,8 +86,6 @@ pub fn JourneysReport.pages(self, rows: Size = 8192) -> List<Page> {
     size = max(rows / (@sensors.size - sensor), 1)
     var first: Size = 0
     while first < count {
-      invariant first <= count
-      invariant every page in pages { page.numbers_used == bags_before(@crossings, page.sensor) }
       invariant every bag: BagId {
         pages.count(page => page.has(bag)) == Int(
           (bag.sensor < sensor and 0 <= bag.item < bags_first_seen(@crossings, bag.sensor))
@@ -147,16 +140,9 @@ inline fn put_step(edit steps: [Step], width: Size, number: u32, column: Size, s
       step_at(steps, width, n, c)
         == if n == number and c == column { step } else { step_at(old steps, width, n, c) }
     }
-  } by {
-    slots_differ(width, n, c, number, column)
   }
 
   steps[number * width + column] = step
-}
-
-proof fn slots_differ(width: Int, n: Int, c: Int, number: Int, column: Int) {
-  require 0 <= c < width, 0 <= column < width
-  claim n * width + c != number * width + column or (n == number and c == column)
 }
 
 // The table shows one of a page's bags in this column, unless it was lost before then.
@@ -204,6 +190,8 @@ fn JourneysReport.steps(self, page: Page) -> List<Step> {
   var party = @party(page), steps = List.filled(width * (page.end - page.first), Step {})
   for column in 0..width {
     invariant @has_reached(party.travelers, page, page.sensor + max(column - 1, 0))
+
+    // The columns so far show the same travelers as the party has carried.
     invariant @lists_up_to(steps, page, column)
 
     if column > 0 { @carry(edit party, edit steps, page, column) }
@@ -233,9 +221,7 @@ inline fn JourneysReport.carry(
   sensor = page.sensor + column
   proof can_leave(self, party.travelers, page, sensor - 1)
   lost = @crossings[sensor - 1].carry(edit party)
-  prove @has_reached(party.travelers, page, sensor)
   for _done, bag in lost {
-    invariant @lists_up_to(steps, page, column)
     invariant every k in 0.._done { @lists(steps, page, lost[k].number, column) }
 
     put_step(edit steps, @sensors.size - page.sensor, bag.number, column, Step.of(bag, sensor))
@@ -289,11 +275,8 @@ inline fn JourneysReport.add_sightings(
 
     bag = party.bags[at]
     step = Step { ..Step.of(bag, sensor), sighting, is_lost: false }
-    prove @shows(step, party.travelers[bag.number], sensor)
     put_step(edit steps, @sensors.size - page.sensor, bag.number, column, step)
   })
-
-  prove every n in 0..party.travelers.size { @lists(steps, page, n, column) }
 }
 
 pub simd fn JourneysReport.rows(self, page: Page) -> List<u8> {

@@ -11,13 +11,8 @@
 part proofs/narrow_columns, proofs/narrow_frames
 
 import masks { bitmask_x16 }
-import ./band {
-  band_loses_nothing, band_moves_forward, band_row, crosses_each_diagonal, is_early, is_in_band,
-  is_late, last_band_move, pairings_are_in_band,
-}
-import ./cheapest {
-  PlainTable, corners_agree, front_cost, joined_cost, match_cost, parts_are_ordered, starts_at_zero,
-}
+import ./band { band_loses_nothing, crosses_each_diagonal, is_in_band, last_band_move }
+import ./cheapest { PlainTable, corners_agree, front_cost }
 import ./pairing {
   Move, PlainShadow, Reach, are_in_order, gap_divisor, gap_error_limit, length_weight,
   merge_or_split_cost, offset_divisor, offset_limit, unmatched_cost,
@@ -100,10 +95,6 @@ fn origin_of(departures: Shadows, arrivals: Shadows) -> Origin? {
   origin = Origin { time: min(times[0], times[2]), position: min(positions[0], positions[2]) }
   fits = max(times[1], times[3]) - origin.time < max_extent
     and (max(positions[1], positions[3]) - origin.position) * position_scale < max_extent
-  proof if fits {
-    ends_decide(origin, departures.plain())
-    ends_decide(origin, arrivals.plain())
-  }
 
   if fits { origin } else { none }
 }
@@ -152,7 +143,6 @@ inline fn Columns.store(
           == origin.scale(shadows.plain()[first + from])
     }
 
-    prove origin.has_room_for(shadows.plain()[first + k])
     place = if is_reversed { count - 1 - k } else { k }
     new_times[place] = i32.wrap(times[k] -% origin.time)
     new_positions[place] = i32.wrap(positions[k] -% origin.position) *% position_scale
@@ -353,7 +343,6 @@ inline fn fill_cell(
   paired = max(pair, joined)
   best = max(paired, max(above | vanish_tag, left | appear_tag))
   prove pair == cell.pair() and merge == cell.merge() and split == cell.split()
-  prove paired == cell.paired() and paired & -unit == in_units(paired)
 
   // The savings are `best` without its tag, by a shorter chain, since the next diagonal waits.
   (max(paired & -unit, max(above, left)), opening, best)
@@ -390,10 +379,6 @@ inline fn fill_diagonal(
 
   var best: Cells = [0; lanes]
   for k in 0..lanes {
-    invariant every m in 0..k {
-      savings[m] == inputs.cell(m).saving() and openings[m] == inputs.cell(m).opening()
-    }
-
     (savings[k], openings[k], best[k]) = fill_cell(
       departures.lane(k),
       arrivals.lane(k),
@@ -545,8 +530,6 @@ pub simd fn fill(departures: Shadows, arrivals: Shadows, middle: Waypoint, reach
   )
   proof {
     stays_laid_out(first, items_before, columns.items(), used_before, used)
-    parts_are_ordered(first_table, table, 0, 0)
-    parts_are_ordered(second_table, table, middle.departure, middle.arrival)
     corners_agree(first_table, table, middle.departure, middle.arrival)
   }
 
@@ -558,7 +541,6 @@ pub simd fn fill(departures: Shadows, arrivals: Shadows, middle: Waypoint, reach
     reach: i32(reach * position_scale),
   }
 
-  prove view.items() == columns.items()
   var tags = List.filled(2 * lanes * steps, u8(0)), drifts = List.filled(2 * steps, i32(0))
   saved = try sweep(view, first, second, edit tags, edit drifts)
   Table { halves: [first, second], tags, drifts, cost: events * unmatched_cost - saved }
@@ -583,18 +565,14 @@ simd fn sweep(view: View, first: Half, second: Half, edit tags: [u8], edit drift
   var left: Cells = [head_start; lanes]
   var openings: Cells = [0; lanes]
   var arrivals = view.load(one.arrival + 1, two.arrival + 1, ahead: 1)
-  proof {
-    starts_in_frame(first, one, 0, savings, left, openings)
-    starts_in_frame(second, two, frame_size, savings, left, openings)
-  }
 
   for step in 0..drifts.size / 2 {
     invariant first.diagonal_of(one) == 2 * step and second.diagonal_of(two) == 2 * step
+
+    // Each frame has all of the band's cells on its diagonal, and misses no savings in them.
     invariant first.is_followed(one, 0, savings, left, openings)
-    invariant second.is_followed(two, frame_size, savings, left, openings)
+      and second.is_followed(two, frame_size, savings, left, openings)
     invariant are_below(2 * step, savings, left, openings) and arrivals.is_tame()
-    invariant arrivals.is_from(items, 0, one.arrival + 1, 1)
-    invariant arrivals.is_from(items, frame_size, two.arrival + 1, 1)
 
     var departures = view.load(one.departure, two.departure, ahead: -1)
     var next_arrivals = view.load(one.arrival, two.arrival, ahead: 1)
@@ -629,13 +607,6 @@ simd fn sweep(view: View, first: Half, second: Half, edit tags: [u8], edit drift
           [savings_before, left_before, openings_before],
           [savings, left, openings],
         )
-        shift_stays_below(
-          2 * step,
-          shift_one,
-          shift_two,
-          [savings_before, left_before, openings_before],
-          [savings, left, openings],
-        )
       }
 
       departures = view.load(one.departure, two.departure, ahead: -1)
@@ -660,8 +631,6 @@ simd fn sweep(view: View, first: Half, second: Half, edit tags: [u8], edit drift
         )
       }
     }
-
-    prove first.has_room(one) and second.has_room(two)
 
     edit step_tags = tags[2 * lanes * step..2 * lanes * (step + 1)]
     drifts[2 * step] = i32.wrap(one.departure - step)

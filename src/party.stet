@@ -114,15 +114,9 @@ pub fn Party.entering(first: Size, end: Size) -> Party {
   var bags = List.filled(end - first, Bag { number: 0 }), events = List.filled(end - first, u32(0))
   spec travelers = range_list(first, end).map(event => entrant(event))
   for n in 0..end - first {
-    invariant bags.size == end - first and events.size == end - first
-    invariant every m in 0..n {
-      bags[m].number == m and bags[m].is_like(events[m], travelers[m])
-    }
-
     (bags[n], events[n]) = (Bag { number: u32(n) }, u32(first + n))
   }
 
-  prove every n in 0..bags.size { bags[n].number == n and has_number(bags, n) }
   Party { bags, events, travelers: proof_only(travelers) }
 }
 
@@ -132,16 +126,10 @@ pub fn Party.of(newcomers: [Newcomer]) -> Party {
   var bags = List.filled(newcomers.size, Bag { number: 0 })
   spec travelers = newcomers.map(newcomer => newcomer.traveler())
   for n, newcomer in newcomers {
-    invariant bags.size == newcomers.size
-    invariant every m in 0..n {
-      bags[m].number == m and bags[m].is_like(newcomers[m].event, travelers[m])
-    }
-
     bags[n] = Bag { number: u32(n) }
     bags[n].add_step(newcomer.outcome)
   }
 
-  prove every n in 0..bags.size { bags[n].number == n and has_number(bags, n) }
   Party {
     bags,
     events: newcomers.map(newcomer => newcomer.event),
@@ -190,19 +178,8 @@ pub fn Crossing.carry(self, edit party: Party) -> List<Bag> {
     has_number(result, n) == (before[n].seat is not none and after[n].seat is none)
   }
 
-  spec (bags_before, events_before) = (party.bags, party.events)
-  prove every at in 0..bags_before.size {
-    bags_before[at].number < before.size
-      and before[bags_before[at].number].seat
-        == Seat { event: events_before[at], rank: bags_before[at].seat }
-  }
-
   lost = @move_each(edit party.bags, edit party.events)
-  prove every at in 0..bags_before.size {
-    @moved(bags_before[at], events_before[at]) == after[bags_before[at].number]
-  }
 
-  proof numbers_are_kept(bags_before, party.bags)
   party.travelers = proof_only(after)
   if not lost.is_empty() {
     remove_lost(edit party.bags, edit party.events, lost, party.travelers)
@@ -226,7 +203,6 @@ inline fn Crossing.move_each(self, edit bags: [Bag], edit events: [u32]) -> List
   var lost = List<Bag>(), next: Size = 0, done: Size = 0
   while done < bags.size {
     invariant @have_moved(done, before, departures, bags, events, lost)
-    invariant next <= @incidents.size
     invariant done == bags.size
       or cell_after(@incidents, next, corner()).departure <= departures[done]
 
@@ -242,7 +218,6 @@ inline fn Crossing.move_each(self, edit bags: [Bag], edit events: [u32]) -> List
     }
 
     spec start = cell_after(@incidents, next, corner()).departure
-    prove incident.has_right_outcome() by { incident_fits(self, next) }
     prove every at in done..bags.size {
       if start <= departures[at] < incident.departure_end() {
         @moved(before[at], departures[at]) == @moved_through(incident, before[at], departures[at])
@@ -252,20 +227,8 @@ inline fn Crossing.move_each(self, edit bags: [Bag], edit events: [u32]) -> List
     }
 
     if events[done] >= incident.departure {
-      spec (bags_then, events_then, lost_then) = (bags[..], events[..], lost)
       events[done] = @go_through(incident, events[done], edit bags[done])
       if incident.move is :vanish { lost.push(bags[done]) }
-      proof one_more_has_moved(
-        self,
-        done,
-        before,
-        departures,
-        bags_then,
-        events_then,
-        lost_then,
-        bags[done],
-        events[done],
-      )
       done += 1
     }
 
@@ -275,22 +238,9 @@ inline fn Crossing.move_each(self, edit bags: [Bag], edit events: [u32]) -> List
     while done < bags.size and events[done] < incident.departure {
       invariant first <= done and @have_moved(done, before, departures, bags, events, lost)
 
-      spec (bags_then, events_then) = (bags[..], events[..])
       prove start <= departures[done]
-      prove (events[done] +% shift) == Int(events[done]) + incident.arrival - incident.departure
       events[done] = events[done] +% shift
       bags[done].add_step(:matched, @is_crowded(events[done]))
-      proof one_more_has_moved(
-        self,
-        done,
-        before,
-        departures,
-        bags_then,
-        events_then,
-        lost,
-        bags[done],
-        events[done],
-      )
       done += 1
     }
   }
@@ -353,7 +303,6 @@ fn remove_lost(
 
   var kept = List<Bag>(), kept_events = List<u32>(), first: Size = 0
   for _done, gone in lost {
-    invariant first <= bags.size
     invariant if _done == 0 {
       first == 0
     } else {
@@ -363,20 +312,10 @@ fn remove_lost(
     invariant are_the_rest(kept, kept_events, bags[..first], _travelers)
 
     end = first + count_leading(bags[first..], bag => bag.number < gone.number)
-    prove end < bags.size and bags[end].number == gone.number
-    proof {
-      none_is_lost_between(bags, lost, _done, first, end)
-      keep_between(kept, kept_events, bags, events, first, end, end + 1, _travelers)
-    }
 
     kept.extend(bags[first..end])
     kept_events.extend(events[first..end])
     first = end + 1
-  }
-
-  proof {
-    none_is_lost_between(bags, lost, lost.size, first, bags.size)
-    keep_between(kept, kept_events, bags, events, first, bags.size, bags.size, _travelers)
   }
 
   kept.extend(bags[first..])

@@ -3,7 +3,7 @@ part proofs/pieces
 
 import parallel
 import ./alignment { Alignment, are_priced }
-import ./cheapest { PlainTable, corners_agree, parts_are_ordered, starts_at_zero, table_of }
+import ./cheapest { PlainTable, table_of }
 import ./section { Piece, Section, table_is_ordered }
 import ./shadows { arrival_shadows, departure_shadows }
 import ./waypoints {
@@ -27,18 +27,6 @@ pub spec fn lead(pieces: [Piece], section: Int, start: Waypoint, end: Waypoint) 
   end_of(pieces, pieces.size, start) == end and every k in 0..pieces.size {
     pieces[k].section == section and pieces[k].start == end_of(pieces, k, start)
   }
-}
-
-pub proof fn lead_on(
-  first: [Piece],
-  second: [Piece],
-  section: Int,
-  start: Waypoint,
-  middle: Waypoint,
-  end: Waypoint,
-) {
-  require lead(first, section, start, middle), lead(second, section, middle, end)
-  claim lead(first + second, section, start, end)
 }
 
 pub spec fn are_cut_from(pieces: [Piece], table: PlainTable, is_complete: Bool) -> Bool {
@@ -78,8 +66,6 @@ pub proof fn each_event_is_used_once(section: Section, pieces: [Piece], alignmen
   } by {
     arrival_is_used_once(section, pieces, alignments, pieces.size, j)
   }
-
-  prove every k in 0..pieces.size { pieces[k].is_used_up_by(alignments[k]) }
 }
 
 // And their entries cost exactly what the section's plain table says that the cheapest do.
@@ -100,11 +86,7 @@ pub proof fn costs_are_the_plain_tables(
 
   claim alignments.sum(alignment => alignment.cost()) == section.table().total()
 
-  table = section.table()
-  prove every k in 0..pieces.size { pieces[k].is_solved_by(alignments[k], table) }
   costs_add_up(section, pieces, alignments, pieces.size)
-  corners_agree(table.after(0, 0), table, table.rows(), table.columns())
-  starts_at_zero(table.after(table.rows(), table.columns()))
 }
 
 // Returns each section's pieces, in order. A section that has no waypoints is one piece.
@@ -141,7 +123,6 @@ pub fn by_section<Found: Owned>(
   var grouped = List.filled_by(pieces.size, _ => List<Found>())
   for done in reverse 0..pieces.size {
     invariant grouped.size == pieces.size and found.size == pieces_in(pieces, done)
-    invariant pieces[..done].flat_map(own => own).is_prefix_of(all)
     invariant every at in 0..found.size { identical(found[at], (old found)[at]) }
     invariant every s in done..pieces.size {
       grouped[s].size == pieces[s].size and every k in 0..pieces[s].size {
@@ -150,8 +131,6 @@ pub fn by_section<Found: Owned>(
       }
     }
 
-    prove pieces[..done + 1].flat_map(own => own)
-      == pieces[..done].flat_map(own => own) + pieces[done]
     grouped[done] = found.split_off(found.size - pieces[done].size)
   }
 
@@ -180,9 +159,7 @@ pub fn pieces_after(
 
   var cuts: List<Waypoint> = [start]
   for candidate in candidates {
-    invariant cuts.size > 0 and cuts[0] == start
-    invariant every cut in cuts { start.is_up_to(cut) and cut.is_up_to(section.last_cell()) }
-
+    // Each cut is a waypoint of what follows the one before it.
     invariant every k in 1..cuts.size { is_cut(section.table(), cuts[k - 1], cuts[k], false) }
 
     // A waypoint holds for any table that has all of the events that were searched for it.
@@ -226,11 +203,7 @@ fn find_near(section: Section, departure: Size, first_arrival: Size) -> Candidat
   spec window = table_of(departure_list, arrival_list, reach)
   prove every i in 0..window.rows() { window.departures[i] == departures.plain()[i] }
   prove every j in 0..window.columns() { window.arrivals[j] == arrivals.plain()[j] }
-  prove window.is_part_of(section.table(), departure, arrival)
-  proof {
-    table_is_ordered(section)
-    parts_are_ordered(window, section.table(), departure, arrival)
-  }
+  proof { table_is_ordered(section) }
 
   found = try find_waypoint(departure_list, arrival_list, reach)
   proof waypoint_stays(

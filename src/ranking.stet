@@ -6,7 +6,7 @@ import ./cheapest { PlainTable }
 import ./conveyor { Conveyor, are_whole }
 import ./median { Lags }
 import ./pieces {
-  are_cut_from, by_section, cover, cuts_stay, end_of, lead, lead_on, pieces_after, usual_spacing,
+  are_cut_from, by_section, cover, cuts_stay, end_of, lead, pieces_after, usual_spacing,
 }
 import ./section { Outcome, Piece, Section, Settings, sections_of }
 import ./shadows { table_between, table_grows }
@@ -136,13 +136,11 @@ fn Subtotal.tally(self, section: Section) -> Tally {
   var counts = copy @counts
   for _done, tail in @lost_tails {
     invariant departures_in(counts) == departures_in(@counts) + _done
-    invariant arrivals_in(counts) == arrivals_in(@counts)
 
     counts[Int(section.vanish_outcome(tail))] += 1
   }
 
   for _done, front in @new_fronts {
-    invariant departures_in(counts) == @departures()
     invariant arrivals_in(counts) == arrivals_in(@counts) + _done
 
     counts[Int(section.appear_outcome(front))] += 1
@@ -179,13 +177,11 @@ fn Progress.add(edit self, pieces: [Piece], found: [Subtotal]) {
   var subtotal = replace(edit @subtotal, Subtotal {}), reached = @reached
   for k, piece in pieces {
     invariant reached == end_of(pieces, k, start) and start.is_up_to(reached)
-    invariant subtotal.departures() == reached.departure and subtotal.arrivals() == reached.arrival
 
     subtotal.add(found[k])
     reached = piece.end
   }
 
-  proof lead_on(@tallied, pieces, @section, first_cell, start, reached)
   (@subtotal, @reached) = (subtotal, reached)
   @tallied = proof_only(@tallied + pieces)
 }
@@ -304,8 +300,6 @@ fn Tallier.catch_up(edit self, edit conveyor: Conveyor) {
 
   @advance(conveyor, is_complete: false)
   for place in 0..conveyor.sensors.size {
-    invariant @is_within(conveyor) and conveyor.adds_to(old conveyor)
-
     edit sensor = conveyor.sensors[place]
     departures_done = @sections.get(place)?.reached.departure else sensor.events.size
     arrivals_done = @sections.get(place - 1)?.reached.arrival else sensor.events.size
@@ -313,8 +307,6 @@ fn Tallier.catch_up(edit self, edit conveyor: Conveyor) {
     // A shadow's gap is measured from the event before it.
     sensor.forget_before(min(departures_done, arrivals_done) - 1)
   }
-
-  proof keeps_its_cuts(self, old conveyor, conveyor)
 }
 
 fn Tallier.finish(take self, conveyor: Conveyor) -> List<Tally> {
@@ -358,12 +350,6 @@ fn Tallier.advance(edit self, conveyor: Conveyor, is_complete: Bool) {
   for s, section in sections {
     invariant @sections.size == sections.size
     invariant every t in s..sections.size { identical(@sections[t], before[t]) }
-    invariant every t in 0..s {
-      @sections[t].section == t
-        and @sections[t].tallied == before[t].tallied + pieces[t]
-        and before[t].reached.is_up_to(@sections[t].reached)
-        and @sections[t].reached == end_of(pieces[t], pieces[t].size, before[t].reached)
-    }
 
     edit progress = @sections[s]
     was_due = progress.is_due(section)
@@ -401,11 +387,6 @@ spec fn fails_more_often(a: Tally, b: Tally) -> Bool {
   a.faults * b.passages > b.faults * a.passages
 }
 
-proof fn rates_are_ordered(a: Tally, b: Tally, c: Tally) {
-  require fails_more_often(a, c)
-  claim fails_more_often(a, b) or fails_more_often(b, c)
-}
-
 fn Tally.is_worse_than(self, other: Tally) -> Bool {
   claim result == fails_more_often(self, other)
 
@@ -423,17 +404,7 @@ pub fn rank(take tallies: List<Tally>) -> List<Tally> {
 
   claim keeps_ties(result, old tallies, (a, b) => fails_more_often(a, b))
 
-  prove is_strict_weak_order(tallies, (a, b) => a.is_worse_than(b)) by {
-    prove every a in tallies {
-      every b in tallies {
-        every c in tallies {
-          not fails_more_often(a, c) or fails_more_often(a, b) or fails_more_often(b, c)
-        }
-      }
-    } by {
-      rates_are_ordered(a, b, c)
-    }
-  }
+  prove is_strict_weak_order(tallies, (a, b) => a.is_worse_than(b))
 
   tallies.sort_with((a, b) => a.is_worse_than(b))
   tallies

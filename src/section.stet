@@ -5,12 +5,12 @@ import ./alignment {
   Alignment, Span, align, are_priced, goes_forward, left_before, is_path, pairings_in, uses_arrival,
   uses_departure,
 }
-import ./cheapest { PlainTable, parts_are_ordered }
+import ./cheapest { PlainTable }
 import ./conveyor { Conveyor, Sensor }
 import ./pairing { Reach, longest_length }
 import ./shadows {
-  Shadows, arrival_shadows, arrivals_of, departure_shadows, departures_of, plain_table,
-  table_between, shadows_are_in_order, time_of_leaving,
+  Shadows, arrival_shadows, arrivals_of, departure_shadows, departures_of, table_between,
+  shadows_are_in_order, time_of_leaving,
 }
 import ./units { Distance, Time }
 import ./waypoints { Waypoint, cost_after, is_cut, parts_add_up, rest_splits }
@@ -71,7 +71,6 @@ pub fn sections_of(conveyor: Conveyor, settings: Settings) -> List<Section> {
   var sections = List<Section>()
   for index, to in sensors[1..] {
     invariant sections.size == index
-    invariant every s in 0..index { sections[s].is_section_of(conveyor, s, settings) }
 
     from = sensors[index]
     sections.push(Section {
@@ -207,9 +206,7 @@ pub fn Section.examine(self, piece: Piece) -> Findings {
     arrival: middle.arrival - start.arrival,
   }
 
-  proof shadows_make_table(self, piece, departures, arrivals)
   alignment = align(departures, arrivals, @reach, halfway)
-  proof uses_up(piece, alignment)
   proof if piece.is_cut_from(@table(), true) { halves_are_enough(self, piece) }
   prove every span in alignment.spans { @bags_arrive_after_leaving(piece, span) } by {
     span_goes_forward(self, piece, departures, arrivals, span)

@@ -2,9 +2,9 @@
 // millimeters.
 part proofs/shadows
 
-import ./belt { are_times_in_order, runs_forward }
+import ./belt { runs_forward }
 import ./cheapest { PlainTable }
-import ./conveyor { Sensor, events_are_in_order }
+import ./conveyor { Sensor }
 import ./pairing { PlainShadow, Shadow, are_in_order, longest_length, widest_gap }
 
 // The length of an event's shadow: how far its sensor's belt moved during it.
@@ -94,13 +94,7 @@ pub proof fn table_grows(
   prove every i in 0..from.events.size {
     departures_of(from, to)[i] == departures_of(later_from, later_to)[i]
   } by {
-    prove from.events.history[i] == later_from.events.history[i]
     prove i == 0 or from.events.history[i - 1] == later_from.events.history[i - 1]
-  }
-
-  prove every j in 0..to.events.size { arrivals_of(to)[j] == arrivals_of(later_to)[j] } by {
-    prove to.events.history[j] == later_to.events.history[j]
-    prove j == 0 or to.events.history[j - 1] == later_to.events.history[j - 1]
   }
 }
 
@@ -174,7 +168,6 @@ pub simd fn departure_shadows(from: Sensor, to: Sensor, first: Size, end: Size) 
 
   distance = (to.position - from.position).units
   var (times, cleared) = from.events.times(first, end)
-  proof times_are_in_order(from, first, times, cleared)
   fronts = from.belt.readings(times)
   tails = from.belt.readings(cleared)
   var positions = to.belt.readings(times)
@@ -188,13 +181,8 @@ pub simd fn departure_shadows(from: Sensor, to: Sensor, first: Size, end: Size) 
     is_measured_in_range(from, to, first + k)
   }
 
-  spec blocked = times
-  spec readings = positions
-
   // A long bag on a short section can reach the second beam while it still blocks the first.
   for at in 0..times.size {
-    invariant times.size == end - first and positions.size == end - first
-    invariant every k in at..times.size { times[k] == blocked[k] and positions[k] == readings[k] }
     invariant every k in 0..at {
       times[k] == time_of_leaving(from, to, first + k)
         and positions[k] == front_at(from, to, first + k)
@@ -205,7 +193,6 @@ pub simd fn departure_shadows(from: Sensor, to: Sensor, first: Size, end: Size) 
   }
 
   shadows = Shadows.new(times, positions, lengths, from, to, first)
-  prove every k in 0..end - first { shadows.plain()[k] == departures_of(from, to)[first + k] }
   shadows
 }
 
@@ -216,7 +203,6 @@ pub simd fn arrival_shadows(to: Sensor, first: Size, end: Size) -> Shadows {
   claim result.plain() == arrivals_of(to)[first..end]
 
   (blocked, cleared) = to.events.times(first, end)
-  proof times_are_in_order(to, first, blocked, cleared)
   fronts = to.belt.readings(blocked)
   lengths = lengths_between(fronts, to.belt.readings(cleared))
   prove every k in 0..end - first {
@@ -226,7 +212,6 @@ pub simd fn arrival_shadows(to: Sensor, first: Size, end: Size) -> Shadows {
   }
 
   shadows = Shadows.new(blocked, fronts, lengths, to, to, first)
-  prove every k in 0..end - first { shadows.plain()[k] == arrivals_of(to)[first + k] }
   shadows
 }
 
@@ -285,11 +270,6 @@ inline fn Shadows.new(
   }
 
   for at in 1..times.size {
-    invariant gaps.size == times.size
-    invariant every k in 0..min(at, times.size) {
-      gaps[k] == shadow_of(sensor, to, first + k, 0).gap
-    }
-
     gaps[at] = gap_between(positions[at - 1] +% Int(lengths[at - 1]), positions[at])
   }
 

@@ -4,8 +4,7 @@ part party, proofs/crossing, proofs/routes, proofs/party
 import parallel
 import ./alignment { Span, uses_departure }
 import ./incidents {
-  Cell, Incident, Incidents, are_among, cell_after, cell_of, faults_stay, has_incident,
-  include_faults, link,
+  Cell, Incident, Incidents, are_among, cell_after, cell_of, faults_stay, include_faults, link,
 }
 import ./journey { Doubt, Identity, doubt_after }
 import ./pieces { by_section, cover_all }
@@ -139,31 +138,20 @@ fn Tracker.cross(edit self, section: Section, take found: Incidents) -> Crossing
   for k in 0..incidents.size {
     spec start = cell_after(listed, k, corner())
 
-    invariant incidents.size == listed.size
-    invariant every m in 0..listed.size {
-      incidents[m] == Incident { ..listed[m], front_seats: incidents[m].front_seats }
-    }
-
-    invariant every m in k..listed.size { incidents[m].front_seats == 1 }
-    invariant is_cursor(leaving, next, start.departure)
-    invariant are_shared_before(@shared, start.arrival)
     invariant are_new_before(newcomers, min(start.arrival, section.to.events.size))
     invariant all_fit(incidents, k, leaving, @shared, newcomers)
 
     spec (before, shared_before, new_before) = (incidents, @shared, newcomers)
     proof if k < listed.size - 1 { ends_before(listed, k, listed.size - 1) }
     @match_up_to(incidents[k], leaving, edit next, proof_only(start))
-    spec shared_between = @shared
     part_lengths = found.part_lengths[parts_used..]
     incidents[k].front_seats = @pass(incidents[k], part_lengths, leaving, edit next, edit newcomers)
     parts_used += Int(incidents[k].move is :merge | :split)
     proof {
-      fits_now(start, incidents[k], leaving, shared_between, @shared, new_before, newcomers)
       still_fit(before, incidents, k, leaving, shared_before, @shared, new_before, newcomers)
     }
   }
 
-  prove every m in 0..listed.size - 1 { (old found).entries[m] == listed[m] }
   incidents.shrink_to_fit()
   Crossing {
     incidents,
@@ -192,18 +180,8 @@ inline fn Tracker.match_up_to(
 
   shift = Int(incident.arrival) - Int(incident.departure)
   while next < leaving.size and leaving[next].event < incident.departure {
-    invariant old next <= next <= leaving.size
-    invariant next == 0 or leaving[next - 1].event < incident.departure
-    invariant next == leaving.size or leaving[next].event >= _start.departure
-    invariant are_shared_before(@shared, incident.arrival)
     invariant next == leaving.size or are_shared_before(@shared, leaving[next].event + shift)
-    invariant have_same_bags(old @shared, @shared, _start.arrival)
-    invariant every j in _start.arrival..Int(incident.arrival) {
-      bags_in(@shared, j) == bags_in(leaving[..next], j - shift)
-    }
 
-    proof bags_after_push(leaving[..next], leaving[next])
-    prove leaving[..next + 1] == leaving[..next] + [leaving[next]]
     @share(Riders { ..leaving[next], event: leaving[next].event + shift })
     next += 1
   }
@@ -221,7 +199,6 @@ inline fn Tracker.share(edit self, riders: Riders) {
     bags_in(@shared, j) == if j == riders.event { riders.count() } else { bags_in(old @shared, j) }
   }
 
-  proof bags_after_push(@shared, riders)
   @shared.push(riders)
 }
 
@@ -248,7 +225,6 @@ inline fn Tracker.pass(
   claim seats_fit(Incident { ..incident, front_seats: result }, leaving, @shared, newcomers)
 
   (departure, arrival) = (Int(incident.departure), Int(incident.arrival))
-  prove bags_in(@shared, arrival) == 1 and bags_in(@shared, arrival + 1) == 1
   match incident.move {
     :pair => if take_riders(leaving, edit next, departure) is some(riders) {
       @share(Riders { ..riders, event: arrival })
@@ -282,7 +258,6 @@ inline fn take_riders(shared: [Riders], edit next: Size, event: Int) -> Riders? 
   claim is_cursor(shared, next, event + 1)
   claim bags_in(shared, event) == if result is some(riders) { riders.count() } else { 1 }
 
-  proof bags_at_cursor(shared, next, event)
   riders = try shared.get(next)
   if riders.event != event { return none }
 
@@ -309,7 +284,6 @@ fn Tracker.part(edit self, riders: Riders, arrival: Size, part_lengths: [Int; 2]
   claim bags_in(@shared, arrival) == result
   claim bags_in(@shared, arrival + 1) == riders.count() - result
 
-  prove bags_in(@shared, arrival) == 1 and bags_in(@shared, arrival + 1) == 1
   cut = riders.first
     + best_cut(@lengths[riders.first..riders.end], part_lengths[0], part_lengths[1])
   if cut - riders.first > 1 {

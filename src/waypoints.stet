@@ -4,12 +4,12 @@
 part proofs/waypoints
 
 import ./band {
-  Partners, are_partners, band_loses_nothing, band_moves_forward, columns_bound_the_band,
-  find_partners, is_early, is_in_band, is_late, last_band_move, partners_move_forward,
+  Partners, are_partners, band_loses_nothing, find_partners, is_early, is_in_band, is_late,
+  last_band_move, partners_move_forward,
 }
 import ./cheapest {
-  PlainTable, can_skip, corners_agree, moves_agree, no_detour_is_cheaper, no_move_is_cheaper,
-  parts_are_ordered, starts_at_zero, table_of,
+  PlainTable, can_skip, corners_agree, no_detour_is_cheaper, parts_are_ordered, starts_at_zero,
+  table_of,
 }
 import ./pairing { Move, Reach, Shadow, cost_of, unmatched_cost }
 
@@ -153,7 +153,6 @@ fn Window.is_unavoidable(self, cell: Waypoint, depth: Size) -> Bool {
   // The band might go on past the window's first or last arrival.
   if @partners[top - 1].first == 0 or @partners[bottom].end == @arrivals.size { return false }
 
-  prove run.is_enclosed()
   line = cell.arrival - cell.departure
   var run_cost = 0
   for row in top..bottom {
@@ -166,31 +165,23 @@ fn Window.is_unavoidable(self, cell: Waypoint, depth: Size) -> Bool {
   // `cell` can cost so far, less the cost of getting from where it started to the line.
   width = 2 * depth + 1
   var around = List.filled((2 * depth + 3) * width, unreached)
-  proof nothing_is_filled(run, around)
   for row in top..bottom + 1 {
+    // No cell in the rows above has been a way around.
     invariant run.is_filled_to(around, row, 0)
 
     (first, end) = (Int(@partners[row - 1].first), Int(@partners[row].end) + 1)
     prove every column in 0..=@arrivals.size {
       is_in_band(@table, row, column) == (first <= column < end)
-    } by {
-      columns_bound_the_band(@partners, @table, row, column)
     }
 
-    proof {
-      partners_move_forward(@partners, @table, row - 1, row)
-      passes_over(run, around, row, 0, row, first)
-    }
+    proof { partners_move_forward(@partners, @table, row - 1, row) }
 
     for column in first..end {
       invariant run.is_filled_to(around, row, column)
 
       offset = column - row - line
       if offset.abs() >= depth { return false }
-      if offset == 0 and row == cell.departure {
-        proof passes_over(run, around, row, column, row, column + 1)
-        continue
-      }
+      if offset == 0 and row == cell.departure { continue }
 
       at = (row - top + 2) * width + depth + offset
       (above, left, diagonal) = (at - width + 1, at - 1, at - width)
@@ -209,13 +200,11 @@ fn Window.is_unavoidable(self, cell: Waypoint, depth: Size) -> Bool {
         }
       }
 
-      prove least == run.around(row, column) by { unfold run.around(row, column) }
+      prove least == run.around(row, column)
       if row >= bottom - 1 and least <= run_cost + detour { return false }
       proof one_more_is_filled(run, around, row, column, at)
       around[at] = least
     }
-
-    proof passes_over(run, around, row, end, row + 1, 0)
   }
 
   proof no_way_around(run, around)

@@ -16,8 +16,6 @@ proof fn pair_cost_is_plain(
   require growth == arrival.length - departure.length, gap_error == arrival.gap - departure.gap
   require offset == arrival.position - departure.position
   claim pair_cost(growth, gap_error, offset) == match_cost(departure, arrival)
-
-  unfold match_cost(departure, arrival)
 }
 
 // `costs` are those of the first `count` spans.
@@ -28,28 +26,13 @@ spec fn are_measured(spans: [Span], count: Int, costs: [i32], table: PlainTable)
       <= cost_of_entries(spans[..count], costs)
 }
 
-proof fn nothing_is_measured(spans: [Span], table: PlainTable) {
-  claim are_measured(spans, 0, [], table)
-
-  starts_at_zero(table)
-}
-
 proof fn pairs_add_up(span: Span, costs: [i32], first: Int, table: PlainTable, count: Int) {
   require span.move is :pair, span.is_priced(costs, first, table)
   require 0 <= count <= span.count, 0 <= first <= costs.size - count
   claim table.cheapest(span.departure + count, span.arrival + count) + costs[..first].sum()
     <= table.cheapest(span.departure, span.arrival) + costs[..first + count].sum()
 
-  if count > 0 {
-    pairs_add_up(span, costs, first, table, count - 1)
-    prove is_priced_pair(
-      table,
-      span.departure + count - 1,
-      span.arrival + count - 1,
-      costs[first + count - 1],
-    )
-    no_move_is_cheaper(table, :pair, span.departure + count, span.arrival + count)
-  }
+  if count > 0 { pairs_add_up(span, costs, first, table, count - 1) }
 }
 
 proof fn one_more_is_priced(
@@ -62,11 +45,6 @@ proof fn one_more_is_priced(
   require are_priced(spans, before, table), before.is_prefix_of(costs)
   require costs.size == before.size + span.pairings(), span.is_priced(costs, before.size, table)
   claim are_priced(spans + [span], costs, table)
-
-  unfold are_priced(spans, before, table)
-  prove every s in 0..spans.size { spans[s].is_priced(costs, pairings_in(spans[..s]), table) }
-  prove every s in 0..=spans.size { (spans + [span])[..s] == spans[..s] }
-  unfold are_priced(spans + [span], costs, table)
 }
 
 proof fn one_more_is_measured(
@@ -86,25 +64,5 @@ proof fn one_more_is_measured(
   claim are_measured(spans, at + 1, costs, table)
 
   one_more_is_priced(spans[..at], span, before, costs, table)
-  prove spans[..at + 1] == spans[..at] + [span]
-  prove costs[..before.size] == before
-  if span.move is :pair {
-    pairs_add_up(span, costs, before.size, table, span.count)
-  } else {
-    prove table.allows(span.move, span.departure_end(), span.arrival_end())
-    no_move_is_cheaper(table, span.move, span.departure_end(), span.arrival_end())
-    prove span.pairings() == 0 or costs == before + [costs[before.size]]
-  }
-}
-
-proof fn priced_span_goes_forward(
-  span: Span,
-  costs: [i32],
-  first: Int,
-  departures: Shadows,
-  arrivals: Shadows,
-  reach: Int,
-) {
-  require span.is_priced(costs, first, plain_table(departures, arrivals, reach))
-  claim goes_forward(span, departures, arrivals)
+  if span.move is :pair { pairs_add_up(span, costs, before.size, table, span.count) }
 }

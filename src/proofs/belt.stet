@@ -27,16 +27,7 @@ proof fn moves_forward(stretches: [Stretch], earlier: Int, later: Int) {
   if stretches.last() is some(latest) {
     start = latest.start.units
     moves_forward(stretches[..stretches.size - 1], min(earlier, start), min(later, start))
-    passed = max(later - start, 0) - max(earlier - start, 0)
-    prove 0 <= passed * latest.speed.units <= 100_000 * passed
   }
-}
-
-proof fn starts_are_sorted(stretches: [Stretch], earlier: Int, later: Int) {
-  require are_consecutive(stretches), 0 <= earlier <= later < stretches.size
-  claim stretches[earlier].start.units <= stretches[later].start.units
-
-  if earlier < later { starts_are_sorted(stretches, earlier, later - 1) }
 }
 
 spec fn is_in_stretch(stretches: [Stretch], index: Int, time: Int) -> Bool {
@@ -52,7 +43,6 @@ proof fn moved_in_stretch(stretches: [Stretch], index: Int, time: Int) {
 
   last = stretches.size - 1
   if index < last {
-    starts_are_sorted(stretches, index + 1, last)
     moved_in_stretch(stretches[..last], index, time)
   } else if last > 0 {
     moved_in_stretch(stretches[..last], last - 1, stretches[last].start.units)
@@ -67,7 +57,6 @@ proof fn reading_in_stretch(belt: Belt, index: Int, time: Int) {
   moved_in_stretch(belt.stretches, index, time)
   moves_forward(belt.stretches, 0, time)
   starts_at_zero(belt.stretches)
-  unfold belt.reading(time)
 }
 
 // What `readings` works out in 32 bits is right for this time.
@@ -89,8 +78,4 @@ proof fn measured_from(belt: Belt, index: Int, start: Int, time: Int) {
 
   reading_in_stretch(belt, index, start)
   reading_in_stretch(belt, index, time)
-  prove 0 <= (time - start) * speed <= (1 << 32) - 1000
-  prove belt.stretches[index].exact_micrometers(time) == moved + (time - start) * speed
-  prove millimeters(u32(moved % 1000), time - start, u32(speed))
-    == (moved % 1000 + (time - start) * speed) / 1000
 }

@@ -9,11 +9,6 @@ pub spec fn PlainTable.cheapest_by(self, move: Move, row: Int, column: Int) -> I
 pub proof fn no_move_is_cheaper(table: PlainTable, move: Move, row: Int, column: Int) {
   require table.allows(move, row, column)
   claim table.cheapest(row, column) <= table.cheapest_by(move, row, column)
-
-  unfold table.cheapest(row, column)
-  if row == 0 or column == 0 {
-    unfold table.cheapest(row - move.departures, column - move.arrivals)
-  }
 }
 
 pub spec fn PlainTable.is_last_move(self, move: Move, row: Int, column: Int) -> Bool {
@@ -33,18 +28,9 @@ pub spec fn PlainTable.last_move(self, row: Int, column: Int) -> Move {
 pub proof fn has_last_move(table: PlainTable, row: Int, column: Int) {
   require table.has_cell(row, column), row + column > 0
   claim table.is_last_move(table.last_move(row, column), row, column)
-
-  unfold table.last_move(row, column)
-  unfold table.cheapest(row, column)
-  if row == 0 { unfold table.cheapest(row, column - 1) }
-  if column == 0 { unfold table.cheapest(row - 1, column) }
 }
 
-pub proof fn starts_at_zero(table: PlainTable) {
-  claim table.cheapest(0, 0) == 0
-
-  unfold table.cheapest(0, 0)
-}
+pub proof fn starts_at_zero(table: PlainTable) { claim table.cheapest(0, 0) == 0 }
 
 // Any further events can be left unmatched.
 pub proof fn can_skip(table: PlainTable, row: Int, column: Int, to_row: Int, to_column: Int) {
@@ -54,10 +40,8 @@ pub proof fn can_skip(table: PlainTable, row: Int, column: Int, to_row: Int, to_
     <= table.cheapest(row, column) + 1000 * (to_row - row + to_column - column)
 
   if to_row > row {
-    no_move_is_cheaper(table, :vanish, to_row, to_column)
     can_skip(table, row, column, to_row - 1, to_column)
   } else if to_column > column {
-    no_move_is_cheaper(table, :appear, to_row, to_column)
     can_skip(table, row, column, to_row, to_column - 1)
   }
 }
@@ -94,8 +78,12 @@ pub proof fn paths_join(
 
   if row + column > 0 {
     move = part.last_move(row, column)
-    has_last_move(part, row, column)
     moves_agree(part, whole, top, left, move, row, column)
+
+    // The part's cheapest path ends with this move, which is one of those open to the whole.
+    has_last_move(part, row, column)
+
+    // So the whole can do no worse.
     no_move_is_cheaper(whole, move, top + row, left + column)
     paths_join(part, whole, top, left, row - move.departures, column - move.arrivals)
   }
@@ -108,13 +96,9 @@ pub proof fn corners_agree(part: PlainTable, whole: PlainTable, row: Int, column
   claim part.cheapest(row, column) == whole.cheapest(row, column)
 
   paths_join(part, whole, 0, 0, row, column)
-  starts_at_zero(whole)
-  starts_at_zero(part)
   if row + column > 0 {
     move = whole.last_move(row, column)
-    has_last_move(whole, row, column)
     moves_agree(part, whole, 0, 0, move, row, column)
-    no_move_is_cheaper(part, move, row, column)
     corners_agree(part, whole, row - move.departures, column - move.arrivals)
   }
 }
@@ -130,18 +114,6 @@ pub proof fn no_detour_is_cheaper(table: PlainTable, row: Int, column: Int) {
 pub proof fn parts_are_ordered(part: PlainTable, whole: PlainTable, top: Int, left: Int) {
   require part.is_part_of(whole, top, left), whole.is_ordered()
   claim part.is_ordered()
-
-  unfold whole.is_ordered()
-  unfold part.is_ordered()
-}
-
-pub proof fn shadows_are_in_range(table: PlainTable, departure: Int, arrival: Int) {
-  require table.is_ordered()
-  claim 0 <= table.reach <= 1_000_000_000
-  claim if 0 <= departure < table.rows() { table.departures[departure].is_in_range() }
-  claim if 0 <= arrival < table.columns() { table.arrivals[arrival].is_in_range() }
-
-  unfold table.is_ordered()
 }
 
 // One more event changes the least cost by little, either way.
@@ -154,17 +126,6 @@ pub proof fn neighbors_are_close(table: PlainTable, row: Int, column: Int) {
 
   if row + column > 0 {
     move = table.last_move(row, column)
-    (from_row, from_column) = (row - move.departures, column - move.arrivals)
-    has_last_move(table, row, column)
-    neighbors_are_close(table, from_row, from_column)
-    if row > 0 {
-      no_move_is_cheaper(table, :vanish, row, column)
-      can_skip(table, min(from_row, row - 1), from_column, row - 1, column)
-    }
-
-    if column > 0 {
-      no_move_is_cheaper(table, :appear, row, column)
-      can_skip(table, from_row, min(from_column, column - 1), row, column - 1)
-    }
+    neighbors_are_close(table, row - move.departures, column - move.arrivals)
   }
 }

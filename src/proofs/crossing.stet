@@ -122,32 +122,12 @@ spec fn all_fit(
   }
 }
 
-proof fn bags_after_push(shared: [Riders], riders: Riders) {
-  claim every j: Int {
-    bags_in(shared + [riders], j)
-      == if j == riders.event { riders.count() } else { bags_in(shared, j) }
-  }
-
-  prove (shared + [riders])[..shared.size] == shared
-}
-
 proof fn later_riders_are_elsewhere(shared: [Riders], count: Int, event: Int) {
   require 0 <= count <= shared.size, every k in count..shared.size { shared[k].event != event }
   claim bags_in(shared, event) == bags_in(shared[..count], event)
 
   if count < shared.size {
     later_riders_are_elsewhere(shared[..shared.size - 1], count, event)
-    prove shared[..shared.size - 1][..count] == shared[..count]
-  }
-}
-
-proof fn bags_at_cursor(shared: [Riders], next: Int, event: Int) {
-  require are_sorted(shared), is_cursor(shared, next, event)
-  claim bags_in(shared, event)
-    == if next < shared.size and shared[next].event == event { shared[next].count() } else { 1 }
-
-  if next < shared.size and shared[next].event == event {
-    later_riders_are_elsewhere(shared, next + 1, event)
   }
 }
 
@@ -157,23 +137,6 @@ proof fn ends_before(incidents: [Incident], earlier: Int, later: Int) {
   claim incidents[earlier].arrival_end() <= cell_after(incidents, later, corner()).arrival
 
   if earlier + 1 < later { ends_before(incidents, earlier, later - 1) }
-}
-
-proof fn fits_now(
-  start: Cell,
-  incident: Incident,
-  leaving: [Riders],
-  matched: [Riders],
-  arriving: [Riders],
-  new_before: [Newcomer],
-  newcomers: [Newcomer],
-) {
-  require start.arrival >= 0, incident.has_right_outcome()
-  require are_matched(start, incident, leaving, matched), are_new_before(new_before, start.arrival)
-  require have_same_bags(matched, arriving, incident.arrival)
-  require have_same_newcomers(new_before, newcomers, incident.arrival)
-  require seats_fit(incident, leaving, arriving, newcomers)
-  claim fits(start, incident, leaving, arriving, newcomers)
 }
 
 proof fn still_fits(
@@ -189,9 +152,6 @@ proof fn still_fits(
   require have_same_bags(shared_before, arriving, incident.arrival_end())
   require have_same_newcomers(new_before, newcomers, incident.arrival_end())
   claim fits(start, incident, leaving, arriving, newcomers)
-
-  unfold fits(start, incident, leaving, shared_before, new_before)
-  unfold fits(start, incident, leaving, arriving, newcomers)
 }
 
 // Passing incident `k` doesn't disturb those before it.
@@ -256,6 +216,5 @@ proof fn is_of_section(
   } by {
     spans = section.examine(pieces[k]).alignment.spans
     faults_stay(found[k].entries, joined, pieces[k], spans)
-    faults_stay(joined, crossing.incidents, pieces[k], spans)
   }
 }

@@ -68,25 +68,6 @@ spec fn is_way(
         and table.cost(move, row, column) < 1 << 20))
 }
 
-proof fn first_diagonals(totals: [u32], table: PlainTable) {
-  require totals.size > margin, totals[margin] == starting_total
-  claim table.cheapest(0, 0) == 0 and hold_diagonal(totals, table, 0)
-  claim hold_diagonal(totals, table, -1) and hold_diagonal(totals, table, -2)
-
-  starts_at_zero(table)
-}
-
-proof fn totals_add(total: u32, cost: Int, more: u32) {
-  require stands_for(total, cost)
-  claim stands_for(total +% more, cost + more)
-}
-
-proof fn totals_subtract(a: u32, cost_a: Int, b: u32, cost_b: Int) {
-  claim if stands_for(a, cost_a) and stands_for(b, cost_b) and (cost_a - cost_b).abs() < 1 << 31 {
-    i32.wrap(a -% b) == cost_a - cost_b
-  }
-}
-
 // A move from a cell of the band adds to that cell's total.
 proof fn move_adds(totals: [u32], table: PlainTable, move: Move, row: Int, column: Int, cost: u32) {
   spec from_row = row - move.departures
@@ -98,10 +79,6 @@ proof fn move_adds(totals: [u32], table: PlainTable, move: Move, row: Int, colum
 
   claim margin + from_row < totals.size
   claim stands_for(totals[margin + from_row] +% cost, table.cheapest_by(move, row, column))
-
-  unfold hold_diagonal(totals, table, from_row + from_column)
-  prove holds_cell(totals, table, from_row, from_column)
-  totals_add(totals[margin + from_row], table.cheapest(from_row, from_column), cost)
 }
 
 proof fn unmatched_ways(
@@ -125,11 +102,6 @@ proof fn unmatched_ways(
     column,
   )
   claim is_way(row <= previous.last_row, totals[margin + row] +% 1000, table, :appear, row, column)
-
-  has_no_breaks(table, row, column)
-  prove previous.first_row <= row <= previous.last_row + 1
-  if row > previous.first_row { move_adds(totals, table, :vanish, row, column, 1000) }
-  if row <= previous.last_row { move_adds(totals, table, :appear, row, column, 1000) }
 }
 
 proof fn pairings_allowed(band: Band, firsts: [i32], ends: [i32], row: Int, column: Int) {
@@ -139,10 +111,6 @@ proof fn pairings_allowed(band: Band, firsts: [i32], ends: [i32], row: Int, colu
   claim band.table.allows(:pair, row, column) == can_pair
   claim band.table.allows(:merge, row, column) == (can_pair and column - 1 < ends[row])
   claim band.table.allows(:split, row, column) == (can_pair and firsts[row + 1] < column - 1)
-
-  partners_move_forward(band.partners, band.table, row - 2, row - 1)
-  prove row < 1 or band.partners[row - 1].are_those_of(band.table, row - 1)
-  prove row < 2 or band.partners[row - 2].are_those_of(band.table, row - 2)
 }
 
 proof fn distance_is_exact(a: u32, whole_a: Int, b: u32, whole_b: Int) {
@@ -157,9 +125,6 @@ proof fn pair_cost_is_plain(a: Lane, departure: PlainShadow, b: Lane, arrival: P
   claim pair_cost(a, b) == match_cost(departure, arrival) < 1 << 20
 
   distance_is_exact(a.position, departure.position, b.position, arrival.position)
-  distance_is_exact(a.length, departure.length, b.length, arrival.length)
-  distance_is_exact(a.gap, departure.gap, b.gap, arrival.gap)
-  unfold match_cost(departure, arrival)
 }
 
 proof fn joined_cost_is_plain(
@@ -185,25 +150,6 @@ proof fn joined_cost_is_plain(
     c.position +% c.length,
     whole.position + whole.length,
   )
-  unfold joined_cost(first, second, whole)
-}
-
-proof fn lanes_are_loaded(
-  table: PlainTable,
-  upstream: Measures,
-  downstream: Measures,
-  i: Int,
-  j: Int,
-) {
-  require table.is_ordered(), are_loaded(upstream, downstream, table), table.can_pair(i, j)
-  claim upstream.has(margin + i, table.departures[i]) and table.departures[i].is_in_range()
-  claim downstream.has(table.columns() - 1 - j, table.arrivals[j])
-    and table.arrivals[j].is_in_range()
-  claim is_in_band(table, i, j) and table.reach <= 1_000_000_000
-
-  unfold are_loaded(upstream, downstream, table)
-  shadows_are_in_range(table, i, j)
-  pairings_are_in_band(table, i, j)
 }
 
 proof fn pair_way(
@@ -224,14 +170,12 @@ proof fn pair_way(
   claim is_way(table.allows(:pair, row, column), totals[row + 1] +% cost, table, :pair, row, column)
 
   if table.allows(:pair, row, column) {
-    lanes_are_loaded(table, upstream, downstream, row - 1, column - 1)
     pair_cost_is_plain(
       upstream.at(row + 1),
       table.departures[row - 1],
       downstream.at(reversed),
       table.arrivals[column - 1],
     )
-    move_adds(totals, table, :pair, row, column, cost)
   }
 }
 
@@ -253,8 +197,6 @@ proof fn merge_way(
   claim is_way(table.allows(:merge, row, column), totals[row] +% cost, table, :merge, row, column)
 
   if table.allows(:merge, row, column) {
-    lanes_are_loaded(table, upstream, downstream, row - 1, column - 1)
-    lanes_are_loaded(table, upstream, downstream, row - 2, column - 1)
     joined_cost_is_plain(
       upstream.at(row),
       table.departures[row - 2],
@@ -293,8 +235,6 @@ proof fn split_way(
   )
 
   if table.allows(:split, row, column) {
-    lanes_are_loaded(table, upstream, downstream, row - 1, column - 1)
-    lanes_are_loaded(table, upstream, downstream, row - 1, column - 2)
     joined_cost_is_plain(
       downstream.at(reversed + 1),
       table.arrivals[column - 2],
@@ -327,14 +267,11 @@ proof fn way_is_near(
   }
 
   if is_possible {
-    no_move_is_cheaper(table, move, row, column)
     neighbors_are_close(table, row, column)
     if move is :pair | :merge | :split {
       neighbors_are_close(table, row - 1, column)
       neighbors_are_close(table, row - 1, column - 1)
     }
-
-    totals_subtract(total, table.cheapest_by(move, row, column), least, table.cheapest(row, column))
   }
 }
 
@@ -383,9 +320,7 @@ proof fn best_is_cheapest(
   claim stands_for(best_of(possible, choices).total, table.cheapest(row, column))
 
   least = u32((starting_total + table.cheapest(row, column)).floor_mod(1 << 32))
-  prove stands_for(least, table.cheapest(row, column))
   band_loses_nothing(table, row, column)
-  has_no_breaks(table, row, column)
   way_is_near(table, possible[0], choices[0].total, least, :vanish, row, column)
   way_is_near(table, possible[1], choices[1].total, least, :appear, row, column)
   way_is_near(table, possible[2], choices[2].total, least, :pair, row, column)
@@ -415,15 +350,5 @@ proof fn diagonal_is_filled(
   claim i32.wrap(totals[margin + row] -% earlier[margin + corner])
     == table.cheapest(row, sum - row) - table.cheapest(corner, sum - 1 - corner)
 
-  unfold hold_diagonal(earlier, table, sum - 1)
-  prove is_in_band(table, corner, sum - 1 - corner) and is_in_band(table, row, sum - row)
-  prove holds_cell(earlier, table, corner, sum - 1 - corner)
-    and holds_cell(totals, table, row, sum - row)
   neighbors_are_close(table, row, sum - row)
-  totals_subtract(
-    totals[margin + row],
-    table.cheapest(row, sum - row),
-    earlier[margin + corner],
-    table.cheapest(corner, sum - 1 - corner),
-  )
 }

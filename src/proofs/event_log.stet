@@ -29,11 +29,6 @@ spec fn is_last_run(first: Event, end: Int, steps: [Step], history: [Logged], in
     and history[history.size - 1].cleared == end
 }
 
-proof fn holds_of_more(run: Run, history: [Logged], more: [Logged]) {
-  require run.holds(history)
-  claim run.holds(history + more)
-}
-
 spec fn is_moved(run: Run, moved: Run, events: Int, lines: Int) -> Bool {
   moved.index == run.index + events
     and moved.first.logged() == Logged { ..run.first.logged(), line: run.first.line + lines }
@@ -41,24 +36,10 @@ spec fn is_moved(run: Run, moved: Run, events: Int, lines: Int) -> Bool {
     and moved.steps == run.steps
 }
 
-proof fn moved_run_holds(run: Run, moved: Run, earlier: [Logged], later: [Logged], lines: Int) {
-  require run.holds(later), is_moved(run, moved, earlier.size, lines)
-  claim moved.holds(earlier + moved_down(later, lines))
-}
-
 spec fn in_order_between(events: [Logged], first: Int, end: Int) -> Bool {
   0 <= first
     and end <= events.size
     and every i in first + 1..end { events[i - 1].cleared <= events[i].blocked }
-}
-
-proof fn run_is_in_order(run: Run, history: [Logged]) {
-  require run.holds(history)
-  claim in_order_between(history, run.index, run.index_end())
-
-  prove every i in run.index + 1..run.index_end() {
-    leads(history[i - 1], run.steps[i - 1 - run.index], history[i])
-  }
 }
 
 proof fn runs_are_sorted(log: EventLog, earlier: Int, later: Int) {

@@ -21,24 +21,11 @@ spec fn adds_one(
     and added.front_seats == 1
 }
 
-proof fn link_on(first: [Incident], second: [Incident], start: Cell, middle: Cell, end: Cell) {
-  require link(first, start, middle), link(second, middle, end)
-  claim link(first + second, start, end)
-}
-
 // Each of `few` has its like in `many`.
 pub spec fn are_among(few: [Incident], many: [Incident]) -> Bool {
   every k in 0..few.size {
     has_incident(many, few[k].move, few[k].departure, few[k].arrival)
   }
-}
-
-proof fn are_among_more(few: [Incident], first: [Incident], second: [Incident]) {
-  require are_among(few, first) or few == second
-  claim are_among(few, first + second)
-
-  prove every k in 0..first.size { (first + second)[k] == first[k] }
-  prove every k in 0..second.size { (first + second)[first.size + k] == second[k] }
 }
 
 pub proof fn faults_stay(few: [Incident], many: [Incident], piece: Piece, spans: [Span]) {

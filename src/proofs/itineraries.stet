@@ -12,12 +12,6 @@ spec fn is_seat(crossings: [Crossing], sensor: Int, seat: Seat) -> Bool {
     and 0 <= seat.rank < bags_at(crossings, sensor, seat.event)
 }
 
-proof fn leaves_as_it_came(crossings: [Crossing], sensor: Int, seat: Seat) {
-  require form_a_line(crossings), 0 <= sensor < crossings.size
-  claim crossings[sensor].bags_leaving(seat.event) == bags_at(crossings, sensor, seat.event)
-  claim crossings[sensor].has_leaving(seat) == is_seat(crossings, sensor, seat)
-}
-
 // A bag's seat is a real one, which it's in doubt if it shares, and a newcomer's only if it's new.
 pub proof fn is_seated(crossings: [Crossing], bag: BagId, sensor: Int) {
   require form_a_line(crossings)
@@ -34,14 +28,7 @@ pub proof fn is_seated(crossings: [Crossing], bag: BagId, sensor: Int) {
   if bag.is_seen_by(crossings, sensor) and sensor > bag.sensor {
     is_seated(crossings, bag, sensor - 1)
     before = bag.at(crossings, sensor - 1)
-    if before.seat is some(seat) {
-      leaves_as_it_came(crossings, sensor - 1, seat)
-      route_arrives(crossings[sensor - 1], before, seat)
-    }
-  }
-
-  if traveler.seat is some(seat) and sensor < crossings.size {
-    leaves_as_it_came(crossings, sensor, seat)
+    if before.seat is some(seat) { route_arrives(crossings[sensor - 1], before, seat) }
   }
 }
 
@@ -115,7 +102,6 @@ proof fn seat_has_occupant(crossings: [Crossing], sensor: Int, seat: Seat) {
     crossing = crossings[sensor - 1]
     seat_is_filled(crossing, seat)
     if not crossing.has_newcomer(seat.event) {
-      leaves_as_it_came(crossings, sensor - 1, crossing.source(seat))
       seat_has_occupant(crossings, sensor - 1, crossing.source(seat))
     }
   }

@@ -64,12 +64,6 @@ spec fn Origin.suits(self, shadows: [PlainShadow]) -> Bool {
   every i in 0..shadows.size { @has_room_for(shadows[i]) }
 }
 
-proof fn ends_decide(origin: Origin, shadows: [PlainShadow]) {
-  require are_in_order(shadows), shadows.size > 0
-  require origin.has_room_for(shadows[0]), origin.has_room_for(shadows[shadows.size - 1])
-  claim origin.suits(shadows)
-}
-
 // The item at `at` stands for one of the shadows, or for the padding before or after them.
 spec fn Half.has_item(
   self,
@@ -115,15 +109,6 @@ proof fn stays_laid_out(
   require half.is_laid_out(before), differ_only_in(before, after, start, end)
   require half.first_departure + half.rows <= half.first_arrival, half.first_arrival + lanes < start
   claim half.is_laid_out(after)
-
-  unfold half.is_laid_out(before)
-  prove every i in -lanes..half.rows + lanes {
-    half.has_departure(before, i) and half.has_departure(after, i)
-  }
-
-  prove every j in -lanes..half.columns + lanes {
-    half.has_arrival(before, j) and half.has_arrival(after, j)
-  }
 }
 
 spec fn Half.is_ready(self, items: [PlainShadow], reach: Int) -> Bool {
@@ -138,8 +123,6 @@ proof fn has_items(half: Half, items: [PlainShadow], i: Int, j: Int) {
   claim half.rows == half.table.rows() and half.columns == half.table.columns()
   claim if -lanes <= i < half.rows + lanes { half.has_departure(items, i) }
   claim if -lanes <= j < half.columns + lanes { half.has_arrival(items, j) }
-
-  unfold half.is_laid_out(items)
 }
 
 // The frame whose lanes begin at `base` was loaded from item `at` on.
@@ -163,22 +146,6 @@ spec fn Lane.is_tame(self) -> Bool {
 
 spec fn Loaded.is_tame(self) -> Bool {
   every k in 0..lanes { @lane(k).is_tame() }
-}
-
-proof fn lane_is_from(
-  loaded: Loaded,
-  items: [PlainShadow],
-  base: Int,
-  at: Int,
-  ahead: Int,
-  k: Int,
-) {
-  require loaded.is_from(items, base, at, ahead), 0 <= k < frame_size
-  claim 0 <= base <= lanes - frame_size and 0 < at < items.size - frame_size and ahead.abs() == 1
-  claim loaded.lane(base + k).item() == items[at + k]
-  claim loaded.lane(base + k).length_ahead == items[at + k + ahead].length
-
-  unfold loaded.is_from(items, base, at, ahead)
 }
 
 spec fn is_item_early(departure: PlainShadow, arrival: PlainShadow, reach: Int) -> Bool {
@@ -211,12 +178,7 @@ proof fn late_bounds_the_band(half: Half, items: [PlainShadow], reach: Int, i: I
   require looks_late(items, reach, half.first_departure + i, half.first_arrival - j)
   claim every row in 0..i + 1 {
     every column in j + 1..half.table.columns() + 1 { not is_in_band(half.table, row, column) }
-  } by {
-    band_moves_forward(half.table, row, i, j, column - 1)
   }
-
-  has_items(half, items, i, j)
-  prove i < 0 or j >= half.table.columns() or is_late(half.table, i, j)
 }
 
 // Nor has it any below and to the left of one that looks early.
@@ -225,10 +187,5 @@ proof fn early_bounds_the_band(half: Half, items: [PlainShadow], reach: Int, i: 
   require looks_early(items, reach, half.first_departure + i, half.first_arrival - j)
   claim every row in i + 1..half.table.rows() + 1 {
     every column in 0..j + 1 { not is_in_band(half.table, row, column) }
-  } by {
-    band_moves_forward(half.table, i, row - 1, column, j)
   }
-
-  has_items(half, items, i, j)
-  prove j < 0 or i >= half.table.rows() or is_early(half.table, i, j)
 }

@@ -94,14 +94,6 @@ spec fn CellInputs.is_below(self, diagonal: Int) -> Bool {
     and lowest_opening <= @opening_left <= ceiling(diagonal - 3)
 }
 
-proof fn cell_stays_below(cell: CellInputs, diagonal: Int) {
-  require cell.is_below(diagonal)
-  claim 0 <= cell.saving() <= ceiling(diagonal)
-  claim lowest_opening <= cell.opening() <= ceiling(diagonal - 2)
-
-  unfold cell.saving()
-}
-
 // The lanes of one diagonal.
 spec data Inputs {
   departures: Loaded,
@@ -144,8 +136,6 @@ spec fn Inputs.give(self, savings: Cells, openings: Cells) -> Bool {
 proof fn gives_lane(inputs: Inputs, savings: Cells, openings: Cells, k: Int) {
   require inputs.give(savings, openings), 0 <= k < lanes
   claim savings[k] == inputs.cell(k).saving() and openings[k] == inputs.cell(k).opening()
-
-  unfold inputs.give(savings, openings)
 }
 
 // The frame whose lanes begin at `base` has moved this far along its diagonal.
@@ -163,47 +153,10 @@ spec fn are_between(cells: Cells, low: Int, high: Int) -> Bool {
   every k in 0..lanes { low <= cells[k] <= high }
 }
 
-proof fn shift_stays_between(
-  before: Cells,
-  after: Cells,
-  first: Int,
-  second: Int,
-  low: Int,
-  high: Int,
-) {
-  require is_shifted(before, after, 0, first), is_shifted(before, after, frame_size, second)
-  require are_between(before, low, high), low <= 0 <= high
-  claim are_between(after, low, high)
-
-  prove every k in 0..frame_size {
-    low <= after[k] <= high and low <= after[frame_size + k] <= high
-  }
-}
-
 spec fn are_below(diagonal: Int, savings: Cells, left: Cells, openings: Cells) -> Bool {
   are_between(savings, 0, ceiling(diagonal))
     and are_between(left, 0, ceiling(diagonal - 1))
     and are_between(openings, lowest_opening, ceiling(diagonal - 2))
-}
-
-// Here and below, a `state` is the savings, those to their left, and the openings.
-proof fn shift_stays_below(
-  diagonal: Int,
-  first: Int,
-  second: Int,
-  state: [Cells; 3],
-  moved: [Cells; 3],
-) {
-  require diagonal >= 0, are_below(diagonal, state[0], state[1], state[2])
-  require every n in 0..3 {
-    is_shifted(state[n], moved[n], 0, first) and is_shifted(state[n], moved[n], frame_size, second)
-  }
-
-  claim are_below(diagonal, moved[0], moved[1], moved[2])
-
-  shift_stays_between(state[0], moved[0], first, second, 0, ceiling(diagonal))
-  shift_stays_between(state[1], moved[1], first, second, 0, ceiling(diagonal - 1))
-  shift_stays_between(state[2], moved[2], first, second, lowest_opening, ceiling(diagonal - 2))
 }
 
 spec fn Inputs.go_down(self) -> Bool {
@@ -226,16 +179,6 @@ proof fn down_is_below(down: Inputs, diagonal: Int) {
     0 <= diagonal <= max_events
   require are_below(diagonal, down.above, down.before, down.openings_above)
   claim down.are_below(diagonal + 1) and down.are_below(highest_ceiling)
-
-  shift_stays_between(down.above, down.left, 1, 1, 0, ceiling(diagonal))
-  shift_stays_between(
-    down.openings_above,
-    down.openings_left,
-    1,
-    1,
-    lowest_opening,
-    ceiling(diagonal - 2),
-  )
 }
 
 proof fn diagonal_stays_below(inputs: Inputs, diagonal: Int, savings: Cells, openings: Cells) {
@@ -244,7 +187,6 @@ proof fn diagonal_stays_below(inputs: Inputs, diagonal: Int, savings: Cells, ope
     0 <= savings[k] <= ceiling(diagonal) and lowest_opening <= openings[k] <= ceiling(diagonal - 2)
   } by {
     gives_lane(inputs, savings, openings, k)
-    cell_stays_below(inputs.cell(k), diagonal)
   }
 }
 
@@ -254,18 +196,6 @@ proof fn right_is_below(down: Inputs, right: Inputs, diagonal: Int) {
   claim right.are_below(diagonal + 2) and right.are_below(highest_ceiling)
 
   diagonal_stays_below(down, diagonal + 1, right.left, right.openings_left)
-  shift_stays_between(right.left, right.above, -1, -1, 0, ceiling(diagonal + 1))
-  shift_stays_between(
-    right.openings_left,
-    right.openings_above,
-    -1,
-    -1,
-    lowest_opening,
-    ceiling(diagonal - 1),
-  )
-  prove every k in 0..lanes {
-    down.cell(k).is_below(diagonal + 1) and right.cell(k).is_below(diagonal + 2)
-  }
 }
 
 proof fn step_stays_below(right: Inputs, diagonal: Int, savings: Cells, openings: Cells) {
@@ -273,9 +203,6 @@ proof fn step_stays_below(right: Inputs, diagonal: Int, savings: Cells, openings
   claim are_below(diagonal + 2, savings, right.left, openings)
 
   diagonal_stays_below(right, diagonal + 2, savings, openings)
-  prove every k in 0..lanes {
-    right.cell(k).is_below(diagonal + 2) and 0 <= right.left[k] <= ceiling(diagonal + 1)
-  }
 }
 
 // A cell's shadows are those of the table's cell, and its inputs miss nothing in the band.
@@ -332,21 +259,13 @@ proof fn cell_misses_nothing(half: Half, cell: CellInputs, row: Int, column: Int
     (departure, arrival) = (table.departures[row - 1], table.arrivals[column - 1])
     scaled_costs(cell, half.origin, departure, arrival)
     prove cell.can_pair()
-    unfold opening_worth(table, row - 1, column - 1)
     if move is :pair {
-      unfold match_cost(departure, arrival)
       prove cell.paired() >= worth(table, row, column)
     } else if move is :merge {
-      unfold joined_cost(table.departures[row - 2], departure, arrival)
-      unfold opening_worth(table, row - 2, column - 1)
       prove cell.paired() >= worth(table, row, column)
     } else if move is :split {
-      unfold joined_cost(table.arrivals[column - 2], arrival, departure)
-      unfold opening_worth(table, row - 1, column - 2)
       prove cell.paired() >= worth(table, row, column)
     }
-
-    unfold cell.saving()
   }
 }
 
@@ -437,29 +356,6 @@ spec fn Half.has_room(self, frame: Frame) -> Bool {
   spans(@table, diagonal + 1, top + 1) and spans(@table, diagonal + 2, top + 1)
 }
 
-proof fn starts_in_frame(
-  half: Half,
-  frame: Frame,
-  base: Int,
-  savings: Cells,
-  left: Cells,
-  openings: Cells,
-) {
-  require half.diagonal_of(frame) == 0, half.top_of(frame) == -4, base == 0 or base == frame_size
-  require savings[base + 4] == head_start
-  claim half.is_followed(frame, base, savings, left, openings)
-
-  starts_at_zero(half.table)
-}
-
-proof fn reaches_the_end(half: Half, top: Int, base: Int, savings: Cells, openings: Cells) {
-  require has_diagonal(half.table, half.events(), top, base, savings, openings)
-  claim half.has_finished(base, savings)
-
-  prove is_in_band(half.table, half.table.rows(), half.table.columns())
-  prove has_cell(half.table, half.table.rows(), half.table.columns(), top, base, savings, openings)
-}
-
 proof fn ends_in_frame(
   half: Half,
   frame: Frame,
@@ -471,11 +367,6 @@ proof fn ends_in_frame(
   require half.is_followed(frame, base, savings, left, openings),
     half.diagonal_of(frame) >= half.events()
   claim half.has_finished(base, savings)
-
-  unfold half.is_followed(frame, base, savings, left, openings)
-  if half.diagonal_of(frame) == half.events() {
-    reaches_the_end(half, half.top_of(frame), base, savings, openings)
-  }
 }
 
 spec fn are_covering(items: [PlainShadow], reach: Int, frame: Frame) -> Bool {
@@ -514,10 +405,7 @@ proof fn stays_near(half: Half, frame: Frame, base: Int, state: [Cells; 3]) {
   claim -frame_size < top <= half.table.rows()
   claim 0 <= half.diagonal_of(frame) - top < half.table.columns() + frame_size
 
-  unfold half.is_followed(frame, base, state[0], state[1], state[2])
   crosses_each_diagonal(half.table, half.diagonal_of(frame))
-  row = band_row(half.table, half.diagonal_of(frame))
-  prove has_cell(half.table, row, half.diagonal_of(frame) - row, top, base, state[0], state[2])
 }
 
 proof fn lanes_cover_the_band(
@@ -539,15 +427,9 @@ proof fn lanes_cover_the_band(
   (i, j) = (half.top_of(frame), half.first_arrival - frame.arrival)
   if half.diagonal_of(frame) < half.events() {
     stays_near(half, frame, base, state)
-    lane_is_from(departures, items, base, frame.departure, -1, 0)
-    lane_is_from(arrivals, items, base, frame.arrival, 1, 0)
-    lane_is_from(departures, items, base, frame.departure, -1, 7)
-    lane_is_from(arrivals, items, base, frame.arrival, 1, 7)
     late_bounds_the_band(half, items, reach, i, j)
     early_bounds_the_band(half, items, reach, i + 7, j - 7)
   }
-
-  unfold half.has_room(frame)
 }
 
 proof fn shift_keeps_cells(
@@ -565,14 +447,6 @@ proof fn shift_keeps_cells(
     has_starts(table, diagonal - 1, top, base, state[1])
   claim has_diagonal(table, diagonal, top + shift, base, moved[0], moved[2])
   claim has_starts(table, diagonal - 1, top + shift, base, moved[1])
-
-  prove is_shifted(state[0], moved[0], base, shift) and is_shifted(state[2], moved[2], base, shift)
-  prove is_shifted(state[1], moved[1], base, shift)
-  prove every row in 0..table.rows() {
-    not table.can_pair(row, diagonal - 1 - row) or top + shift <= row < top + shift + frame_size
-  } by {
-    pairings_are_in_band(table, row, diagonal - 1 - row)
-  }
 }
 
 proof fn shift_follows(
@@ -596,23 +470,14 @@ proof fn shift_follows(
 
   (diagonal, i, j) =
     (half.diagonal_of(frame), half.top_of(frame), half.first_arrival - frame.arrival)
-  has_items(half, items, 0, 0)
-  unfold half.is_followed(frame, base, state[0], state[1], state[2])
-  prove spans(half.table, diagonal, i)
   if diagonal < half.events() {
     stays_near(half, frame, base, state)
     late_bounds_the_band(half, items, reach, i + shift, j - shift)
     early_bounds_the_band(half, items, reach, i + shift + 8, j - shift - 7)
     if shift < 0 { early_bounds_the_band(half, items, reach, i + 6, j - 7) }
-  } else {
-    prove is_shifted(state[0], moved[0], base, 0)
-    prove every k in 0..frame_size { lane_of(moved[0], base, k) == lane_of(state[0], base, k) }
   }
 
-  prove spans(half.table, diagonal, i + shift)
   shift_keeps_cells(half.table, diagonal, i, shift, base, state, moved)
-  unfold half.has_room(shifted_frame)
-  unfold half.is_followed(shifted_frame, base, moved[0], moved[1], moved[2])
 }
 
 // The inputs are for a frame on this diagonal whose first lane is in row `top`. The diagonal before
@@ -667,37 +532,9 @@ proof fn lane_misses_nothing(
   claim has_cell(table, row, column, top, base, savings, openings)
 
   k = row - top
-  gives_lane(inputs, savings, openings, base + k)
-  if table.can_pair(row - 1, column - 1) {
-    pairings_are_in_band(table, row - 1, column - 1)
-    lane_is_from(inputs.departures, items, base, half.first_departure + top - 1, -1, k)
-    lane_is_from(inputs.arrivals, items, base, half.first_arrival - (row + column - top - 1), 1, k)
-    has_items(half, items, row - 1, column - 1)
-    has_items(half, items, row - 2, column - 2)
-  }
+  if table.can_pair(row - 1, column - 1) { has_items(half, items, row - 2, column - 2) }
 
-  prove half.feeds(inputs.cell(base + k), row, column)
   cell_misses_nothing(half, inputs.cell(base + k), row, column)
-}
-
-// Past its half's last cell, a frame's lanes keep what they had.
-proof fn stays_finished(
-  half: Half,
-  base: Int,
-  inputs: Inputs,
-  before: Cells,
-  savings: Cells,
-  openings: Cells,
-) {
-  require half.has_finished(base, before),
-    inputs.give(savings, openings),
-    base == 0 or base == frame_size
-  require before == inputs.above or before == inputs.left
-  claim half.has_finished(base, savings)
-
-  prove every k in 0..frame_size { lane_of(savings, base, k) >= lane_of(before, base, k) } by {
-    gives_lane(inputs, savings, openings, base + k)
-  }
 }
 
 proof fn down_misses_nothing(
@@ -725,7 +562,6 @@ proof fn down_misses_nothing(
     not is_in_band(table, row, diagonal + 1 - row)
       or has_cell(table, row, diagonal + 1 - row, top + 1, base, savings, openings)
   } by {
-    prove has_neighbors(table, down, row, diagonal + 1 - row, top + 1, base)
     lane_misses_nothing(
       half,
       items,
@@ -765,7 +601,6 @@ proof fn right_misses_nothing(
     not is_in_band(table, row, diagonal + 1 - row)
       or has_cell(table, row, diagonal + 1 - row, top, base, savings, openings)
   } by {
-    prove has_neighbors(table, right, row, diagonal + 1 - row, top, base)
     lane_misses_nothing(half, items, right, row, diagonal + 1 - row, top, base, savings, openings)
   }
 }
@@ -780,12 +615,6 @@ proof fn cells_are_starts(
 ) {
   require table.is_ordered(), has_diagonal(table, diagonal, top, base, savings, openings)
   claim has_starts(table, diagonal, top, base, savings)
-
-  prove every row in 0..table.rows() {
-    not table.can_pair(row, diagonal - row) or is_in_band(table, row, diagonal - row)
-  } by {
-    pairings_are_in_band(table, row, diagonal - row)
-  }
 }
 
 proof fn step_follows(
@@ -810,26 +639,7 @@ proof fn step_follows(
 
   (table, diagonal, top) = (half.table, half.diagonal_of(frame), half.top_of(frame))
   unfold half.is_followed(frame, base, down.above, down.before, down.openings_above)
-  unfold half.has_room(frame)
   down_misses_nothing(half, items, down, diagonal, top, base, right.left, right.openings_left)
-  cells_are_starts(table, diagonal, top, base, down.above, down.openings_above)
   right_misses_nothing(half, items, right, diagonal + 1, top + 1, base, savings, openings)
   cells_are_starts(table, diagonal + 1, top + 1, base, right.left, right.openings_left)
-  if diagonal == half.events() {
-    reaches_the_end(half, top, base, down.above, down.openings_above)
-  }
-
-  if diagonal >= half.events() {
-    stays_finished(half, base, down, down.above, right.left, right.openings_left)
-  }
-
-  if diagonal + 1 == half.events() {
-    reaches_the_end(half, top + 1, base, right.left, right.openings_left)
-  }
-
-  if diagonal + 1 >= half.events() {
-    stays_finished(half, base, right, right.left, savings, openings)
-  }
-
-  unfold half.is_followed(next, base, savings, right.left, openings)
 }

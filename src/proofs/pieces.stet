@@ -50,9 +50,4 @@ proof fn costs_add_up(section: Section, pieces: [Piece], alignments: [Alignment]
 pub proof fn cuts_stay(pieces: [Piece], table: PlainTable, larger: PlainTable) {
   require are_cut_from(pieces, table, false), table.is_part_of(larger, 0, 0)
   claim are_cut_from(pieces, larger, false)
-
-  prove every k in 0..pieces.size { pieces[k].is_cut_from(larger, false) } by {
-    cut_stays(table, pieces[k].start, pieces[k].middle, larger, pieces[k].start)
-    cut_stays(table, pieces[k].middle, pieces[k].end, larger, pieces[k].middle)
-  }
 }

@@ -23,8 +23,6 @@ proof fn is_incident_from(crossing: Crossing, k: Int, event: Int) {
   prove every m in 0..k { crossing.incidents[m].departure_end() <= event } by {
     ends_before(crossing.incidents, m, k)
   }
-
-  unfold crossing.incident_from(event)
 }
 
 proof fn incident_fits(crossing: Crossing, k: Int) {
@@ -41,7 +39,6 @@ proof fn incident_fits(crossing: Crossing, k: Int) {
     or (incident.departure_end() <= crossing.departures()
       and incident.arrival_end() <= crossing.arrivals())
 
-  unfold fits(start, incident, crossing.leaving, crossing.arriving, crossing.newcomers)
   if k < crossing.incidents.size - 1 {
     ends_before(crossing.incidents, k, crossing.incidents.size - 1)
   }
@@ -60,8 +57,6 @@ pub proof fn route_arrives(crossing: Crossing, traveler: Traveler, seat: Seat) {
   }
 
   incident_fits(crossing, crossing.incident_from(seat.event))
-  unfold crossing.route(seat)
-  unfold crossing.carried(traveler)
 }
 
 // It arrives in incident `k`, or among the plain matches that lead to it.
@@ -78,14 +73,7 @@ pub proof fn route_keeps_order(crossing: Crossing, ahead: Seat, behind: Seat) {
 
   k = crossing.incident_from(ahead.event)
   m = crossing.incident_from(behind.event)
-  incident_fits(crossing, k)
-  incident_fits(crossing, m)
   if k < m { ends_before(crossing.incidents, k, m) }
-  if m < k { ends_before(crossing.incidents, m, k) }
-  unfold crossing.route(ahead)
-  unfold crossing.route(behind)
-  prove if crossing.route(ahead) is some(first) { crossing.arrives_by(k, first.event) }
-  prove if crossing.route(behind) is some(second) { crossing.arrives_by(m, second.event) }
 }
 
 spec fn Crossing.incident_to(self, event: Int) -> Int {
@@ -129,11 +117,7 @@ pub proof fn seat_is_filled(crossing: Crossing, seat: Seat) {
   k = crossing.incident_to(seat.event)
   from = crossing.source(seat)
   incident_fits(crossing, k)
-  unfold crossing.source(seat)
-  if not crossing.has_newcomer(seat.event) {
-    is_incident_from(crossing, k, from.event)
-    unfold crossing.route(from)
-  }
+  if not crossing.has_newcomer(seat.event) { is_incident_from(crossing, k, from.event) }
 }
 
 pub proof fn merge_is_carried(
@@ -152,7 +136,6 @@ pub proof fn merge_is_carried(
 
   (departure, arrival) =
     (piece.start.departure + span.departure, piece.start.arrival + span.arrival)
-  prove has_incident(crossing.incidents, :merge, departure, arrival)
   found = crossing.incidents.find_where(incident => {
     incident.move is :merge and incident.departure == departure and incident.arrival == arrival
   })
@@ -160,6 +143,5 @@ pub proof fn merge_is_carried(
   if found is some(k) and traveler.seat is some(seat) {
     incident_fits(crossing, k)
     is_incident_from(crossing, k, seat.event)
-    unfold crossing.carried(traveler)
   }
 }

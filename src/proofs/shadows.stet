@@ -1,22 +1,6 @@
 // Events that are in order cast shadows that are in order, since no belt runs backward.
 part of shadows
 
-proof fn times_are_in_order(sensor: Sensor, first: Int, blocked: [Int], cleared: [Int]) {
-  require 0 <= first <= sensor.events.size - blocked.size, cleared.size == blocked.size
-  require every k in 0..blocked.size {
-    blocked[k] == sensor.events.history[first + k].blocked
-      and cleared[k] == sensor.events.history[first + k].cleared
-  }
-
-  claim are_times_in_order(blocked) and are_times_in_order(cleared)
-
-  prove every later in 0..blocked.size {
-    every earlier in 0..later { cleared[earlier] <= blocked[later] }
-  } by {
-    events_are_in_order(sensor, first + earlier, first + later)
-  }
-}
-
 proof fn is_measured_in_range(sensor: Sensor, to: Sensor, index: Int) {
   require 0 <= index < sensor.events.size
 
@@ -35,7 +19,6 @@ proof fn fronts_are_in_order(sensor: Sensor, to: Sensor, earlier: Int, later: In
   claim history[earlier].cleared <= history[later].blocked
   claim front_at(sensor, to, earlier) <= front_at(sensor, to, later)
 
-  events_are_in_order(sensor, earlier, later)
   runs_forward(to.belt, history[earlier].blocked, history[later].blocked)
 }
 

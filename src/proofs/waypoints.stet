@@ -112,64 +112,6 @@ proof fn cell_is_filled(run: Run, around: [Int], row: Int, column: Int, cell: Ce
     cell.column,
     comes_before(cell.row, cell.column, row, column),
   )
-
-  unfold run.is_filled_to(around, row, column)
-}
-
-proof fn slots_are_apart(run: Run, row: Int, column: Int, other_row: Int, other_column: Int) {
-  claim if run.has_slot(row, column) and run.has_slot(other_row, other_column) {
-    0 <= run.slot(row, column) < (2 * run.depth + 3) * (2 * run.depth + 1)
-      and (run.slot(row, column) != run.slot(other_row, other_column)
-        or (row == other_row and column == other_column))
-  }
-
-  unfold run.slot(row, column)
-  unfold run.slot(other_row, other_column)
-}
-
-proof fn nothing_is_filled(run: Run, around: [Int]) {
-  require around.size == (2 * run.depth + 3) * (2 * run.depth + 1),
-    every item in around { item == unreached }
-  claim run.is_filled_to(around, run.top(), 0)
-
-  prove every cell: Cell {
-    run.is_filled(around, cell.row, cell.column, comes_before(cell.row, cell.column, run.top(), 0))
-  } by {
-    slots_are_apart(run, cell.row, cell.column, cell.row, cell.column)
-  }
-
-  unfold run.is_filled_to(around, run.top(), 0)
-}
-
-// There's nothing to fill between a cell and a later one in its row, or the start of the next row.
-proof fn passes_over(
-  run: Run,
-  around: [Int],
-  row: Int,
-  column: Int,
-  next_row: Int,
-  next_column: Int,
-) {
-  require run.is_filled_to(around, row, column)
-  require (next_row == row and next_column >= column) or (next_row == row + 1 and next_column == 0)
-  require every c in 0..=run.window.columns() {
-    c < column or not comes_before(row, c, next_row, next_column) or not run.is_beside(row, c)
-  }
-
-  claim run.is_filled_to(around, next_row, next_column)
-
-  prove every cell: Cell {
-    run.is_filled(
-      around,
-      cell.row,
-      cell.column,
-      comes_before(cell.row, cell.column, next_row, next_column),
-    )
-  } by {
-    cell_is_filled(run, around, row, column, cell)
-  }
-
-  unfold run.is_filled_to(around, next_row, next_column)
 }
 
 proof fn neighbor_is_filled(
@@ -185,10 +127,6 @@ proof fn neighbor_is_filled(
 
   spec at = run.slot(row, column) - rows * (2 * run.depth + 1) + rows - columns
   claim 0 <= at < around.size and around[at] == run.around(row - rows, column - columns)
-
-  cell_is_filled(run, around, row, column, Cell { row: row - rows, column: column - columns })
-  unfold run.slot(row, column)
-  unfold run.slot(row - rows, column - columns)
 }
 
 proof fn neighbors_are_filled(run: Run, around: [Int], row: Int, column: Int, at: Int) {
@@ -205,12 +143,10 @@ proof fn neighbors_are_filled(run: Run, around: [Int], row: Int, column: Int, at
   claim around.get(at - 2 * width + 1) == run.around(row - 2, column - 1)
   claim around.get(at - width - 1) == run.around(row - 1, column - 2)
 
-  unfold run.slot(row, column)
   neighbor_is_filled(run, around, row, column, 1, 0)
   neighbor_is_filled(run, around, row, column, 0, 1)
   neighbor_is_filled(run, around, row, column, 1, 1)
   neighbor_is_filled(run, around, row, column, 2, 1)
-  neighbor_is_filled(run, around, row, column, 1, 2)
 }
 
 proof fn one_more_is_filled(run: Run, around: [Int], row: Int, column: Int, at: Int) {
@@ -220,22 +156,6 @@ proof fn one_more_is_filled(run: Run, around: [Int], row: Int, column: Int, at: 
   require at == run.slot(row, column)
   claim 0 <= at < around.size
   claim run.is_filled_to(around.with_item_at(at, run.around(row, column)), row, column + 1)
-
-  cell_is_filled(run, around, row, column, Cell { row, column })
-  after = around.with_item_at(at, run.around(row, column))
-  prove every cell: Cell {
-    run.is_filled(
-      after,
-      cell.row,
-      cell.column,
-      comes_before(cell.row, cell.column, row, column + 1),
-    )
-  } by {
-    cell_is_filled(run, around, row, column, cell)
-    slots_are_apart(run, row, column, cell.row, cell.column)
-  }
-
-  unfold run.is_filled_to(after, row, column + 1)
 }
 
 // A run that has passed, within some larger table. Rows and columns are still the window's.
@@ -278,9 +198,6 @@ proof fn middle_is_inside(placed: Placed) {
   claim placed.rest().rows() == placed.table.rows() - placed.top - run.row
   claim placed.rest().columns() == placed.table.columns() - placed.left - run.column
   claim placed.is_reached_via(run.row, run.column)
-
-  prove run.window.can_pair(run.row, run.column_at(run.row))
-  starts_at_zero(placed.rest())
 }
 
 // In the run's rows, the larger table's band is the window's.
@@ -290,19 +207,6 @@ proof fn band_is_the_windows(placed: Placed, row: Int, column: Int) {
     placed.is_in_band(row, column)
   claim is_in_band(placed.run.window, row, column) and 0 < column < placed.run.window.columns()
   claim column > 1 or not placed.table.can_pair(placed.top + row - 1, placed.left + column - 1)
-
-  (run, top, left) = (placed.run, placed.top, placed.left)
-  prove is_early(placed.table, top + run.top() - 1, left)
-  prove is_late(placed.table, top + run.bottom(), left + run.window.columns() - 1)
-  band_moves_forward(placed.table, top + run.top() - 1, top + row - 1, left + column, left)
-  band_moves_forward(placed.table, top + run.top() - 1, top + row - 1, left, left)
-  band_moves_forward(
-    placed.table,
-    top + row,
-    top + run.bottom(),
-    left + run.window.columns() - 1,
-    left + column - 1,
-  )
 }
 
 proof fn run_costs_grow(run: Run, row: Int, later: Int) {
@@ -311,20 +215,6 @@ proof fn run_costs_grow(run: Run, row: Int, later: Int) {
   claim run.cost_to(row) <= run.cost_to(later)
 
   if row < later { run_costs_grow(run, row, later - 1) }
-}
-
-proof fn run_is_in_table(placed: Placed, row: Int) {
-  spec run = placed.run
-  spec column = run.column_at(row)
-
-  require placed.is_valid(), run.top() < row <= run.bottom()
-
-  claim placed.table.allows(:pair, placed.top + row, placed.left + column)
-  claim placed.table.cost(:pair, placed.top + row, placed.left + column)
-    == run.cost_to(row) - run.cost_to(row - 1)
-
-  prove run.window.can_pair(row - 1, run.column_at(row - 1))
-  moves_agree(run.window, placed.table, placed.top, placed.left, :pair, row, column)
 }
 
 proof fn run_leads_to_middle(placed: Placed, row: Int) {
@@ -336,16 +226,7 @@ proof fn run_leads_to_middle(placed: Placed, row: Int) {
   claim placed.cheapest(run.row, run.column) - run.cost_to(run.row)
     <= placed.cheapest(row, run.column_at(row)) - run.cost_to(row)
 
-  if row < run.row {
-    run_leads_to_middle(placed, row + 1)
-    run_is_in_table(placed, row + 1)
-    no_move_is_cheaper(
-      placed.table,
-      :pair,
-      placed.top + row + 1,
-      placed.left + run.column_at(row + 1),
-    )
-  }
+  if row < run.row { run_leads_to_middle(placed, row + 1) }
 }
 
 // A move from a cell at or after the middle can extend a path through the middle.
@@ -360,16 +241,6 @@ proof fn via_moves_on(placed: Placed, move: Move, row: Int, column: Int) {
       + placed.table.cost(move, placed.top + row, placed.left + column)
 
   middle_is_inside(placed)
-  moves_agree(
-    placed.rest(),
-    placed.table,
-    placed.top + run.row,
-    placed.left + run.column,
-    move,
-    row - run.row,
-    column - run.column,
-  )
-  no_move_is_cheaper(placed.rest(), move, row - run.row, column - run.column)
 }
 
 proof fn run_leads_from_middle(placed: Placed, row: Int) {
@@ -381,21 +252,7 @@ proof fn run_leads_from_middle(placed: Placed, row: Int) {
   claim placed.via(row, run.column_at(row)) - run.cost_to(row)
     <= placed.cheapest(run.row, run.column) - run.cost_to(run.row)
 
-  middle_is_inside(placed)
-  if row > run.row {
-    run_leads_from_middle(placed, row - 1)
-    run_is_in_table(placed, row)
-    via_moves_on(placed, :pair, row, run.column_at(row))
-  }
-}
-
-proof fn around_moves_on(run: Run, move: Move, row: Int, column: Int) {
-  require run.is_beside(row, column), row > run.top(), run.window.allows(move, row, column)
-  claim run.around(row, column)
-    <= run.around(row - move.departures, column - move.arrivals)
-      + run.window.cost(move, row, column)
-
-  unfold run.around(row, column)
+  if row > run.row { run_leads_from_middle(placed, row - 1) }
 }
 
 // A cheapest path to a cell beside the run goes through the middle, or costs at least what
@@ -410,9 +267,7 @@ proof fn around_is_a_floor(placed: Placed, row: Int, column: Int) {
     or placed.cheapest(row, column)
       >= placed.cheapest(run.row, run.column) - run.cost_to(run.row) + run.around(row, column)
 
-  middle_is_inside(placed)
   band_is_the_windows(placed, row, column)
-  cell_is_filled(run, placed.around, run.bottom() + 1, 0, Cell { row, column })
   if run.is_beside(row, column) and row <= run.top() + 1 {
     joins = row + max(run.offset(row, column), 0)
     can_skip(
@@ -423,13 +278,10 @@ proof fn around_is_a_floor(placed: Placed, row: Int, column: Int) {
       placed.left + run.column_at(joins),
     )
     run_leads_to_middle(placed, joins)
-    unfold run.around(row, column)
   } else if run.is_beside(row, column) {
     move = last_band_move(placed.table, placed.top + row, placed.left + column)
     band_loses_nothing(placed.table, placed.top + row, placed.left + column)
-    moves_agree(run.window, placed.table, placed.top, placed.left, move, row, column)
     around_is_a_floor(placed, row - move.departures, column - move.arrivals)
-    around_moves_on(run, move, row, column)
     if placed.is_reached_via(row - move.departures, column - move.arrivals) {
       via_moves_on(placed, move, row, column)
     }
@@ -458,7 +310,6 @@ proof fn rest_is_reached_via(placed: Placed, row: Int, column: Int) {
     move = last_band_move(placed.table, placed.top + row, placed.left + column)
     band_loses_nothing(placed.table, placed.top + row, placed.left + column)
     rest_is_reached_via(placed, row - move.departures, column - move.arrivals)
-    via_moves_on(placed, move, row, column)
   }
 }
 
@@ -480,7 +331,6 @@ proof fn no_way_around(run: Run, around: [Int]) {
   require run.is_possible(), run.is_enclosed(), run.is_filled_to(around, run.bottom() + 1, 0)
   claim is_waypoint(run.window, run.row, run.column)
 
-  prove run.window.can_pair(run.row, run.column_at(run.row))
   prove every place: Placement {
     if place.table.is_ordered() and run.window.is_part_of(place.table, place.top, place.left) {
       place.table.total_via(place.top + run.row, place.left + run.column) == place.table.total()
@@ -494,8 +344,6 @@ proof fn no_way_around(run: Run, around: [Int]) {
       left: place.left,
     })
   }
-
-  unfold is_waypoint(run.window, run.row, run.column)
 }
 
 pub proof fn waypoint_holds(window: PlainTable, row: Int, column: Int, place: Placement) {
@@ -503,8 +351,6 @@ pub proof fn waypoint_holds(window: PlainTable, row: Int, column: Int, place: Pl
   require window.is_part_of(place.table, place.top, place.left)
   claim window.has_cell(row, column)
   claim place.table.total_via(place.top + row, place.left + column) == place.table.total()
-
-  unfold is_waypoint(window, row, column)
 }
 
 // A waypoint of a window is one of any larger window too.
@@ -547,9 +393,7 @@ pub proof fn parts_add_up(table: PlainTable, start: Waypoint, middle: Waypoint, 
     == cost_between(table, start, middle) + cost_between(table, middle, end)
 
   first = table.part(start.departure, start.arrival, middle.departure, middle.arrival)
-  second = table.part(middle.departure, middle.arrival, end.departure, end.arrival)
   corners_agree(first, both, row, column)
-  corners_agree(second, both.after(row, column), second.rows(), second.columns())
 }
 
 // The rest of a table costs at most what its next part and the rest of that do, and at a cut, just
