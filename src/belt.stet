@@ -16,8 +16,10 @@ pub type Belt { stretches: List<Stretch> } where stretches.size > 0
 pub spec fn Belt.reading(self, time: Int) -> Int {
   opaque
 
-  micrometers_moved(@stretches, time) / 1000
+  @micrometers(time) / 1000
 }
+
+spec fn Belt.micrometers(self, time: Int) -> Int { micrometers_moved(@stretches, time) }
 
 // Adds up each stretch's speed, times as much of it as has passed.
 spec fn micrometers_moved(stretches: [Stretch], time: Int) -> Int {
@@ -36,6 +38,8 @@ pub proof fn runs_forward(belt: Belt, earlier: Int, later: Int) {
 }
 
 pub fn Belt.new(speed: Speed) -> Belt {
+  claim every time: Size { result.micrometers(time) == time * speed.units }
+
   Belt { stretches: [Stretch { start: 0, speed, micrometers_before: 0 }] }
 }
 
@@ -45,6 +49,12 @@ fn Stretch.micrometers_at(self, time: Time) -> Int {
 
 // Changes have to be made in order of time.
 pub fn Belt.change_speed(edit self, time: Time, speed: Speed) {
+  // The odometer is as it was up to that time, and runs at the new speed from then on.
+  claim every at: Size {
+    @micrometers(at)
+      == (old self).micrometers(min(at, time.units)) + max(at - time.units, 0) * speed.units
+  }
+
   latest = @stretches[@stretches.size - 1]
   if time < latest.start { panic("speed changes are made in order of time") }
   @stretches.push(Stretch { start: time, speed, micrometers_before: latest.micrometers_at(time) })

@@ -65,7 +65,7 @@ spec fn bags_before(crossings: [Crossing], sensor: Int) -> Int {
 
 // Returns the pages in order. Each has about `rows` rows at most, unless one journey has more.
 pub fn JourneysReport.pages(self, rows: Size = 8192) -> List<Page> {
-  // Each bag is on exactly one page, and no two bags get the same number.
+  // Each bag is on exactly one page, whose numbers follow those of the earlier sensors' bags.
   claim every bag: BagId {
     result.count(page => page.has(bag))
       == Int(0 <= bag.item < bags_first_seen(@crossings, bag.sensor))
