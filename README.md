@@ -72,7 +72,8 @@ lies in a band of the table (src/band.stet).
 2. Each table is cut into pieces, at *waypoints*: cells that every cheapest alignment has to go
    through (src/waypoints.stet). So the pieces can be aligned on any core, within its cache.
 3. A piece is filled along its diagonals. A band of up to eight cells across stays in vector
-   registers (src/narrow_band.stet), and a wider one goes through memory (src/diagonals.stet).
+   registers (src/narrow_band.stet). A wider one, or a piece of over 150,000 events, goes through
+   memory (src/diagonals.stet).
 4. The ranking and the entries are made a piece at a time. For the journeys, only what went wrong
    in each section is kept, and bags are followed as they're printed (src/tracking.stet).
 
@@ -82,9 +83,9 @@ On four cores of an AMD EPYC, with the file in the system's cache and the output
 
 | Report | Time | Without AVX-512 | Memory |
 |-|-|-|-|
-| `ranking` | 0.14 s | 0.20 s | 33 MB |
+| `ranking` | 0.14 s | 0.20 s | 34 MB |
 | `entries` | 0.17 s | 0.23 s | 105 MB |
-| `journeys` | 0.25 s | 0.32 s | 117 MB |
+| `journeys` | 0.25 s | 0.32 s | 123 MB |
 
 Other input can cost more:
 - A run takes about six times as long if the events have quotes, other columns than those above in
@@ -99,23 +100,51 @@ Other input can cost more:
   passing.
 
 ## What's proved, and what's tested
-Proved:
-- A piece's alignment uses each of the piece's events exactly once. That the pieces make up the
-  whole section is only tested, and so is printing the entries.
-- A step that merges a bag puts its identity in doubt, and no step drops or changes a doubt. Giving
-  each step to the right bags, and printing their doubts, is only tested.
+The proofs are about the code that the command runs. They begin where an event is added to a log or
+a change of speed to a belt, and end with the entries, tallies and steps that are about to be
+printed. They cover every run that finishes, and don't show that a run will. Their lemmas are in
+src/proofs/.
 
-Checked for every piece, on every run. If one fails the run stops, perhaps partway through a report:
-- No entry has a bag arrive before it left. Working out when it left is only tested.
-- The entries' costs add up to the vector table's total, in the 32 bits that it keeps.
+Proved:
+- **Every event is used exactly once.** A section's pieces cover it with no gap or overlap, and
+  their alignments use each of its events once (`each_event_is_used_once` in src/pieces.stet). The
+  ranking's pieces cover it too, over all of its rounds, and each section's counts add up to its
+  events. No event is forgotten while it's still needed.
+- **Nothing cheaper is missed.** Keeping to the band and cutting at waypoints lose nothing, whatever
+  events come later. The wide fill's total is the plain table's (src/cheapest.stet), and the narrow
+  fill's is never above it. Each entry has the cost that's given above.
+- **Shadows are what their events make them.** That covers each belt's odometer, when a bag left,
+  and its position, length and gap. They reach the aligner in order of time and of position.
+- **Both bags of a merge are in doubt to the end of their journeys,** as are any others in their
+  shadows. A bag keeps its first doubt at every later step, and no bag that shares a shadow is
+  certain (src/itineraries.stet). Which doubt it gets, and when a shadow is `crowded`, is only
+  tested.
+- **No shadow is left out of the journeys,** and each bag is on one page of the report, with one
+  step at each sensor until it's lost.
+- **No section is ranked below one where tracking goes wrong less often.** Each is ranked once, and
+  ties keep their order. Telling a slip from a match, or a lost bag from one that's still on the
+  belt, is only tested.
+- **An event comes out of the packed log as it went in.** Sorting a log loses none, and each
+  sensor's events are in order and don't overlap.
+
+Checked for every piece, on every run, by code that's proved. If a check fails the run stops,
+perhaps partway through a report:
+- No entry has a bag arrive before it left, or out of reach.
+- The entries' costs add up to exactly the fill's total.
+
+So in any run that finishes, **a section's entries cost exactly what its plain table says**
+(`costs_are_the_plain_tables` in src/pieces.stet). That the moves are recorded and traced back
+rightly, so that those checks pass, is only tested.
 
 Only tested:
-- An alignment is exactly the one that a plain, full table gives (src/plain_table.tests), on
-  thousands of generated sequences that include ties, and positions and totals that wrap in the
-  vector lanes. Cutting it at waypoints doesn't change it.
-- Each report is what a plain version prints (src/plain_reports.tests), and the quick reader agrees
-  with the plain one (src/input.stet).
-- Every shadow is in a journey, and bags that share a shadow are all uncertain.
-- The ranking's order, the belts' odometers, and the refusal of bad input.
+- Of several cheapest alignments, the one that's chosen is the one that a plain, full table gives
+  (src/plain_table.tests), wherever the table is cut. That's tried on thousands of generated
+  sequences that include ties, and positions and totals that wrap in the vector lanes.
+- Each report is what a plain version prints (src/plain_reports.tests). That covers the lags and
+  their median, the bags' numbers, how bags are parted at a split, and writing the rows.
+- A journey's plain matches are the alignment's, so that it too goes forward in time.
+- Parsing the files, giving each row to its sensor, and the refusal of bad input. The quick reader
+  agrees with the plain one (src/input.stet), and test/long_log.py takes the built program through
+  several rounds.
 - In a simulated day of 50,000 bags with known faults, over 99.8% of the pairings are right, and the
   two worst sections are ranked first.
