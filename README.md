@@ -133,8 +133,8 @@ perhaps partway through a report:
 - The entries' costs add up to exactly the fill's total.
 
 So in any run that finishes, **a section's entries cost exactly what its plain table says**
-(`costs_are_the_plain_tables` in src/pieces.stet). That the moves are recorded and traced back
-rightly, so that those checks pass, is only tested.
+(`costs_are_the_plain_tables` in src/pieces.stet). That those checks pass is only tested. It rests on
+the moves being recorded and traced back rightly, and on the narrow fill's total not being too low.
 
 Only tested:
 - Of several cheapest alignments, the one that's chosen is the one that a plain, full table gives
