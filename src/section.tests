@@ -34,6 +34,16 @@ test "a logged stop isn't a slip, even with a bag in the beam" {
     == [:matched, :matched]
 }
 
+test "a bag that waits in the first beam isn't late, though the next belt runs on" {
+  expect outcomes("A,0,60.7 B,70,70.7", speeds: "A,0.2,0 A,60.2,1") == [:matched]
+
+  // Both belts stop, and the first restarts two seconds after the second.
+  expect outcomes("A,0,62.7 B,72,72.7", speeds: "A,0.2,0 A,62.2,1 B,0.2,0 B,60.2,1") == [:matched]
+
+  // The first belt only creeps for a while.
+  expect outcomes("A,0,4.3 B,13.6,14.3", speeds: "A,0.1,0.1 A,4.1,1") == [:matched]
+}
+
 test "a faster belt shortens the shadows, and a slower one pushes bags together" {
   expect outcomes("A,0,0.8 A,1,1.6 B,5,5.4 B,6,6.3", "A,0,1 B,10,2") == [:matched, :matched]
   expect outcomes("A,0,0.4 A,0.6,0.9 B,10,11.4", "A,0,2 B,10,1") == [:merged]
