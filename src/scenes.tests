@@ -3,7 +3,7 @@ import random
 import ./conveyor { Conveyor }
 import ./input { read_conveyor }
 import ./section { Settings }
-import ./units { Meters, Seconds }
+import ./units { Meters, MetersPerSecond, Seconds }
 
 pub const usual = Settings { reach: 5, tolerance: 0.3 }
 
@@ -95,4 +95,52 @@ pub fn any_scene(seed: Int) -> (Conveyor, Settings) {
   }
 
   (if rng.chance(0.5) { chaos(seed) } else { traffic(seed, 60) }, settings)
+}
+
+// Nothing goes wrong on this line, and every bag passes every sensor. But its belts stop and start
+// and change their pace, and each waits while the one after it is stopped. This moves the bags
+// themselves, a decimeter at a time, so it knows nothing of odometers.
+pub fn queuing(seed: Int, bag_count: Int) -> Conveyor {
+  var rng = random.new(seed), beams: List<Int> = [0]
+  for at in 0..3 { beams.push(beams[at] + 12 + rng.below(50)) }
+
+  // Each bag is its front and its length.
+  var bags = List<(Int, Int)>(), next_front = -1
+  for _ in 0..bag_count {
+    length = 4 + rng.below(8)
+    bags.push((next_front, length))
+    next_front -= length + 1 + rng.below(15)
+  }
+
+  var events = List<Text>(), speeds = List<Text>(), now = 0, tick = 100
+  var is_on = [true; 4], logged = [1000; 4], blocked_at = [0; 4]
+  while bags.any(((front, length)) => front - length < beams[3]) {
+    if rng.chance(0.02) { tick = [50, 100, 1000][rng.below(3)] }
+    for belt in 0..4 {
+      if rng.chance(if is_on[belt] { 0.03 } else { 0.1 }) { is_on[belt] = not is_on[belt] }
+    }
+
+    for belt in 0..4 {
+      speed = if is_on[belt..].has(false) { 0 } else { 100_000 / tick }
+      if replace(edit logged[belt], speed) != speed {
+        speeds.push("S{belt},{Seconds.units(now)},{MetersPerSecond.units(speed)}")
+      }
+    }
+
+    now += tick
+    for edit bag in bags {
+      // A bag rides the belt that's under its tail.
+      belt = beams.find_where(beam => bag.0 - bag.1 < beam) else continue
+      if logged[belt] == 0 { continue }
+
+      bag.0 += 1
+      if bag.0 == beams[belt] { blocked_at[belt] = now }
+      if bag.0 - bag.1 == beams[belt] {
+        events.push("S{belt},{Seconds.units(blocked_at[belt])},{Seconds.units(now)}")
+      }
+    }
+  }
+
+  sensors = List.filled_by(4, at => "S{at},{Meters.units(100 * beams[at])},1")
+  scene(sensors.join(" "), events.join(" "), speeds.join(" "))
 }

@@ -1,5 +1,5 @@
 import ./printed { cells_of, entries_text }
-import ./scenes { scene, two_sensors, usual }
+import ./scenes { queuing, scene, two_sensors, usual }
 
 fn outcomes(events: Str, sensors: Str = two_sensors, speeds: Str = "") -> List<Outcome> {
   cells_of(entries_text(scene(sensors, events, speeds), usual))
@@ -42,6 +42,12 @@ test "a bag that waits in the first beam isn't late, though the next belt runs o
 
   // The first belt only creeps for a while.
   expect outcomes("A,0,4.3 B,13.6,14.3", speeds: "A,0.1,0.1 A,4.1,1") == [:matched]
+}
+
+test "however its belts queue, a line where nothing goes wrong has only exact matches" (seed: Int) {
+  entries = cells_of(entries_text(queuing(seed, 12), usual))
+  expect entries.map(cells => "{cells[2]} {cells[5]} {cells[6]}")
+    == List.filled(3 * 12, Text("matched 0.000 0"))
 }
 
 test "a faster belt shortens the shadows, and a slower one pushes bags together" {
