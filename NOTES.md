@@ -23,6 +23,9 @@
 6. A section where tracking goes wrong more often is never ranked below one where it does less often.
 
 ## Other rules that a user would notice
+- The next belt carries a bag from when its front blocks a beam. But as its tail clears, its front
+  is at most its length past the beam, times the ratio of their speeds if the next belt is the
+  faster. There's no such limit if its own belt is stopped by then.
 - At most two shadows merge in one section. A third bag that joins them there is reported as vanished.
 - A bag that would have passed a sensor before the first event, or after the last, give or take the
   tolerance, is `already_on_belt` or `still_on_belt`. It's neither a fault nor a passage.

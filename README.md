@@ -55,8 +55,9 @@ lost.
 day of test/busy_day.py, about one such journey in a thousand ends at another bag.
 
 ## How it aligns
-Times become millimeters of belt travel, so stops and changes of speed don't matter. A table then
-finds the cheapest way to account for both sensors' events, in order:
+Times become millimeters of belt travel, so a logged stop or change of speed isn't a slip. Nor is a
+wait in a beam, on a belt that has stopped while the next one runs on (src/handover.stet). A table
+then finds the cheapest way to account for both sensors' events, in order:
 
 | Entry | Cost, with distances in millimeters |
 |-|-|
@@ -115,6 +116,8 @@ Proved:
   fill's is never above it. Each entry has the cost that's given above.
 - **Shadows are what their events make them.** That covers each belt's odometer, when a bag left,
   and its position, length and gap. They reach the aligner in order of time and of position.
+- **A bag that's held in a beam isn't due early.** As its tail clears, it's taken to be at most its
+  own length and 2 mm past the beam, if its belt is by then running at least as fast as the next.
 - **Both bags of a merge are in doubt to the end of their journeys,** as are any others in their
   shadows. A bag keeps its first doubt at every later step, and no bag that shares a shadow is
   certain (src/itineraries.stet). Which doubt it gets, and when a shadow is `crowded`, is only
@@ -146,5 +149,6 @@ Only tested:
 - Parsing the files, giving each row to its sensor, and the refusal of bad input. The quick reader
   agrees with the plain one (src/input.stet), and test/long_log.py takes the built program through
   several rounds.
+- On a line where nothing goes wrong, and belts queue behind each other, every bag matches exactly.
 - In a simulated day of 50,000 bags with known faults, over 99.8% of the pairings are right, and the
   two worst sections are ranked first.

@@ -21,6 +21,20 @@ pub spec fn Belt.reading(self, time: Int) -> Int {
 
 spec fn Belt.micrometers(self, time: Int) -> Int { micrometers_moved(@stretches, time) }
 
+pub spec fn Belt.micrometers_between(self, start: Int, end: Int) -> Int {
+  @micrometers(end) - @micrometers(start)
+}
+
+// In millimeters a second, over the millisecond before this time.
+pub spec fn Belt.speed_before(self, time: Int) -> Int { @micrometers_between(time - 1, time) }
+
+// Its speed doesn't change between these times.
+pub spec fn Belt.is_steady(self, start: Int, end: Int) -> Bool {
+  any index in 0..@stretches.size {
+    is_in_stretch(@stretches, index, start) and is_in_stretch(@stretches, index, end)
+  }
+}
+
 // Adds up each stretch's speed, times as much of it as has passed.
 spec fn micrometers_moved(stretches: [Stretch], time: Int) -> Int {
   latest = stretches.last() else return 0
@@ -67,6 +81,33 @@ pub fn Belt.traveled(self, time: Time) -> Meters {
   index = @stretches.partition_point(each => each.start <= time) - 1
   proof reading_in_stretch(self, index, time.units)
   Meters.units(@stretches[index].micrometers_at(time) / 1000)
+}
+
+// What a belt did between two times: how far it moved, and the speed that it had at the end. It
+// keeps that speed at least until `steady_until`.
+pub data Motion { micrometers: Int, speed: Speed, steady_until: Int }
+
+// The times are in milliseconds.
+pub fn Belt.motion(self, start: Int, end: Int) -> Motion {
+  proved require 0 <= start < end <= 10_000_000_000_000
+  claim result.micrometers == @micrometers_between(start, end)
+  claim result.speed.units == @speed_before(end)
+  claim @is_steady(end, result.steady_until)
+
+  last = @stretches.partition_point(each => each.start.units < end) - 1
+  first = @stretches.partition_point(each => each.start.units <= start) - 1
+  proof {
+    moved_in_stretch(@stretches, first, start)
+    moved_in_stretch(@stretches, last, end - 1)
+    moved_in_stretch(@stretches, last, end)
+  }
+
+  Motion {
+    micrometers: @stretches[last].micrometers_at(Seconds.units(end))
+      - @stretches[first].micrometers_at(Seconds.units(start)),
+    speed: @stretches[last].speed,
+    steady_until: @stretches.get(last + 1)?.start.units else Int.max_value(),
+  }
 }
 
 const lanes = 16

@@ -17,6 +17,16 @@ fn length_of(sensor: Sensor, event: Event) -> Int {
   traveled(sensor, event.cleared) - traveled(sensor, event.blocked)
 }
 
+// Returns how far `to`'s belt ran while the bag was held in `sensor`'s beam.
+fn wait_of(sensor: Sensor, to: Sensor, event: Event) -> Int {
+  own = sensor.belt.motion(event.blocked.units, event.cleared.units)
+  next = to.belt.motion(event.blocked.units, event.cleared.units)
+  if own.speed == 0 { return 0 }
+
+  stretched = own.micrometers * next.speed.units / own.speed.units
+  max(next.micrometers - max(own.micrometers, stretched), 0) / 1000
+}
+
 // Returns what `sensor` saw, as the section that ends at `to` measures it.
 pub fn plain_shadows(sensor: Sensor, to: Sensor) -> List<Shadow> {
   distance = (to.position - sensor.position).units
@@ -24,7 +34,7 @@ pub fn plain_shadows(sensor: Sensor, to: Sensor) -> List<Shadow> {
   for event in events_of(sensor) {
     length = length_of(sensor, event)
     time = if distance == 0 or length * 2 > distance { event.blocked } else { event.cleared }
-    position = traveled(to, event.blocked) + distance
+    position = traveled(to, event.blocked) + wait_of(sensor, to, event) + distance
     gap = if shadows.last() is some(ahead) {
       position - ahead.position - ahead.length
     } else {

@@ -44,6 +44,10 @@ test "a bag that waits in the first beam isn't late, though the next belt runs o
   expect outcomes("A,0,4.3 B,13.6,14.3", speeds: "A,0.1,0.1 A,4.1,1") == [:matched]
 }
 
+test "a bag hasn't waited if the next belt pulls it off a stopped one" {
+  expect outcomes("A,0,1.1 B,10,11.1", speeds: "A,0.7,0 A,5,1") == [:matched]
+}
+
 test "however its belts queue, a line where nothing goes wrong has only exact matches" (seed: Int) {
   entries = cells_of(entries_text(queuing(seed, 12), usual))
   expect entries.map(cells => "{cells[2]} {cells[5]} {cells[6]}")

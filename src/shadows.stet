@@ -5,6 +5,7 @@ part proofs/shadows
 import ./belt { runs_forward }
 import ./cheapest { PlainTable }
 import ./conveyor { Sensor }
+import ./handover { add_waits, measure_wait, no_wait_on_one_belt, wait_in_beam, wait_is_in_range }
 import ./pairing { PlainShadow, Shadow, are_in_order, longest_length, widest_gap }
 
 // The length of an event's shadow: how far its sensor's belt moved during it.
@@ -29,7 +30,10 @@ pub spec fn time_of_leaving(from: Sensor, to: Sensor, index: Int) -> Int {
 spec fn front_at(sensor: Sensor, to: Sensor, index: Int) -> Int {
   require 0 <= index < sensor.events.size
 
-  to.belt.reading(sensor.events.history[index].blocked) + to.position.units - sensor.position.units
+  event = sensor.events.history[index]
+  to.belt.reading(event.blocked)
+    + wait_in_beam(sensor.belt, to.belt, event.blocked, event.cleared)
+    + (to.position.units - sensor.position.units)
 }
 
 spec fn tail_at(sensor: Sensor, to: Sensor, index: Int) -> Int {
@@ -171,6 +175,7 @@ pub simd fn departure_shadows(from: Sensor, to: Sensor, first: Size, end: Size) 
   fronts = from.belt.readings(times)
   tails = from.belt.readings(cleared)
   var positions = to.belt.readings(times)
+  add_waits(from.belt, to.belt, times, cleared, edit positions)
 
   lengths = lengths_between(fronts, tails)
   prove every k in 0..times.size {
@@ -207,7 +212,9 @@ pub simd fn arrival_shadows(to: Sensor, first: Size, end: Size) -> Shadows {
   lengths = lengths_between(fronts, to.belt.readings(cleared))
   prove every k in 0..end - first {
     lengths[k] == min(full_length(to, first + k), longest_length)
+      and fronts[k] == front_at(to, to, first + k)
   } by {
+    no_wait_on_one_belt(to.belt, blocked[k], cleared[k])
     is_measured_in_range(to, to, first + k)
   }
 
@@ -234,7 +241,8 @@ fn tail_before(sensor: Sensor, to: Sensor, index: Size) -> Int? {
 
   ahead = sensor.events.event(index - 1)
   position = to.belt.traveled(ahead.blocked) + (to.position - sensor.position)
-  position.units + min(sensor.length_of(ahead).units, longest_length)
+  wait = measure_wait(sensor.belt, to.belt, ahead.blocked.units, ahead.cleared.units)
+  position.units + wait + min(sensor.length_of(ahead).units, longest_length)
 }
 
 // Works out the gaps of `sensor`'s shadows from `first` on, as `to` measures them.

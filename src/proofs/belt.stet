@@ -79,3 +79,31 @@ proof fn measured_from(belt: Belt, index: Int, start: Int, time: Int) {
   reading_in_stretch(belt, index, start)
   reading_in_stretch(belt, index, time)
 }
+
+pub proof fn readings_are_close(belt: Belt, start: Int, end: Int) {
+  require 0 <= start <= end
+
+  spec exact = belt.micrometers_between(start, end)
+  claim exact >= 0 and (1000 * (belt.reading(end) - belt.reading(start)) - exact).abs() < 1000
+
+  unfold belt.reading(start)
+  unfold belt.reading(end)
+  starts_at_zero(belt.stretches)
+  moves_forward(belt.stretches, 0, start)
+  moves_forward(belt.stretches, start, end)
+}
+
+pub proof fn runs_steadily(belt: Belt, start: Int, end: Int) {
+  require belt.is_steady(start, end), start < end
+  claim belt.micrometers_between(start, end) == (end - start) * belt.speed_before(end)
+
+  prove every index in 0..belt.stretches.size {
+    if is_in_stretch(belt.stretches, index, start) and is_in_stretch(belt.stretches, index, end) {
+      belt.micrometers_between(start, end) == (end - start) * belt.speed_before(end)
+    }
+  } by {
+    moved_in_stretch(belt.stretches, index, start)
+    moved_in_stretch(belt.stretches, index, end - 1)
+    moved_in_stretch(belt.stretches, index, end)
+  }
+}

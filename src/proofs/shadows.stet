@@ -7,7 +7,9 @@ proof fn is_measured_in_range(sensor: Sensor, to: Sensor, index: Int) {
   spec event = sensor.events.history[index]
   claim 0 <= sensor.belt.reading(event.blocked) <= sensor.belt.reading(event.cleared) <= 1 << 58
   claim 0 <= to.belt.reading(event.blocked) <= 1 << 58
+  claim 0 <= wait_in_beam(sensor.belt, to.belt, event.blocked, event.cleared) <= 1 << 57
 
+  wait_is_in_range(sensor.belt, to.belt, event.blocked, event.cleared)
   runs_forward(sensor.belt, event.blocked, event.cleared)
   runs_forward(to.belt, event.blocked, event.cleared)
 }
@@ -19,7 +21,9 @@ proof fn fronts_are_in_order(sensor: Sensor, to: Sensor, earlier: Int, later: In
   claim history[earlier].cleared <= history[later].blocked
   claim front_at(sensor, to, earlier) <= front_at(sensor, to, later)
 
-  runs_forward(to.belt, history[earlier].blocked, history[later].blocked)
+  wait_is_in_range(sensor.belt, to.belt, history[earlier].blocked, history[earlier].cleared)
+  wait_is_in_range(sensor.belt, to.belt, history[later].blocked, history[later].cleared)
+  runs_forward(to.belt, history[earlier].cleared, history[later].blocked)
 }
 
 proof fn departures_are_in_order(from: Sensor, to: Sensor) {
