@@ -122,6 +122,14 @@ test "each failure has its exit code" with scenarios {
   })
 }
 
+test "a file that has lost its header is refused, even if no rows follow" with scenarios {
+  with_tool(() => {
+    write_file("headless", each("", "curve,35,0\n"))
+    expect run_command("sensors events --speeds headless").exit_code == 1
+    expect run_command("sensors headless").exit_code == 1
+  })
+}
+
 test "a reader that goes away ends the tool with 141" with scenarios {
   with_tool(() => {
     process = start_command("sensors events")
