@@ -112,3 +112,22 @@ test "a cell with a line break is declined, even if its lines look like rows" {
   events = "sensor,blocked_s,cleared_s,note\nA,1,2,\"\nA,3,4,x\nA,5,6,\"\n"
   expect in_bulk(events, none, Sizes { stripe: each(1..30) }) is none
 }
+
+// Returns a file with no rows, whose header has the columns that `chosen` has bits for.
+fn header_of(columns: [Str], chosen: Int) -> Text {
+  var names = List<Str>()
+  for at, name in columns {
+    if (chosen >> at) & 1 == 1 { names.push(name) }
+  }
+
+  names.join(",") + "\n"
+}
+
+test "both readers take a file with no rows just if its header has every column" {
+  (in_events, in_speeds) = (each(0..16), each(0..16))
+  events = header_of(["sensor", "blocked_s", "cleared_s", "note"], in_events)
+  speeds = header_of(["sensor", "time_s", "speed_m_s", "note"], in_speeds)
+  is_valid = (in_events & in_speeds & 7) == 7
+  expect (plainly(events, speeds) is not none) == is_valid
+  expect (in_bulk(events, speeds) is not none) == is_valid
+}
