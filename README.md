@@ -22,7 +22,7 @@ Build it with `stet release -o out/baggage`, and try the example:
 
 ## Input
 The files are CSV with a header, in meters and seconds, to at most three decimal places. A sensor's
-speed is that of the belt that carries bags *to* it.
+speed is that of the belt that carries bags *to* it. A file with no rows still needs its header.
 
 | File | Columns | Rows |
 |-|-|-|

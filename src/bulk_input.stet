@@ -6,7 +6,9 @@ import csv
 import ./belt { Belt }
 import ./conveyor { Conveyor, Sensor, are_whole }
 import ./event_log { EventLog, Packer }
-import ./input { EventRow, Places, SpeedChange, SpeedRow, give_events, read_sensors, set_speeds }
+import ./input {
+  EventRow, Places, SpeedChange, SpeedRow, check_header, give_events, read_sensors, set_speeds,
+}
 import ./row_scanner { Row, margin, scan_rows }
 import ./sensor_names { Names }
 import ./units { MetersPerSecond, Seconds, Speed, Time }
@@ -34,8 +36,7 @@ pub fn read_from_bytes(contents: [u8], offset: Int, edit buffer: [u8]) -> Int {
 // What's needed to read any of a file's lines.
 type Layout { header: List<u8>, names: Names, places: Places }
 
-fn Layout.new<E>(
-  usual_header: Str,
+fn Layout.new<Record: csv.Csv + Owned, E>(
   places: Places,
   sizes: Sizes,
   read_at: fn(Int, edit [u8]) -> Int fails E,
@@ -43,8 +44,10 @@ fn Layout.new<E>(
   var window = List.filled(sizes.window, u8(0))
   size = read_at(0, edit window)
   header = window[..1 + (window[..size].find('\n') else fail Declined {})]
+  check_header<Record>(header.utf8() else fail Declined {}) catch _ { fail Declined {} }
 
   // With other columns no row is simple, so the scanner is given no names to recognize.
+  usual_header = csv.column_names<Record>().join(",")
   is_usual =
     header.trim_end() == usual_header.bytes or header.trim_end() == "\u{feff}{usual_header}".bytes
   layout = Layout {
@@ -164,8 +167,7 @@ fn read_events<E>(
 fn read_belts(speeds_csv: Str?, sensors: [Sensor], places: Places, sizes: Sizes) -> List<Belt> {
   var belts = sensors.map(sensor => sensor.belt)
   text = speeds_csv else return belts
-  layout = Layout.new(
-    "sensor,time_s,speed_m_s",
+  layout = Layout.new<SpeedRow>(
     places,
     sizes,
     (offset, edit buffer) => read_from_bytes(text, offset, edit buffer),
@@ -213,7 +215,7 @@ pub fn BulkReader.new<E>(
   read_at: fn(Int, edit [u8]) -> Int fails E,
 ) -> BulkReader {
   (sensors, places) = read_sensors(sensors_csv)
-  layout = Layout.new("sensor,blocked_s,cleared_s", places, sizes, read_at)
+  layout = Layout.new<EventRow>(places, sizes, read_at)
   var jobs: List<Job> = [:speeds]
   for start in layout.header.size..events_size by sizes.stripe {
     jobs.push(:events(Stripe { start, end: min(start + sizes.stripe, events_size) }))

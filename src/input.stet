@@ -34,6 +34,11 @@ fn Source.error(self, line: Size, message: Str) -> InputError {
   InputError { source: self, message: "{message}, on line {line}" }
 }
 
+// Fails unless it names each of a Row's columns. A reader only finds that out from its first row.
+pub fn check_header<Row: csv.Csv + Owned>(header: Str) {
+  _ = csv.decode<Row>(header, ',', csv.RecordOptions { trim_cells: true })
+}
+
 // Calls `handle` with each row and its line number.
 fn each_row<Row: csv.Csv + Owned>(
   source: Source,
@@ -41,10 +46,13 @@ fn each_row<Row: csv.Csv + Owned>(
   handle: fn(Row, Size) fails InputError,
 ) {
   {
-    var reader = csv.named_reader(text, ',')
+    var reader = csv.named_reader(text, ','), has_rows = false
     while reader.next() {
+      has_rows = true
       handle(reader.decode<Row>(csv.RecordOptions { trim_cells: true }), reader.line)
     }
+
+    if not has_rows { check_header<Row>(text) }
   } catch e {
     fail match e {
       csv.ParseError(reason) => InputError { source, message: "{reason}" }
