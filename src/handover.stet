@@ -31,7 +31,6 @@ pub proof fn bag_stays_with_its_tail(from: Belt, to: Belt, blocked: Int, cleared
   spec moved = to.reading(cleared) - to.reading(blocked)
   claim moved - wait_in_beam(from, to, blocked, cleared) <= length + 2
 
-  unfold wait_in_beam(from, to, blocked, cleared)
   readings_are_close(from, blocked, cleared)
   readings_are_close(to, blocked, cleared)
 }
@@ -40,7 +39,6 @@ pub fn measure_wait(from: Belt, to: Belt, blocked: Int, cleared: Int) -> Int {
   proved require are_an_events_times(blocked, cleared)
   claim result == wait_in_beam(from, to, blocked, cleared)
 
-  proof unfold wait_in_beam(from, to, blocked, cleared)
   wait_of(from.motion(blocked, cleared), to.motion(blocked, cleared))
 }
 
@@ -74,7 +72,6 @@ pub inline fn add_waits(
       positions[k] == (old positions)[k] + wait_in_beam(from, to, blocked[k], cleared[k])
     }
 
-    invariant every k in at..positions.size { positions[k] == (old positions)[k] }
     invariant if at == 0 {
       steady_until == 0
     } else {
@@ -86,7 +83,6 @@ pub inline fn add_waits(
       continue
     }
 
-    proof unfold wait_in_beam(from, to, blocked[at], cleared[at])
     (own, next) = (from.motion(blocked[at], cleared[at]), to.motion(blocked[at], cleared[at]))
     positions[at] += wait_of(own, next)
     steady_until = min(own.steady_until, next.steady_until)

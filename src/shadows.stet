@@ -5,7 +5,7 @@ part proofs/shadows
 import ./belt { runs_forward }
 import ./cheapest { PlainTable }
 import ./conveyor { Sensor }
-import ./handover { add_waits, measure_wait, no_wait_on_one_belt, wait_in_beam, wait_is_in_range }
+import ./handover { add_waits, measure_wait, wait_in_beam, wait_is_in_range }
 import ./pairing { PlainShadow, Shadow, are_in_order, longest_length, widest_gap }
 
 // The length of an event's shadow: how far its sensor's belt moved during it.
@@ -97,8 +97,6 @@ pub proof fn table_grows(
 
   prove every i in 0..from.events.size {
     departures_of(from, to)[i] == departures_of(later_from, later_to)[i]
-  } by {
-    prove i == 0 or from.events.history[i - 1] == later_from.events.history[i - 1]
   }
 }
 
@@ -214,7 +212,6 @@ pub simd fn arrival_shadows(to: Sensor, first: Size, end: Size) -> Shadows {
     lengths[k] == min(full_length(to, first + k), longest_length)
       and fronts[k] == front_at(to, to, first + k)
   } by {
-    no_wait_on_one_belt(to.belt, blocked[k], cleared[k])
     is_measured_in_range(to, to, first + k)
   }
 

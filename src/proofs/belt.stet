@@ -86,8 +86,6 @@ pub proof fn readings_are_close(belt: Belt, start: Int, end: Int) {
   spec exact = belt.micrometers_between(start, end)
   claim exact >= 0 and (1000 * (belt.reading(end) - belt.reading(start)) - exact).abs() < 1000
 
-  unfold belt.reading(start)
-  unfold belt.reading(end)
   starts_at_zero(belt.stretches)
   moves_forward(belt.stretches, 0, start)
   moves_forward(belt.stretches, start, end)

@@ -6,22 +6,13 @@ pub proof fn wait_is_in_range(from: Belt, to: Belt, blocked: Int, cleared: Int) 
   require are_an_events_times(blocked, cleared)
   claim 0 <= wait_in_beam(from, to, blocked, cleared) <= to.reading(cleared) - to.reading(blocked)
 
-  unfold wait_in_beam(from, to, blocked, cleared)
-  readings_are_close(from, blocked, cleared)
   readings_are_close(to, blocked, cleared)
-}
-
-pub proof fn no_wait_on_one_belt(belt: Belt, blocked: Int, cleared: Int) {
-  claim wait_in_beam(belt, belt, blocked, cleared) == 0
-
-  unfold wait_in_beam(belt, belt, blocked, cleared)
 }
 
 proof fn no_wait_at_steady_speeds(from: Belt, to: Belt, blocked: Int, cleared: Int) {
   require blocked < cleared, from.is_steady(blocked, cleared), to.is_steady(blocked, cleared)
   claim wait_in_beam(from, to, blocked, cleared) == 0
 
-  unfold wait_in_beam(from, to, blocked, cleared)
   runs_steadily(from, blocked, cleared)
   runs_steadily(to, blocked, cleared)
 }

@@ -22,7 +22,6 @@ proof fn fronts_are_in_order(sensor: Sensor, to: Sensor, earlier: Int, later: In
   claim front_at(sensor, to, earlier) <= front_at(sensor, to, later)
 
   wait_is_in_range(sensor.belt, to.belt, history[earlier].blocked, history[earlier].cleared)
-  wait_is_in_range(sensor.belt, to.belt, history[later].blocked, history[later].cleared)
   runs_forward(to.belt, history[earlier].cleared, history[later].blocked)
 }
 
