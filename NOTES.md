@@ -6,7 +6,18 @@
   makes an identity certain again.
 - **When has a bag left a sensor?** When its tail has cleared the beam. But a long bag on a short
   section blocks both beams at once, so a shadow that's over half as long as the section has left
-  once its front has.
+  once its front has. So a 0.7 m bag on a 1.2 m section can "arrive" a millisecond after its front
+  left, as a slip. And two bags can't merge unless the second has left before their shadow arrives,
+  so on a 2 m section two 0.9 m bags that touch come out as a match and a vanished bag.
+- **Where does a bag pass from one belt to the next?** As its front blocks the beam, unless its own
+  belt holds it there. If it really stays on that belt until its tail clears, it lags by its length
+  times the amount that the speeds' ratio differs from 1. So a 0.7 m bag shows as a slip of 0.7 m if
+  it clears the beam at half the next belt's speed, or is pushed onto a stopped belt.
+- **Can three bags merge at once?** Not here. The third is reported as vanished, and is `certain` on
+  that last row. Three bags of 1.2 m all vanish, and their shadow appears as a new bag.
+- **What if bags keep passing on a belt that's logged as stopped,** as when a restart is missing from
+  the speeds? The log is believed, and there's no warning. If the section is shorter than the reach,
+  50,000 such bags take 1.2 GB, and twice as many take four times that. It could be refused instead.
 - **Which pairings are possible?** Those in which the bag arrives after it left, and within a set
   distance of where the belt should have carried it. Bags don't overtake each other.
 - **Do conveyors branch?** Not here. A run covers one line of sensors, so a bag that's diverted
@@ -26,7 +37,6 @@
 - The next belt carries a bag from when its front blocks a beam. But as its tail clears, its front
   is at most its length past the beam, times the ratio of their speeds if the next belt is the
   faster. There's no such limit if its own belt is stopped by then.
-- At most two shadows merge in one section. A third bag that joins them there is reported as vanished.
 - A bag that would have passed a sensor before the first event, or after the last, give or take the
   tolerance, is `already_on_belt` or `still_on_belt`. It's neither a fault nor a passage.
 - A merge or a split is one fault and one passage. A `crowded` doubt isn't a fault.

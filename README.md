@@ -56,8 +56,9 @@ day of test/busy_day.py, about one such journey in a thousand ends at another ba
 
 ## How it aligns
 Times become millimeters of belt travel, so a logged stop or change of speed isn't a slip. Nor is a
-wait in a beam, on a belt that has stopped while the next one runs on (src/handover.stet). A table
-then finds the cheapest way to account for both sensors' events, in order:
+wait in a beam while the next belt runs on (src/handover.stet). A bag that crosses between belts of
+very different speeds can still show as one (NOTES.md). A table then finds the cheapest way to
+account for both sensors' events, in order:
 
 | Entry | Cost, with distances in millimeters |
 |-|-|
@@ -120,8 +121,9 @@ Proved:
   own length and 2 mm past the beam, if its belt is by then running at least as fast as the next.
 - **Both bags of a merge are in doubt to the end of their journeys,** as are any others in their
   shadows. A bag keeps its first doubt at every later step, and no bag that shares a shadow is
-  certain (src/itineraries.stet). Which doubt it gets, and when a shadow is `crowded`, is only
-  tested.
+  certain (src/itineraries.stet). That's for the merges that the alignment finds. Bags that touched
+  can also come out as a match and a vanished bag, and then only `crowded` warns of it. When a
+  shadow is `crowded`, and which doubt a bag gets, is only tested.
 - **No shadow is left out of the journeys,** and each bag is on one page of the report, with one
   step at each sensor until it's lost.
 - **No section is ranked below one where tracking goes wrong less often.** Each is ranked once, and
@@ -132,7 +134,8 @@ Proved:
 
 Checked for every piece, on every run, by code that's proved. If a check fails the run stops,
 perhaps partway through a report:
-- No entry has a bag arrive before it left, or out of reach.
+- No entry has a bag arrive before it left, or out of reach. A bag has left when its tail has cleared
+  the beam, or if it's over half as long as the section, when its front has blocked it.
 - The entries' costs add up to exactly the fill's total.
 
 So in any run that finishes, **a section's entries cost exactly what its plain table says**
