@@ -2,6 +2,7 @@
 import tasks
 import server/scenarios { CommandResult, run_command, start_command, write_file }
 import ./printed { entries_text }
+import ./units { Seconds }
 
 const example_sensors: Str = embed "../example/sensors.csv"
 const example_events: Str = embed "../example/events.csv"
@@ -127,6 +128,72 @@ test "a file that has lost its header is refused, even if no rows follow" with s
     write_file("headless", each("", "curve,35,0\n"))
     expect run_command("sensors events --speeds headless").exit_code == 1
     expect run_command("sensors headless").exit_code == 1
+  })
+}
+
+// Returns the rows of 0.7 s events, the first of which begins at `start`.
+fn regular_events(sensor: Str, start: Seconds, period: Seconds, count: Size) -> List<Text> {
+  List.filled_by(count, at => "{sensor},{start + period * at},{start + period * at + 0.7}")
+}
+
+fn write_rows(sensors: Str, events: [Text], speeds: Str) {
+  write_file("sensors", "sensor,position_m,speed_m_s\n" + sensors.replace(" ", "\n"))
+  write_file("events", "sensor,blocked_s,cleared_s\n" + events.join("\n"))
+  write_file("speeds", "sensor,time_s,speed_m_s\n" + speeds.replace(" ", "\n"))
+}
+
+fn reconcile(report: Str) -> CommandResult {
+  run_command("sensors events --speeds speeds --report {report}")
+}
+
+fn missing_restart(sensor: Str, began: Str) -> CommandResult {
+  CommandResult {
+    exit_code: 1,
+    stderr: "baggage: more than 100 events at {sensor} begin during the stop of its belt that "
+      + "began at {began} s, so a restart may be missing from the speeds\n",
+  }
+}
+
+test "bags that keep passing on a stopped belt are refused" with scenarios {
+  events = regular_events("scanner", 30, 3, 101) + regular_events("incline", 34, 3, 101)
+  with_tool(() => {
+    write_rows("scanner,0,1 incline,4,1", events, "incline,20,0 incline,180,0")
+    expect reconcile(each("ranking", "entries", "journeys")) == missing_restart("incline", "20.000")
+  })
+}
+
+test "the first sensor's stop is named, though another's began earlier" with scenarios {
+  events = regular_events("scanner", 30.5, 3, 101) + regular_events("incline", 34.5, 3, 101)
+  speeds = "incline,12.25,0 scanner,30.5,0 scanner,330.501,1"
+  with_tool(() => {
+    write_rows("scanner,0,1 incline,4,1", events.reversed(), speeds)
+    expect reconcile("journeys") == missing_restart("scanner", "30.500")
+  })
+}
+
+test "staff may break a beam 100 times in each stop" with scenarios {
+  stdout = """
+    section             faults  passages  slipped  merged  split  vanished  appeared  median lag
+    scanner -> incline  99.01%       203        0       0      0         0       201     0.000 m
+
+    """
+  events = regular_events("scanner", 1, 399, 2)
+    + regular_events("incline", 11, 399, 2)
+    + regular_events("incline", 20, 1, 101)  // The last begins as the belt restarts.
+    + regular_events("incline", 200, 1, 100)
+  speeds = "incline,20,0 incline,120,1 incline,200,0 incline,300,1"
+  with_tool(() => {
+    write_rows("scanner,0,1 incline,10,1", events, speeds)
+    expect reconcile("ranking") == CommandResult { stdout }
+  })
+}
+
+test "any other refusal comes before a missing restart" with scenarios {
+  stderr = "baggage: in the events file, the beam is blocked again before line 103 clears it, "
+    + "on line 104\n"
+  with_tool(() => {
+    write_rows("A,0,0 B,4,1", regular_events("A", 0, 1, 101) + regular_events("B", 500, 0.5, 2), "")
+    expect reconcile(each("ranking", "entries")) == CommandResult { exit_code: 1, stderr }
   })
 }
 
