@@ -2,6 +2,7 @@
 import tasks
 import server/scenarios { CommandResult, run_command, start_command, write_file }
 import ./printed { entries_text }
+import ./random_stops { stopping_line }
 import ./units { Seconds }
 
 const example_sensors: Str = embed "../example/sensors.csv"
@@ -194,6 +195,24 @@ test "any other refusal comes before a missing restart" with scenarios {
   with_tool(() => {
     write_rows("A,0,0 B,4,1", regular_events("A", 0, 1, 101) + regular_events("B", 500, 0.5, 2), "")
     expect reconcile(each("ranking", "entries")) == CommandResult { exit_code: 1, stderr }
+  })
+}
+
+test "a log is refused just if a stop has over 100 events, and the first such stop is named" (
+  seed: Int,
+  is_shuffled: Bool,
+  report: Report,
+) with scenarios {
+  line = stopping_line(seed, is_shuffled)
+  with_tool(() => {
+    write_file("sensors", line.sensors)
+    write_file("events", line.events)
+    write_file("speeds", line.speeds)
+    if line.busy_stop is some((sensor, began)) {
+      expect reconcile(report.name) == missing_restart(sensor, "{began}")
+    } else {
+      expect reconcile(report.name).exit_code == 0
+    }
   })
 }
 

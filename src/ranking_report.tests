@@ -2,6 +2,7 @@ import ./bulk_input { BulkReader, Declined, Sizes, read_from_bytes }
 import ./input { read_conveyor }
 import ./plain_reports { plain_tallies }
 import ./printed { small_spacing }
+import ./random_stops { stopping_line }
 import ./ranking { tally_sections, tally_while_reading }
 import ./scenes { any_scene, traffic, usual }
 
@@ -90,4 +91,19 @@ test "an event that's out of order is declined, whichever round it's in" {
   first = rows.remove(0)
   rows.insert(each(40, 100, rows.size), first)
   expect tally_in_rounds(sensors_csv(whole), header + rows.join(""), none, 300) fails Declined {}
+}
+
+test "a stop's events are counted across rounds, though others are forgotten" (
+  seed: Int,
+  stripe: u8,
+) {
+  line = stopping_line(seed, is_shuffled: false)
+  is_declined = {
+    _ = tally_in_rounds(line.sensors, line.events, line.speeds, 100 + 2 * Int(stripe))
+    false
+  } catch Declined {} {
+    true
+  }
+
+  expect is_declined == (line.busy_stop is not none)
 }

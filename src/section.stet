@@ -12,6 +12,7 @@ import ./shadows {
   Shadows, arrival_shadows, arrivals_of, departure_shadows, departures_of, table_between,
   shadows_are_in_order, time_of_leaving,
 }
+import ./stops { have_quiet_stops }
 import ./units { Distance, Time }
 import ./waypoints { Waypoint, cost_after, is_cut, parts_add_up, rest_splits }
 
@@ -60,6 +61,8 @@ pub spec fn Section.is_section_of(
 
 // Returns a section for each sensor but the last.
 pub fn sections_of(conveyor: Conveyor, settings: Settings) -> List<Section> {
+  // Every report is made of sections, so none is begun for a log that lacks a restart.
+  proved require have_quiet_stops(conveyor.sensors)
   claim result.size == conveyor.sensors.size - 1
   claim every s in 0..result.size { result[s].is_section_of(conveyor, s, settings) }
 
