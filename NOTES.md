@@ -15,9 +15,6 @@
   it clears the beam at half the next belt's speed, or is pushed onto a stopped belt.
 - **Can three bags merge at once?** Not here. The third is reported as vanished, and is `certain` on
   that last row. Three bags of 1.2 m all vanish, and their shadow appears as a new bag.
-- **What if bags keep passing on a belt that's logged as stopped,** as when a restart is missing from
-  the speeds? The log is believed, and there's no warning. If the section is shorter than the reach,
-  50,000 such bags take 1.2 GB, and twice as many take four times that. It could be refused instead.
 - **Which pairings are possible?** Those in which the bag arrives after it left, and within a set
   distance of where the belt should have carried it. Bags don't overtake each other.
 - **Do conveyors branch?** Not here. A run covers one line of sensors, so a bag that's diverted
@@ -32,6 +29,8 @@
 4. Once a bag has been in a merge, its identity is marked uncertain for the rest of its journey.
 5. No shadow is left out of the journeys, and no bag is in two places at one sensor.
 6. A section where tracking goes wrong more often is never ranked below one where it does less often.
+7. No report is printed from a log in which more than 100 of a sensor's events begin during one stop
+   of its belt.
 
 ## Other rules that a user would notice
 - The next belt carries a bag from when its front blocks a beam. But as its tail clears, its front
@@ -50,3 +49,5 @@
 - The whole input is refused if a sensor's events overlap, an event takes no time, or a belt has two
   speeds at one time. So is a time beyond 10^10 s, a speed over 100 m/s, a position beyond 1,000 km,
   or a negative one of those.
+- A missing restart is reported only if nothing else is wrong with the input. A speed of zero in
+  SENSORS begins a stop at time 0, and a further zero doesn't begin a new one.

@@ -33,6 +33,11 @@ speed is that of the belt that carries bags *to* it. A file with no rows still n
 - `--reach METERS` (5) is how far from where it's due a bag can be and still be recognized.
 - `--tolerance METERS` (0.3) is how far it can be without having slipped.
 
+Up to 100 of a sensor's events can begin during one stop of its belt, since staff break beams as
+they clear a jam. With more, the input is invalid, because a restart is probably missing from the
+speeds. A stop lasts from when the speed becomes zero up to, but not including, when it's next above
+zero. The message names the first such sensor in the line, and when its earliest such stop began.
+
 The exit code is 1 for invalid data, 2 for a wrong option or an unreadable file, and 3 if output was
 lost.
 
@@ -95,11 +100,11 @@ Other input can cost more:
 - An event takes about 110 bytes if it's out of order, lasts over 4 s, or comes over 8 s or 127
   lines after its sensor's previous one. So a shuffled file takes up to eight times as long, and
   about four times its size in memory.
-- A pipe is read into memory whole. So is an invalid file, to find its first error.
+- A pipe is read into memory whole. So is a file with an invalid row, to find its first error.
 - A section in which few bags match has no waypoints, so it's aligned whole, on one core.
 - A reach that spans the whole recording takes time and memory in the square of the number of bags.
-  So does a section that's shorter than the reach, if its belt is logged as stopped while bags keep
-  passing.
+  So does a section that's shorter than the reach, if its belt is logged as barely moving while bags
+  keep passing.
 
 ## What's proved, and what's tested
 The proofs are about the code that the command runs. They begin where an event is added to a log or
@@ -117,6 +122,10 @@ Proved:
   fill's is never above it. Each entry has the cost that's given above.
 - **Shadows are what their events make them.** That covers each belt's odometer, when a bag left,
   and its position, length and gap. They reach the aligner in order of time and of position.
+- **No report is begun if over 100 of a sensor's events begin during one stop of its belt**
+  (`sections_of` in src/section.stet), even if the ranking has forgotten some of them by then. The
+  search for such a stop finds one only if there is one (src/stops.stet). Which stop the message
+  names, and the exit code, are only tested.
 - **A bag that's held in a beam isn't due early.** As its tail clears, it's taken to be at most its
   own length and 2 mm past the beam, if its belt is by then running at least as fast as the next.
 - **Both bags of a merge are in doubt to the end of their journeys,** as are any others in their

@@ -83,6 +83,36 @@ pub fn Belt.traveled(self, time: Time) -> Meters {
   Meters.units(@stretches[index].micrometers_at(time) / 1000)
 }
 
+// Returns when the stop began that the belt is in at this time, or none if it's running.
+pub fn Belt.stopped_since(self, time: Time) -> Time? {
+  claim if result is some(began) { began <= time }
+  claim every start in 0..=time.units {
+    (@micrometers_between(start, time.units + 1) == 0)
+      == (result is some(began) and began.units <= start)
+  }
+
+  var index = @stretches.partition_point(each => each.start <= time) - 1
+  latest = @stretches[index]
+  proof {
+    moved_in_stretch(@stretches, index, time.units)
+    moved_in_stretch(@stretches, index, time.units + 1)
+    never_runs_backward(self)
+  }
+
+  if latest.speed > 0 { return none }
+
+  // A further zero doesn't begin a new stop.
+  while index > 0 and @stretches[index - 1].micrometers_before == latest.micrometers_before {
+    invariant 0 <= index < @stretches.size and @stretches[index].start <= time
+    invariant @stretches[index].micrometers_before == latest.micrometers_before
+
+    index -= 1
+  }
+
+  proof moved_up_to_stretch(@stretches, index)
+  @stretches[index].start
+}
+
 // What a belt did between two times: how far it moved, and the speed that it had at the end. It
 // keeps that speed at least until `steady_until`.
 pub data Motion { micrometers: Int, speed: Speed, steady_until: Int }
@@ -92,7 +122,7 @@ pub fn Belt.motion(self, start: Int, end: Int) -> Motion {
   proved require 0 <= start < end <= 10_000_000_000_000
   claim result.micrometers == @micrometers_between(start, end)
   claim result.speed.units == @speed_before(end)
-  claim @is_steady(end, result.steady_until)
+  claim @is_steady(end, result.steady_until) and @is_steady(end - 1, result.steady_until)
 
   last = @stretches.partition_point(each => each.start.units < end) - 1
   first = @stretches.partition_point(each => each.start.units <= start) - 1

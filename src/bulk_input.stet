@@ -4,7 +4,7 @@
 import cores
 import csv
 import ./belt { Belt }
-import ./conveyor { Conveyor, Sensor, are_whole }
+import ./conveyor { Conveyor, Sensor, are_whole, have_no_events }
 import ./event_log { EventLog, Packer }
 import ./input {
   EventRow, Places, SpeedChange, SpeedRow, check_header, give_events, read_sensors, set_speeds,
@@ -203,7 +203,7 @@ pub type BulkReader {
   done: Size = 0,
   first_line: Size = 2,
 }
-  claim are_whole(@sensors)
+  claim have_no_events(@sensors)
   claim every k in 1..@jobs.size { @jobs[k] is :events(_) }
 
 // Here and below, `read_at` reads from the events file, as `read_from_bytes` does from memory.
@@ -226,7 +226,7 @@ pub fn BulkReader.new<E>(
 
 // Returns the line of sensors, as it is before anything has been read into it.
 pub fn BulkReader.empty_conveyor(self) -> Conveyor {
-  claim are_whole(result.sensors)
+  claim have_no_events(result.sensors)
 
   Conveyor { sensors: @sensors }
 }

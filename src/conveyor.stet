@@ -22,6 +22,10 @@ pub spec fn are_whole(sensors: [Sensor]) -> Bool {
   every s in 0..sensors.size { sensors[s].events.forgotten() == 0 }
 }
 
+pub spec fn have_no_events(sensors: [Sensor]) -> Bool {
+  every s in 0..sensors.size { sensors[s].events.size == 0 }
+}
+
 // It still has this event, and the one before it, from which a shadow's gap is measured.
 pub spec fn Sensor.remembers(self, index: Int) -> Bool { @events.forgotten() <= max(index - 1, 0) }
 

@@ -132,10 +132,16 @@ pub spec fn EventLog.forgotten(self) -> Int {
   if @runs.size == 0 { 0 } else { @runs[0].index }
 }
 
+pub fn EventLog.first_remembered(self) -> Size {
+  claim result == @forgotten()
+
+  @runs.first()?.index else 0
+}
+
 pub fn EventLog.is_whole(self) -> Bool {
   claim result == (@forgotten() == 0)
 
-  @runs.is_empty() or @runs[0].index == 0
+  @first_remembered() == 0
 }
 
 // Events come out of a log as they went in.
@@ -362,14 +368,22 @@ inline fn unpack_lines(
 // that have been forgotten are taken to pass.
 pub fn EventLog.partition_point(self, test: fn(Time, Time) -> Bool) -> Size {
   claim @forgotten() <= result <= @size
+  claim result == @forgotten()
+    or test(
+      Seconds.units(@history[result - 1].blocked),
+      Seconds.units(@history[result - 1].cleared),
+    )
 
   runs_begun = @runs.partition_point(run => test(run.first.blocked, run.first.cleared))
-  if runs_begun == 0 { return @runs.first()?.index else 0 }
+  if runs_begun == 0 { return @first_remembered() }
 
   run = @runs[runs_begun - 1]
   (blocked, cleared) = @times(run.index, run.index + 1 + run.steps.size)
   var low: Size = 1, high = blocked.size
   while low < high {
+    invariant 1 <= low <= high <= blocked.size
+    invariant test(Seconds.units(blocked[low - 1]), Seconds.units(cleared[low - 1]))
+
     middle = (low + high) / 2
     if test(Seconds.units(blocked[middle]), Seconds.units(cleared[middle])) {
       low = middle + 1
@@ -379,6 +393,15 @@ pub fn EventLog.partition_point(self, test: fn(Time, Time) -> Bool) -> Size {
   }
 
   run.index + low
+}
+
+// Returns a number of events that have all cleared by this time. It may be too low by one run,
+// since it unpacks none.
+pub fn EventLog.surely_cleared_by(self, time: Int) -> Size {
+  claim result <= @size
+  claim result == @forgotten() or (result > 0 and @history[result - 1].cleared <= time)
+
+  @runs.get(@runs.partition_point(run => run.end.units <= time))?.index else @size
 }
 
 type Lanes = [u32; lanes]

@@ -1,7 +1,7 @@
 // Reads the three CSV files that describe a conveyor, and refuses what can't have happened.
 import csv
 import ./belt { Belt }
-import ./conveyor { Conveyor, Sensor, are_whole }
+import ./conveyor { Conveyor, Sensor, are_whole, have_no_events }
 import ./event_log { Event, EventLog, Packer }
 import ./units { Distance, Speed, Time }
 
@@ -67,7 +67,7 @@ fn place_of(places: Places, name: Str, source: Source, line: Size) -> Size {
 }
 
 pub fn read_sensors(text: Str) -> (List<Sensor>, Places) {
-  claim if succeeds { are_whole(result.0) }
+  claim if succeeds { have_no_events(result.0) }
 
   var sensors = List<Sensor>(), places = Places()
   each_row<SensorRow>(:sensors, text, (row, line) => {

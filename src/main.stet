@@ -12,6 +12,7 @@ import ./pieces { cut_into_pieces }
 import ./ranking { tally_sections, tally_while_reading }
 import ./ranking_report { ranking_table }
 import ./section { Piece, Settings, sections_of }
+import ./stops { find_busy_stop, have_quiet_stops }
 import ./tracking { track }
 import ./units { Distance }
 
@@ -99,7 +100,7 @@ fn Input.in_bulk<R: Owned, E>(self, sizes: Sizes, use: fn(take BulkReader) -> R 
 }
 
 // If the quick way fails, for any reason, the plain way either succeeds or says why not.
-fn Input.load(take self, options: Options) -> Conveyor {
+fn Input.read(take self, options: Options) -> Conveyor {
   claim if succeeds { are_whole(result.sensors) }
 
   if @in_bulk(Sizes {}, (take reader) => {
@@ -116,6 +117,17 @@ fn Input.load(take self, options: Options) -> Conveyor {
   read_conveyor(@sensors, events, @speeds) catch e {
     fail Failure.bad_input("in the {e.source} file, {e.message}")
   }
+}
+
+// A missing restart is looked for last, once nothing else is wrong with the files.
+fn Input.load(take self, options: Options) -> Conveyor {
+  claim if succeeds {
+    are_whole(result.sensors) and have_quiet_stops(result.sensors)
+  }
+
+  conveyor = @read(options)
+  if find_busy_stop(conveyor.sensors) is some(stop) { fail Failure.bad_input(stop.message()) }
+  conveyor
 }
 
 // Events that are in order are tallied as they're read, so that few of them have to be kept.
@@ -143,7 +155,7 @@ fn print(text: [u8]) {
 }
 
 fn print_entries(conveyor: Conveyor, settings: Settings) {
-  proved require are_whole(conveyor.sensors)
+  proved require are_whole(conveyor.sensors), have_quiet_stops(conveyor.sensors)
 
   // The parts that it prints are the sections' pieces, each once and in order.
   claim before print_in_order<Piece>(_, parts, _) {
@@ -159,7 +171,7 @@ fn print_entries(conveyor: Conveyor, settings: Settings) {
 }
 
 fn print_journeys(conveyor: Conveyor, settings: Settings) {
-  proved require are_whole(conveyor.sensors)
+  proved require are_whole(conveyor.sensors), have_quiet_stops(conveyor.sensors)
 
   sections = sections_of(conveyor, settings)
   crossings = track(sections, cut_into_pieces(sections))

@@ -1,7 +1,7 @@
 // Ranks the sections by how often tracking goes wrong in them.
 import parallel
 import ./alignment { arrivals_before, departures_before, pairings_in }
-import ./bulk_input { BulkReader }
+import ./bulk_input { BulkReader, Declined }
 import ./cheapest { PlainTable }
 import ./conveyor { Conveyor, are_whole }
 import ./median { Lags }
@@ -10,6 +10,9 @@ import ./pieces {
 }
 import ./section { Outcome, Piece, Section, Settings, sections_of }
 import ./shadows { table_between, table_grows }
+import ./stops {
+  find_busy_stop, have_quiet_stops, most_events_in_a_stop, remember_latest_events, stops_stay_quiet,
+}
 import ./units { Meters }
 import ./waypoints { Waypoint, first_cell }
 
@@ -202,7 +205,7 @@ pub fn tally_sections(
   settings: Settings,
   spacing: Size = usual_spacing,
 ) -> List<Tally> {
-  proved require are_whole(conveyor.sensors)
+  proved require are_whole(conveyor.sensors), have_quiet_stops(conveyor.sensors)
   claim account_for(result, conveyor)
 
   Tallier.new(conveyor, settings, spacing).finish(conveyor)
@@ -221,11 +224,18 @@ pub fn tally_while_reading<E: Copy>(
   var conveyor = reader.empty_conveyor(), tallier = Tallier.new(conveyor, settings, spacing)
   while not reader.is_done() {
     invariant tallier.is_within(conveyor) and tallier.has_cut(conveyor, false)
-    invariant reader.has_begun() or tallier.is_new()
+    invariant reader.has_begun() or (tallier.is_new() and are_whole(conveyor.sensors))
+    invariant have_quiet_stops(conveyor.sensors) and remember_latest_events(conveyor.sensors)
 
     spec before = conveyor
     reader.read_round(edit conveyor, read_at)
-    proof keeps_its_cuts(tallier, before, conveyor)
+    if find_busy_stop(conveyor.sensors) is not none { fail Declined {} }
+
+    proof {
+      keeps_its_cuts(tallier, before, conveyor)
+      stops_stay_quiet(before, conveyor)
+    }
+
     tallier.catch_up(edit conveyor)
   }
 
@@ -295,8 +305,10 @@ fn Tallier.new(conveyor: Conveyor, settings: Settings, spacing: Size) -> Tallier
 
 // Tallies what no later event can change, and has the logs forget the events that it's done with.
 fn Tallier.catch_up(edit self, edit conveyor: Conveyor) {
-  proved require @is_within(conveyor), @has_cut(conveyor, false)
+  proved require @is_within(conveyor), @has_cut(conveyor, false), have_quiet_stops(conveyor.sensors)
+  proved require remember_latest_events(conveyor.sensors)
   claim @is_within(conveyor) and @has_cut(conveyor, false)
+  claim have_quiet_stops(conveyor.sensors) and remember_latest_events(conveyor.sensors)
 
   @advance(conveyor, is_complete: false)
   for place in 0..conveyor.sensors.size {
@@ -304,13 +316,14 @@ fn Tallier.catch_up(edit self, edit conveyor: Conveyor) {
     departures_done = @sections.get(place)?.reached.departure else sensor.events.size
     arrivals_done = @sections.get(place - 1)?.reached.arrival else sensor.events.size
 
-    // A shadow's gap is measured from the event before it.
-    sensor.forget_before(min(departures_done, arrivals_done) - 1)
+    // A shadow's gap is measured from the event before it, and a stop may go on in the next round.
+    needed = min(departures_done, arrivals_done) - 1
+    sensor.forget_before(min(needed, sensor.events.size - most_events_in_a_stop))
   }
 }
 
 fn Tallier.finish(take self, conveyor: Conveyor) -> List<Tally> {
-  proved require @is_within(conveyor), @has_cut(conveyor, false)
+  proved require @is_within(conveyor), @has_cut(conveyor, false), have_quiet_stops(conveyor.sensors)
   claim account_for(result, conveyor)
 
   @advance(conveyor, is_complete: true)
@@ -319,7 +332,7 @@ fn Tallier.finish(take self, conveyor: Conveyor) -> List<Tally> {
 }
 
 fn Tallier.advance(edit self, conveyor: Conveyor, is_complete: Bool) {
-  proved require @is_within(conveyor), @has_cut(conveyor, false)
+  proved require @is_within(conveyor), @has_cut(conveyor, false), have_quiet_stops(conveyor.sensors)
   claim @is_within(conveyor) and @has_cut(conveyor, is_complete)
   claim if is_complete {
     every s in 0..@sections.size {

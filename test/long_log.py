@@ -57,6 +57,16 @@ expected = [
 ]
 assert (found := ranking()) == expected, found
 
+# C's belt is stopped for good in the last round, and the bags keep passing.
+stopped = EPOCH_MS // 1000 + 2_900_000
+with open("speeds.csv", "w") as speeds:
+    speeds.write(f"sensor,time_s,speed_m_s\nC,{stopped},0\n")
+for report in "ranking", "entries", "journeys":
+    arguments = ["sensors.csv", "events.csv", "--speeds", "speeds.csv", "--report", report]
+    run = subprocess.run([os.environ["PROGRAM"], *arguments], capture_output=True, text=True)
+    assert (run.returncode, run.stdout) == (1, ""), run.returncode
+    assert " at C " in run.stderr and f" {stopped}.000 s" in run.stderr, run.stderr
+
 # This row is found to be out of order only after the first events have been forgotten. It's out of
 # every other bag's reach, so it vanishes.
 with open("events.csv", "a") as events:

@@ -105,3 +105,43 @@ pub proof fn runs_steadily(belt: Belt, start: Int, end: Int) {
     moved_in_stretch(belt.stretches, index, end)
   }
 }
+
+pub proof fn never_runs_backward(belt: Belt) {
+  claim every later: Size {
+    every earlier in 0..=later { belt.micrometers_between(earlier, later) >= 0 }
+  } by {
+    moves_forward(belt.stretches, earlier, later)
+  }
+}
+
+// If the odometer gained anything in the stretch before this one, it did in its last millisecond.
+proof fn moved_up_to_stretch(stretches: [Stretch], index: Int) {
+  require are_consecutive(stretches), 0 <= index < stretches.size
+
+  spec stretch = stretches[index]
+  claim micrometers_moved(stretches, stretch.start.units) == stretch.micrometers_before
+  claim if index > 0 and stretches[index - 1].micrometers_before != stretch.micrometers_before {
+    micrometers_moved(stretches, stretch.start.units - 1) < stretch.micrometers_before
+  }
+
+  moved_in_stretch(stretches, index, stretch.start.units)
+  if index > 0 and stretches[index - 1].start < stretch.start {
+    moved_in_stretch(stretches, index - 1, stretch.start.units - 1)
+  }
+}
+
+pub proof fn keeps_its_speed(belt: Belt, start: Int, time: Int, end: Int) {
+  require belt.is_steady(start, end), start <= time < end
+  claim belt.speed_before(time + 1) == belt.speed_before(start + 1)
+
+  prove every index in 0..belt.stretches.size {
+    if is_in_stretch(belt.stretches, index, start) and is_in_stretch(belt.stretches, index, end) {
+      belt.speed_before(time + 1) == belt.speed_before(start + 1)
+    }
+  } by {
+    moved_in_stretch(belt.stretches, index, start)
+    moved_in_stretch(belt.stretches, index, start + 1)
+    moved_in_stretch(belt.stretches, index, time)
+    moved_in_stretch(belt.stretches, index, time + 1)
+  }
+}
