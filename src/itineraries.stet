@@ -85,6 +85,29 @@ pub proof fn merged_bags_are_in_doubt(
   merge_is_carried(crossings[section.index], piece, spans, span, bag.at(crossings, section.index))
 }
 
+// A bag that doesn't arrive is never certain if a shadow was seen where it was due. If none was, it
+// gains no doubt.
+pub proof fn hidden_bags_are_in_doubt(
+  crossings: [Crossing],
+  section: Section,
+  pieces: [Piece],
+  bag: BagId,
+  event: Int,
+) {
+  spec next = section.index + 1
+
+  require form_a_line(crossings), next <= crossings.size
+  require crossings[section.index].is_of(section, pieces)
+  require bag.is_in_shadow(crossings, section.index, event), bag.at(crossings, next).seat is none
+
+  spec (before, after) = (bag.at(crossings, section.index).doubt, bag.at(crossings, next).doubt)
+  claim if before is none and section.has_shadow_where_due(event) {
+    after == :crowded
+  } else {
+    after == before
+  }
+}
+
 // However they came to share a shadow, no bag in it is shown as certain.
 pub proof fn bags_that_share_are_in_doubt(
   crossings: [Crossing],

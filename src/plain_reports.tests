@@ -72,11 +72,19 @@ fn findings_of(conveyor: Conveyor, section: Int, settings: Settings) -> List<Fin
     }
   }
 
+  (left, came) = (events_of(from), events_of(to))
   entries.map(entry => {
     if entry.arrivals == 0 {
       is_late = departures[entry.departure].tail() > latest_tail
       outcome = if is_late { "still_on_belt" } else { "vanished" }
-      return Finding { entry, outcome, lag: none, is_crowded: false }
+      front = departures[entry.departure].position
+      tail = front + length_of(from, left[entry.departure])
+      is_crowded = came.any(event => {
+        traveled(to, event.blocked) <= tail + tolerance
+          and traveled(to, event.cleared) >= front - tolerance
+      })
+
+      return Finding { entry, outcome, lag: none, is_crowded }
     }
 
     arrival = arrivals[entry.arrival]
@@ -170,12 +178,12 @@ fn Tracker.start(edit self, sensor: Sensor, outcome: Str, event: Event, doubt: S
 
 fn Tracker.follow(edit self, bags: [Rider], to: Sensor, finding: Finding, events: [Event]) {
   outcome = finding.outcome
+  doubt = if outcome == "merged" { "merged" } else if finding.is_crowded { "crowded" } else { "" }
   if events.is_empty() {
-    for rider in bags { @add_row(rider.bag, to, outcome, none, "") }
+    for rider in bags { @add_row(rider.bag, to, outcome, none, doubt) }
   } else if bags.is_empty() {
     @start(to, outcome, events[0], "untracked")
   } else if events.size == 1 {
-    doubt = if outcome == "merged" { "merged" } else if finding.is_crowded { "crowded" } else { "" }
     @carry(bags, to, outcome, events[0], doubt)
   } else if bags.size == 1 {
     @carry(bags, to, outcome, events[0], "split")

@@ -144,3 +144,42 @@ pub fn queuing(seed: Int, bag_count: Int) -> Conveyor {
   sensors = List.filled_by(4, at => "S{at},{Meters.units(100 * beams[at])},1")
   scene(sensors.join(" "), events.join(" "), speeds.join(" "))
 }
+
+// No bag is lost on this line. But a slow belt closes up the bags from a faster one, and a beam may
+// stick while many of them pass.
+pub fn bunching(seed: Int, bag_count: Int) -> Conveyor {
+  var rng = random.new(seed), sensors = List<Text>(), events = List<Text>()
+
+  // Each bag is when its front passed the latest sensor, and its length.
+  var bags = List<(Int, Int)>(), next_front = 0, position = 0
+  for _ in 0..bag_count {
+    length = 400 + rng.below(900)
+    bags.push((next_front, length))
+    next_front += length + rng.below(1200)
+  }
+
+  for name in ["A", "B", "C", "D"] {
+    (distance, speed) = (2000 + rng.below(12_000), [500, 1000, 1500, 2000][rng.below(4)])
+    position += distance
+    sensors.push("{name},{Meters.units(position)},{MetersPerSecond.units(speed)}")
+    var shadows = List<(Int, Int)>(), stuck_for = 0
+    for edit bag in bags {
+      tail_ahead = shadows.last()?.1 else 0
+      bag.0 = max(bag.0 + 1000 * distance / speed, tail_ahead)
+      tail = bag.0 + 1000 * bag.1 / speed
+      if edit shadows.last() is some(ahead) and (bag.0 == tail_ahead or stuck_for > 0) {
+        ahead.1 = tail
+      } else {
+        shadows.push((bag.0, tail))
+      }
+
+      stuck_for = if rng.chance(0.002) { rng.below(150) } else { stuck_for - 1 }
+    }
+
+    for (front, tail) in shadows {
+      events.push("{name},{Seconds.units(front)},{Seconds.units(tail)}")
+    }
+  }
+
+  scene(sensors.join(" "), events.join(" "))
+}

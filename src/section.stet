@@ -9,8 +9,8 @@ import ./cheapest { PlainTable }
 import ./conveyor { Conveyor, Sensor }
 import ./pairing { Reach, longest_length }
 import ./shadows {
-  Shadows, arrival_shadows, arrivals_of, departure_shadows, departures_of, table_between,
-  shadows_are_in_order, time_of_leaving,
+  Shadows, arrival_shadows, arrivals_of, departure_shadows, departures_of, full_length,
+  table_between, shadows_are_in_order, time_of_leaving,
 }
 import ./stops { have_quiet_stops }
 import ./units { Distance, Time }
@@ -57,6 +57,7 @@ pub spec fn Section.is_section_of(
     and identical(@from, conveyor.sensors[index])
     and identical(@to, conveyor.sensors[index + 1])
     and @reach == settings.reach.units
+    and @tolerance == settings.tolerance.units
 }
 
 // Returns a section for each sensor but the last.
@@ -245,4 +246,17 @@ pub fn Section.vanish_outcome(self, tail: Int) -> Outcome {
 
 pub fn Section.appear_outcome(self, front: Int) -> Outcome {
   if front < @earliest_front { :already_on_belt } else { :appeared }
+}
+
+// Some arrival's shadow overlaps or touches the stretch of belt where this departure's was due,
+// once that's widened by the tolerance. All of a long shadow counts.
+pub spec fn Section.has_shadow_where_due(self, departure: Int) -> Bool {
+  opaque
+
+  due = departures_of(@from, @to).get(departure) else return false
+  any j in 0..@to.events.size {
+    front = arrivals_of(@to)[j].position
+    front <= due.position + full_length(@from, departure) + @tolerance
+      and front + full_length(@to, j) >= due.position - @tolerance
+  }
 }

@@ -1,7 +1,7 @@
 import ./conveyor { Conveyor }
 import ./journey { Doubt }
 import ./printed { cells_of, journeys_text }
-import ./scenes { chaos, four_sensors, scene, two_sensors, usual }
+import ./scenes { bunching, chaos, four_sensors, scene, two_sensors, usual }
 
 // `event` is an index among the sensor's events, or none if the bag didn't arrive.
 type Step { event: Int?, doubt: Doubt? }
@@ -160,6 +160,11 @@ test "all of a long shadow counts, at either sensor" {
   // A's is, and a shadow comes 150 m after the front was due, or 0.301 m after the tail was.
   expect stories("A,0,200 B,160,160.7")[0] == "A0 lost?"
   expect stories("A,0,200 B,210.301,211")[0] == "A0 lost"
+}
+
+test "on a line that loses no bag, none is certain to have gone" (seed: Int) {
+  rows = cells_of(journeys_text(bunching(seed, 200), usual))
+  expect rows.filter(cells => cells[3].is_empty() and cells[6] == "certain") == []
 }
 
 test "a shadow that grows or shrinks may have gained or lost a bag" {
