@@ -13,7 +13,7 @@
   belt holds it there. If it really stays on that belt until its tail clears, it lags by its length
   times the amount that the speeds' ratio differs from 1. So a 0.7 m bag shows as a slip of 0.7 m if
   it clears the beam at half the next belt's speed, or is pushed onto a stopped belt.
-- **Can three bags merge at once?** Not here. The third is reported as vanished, and is `certain` on
+- **Can three bags merge at once?** Not here. The third is reported as vanished, and is `crowded` on
   that last row. Three bags of 1.2 m all vanish, and their shadow appears as a new bag.
 - **Which pairings are possible?** Those in which the bag arrives after it left, and within a set
   distance of where the belt should have carried it. Bags don't overtake each other.
@@ -31,6 +31,7 @@
 6. A section where tracking goes wrong more often is never ranked below one where it does less often.
 7. No report is printed from a log in which more than 100 of a sensor's events begin during one stop
    of its belt.
+8. A bag that doesn't arrive is never called certain if a shadow was seen where it was due.
 
 ## Other rules that a user would notice
 - The next belt carries a bag from when its front blocks a beam. But as its tail clears, its front
@@ -39,6 +40,8 @@
 - A bag that would have passed a sensor before the first event, or after the last, give or take the
   tolerance, is `already_on_belt` or `still_on_belt`. It's neither a fault nor a passage.
 - A merge or a split is one fault and one passage. A `crowded` doubt isn't a fault.
+- All of a shadow counts in judging whether a lost bag is `crowded`, so a beam that's stuck can hide
+  any bag that was due meanwhile. For a bag that arrives, only a shadow's first 100 m count.
 - Sections with the same rate keep the line's order, and one that nothing passed has a rate of zero.
 - The median of an even number of lags is the higher of the middle two.
 - Bags are numbered in the order that they passed the first sensor, and then come those first seen

@@ -53,8 +53,11 @@ lost.
 |-|-|
 | `merged` | It shared a shadow with another bag. |
 | `split` | Its shadow came apart. |
-| `crowded` | Its shadow may hide a bag: one that vanished was due there, or its length changed by more than the tolerance. |
+| `crowded` | Its shadow may hide a bag: one that vanished was due there, or its length changed by more than the tolerance. Or the bag didn't arrive, and may be hidden in a shadow that was seen where it was due. |
 | `untracked` | It wasn't followed from the first sensor. |
+
+A shadow is where a bag was due if it overlaps or touches the stretch of belt from the bag's front to
+its tail, widened by the tolerance at both ends.
 
 `certain` means that none of those happened. It's still an inference from shadows: in the simulated
 day of test/busy_day.py, about one such journey in a thousand ends at another bag.
@@ -131,8 +134,11 @@ Proved:
 - **Both bags of a merge are in doubt to the end of their journeys,** as are any others in their
   shadows. A bag keeps its first doubt at every later step, and no bag that shares a shadow is
   certain (src/itineraries.stet). That's for the merges that the alignment finds. Bags that touched
-  can also come out as a match and a vanished bag, and then only `crowded` warns of it. When a
-  shadow is `crowded`, and which doubt a bag gets, is only tested.
+  can also come out as a match and a vanished bag, and then only `crowded` warns of it. When a bag
+  that arrives is `crowded`, and which doubt it gets, is only tested.
+- **A bag that doesn't arrive is never certain if a shadow was seen where it was due,** whatever
+  entry that shadow is in. It's then `crowded`, unless it has a doubt already. With no such shadow it
+  gains no doubt (`hidden_bags_are_in_doubt` in src/itineraries.stet).
 - **No shadow is left out of the journeys,** and each bag is on one page of the report, with one
   step at each sensor until it's lost.
 - **No section is ranked below one where tracking goes wrong less often.** Each is ranked once, and
@@ -162,5 +168,6 @@ Only tested:
   agrees with the plain one (src/input.stet), and test/long_log.py takes the built program through
   several rounds.
 - On a line where nothing goes wrong, and belts queue behind each other, every bag matches exactly.
+- On a line that loses no bag, though bags close up and beams stick, none is certain to have gone.
 - In a simulated day of 50,000 bags with known faults, over 99.8% of the pairings are right, and the
   two worst sections are ranked first.

@@ -1,5 +1,5 @@
 #!/usr/bin/env python3
-"""Times each report of a month's log, and checks that it's what the untuned program printed.
+"""Times each report of a month's log, and checks that what it prints hasn't changed.
 
 Usage: month.py PROGRAM. It writes 600 MB of input in the current folder, unless that's there
 already, which takes a few minutes and 6 GB of memory.
@@ -20,7 +20,7 @@ SENSORS = [(0, 1.5, 0), (14, 1.5, 0.002), (20, 1.8, 0.01), (45, 1.5, 0.07), (53,
 DIGESTS = {
     "ranking": "b77df759401d1384d19d9af1ddab425d77619a7268a9bd0e2b0ff262e683278e",
     "entries": "d994d86d0ad097f3e593479c782fda098f502d6736a0b3d700f52b9e70cf3082",
-    "journeys": "9422b4f95caf19d12f0a1c1ddc512f557add5143be2ea17c1e9cffe44a4d7597",
+    "journeys": "9b558691a685241a60a804d9af25447fcfebe5c3935916fcc20cfa15390b6c40",
 }
 
 

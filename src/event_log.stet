@@ -374,15 +374,25 @@ pub fn EventLog.partition_point(self, test: fn(Time, Time) -> Bool) -> Size {
       Seconds.units(@history[result - 1].cleared),
     )
 
+  claim result == @size
+    or not test(Seconds.units(@history[result].blocked), Seconds.units(@history[result].cleared))
+
   runs_begun = @runs.partition_point(run => test(run.first.blocked, run.first.cleared))
+  prove runs_begun == @runs.size
+    or @history[@runs[runs_begun].index] == @runs[runs_begun].first.logged()
+  prove runs_begun == @runs.size
+    or not test(@runs[runs_begun].first.blocked, @runs[runs_begun].first.cleared)
   if runs_begun == 0 { return @first_remembered() }
 
+  proof runs_are_sorted(self, 0, runs_begun - 1)
   run = @runs[runs_begun - 1]
   (blocked, cleared) = @times(run.index, run.index + 1 + run.steps.size)
   var low: Size = 1, high = blocked.size
   while low < high {
     invariant 1 <= low <= high <= blocked.size
     invariant test(Seconds.units(blocked[low - 1]), Seconds.units(cleared[low - 1]))
+    invariant high == blocked.size
+      or not test(Seconds.units(blocked[high]), Seconds.units(cleared[high]))
 
     middle = (low + high) / 2
     if test(Seconds.units(blocked[middle]), Seconds.units(cleared[middle])) {

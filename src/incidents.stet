@@ -6,7 +6,7 @@ import ./alignment { Alignment, Span, arrivals_before, departures_before }
 import ./conveyor { Sensor }
 import ./pairing { Move, length_weight, longest_length }
 import ./pieces { cover, end_of }
-import ./section { Findings, Outcome, Piece, Section }
+import ./section { Findings, Outcome, Piece, Section, last_reaches_farthest }
 import ./waypoints { Waypoint, first_cell }
 
 // An entry that isn't a plain match, with the first departure and the first arrival that it uses.
@@ -15,12 +15,15 @@ import ./waypoints { Waypoint, first_cell }
 // The bags in a shadow have *seats*, which count from 0 at its front. In a merge or a split,
 // `front_seats` is the number of bags in the first of the two shadows. Only tracking.stet knows
 // that.
+//
+// A departure that never arrives `is_hidden` if a shadow was seen where it was due.
 pub data Incident {
   departure: u32,
   arrival: u32,
   move: Move,
   outcome: Outcome,
   front_seats: u32 = 1,
+  is_hidden: Bool = false,
 }
 
 pub spec fn Incident.departure_end(self) -> Int { @departure + @move.departures }
@@ -89,6 +92,15 @@ pub spec fn include_faults(incidents: [Incident], piece: Piece, spans: [Span]) -
   }
 }
 
+// Of the departures that never arrive, just those with a shadow where they were due are hidden.
+pub spec fn mark_hidden(incidents: [Incident], section: Section) -> Bool {
+  every k in 0..incidents.size {
+    if incidents[k].move is :vanish {
+      incidents[k].is_hidden == section.has_shadow_where_due(incidents[k].departure)
+    }
+  }
+}
+
 // The arrivals in `first..end`.
 pub data Range { first: u32, end: u32 }
 
@@ -115,15 +127,18 @@ pub fn Incidents.join(
   proved require cover(_pieces, _section), found.size == _pieces.size
   proved require every k in 0..found.size {
     link(found[k].entries, cell_of(_pieces[k].start), cell_of(_pieces[k].end))
+      and mark_hidden(found[k].entries, _section)
   }
 
   claim link(result.entries, cell_of(first_cell), cell_of(_section.last_cell()))
   claim every k in 0.._pieces.size { are_among((old found)[k].entries, result.entries) }
+  claim mark_hidden(result.entries, _section)
 
   var joined = Incidents {}
   for _done, later in take found {
     invariant link(joined.entries, cell_of(first_cell), cell_of(end_of(_pieces, _done, first_cell)))
     invariant every k in 0.._done { are_among((old found)[k].entries, joined.entries) }
+    invariant mark_hidden(joined.entries, _section)
 
     joined.append(later)
   }
@@ -145,6 +160,7 @@ pub fn Incidents.of(section: Section, piece: Piece) -> Incidents {
   claim link(result.entries, cell_of(piece.start), cell_of(piece.end))
   claim section.examine(piece) returns _
   claim include_faults(result.entries, piece, section.examine(piece).alignment.spans)
+  claim mark_hidden(result.entries, section)
 
   findings = section.examine(piece)
   spans = findings.alignment.spans
@@ -159,6 +175,7 @@ pub fn Incidents.of(section: Section, piece: Piece) -> Incidents {
     )
 
     invariant include_faults(incidents.entries, piece, spans[.._done])
+    invariant mark_hidden(incidents.entries, section)
 
     if section.fault_outcome(findings, span) is some(outcome) {
       incidents.add_fault(section, piece, findings, span, outcome)
@@ -168,6 +185,7 @@ pub fn Incidents.of(section: Section, piece: Piece) -> Incidents {
     while suspect < pairings + span.pairings() {
       spec matched = min(suspect - pairings, span.count)
 
+      invariant mark_hidden(incidents.entries, section)
       invariant link(
         incidents.entries,
         cell_of(piece.start),
@@ -245,6 +263,8 @@ inline fn Incidents.add_fault(
   outcome: Outcome,
 ) {
   proved require section.remembers(first_cell)
+  proved require section.has_shadows(piece, findings.departures, findings.arrivals)
+  claim if mark_hidden(old @entries, section) { mark_hidden(@entries, section) }
   claim adds_one(
     old @entries,
     @entries,
@@ -260,6 +280,7 @@ inline fn Incidents.add_fault(
     arrival: u32(arrival),
     move: span.move,
     outcome,
+    is_hidden: span.move is :vanish and is_hidden(section, piece, findings, span.departure),
   })
 
   match span.move {
@@ -291,6 +312,30 @@ inline fn Incidents.add_fault(
     }
     :pair | :appear => {}
   }
+}
+
+// `departure` counts from the piece's start.
+fn is_hidden(section: Section, piece: Piece, findings: Findings, departure: Size) -> Bool {
+  proved require section.remembers(first_cell)
+  proved require section.has_shadows(piece, findings.departures, findings.arrivals)
+  claim result == section.has_shadow_where_due(piece.start.departure + departure)
+
+  Section { from, to, tolerance, .. } = section
+  Findings { departures, arrivals, .. } = findings
+  (event, due) = (piece.start.departure + departure, departures.positions[departure])
+  end = due + full_length(from, event, departures.lengths[departure]) + tolerance
+
+  // Of the shadows that begin by `end`, the last reaches the farthest. It's usually in this piece.
+  last = arrivals.positions.partition_point(front => front <= end) - 1
+  if 0 <= last < arrivals.size() - 1 {
+    proof last_reaches_farthest(section, event, piece.start.arrival + last + 1)
+    length = full_length(to, piece.start.arrival + last, arrivals.lengths[last])
+    return arrivals.positions[last] + length >= due - tolerance
+  }
+
+  begun = section.count_arrivals((front, _) => front <= end)
+  proof last_reaches_farthest(section, event, begun)
+  begun > 0 and to.belt.traveled(to.events.event(begun - 1).cleared).units >= due - tolerance
 }
 
 // Returns the lengths of an event and the next. `lengths` begins with those of their shadows, which

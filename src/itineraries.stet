@@ -5,8 +5,8 @@ part proofs/itineraries
 import ./alignment { Span, uses_departure }
 import ./section { Piece, Section }
 import ./tracking {
-  Crossing, Seat, Traveler, entrant, join_up, merge_is_carried, route_arrives, route_keeps_order,
-  seat_is_filled,
+  Crossing, Seat, Traveler, entrant, join_up, loss_is_carried, merge_is_carried, route_arrives,
+  route_keeps_order, seat_is_filled,
 }
 
 // There's a crossing from each sensor to the next.
@@ -105,6 +105,12 @@ pub proof fn hidden_bags_are_in_doubt(
     after == :crowded
   } else {
     after == before
+  }
+
+  is_seated(crossings, bag, section.index)
+  traveler = bag.at(crossings, section.index)
+  if traveler.seat is some(seat) {
+    loss_is_carried(crossings[section.index], section, pieces, traveler, seat)
   }
 }
 

@@ -5,7 +5,7 @@ import ./section { Outcome }
 pub type Doubt =
   | merged     // it has shared a shadow with another bag
   | split      // its shadow came apart
-  | crowded    // another bag may have been hidden in its shadow
+  | crowded    // its shadow may hide another bag, or it may be hidden in another's
   | untracked  // it wasn't followed from the first sensor
 
 table doubt_from(outcome: Outcome) -> Doubt? {

@@ -62,9 +62,12 @@ spec fn Crossing.carried_through(self, incident: Incident, seat: Seat, doubt: Do
   is_plain = seat.event < incident.departure
   outcome = if is_plain { Outcome.matched } else { incident.outcome }
   arrival = route_through(incident, seat)
-  is_crowded = (is_plain or incident.move is :pair)
-    and arrival is some(there)
-    and @has_crowded_bit(there.event)
+  is_crowded = if arrival is some(there) {
+    (is_plain or incident.move is :pair) and @has_crowded_bit(there.event)
+  } else {
+    incident.is_hidden
+  }
+
   Traveler { seat: arrival, outcome, doubt: doubt_after(doubt, outcome, is_crowded) }
 }
 
@@ -254,7 +257,13 @@ inline fn Crossing.go_through(self, incident: Incident, departure: u32, edit bag
   claim bag.number == old bag.number
   claim bag.is_like(result, @moved_through(incident, old bag, departure))
 
-  bag.add_step(incident.outcome, incident.move is :pair and @is_crowded(incident.arrival))
+  is_crowded = match incident.move {
+    :pair => @is_crowded(incident.arrival)
+    :vanish => incident.is_hidden
+    :merge | :split | :appear => false
+  }
+
+  bag.add_step(incident.outcome, is_crowded)
   if incident.move is :merge and departure > incident.departure { bag.seat += incident.front_seats }
   if incident.move is :split and bag.seat >= incident.front_seats {
     bag.seat -= incident.front_seats

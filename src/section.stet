@@ -9,8 +9,9 @@ import ./cheapest { PlainTable }
 import ./conveyor { Conveyor, Sensor }
 import ./pairing { Reach, longest_length }
 import ./shadows {
-  Shadows, arrival_shadows, arrivals_of, departure_shadows, departures_of, full_length,
-  table_between, shadows_are_in_order, time_of_leaving,
+  Shadows, arrival_shadows, arrivals_are_readings, arrivals_of, readings_are_in_order,
+  departure_shadows, departures_of, full_length, table_between, shadows_are_in_order,
+  time_of_leaving,
 }
 import ./stops { have_quiet_stops }
 import ./units { Distance, Time }
@@ -194,6 +195,7 @@ spec fn Section.bags_arrive_after_leaving(self, piece: Piece, span: Span) -> Boo
 
 pub fn Section.examine(self, piece: Piece) -> Findings {
   proved require @remembers(piece.start)
+  claim @has_shadows(piece, result.departures, result.arrivals)
   claim piece.is_used_up_by(result.alignment)
   claim if piece.is_cut_from(@table(), true) { piece.is_solved_by(result.alignment, @table()) }
   claim is_path(result.alignment.spans, piece.rows(), piece.columns())

@@ -5,6 +5,7 @@ import parallel
 import ./alignment { Span, uses_departure }
 import ./incidents {
   Cell, Incident, Incidents, are_among, cell_after, cell_of, faults_stay, include_faults, link,
+  mark_hidden,
 }
 import ./journey { Doubt, Identity, doubt_after }
 import ./pieces { by_section, cover_all }
@@ -95,11 +96,13 @@ pub fn track(sections: [Section], pieces: [List<Piece>]) -> List<Crossing> {
   crossings
 }
 
-// It spans all of the section's events, and has every fault in the alignments of these pieces.
+// It spans all of the section's events, has every fault in the alignments of these pieces, and
+// knows which of its lost bags are hidden.
 pub spec fn Crossing.is_of(self, section: Section, pieces: [Piece]) -> Bool {
   section.remembers(first_cell)
     and @departures() == section.from.events.size
     and @arrivals() == section.to.events.size
+    and mark_hidden(@incidents, section)
     and every piece in pieces {
       section.examine(piece) returns _
         and @has_faults(piece, section.examine(piece).alignment.spans)
@@ -122,6 +125,7 @@ fn Tracker.cross(edit self, section: Section, take found: Incidents) -> Crossing
   claim result.departures() == section.from.events.size
   claim result.arrivals() == section.to.events.size
   claim are_among((old found).entries, result.incidents)
+  claim if mark_hidden((old found).entries, section) { mark_hidden(result.incidents, section) }
 
   crowded = crowded_bits(found, section.to.events.size)
   var incidents = take found.entries, newcomers = List<Newcomer>()

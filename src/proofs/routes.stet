@@ -145,3 +145,18 @@ pub proof fn merge_is_carried(
     is_incident_from(crossing, k, seat.event)
   }
 }
+
+pub proof fn loss_is_carried(
+  crossing: Crossing,
+  section: Section,
+  pieces: [Piece],
+  traveler: Traveler,
+  seat: Seat,
+) {
+  require crossing.is_of(section, pieces), traveler.seat == seat, crossing.has_leaving(seat)
+  require crossing.route(seat) is none
+  claim crossing.carried(traveler).doubt
+    == doubt_after(traveler.doubt, :vanished, section.has_shadow_where_due(seat.event))
+
+  incident_fits(crossing, crossing.incident_from(seat.event))
+}

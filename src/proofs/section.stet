@@ -1,7 +1,12 @@
 // Restates what's true of a piece's shadows in terms of its section's events.
 part of section
 
-spec fn Section.has_shadows(self, piece: Piece, departures: Shadows, arrivals: Shadows) -> Bool {
+pub spec fn Section.has_shadows(
+  self,
+  piece: Piece,
+  departures: Shadows,
+  arrivals: Shadows,
+) -> Bool {
   piece.end.is_up_to(@last_cell())
     and departures.plain() == departures_of(@from, @to)[piece.start.departure..piece.end.departure]
     and arrivals.plain() == arrivals_of(@to)[piece.start.arrival..piece.end.arrival]
@@ -66,4 +71,32 @@ proof fn halves_are_enough(section: Section, piece: Piece) {
   rest_splits(section.table(), piece.start, piece.middle, section.last_cell())
   rest_splits(section.table(), piece.middle, piece.end, section.last_cell())
   rest_splits(section.table(), piece.start, piece.end, section.last_cell())
+}
+
+// Just the first `begun` arrivals begin by the end of the stretch where this departure was due.
+pub proof fn last_reaches_farthest(section: Section, departure: Int, begun: Int) {
+  require 0 <= departure < section.from.events.size, 0 <= begun <= section.to.events.size
+
+  spec to = section.to
+  spec due = departures_of(section.from, to)[departure].position
+  spec end = due + full_length(section.from, departure) + section.tolerance
+
+  require begun == 0 or to.belt.reading(to.events.history[begun - 1].blocked) <= end
+  require begun == to.events.size or to.belt.reading(to.events.history[begun].blocked) > end
+
+  claim section.has_shadow_where_due(departure)
+    == (begun > 0
+      and to.belt.reading(to.events.history[begun - 1].cleared) >= due - section.tolerance)
+
+  arrivals_are_readings(to)
+  prove every j in 0..begun {
+    to.belt.reading(to.events.history[j].cleared)
+      <= to.belt.reading(to.events.history[begun - 1].cleared)
+  } by {
+    readings_are_in_order(to, j, begun - 1)
+  }
+
+  prove every j in begun..to.events.size { arrivals_of(to)[j].position > end } by {
+    readings_are_in_order(to, begun, j)
+  }
 }

@@ -58,3 +58,21 @@ proof fn arrivals_are_in_order(to: Sensor) {
     fronts_are_in_order(to, to, i, j)
   }
 }
+
+pub proof fn arrivals_are_readings(to: Sensor) {
+  claim every j in 0..to.events.size {
+    arrivals_of(to)[j].position == to.belt.reading(to.events.history[j].blocked)
+  }
+}
+
+pub proof fn readings_are_in_order(sensor: Sensor, earlier: Int, later: Int) {
+  require 0 <= earlier <= later < sensor.events.size
+
+  spec (ahead, behind) = (sensor.events.history[earlier], sensor.events.history[later])
+  claim sensor.belt.reading(ahead.blocked) <= sensor.belt.reading(behind.blocked)
+  claim sensor.belt.reading(ahead.cleared) <= sensor.belt.reading(behind.cleared)
+
+  if earlier < later { events_are_in_order(sensor, earlier, later) }
+  runs_forward(sensor.belt, ahead.blocked, behind.blocked)
+  runs_forward(sensor.belt, ahead.cleared, behind.cleared)
+}
