@@ -103,7 +103,6 @@ pub fn Belt.stopped_since(self, time: Time) -> Time? {
 
   // A further zero doesn't begin a new stop.
   while index > 0 and @stretches[index - 1].micrometers_before == latest.micrometers_before {
-    invariant 0 <= index < @stretches.size and @stretches[index].start <= time
     invariant @stretches[index].micrometers_before == latest.micrometers_before
 
     index -= 1

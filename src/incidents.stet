@@ -138,7 +138,6 @@ pub fn Incidents.join(
   for _done, later in take found {
     invariant link(joined.entries, cell_of(first_cell), cell_of(end_of(_pieces, _done, first_cell)))
     invariant every k in 0.._done { are_among((old found)[k].entries, joined.entries) }
-    invariant mark_hidden(joined.entries, _section)
 
     joined.append(later)
   }
@@ -185,7 +184,6 @@ pub fn Incidents.of(section: Section, piece: Piece) -> Incidents {
     while suspect < pairings + span.pairings() {
       spec matched = min(suspect - pairings, span.count)
 
-      invariant mark_hidden(incidents.entries, section)
       invariant link(
         incidents.entries,
         cell_of(piece.start),

@@ -4,7 +4,7 @@ part proofs/shadows
 
 import ./belt { runs_forward }
 import ./cheapest { PlainTable }
-import ./conveyor { Sensor, events_are_in_order }
+import ./conveyor { Sensor }
 import ./handover { add_waits, measure_wait, wait_in_beam, wait_is_in_range }
 import ./pairing { PlainShadow, Shadow, are_in_order, longest_length, widest_gap }
 

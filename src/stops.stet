@@ -4,7 +4,7 @@ part proofs/stops
 
 import parallel
 import ./belt { keeps_its_speed, never_runs_backward }
-import ./conveyor { Conveyor, Sensor, are_whole, events_are_in_order }
+import ./conveyor { Conveyor, Sensor, are_whole }
 import ./units { Time }
 
 // The most events that can begin during one stop, as staff break the beam to clear a jam.
@@ -63,17 +63,13 @@ fn first_busy_stop(sensor: Sensor) -> BusyStop? {
   (belt, events) = (sensor.belt, sensor.events)
   var first = events.first_remembered()
   while first + most_events_in_a_stop < events.size {
-    invariant first >= events.forgotten()
     invariant are_quiet(sensor, events.forgotten(), first)
 
     last = first + most_events_in_a_stop
     time = events.event(last).blocked
     if belt.stopped_since(time) is some(began) {
       proof begins_no_later(sensor, first, last)
-      if began <= events.event(first).blocked {
-        prove begin_in_one_stop(sensor, first, last)
-        return BusyStop { sensor: sensor.name, began }
-      }
+      if began <= events.event(first).blocked { return BusyStop { sensor: sensor.name, began } }
 
       first = events.partition_point((blocked, _) => blocked < began)
       proof skip_to_stop(sensor, last, first, began.units)
@@ -105,7 +101,5 @@ pub proof fn stops_stay_quiet(before: Conveyor, after: Conveyor) {
     every first in 0..after.sensors[s].events.forgotten() {
       not begin_in_one_stop(after.sensors[s], first, first + 100)
     }
-  } by {
-    later_events_change_nothing(before.sensors[s], after.sensors[s], first, first + 100)
   }
 }

@@ -125,9 +125,6 @@ proof fn moved_up_to_stretch(stretches: [Stretch], index: Int) {
   }
 
   moved_in_stretch(stretches, index, stretch.start.units)
-  if index > 0 and stretches[index - 1].start < stretch.start {
-    moved_in_stretch(stretches, index - 1, stretch.start.units - 1)
-  }
 }
 
 pub proof fn keeps_its_speed(belt: Belt, start: Int, time: Int, end: Int) {

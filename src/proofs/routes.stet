@@ -157,6 +157,4 @@ pub proof fn loss_is_carried(
   require crossing.route(seat) is none
   claim crossing.carried(traveler).doubt
     == doubt_after(traveler.doubt, :vanished, section.has_shadow_where_due(seat.event))
-
-  incident_fits(crossing, crossing.incident_from(seat.event))
 }

@@ -72,7 +72,6 @@ pub proof fn readings_are_in_order(sensor: Sensor, earlier: Int, later: Int) {
   claim sensor.belt.reading(ahead.blocked) <= sensor.belt.reading(behind.blocked)
   claim sensor.belt.reading(ahead.cleared) <= sensor.belt.reading(behind.cleared)
 
-  if earlier < later { events_are_in_order(sensor, earlier, later) }
   runs_forward(sensor.belt, ahead.blocked, behind.blocked)
   runs_forward(sensor.belt, ahead.cleared, behind.cleared)
 }

@@ -4,8 +4,6 @@ part of stops
 proof fn begins_no_later(sensor: Sensor, earlier: Int, later: Int) {
   require 0 <= earlier <= later < sensor.events.size
   claim sensor.events.history[earlier].blocked <= sensor.events.history[later].blocked
-
-  if earlier < later { events_are_in_order(sensor, earlier, later) }
 }
 
 // The belt moves between events `earlier` and `later`, which are both in the row from `first`.
@@ -18,7 +16,6 @@ proof fn moves_after_beginning(sensor: Sensor, first: Int, earlier: Int, later: 
   claim not begin_in_one_stop(sensor, first, first + 100)
 
   never_runs_backward(sensor.belt)
-  begins_no_later(sensor, first, earlier)
   begins_no_later(sensor, earlier, later)
   if first + 100 < history.size { begins_no_later(sensor, later, first + 100) }
 }
@@ -35,7 +32,6 @@ proof fn skip_to_stop(sensor: Sensor, last: Int, next: Int, began: Int) {
 
   claim are_quiet(sensor, last - 100, next)
 
-  if next > last { begins_no_later(sensor, last, next - 1) }
   prove every first in last - 100..next { not begin_in_one_stop(sensor, first, first + 100) } by {
     moves_after_beginning(sensor, first, next - 1, last)
   }
@@ -56,15 +52,8 @@ proof fn skip_while_running(sensor: Sensor, last: Int, next: Int, until: Int) {
     if first <= last {
       moves_after_beginning(sensor, first, last, last)
     } else {
-      begins_no_later(sensor, last, first)
-      begins_no_later(sensor, first, next - 1)
       keeps_its_speed(sensor.belt, history[last].blocked, history[first].blocked, until)
       moves_after_beginning(sensor, first, first, first)
     }
   }
-}
-
-proof fn later_events_change_nothing(before: Sensor, after: Sensor, first: Int, last: Int) {
-  require after.adds_to(before), last < before.events.size
-  claim begin_in_one_stop(after, first, last) == begin_in_one_stop(before, first, last)
 }
