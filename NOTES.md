@@ -1,25 +1,9 @@
 # Notes
 
 ## Open questions about the spec
-- **Which merges are ambiguous?** All of them, here. A beam can't see what happens inside one
-  shadow, so two bags that touched may have changed places. The input has no label scans, so nothing
-  makes an identity certain again.
-- **When has a bag left a sensor?** When its tail has cleared the beam. But a long bag on a short
-  section blocks both beams at once, so a shadow that's over half as long as the section has left
-  once its front has. So a 0.7 m bag on a 1.2 m section can "arrive" a millisecond after its front
-  left, as a slip. And two bags can't merge unless the second has left before their shadow arrives,
-  so on a 2 m section two 0.9 m bags that touch come out as a match and a vanished bag.
-- **Where does a bag pass from one belt to the next?** As its front blocks the beam, unless its own
-  belt holds it there. If it really stays on that belt until its tail clears, it lags by its length
-  times the amount that the speeds' ratio differs from 1. So a 0.7 m bag shows as a slip of 0.7 m if
-  it clears the beam at half the next belt's speed, or is pushed onto a stopped belt.
-- **Can three bags merge at once?** Not here. The third is reported as vanished, and is `crowded` on
-  that last row. Three bags of 1.2 m all vanish, and their shadow appears as a new bag.
-- **Which pairings are possible?** Those in which the bag arrives after it left, and within a set
-  distance of where the belt should have carried it. Bags don't overtake each other.
-- **Do conveyors branch?** Not here. A run covers one line of sensors, so a bag that's diverted
-  vanishes, and one that joins from a side belt appears.
-- **Is "most often" a count or a rate?** A rate, so that a busy section isn't blamed for being busy.
+- **Does a shadow of over 100 m count in full, in judging what's `crowded`?** For a bag that doesn't
+  arrive it does, or rule 8 wouldn't hold while a beam is stuck. For a bag that arrives only the
+  first 100 m of each shadow count, as in the alignment. Should those count in full too?
 
 ## Rules that must always hold
 1. Every sensor event is used exactly once, in a match, a merge, a split or an unmatched entry, in
@@ -34,15 +18,30 @@
 8. A bag that doesn't arrive is never called certain if a shadow was seen where it was due.
 
 ## Other rules that a user would notice
+- Every merge is ambiguous, since two bags that touched may have changed places. Nothing makes an
+  identity certain again.
+- A merge is of two shadows. A third bag in it is `vanished` and `crowded`. Three bags of 1.2 m all
+  vanish, and their shadow appears as a new bag.
+- A bag has left a sensor when its tail has cleared the beam, or if it's over half as long as the
+  section, when its front has blocked it. So a 0.7 m bag on a 1.2 m section can "arrive" a
+  millisecond after its front left, as a slip.
+- Two bags can't merge unless the second has left before their shadow arrives. So on a 2 m section,
+  two 0.9 m bags that touch come out as a match and a vanished bag, both `crowded`.
+- A pairing is possible if the bag arrives after it left, and within the reach of where the belt
+  should have carried it. Bags don't overtake each other.
+- A run covers one line of sensors, so a bag that's diverted vanishes, and one that joins from a side
+  belt appears.
 - The next belt carries a bag from when its front blocks a beam. But as its tail clears, its front
   is at most its length past the beam, times the ratio of their speeds if the next belt is the
   faster. There's no such limit if its own belt is stopped by then.
+- A bag that really stays on its own belt until its tail clears lags by its length, times the amount
+  that the speeds' ratio differs from 1. So a 0.7 m bag shows as a slip of 0.7 m if it clears the
+  beam at half the next belt's speed, or is pushed onto a stopped belt.
 - A bag that would have passed a sensor before the first event, or after the last, give or take the
   tolerance, is `already_on_belt` or `still_on_belt`. It's neither a fault nor a passage.
 - A merge or a split is one fault and one passage. A `crowded` doubt isn't a fault.
-- All of a shadow counts in judging whether a lost bag is `crowded`, so a beam that's stuck can hide
-  any bag that was due meanwhile. For a bag that arrives, only a shadow's first 100 m count.
-- Sections with the same rate keep the line's order, and one that nothing passed has a rate of zero.
+- Sections are ranked by their rate of faults, so that a busy one isn't blamed for being busy. Those
+  with the same rate keep the line's order, and one that nothing passed has a rate of zero.
 - The median of an even number of lags is the higher of the middle two.
 - Bags are numbered in the order that they passed the first sensor, and then come those first seen
   at each later sensor. A bag that one sensor missed starts again under a new number.
@@ -54,3 +53,4 @@
   or a negative one of those.
 - A missing restart is reported only if nothing else is wrong with the input. A speed of zero in
   SENSORS begins a stop at time 0, and a further zero doesn't begin a new one.
+- A file that isn't UTF-8 counts as unreadable, so the exit code is 2.
