@@ -325,7 +325,7 @@ fn is_hidden(section: Section, piece: Piece, findings: Findings, departure: Size
 
   // Of the shadows that begin by `end`, the last reaches the farthest. It's usually in this piece.
   last = arrivals.positions.partition_point(front => front <= end) - 1
-  if 0 <= last < arrivals.size() - 1 {
+  if last >= 0 and (last < arrivals.size() - 1 or piece.end.arrival == to.events.size) {
     proof last_reaches_farthest(section, event, piece.start.arrival + last + 1)
     length = full_length(to, piece.start.arrival + last, arrivals.lengths[last])
     return arrivals.positions[last] + length >= due - tolerance
