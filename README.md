@@ -127,8 +127,8 @@ Proved:
   and its position, length and gap. They reach the aligner in order of time and of position.
 - **No report is begun if over 100 of a sensor's events begin during one stop of its belt**
   (`sections_of` in src/section.stet), even if the ranking has forgotten some of them by then. The
-  search for such a stop finds one only if there is one (src/stops.stet). Which stop the message
-  names, and the exit code, are only tested.
+  search for such a stop finds one only if there is one (src/stops.stet). What the command does
+  with the search's answer, including the stop that it names and its exit code, is only tested.
 - **A bag that's held in a beam isn't due early.** As its tail clears, it's taken to be at most its
   own length and 2 mm past the beam, if its belt is by then running at least as fast as the next.
 - **Both bags of a merge are in doubt to the end of their journeys,** as are any others in their
