@@ -1,9 +1,9 @@
 # Notes
 
 ## Open questions about the spec
-- **Does a shadow of over 100 m count in full, in judging what's `crowded`?** For a bag that doesn't
-  arrive it does, or rule 8 wouldn't hold while a beam is stuck. For a bag that arrives only the
-  first 100 m of each shadow count, as in the alignment. Should those count in full too?
+- **Is a joined bag one that arrives, for `crowded`'s 100 m limit?** It's taken to be, since it has a
+  shadow at the second sensor. So it starts `certain` if a lost bag was due only after the first
+  100 m of that shadow. The lost bag is `crowded` either way.
 
 ## Rules that must always hold
 1. Every sensor event is used exactly once, in a match, a merge, a split or an unmatched entry, in
@@ -16,6 +16,11 @@
 7. No report is printed from a log in which more than 100 of a sensor's events begin during one stop
    of its belt.
 8. A bag that doesn't arrive is never called certain if a shadow was seen where it was due.
+9. No shadow is `diverted` or `joined` without a transfer of its own, and no transfer accounts for
+   two.
+10. Transfers never change an alignment or its cost.
+11. A run without `--transfers` pays nothing for them, in time or memory. With half a million, the
+    month's log takes seconds at most.
 
 ## Other rules that a user would notice
 - Every merge is ambiguous, since two bags that touched may have changed places. Nothing makes an
@@ -29,8 +34,10 @@
   two 0.9 m bags that touch come out as a match and a vanished bag, both `crowded`.
 - A pairing is possible if the bag arrives after it left, and within the reach of where the belt
   should have carried it. Bags don't overtake each other.
-- A run covers one line of sensors, so a bag that's diverted vanishes, and one that joins from a side
-  belt appears.
+- A run covers one line of sensors. So unless a transfer accounts for it, a bag that's diverted
+  vanishes, and one that joins from a side belt appears.
+- In judging what's `crowded`, all of a shadow counts for a bag that doesn't arrive, and a diverted
+  bag is one of those. For a bag that arrives, only the first 100 m of each shadow count.
 - The next belt carries a bag from when its front blocks a beam. But as its tail clears, its front
   is at most its length past the beam, times the ratio of their speeds if the next belt is the
   faster. There's no such limit if its own belt is stopped by then.
@@ -51,6 +58,28 @@
 - The whole input is refused if a sensor's events overlap, an event takes no time, or a belt has two
   speeds at one time. So is a time beyond 10^10 s, a speed over 100 m/s, a position beyond 1,000 km,
   or a negative one of those.
+- A transfer is refused unless it's a `divert` or a `feed`, strictly between two neighboring sensors.
 - A missing restart is reported only if nothing else is wrong with the input. A speed of zero in
   SENSORS begins a stop at time 0, and a further zero doesn't begin a new one.
 - A file that isn't UTF-8 counts as unreadable, so the exit code is 2.
+
+### Transfers
+- A transfer's *spot* is the point of its section's belt that was at its position at its time. The
+  spot travels with that belt, through stops and changes of speed.
+- A divert can be aimed at a shadow of the first sensor that began strictly before its time, taken as
+  the stretch of belt where that bag is due. A feed can be aimed at one of the second sensor's that
+  began strictly after its time. Shadows count in full, however long they are.
+- It's aimed at the nearest of those to its spot, or at none if all are farther than the tolerance.
+  Covering the spot is distance zero, and a tie goes to the earlier shadow.
+- Of the transfers that are aimed at an unmatched shadow, the earliest accounts for it, by time and
+  then by line. That goes for a shadow that would be `still_on_belt` or `already_on_belt` too.
+- A transfer of either kind that's aimed at nothing is `unseen` if a bag of no length at its spot
+  would be `already_on_belt` or `still_on_belt`, or there are no events. Only events say when the
+  log begins and ends. Any other transfer is `missed`.
+- A missed transfer is one fault and one passage. A diverted or joined shadow is a passage and no
+  fault, and an unseen transfer is neither.
+- Every bag in a diverted shadow ends `diverted`. A joined bag starts `certain`, or `crowded` if a
+  bag that didn't arrive was due there.
+- Each bag in the shadow that a missed transfer was aimed at is `disturbed`, from its row at the
+  section's second sensor. Any other doubt that it has, or gets there, comes first. So a divert
+  that's logged twice leaves its bag `diverted` and `disturbed`.
