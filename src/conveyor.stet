@@ -2,7 +2,7 @@
 import csv
 import ./belt { Belt }
 import ./event_log { Event, EventLog, in_order_from }
-import ./units { Distance, Meters }
+import ./units { Distance, Meters, Time }
 
 // `belt` is the one that carries bags to this sensor.
 pub type Sensor {
@@ -14,8 +14,16 @@ pub type Sensor {
   // The events are in order, and don't overlap.
   claim in_order_from(@events.history, 0)
 
+pub type Kind = divert | feed
+
+// A bag should have been taken off a section's belt, or put on it. It's known by its line in the
+// transfers file.
+pub data Transfer { kind: Kind, section: Size, position: Distance, time: Time, line: Size }
+
 // The sensors are in the order that bags pass them. A section runs from each to the next.
-pub data Conveyor { sensors: List<Sensor> } where sensors.size >= 2
+// `transfers` is none if no file of them was given.
+pub data Conveyor { sensors: List<Sensor>, transfers: List<Transfer>? = none }
+  where sensors.size >= 2
 
 // No sensor has forgotten any of its events.
 pub spec fn are_whole(sensors: [Sensor]) -> Bool {

@@ -1,20 +1,22 @@
-// Reads the three CSV files that describe a conveyor, and refuses what can't have happened.
+// Reads the CSV files that describe a conveyor, and refuses what can't have happened.
 import csv
 import ./belt { Belt }
-import ./conveyor { Conveyor, Sensor, are_whole, have_no_events }
+import ./conveyor { Conveyor, Kind, Sensor, Transfer, are_whole, have_no_events }
 import ./event_log { Event, EventLog, Packer }
 import ./units { Distance, Speed, Time }
 
-pub type Source = sensors | events | speeds
+pub type Source = sensors | events | speeds | transfers
 pub data InputError { source: Source, message: Text }
 
 data SensorRow { sensor: Text, position_m: Distance, speed_m_s: Speed }
 pub data EventRow { sensor: Text, blocked_s: Time, cleared_s: Time }
 pub data SpeedRow { sensor: Text, time_s: Time, speed_m_s: Speed }
+data TransferRow { kind: Kind, position_m: Distance, time_s: Time }
 
 SensorRow is csv.Csv
 pub EventRow is csv.Csv
 pub SpeedRow is csv.Csv
+TransferRow is csv.Csv
 
 pub data SpeedChange { time: Time, speed: Speed, line: Size }
 
@@ -117,6 +119,27 @@ pub fn set_speeds(edit belt: Belt, take changes: List<SpeedChange>) {
 
     belt.change_speed(change.time, change.speed)
   }
+}
+
+// Returns them in the file's order.
+pub fn read_transfers(text: Str, sensors: [Sensor]) -> List<Transfer> {
+  var transfers = List<Transfer>()
+  each_row<TransferRow>(:transfers, text, (row, line) => {
+    next = sensors.partition_point(sensor => sensor.position < row.position_m)
+    if not 0 < next < sensors.size or sensors[next].position == row.position_m {
+      fail Source.transfers.error(line, "{row.position_m} m isn't strictly between two sensors")
+    }
+
+    transfers.push(Transfer {
+      kind: row.kind,
+      section: next - 1,
+      position: row.position_m,
+      time: row.time_s,
+      line,
+    })
+  })
+
+  transfers
 }
 
 fn read_events(text: Str, places: Places, edit sensors: [Sensor]) {

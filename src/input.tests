@@ -56,3 +56,40 @@ test "a belt has one speed at a time" {
     == "speeds: the speed from line 2 is set again for the same time, on line 4"
   expect refusal(speeds: "C,5,0") == "speeds: there's no sensor named \"C\", on line 2"
 }
+
+const transfers_header = "kind,position_m,time_s\n"
+
+fn transfers_in(text: Str) -> List<Transfer> {
+  read_transfers(text, read_rows("A,1,1\nB,10,1\nC,20,1").sensors)
+}
+
+fn transfer_refusal(rows: Str) -> Text {
+  _ = transfers_in(transfers_header + rows) catch e { return "{e.source}: {e.message}" }
+  "accepted"
+}
+
+test "a transfer belongs to the section that it's in" {
+  expect transfers_in("time_s,plc,kind,position_m\r\n7,x, feed ,10.001\r\n\r\n2.5,y,divert,9.999")
+    == [
+      Transfer { kind: :feed, section: 1, position: 10.001, time: 7, line: 2 },
+      Transfer { kind: :divert, section: 0, position: 9.999, time: 2.5, line: 4 },
+    ]
+  expect transfers_in(transfers_header) == []
+}
+
+test "a transfer at a sensor, or off the line, is refused" {
+  position = each("0.999", "1.000", "10.000", "20.000", "20.001")
+  expect transfer_refusal("feed,1.001,0\ndivert,{position},0")
+    == "transfers: {position} m isn't strictly between two sensors, on line 3"
+}
+
+test "malformed transfers are refused" {
+  expect transfer_refusal("{each("merge", "Divert", "0")},5,0")
+    == "transfers: kind: must be one of the allowed values (divert, feed), on line 2"
+  expect transfer_refusal(",5,0")
+    == "transfers: kind: is empty, but must be one of the allowed values (divert, feed), on line 2"
+  expect transfer_refusal("feed,-1,0") == "transfers: position_m: must be 0 to 1000000, on line 2"
+  expect transfer_refusal("feed,5,1.0001")
+    == "transfers: time_s: must be a number with at most 3 decimal places, on line 2"
+  expect transfers_in(each("", "feed,5,0\n", "kind,time_s\n")) fails InputError { .. }
+}

@@ -6,7 +6,7 @@ import system
 import ./bulk_input { BulkReader, Sizes, in_rounds, read_from_bytes }
 import ./conveyor { Conveyor, are_whole }
 import ./entries_report { entries_header, entry_rows }
-import ./input { read_conveyor }
+import ./input { InputError, read_conveyor, read_transfers }
 import ./journeys_report { JourneysReport, journeys_header }
 import ./pieces { cut_into_pieces }
 import ./ranking { tally_sections, tally_while_reading }
@@ -23,6 +23,7 @@ data Options {
   sensors: cli.File,          // CSV of sensor,position_m,speed_m_s
   events: cli.File,           // CSV of sensor,blocked_s,cleared_s
   speeds: cli.File?,          // CSV of sensor,time_s,speed_m_s, for belts that change speed
+  transfers: cli.File?,       // CSV of kind,position_m,time_s, for planned diverts and feeds
   report: Report = :ranking,  // what to print
   reach: Distance = 5,        // the farthest that a bag can slip and still be recognized
   tolerance: Distance = 0.3,  // the farthest that a bag can be off without having slipped
@@ -32,6 +33,7 @@ Options is cli.Cli {
   sensors as "SENSORS",
   events as "EVENTS",
   speeds as "--speeds FILE",
+  transfers as "--transfers FILE",
   report as "--report",
   reach as "--reach METERS",
   tolerance as "--tolerance METERS"
@@ -40,9 +42,15 @@ Options is cli.Cli {
 // The ways that a run can fail. Each one holds the message for the user.
 type Failure = bad_input(Text) | read_failed(Text) | write_failed(Text)
 
+fn refusal_of(error: InputError) -> Failure {
+  :bad_input("in the {error.source} file, {error.message}")
+}
+
 fn read_file(file: cli.File) -> Text {
   io.read_text(file.path()) catch e { fail Failure.read_failed("{e}") }
 }
+
+fn read_if_given(file: cli.File?) -> Text? { read_file(try file) }
 
 // A regular file is read in pieces. Anything else, such as a pipe, can only be read once, in order.
 type Events = file(io.File) | text(Text)
@@ -63,22 +71,21 @@ fn Events.read_at(self, at: Int, edit buffer: [u8]) -> Int {
   }
 }
 
-// What the three files hold.
-type Input { sensors: Text, events: Events, speeds: Text? }
+// What the files hold.
+type Input { sensors: Text, events: Events, speeds: Text?, transfers: Text? }
 
 fn open_input(options: Options) -> Input {
   sensors = read_file(options.sensors)
   events = open_events(options.events)
-  speeds: Text? = if options.speeds is some(file) {
-    read_file(file) catch failure {
-      if events is :file(_) { _ = read_file(options.events) }  // Its failure would come first.
-      fail failure
-    }
-  } else {
-    none
+  (speeds, transfers) = (
+    read_if_given(options.speeds),
+    read_if_given(options.transfers),
+  ) catch failure {
+    if events is :file(_) { _ = read_file(options.events) }  // Its failure would come first.
+    fail failure
   }
 
-  Input { sensors, events, speeds }
+  Input { sensors, events, speeds, transfers }
 }
 
 fn Input.reader(self, events_size: Size, sizes: Sizes) -> BulkReader {
@@ -114,9 +121,7 @@ fn Input.read(take self, options: Options) -> Conveyor {
     :text(whole) => whole
   }
 
-  read_conveyor(@sensors, events, @speeds) catch e {
-    fail Failure.bad_input("in the {e.source} file, {e.message}")
-  }
+  read_conveyor(@sensors, events, @speeds) catch e { fail refusal_of(e) }
 }
 
 // A missing restart is looked for last, once nothing else is wrong with the files.
@@ -125,18 +130,26 @@ fn Input.load(take self, options: Options) -> Conveyor {
     are_whole(result.sensors) and have_quiet_stops(result.sensors)
   }
 
-  conveyor = @read(options)
+  transfers = @transfers.take()
+  var conveyor = @read(options)
+  if transfers is some(text) {
+    conveyor.transfers = read_transfers(text, conveyor.sensors) catch e { fail refusal_of(e) }
+  }
+
   if find_busy_stop(conveyor.sensors) is some(stop) { fail Failure.bad_input(stop.message()) }
   conveyor
 }
 
-// Events that are in order are tallied as they're read, so that few of them have to be kept.
+// Events that are in order are tallied as they're read, so that few of them have to be kept. But
+// a transfer may be aimed at any of them.
 fn Input.ranking(take self, options: Options, settings: Settings) -> Text {
-  tallied = @in_bulk(in_rounds, (take reader) => {
-    tally_while_reading(reader, (at, edit buffer) => @events.read_at(at, edit buffer), settings)
-  })
+  if @transfers is none {
+    tallied = @in_bulk(in_rounds, (take reader) => {
+      tally_while_reading(reader, (at, edit buffer) => @events.read_at(at, edit buffer), settings)
+    })
 
-  if tallied is some((conveyor, tallies)) { return ranking_table(conveyor, tallies) }
+    if tallied is some((conveyor, tallies)) { return ranking_table(conveyor, tallies) }
+  }
 
   conveyor = @load(options)
   ranking_table(conveyor, tally_sections(conveyor, settings))

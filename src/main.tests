@@ -216,6 +216,34 @@ test "a log is refused just if a stop has over 100 events, and the first such st
   })
 }
 
+fn with_transfers(rows: Str, report: Str) -> CommandResult {
+  write_file("transfers", "kind,position_m,time_s\n" + rows.replace(" ", "\n"))
+  run_command("sensors events --speeds speeds --transfers transfers --report {report}")
+}
+
+const three_sensors = "A,0,1 B,10,1 C,20,1"
+
+test "a transfer at a sensor is refused, and so is a file of them that's missing" with scenarios {
+  stderr =
+    "baggage: in the transfers file, 10.000 m isn't strictly between two sensors, on line 3\n"
+  with_tool(() => {
+    write_rows(three_sensors, ["A,0,0.7", "B,10,10.7", "C,20,20.7"], "")
+    expect with_transfers("divert,4,4.3 feed,10,15", each(Report.all).name)
+      == CommandResult { exit_code: 1, stderr }
+    expect run_command("sensors events --transfers x")
+      == CommandResult { exit_code: 2, stderr: "baggage: \"x\": no such file or folder\n" }
+  })
+}
+
+test "a missing restart is reported after a bad transfer" with scenarios {
+  report = each(Report.all).name
+  with_tool(() => {
+    write_rows("A,0,0 B,4,1", regular_events("A", 0, 1, 101), "")
+    expect with_transfers("feed,4,1", report).stderr.contains("in the transfers file")
+    expect with_transfers("feed,2,1", report) == missing_restart("A", "0.000")
+  })
+}
+
 test "a reader that goes away ends the tool with 141" with scenarios {
   with_tool(() => {
     process = start_command("sensors events")
