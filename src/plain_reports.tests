@@ -1,6 +1,6 @@
 // A plain version of everything after the input has been read, which the program has to agree with
 // byte for byte. It handles one event at a time, and aligns each section whole in the plain table.
-import ./conveyor { Conveyor, Sensor }
+import ./conveyor { Conveyor, Sensor, Transfer }
 import ./event_log { Event }
 import ./pairing { Shadow }
 import ./plain_table { PlainEntry, plain_alignment }
@@ -50,6 +50,27 @@ pub fn plain_shadows(sensor: Sensor, to: Sensor) -> List<Shadow> {
   }
 
   shadows
+}
+
+// Returns a transfer's spot, and the event that it's aimed at.
+pub fn plain_aim(conveyor: Conveyor, transfer: Transfer, settings: Settings) -> (Int, Size?) {
+  (from, to) = (conveyor.sensors[transfer.section], conveyor.sensors[transfer.section + 1])
+  sensor = if transfer.kind is :divert { from } else { to }
+  spot = traveled(to, transfer.time) + (to.position - transfer.position).units
+  shadows = plain_shadows(sensor, to)
+  var best: Size? = none, least = settings.tolerance.units + 1
+  for at, event in events_of(sensor) {
+    is_in_time = match transfer.kind {
+      :divert => event.blocked < transfer.time
+      :feed => event.blocked > transfer.time
+    }
+
+    front = shadows[at].position
+    distance = (spot - spot.clamp(front, front + length_of(sensor, event))).abs()
+    if is_in_time and distance < least { (best, least) = (at, distance) }
+  }
+
+  (spot, best)
 }
 
 fn findings_of(conveyor: Conveyor, section: Int, settings: Settings) -> List<Finding> {

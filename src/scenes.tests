@@ -1,7 +1,7 @@
 // Builds small conveyors for tests.
 import random
 import ./conveyor { Conveyor }
-import ./input { read_conveyor }
+import ./input { read_conveyor, read_transfers }
 import ./section { Settings }
 import ./units { Meters, MetersPerSecond, Seconds }
 
@@ -12,12 +12,20 @@ pub const two_sensors = "A,0,1 B,10,1"
 pub const four_sensors = "A,0,1 B,10,1 C,20,1 D,30,1"
 
 // Each argument has a file's rows, with spaces between them.
-pub fn scene(sensors: Str, events: Str, speeds: Str = "") -> Conveyor {
-  read_conveyor(
+pub fn scene(sensors: Str, events: Str, speeds: Str = "", transfers: Str? = none) -> Conveyor {
+  var conveyor = read_conveyor(
     "sensor,position_m,speed_m_s\n" + sensors.replace(" ", "\n"),
     "sensor,blocked_s,cleared_s\n" + events.replace(" ", "\n"),
     "sensor,time_s,speed_m_s\n" + speeds.replace(" ", "\n"),
   )
+
+  if transfers is some(rows) { add_transfers(edit conveyor, rows) }
+  conveyor
+}
+
+fn add_transfers(edit conveyor: Conveyor, rows: Str) {
+  conveyor.transfers =
+    read_transfers("kind,position_m,time_s\n" + rows.replace(" ", "\n"), conveyor.sensors)
 }
 
 // The sensors see unrelated shadows, on belts that stop and start, so that anything can happen.
@@ -95,6 +103,40 @@ pub fn any_scene(seed: Int) -> (Conveyor, Settings) {
   }
 
   (if rng.chance(0.5) { chaos(seed) } else { traffic(seed, 60) }, settings)
+}
+
+// The same, with transfers in no order. Most are near a shadow, and many are at its very edge, at
+// the tolerance from it, or repeated.
+pub fn any_transfer_scene(seed: Int) -> (Conveyor, Settings) {
+  var (conveyor, settings) = any_scene(seed)
+  var rng = random.new(seed ^ 1), rows = List<Text>()
+  for at, to in conveyor.sensors[1..] {
+    from = conveyor.sensors[at]
+    (departures, arrivals) = (from.events.events(), to.events.events())
+    length = (to.position - from.position).units
+    for _ in 0..[0, 3, 30, 80][rng.below(4)] {
+      offset = [1, 100, 100 + 100 * rng.below(length / 100 - 1), length - 1][rng.below(4)]
+      (kind, events, delay) = if rng.chance(0.5) {
+        ("divert", departures[..], offset)
+      } else {
+        ("feed", arrivals[..], offset - length)
+      }
+
+      edge = if rng.choice(events) is some(event) {
+        if rng.chance(0.5) { event.blocked.units } else { event.cleared.units }
+      } else {
+        rng.below(40_000)
+      }
+
+      error = [0, 100, 300, 301, delay.abs(), 100 * rng.below(200)][rng.below(6)]
+      time = Seconds.units(max(edge + delay + if rng.chance(0.5) { error } else { -error }, 0))
+      rows.grow_by(1 + Int(rng.chance(0.1)), "{kind},{from.position + Meters.units(offset)},{time}")
+    }
+  }
+
+  rng.shuffle(edit rows)
+  add_transfers(edit conveyor, rows.join(" "))
+  (conveyor, settings)
 }
 
 // Nothing goes wrong on this line, and every bag passes every sensor. But its belts stop and start

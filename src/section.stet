@@ -1,12 +1,13 @@
 // Works out what happened to the bags between each sensor and the next.
 part proofs/section
 
+import ./aims { Aims }
 import ./alignment {
   Alignment, Span, align, are_priced, goes_forward, left_before, is_path, pairings_in, uses_arrival,
   uses_departure,
 }
 import ./cheapest { PlainTable }
-import ./conveyor { Conveyor, Sensor }
+import ./conveyor { Conveyor, Sensor, Transfer }
 import ./pairing { Reach, longest_length }
 import ./shadows {
   Shadows, arrival_shadows, arrivals_are_readings, arrivals_of, readings_are_in_order,
@@ -45,6 +46,7 @@ pub data Section {
   tolerance: i32,
   earliest_front: Int,
   latest_tail: Int,
+  aims: Aims,
 }
 
 pub spec fn Section.is_section_of(
@@ -73,6 +75,11 @@ pub fn sections_of(conveyor: Conveyor, settings: Settings) -> List<Section> {
   // With no events, these aren't used.
   start: Time = sensors.filter_map(sensor => sensor.events.start).min() else 0
   end: Time = sensors.filter_map(sensor => sensor.events.end()).max() else 0
+  var transfers = List.filled(sensors.size - 1, List<Transfer>())
+  if conveyor.transfers is some(all) {
+    for transfer in all { transfers[transfer.section].push(transfer) }
+  }
+
   var sections = List<Section>()
   for index, to in sensors[1..] {
     invariant sections.size == index
@@ -88,6 +95,7 @@ pub fn sections_of(conveyor: Conveyor, settings: Settings) -> List<Section> {
         to.belt.traveled(start) + (to.position - from.position) + settings.tolerance
       ).units,
       latest_tail: (to.belt.traveled(end) - settings.tolerance).units,
+      aims: Aims.new(transfers[index], from, to, settings.tolerance.units),
     })
   }
 
