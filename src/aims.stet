@@ -3,15 +3,22 @@
 import ./conveyor { Kind, Sensor, Transfer }
 import ./shadows { arrival_shadows, departure_shadows }
 
+// One of the first sensor's shadows for a divert, or of the second's for a feed.
+pub data Target { kind: Kind, event: Size }
+
 // `spot` is the odometer's reading when the point of the belt that the transfer was at reaches the
-// second sensor. `event` is one of the first sensor's for a divert, and of the second's for a feed.
+// second sensor. `event` is its target's, if it has one.
 pub data Aim { transfer: Transfer, spot: Int, event: Size? }
 
+pub fn Aim.target(self) -> Target? { Target { kind: @transfer.kind, event: try @event } }
+
 // `list` has a section's transfers by time, and then by line.
-pub type Aims { pub readonly list: List<Aim> = [], counts: Map<(Kind, Size), Int> = Map() }
+pub type Aims { pub readonly list: List<Aim> = [], counts: Map<Target, Int> = Map() }
 
 // Returns the number of transfers that are aimed at an event.
-pub fn Aims.count(self, kind: Kind, event: Size) -> Int { @counts.get((kind, event)) else 0 }
+pub fn Aims.count(self, kind: Kind, event: Size) -> Int {
+  @counts.get(Target { kind, event }) else 0
+}
 
 pub fn Aims.new(take transfers: List<Transfer>, from: Sensor, to: Sensor, tolerance: Int) -> Aims {
   if transfers.is_empty() { return Aims {} }
@@ -20,8 +27,8 @@ pub fn Aims.new(take transfers: List<Transfer>, from: Sensor, to: Sensor, tolera
   }
 
   transfers.sort_by(transfer => (transfer.time, transfer.line))
-  departures = Targets.new(from, departure_shadows(from, to, 0, from.events.size).positions)
-  arrivals = Targets.new(to, arrival_shadows(to, 0, to.events.size).positions)
+  departures = Stretches.new(from, departure_shadows(from, to, 0, from.events.size).positions)
+  arrivals = Stretches.new(to, arrival_shadows(to, 0, to.events.size).positions)
   var aims = Aims {}
   for transfer in transfers {
     spot = (to.belt.traveled(transfer.time) + (to.position - transfer.position)).units
@@ -38,16 +45,16 @@ pub fn Aims.new(take transfers: List<Transfer>, from: Sensor, to: Sensor, tolera
 
 fn Aims.add(edit self, aim: Aim) {
   @list.push(aim)
-  if aim.event is some(event) { @counts.increment((aim.transfer.kind, event)) }
+  if aim.target() is some(target) { @counts.increment(target) }
 }
 
 // When each of a sensor's shadows began, and where it lies on the section's belt. If that's the
 // slower belt, a long shadow can be due to end after later ones do. So that they can be searched,
 // `ends` has the farthest tail so far.
-type Targets { times: List<Int>, fronts: List<Int>, ends: List<Int> }
+type Stretches { times: List<Int>, fronts: List<Int>, ends: List<Int> }
   where fronts.size == times.size and ends.size == times.size
 
-fn Targets.new(sensor: Sensor, take fronts: List<Int>) -> Targets {
+fn Stretches.new(sensor: Sensor, take fronts: List<Int>) -> Stretches {
   proved require sensor.remembers(0)
 
   (times, cleared) = sensor.events.times(0, sensor.events.size)
@@ -58,17 +65,17 @@ fn Targets.new(sensor: Sensor, take fronts: List<Int>) -> Targets {
     ends.push(max(tail, ends.last() else tail))
   }
 
-  Targets { times, fronts, ends }
+  Stretches { times, fronts, ends }
 }
 
 // Only the shadows that began before this time count.
-fn Targets.nearest_before(self, time: Int, spot: Int, tolerance: Int) -> Size? {
+fn Stretches.nearest_before(self, time: Int, spot: Int, tolerance: Int) -> Size? {
   end = @times.partition_point(began => began < time)
   nearest(@fronts[..end], @ends[..end], spot, tolerance)
 }
 
 // Only those that began after it do. This is for arrivals, whose `ends` are their own tails.
-fn Targets.nearest_after(self, time: Int, spot: Int, tolerance: Int) -> Size? {
+fn Stretches.nearest_after(self, time: Int, spot: Int, tolerance: Int) -> Size? {
   first = @times.partition_point(began => began <= time)
   first + try nearest(@fronts[first..], @ends[first..], spot, tolerance)
 }

@@ -14,9 +14,10 @@ import ./ranking_report { ranking_table }
 import ./section { Piece, Settings, sections_of }
 import ./stops { find_busy_stop, have_quiet_stops }
 import ./tracking { track }
+import ./transfers_report { transfers_table }
 import ./units { Distance }
 
-type Report = ranking | journeys | entries
+type Report = ranking | journeys | entries | transfers
 
 // Aligns the bags seen at successive conveyor sensors, and finds where tracking goes wrong.
 data Options {
@@ -27,7 +28,7 @@ data Options {
   report: Report = :ranking,  // what to print
   reach: Distance = 5,        // the farthest that a bag can slip and still be recognized
   tolerance: Distance = 0.3,  // the farthest that a bag can be off without having slipped
-}
+} where report is not :transfers or transfers is not none, "--report transfers needs --transfers"
 
 Options is cli.Cli {
   sensors as "SENSORS",
@@ -192,6 +193,13 @@ fn print_journeys(conveyor: Conveyor, settings: Settings) {
   print_in_order(journeys_header, journeys.pages(), page => journeys.rows(page))
 }
 
+fn print_transfers(conveyor: Conveyor, settings: Settings) {
+  proved require are_whole(conveyor.sensors), have_quiet_stops(conveyor.sensors)
+
+  sections = sections_of(conveyor, settings)
+  print(transfers_table(sections, cut_into_pieces(sections)))
+}
+
 fn run(options: Options) {
   settings = Settings { reach: options.reach, tolerance: options.tolerance }
   input = open_input(options)
@@ -199,6 +207,7 @@ fn run(options: Options) {
     :ranking => print(input.ranking(options, settings))
     :entries => print_entries(input.load(options), settings)
     :journeys => print_journeys(input.load(options), settings)
+    :transfers => print_transfers(input.load(options), settings)
   }
 }
 

@@ -11,7 +11,12 @@ const example_speeds: Str = embed "../example/speeds.csv"
 
 // Runs a test's commands on a machine that has the example's files.
 fn with_tool(scene: fn()) {
-  files = [("sensors", example_sensors), ("events", example_events), ("speeds", example_speeds)]
+  files = [
+    ("sensors", example_sensors),
+    ("events", example_events),
+    ("speeds", example_speeds),
+    ("no_transfers", "kind,position_m,time_s\n"),
+  ]
   scenarios.run(main, autostart: false, files: files.map(x => (x.0, x.1.bytes)), scene)
 }
 
@@ -144,7 +149,8 @@ fn write_rows(sensors: Str, events: [Text], speeds: Str) {
 }
 
 fn reconcile(report: Str) -> CommandResult {
-  run_command("sensors events --speeds speeds --report {report}")
+  option = if report == "transfers" { "--transfers no_transfers" } else { "" }
+  run_command("sensors events --speeds speeds --report {report} {option}")
 }
 
 fn missing_restart(sensor: Str, began: Str) -> CommandResult {
@@ -232,6 +238,20 @@ test "a transfer at a sensor is refused, and so is a file of them that's missing
       == CommandResult { exit_code: 1, stderr }
     expect run_command("sensors events --transfers x")
       == CommandResult { exit_code: 2, stderr: "baggage: \"x\": no such file or folder\n" }
+  })
+}
+
+test "the transfers have a report, if there's a file of them" with scenarios {
+  header = "line,kind,from,to,outcome,event_line\n"
+  with_tool(() => {
+    write_rows("\"A,1\",0,1 B,10,1", ["\"A,1\",0,0.7"], "")
+    expect with_transfers("divert,4,4.3", "transfers")
+      == CommandResult { stdout: header + "2,divert,\"A,1\",B,diverted,2\n" }
+    expect with_transfers("", "transfers") == CommandResult { stdout: header }
+
+    refused = run_command("sensors events --report transfers")
+    expect refused.exit_code == 2 and refused.stdout.is_empty()
+    expect refused.stderr.contains("--report transfers needs --transfers")
   })
 }
 

@@ -73,16 +73,75 @@ pub fn plain_aim(conveyor: Conveyor, transfer: Transfer, settings: Settings) -> 
   (spot, best)
 }
 
-fn findings_of(conveyor: Conveyor, section: Int, settings: Settings) -> List<Finding> {
+// Returns the earliest front and the latest tail that the recording doesn't cut off.
+fn ends_of(conveyor: Conveyor, section: Int, tolerance: Int) -> (Int, Int) {
   (from, to) = (conveyor.sensors[section], conveyor.sensors[section + 1])
-  (departures, arrivals) = (plain_shadows(from, to), plain_shadows(to, to))
   everything = conveyor.sensors.flat_map(sensor => events_of(sensor))
-  tolerance = settings.tolerance.units
   earliest_front = traveled(to, everything.map(event => event.blocked).min() else 0)
     + (to.position - from.position).units
     + tolerance
   latest_tail = traveled(to, everything.map(event => event.cleared).max() else 0) - tolerance
+  (earliest_front, latest_tail)
+}
 
+type Ruling { transfer: Transfer, event: Size?, outcome: Text }
+
+// The entry uses the shadow that the transfer is aimed at.
+fn Ruling.is_aimed_at(self, entry: PlainEntry) -> Bool {
+  event = @event else return false
+  match @transfer.kind {
+    :divert => entry.departure <= event < entry.departure + entry.departures
+    :feed => entry.arrival <= event < entry.arrival + entry.arrivals
+  }
+}
+
+fn rulings_of(conveyor: Conveyor, section: Size, settings: Settings) -> List<Ruling> {
+  transfers = (conveyor.transfers else return []).filter(transfer => transfer.section == section)
+  (from, to) = (conveyor.sensors[section], conveyor.sensors[section + 1])
+  unmatched = plain_alignment(plain_shadows(from, to), plain_shadows(to, to), settings.reach.units)
+    .filter(entry => entry.departures == 0 or entry.arrivals == 0)
+  (earliest_front, latest_tail) = ends_of(conveyor, section, settings.tolerance.units)
+  has_no_events = conveyor.sensors.all(sensor => sensor.events.size == 0)
+  aims = transfers.map(transfer => plain_aim(conveyor, transfer, settings))
+  List.filled_by(transfers.size, at => {
+    (transfer, (spot, event)) = (transfers[at], aims[at])
+    var ruling = Ruling { transfer, event, outcome: "missed" }, is_earliest = true
+    for k, other in transfers {
+      is_rival = other.kind == transfer.kind and aims[k].1 == event
+      if is_rival and (other.time, other.line) < (transfer.time, transfer.line) {
+        is_earliest = false
+      }
+    }
+
+    if is_earliest and unmatched.any(entry => ruling.is_aimed_at(entry)) {
+      ruling.outcome = if transfer.kind is :divert { "diverted" } else { "joined" }
+    } else if event is none and (spot < earliest_front or spot > latest_tail or has_no_events) {
+      ruling.outcome = "unseen"
+    }
+
+    ruling
+  })
+}
+
+// The sensors' names mustn't need quotes.
+pub fn plain_transfers(conveyor: Conveyor, settings: Settings) -> Text {
+  rulings = List.filled_by(conveyor.sensors.size - 1, s => rulings_of(conveyor, s, settings))
+  var text = "line,kind,from,to,outcome,event_line\n"
+  for Ruling { transfer, event, outcome } in rulings.flatten().sorted_by(r => r.transfer.line) {
+    (from, to) = (conveyor.sensors[transfer.section], conveyor.sensors[transfer.section + 1])
+    events = events_of(if transfer.kind is :divert { from } else { to })
+    line = if event is some(at) { "{events[at].line}" } else { "" }
+    text.add("{transfer.line},{transfer.kind.name},{from.name},{to.name},{outcome},{line}\n")
+  }
+
+  text
+}
+
+fn findings_of(conveyor: Conveyor, section: Int, settings: Settings) -> List<Finding> {
+  (from, to) = (conveyor.sensors[section], conveyor.sensors[section + 1])
+  (departures, arrivals) = (plain_shadows(from, to), plain_shadows(to, to))
+  tolerance = settings.tolerance.units
+  (earliest_front, latest_tail) = ends_of(conveyor, section, tolerance)
   entries = plain_alignment(departures, arrivals, settings.reach.units)
   var is_hiding_place = List.filled(arrivals.size, false), next = 0
   for entry in entries.filter(entry => entry.arrivals == 0) {

@@ -5,6 +5,7 @@ import ./journeys_report { JourneysReport, journeys_header }
 import ./pieces { cut_into_pieces }
 import ./section { Settings, sections_of }
 import ./tracking { track }
+import ./transfers_report { transfers_table }
 
 pub const small_spacing = 10
 
@@ -19,6 +20,11 @@ pub fn journeys_text(conveyor: Conveyor, settings: Settings) -> Text {
   crossings = track(sections, cut_into_pieces(sections, small_spacing))
   report = JourneysReport.new(conveyor, crossings)
   journeys_header + report.pages(50).flat_map(page => report.rows(page)).utf8_lossy()
+}
+
+pub fn transfers_text(conveyor: Conveyor, settings: Settings) -> Text {
+  sections = sections_of(conveyor, settings)
+  transfers_table(sections, cut_into_pieces(sections, small_spacing))
 }
 
 // Returns the cells of each row after the header.

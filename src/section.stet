@@ -1,7 +1,7 @@
 // Works out what happened to the bags between each sensor and the next.
 part proofs/section
 
-import ./aims { Aims }
+import ./aims { Aim, Aims }
 import ./alignment {
   Alignment, Span, align, are_priced, goes_forward, left_before, is_path, pairings_in, uses_arrival,
   uses_departure,
@@ -72,7 +72,7 @@ pub fn sections_of(conveyor: Conveyor, settings: Settings) -> List<Section> {
 
   sensors = conveyor.sensors
 
-  // With no events, these aren't used.
+  // With no events, every spot on a belt is after the recording's end.
   start: Time = sensors.filter_map(sensor => sensor.events.start).min() else 0
   end: Time = sensors.filter_map(sensor => sensor.events.end()).max() else 0
   var transfers = List.filled(sensors.size - 1, List<Transfer>())
@@ -256,6 +256,13 @@ pub fn Section.vanish_outcome(self, tail: Int) -> Outcome {
 
 pub fn Section.appear_outcome(self, front: Int) -> Outcome {
   if front < @earliest_front { :already_on_belt } else { :appeared }
+}
+
+// A transfer isn't to blame if the shadow that it lacks could be outside the recording.
+pub fn Section.is_unseen(self, aim: Aim) -> Bool {
+  aim.event is none
+    and (@appear_outcome(aim.spot) is :already_on_belt
+      or @vanish_outcome(aim.spot) is :still_on_belt)
 }
 
 // Some arrival's shadow overlaps or touches the stretch of belt where this departure's was due,
