@@ -25,7 +25,7 @@ pub fn entry_rows(section: Section, piece: Piece) -> List<u8> {
     arrivals = to_lines[span.arrival..span.arrival_end()]
     lags = findings.alignment.lags[pairings..pairings + span.pairings()]
     costs = findings.alignment.costs[pairings..pairings + span.pairings()]
-    if section.fault_outcome(findings, span) is some(outcome) {
+    if section.fault_outcome(piece, findings, span) is some(outcome) {
       at = start_row(edit sheet, at, labels[Int(outcome)])
       at = put_lines(edit sheet, put_lines(edit sheet, at, departures), arrivals)
       at = if lags.first() is some(lag) {

@@ -36,8 +36,8 @@ pub spec fn Incident.has_right_outcome(self) -> Bool {
     :pair => @outcome is :matched | :slipped
     :merge => @outcome is :merged
     :split => @outcome is :split
-    :vanish => @outcome is :vanished | :still_on_belt
-    :appear => @outcome is :appeared | :already_on_belt
+    :vanish => @outcome is :vanished | :still_on_belt | :diverted
+    :appear => @outcome is :appeared | :already_on_belt | :joined
   }
 }
 
@@ -176,7 +176,7 @@ pub fn Incidents.of(section: Section, piece: Piece) -> Incidents {
     invariant include_faults(incidents.entries, piece, spans[.._done])
     invariant mark_hidden(incidents.entries, section)
 
-    if section.fault_outcome(findings, span) is some(outcome) {
+    if section.fault_outcome(piece, findings, span) is some(outcome) {
       incidents.add_fault(section, piece, findings, span, outcome)
     }
 

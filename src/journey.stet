@@ -1,18 +1,18 @@
 // How far a bag's identity can be trusted.
 import ./section { Outcome }
 
-// Why a bag may not be the one that passed the first sensor under its number.
+// Why a bag may not be the one that came onto the line under its number.
 pub type Doubt =
   | merged     // it has shared a shadow with another bag
   | split      // its shadow came apart
   | crowded    // its shadow may hide another bag, or it may be hidden in another's
-  | untracked  // it wasn't followed from the first sensor
+  | untracked  // it wasn't followed from the first sensor, or from a feed
 
 table doubt_from(outcome: Outcome) -> Doubt? {
   :merged                       => :merged
   :split                        => :split
   :appeared or :already_on_belt => :untracked
-  :matched or :slipped or :vanished or :still_on_belt => none
+  :matched or :slipped or :vanished or :still_on_belt or :diverted or :joined => none
 }
 
 pub spec fn doubt_after(doubt: Doubt?, outcome: Outcome, is_crowded: Bool) -> Doubt? {

@@ -1,6 +1,6 @@
 import ./plain_reports { plain_journeys }
 import ./printed { journeys_text }
-import ./scenes { any_scene, bunching, usual }
+import ./scenes { any_scene, any_transfer_scene, bunching, usual }
 
 test "the journeys are the plain ones" (seed: Int) {
   (conveyor, settings) = any_scene(seed)
@@ -10,4 +10,9 @@ test "the journeys are the plain ones" (seed: Int) {
 test "so are those of bags that bunch up, or pass a stuck beam" (seed: Int) {
   conveyor = bunching(seed, 200)
   expect journeys_text(conveyor, usual) == plain_journeys(conveyor, usual)
+}
+
+test "so are those with transfers" (seed: Int) {
+  (conveyor, settings) = any_transfer_scene(seed)
+  expect journeys_text(conveyor, settings) == plain_journeys(conveyor, settings)
 }

@@ -241,6 +241,33 @@ test "a transfer at a sensor is refused, and so is a file of them that's missing
   })
 }
 
+// Two bags are diverted, one divert misses, one bag is fed in, and one vanishes.
+fn planned(report: Str) -> CommandResult {
+  events = "A,0,0.7 A,8,8.5 A,16,16.9 A,24,24.6 A,32,32.8 A,40,41 B,10,10.7 B,26,26.9 B,42,42.8 "
+    + "B,50,51 C,20,20.7 C,28,28.6 C,36,36.9 C,60,61"
+  write_rows(three_sensors, [events.replace(" ", "\n")], "")
+  with_transfers("divert,4,12.25 divert,4,28.3 divert,4,36.4 feed,15,23.3", report)
+}
+
+test "the entries show what transfers account for" with scenarios {
+  stdout = """
+    from,to,outcome,from_lines,to_lines,lag_m,cost
+    A,B,matched,2,8,0.000,0
+    A,B,diverted,3,,,1000
+    A,B,matched,4,9,0.000,0
+    A,B,diverted,5,,,1000
+    A,B,matched,6,10,0.000,0
+    A,B,matched,7,11,0.000,0
+    B,C,matched,8,12,0.000,0
+    B,C,joined,,13,,1000
+    B,C,matched,9,14,0.000,0
+    B,C,vanished,10,,,1000
+    B,C,matched,11,15,0.000,0
+
+    """
+  with_tool(() => { expect planned("entries") == CommandResult { stdout } })
+}
+
 test "the transfers have a report, if there's a file of them" with scenarios {
   header = "line,kind,from,to,outcome,event_line\n"
   with_tool(() => {

@@ -105,7 +105,7 @@ pub spec fn Newcomer.traveler(self) -> Traveler {
   Traveler {
     seat: Seat { event: @event, rank: 0 },
     outcome: @outcome,
-    doubt: doubt_after(none, @outcome, false),
+    doubt: doubt_after(none, @outcome, @is_crowded),
   }
 }
 
@@ -130,7 +130,7 @@ pub fn Party.of(newcomers: [Newcomer]) -> Party {
   spec travelers = newcomers.map(newcomer => newcomer.traveler())
   for n, newcomer in newcomers {
     bags[n] = Bag { number: u32(n) }
-    bags[n].add_step(newcomer.outcome)
+    bags[n].add_step(newcomer.outcome, newcomer.is_crowded)
   }
 
   Party {
@@ -276,7 +276,7 @@ inline fn Crossing.go_through(self, incident: Incident, departure: u32, edit bag
 inline fn Crossing.is_crowded(self, arrival: u32) -> Bool {
   claim result == @has_crowded_bit(arrival)
 
-  (@crowded[arrival / 64] >> (arrival % 64)) & 1 == 1
+  has_bit(@crowded, arrival)
 }
 
 spec fn Crossing.has_crowded_bit(self, arrival: Int) -> Bool {

@@ -153,10 +153,19 @@ fn findings_of(conveyor: Conveyor, section: Int, settings: Settings) -> List<Fin
   }
 
   (left, came) = (events_of(from), events_of(to))
+  rulings = rulings_of(conveyor, section, settings)
   entries.map(entry => {
+    verdicts = rulings.filter(ruling => ruling.is_aimed_at(entry)).map(ruling => ruling.outcome)
     if entry.arrivals == 0 {
       is_late = departures[entry.departure].tail() > latest_tail
-      outcome = if is_late { "still_on_belt" } else { "vanished" }
+      outcome = if verdicts.has("diverted") {
+        "diverted"
+      } else if is_late {
+        "still_on_belt"
+      } else {
+        "vanished"
+      }
+
       front = departures[entry.departure].position
       tail = front + length_of(from, left[entry.departure])
       is_crowded = came.any(event => {
@@ -168,6 +177,15 @@ fn findings_of(conveyor: Conveyor, section: Int, settings: Settings) -> List<Fin
     }
 
     arrival = arrivals[entry.arrival]
+    if verdicts.has("joined") {
+      return Finding {
+        entry,
+        outcome: "joined",
+        lag: none,
+        is_crowded: is_hiding_place[entry.arrival],
+      }
+    }
+
     if entry.departures == 0 {
       outcome = if arrival.position < earliest_front { "already_on_belt" } else { "appeared" }
       return Finding { entry, outcome, lag: none, is_crowded: false }
@@ -262,7 +280,7 @@ fn Tracker.follow(edit self, bags: [Rider], to: Sensor, finding: Finding, events
   if events.is_empty() {
     for rider in bags { @add_row(rider.bag, to, outcome, none, doubt) }
   } else if bags.is_empty() {
-    @start(to, outcome, events[0], "untracked")
+    @start(to, outcome, events[0], if outcome == "joined" { doubt } else { "untracked" })
   } else if events.size == 1 {
     @carry(bags, to, outcome, events[0], doubt)
   } else if bags.size == 1 {

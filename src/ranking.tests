@@ -9,7 +9,9 @@ fn tallies_of(line: [List<Outcome>]) -> List<Tally> {
 }
 
 fn fault_rate(outcomes: [Outcome]) -> F64 {
-  seen = outcomes.filter(outcome => outcome is not :already_on_belt | :still_on_belt)
+  seen = outcomes.filter(
+    outcome => outcome is not :already_on_belt | :still_on_belt | :diverted | :joined
+  )
   if seen.is_empty() {
     0.0
   } else {

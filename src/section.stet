@@ -7,7 +7,7 @@ import ./alignment {
   uses_departure,
 }
 import ./cheapest { PlainTable }
-import ./conveyor { Conveyor, Sensor, Transfer }
+import ./conveyor { Conveyor, Kind, Sensor, Transfer }
 import ./pairing { Reach, longest_length }
 import ./shadows {
   Shadows, arrival_shadows, arrivals_are_readings, arrivals_of, readings_are_in_order,
@@ -23,7 +23,8 @@ import ./waypoints { Waypoint, cost_after, is_cut, parts_add_up, rest_splits }
 // can change without raising a doubt.
 pub data Settings { reach: Distance, tolerance: Distance }
 
-// The last two are bags that were between the sensors as the recording began or ended.
+// `already_on_belt` and `still_on_belt` are bags that were between the sensors as the recording
+// began or ended. The last two are unmatched shadows that a transfer accounts for.
 pub type Outcome =
   | matched
   | slipped
@@ -33,6 +34,8 @@ pub type Outcome =
   | appeared
   | already_on_belt
   | still_on_belt
+  | diverted
+  | joined
 
 // The belt from one sensor to the next. Distances are in millimeters, on that belt's odometer.
 //
@@ -239,15 +242,25 @@ pub inline fn Section.pair_outcome(self, lag: i32) -> Outcome {
 }
 
 // Returns none for pairs, which each have their own outcome.
-pub inline fn Section.fault_outcome(self, findings: Findings, span: Span) -> Outcome? {
+pub inline fn Section.fault_outcome(
+  self,
+  piece: Piece,
+  findings: Findings,
+  span: Span,
+) -> Outcome? {
   match span.move {
     :pair => none
     :merge => :merged
     :split => :split
+    :vanish if @is_aimed_at(:divert, piece.start.departure + span.departure) => :diverted
+    :appear if @is_aimed_at(:feed, piece.start.arrival + span.arrival) => :joined
     :vanish => @vanish_outcome(findings.departures.at(span.departure).tail())
     :appear => @appear_outcome(findings.arrivals.positions[span.arrival])
   }
 }
+
+// If that shadow is unmatched, the earliest of the transfers that are aimed at it accounts for it.
+pub fn Section.is_aimed_at(self, kind: Kind, event: Size) -> Bool { @aims.count(kind, event) > 0 }
 
 // `tail` is where the bag's tail was due.
 pub fn Section.vanish_outcome(self, tail: Int) -> Outcome {

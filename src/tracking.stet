@@ -13,11 +13,13 @@ import ./search { count_leading }
 import ./section { Outcome, Piece, Section }
 import ./waypoints { first_cell }
 
-// A bag that's first seen at this event.
-pub data Newcomer { event: u32, outcome: Outcome }
+// A bag that's first seen at this event. Only one that joined can be crowded, since any other has
+// a doubt of its own.
+pub data Newcomer { event: u32, outcome: Outcome, is_crowded: Bool = false }
 
 // How bags cross a section. The last of its `incidents` only marks the end of both sensors' events.
-// `crowded` has a bit for each arrival, which is set if a pair that ends there may hide a bag.
+// `crowded` has a bit for each arrival, which is set if a pair or a joined shadow there may hide
+// a bag.
 // `leaving` and `arriving` have the shadows that hold several bags, at each end of the section.
 pub type Crossing {
   incidents: List<Incident>,
@@ -149,7 +151,8 @@ fn Tracker.cross(edit self, section: Section, take found: Incidents) -> Crossing
     proof if k < listed.size - 1 { ends_before(listed, k, listed.size - 1) }
     @match_up_to(incidents[k], leaving, edit next, proof_only(start))
     part_lengths = found.part_lengths[parts_used..]
-    incidents[k].front_seats = @pass(incidents[k], part_lengths, leaving, edit next, edit newcomers)
+    incidents[k].front_seats =
+      @pass(incidents[k], part_lengths, crowded, leaving, edit next, edit newcomers)
     parts_used += Int(incidents[k].move is :merge | :split)
     proof {
       still_fit(before, incidents, k, leaving, shared_before, @shared, new_before, newcomers)
@@ -212,6 +215,7 @@ inline fn Tracker.pass(
   edit self,
   incident: Incident,
   part_lengths: [[Int; 2]],
+  crowded: [u64],
   leaving: [Riders],
   edit next: Size,
   edit newcomers: List<Newcomer>,
@@ -233,7 +237,11 @@ inline fn Tracker.pass(
     :pair => if take_riders(leaving, edit next, departure) is some(riders) {
       @share(Riders { ..riders, event: arrival })
     }
-    :appear => newcomers.push(Newcomer { event: incident.arrival, outcome: incident.outcome })
+    :appear => newcomers.push(Newcomer {
+      event: incident.arrival,
+      outcome: incident.outcome,
+      is_crowded: incident.outcome is :joined and has_bit(crowded, incident.arrival),
+    })
     :vanish => _ = take_riders(leaving, edit next, departure)
     :merge => {
       first = @lengths.size
@@ -317,6 +325,8 @@ fn best_cut(lengths: [Int], front: Int, back: Int) -> Size {
 
   best
 }
+
+inline fn has_bit(bits: [u64], index: u32) -> Bool { (bits[index / 64] >> (index % 64)) & 1 == 1 }
 
 fn crowded_bits(found: Incidents, arrivals: Size) -> List<u64> {
   var bits = List.filled(arrivals.ceil_div(64), u64(0)), marked: u32 = 0

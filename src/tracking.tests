@@ -62,8 +62,8 @@ test "a bag is uncertain if another may be riding beside it" {
   expect stories("A,0.8,1.7 A,2.001,2.5 B,10.8,11.7 {onward}") == ["A0 B0 C0 D0", "A1 lost"]
 }
 
-fn journey_rows(sensors: Str, events: Str) -> Text {
-  journeys_text(scene(sensors, events), usual).lines()[1..].join("\n")
+fn journey_rows(sensors: Str, events: Str, transfers: Str? = none) -> Text {
+  journeys_text(scene(sensors, events, transfers: transfers), usual).lines()[1..].join("\n")
 }
 
 test "the third bag of a merge is in doubt, since it may be in the shadow" {
@@ -160,6 +160,24 @@ test "all of a long shadow counts, at either sensor" {
   // A's is, and a shadow comes 150 m after the front was due, or 0.301 m after the tail was.
   expect stories("A,0,200 B,160,160.7")[0] == "A0 lost?"
   expect stories("A,0,200 B,210.301,211")[0] == "A0 lost"
+}
+
+test "a joined bag is certain, unless a bag that didn't arrive was due there" {
+  // The second bag is diverted, and a much longer one is fed into its place.
+  events = "A,0,0.7 B,10,10.7 B,20,20.6 A,20,20.4 B,30,32.5"
+  expect journey_rows(two_sensors, events, "feed,5,15.3 divert,2,22.2 feed,5,26") == """
+    1,A,entered,2,0.000,0.700,certain,
+    1,B,matched,3,10.000,10.700,certain,
+    2,A,entered,5,20.000,20.400,certain,
+    2,B,diverted,,,,uncertain,crowded
+    3,B,joined,4,20.000,20.600,certain,
+    4,B,joined,6,30.000,32.500,uncertain,crowded
+    """
+}
+
+test "only the first 100 m of a joined shadow count" {
+  expect journey_rows(two_sensors, "B,10,210 A,100.3,101", "feed,5,5").ends_with(",crowded")
+  expect journey_rows(two_sensors, "B,10,210 A,100.301,101", "feed,5,5").ends_with(",certain,")
 }
 
 test "on a line that loses no bag, none is certain to have gone" (seed: Int) {

@@ -32,7 +32,7 @@ spec fn are_shared_before(shared: [Riders], event: Int) -> Bool {
 spec fn are_new_before(newcomers: [Newcomer], event: Int) -> Bool {
   every j in 0..newcomers.size {
     newcomers[j].event < event
-      and newcomers[j].outcome is :appeared | :already_on_belt | :split
+      and newcomers[j].outcome is :appeared | :already_on_belt | :joined | :split
       and every i in 0..j { newcomers[i].event < newcomers[j].event }
   }
 }
