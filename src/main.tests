@@ -249,6 +249,19 @@ fn planned(report: Str) -> CommandResult {
   with_transfers("divert,4,12.25 divert,4,28.3 divert,4,36.4 feed,15,23.3", report)
 }
 
+test "the ranking counts a missed transfer as a fault, and no other" with scenarios {
+  stdout = """
+    section  faults  passages  slipped  merged  split  vanished  appeared  missed  diverted  joined  median lag
+    B -> C   20.00%         5        0       0      0         1         0       0         0       1     0.000 m
+    A -> B   14.29%         7        0       0      0         0         0       1         2       0     0.000 m
+
+    """
+  with_tool(() => {
+    expect planned("ranking") == CommandResult { stdout }
+    expect with_transfers("", "ranking").stdout.lines()[0] == stdout.lines()[0]
+  })
+}
+
 test "the entries show what transfers account for" with scenarios {
   stdout = """
     from,to,outcome,from_lines,to_lines,lag_m,cost

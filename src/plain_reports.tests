@@ -214,9 +214,16 @@ fn findings_of(conveyor: Conveyor, section: Int, settings: Settings) -> List<Fin
 pub fn plain_tallies(conveyor: Conveyor, settings: Settings) -> List<Text> {
   List.filled_by(conveyor.sensors.size - 1, section => {
     findings = findings_of(conveyor, section, settings)
-    counts = ["matched", "slipped", "merged", "split", "vanished", "appeared"].map(
+    var counts = ["matched", "slipped", "merged", "split", "vanished", "appeared"].map(
       outcome => findings.count(finding => finding.outcome == outcome)
     )
+    if conveyor.transfers is not none {
+      rulings = rulings_of(conveyor, section, settings)
+      for outcome in ["missed", "diverted", "joined"] {
+        counts.push(rulings.count(ruling => ruling.outcome == outcome))
+      }
+    }
+
     lags = findings.filter_map(finding => finding.lag).sorted()
     median = if lags.get(lags.size / 2) is some(lag) { "{Meters.units(lag)} m" } else { "-" }
     "{counts.sum()} {counts[1..].map(count => "{count}").join(" ")} {median}"

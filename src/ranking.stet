@@ -17,12 +17,14 @@ import ./units { Meters }
 import ./waypoints { Waypoint, first_cell }
 
 // `section` is its index. `passages` counts its entries, apart from those that the recording cut
-// off. A `median_lag` that's far from zero suggests a wrong position or speed in the input.
+// off, and its `missed` transfers. A `median_lag` that's far from zero suggests a wrong position or
+// speed in the input.
 pub type Tally {
   pub readonly section: Size,
   pub readonly passages: Size,
   pub readonly faults: Size,
   pub readonly counts: Counts,
+  pub readonly missed: Size,
   pub readonly median_lag: Meters?,
 }
   claim @faults
@@ -31,9 +33,15 @@ pub type Tally {
       + count_of(@counts, :split)
       + count_of(@counts, :vanished)
       + count_of(@counts, :appeared)
-  claim @passages == count_of(@counts, :matched) + @faults
+      + @missed
+  claim @passages
+    == count_of(@counts, :matched)
+      + count_of(@counts, :diverted)
+      + count_of(@counts, :joined)
+      + @faults
 
 pub const fault_kinds: List<Outcome> = [:slipped, :merged, :split, :vanished, :appeared]
+pub const planned_kinds: List<Outcome> = [:diverted, :joined]
 
 // The number of entries with each outcome, by its position in Outcome.all.
 pub type Counts = [Size; Outcome.all.size]
@@ -48,6 +56,7 @@ spec fn departures_in(counts: Counts) -> Int {
     + count_of(counts, :split)
     + count_of(counts, :vanished)
     + count_of(counts, :still_on_belt)
+    + count_of(counts, :diverted)
 }
 
 spec fn arrivals_in(counts: Counts) -> Int {
@@ -57,6 +66,7 @@ spec fn arrivals_in(counts: Counts) -> Int {
     + 2 * count_of(counts, :split)
     + count_of(counts, :appeared)
     + count_of(counts, :already_on_belt)
+    + count_of(counts, :joined)
 }
 
 // There's a tally for each section, whose entries add up to all of both sensors' events.
@@ -68,14 +78,17 @@ pub spec fn account_for(tallies: [Tally], conveyor: Conveyor) -> Bool {
   }
 }
 
-fn Tally.new(section: Size, counts: Counts, median_lag: Meters?) -> Tally {
-  faults = fault_kinds.sum(outcome => counts[Int(outcome)])
-  Tally { section, passages: counts[Int(Outcome.matched)] + faults, faults, counts, median_lag }
+fn Tally.new(section: Size, counts: Counts, missed: Size, median_lag: Meters?) -> Tally {
+  faults = fault_kinds.sum(outcome => counts[Int(outcome)]) + missed
+  planned = planned_kinds.sum(outcome => counts[Int(outcome)])
+  passages = counts[Int(Outcome.matched)] + planned + faults
+  Tally { section, passages, faults, counts, missed, median_lag }
 }
 
-// What has been found in some of a section's pieces. An unmatched entry's outcome depends on when
-// the recording starts and ends, which may not be known yet. So `counts` leaves those out, and the
-// lists have where each one's tail was due or its front arrived.
+// What has been found in some of a section's pieces. Unless a transfer accounts for it, an
+// unmatched entry's outcome depends on when the recording starts and ends, which may not be known
+// yet. So `counts` leaves those out, and the lists have where each one's tail was due or its front
+// arrived.
 type Subtotal {
   counts: Counts = [0; Outcome.all.size],
   lags: Lags = Lags.new([]),
@@ -110,6 +123,12 @@ simd fn Subtotal.of(section: Section, piece: Piece) -> Subtotal {
       :merge | :split => {
         subtotal.counts[Int(section.pair_outcome(lags[pairings]))] -= 1
         subtotal.counts[Int(if span.move is :merge { Outcome.merged } else { Outcome.split })] += 1
+      }
+      :vanish if section.is_aimed_at(:divert, piece.start.departure + span.departure) => {
+        subtotal.counts[Int(Outcome.diverted)] += 1
+      }
+      :appear if section.is_aimed_at(:feed, piece.start.arrival + span.arrival) => {
+        subtotal.counts[Int(Outcome.joined)] += 1
       }
       :vanish => subtotal.lost_tails.push(findings.departures.at(span.departure).tail())
       :appear => subtotal.new_fronts.push(findings.arrivals.positions[span.arrival])
@@ -149,7 +168,10 @@ fn Subtotal.tally(self, section: Section) -> Tally {
     counts[Int(section.appear_outcome(front))] += 1
   }
 
-  Tally.new(section.index, counts, @lags.median().map(lag => Meters.units(lag)))
+  // Each diverted or joined shadow takes one transfer, and the rest that could be seen are missed.
+  seen = section.aims.list.count(aim => not section.is_unseen(aim))
+  missed = seen - planned_kinds.sum(outcome => counts[Int(outcome)])
+  Tally.new(section.index, counts, missed, @lags.median().map(lag => Meters.units(lag)))
 }
 
 // A section's table has been tallied up to `reached`. `pending` departures were left over then.

@@ -1,12 +1,17 @@
 // Writes the ranking for people to read.
 import unicode
 import ./conveyor { Conveyor }
-import ./ranking { Tally, fault_kinds, rank }
+import ./ranking { Tally, fault_kinds, planned_kinds, rank }
 
 // Returns a table of the sections, with the worst first.
 pub fn ranking_table(conveyor: Conveyor, take tallies: List<Tally>) -> Text {
   var headings: List<Text> = ["section", "faults", "passages"]
   for outcome in fault_kinds { headings.push(outcome.name) }
+  if conveyor.transfers is not none {
+    headings.push("missed")
+    for outcome in planned_kinds { headings.push(outcome.name) }
+  }
+
   headings.push("median lag")
 
   var alignments = List.filled(headings.size, unicode.Align.right)
@@ -26,6 +31,11 @@ fn ranking_row(conveyor: Conveyor, tally: Tally) -> List<Text> {
     tally.passages.with_commas(),
   ]
   for outcome in fault_kinds { cells.push(tally.counts[Int(outcome)].with_commas()) }
+  if conveyor.transfers is not none {
+    cells.push(tally.missed.with_commas())
+    for outcome in planned_kinds { cells.push(tally.counts[Int(outcome)].with_commas()) }
+  }
+
   cells.push(if tally.median_lag is some(lag) { "{lag} m" } else { "-" })
   cells
 }

@@ -4,7 +4,7 @@ import ./plain_reports { plain_tallies }
 import ./printed { small_spacing }
 import ./random_stops { stopping_line }
 import ./ranking { tally_sections, tally_while_reading }
-import ./scenes { any_scene, traffic, usual }
+import ./scenes { any_scene, any_transfer_scene, traffic, usual }
 
 fn cells(conveyor: Conveyor, tallies: [Tally]) -> List<Text> {
   tallies.map(tally => ranking_row(conveyor, tally)[2..].join(" "))
@@ -12,6 +12,12 @@ fn cells(conveyor: Conveyor, tallies: [Tally]) -> List<Text> {
 
 test "each section's counts and median are the plain ones" (seed: Int) {
   (conveyor, settings) = any_scene(seed)
+  expect cells(conveyor, tally_sections(conveyor, settings, small_spacing))
+    == plain_tallies(conveyor, settings)
+}
+
+test "so are they with transfers" (seed: Int) {
+  (conveyor, settings) = any_transfer_scene(seed)
   expect cells(conveyor, tally_sections(conveyor, settings, small_spacing))
     == plain_tallies(conveyor, settings)
 }
