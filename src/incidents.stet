@@ -16,7 +16,9 @@ import ./waypoints { Waypoint, first_cell }
 // `front_seats` is the number of bags in the first of the two shadows. Only tracking.stet knows
 // that.
 //
-// A departure that never arrives `is_hidden` if a shadow was seen where it was due.
+// A departure that never arrives `is_hidden` if a shadow was seen where it was due. An entry
+// `is_disturbed` if a missed transfer was aimed at it, and then even a match is an incident. A
+// merge or a split never needs to be, since its own doubt comes first.
 pub data Incident {
   departure: u32,
   arrival: u32,
@@ -24,6 +26,7 @@ pub data Incident {
   outcome: Outcome,
   front_seats: u32 = 1,
   is_hidden: Bool = false,
+  is_disturbed: Bool = false,
 }
 
 pub spec fn Incident.departure_end(self) -> Int { @departure + @move.departures }
@@ -213,10 +216,12 @@ pub fn Incidents.of(section: Section, piece: Piece) -> Incidents {
   incidents
 }
 
-// Returns the first pairing from `first` on that may have slipped or changed its length, or the
-// number of pairings if none may. A change of length would show in its cost.
+// Returns the first pairing from `first` on that may have slipped, changed its length or been
+// disturbed, or the number of pairings if none may. A change of length would show in its cost.
 simd fn next_suspect(section: Section, alignment: Alignment, first: Size) -> Size {
   claim result >= first
+
+  if not section.aims.list.is_empty() { return first }
 
   (lags, costs) = (alignment.lags[first..], alignment.costs[first..alignment.lags.size])
   for at in 0..lags.size {
@@ -239,17 +244,20 @@ fn Incidents.add_pair(
 ) {
   claim @entries == old @entries
     or adds_one(old @entries, @entries, :pair, :slipped, cell_in(piece, departure, arrival))
+    or adds_one(old @entries, @entries, :pair, :matched, cell_in(piece, departure, arrival))
 
   (left, came) = (findings.departures.at(departure), findings.arrivals.at(arrival))
-  slip = Incident {
+  pair = Incident {
     departure: u32(piece.start.departure + departure),
     arrival: u32(piece.start.arrival + arrival),
     move: :pair,
-    outcome: :slipped,
+    outcome: section.pair_outcome(i32(came.position - left.position)),
+    is_disturbed: section.is_aimed_at(:divert, piece.start.departure + departure)
+      or section.is_aimed_at(:feed, piece.start.arrival + arrival),
   }
 
-  if section.exceeds_tolerance(i32(came.position - left.position)) { @entries.push(slip) }
-  if section.exceeds_tolerance(i32(came.length - left.length)) { @resized.push(slip.arrival) }
+  if pair.outcome is :slipped or pair.is_disturbed { @entries.push(pair) }
+  if section.exceeds_tolerance(i32(came.length - left.length)) { @resized.push(pair.arrival) }
 }
 
 inline fn Incidents.add_fault(
@@ -279,6 +287,10 @@ inline fn Incidents.add_fault(
     move: span.move,
     outcome,
     is_hidden: span.move is :vanish and is_hidden(section, piece, findings, span.departure),
+
+    // The first transfer accounts for the shadow, so any other is missed.
+    is_disturbed: (outcome is :diverted and section.aims.count(:divert, departure) > 1)
+      or (outcome is :joined and section.aims.count(:feed, arrival) > 1),
   })
 
   match span.move {

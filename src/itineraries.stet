@@ -86,7 +86,7 @@ pub proof fn merged_bags_are_in_doubt(
 }
 
 // A bag that doesn't arrive is never certain if a shadow was seen where it was due. If none was, it
-// gains no doubt.
+// gains no doubt, unless more than one divert was aimed at it.
 pub proof fn hidden_bags_are_in_doubt(
   crossings: [Crossing],
   section: Section,
@@ -103,6 +103,8 @@ pub proof fn hidden_bags_are_in_doubt(
   spec (before, after) = (bag.at(crossings, section.index).doubt, bag.at(crossings, next).doubt)
   claim if before is none and section.has_shadow_where_due(event) {
     after == :crowded
+  } else if before is none and section.has_spare_divert(event) {
+    after == :disturbed
   } else {
     after == before
   }

@@ -7,6 +7,7 @@ pub type Doubt =
   | split      // its shadow came apart
   | crowded    // its shadow may hide another bag, or it may be hidden in another's
   | untracked  // it wasn't followed from the first sensor, or from a feed
+  | disturbed  // a missed transfer was aimed at its shadow
 
 table doubt_from(outcome: Outcome) -> Doubt? {
   :merged                       => :merged
@@ -15,8 +16,15 @@ table doubt_from(outcome: Outcome) -> Doubt? {
   :matched or :slipped or :vanished or :still_on_belt or :diverted or :joined => none
 }
 
-pub spec fn doubt_after(doubt: Doubt?, outcome: Outcome, is_crowded: Bool) -> Doubt? {
-  if doubt is not none { doubt } else if is_crowded { :crowded } else { doubt_from(outcome) }
+pub spec fn doubt_after(
+  doubt: Doubt?,
+  outcome: Outcome,
+  is_crowded: Bool,
+  is_disturbed: Bool,
+) -> Doubt? {
+  if doubt is not none { return doubt }
+  if is_crowded { return :crowded }
+  if is_disturbed and doubt_from(outcome) is none { :disturbed } else { doubt_from(outcome) }
 }
 
 // The first doubt that a bag's journey has raised so far. Only `add_step` can change it.
@@ -24,7 +32,12 @@ pub type Identity { pub readonly doubt: Doubt? }
 
 pub fn Identity.new() -> Identity { Identity { doubt: none } }
 
-pub inline fn Identity.add_step(edit self, outcome: Outcome, is_crowded: Bool = false) {
+pub inline fn Identity.add_step(
+  edit self,
+  outcome: Outcome,
+  is_crowded: Bool = false,
+  is_disturbed: Bool = false,
+) {
   // A bag that has been in a merge is never shown as certain again.
   claim if outcome is :merged { @doubt is not none }
 
@@ -34,4 +47,6 @@ pub inline fn Identity.add_step(edit self, outcome: Outcome, is_crowded: Bool = 
   if @doubt is none {
     @doubt = if is_crowded { :crowded } else { doubt_from(outcome) }
   }
+
+  if is_disturbed and @doubt is none { @doubt = :disturbed }
 }

@@ -281,6 +281,31 @@ test "the entries show what transfers account for" with scenarios {
   with_tool(() => { expect planned("entries") == CommandResult { stdout } })
 }
 
+test "so do the journeys, in which a bag that a divert missed stays in doubt" with scenarios {
+  stdout = """
+    bag,sensor,outcome,line,blocked_s,cleared_s,identity,doubt
+    1,A,entered,2,0.000,0.700,certain,
+    1,B,matched,8,10.000,10.700,certain,
+    1,C,matched,12,20.000,20.700,certain,
+    2,A,entered,3,8.000,8.500,certain,
+    2,B,diverted,,,,certain,
+    3,A,entered,4,16.000,16.900,certain,
+    3,B,matched,9,26.000,26.900,certain,
+    3,C,matched,14,36.000,36.900,certain,
+    4,A,entered,5,24.000,24.600,certain,
+    4,B,diverted,,,,certain,
+    5,A,entered,6,32.000,32.800,certain,
+    5,B,matched,10,42.000,42.800,uncertain,disturbed
+    5,C,vanished,,,,uncertain,disturbed
+    6,A,entered,7,40.000,41.000,certain,
+    6,B,matched,11,50.000,51.000,certain,
+    6,C,matched,15,60.000,61.000,certain,
+    7,C,joined,13,28.000,28.600,certain,
+
+    """
+  with_tool(() => { expect planned("journeys") == CommandResult { stdout } })
+}
+
 test "the transfers have a report, if there's a file of them" with scenarios {
   header = "line,kind,from,to,outcome,event_line\n"
   with_tool(() => {

@@ -68,7 +68,8 @@ spec fn Crossing.carried_through(self, incident: Incident, seat: Seat, doubt: Do
     incident.is_hidden
   }
 
-  Traveler { seat: arrival, outcome, doubt: doubt_after(doubt, outcome, is_crowded) }
+  is_disturbed = not is_plain and incident.is_disturbed
+  Traveler { seat: arrival, outcome, doubt: doubt_after(doubt, outcome, is_crowded, is_disturbed) }
 }
 
 // Those that have seats are listed from the front to the back.
@@ -105,7 +106,7 @@ pub spec fn Newcomer.traveler(self) -> Traveler {
   Traveler {
     seat: Seat { event: @event, rank: 0 },
     outcome: @outcome,
-    doubt: doubt_after(none, @outcome, @is_crowded),
+    doubt: doubt_after(none, @outcome, @is_crowded, @is_disturbed),
   }
 }
 
@@ -130,7 +131,7 @@ pub fn Party.of(newcomers: [Newcomer]) -> Party {
   spec travelers = newcomers.map(newcomer => newcomer.traveler())
   for n, newcomer in newcomers {
     bags[n] = Bag { number: u32(n) }
-    bags[n].add_step(newcomer.outcome, newcomer.is_crowded)
+    bags[n].add_step(newcomer.outcome, newcomer.is_crowded, newcomer.is_disturbed)
   }
 
   Party {
@@ -263,7 +264,7 @@ inline fn Crossing.go_through(self, incident: Incident, departure: u32, edit bag
     :merge | :split | :appear => false
   }
 
-  bag.add_step(incident.outcome, is_crowded)
+  bag.add_step(incident.outcome, is_crowded, incident.is_disturbed)
   if incident.move is :merge and departure > incident.departure { bag.seat += incident.front_seats }
   if incident.move is :split and bag.seat >= incident.front_seats {
     bag.seat -= incident.front_seats
@@ -285,9 +286,14 @@ spec fn Crossing.has_crowded_bit(self, arrival: Int) -> Bool {
   0 <= arrival < 64 * @crowded.size and (@crowded[arrival / 64] >> (arrival % 64)) & 1 == 1
 }
 
-pub inline fn Bag.add_step(edit self, outcome: Outcome, is_crowded: Bool = false) {
+pub inline fn Bag.add_step(
+  edit self,
+  outcome: Outcome,
+  is_crowded: Bool = false,
+  is_disturbed: Bool = false,
+) {
   @outcome = outcome
-  @identity.add_step(outcome, is_crowded)
+  @identity.add_step(outcome, is_crowded, is_disturbed)
 }
 
 // `lost` has, in order, those of the bags whose travelers have no seats.

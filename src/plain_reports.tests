@@ -7,7 +7,13 @@ import ./plain_table { PlainEntry, plain_alignment }
 import ./section { Settings }
 import ./units { Meters, Time }
 
-type Finding { entry: PlainEntry, outcome: Text, lag: Int?, is_crowded: Bool }
+type Finding {
+  entry: PlainEntry,
+  outcome: Text,
+  lag: Int?,
+  is_crowded: Bool,
+  is_disturbed: Bool = false,
+}
 
 fn events_of(sensor: Sensor) -> List<Event> { sensor.events.events() }
 
@@ -154,7 +160,7 @@ fn findings_of(conveyor: Conveyor, section: Int, settings: Settings) -> List<Fin
 
   (left, came) = (events_of(from), events_of(to))
   rulings = rulings_of(conveyor, section, settings)
-  entries.map(entry => {
+  var findings = entries.map(entry => {
     verdicts = rulings.filter(ruling => ruling.is_aimed_at(entry)).map(ruling => ruling.outcome)
     if entry.arrivals == 0 {
       is_late = departures[entry.departure].tail() > latest_tail
@@ -207,6 +213,13 @@ fn findings_of(conveyor: Conveyor, section: Int, settings: Settings) -> List<Fin
       is_crowded,
     }
   })
+
+  for edit finding in findings {
+    finding.is_disturbed =
+      rulings.any(ruling => ruling.outcome == "missed" and ruling.is_aimed_at(finding.entry))
+  }
+
+  findings
 }
 
 // Returns the cells of each section's row of the ranking, in the line's order, with its rate left
@@ -283,7 +296,16 @@ fn Tracker.start(edit self, sensor: Sensor, outcome: Str, event: Event, doubt: S
 
 fn Tracker.follow(edit self, bags: [Rider], to: Sensor, finding: Finding, events: [Event]) {
   outcome = finding.outcome
-  doubt = if outcome == "merged" { "merged" } else if finding.is_crowded { "crowded" } else { "" }
+  doubt = if outcome == "merged" {
+    "merged"
+  } else if finding.is_crowded {
+    "crowded"
+  } else if finding.is_disturbed {
+    "disturbed"
+  } else {
+    ""
+  }
+
   if events.is_empty() {
     for rider in bags { @add_row(rider.bag, to, outcome, none, doubt) }
   } else if bags.is_empty() {

@@ -278,6 +278,13 @@ pub fn Section.is_unseen(self, aim: Aim) -> Bool {
       or @vanish_outcome(aim.spot) is :still_on_belt)
 }
 
+// If this departure doesn't arrive, one divert accounts for it and another is missed.
+pub spec fn Section.has_spare_divert(self, departure: Int) -> Bool {
+  @aims.list.count(
+    aim => aim.transfer.kind is :divert and aim.event is some(event) and event == departure
+  ) > 1
+}
+
 // Some arrival's shadow overlaps or touches the stretch of belt where this departure's was due,
 // once that's widened by the tolerance. All of a long shadow counts.
 pub spec fn Section.has_shadow_where_due(self, departure: Int) -> Bool {

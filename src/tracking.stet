@@ -13,9 +13,14 @@ import ./search { count_leading }
 import ./section { Outcome, Piece, Section }
 import ./waypoints { first_cell }
 
-// A bag that's first seen at this event. Only one that joined can be crowded, since any other has
-// a doubt of its own.
-pub data Newcomer { event: u32, outcome: Outcome, is_crowded: Bool = false }
+// A bag that's first seen at this event. Only one that joined can be crowded or disturbed, since
+// any other has a doubt of its own.
+pub data Newcomer {
+  event: u32,
+  outcome: Outcome,
+  is_crowded: Bool = false,
+  is_disturbed: Bool = false,
+}
 
 // How bags cross a section. The last of its `incidents` only marks the end of both sensors' events.
 // `crowded` has a bit for each arrival, which is set if a pair or a joined shadow there may hide
@@ -241,6 +246,7 @@ inline fn Tracker.pass(
       event: incident.arrival,
       outcome: incident.outcome,
       is_crowded: incident.outcome is :joined and has_bit(crowded, incident.arrival),
+      is_disturbed: incident.is_disturbed,
     })
     :vanish => _ = take_riders(leaving, edit next, departure)
     :merge => {

@@ -180,6 +180,44 @@ test "only the first 100 m of a joined shadow count" {
   expect journey_rows(two_sensors, "B,10,210 A,100.301,101", "feed,5,5").ends_with(",certain,")
 }
 
+test "a missed transfer disturbs the bags that it was aimed at, unless they have another doubt" {
+  events = "A,0,0.7 A,0.9,1.5 A,10,10.5 A,10.7,11.7 A,30,30.8 B,10,11.3 B,20,20.5 B,20.7,21.7 "
+    + "B,40,40.8 C,30.7,31.7 C,40,40.6 C,50,50.8"
+  transfers = "divert,14,14.6 divert,14,24.25 feed,16,36.2 feed,17,37.3 feed,16,46.4"
+  expect journey_rows("A,0,1 B,10,1 C,20,1", events, transfers) == """
+    1,A,entered,2,0.000,0.700,certain,
+    1,B,merged,7,10.000,11.300,uncertain,merged
+    1,C,diverted,,,,uncertain,merged
+    2,A,entered,3,0.900,1.500,certain,
+    2,B,merged,7,10.000,11.300,uncertain,merged
+    2,C,diverted,,,,uncertain,merged
+    3,A,entered,4,10.000,10.500,certain,
+    3,B,matched,8,20.000,20.500,certain,
+    3,C,diverted,,,,uncertain,crowded
+    4,A,entered,5,10.700,11.700,certain,
+    4,B,matched,9,20.700,21.700,certain,
+    4,C,matched,11,30.700,31.700,uncertain,crowded
+    5,A,entered,6,30.000,30.800,certain,
+    5,B,matched,10,40.000,40.800,certain,
+    5,C,matched,13,50.000,50.800,uncertain,disturbed
+    6,C,joined,12,40.000,40.600,uncertain,disturbed
+    """
+}
+
+// What can become of the first bag, and its row at B.
+table Fate | events: Str                   | row: Str {
+  lost     | "A,0,0.7"                     | "1,B,diverted,,,,uncertain,disturbed"
+  slipped  | "A,0,0.7 B,11,11.7"           | "1,B,slipped,3,11.000,11.700,uncertain,disturbed"
+  resized  | "A,0,0.7 B,10,11.1"           | "1,B,matched,3,10.000,11.100,uncertain,crowded"
+  merged   | "A,0,0.7 A,1,1.5 B,10,11.2"   | "1,B,merged,4,10.000,11.200,uncertain,merged"
+  split    | "A,0,1.2 B,10,10.7 B,11,11.5" | "1,B,split,3,10.000,10.700,uncertain,split"
+}
+
+test "a bag that two diverts were aimed at is in doubt, whatever becomes of it" {
+  fate = each(Fate.all)
+  expect journey_rows(two_sensors, fate.events, "divert,4,4.3 divert,5,5.3").lines()[1] == fate.row
+}
+
 test "on a line that loses no bag, none is certain to have gone" (seed: Int) {
   rows = cells_of(journeys_text(bunching(seed, 200), usual))
   expect rows.filter(cells => cells[3].is_empty() and cells[6] == "certain") == []

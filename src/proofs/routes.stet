@@ -155,6 +155,10 @@ pub proof fn loss_is_carried(
 ) {
   require crossing.is_of(section, pieces), traveler.seat == seat, crossing.has_leaving(seat)
   require crossing.route(seat) is none
-  claim crossing.carried(traveler).doubt
-    == doubt_after(traveler.doubt, :vanished, section.has_shadow_where_due(seat.event))
+  claim crossing.carried(traveler).doubt == doubt_after(
+    traveler.doubt,
+    :vanished,
+    section.has_shadow_where_due(seat.event),
+    section.has_spare_divert(seat.event),
+  )
 }
