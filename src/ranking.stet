@@ -332,7 +332,7 @@ fn Tallier.catch_up(edit self, edit conveyor: Conveyor) {
   claim @is_within(conveyor) and @has_cut(conveyor, false)
   claim have_quiet_stops(conveyor.sensors) and remember_latest_events(conveyor.sensors)
 
-  @advance(conveyor, is_complete: false)
+  @advance(conveyor, sections_of(conveyor, @settings), is_complete: false)
   for place in 0..conveyor.sensors.size {
     edit sensor = conveyor.sensors[place]
     departures_done = @sections.get(place)?.reached.departure else sensor.events.size
@@ -348,13 +348,15 @@ fn Tallier.finish(take self, conveyor: Conveyor) -> List<Tally> {
   proved require @is_within(conveyor), @has_cut(conveyor, false), have_quiet_stops(conveyor.sensors)
   claim account_for(result, conveyor)
 
-  @advance(conveyor, is_complete: true)
   sections = sections_of(conveyor, @settings)
+  @advance(conveyor, sections, is_complete: true)
   List.filled_by(sections.size, s => @sections[s].tally(sections[s]))
 }
 
-fn Tallier.advance(edit self, conveyor: Conveyor, is_complete: Bool) {
+fn Tallier.advance(edit self, conveyor: Conveyor, sections: [Section], is_complete: Bool) {
   proved require @is_within(conveyor), @has_cut(conveyor, false), have_quiet_stops(conveyor.sensors)
+  proved require sections.size == @sections.size
+  proved require every s in 0..sections.size { sections[s].is_section_of(conveyor, s, @settings) }
   claim @is_within(conveyor) and @has_cut(conveyor, is_complete)
   claim if is_complete {
     every s in 0..@sections.size {
@@ -363,7 +365,6 @@ fn Tallier.advance(edit self, conveyor: Conveyor, is_complete: Bool) {
     }
   }
 
-  sections = sections_of(conveyor, @settings)
   pieces = parallel.filled_by(sections.size, s => {
     @sections[s].next_pieces(sections[s], @spacing, is_complete)
   })
