@@ -7,6 +7,7 @@ already, which takes a few minutes and 6 GB of memory.
 import hashlib
 import multiprocessing
 import os
+import random
 import subprocess
 import sys
 import time
@@ -21,11 +22,34 @@ DIGESTS = {
     "ranking": "b77df759401d1384d19d9af1ddab425d77619a7268a9bd0e2b0ff262e683278e",
     "entries": "d994d86d0ad097f3e593479c782fda098f502d6736a0b3d700f52b9e70cf3082",
     "journeys": "9b558691a685241a60a804d9af25447fcfebe5c3935916fcc20cfa15390b6c40",
+    "ranking --transfers transfers.csv":
+        "48feecaa2ca1f80c3fa75dadfba9c8ee93302b429147d1b8f089a26c988cece3",
+    "entries --transfers transfers.csv":
+        "26000685873386d43cd7684dc01a35d70f382f79997908eac69ef8a66578186c",
+    "journeys --transfers transfers.csv":
+        "87ca5388b9944706980b6745910a6ca91c6e05f790967a674ad5b9bffa5ac3fd",
+    "transfers --transfers transfers.csv":
+        "b9a0f66edff05d96d087550e9ca3ee1dd440ab3c99dc511e6c36574755184c4d",
 }
+TRANSFERS = 500_000
+
+
+def write_month():
+    """Each transfer is halfway along a section, at about when one of its shadows' bags is there."""
+    rng, events = random.Random(1), write_inputs(SENSORS, 30 * 50_000)
+    with open("transfers.csv", "w") as out:
+        out.write("kind,position_m,time_s\n")
+        for name, blocked, cleared, _ in rng.sample(events, TRANSFERS):
+            place = int(name[1:])
+            is_divert = place == 0 or (place < len(SENSORS) - 1 and rng.random() < 0.5)
+            (begin, _, _), (end, speed, _) = SENSORS[place - 1 + is_divert:][:2]
+            kind, sign = ("divert", 1) if is_divert else ("feed", -1)
+            moment = (blocked + cleared) / 2 + sign * (end - begin) / 2 / speed
+            out.write(f"{kind},{(begin + end) / 2},{moment:.3f}\n")
 
 
 def start(report, output):
-    arguments = ["sensors.csv", "events.csv", "--speeds", "speeds.csv", "--report", report]
+    arguments = ["sensors.csv", "events.csv", "--speeds", "speeds.csv", "--report", *report.split()]
     return subprocess.Popen([sys.argv[1], *arguments], stdout=output)
 
 
@@ -38,9 +62,9 @@ def measure(report):
 
 
 def main():
-    if not os.path.exists("speeds.csv"):
+    if not os.path.exists("transfers.csv"):
         # A child's peak memory counts its parent's, so this process has to stay small.
-        writer = multiprocessing.Process(target=write_inputs, args=(SENSORS, 30 * 50_000))
+        writer = multiprocessing.Process(target=write_month)
         writer.start()
         writer.join()
 

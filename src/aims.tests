@@ -1,6 +1,6 @@
 import ./plain_reports { plain_aim }
-import ./scenes { any_transfer_scene, scene, two_sensors, usual }
-import ./section { sections_of }
+import ./scenes { any_transfer_scene, queuing, scene, two_sensors, usual }
+import ./section { Settings, sections_of }
 
 // Returns the event that one transfer is aimed at.
 fn aim(transfer: Str, events: Str, sensors: Str = two_sensors, speeds: Str = "") -> Size? {
@@ -52,5 +52,12 @@ test "each transfer is aimed where a look at every shadow would aim it" (seed: I
     for found in section.aims.list {
       expect (found.spot, found.event) == plain_aim(conveyor, found.transfer, settings)
     }
+  }
+}
+
+test "however belts queue, a transfer is aimed at the bag that was really there" (seed: Int) {
+  conveyor = queuing(seed, 12, has_transfers: true)
+  for section in sections_of(conveyor, Settings { ..usual, tolerance: 0 }) {
+    expect section.aims.list.filter_map(found => found.event) == List.filled_by(24, at => at / 2)
   }
 }

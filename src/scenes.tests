@@ -142,7 +142,10 @@ pub fn any_transfer_scene(seed: Int) -> (Conveyor, Settings) {
 // Nothing goes wrong on this line, and every bag passes every sensor. But its belts stop and start
 // and change their pace, and each waits while the one after it is stopped. This moves the bags
 // themselves, a decimeter at a time, so it knows nothing of odometers.
-pub fn queuing(seed: Int, bag_count: Int) -> Conveyor {
+//
+// With `has_transfers`, a divert and a feed are logged at each bag as it nears each later beam, and
+// both miss.
+pub fn queuing(seed: Int, bag_count: Int, has_transfers: Bool = false) -> Conveyor {
   var rng = random.new(seed), beams: List<Int> = [0]
   for at in 0..3 { beams.push(beams[at] + 12 + rng.below(50)) }
 
@@ -154,7 +157,7 @@ pub fn queuing(seed: Int, bag_count: Int) -> Conveyor {
     next_front -= length + 1 + rng.below(15)
   }
 
-  var events = List<Text>(), speeds = List<Text>(), now = 0, tick = 100
+  var events = List<Text>(), speeds = List<Text>(), transfers = List<Text>(), now = 0, tick = 100
   var is_on = [true; 4], logged = [1000; 4], blocked_at = [0; 4]
   while bags.any(((front, length)) => front - length < beams[3]) {
     if rng.chance(0.02) { tick = [50, 100, 1000][rng.below(3)] }
@@ -176,6 +179,11 @@ pub fn queuing(seed: Int, bag_count: Int) -> Conveyor {
       if logged[belt] == 0 { continue }
 
       bag.0 += 1
+      if has_transfers and beams[1..].has(bag.0 + 1) {
+        place = "{Meters.units(100 * (bag.0 - 2))},{Seconds.units(now)}"
+        transfers.push("divert,{place} feed,{place}")
+      }
+
       if bag.0 == beams[belt] { blocked_at[belt] = now }
       if bag.0 - bag.1 == beams[belt] {
         events.push("S{belt},{Seconds.units(blocked_at[belt])},{Seconds.units(now)}")
@@ -184,7 +192,12 @@ pub fn queuing(seed: Int, bag_count: Int) -> Conveyor {
   }
 
   sensors = List.filled_by(4, at => "S{at},{Meters.units(100 * beams[at])},1")
-  scene(sensors.join(" "), events.join(" "), speeds.join(" "))
+  scene(
+    sensors.join(" "),
+    events.join(" "),
+    speeds.join(" "),
+    if has_transfers { transfers.join(" ") } else { none },
+  )
 }
 
 // No bag is lost on this line. But a slow belt closes up the bags from a faster one, and a beam may
