@@ -14,9 +14,18 @@ pub fn Aim.target(self) -> Target? { Target { kind: @transfer.kind, event: try @
 
 // `list` has a section's transfers by time, and then by line.
 pub type Aims { pub readonly list: List<Aim> = [], counts: Map<Target, Int> = Map() }
+  claim every target: Target {
+    (@counts.get(target) else 0) == aimed_at(@list, target.kind, target.event)
+  }
 
-// Returns the number of transfers that are aimed at an event.
+// The number of transfers of this kind that are aimed at an event.
+pub spec fn aimed_at(aims: [Aim], kind: Kind, event: Int) -> Int {
+  aims.count(aim => aim.transfer.kind == kind and aim.event is some(own) and own == event)
+}
+
 pub fn Aims.count(self, kind: Kind, event: Size) -> Int {
+  claim result == aimed_at(@list, kind, event)
+
   @counts.get(Target { kind, event }) else 0
 }
 

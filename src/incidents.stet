@@ -95,11 +95,15 @@ pub spec fn include_faults(incidents: [Incident], piece: Piece, spans: [Span]) -
   }
 }
 
-// Of the departures that never arrive, just those with a shadow where they were due are hidden.
-pub spec fn mark_hidden(incidents: [Incident], section: Section) -> Bool {
+// Of the departures that never arrive, just those with a shadow where they were due are hidden. One
+// divert accounts for such a departure, and a second disturbs it.
+pub spec fn mark_losses(incidents: [Incident], section: Section) -> Bool {
   every k in 0..incidents.size {
     if incidents[k].move is :vanish {
+      diverts = section.diverts_at(incidents[k].departure)
       incidents[k].is_hidden == section.has_shadow_where_due(incidents[k].departure)
+        and (incidents[k].outcome is :diverted) == (diverts > 0)
+        and incidents[k].is_disturbed == (diverts > 1)
     }
   }
 }
@@ -130,12 +134,12 @@ pub fn Incidents.join(
   proved require cover(_pieces, _section), found.size == _pieces.size
   proved require every k in 0..found.size {
     link(found[k].entries, cell_of(_pieces[k].start), cell_of(_pieces[k].end))
-      and mark_hidden(found[k].entries, _section)
+      and mark_losses(found[k].entries, _section)
   }
 
   claim link(result.entries, cell_of(first_cell), cell_of(_section.last_cell()))
   claim every k in 0.._pieces.size { are_among((old found)[k].entries, result.entries) }
-  claim mark_hidden(result.entries, _section)
+  claim mark_losses(result.entries, _section)
 
   var joined = Incidents {}
   for _done, later in take found {
@@ -162,7 +166,7 @@ pub fn Incidents.of(section: Section, piece: Piece) -> Incidents {
   claim link(result.entries, cell_of(piece.start), cell_of(piece.end))
   claim section.examine(piece) returns _
   claim include_faults(result.entries, piece, section.examine(piece).alignment.spans)
-  claim mark_hidden(result.entries, section)
+  claim mark_losses(result.entries, section)
 
   findings = section.examine(piece)
   spans = findings.alignment.spans
@@ -177,7 +181,7 @@ pub fn Incidents.of(section: Section, piece: Piece) -> Incidents {
     )
 
     invariant include_faults(incidents.entries, piece, spans[.._done])
-    invariant mark_hidden(incidents.entries, section)
+    invariant mark_losses(incidents.entries, section)
 
     if section.fault_outcome(piece, findings, span) is some(outcome) {
       incidents.add_fault(section, piece, findings, span, outcome)
@@ -270,7 +274,9 @@ inline fn Incidents.add_fault(
 ) {
   proved require section.remembers(first_cell)
   proved require section.has_shadows(piece, findings.departures, findings.arrivals)
-  claim if mark_hidden(old @entries, section) { mark_hidden(@entries, section) }
+  proved require (outcome is :diverted)
+    == (span.move is :vanish and section.diverts_at(piece.start.departure + span.departure) > 0)
+  claim if mark_losses(old @entries, section) { mark_losses(@entries, section) }
   claim adds_one(
     old @entries,
     @entries,
@@ -289,8 +295,8 @@ inline fn Incidents.add_fault(
     is_hidden: span.move is :vanish and is_hidden(section, piece, findings, span.departure),
 
     // The first transfer accounts for the shadow, so any other is missed.
-    is_disturbed: (outcome is :diverted and section.aims.count(:divert, departure) > 1)
-      or (outcome is :joined and section.aims.count(:feed, arrival) > 1),
+    is_disturbed: (span.move is :vanish and section.aims.count(:divert, departure) > 1)
+      or (span.move is :appear and section.aims.count(:feed, arrival) > 1),
   })
 
   match span.move {

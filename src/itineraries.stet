@@ -86,7 +86,7 @@ pub proof fn merged_bags_are_in_doubt(
 }
 
 // A bag that doesn't arrive is never certain if a shadow was seen where it was due. If none was, it
-// gains no doubt, unless more than one divert was aimed at it.
+// gains no doubt, unless more than one divert was aimed at it. It ends diverted just if any was.
 pub proof fn hidden_bags_are_in_doubt(
   crossings: [Crossing],
   section: Section,
@@ -103,11 +103,13 @@ pub proof fn hidden_bags_are_in_doubt(
   spec (before, after) = (bag.at(crossings, section.index).doubt, bag.at(crossings, next).doubt)
   claim if before is none and section.has_shadow_where_due(event) {
     after == :crowded
-  } else if before is none and section.has_spare_divert(event) {
+  } else if before is none and section.diverts_at(event) > 1 {
     after == :disturbed
   } else {
     after == before
   }
+
+  claim (bag.at(crossings, next).outcome == :diverted) == (section.diverts_at(event) > 0)
 
   is_seated(crossings, bag, section.index)
   traveler = bag.at(crossings, section.index)

@@ -1,7 +1,7 @@
 // Works out what happened to the bags between each sensor and the next.
 part proofs/section
 
-import ./aims { Aim, Aims }
+import ./aims { Aim, Aims, aimed_at }
 import ./alignment {
   Alignment, Span, align, are_priced, goes_forward, left_before, is_path, pairings_in, uses_arrival,
   uses_departure,
@@ -248,6 +248,12 @@ pub inline fn Section.fault_outcome(
   findings: Findings,
   span: Span,
 ) -> Outcome? {
+  // An unmatched shadow is diverted or joined just if a transfer is aimed at it, and no other is.
+  claim (result == :diverted)
+    == (span.move is :vanish and @diverts_at(piece.start.departure + span.departure) > 0)
+  claim (result == :joined)
+    == (span.move is :appear and @feeds_at(piece.start.arrival + span.arrival) > 0)
+
   match span.move {
     :pair => none
     :merge => :merged
@@ -278,12 +284,11 @@ pub fn Section.is_unseen(self, aim: Aim) -> Bool {
       or @vanish_outcome(aim.spot) is :still_on_belt)
 }
 
-// If this departure doesn't arrive, one divert accounts for it and another is missed.
-pub spec fn Section.has_spare_divert(self, departure: Int) -> Bool {
-  @aims.list.count(
-    aim => aim.transfer.kind is :divert and aim.event is some(event) and event == departure
-  ) > 1
+pub spec fn Section.diverts_at(self, departure: Int) -> Int {
+  aimed_at(@aims.list, :divert, departure)
 }
+
+pub spec fn Section.feeds_at(self, arrival: Int) -> Int { aimed_at(@aims.list, :feed, arrival) }
 
 // Some arrival's shadow overlaps or touches the stretch of belt where this departure's was due,
 // once that's widened by the tolerance. All of a long shadow counts.

@@ -5,7 +5,7 @@ import parallel
 import ./alignment { Span, uses_departure }
 import ./incidents {
   Cell, Incident, Incidents, are_among, cell_after, cell_of, faults_stay, include_faults, link,
-  mark_hidden,
+  mark_losses,
 }
 import ./journey { Doubt, Identity, doubt_after }
 import ./pieces { by_section, cover_all }
@@ -109,7 +109,7 @@ pub spec fn Crossing.is_of(self, section: Section, pieces: [Piece]) -> Bool {
   section.remembers(first_cell)
     and @departures() == section.from.events.size
     and @arrivals() == section.to.events.size
-    and mark_hidden(@incidents, section)
+    and mark_losses(@incidents, section)
     and every piece in pieces {
       section.examine(piece) returns _
         and @has_faults(piece, section.examine(piece).alignment.spans)
@@ -132,7 +132,7 @@ fn Tracker.cross(edit self, section: Section, take found: Incidents) -> Crossing
   claim result.departures() == section.from.events.size
   claim result.arrivals() == section.to.events.size
   claim are_among((old found).entries, result.incidents)
-  claim if mark_hidden((old found).entries, section) { mark_hidden(result.incidents, section) }
+  claim if mark_losses((old found).entries, section) { mark_losses(result.incidents, section) }
 
   crowded = crowded_bits(found, section.to.events.size)
   var incidents = take found.entries, newcomers = List<Newcomer>()

@@ -193,7 +193,7 @@ proof fn still_fit(
 spec fn are_found_in(found: [Incidents], section: Section, pieces: [Piece]) -> Bool {
   section.remembers(first_cell) and found.size == pieces.size and every k in 0..pieces.size {
     link(found[k].entries, cell_of(pieces[k].start), cell_of(pieces[k].end))
-      and mark_hidden(found[k].entries, section)
+      and mark_losses(found[k].entries, section)
       and section.examine(pieces[k]) returns _
       and include_faults(found[k].entries, pieces[k], section.examine(pieces[k]).alignment.spans)
   }
@@ -210,7 +210,7 @@ proof fn is_of_section(
   require every k in 0..pieces.size { are_among(found[k].entries, joined) }
   require crossing.departures() == section.from.events.size
   require crossing.arrivals() == section.to.events.size
-  require mark_hidden(crossing.incidents, section)
+  require mark_losses(crossing.incidents, section)
   claim crossing.is_of(section, pieces)
 
   prove every k in 0..pieces.size {

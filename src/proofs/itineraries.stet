@@ -29,6 +29,10 @@ pub proof fn is_seated(crossings: [Crossing], bag: BagId, sensor: Int) {
     is_seated(crossings, bag, sensor - 1)
     before = bag.at(crossings, sensor - 1)
     if before.seat is some(seat) { route_arrives(crossings[sensor - 1], before, seat) }
+  } else if sensor > 0 and traveler.seat is some(seat) {
+    // A joined bag may be certain, but even the last seat in a newcomer's shadow is its own.
+    crossing = crossings[sensor - 1]
+    seat_is_filled(crossing, Seat { ..seat, rank: crossing.bags_arriving(seat.event) - 1 })
   }
 }
 

@@ -155,10 +155,11 @@ pub proof fn loss_is_carried(
 ) {
   require crossing.is_of(section, pieces), traveler.seat == seat, crossing.has_leaving(seat)
   require crossing.route(seat) is none
+  claim (crossing.carried(traveler).outcome == :diverted) == (section.diverts_at(seat.event) > 0)
   claim crossing.carried(traveler).doubt == doubt_after(
     traveler.doubt,
     :vanished,
     section.has_shadow_where_due(seat.event),
-    section.has_spare_divert(seat.event),
+    section.diverts_at(seat.event) > 1,
   )
 }
