@@ -1,7 +1,7 @@
 // Works out what happened to the bags between each sensor and the next.
 part proofs/section
 
-import ./aims { Aim, Aims, aimed_at }
+import ./aims { Aim, Aims, aimed_at, are_by_time }
 import ./alignment {
   Alignment, Span, align, are_priced, goes_forward, left_before, is_path, pairings_in, uses_arrival,
   uses_departure,
@@ -66,26 +66,36 @@ pub spec fn Section.is_section_of(
     and @tolerance == settings.tolerance.units
 }
 
+// It has just its own share of the transfers, in order, and each is aimed as it should be.
+pub spec fn Section.aims_all(self, transfers: [Transfer]) -> Bool {
+  opaque
+
+  is_permutation(
+    @aims.list.map(aim => aim.transfer),
+    transfers.filter(transfer => transfer.section == @index),
+  )
+    and are_by_time(@aims.list)
+    and every aim in @aims.list { aim.is_right(@from, @to, @tolerance) }
+}
+
 // Returns a section for each sensor but the last.
 pub fn sections_of(conveyor: Conveyor, settings: Settings) -> List<Section> {
   // Every report is made of sections, so none is begun for a log that lacks a restart.
   proved require have_quiet_stops(conveyor.sensors)
   claim result.size == conveyor.sensors.size - 1
   claim every s in 0..result.size { result[s].is_section_of(conveyor, s, settings) }
+  claim every s in 0..result.size { result[s].aims_all(conveyor.transfers else []) }
 
   sensors = conveyor.sensors
 
   // With no events, every spot on a belt is after the recording's end.
   start: Time = sensors.filter_map(sensor => sensor.events.start).min() else 0
   end: Time = sensors.filter_map(sensor => sensor.events.end()).max() else 0
-  var transfers = List.filled(sensors.size - 1, List<Transfer>())
-  if conveyor.transfers is some(all) {
-    for transfer in all { transfers[transfer.section].push(transfer) }
-  }
-
+  transfers = transfers_by_section(conveyor.transfers else [], sensors.size - 1)
   var sections = List<Section>()
   for index, to in sensors[1..] {
     invariant sections.size == index
+    invariant every s in 0..index { sections[s].aims_all(conveyor.transfers else []) }
 
     from = sensors[index]
     sections.push(Section {
@@ -103,6 +113,24 @@ pub fn sections_of(conveyor: Conveyor, settings: Settings) -> List<Section> {
   }
 
   sections
+}
+
+fn transfers_by_section(transfers: [Transfer], count: Size) -> List<List<Transfer>> {
+  claim result.size == count
+  claim every s in 0..count {
+    result[s] == transfers.filter(transfer => transfer.section == s)
+  }
+
+  var grouped = List.filled(count, List<Transfer>())
+  for _done, next in transfers {
+    invariant every s in 0..count {
+      grouped[s] == transfers[.._done].filter(transfer => transfer.section == s)
+    }
+
+    grouped[next.section].push(next)
+  }
+
+  grouped
 }
 
 // Returns the number of arrivals whose shadows' fronts and tails pass a test, which all the later

@@ -27,7 +27,7 @@ pub spec fn time_of_leaving(from: Sensor, to: Sensor, index: Int) -> Int {
 }
 
 // The reading of `to`'s odometer when the front of one of `sensor`'s shadows is due at `to`.
-spec fn front_at(sensor: Sensor, to: Sensor, index: Int) -> Int {
+pub spec fn front_at(sensor: Sensor, to: Sensor, index: Int) -> Int {
   require 0 <= index < sensor.events.size
 
   event = sensor.events.history[index]

@@ -15,10 +15,41 @@ pub fn judge(section: Section, pieces: [Piece]) -> List<Judged> {
 
   if section.aims.list.is_empty() { return [] }
 
-  // A shadow is open until the earliest of its transfers has accounted for it.
-  var open = Set.of(parallel.map(pieces, piece => unmatched_in(section, piece)).flatten())
+  judge_each(section, Set.of(parallel.map(pieces, piece => unmatched_in(section, piece)).flatten()))
+}
+
+// A transfer accounts for the one shadow that it's aimed at, if that's unmatched and no earlier
+// transfer was aimed at it.
+spec fn accounts(aims: [Aim], index: Int, unmatched: Set<Target>) -> Bool {
+  0 <= index < aims.size
+    and aims[index].target() is some(target)
+    and unmatched.has(target)
+    and every earlier in 0..index { aims[earlier].target() != target }
+}
+
+// At first, `open` has the unmatched shadows. Each is taken out as it's accounted for.
+fn judge_each(section: Section, take open: Set<Target>) -> List<Judged> {
+  spec aims = section.aims.list
+  spec unmatched = old open
+  claim result.size == aims.size
+  claim every k in 0..aims.size {
+    result[k].aim == aims[k]
+      and (result[k].verdict is :diverted | :joined) == accounts(aims, k, unmatched)
+  }
+
   var judged = List<Judged>()
-  for aim in section.aims.list {
+  for _done, aim in section.aims.list {
+    invariant judged.size == _done
+    invariant every target: Target {
+      open.has(target)
+        == (unmatched.has(target) and every k in 0.._done { aims[k].target() != target })
+    }
+
+    invariant every k in 0.._done {
+      judged[k].aim == aims[k]
+        and (judged[k].verdict is :diverted | :joined) == accounts(aims, k, unmatched)
+    }
+
     verdict: Verdict = if aim.target() is some(target) and open.swap_remove(target) {
       if target.kind is :divert { :diverted } else { :joined }
     } else if section.is_unseen(aim) {
