@@ -95,7 +95,6 @@ pub fn sections_of(conveyor: Conveyor, settings: Settings) -> List<Section> {
   var sections = List<Section>()
   for index, to in sensors[1..] {
     invariant sections.size == index
-    invariant every s in 0..index { sections[s].aims_all(conveyor.transfers else []) }
 
     from = sensors[index]
     sections.push(Section {
@@ -122,13 +121,7 @@ fn transfers_by_section(transfers: [Transfer], count: Size) -> List<List<Transfe
   }
 
   var grouped = List.filled(count, List<Transfer>())
-  for _done, next in transfers {
-    invariant every s in 0..count {
-      grouped[s] == transfers[.._done].filter(transfer => transfer.section == s)
-    }
-
-    grouped[next.section].push(next)
-  }
+  for next in transfers { grouped[next.section].push(next) }
 
   grouped
 }

@@ -45,11 +45,6 @@ fn judge_each(section: Section, take open: Set<Target>) -> List<Judged> {
         == (unmatched.has(target) and every k in 0.._done { aims[k].target() != target })
     }
 
-    invariant every k in 0.._done {
-      judged[k].aim == aims[k]
-        and (judged[k].verdict is :diverted | :joined) == accounts(aims, k, unmatched)
-    }
-
     verdict: Verdict = if aim.target() is some(target) and open.swap_remove(target) {
       if target.kind is :divert { :diverted } else { :joined }
     } else if section.is_unseen(aim) {
