@@ -29,6 +29,7 @@ speed is that of the belt that carries bags *to* it. A file with no rows still n
 | SENSORS | `sensor,position_m,speed_m_s` | The sensors, in the order that bags pass them |
 | EVENTS | `sensor,blocked_s,cleared_s` | Each time that a beam was blocked, in any order |
 | `--speeds FILE` | `sensor,time_s,speed_m_s` | Each stop or change of speed, in any order |
+| `--transfers FILE` | `kind,position_m,time_s` | Each planned `divert` or `feed`, in any order |
 
 - `--reach METERS` (5) is how far from where it's due a bag can be and still be recognized.
 - `--tolerance METERS` (0.3) is how far it can be without having slipped.
@@ -46,6 +47,8 @@ lost.
   bag arrived behind where it was due. A median that's far from zero suggests that a position or a
   speed in the input is wrong.
 - `--report entries` is each section's alignment, as CSV. Events are named by their line in EVENTS.
+- `--report transfers` is CSV with a row for each transfer, in the file's order. It needs
+  `--transfers`. `event_line` is the shadow that the transfer was aimed at, if any.
 - `--report journeys` is CSV with a row for each bag at each sensor. Once a bag is `uncertain` it
   stays so, and `doubt` gives the first reason:
 
@@ -53,14 +56,32 @@ lost.
 |-|-|
 | `merged` | It shared a shadow with another bag. |
 | `split` | Its shadow came apart. |
-| `crowded` | Its shadow may hide a bag: one that vanished was due there, or its length changed by more than the tolerance. Or the bag didn't arrive, and may be hidden in a shadow that was seen where it was due. |
-| `untracked` | It wasn't followed from the first sensor. |
+| `crowded` | Its shadow may hide a bag: one that didn't arrive was due there, or its length changed by more than the tolerance. Or the bag didn't arrive, and may be hidden in a shadow that was seen where it was due. |
+| `untracked` | It wasn't followed from the first sensor, or from a feed. |
+| `disturbed` | A missed transfer was aimed at its shadow. Any other doubt at that sensor comes first. |
 
 A shadow is where a bag was due if it overlaps or touches the stretch of belt from the bag's front to
 its tail, widened by the tolerance at both ends.
 
 `certain` means that none of those happened. It's still an inference from shadows: in the simulated
 day of test/busy_day.py, about one such journey in a thousand ends at another bag.
+
+## Diverts and side feeds
+A transfer says that at some time and place, strictly between two sensors, a `divert` should have
+taken a bag off the belt or a `feed` put one on. That point of the belt is its *spot*. A divert is
+*aimed* at the first sensor's nearest shadow to its spot, and a feed at the second's, if one is within
+the tolerance. NOTES.md has the exact rules.
+
+| Outcome | Meaning | In the ranking |
+|-|-|-|
+| `diverted`, `joined` | Its shadow is unmatched, and it's the earliest transfer that was aimed there. The entries and the journeys show this outcome too. | A passage |
+| `unseen` | It's aimed at nothing, and its bag could have passed a sensor outside the recording. | Nothing |
+| `missed` | Any other transfer. | A fault and a passage |
+
+With `--transfers`, the ranking has the columns `missed`, `diverted` and `joined` too.
+
+Transfers never change an alignment. So a bag that's fed into the gap that a diverted one left in the
+same section may be matched with it, and then both transfers are missed.
 
 ## How it aligns
 Times become millimeters of belt travel, so a logged stop or change of speed isn't a slip. Nor is a
@@ -98,6 +119,8 @@ On four cores of an AMD EPYC, with the file in the system's cache and the output
 | `journeys` | 0.25 s | 0.32 s | 123 MB |
 
 Other input can cost more:
+- With half a million transfers, each report takes 1.4 to 2 s and about 340 MB. Most of that goes on
+  measuring every shadow of each section that has any, so a few transfers can cost nearly as much.
 - A run takes about six times as long if the events have quotes, other columns than those above in
   that order, or names of over 16 bytes.
 - An event takes about 110 bytes if it's out of order, lasts over 4 s, or comes over 8 s or 127
@@ -138,7 +161,17 @@ Proved:
   that arrives is `crowded`, and which doubt it gets, is only tested.
 - **A bag that doesn't arrive is never certain if a shadow was seen where it was due,** whatever
   entry that shadow is in. It's then `crowded`, unless it has a doubt already. With no such shadow it
-  gains no doubt (`hidden_bags_are_in_doubt` in src/itineraries.stet).
+  gains no doubt, unless more than one divert was aimed at it, which makes it `disturbed`. It ends
+  `diverted` just if any was (`hidden_bags_are_in_doubt` in src/itineraries.stet). When a bag that
+  arrives or joins is `disturbed` is only tested.
+- **Each transfer is aimed at the nearest shadow that it can be,** or the earliest of those that tie,
+  or none if all are beyond the tolerance (`Aim.is_right` in src/aims.stet). Finding its section
+  from its position is only tested.
+- **An entry is `diverted` or `joined` just if it's unmatched and such a transfer is aimed at it**
+  (`fault_outcome` in src/section.stet), and a transfer is aimed at one shadow at most. Given the
+  unmatched shadows, the transfers report credits each to just the earliest transfer that's aimed at
+  it (src/verdicts.stet). Listing those shadows, telling `unseen` from `missed`, and the ranking's
+  three columns are only tested.
 - **No shadow is left out of the journeys,** and each bag is on one page of the report, with one
   step at each sensor until it's lost.
 - **No section is ranked below one where tracking goes wrong less often.** Each is ranked once, and
@@ -154,8 +187,9 @@ perhaps partway through a report:
 - The entries' costs add up to exactly the fill's total.
 
 So in any run that finishes, **a section's entries cost exactly what its plain table says**
-(`costs_are_the_plain_tables` in src/pieces.stet). That those checks pass is only tested. It rests on
-the moves being recorded and traced back rightly, and on the narrow fill's total not being too low.
+(`costs_are_the_plain_tables` in src/pieces.stet), and transfers have no part in that table. That
+those checks pass is only tested. It rests on the moves being recorded and traced back rightly, and
+on the narrow fill's total not being too low.
 
 Only tested:
 - Of several cheapest alignments, the one that's chosen is the one that a plain, full table gives
@@ -163,11 +197,14 @@ Only tested:
   sequences that include ties, and positions and totals that wrap in the vector lanes.
 - Each report is what a plain version prints (src/plain_reports.tests). That covers the lags and
   their median, the bags' numbers, how bags are parted at a split, and writing the rows.
+- Transfers change nothing in the entries but the outcomes of unmatched ones, and each diverted or
+  joined entry has its own row in the transfers report.
 - A journey's plain matches are the alignment's, so that it too goes forward in time.
 - Parsing the files, giving each row to its sensor, and the refusal of bad input. The quick reader
   agrees with the plain one (src/input.stet), and test/long_log.py takes the built program through
   several rounds.
-- On a line where nothing goes wrong, and belts queue behind each other, every bag matches exactly.
+- On a line where nothing goes wrong, and belts queue behind each other, every bag matches exactly,
+  and a transfer is aimed at the bag that was really at its place.
 - On a line that loses no bag, though bags close up and beams stick, none is certain to have gone.
 - In a simulated day of 50,000 bags with known faults, over 99.8% of the pairings are right, and the
   two worst sections are ranked first.
