@@ -1,9 +1,11 @@
 # Notes
 
 ## Open questions about the spec
-- **Is a joined bag one that arrives, for `crowded`'s 100 m limit?** It's taken to be, since it has a
-  shadow at the second sensor. So it starts `certain` if a lost bag was due only after the first
-  100 m of that shadow. The lost bag is `crowded` either way.
+- **Should a scanner clear the doubt of a bag that has been in a merge?** The scanners' ticket has
+  every bag drop its doubt there. But SPEC.md says that identities stay uncertain after a merge (rule
+  4), and the ticket doesn't mention that. So rule 4 is kept: where such a bag would be `certain`, it's
+  `uncertain` and `merged`. If a scanner should clear it, say whether that goes for bags that still
+  share a shadow there too.
 
 ## Rules that must always hold
 1. Every sensor event is used exactly once, in a match, a merge, a split or an unmatched entry, in
@@ -21,10 +23,13 @@
 10. Transfers never change an alignment or its cost.
 11. A run without `--transfers` pays nothing for them, in time or memory. With half a million, the
     month's log takes seconds at most.
+12. A scanner changes nothing but the journeys' `identity` and `doubt`, and those only from its own
+    sensor on.
+13. A run without `--scanner` pays nothing for scanners, in time or memory. With it, the month's
+    journeys take about as long.
 
 ## Other rules that a user would notice
-- Every merge is ambiguous, since two bags that touched may have changed places. Nothing makes an
-  identity certain again.
+- Every merge is ambiguous, since two bags that touched may have changed places.
 - A merge is of two shadows. A third bag in it is `vanished` and `crowded`. Three bags of 1.2 m all
   vanish, and their shadow appears as a new bag.
 - A bag has left a sensor when its tail has cleared the beam, or if it's over half as long as the
@@ -37,7 +42,8 @@
 - A run covers one line of sensors. So unless a transfer accounts for it, a bag that's diverted
   vanishes, and one that joins from a side belt appears.
 - In judging what's `crowded`, all of a shadow counts for a bag that doesn't arrive, and a diverted
-  bag is one of those. For a bag that arrives, only the first 100 m of each shadow count.
+  bag is one of those. For a bag that arrives, only the first 100 m of each shadow count. A bag that
+  joins, or is first seen at a scanner, is one that arrives.
 - The next belt carries a bag from when its front blocks a beam. But as its tail clears, its front
   is at most its length past the beam, times the ratio of their speeds if the next belt is the
   faster. There's no such limit if its own belt is stopped by then.
@@ -83,3 +89,14 @@
 - Each bag in the shadow that a missed transfer was aimed at is `disturbed`, from its row at the
   section's second sensor. Any other doubt that it has, or gets there, comes first. So a divert
   that's logged twice leaves its bag `diverted` and `disturbed`.
+
+### Scanners
+- A bag that's seen at a scanner drops the doubt that it brought. Its row there has any doubt that the
+  section raises, and each later row has the first since its last scanner.
+- A bag that has been in a merge does that too, but is `merged` in each row that would then have no
+  doubt. So two bags that merged, and part just before a scanner, are `split` there.
+- A bag that's `appeared` or `already_on_belt` at a scanner starts as a joined bag does. The back part
+  of a shadow that splits there is still `split`.
+- A bag that doesn't arrive at a scanner isn't read, so it drops nothing.
+- A scanner's name has to be spelled exactly as in SENSORS. The first that isn't there is named, and
+  only if nothing is wrong with the files, not even a missing restart.
