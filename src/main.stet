@@ -25,6 +25,7 @@ data Options {
   events: cli.File,           // CSV of sensor,blocked_s,cleared_s
   speeds: cli.File?,          // CSV of sensor,time_s,speed_m_s, for belts that change speed
   transfers: cli.File?,       // CSV of kind,position_m,time_s, for planned diverts and feeds
+  scanners: List<Text>,       // a sensor at which a label scanner stands
   report: Report = :ranking,  // what to print
   reach: Distance = 5,        // the farthest that a bag can slip and still be recognized
   tolerance: Distance = 0.3,  // the farthest that a bag can be off without having slipped
@@ -35,13 +36,14 @@ Options is cli.Cli {
   events as "EVENTS",
   speeds as "--speeds FILE",
   transfers as "--transfers FILE",
+  scanners as "--scanner NAME",
   report as "--report",
   reach as "--reach METERS",
   tolerance as "--tolerance METERS"
 }
 
 // The ways that a run can fail. Each one holds the message for the user.
-type Failure = bad_input(Text) | read_failed(Text) | write_failed(Text)
+type Failure = bad_input(Text) | bad_option(Text) | read_failed(Text) | write_failed(Text)
 
 fn refusal_of(error: InputError) -> Failure {
   :bad_input("in the {error.source} file, {error.message}")
@@ -125,7 +127,15 @@ fn Input.read(take self, options: Options) -> Conveyor {
   read_conveyor(@sensors, events, @speeds) catch e { fail refusal_of(e) }
 }
 
-// A missing restart is looked for last, once nothing else is wrong with the files.
+fn check_scanners(scanners: [Text], conveyor: Conveyor) {
+  names = Set.of(conveyor.sensors.map(sensor => sensor.name))
+  if scanners.first_where(scanner => not names.has(scanner)) is some(unknown) {
+    fail Failure.bad_option("--scanner: there's no sensor named \"{unknown}\"")
+  }
+}
+
+// A missing restart is looked for once nothing else is wrong with the files, and an unknown scanner
+// after that.
 fn Input.load(take self, options: Options) -> Conveyor {
   claim if succeeds {
     are_whole(result.sensors) and have_quiet_stops(result.sensors)
@@ -138,6 +148,8 @@ fn Input.load(take self, options: Options) -> Conveyor {
   }
 
   if find_busy_stop(conveyor.sensors) is some(stop) { fail Failure.bad_input(stop.message()) }
+
+  check_scanners(options.scanners, conveyor)
   conveyor
 }
 
@@ -149,7 +161,10 @@ fn Input.ranking(take self, options: Options, settings: Settings) -> Text {
       tally_while_reading(reader, (at, edit buffer) => @events.read_at(at, edit buffer), settings)
     })
 
-    if tallied is some((conveyor, tallies)) { return ranking_table(conveyor, tallies) }
+    if tallied is some((conveyor, tallies)) {
+      check_scanners(options.scanners, conveyor)
+      return ranking_table(conveyor, tallies)
+    }
   }
 
   conveyor = @load(options)
@@ -221,7 +236,7 @@ fn main() -> u8 {
   run(options) catch failure {
     return match failure {
       :bad_input(message) => report_error(1, message)
-      :read_failed(message) => report_error(2, message)
+      :bad_option(message) | :read_failed(message) => report_error(2, message)
       :write_failed(message) => report_error(3, message)
     }
   }

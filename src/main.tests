@@ -3,6 +3,7 @@ import tasks
 import server/scenarios { CommandResult, run_command, start_command, write_file }
 import ./printed { entries_text }
 import ./random_stops { stopping_line }
+import ./scenes { four_sensors }
 import ./units { Seconds }
 
 const example_sensors: Str = embed "../example/sensors.csv"
@@ -148,9 +149,9 @@ fn write_rows(sensors: Str, events: [Text], speeds: Str) {
   write_file("speeds", "sensor,time_s,speed_m_s\n" + speeds.replace(" ", "\n"))
 }
 
-fn reconcile(report: Str) -> CommandResult {
-  option = if report == "transfers" { "--transfers no_transfers" } else { "" }
-  run_command("sensors events --speeds speeds --report {report} {option}")
+fn reconcile(report: Str, options: Str = "") -> CommandResult {
+  needed = if report == "transfers" { "--transfers no_transfers" } else { "" }
+  run_command("sensors events --speeds speeds --report {report} {needed} {options}")
 }
 
 fn missing_restart(sensor: Str, began: Str) -> CommandResult {
@@ -326,6 +327,67 @@ test "a missing restart is reported after a bad transfer" with scenarios {
     write_rows("A,0,0 B,4,1", regular_events("A", 0, 1, 101), "")
     expect with_transfers("feed,4,1", report).stderr.contains("in the transfers file")
     expect with_transfers("feed,2,1", report) == missing_restart("A", "0.000")
+  })
+}
+
+fn unknown_scanner(name: Str) -> CommandResult {
+  CommandResult { exit_code: 2, stderr: "baggage: --scanner: there's no sensor named \"{name}\"\n" }
+}
+
+test "a scanner has to stand at a sensor" with scenarios {
+  // Events that are out of order take the ranking another way.
+  events = each("A,0,0.7", "A,5,5.7\nA,0,0.7")
+  report = each(Report.all).name
+  with_tool(() => {
+    write_rows("A,0,1 B,10,1", [events, "B,10,10.7"], "")
+    expect reconcile(report, "--scanner B --scanner Gate9") == unknown_scanner("Gate9")
+    expect reconcile(report, "--scanner b --scanner Gate9") == unknown_scanner("b")
+    expect reconcile(report, "--scanner A,B") == unknown_scanner("A,B")
+    expect reconcile(report, "--scanner=") == unknown_scanner("")
+  })
+}
+
+test "anything that's wrong with the files comes before an unknown scanner" with scenarios {
+  report = each(Report.all).name
+  with_tool(() => {
+    write_rows("A,0,0 B,4,1", regular_events("A", 0, 1, 101), "")
+    expect reconcile(report, "--scanner Gate9") == missing_restart("A", "0.000")
+
+    write_file(each("sensors", "events", "speeds"), "x\n")
+    expect reconcile(report).exit_code == 1
+    expect reconcile(report, "--scanner Gate9") == reconcile(report)
+  })
+}
+
+test "that goes for a bad transfer, and for a file that's missing" with scenarios {
+  report = each(Report.all).name
+  with_tool(() => {
+    write_rows(three_sensors, ["A,0,0.7"], "")
+    expect with_transfers("feed,10,15", "{report} --scanner Gate9").exit_code == 1
+    expect run_command("sensors events --transfers x --report {report} --scanner Gate9")
+      == CommandResult { exit_code: 2, stderr: "baggage: \"x\": no such file or folder\n" }
+  })
+}
+
+// Before B, one bag's shadow grows and another bag appears.
+const doubts_at_b = "A,0,0.7 A,8,8.5 A,24,24.8 B,10,10.7 B,18,18.9 B,26,26.6 B,34,34.8 C,20,20.7 "
+  + "C,28,28.9 C,36,36.6 C,44,44.8 D,30,30.7 D,38,38.9 D,46,46.6 D,54,54.8"
+
+test "scanners change no report but the journeys" with scenarios {
+  stdout = """
+    section  faults  passages  slipped  merged  split  vanished  appeared  median lag
+    A -> B   25.00%         4        0       0      0         0         1     0.000 m
+    B -> C    0.00%         4        0       0      0         0         0     0.000 m
+    C -> D    0.00%         4        0       0      0         0         0     0.000 m
+
+    """
+  with_tool(() => {
+    write_rows(four_sensors, [doubts_at_b.replace(" ", "\n")], "")
+    expect run_command("sensors events --scanner C") == CommandResult { stdout }
+    for report in ["ranking", "entries", "transfers"] {
+      expect with_transfers("divert,4,4.3 feed,5,21.3", "{report} --scanner C --scanner B")
+        == CommandResult { stdout: with_transfers("divert,4,4.3 feed,5,21.3", report).stdout }
+    }
   })
 }
 
