@@ -4,12 +4,14 @@ import ./belt { Belt }
 import ./event_log { Event, EventLog, in_order_from }
 import ./units { Distance, Meters, Time }
 
-// `belt` is the one that carries bags to this sensor.
+// `belt` is the one that carries bags to this sensor. If it `has_scanner`, their labels are read
+// here.
 pub type Sensor {
   pub name: Text,
   pub position: Distance,
   pub belt: Belt,
   pub readonly events: EventLog,
+  pub has_scanner: Bool = false,
 }
   // The events are in order, and don't overlap.
   claim in_order_from(@events.history, 0)

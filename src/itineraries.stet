@@ -33,9 +33,7 @@ pub spec fn BagId.is_seen_by(self, crossings: [Crossing], sensor: Int) -> Bool {
 pub spec fn BagId.at(self, crossings: [Crossing], sensor: Int) -> Traveler {
   decreases sensor
 
-  if not @is_seen_by(crossings, sensor) {
-    return Traveler { seat: none, outcome: none, doubt: none }
-  }
+  if not @is_seen_by(crossings, sensor) { return Traveler { seat: none } }
 
   if sensor > @sensor {
     return crossings[sensor - 1].carried(@at(crossings, sensor - 1))
@@ -48,16 +46,25 @@ pub spec fn BagId.is_in_shadow(self, crossings: [Crossing], sensor: Int, event: 
   @at(crossings, sensor).seat is some(seat) and seat.event == event
 }
 
-// Once a bag is in doubt, it keeps that same doubt to the end of its journey.
+// The bag is seen at this sensor, and a scanner stands there. One at the first sensor does nothing.
+pub spec fn BagId.is_scanned_at(self, crossings: [Crossing], sensor: Int) -> Bool {
+  0 < sensor <= crossings.size
+    and crossings[sensor - 1].ends_at_scanner
+    and @at(crossings, sensor).seat is not none
+}
+
+// Once a doubt is raised, the bag shows that same doubt until it's next scanned.
 pub proof fn doubt_is_kept(crossings: [Crossing], bag: BagId, sensor: Int, later: Int) {
-  require bag.at(crossings, sensor).doubt is not none, sensor <= later <= crossings.size
-  claim bag.at(crossings, later).doubt == bag.at(crossings, sensor).doubt
+  require bag.at(crossings, sensor).recent_doubt is not none, sensor <= later <= crossings.size
+  require every s in sensor + 1..=later { not bag.is_scanned_at(crossings, s) }
+  claim bag.at(crossings, later).recent_doubt == bag.at(crossings, sensor).recent_doubt
+  claim bag.at(crossings, later).doubt() == bag.at(crossings, sensor).doubt()
 
   if later > sensor { doubt_is_kept(crossings, bag, sensor, later - 1) }
 }
 
 // If a section's alignment has a merge, every bag in either of its two shadows goes into the merged
-// one, and is in doubt from there on.
+// one, and is in doubt from there on, whatever scanners it passes.
 pub proof fn merged_bags_are_in_doubt(
   crossings: [Crossing],
   section: Section,
@@ -76,9 +83,8 @@ pub proof fn merged_bags_are_in_doubt(
 
   claim bag.is_in_shadow(crossings, next, piece.start.arrival + span.arrival)
   claim bag.at(crossings, next).outcome == :merged
-  claim every later in next..=crossings.size { bag.at(crossings, later).doubt is not none } by {
-    // The merge raises a doubt, unless there's one already, and no later step drops it.
-    doubt_is_kept(crossings, bag, next, later)
+  claim every later in next..=crossings.size { bag.at(crossings, later).doubt() is not none } by {
+    merge_is_remembered(crossings, bag, next, later)
   }
 
   spans = section.examine(piece).alignment.spans
@@ -87,6 +93,7 @@ pub proof fn merged_bags_are_in_doubt(
 
 // A bag that doesn't arrive is never certain if a shadow was seen where it was due. If none was, it
 // gains no doubt, unless more than one divert was aimed at it. It ends diverted just if any was.
+// A scanner that it doesn't reach makes no difference.
 pub proof fn hidden_bags_are_in_doubt(
   crossings: [Crossing],
   section: Section,
@@ -100,14 +107,15 @@ pub proof fn hidden_bags_are_in_doubt(
   require crossings[section.index].is_of(section, pieces)
   require bag.is_in_shadow(crossings, section.index, event), bag.at(crossings, next).seat is none
 
-  spec (before, after) = (bag.at(crossings, section.index).doubt, bag.at(crossings, next).doubt)
-  claim if before is none and section.has_shadow_where_due(event) {
-    after == :crowded
-  } else if before is none and section.diverts_at(event) > 1 {
-    after == :disturbed
-  } else {
-    after == before
-  }
+  spec (before, after) = (bag.at(crossings, section.index), bag.at(crossings, next))
+  claim after.doubt()
+    == if before.recent_doubt is none and section.has_shadow_where_due(event) {
+      :crowded
+    } else if before.recent_doubt is none and section.diverts_at(event) > 1 {
+      :disturbed
+    } else {
+      before.doubt()
+    }
 
   claim (bag.at(crossings, next).outcome == :diverted) == (section.diverts_at(event) > 0)
 
@@ -128,7 +136,7 @@ pub proof fn bags_that_share_are_in_doubt(
 ) {
   require form_a_line(crossings), bag != other
   require bag.is_in_shadow(crossings, sensor, event), other.is_in_shadow(crossings, sensor, event)
-  claim bag.at(crossings, sensor).doubt is not none
+  claim bag.at(crossings, sensor).doubt() is not none
 
   is_seated(crossings, bag, sensor)
   is_seated(crossings, other, sensor)

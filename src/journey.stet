@@ -21,32 +21,42 @@ pub spec fn doubt_after(
   outcome: Outcome,
   is_crowded: Bool,
   is_disturbed: Bool,
+  is_scanned: Bool,
 ) -> Doubt? {
-  if doubt is not none { return doubt }
+  if doubt is not none and not is_scanned { return doubt }
   if is_crowded { return :crowded }
   if is_disturbed and doubt_from(outcome) is none { :disturbed } else { doubt_from(outcome) }
 }
 
-// The first doubt that a bag's journey has raised so far. Only `add_step` can change it.
-pub type Identity { pub readonly doubt: Doubt? }
+// `recent_doubt` is the first that a bag's journey has raised since its last scanner. Only
+// `add_step` can change it.
+pub type Identity { pub readonly recent_doubt: Doubt?, pub readonly has_merged: Bool }
 
-pub fn Identity.new() -> Identity { Identity { doubt: none } }
+pub fn Identity.new() -> Identity { Identity { recent_doubt: none, has_merged: false } }
 
+// The doubt to show. Not even a scanner makes a bag certain after a merge.
+pub inline fn Identity.doubt(self) -> Doubt? {
+  if @recent_doubt is none and @has_merged { :merged } else { @recent_doubt }
+}
+
+// A bag `is_scanned` if it's seen at a sensor that has a scanner.
 pub inline fn Identity.add_step(
   edit self,
   outcome: Outcome,
-  is_crowded: Bool = false,
-  is_disturbed: Bool = false,
+  is_crowded: Bool,
+  is_disturbed: Bool,
+  is_scanned: Bool,
 ) {
   // A bag that has been in a merge is never shown as certain again.
-  claim if outcome is :merged { @doubt is not none }
+  claim if outcome is :merged or old @has_merged { @has_merged and @doubt() is not none }
 
-  // Nor is any other doubt ever dropped.
-  claim if old @doubt is not none { @doubt == old @doubt }
+  // Only a scanner drops any other doubt.
+  claim if old @recent_doubt is not none and not is_scanned { @recent_doubt == old @recent_doubt }
 
-  if @doubt is none {
-    @doubt = if is_crowded { :crowded } else { doubt_from(outcome) }
+  if outcome is :merged { @has_merged = true }
+  if @recent_doubt is none or is_scanned {
+    @recent_doubt = if is_crowded { :crowded } else { doubt_from(outcome) }
   }
 
-  if is_disturbed and @doubt is none { @doubt = :disturbed }
+  if is_disturbed and @recent_doubt is none { @recent_doubt = :disturbed }
 }

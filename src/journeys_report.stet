@@ -115,7 +115,7 @@ type Step {
 // The step has the traveler's outcome and doubt, and the event whose shadow it's in.
 spec fn JourneysReport.shows(self, step: Step, traveler: Traveler, sensor: Int) -> Bool {
   outcome = if traveler.outcome is some(latest) { Int(latest) } else { Outcome.all.size }
-  doubt = if traveler.doubt is some(first) { Int(first) } else { Doubt.all.size }
+  doubt = if traveler.doubt() is some(first) { Int(first) } else { Doubt.all.size }
   0 <= sensor < @sensors.size
     and step.head == sensor * heads_per_sensor + outcome
     and step.tail == doubt
@@ -168,7 +168,7 @@ spec fn JourneysReport.has_reached(self, travelers: [Traveler], page: Page, sens
 
 inline fn Step.of(bag: Bag, sensor: Size) -> Step {
   outcome = if bag.outcome is some(latest) { Int(latest) } else { Outcome.all.size }
-  doubt = if bag.identity.doubt is some(first) { Int(first) } else { Doubt.all.size }
+  doubt = if bag.identity.doubt() is some(first) { Int(first) } else { Doubt.all.size }
   Step { head: u32(sensor * heads_per_sensor + outcome), tail: u8(doubt) }
 }
 

@@ -1,6 +1,6 @@
 import ./plain_reports { plain_journeys }
 import ./printed { journeys_text }
-import ./scenes { any_scene, any_transfer_scene, bunching, usual }
+import ./scenes { any_scene, any_transfer_scene, bunching, usual, with_scanners }
 
 test "the journeys are the plain ones" (seed: Int) {
   (conveyor, settings) = any_scene(seed)
@@ -14,5 +14,11 @@ test "so are those of bags that bunch up, or pass a stuck beam" (seed: Int) {
 
 test "so are those with transfers" (seed: Int) {
   (conveyor, settings) = any_transfer_scene(seed)
+  expect journeys_text(conveyor, settings) == plain_journeys(conveyor, settings)
+}
+
+test "so are those with scanners" (seed: Int, has_transfers: Bool) {
+  (unscanned, settings) = if has_transfers { any_transfer_scene(seed) } else { any_scene(seed) }
+  conveyor = with_scanners(unscanned, seed)
   expect journeys_text(conveyor, settings) == plain_journeys(conveyor, settings)
 }

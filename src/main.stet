@@ -150,6 +150,9 @@ fn Input.load(take self, options: Options) -> Conveyor {
   if find_busy_stop(conveyor.sensors) is some(stop) { fail Failure.bad_input(stop.message()) }
 
   check_scanners(options.scanners, conveyor)
+  scanners = Set.of(options.scanners)
+  for edit sensor in conveyor.sensors { sensor.has_scanner = scanners.has(sensor.name) }
+
   conveyor
 }
 

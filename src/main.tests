@@ -391,6 +391,125 @@ test "scanners change no report but the journeys" with scenarios {
   })
 }
 
+fn journeys(sensors: Str, events: Str, options: Str) -> CommandResult {
+  write_rows(sensors, [events.replace(" ", "\n")], "")
+  reconcile("journeys", options)
+}
+
+test "a bag drops its doubt at a scanner" with scenarios {
+  stdout = """
+    bag,sensor,outcome,line,blocked_s,cleared_s,identity,doubt
+    1,A,entered,2,0.000,0.700,certain,
+    1,B,matched,5,10.000,10.700,certain,
+    1,C,matched,9,20.000,20.700,certain,
+    1,D,matched,13,30.000,30.700,certain,
+    2,A,entered,3,8.000,8.500,certain,
+    2,B,matched,6,18.000,18.900,uncertain,crowded
+    2,C,matched,10,28.000,28.900,certain,
+    2,D,matched,14,38.000,38.900,certain,
+    3,A,entered,4,24.000,24.800,certain,
+    3,B,matched,8,34.000,34.800,certain,
+    3,C,matched,12,44.000,44.800,certain,
+    3,D,matched,16,54.000,54.800,certain,
+    4,B,appeared,7,26.000,26.600,uncertain,untracked
+    4,C,matched,11,36.000,36.600,certain,
+    4,D,matched,15,46.000,46.600,certain,
+
+    """
+  with_tool(() => {
+    expect journeys(four_sensors, doubts_at_b, "--scanner C") == CommandResult { stdout }
+  })
+}
+
+test "it shows a doubt from the section that ends there" with scenarios {
+  events = "A,0.000,0.700 A,8.000,8.700 A,24.000,24.800 B,10.000,10.700 B,18.000,19.200 "
+    + "B,26.000,26.600 B,34.000,34.800 C,20.000,20.700 C,28.000,28.500 C,28.600,29.200 "
+    + "C,36.000,37.000 C,44.000,44.800 D,30.000,30.700 D,38.000,38.500 D,38.600,39.200 "
+    + "D,46.000,47.000 D,54.000,54.800"
+  stdout = """
+    bag,sensor,outcome,line,blocked_s,cleared_s,identity,doubt
+    1,A,entered,2,0.000,0.700,certain,
+    1,B,matched,5,10.000,10.700,certain,
+    1,C,matched,9,20.000,20.700,certain,
+    1,D,matched,14,30.000,30.700,certain,
+    2,A,entered,3,8.000,8.700,certain,
+    2,B,matched,6,18.000,19.200,uncertain,crowded
+    2,C,split,10,28.000,28.500,uncertain,split
+    2,D,matched,15,38.000,38.500,uncertain,split
+    3,A,entered,4,24.000,24.800,certain,
+    3,B,matched,8,34.000,34.800,certain,
+    3,C,matched,13,44.000,44.800,certain,
+    3,D,matched,18,54.000,54.800,certain,
+    4,B,appeared,7,26.000,26.600,uncertain,untracked
+    4,C,matched,12,36.000,37.000,uncertain,crowded
+    4,D,matched,17,46.000,47.000,uncertain,crowded
+    5,C,split,11,28.600,29.200,uncertain,split
+    5,D,matched,16,38.600,39.200,uncertain,split
+
+    """
+  with_tool(() => {
+    expect journeys(four_sensors, events, "--scanner C") == CommandResult { stdout }
+  })
+}
+
+test "a bag that doesn't reach the scanner keeps its doubt" with scenarios {
+  events = "A,0.000,0.700 A,24.000,24.800 B,10.000,10.700 B,18.000,18.600 B,26.000,26.900 "
+    + "B,34.000,34.800 C,20.000,20.700 C,36.000,36.900 C,44.000,44.800 D,30.000,30.700 "
+    + "D,54.000,54.800"
+  stdout = """
+    bag,sensor,outcome,line,blocked_s,cleared_s,identity,doubt
+    1,A,entered,2,0.000,0.700,certain,
+    1,B,matched,4,10.000,10.700,certain,
+    1,C,matched,8,20.000,20.700,certain,
+    1,D,matched,11,30.000,30.700,certain,
+    2,A,entered,3,24.000,24.800,certain,
+    2,B,matched,7,34.000,34.800,certain,
+    2,C,matched,10,44.000,44.800,certain,
+    2,D,matched,12,54.000,54.800,certain,
+    3,B,appeared,5,18.000,18.600,uncertain,untracked
+    3,C,vanished,,,,uncertain,untracked
+    4,B,appeared,6,26.000,26.900,uncertain,untracked
+    4,C,matched,9,36.000,36.900,certain,
+    4,D,vanished,,,,certain,
+
+    """
+  with_tool(() => {
+    expect journeys(four_sensors, events, "--scanner C") == CommandResult { stdout }
+  })
+}
+
+test "scanners can be named in any order, or twice, or at the first sensor" with scenarios {
+  events = "A,0.000,0.700 A,16.000,16.900 B,10.000,10.700 B,18.000,18.600 B,26.000,26.900 "
+    + "C,20.000,20.700 C,28.000,28.600 C,36.000,36.900 D,30.000,30.700 D,38.000,39.000 "
+    + "D,46.000,46.900 E,40.000,40.700 E,48.000,49.000 E,56.000,56.900"
+  stdout = """
+    bag,sensor,outcome,line,blocked_s,cleared_s,identity,doubt
+    1,A,entered,2,0.000,0.700,certain,
+    1,B,matched,4,10.000,10.700,certain,
+    1,C,matched,7,20.000,20.700,certain,
+    1,D,matched,10,30.000,30.700,certain,
+    1,E,matched,13,40.000,40.700,uncertain,disturbed
+    2,A,entered,3,16.000,16.900,certain,
+    2,B,matched,6,26.000,26.900,uncertain,disturbed
+    2,C,matched,9,36.000,36.900,certain,
+    2,D,matched,12,46.000,46.900,certain,
+    2,E,matched,15,56.000,56.900,certain,
+    3,B,appeared,5,18.000,18.600,uncertain,untracked
+    3,C,matched,8,28.000,28.600,certain,
+    3,D,matched,11,38.000,39.000,uncertain,crowded
+    3,E,matched,14,48.000,49.000,certain,
+
+    """
+  with_tool(() => {
+    write_file("transfers", "kind,position_m,time_s\ndivert,4.000,20.400\ndivert,34.000,34.300\n")
+    expect journeys(
+      "{four_sensors} E,40,1",
+      events,
+      "--transfers transfers --scanner E --scanner C --scanner A --scanner C",
+    ) == CommandResult { stdout }
+  })
+}
+
 test "a reader that goes away ends the tool with 141" with scenarios {
   with_tool(() => {
     process = start_command("sensors events")

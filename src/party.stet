@@ -45,20 +45,40 @@ spec fn route_through(incident: Incident, seat: Seat) -> Seat? {
 }
 
 // One bag at one sensor, as claims describe it. It has no seat once it has failed to arrive.
-pub spec data Traveler { seat: Seat?, outcome: Outcome?, doubt: Doubt? }
+// `recent_doubt` is its first since its last scanner.
+pub spec data Traveler {
+  seat: Seat?,
+  outcome: Outcome? = none,
+  recent_doubt: Doubt? = none,
+  has_merged: Bool = false,
+}
+
+// The doubt that its row shows.
+pub spec fn Traveler.doubt(self) -> Doubt? {
+  if @recent_doubt is not none { return @recent_doubt }
+  if @has_merged { :merged } else { none }
+}
 
 // The same bag at the next sensor.
 pub spec fn Crossing.carried(self, traveler: Traveler) -> Traveler {
   opaque
 
   claim result.seat == if traveler.seat is some(seat) { @route(seat) } else { none }
-  claim traveler.doubt is none or result.doubt == traveler.doubt
+  claim if traveler.has_merged { result.has_merged }
+  claim if traveler.recent_doubt is not none and (result.seat is none or not @ends_at_scanner) {
+    result.recent_doubt == traveler.recent_doubt
+  }
 
   seat = traveler.seat else return traveler
-  @carried_through(@incidents[@incident_from(seat.event)], seat, traveler.doubt)
+  @carried_through(@incidents[@incident_from(seat.event)], seat, traveler)
 }
 
-spec fn Crossing.carried_through(self, incident: Incident, seat: Seat, doubt: Doubt?) -> Traveler {
+spec fn Crossing.carried_through(
+  self,
+  incident: Incident,
+  seat: Seat,
+  before: Traveler,
+) -> Traveler {
   is_plain = seat.event < incident.departure
   outcome = if is_plain { Outcome.matched } else { incident.outcome }
   arrival = route_through(incident, seat)
@@ -69,7 +89,13 @@ spec fn Crossing.carried_through(self, incident: Incident, seat: Seat, doubt: Do
   }
 
   is_disturbed = not is_plain and incident.is_disturbed
-  Traveler { seat: arrival, outcome, doubt: doubt_after(doubt, outcome, is_crowded, is_disturbed) }
+  is_scanned = @ends_at_scanner and arrival is not none
+  Traveler {
+    seat: arrival,
+    outcome,
+    recent_doubt: doubt_after(before.recent_doubt, outcome, is_crowded, is_disturbed, is_scanned),
+    has_merged: before.has_merged or outcome is :merged,
+  }
 }
 
 // Those that have seats are listed from the front to the back.
@@ -98,15 +124,13 @@ pub type Party {
   claim every n in 0..@travelers.size { @travelers[n].seat is none or has_number(@bags, n) }
 
 // A bag in one of the shadows of the line's first sensor.
-pub spec fn entrant(event: Int) -> Traveler {
-  Traveler { seat: Seat { event, rank: 0 }, outcome: none, doubt: none }
-}
+pub spec fn entrant(event: Int) -> Traveler { Traveler { seat: Seat { event, rank: 0 } } }
 
 pub spec fn Newcomer.traveler(self) -> Traveler {
   Traveler {
     seat: Seat { event: @event, rank: 0 },
     outcome: @outcome,
-    doubt: doubt_after(none, @outcome, @is_crowded, @is_disturbed),
+    recent_doubt: doubt_after(none, @outcome, @is_crowded, @is_disturbed, false),
   }
 }
 
@@ -131,7 +155,7 @@ pub fn Party.of(newcomers: [Newcomer]) -> Party {
   spec travelers = newcomers.map(newcomer => newcomer.traveler())
   for n, newcomer in newcomers {
     bags[n] = Bag { number: u32(n) }
-    bags[n].add_step(newcomer.outcome, newcomer.is_crowded, newcomer.is_disturbed)
+    bags[n].add_step(newcomer.outcome, newcomer.is_crowded, newcomer.is_disturbed, false)
   }
 
   Party {
@@ -151,7 +175,8 @@ pub data Bag {
 
 pub spec fn Bag.is_like(self, event: Int, traveler: Traveler) -> Bool {
   @outcome == traveler.outcome
-    and @identity.doubt == traveler.doubt
+    and @identity.recent_doubt == traveler.recent_doubt
+    and @identity.has_merged == traveler.has_merged
     and (traveler.seat is none or traveler.seat == Seat { event, rank: @seat })
 }
 
@@ -244,7 +269,7 @@ inline fn Crossing.move_each(self, edit bags: [Bag], edit events: [u32]) -> List
 
       prove start <= departures[done]
       events[done] = events[done] +% shift
-      bags[done].add_step(:matched, @is_crowded(events[done]))
+      bags[done].add_step(:matched, @is_crowded(events[done]), false, @ends_at_scanner)
       done += 1
     }
   }
@@ -264,7 +289,8 @@ inline fn Crossing.go_through(self, incident: Incident, departure: u32, edit bag
     :merge | :split | :appear => false
   }
 
-  bag.add_step(incident.outcome, is_crowded, incident.is_disturbed)
+  is_scanned = @ends_at_scanner and incident.move is not :vanish
+  bag.add_step(incident.outcome, is_crowded, incident.is_disturbed, is_scanned)
   if incident.move is :merge and departure > incident.departure { bag.seat += incident.front_seats }
   if incident.move is :split and bag.seat >= incident.front_seats {
     bag.seat -= incident.front_seats
@@ -289,11 +315,12 @@ spec fn Crossing.has_crowded_bit(self, arrival: Int) -> Bool {
 pub inline fn Bag.add_step(
   edit self,
   outcome: Outcome,
-  is_crowded: Bool = false,
-  is_disturbed: Bool = false,
+  is_crowded: Bool,
+  is_disturbed: Bool,
+  is_scanned: Bool,
 ) {
   @outcome = outcome
-  @identity.add_step(outcome, is_crowded, is_disturbed)
+  @identity.add_step(outcome, is_crowded, is_disturbed, is_scanned)
 }
 
 // `lost` has, in order, those of the bags whose travelers have no seats.

@@ -265,7 +265,7 @@ pub fn plain_entries(conveyor: Conveyor, settings: Settings) -> Text {
   text
 }
 
-type Journey { rows: Text = "", doubt: Text = "" }
+type Journey { rows: Text = "", doubt: Text = "", has_merged: Bool = false }
 
 // A bag in a shadow. `length` is from the last time that it had a shadow to itself.
 type Rider { bag: Size, length: Int }
@@ -275,10 +275,13 @@ type Tracker { journeys: List<Journey> = [], riders: List<List<Rider>> = [] }
 
 fn Tracker.add_row(edit self, bag: Size, sensor: Sensor, outcome: Str, event: Event?, doubt: Str) {
   edit journey = @journeys[bag]
+  if sensor.has_scanner and event is not none { journey.doubt = "" }
   if journey.doubt.is_empty() { journey.doubt = doubt }
+  if outcome == "merged" { journey.has_merged = true }
+  shown = if journey.doubt.is_empty() and journey.has_merged { "merged" } else { journey.doubt[..] }
   cells = if event is some(seen) { "{seen.line},{seen.blocked},{seen.cleared}" } else { ",," }
-  identity = if journey.doubt.is_empty() { "certain" } else { "uncertain" }
-  journey.rows.add("{bag + 1},{sensor.name},{outcome},{cells},{identity},{journey.doubt}\n")
+  identity = if shown.is_empty() { "certain" } else { "uncertain" }
+  journey.rows.add("{bag + 1},{sensor.name},{outcome},{cells},{identity},{shown}\n")
 }
 
 fn Tracker.carry(edit self, bags: [Rider], sensor: Sensor, outcome: Str, event: Event, doubt: Str) {

@@ -28,6 +28,14 @@ fn add_transfers(edit conveyor: Conveyor, rows: Str) {
     read_transfers("kind,position_m,time_s\n" + rows.replace(" ", "\n"), conveyor.sensors)
 }
 
+// Puts a scanner at about half of the sensors.
+pub fn with_scanners(take conveyor: Conveyor, seed: Int) -> Conveyor {
+  var rng = random.new(seed ^ 2)
+  for edit sensor in conveyor.sensors { sensor.has_scanner = rng.chance(0.5) }
+
+  conveyor
+}
+
 // The sensors see unrelated shadows, on belts that stop and start, so that anything can happen.
 pub fn chaos(seed: Int) -> Conveyor {
   var rng = random.new(seed), position = 0

@@ -30,6 +30,7 @@ pub type Crossing {
   incidents: List<Incident>,
   crowded: List<u64>,
   pub readonly newcomers: List<Newcomer>,
+  pub readonly ends_at_scanner: Bool,
   leaving: ProofOnly<List<Riders>>,
   arriving: ProofOnly<List<Riders>>,
 }
@@ -104,11 +105,12 @@ pub fn track(sections: [Section], pieces: [List<Piece>]) -> List<Crossing> {
 }
 
 // It spans all of the section's events, has every fault in the alignments of these pieces, and
-// knows which of its lost bags are hidden.
+// knows which of its lost bags are hidden, and whether the others are scanned.
 pub spec fn Crossing.is_of(self, section: Section, pieces: [Piece]) -> Bool {
   section.remembers(first_cell)
     and @departures() == section.from.events.size
     and @arrivals() == section.to.events.size
+    and @ends_at_scanner == section.to.has_scanner
     and mark_losses(@incidents, section)
     and every piece in pieces {
       section.examine(piece) returns _
@@ -131,6 +133,7 @@ fn Tracker.cross(edit self, section: Section, take found: Incidents) -> Crossing
   claim result.leaving == old @shared and result.arriving == @shared and are_sorted(@shared)
   claim result.departures() == section.from.events.size
   claim result.arrivals() == section.to.events.size
+  claim result.ends_at_scanner == section.to.has_scanner
   claim are_among((old found).entries, result.incidents)
   claim if mark_losses((old found).entries, section) { mark_losses(result.incidents, section) }
 
@@ -169,6 +172,7 @@ fn Tracker.cross(edit self, section: Section, take found: Incidents) -> Crossing
     incidents,
     crowded,
     newcomers,
+    ends_at_scanner: section.to.has_scanner,
     leaving: proof_only(leaving),
     arriving: proof_only(@shared),
   }

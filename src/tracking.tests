@@ -1,7 +1,9 @@
 import ./conveyor { Conveyor }
 import ./journey { Doubt }
 import ./printed { cells_of, journeys_text }
-import ./scenes { bunching, chaos, four_sensors, scene, two_sensors, usual }
+import ./scenes {
+  any_transfer_scene, bunching, chaos, four_sensors, scene, two_sensors, usual, with_scanners,
+}
 
 // `event` is an index among the sensor's events, or none if the bag didn't arrive.
 type Step { event: Int?, doubt: Doubt? }
@@ -219,8 +221,11 @@ test "a bag that two diverts were aimed at is in doubt, whatever becomes of it" 
 }
 
 test "on a line that loses no bag, none is certain to have gone" (seed: Int) {
-  rows = cells_of(journeys_text(bunching(seed, 200), usual))
-  expect rows.filter(cells => cells[3].is_empty() and cells[6] == "certain") == []
+  line = bunching(seed, 200)
+  for conveyor in [line, with_scanners(line, seed)] {
+    rows = cells_of(journeys_text(conveyor, usual))
+    expect rows.filter(cells => cells[3].is_empty() and cells[6] == "certain") == []
+  }
 }
 
 test "a shadow that grows or shrinks may have gained or lost a bag" {
@@ -273,5 +278,59 @@ test "journeys cover every shadow, go forward in time, and doubt every shared sh
     for doubts in events {
       expect doubts.size == 1 or (doubts.size > 1 and not doubts.has(false))
     }
+  }
+}
+
+// Writes each journey as its doubts, with "-" for none. Each letter of `scanners` names a sensor.
+fn doubts_with(scanners: Str, events: Str) -> List<Text> {
+  var conveyor = scene("{four_sensors} E,40,1", events)
+  for edit sensor in conveyor.sensors { sensor.has_scanner = scanners.contains(sensor.name) }
+
+  journeys_of(conveyor).map(journey => {
+    journey.steps.map(step => Text(step.doubt?.name else "-")).join(" ")
+  })
+}
+
+test "no scanner makes a bag certain after a merge, but a later doubt shows" {
+  // Two bags share a shadow at B and C. The first one's shadow then grows before E.
+  events = "A,0,0.7 A,1,1.5 B,10,11.2 C,20,21.2 D,30,30.7 D,31,31.5 E,39.6,40.7 E,41,41.5"
+  expect doubts_with("B", events) == List.filled(2, Text("- merged merged merged merged"))
+  expect doubts_with("C", events) == List.filled(2, Text("- merged merged split split"))
+  expect doubts_with("D", events) == List.filled(2, Text("- merged merged split split"))
+  expect doubts_with("DE", events)
+    == ["- merged merged split crowded", "- merged merged split merged"]
+}
+
+test "that goes for a merge that an earlier doubt hid" {
+  events = "A,0,0.3 B,10,10.7 B,11,11.5 C,20,21.2 D,30,31.2 E,40,41.2"
+  expect doubts_with("", events)
+    == ["- crowded crowded crowded crowded", "untracked untracked untracked untracked"]
+  expect doubts_with("D", events)
+    == ["- crowded crowded merged merged", "untracked untracked merged merged"]
+}
+
+test "a bag whose shadow only split is certain again at a scanner" {
+  events = "A,0,1.2 B,10,10.7 B,11,11.5 C,20,20.7 C,21,21.5 D,30,30.7 D,31,31.5"
+  expect doubts_with("C", events) == ["- split - - -", "split - - -"]
+}
+
+test "a scanner changes only doubts, from its own sensor on, and never hides a merge" (seed: Int) {
+  (unscanned, settings) = any_transfer_scene(seed)
+  var conveyor = with_scanners(unscanned, seed)
+  before = cells_of(journeys_text(conveyor, settings))
+
+  // One scanner is added or taken away.
+  place = seed.floor_mod(conveyor.sensors.size)
+  conveyor.sensors[place].has_scanner = not conveyor.sensors[place].has_scanner
+  after = cells_of(journeys_text(conveyor, settings))
+  expect after.map(cells => cells[..6].list()) == before.map(cells => cells[..6].list())
+
+  var merged_bags = Set<Text>()
+  for at, cells in after {
+    is_upstream = conveyor.sensors[..place].any(sensor => sensor.name == cells[1])
+    is_unread = cells[1] == conveyor.sensors[place].name and cells[3].is_empty()
+    if place == 0 or is_upstream or is_unread { expect cells == before[at] }
+    if cells[2] == "merged" { _ = merged_bags.add(cells[0]) }
+    if merged_bags.has(cells[0]) { expect cells[6] == "uncertain" }
   }
 }

@@ -210,6 +210,7 @@ proof fn is_of_section(
   require every k in 0..pieces.size { are_among(found[k].entries, joined) }
   require crossing.departures() == section.from.events.size
   require crossing.arrivals() == section.to.events.size
+  require crossing.ends_at_scanner == section.to.has_scanner
   require mark_losses(crossing.incidents, section)
   claim crossing.is_of(section, pieces)
 

@@ -12,7 +12,8 @@ spec fn is_seat(crossings: [Crossing], sensor: Int, seat: Seat) -> Bool {
     and 0 <= seat.rank < bags_at(crossings, sensor, seat.event)
 }
 
-// A bag's seat is a real one, which it's in doubt if it shares, and a newcomer's only if it's new.
+// A bag's seat is a real one, which it shares only after a merge, and a newcomer's only if it's
+// new.
 pub proof fn is_seated(crossings: [Crossing], bag: BagId, sensor: Int) {
   require form_a_line(crossings)
   decreases sensor
@@ -21,7 +22,7 @@ pub proof fn is_seated(crossings: [Crossing], bag: BagId, sensor: Int) {
   claim if traveler.seat is some(seat) {
     is_seat(crossings, sensor, seat)
       and (sensor == crossings.size or crossings[sensor].has_leaving(seat))
-      and (bags_at(crossings, sensor, seat.event) == 1 or traveler.doubt is not none)
+      and (bags_at(crossings, sensor, seat.event) == 1 or traveler.has_merged)
       and (sensor == 0 or crossings[sensor - 1].has_newcomer(seat.event) == (bag.sensor == sensor))
   }
 
@@ -34,6 +35,13 @@ pub proof fn is_seated(crossings: [Crossing], bag: BagId, sensor: Int) {
     crossing = crossings[sensor - 1]
     seat_is_filled(crossing, Seat { ..seat, rank: crossing.bags_arriving(seat.event) - 1 })
   }
+}
+
+proof fn merge_is_remembered(crossings: [Crossing], bag: BagId, sensor: Int, later: Int) {
+  require bag.at(crossings, sensor).has_merged, sensor <= later <= crossings.size
+  claim bag.at(crossings, later).has_merged
+
+  if later > sensor { merge_is_remembered(crossings, bag, sensor, later - 1) }
 }
 
 // Bags that were first seen at the same sensor never overtake each other.

@@ -7,16 +7,19 @@ spec fn are_numbered_in_order(bags: [Bag]) -> Bool {
   }
 }
 
-spec fn Crossing.moved(self, bag: Bag, event: Int) -> Traveler {
-  @carried(Traveler {
-    seat: Seat { event, rank: bag.seat },
-    outcome: bag.outcome,
-    doubt: bag.identity.doubt,
-  })
+spec fn Bag.traveler(self, event: Int) -> Traveler {
+  Traveler {
+    seat: Seat { event, rank: @seat },
+    outcome: @outcome,
+    recent_doubt: @identity.recent_doubt,
+    has_merged: @identity.has_merged,
+  }
 }
 
+spec fn Crossing.moved(self, bag: Bag, event: Int) -> Traveler { @carried(bag.traveler(event)) }
+
 spec fn Crossing.moved_through(self, incident: Incident, bag: Bag, event: Int) -> Traveler {
-  @carried_through(incident, Seat { event, rank: bag.seat }, bag.identity.doubt)
+  @carried_through(incident, Seat { event, rank: bag.seat }, bag.traveler(event))
 }
 
 proof fn is_moved_through(crossing: Crossing, k: Int, bag: Bag, event: Int) {

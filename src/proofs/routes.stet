@@ -53,7 +53,7 @@ pub proof fn route_arrives(crossing: Crossing, traveler: Traveler, seat: Seat) {
       and not crossing.has_newcomer(to.event)
       and (crossing.bags_arriving(to.event) == 1
         or crossing.bags_leaving(seat.event) > 1
-        or crossing.carried(traveler).doubt is not none)
+        or crossing.carried(traveler).has_merged)
   }
 
   incident_fits(crossing, crossing.incident_from(seat.event))
@@ -131,7 +131,7 @@ pub proof fn merge_is_carried(
   require traveler.seat is some(seat) and uses_departure(span, seat.event - piece.start.departure)
 
   spec after = crossing.carried(traveler)
-  claim after.outcome == :merged and after.doubt is not none
+  claim after.outcome == :merged and after.has_merged
   claim after.seat is some(seat) and seat.event == piece.start.arrival + span.arrival
 
   (departure, arrival) =
@@ -156,10 +156,11 @@ pub proof fn loss_is_carried(
   require crossing.is_of(section, pieces), traveler.seat == seat, crossing.has_leaving(seat)
   require crossing.route(seat) is none
   claim (crossing.carried(traveler).outcome == :diverted) == (section.diverts_at(seat.event) > 0)
-  claim crossing.carried(traveler).doubt == doubt_after(
-    traveler.doubt,
+  claim crossing.carried(traveler).recent_doubt == doubt_after(
+    traveler.recent_doubt,
     :vanished,
     section.has_shadow_where_due(seat.event),
     section.diverts_at(seat.event) > 1,
+    false,
   )
 }
