@@ -39,7 +39,10 @@ pub spec fn BagId.at(self, crossings: [Crossing], sensor: Int) -> Traveler {
     return crossings[sensor - 1].carried(@at(crossings, sensor - 1))
   }
 
-  if sensor == 0 { entrant(@item) } else { crossings[sensor - 1].newcomers[@item].traveler() }
+  if sensor == 0 { return entrant(@item) }
+
+  crossing = crossings[sensor - 1]
+  crossing.newcomers[@item].traveler(crossing.ends_at_scanner)
 }
 
 pub spec fn BagId.is_in_shadow(self, crossings: [Crossing], sensor: Int, event: Int) -> Bool {

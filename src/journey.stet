@@ -6,14 +6,15 @@ pub type Doubt =
   | merged     // it has shared a shadow with another bag
   | split      // its shadow came apart
   | crowded    // its shadow may hide another bag, or it may be hidden in another's
-  | untracked  // it wasn't followed from the first sensor, or from a feed
+  | untracked  // it wasn't followed from the first sensor, a feed or a scanner
   | disturbed  // a missed transfer was aimed at its shadow
 
-table doubt_from(outcome: Outcome) -> Doubt? {
-  :merged                       => :merged
-  :split                        => :split
-  :appeared or :already_on_belt => :untracked
-  :matched or :slipped or :vanished or :still_on_belt or :diverted or :joined => none
+table doubt_from(outcome: Outcome, is_scanned: Bool) -> Doubt? {
+  :merged                       | _     => :merged
+  :split                        | _     => :split
+  :appeared or :already_on_belt | false => :untracked
+  :appeared or :already_on_belt | true  => none
+  :matched or :slipped or :vanished or :still_on_belt or :diverted or :joined | _ => none
 }
 
 pub spec fn doubt_after(
@@ -24,8 +25,9 @@ pub spec fn doubt_after(
   is_scanned: Bool,
 ) -> Doubt? {
   if doubt is not none and not is_scanned { return doubt }
+  if doubt_from(outcome, is_scanned) is some(own) { return own }
   if is_crowded { return :crowded }
-  if is_disturbed and doubt_from(outcome) is none { :disturbed } else { doubt_from(outcome) }
+  if is_disturbed { :disturbed } else { none }
 }
 
 // `recent_doubt` is the first that a bag's journey has raised since its last scanner. Only
@@ -54,9 +56,7 @@ pub inline fn Identity.add_step(
   claim if old @recent_doubt is not none and not is_scanned { @recent_doubt == old @recent_doubt }
 
   if outcome is :merged { @has_merged = true }
-  if @recent_doubt is none or is_scanned {
-    @recent_doubt = if is_crowded { :crowded } else { doubt_from(outcome) }
-  }
-
+  if @recent_doubt is none or is_scanned { @recent_doubt = doubt_from(outcome, is_scanned) }
+  if is_crowded and @recent_doubt is none { @recent_doubt = :crowded }
   if is_disturbed and @recent_doubt is none { @recent_doubt = :disturbed }
 }

@@ -177,7 +177,9 @@ fn JourneysReport.party(self, page: Page) -> Party {
   claim @has_reached(result.travelers, page, page.sensor)
 
   if page.sensor == 0 { return Party.entering(page.first, page.end) }
-  Party.of(@crossings[page.sensor - 1].newcomers[page.first..page.end])
+
+  crossing = @crossings[page.sensor - 1]
+  Party.of(crossing.newcomers[page.first..page.end], crossing.ends_at_scanner)
 }
 
 // Returns room for a step at each sensor from the page's on, for each of its bags in turn. The bags

@@ -452,6 +452,33 @@ test "it shows a doubt from the section that ends there" with scenarios {
   })
 }
 
+test "a bag that's first seen at a scanner starts as a joined one does" with scenarios {
+  events = "A,0.000,0.700 A,16.000,16.400 A,24.000,24.800 B,6.000,6.500 B,10.000,10.700 "
+    + "B,18.000,18.600 B,26.500,28.100 B,34.000,34.800 C,16.000,16.500 C,20.000,20.700 "
+    + "C,28.000,28.600 C,36.500,38.100 C,44.000,44.800"
+  stdout = """
+    bag,sensor,outcome,line,blocked_s,cleared_s,identity,doubt
+    1,A,entered,2,0.000,0.700,certain,
+    1,B,matched,6,10.000,10.700,certain,
+    1,C,matched,11,20.000,20.700,certain,
+    2,A,entered,3,16.000,16.400,certain,
+    2,B,vanished,,,,uncertain,crowded
+    3,A,entered,4,24.000,24.800,certain,
+    3,B,matched,9,34.000,34.800,certain,
+    3,C,matched,14,44.000,44.800,certain,
+    4,B,already_on_belt,5,6.000,6.500,certain,
+    4,C,matched,10,16.000,16.500,certain,
+    5,B,appeared,7,18.000,18.600,certain,
+    5,C,matched,12,28.000,28.600,certain,
+    6,B,appeared,8,26.500,28.100,uncertain,crowded
+    6,C,matched,13,36.500,38.100,uncertain,crowded
+
+    """
+  with_tool(() => {
+    expect journeys(three_sensors, events, "--scanner B") == CommandResult { stdout }
+  })
+}
+
 test "a bag that doesn't reach the scanner keeps its doubt" with scenarios {
   events = "A,0.000,0.700 A,24.000,24.800 B,10.000,10.700 B,18.000,18.600 B,26.000,26.900 "
     + "B,34.000,34.800 C,20.000,20.700 C,36.000,36.900 C,44.000,44.800 D,30.000,30.700 "

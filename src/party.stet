@@ -126,11 +126,11 @@ pub type Party {
 // A bag in one of the shadows of the line's first sensor.
 pub spec fn entrant(event: Int) -> Traveler { Traveler { seat: Seat { event, rank: 0 } } }
 
-pub spec fn Newcomer.traveler(self) -> Traveler {
+pub spec fn Newcomer.traveler(self, is_scanned: Bool) -> Traveler {
   Traveler {
     seat: Seat { event: @event, rank: 0 },
     outcome: @outcome,
-    recent_doubt: doubt_after(none, @outcome, @is_crowded, @is_disturbed, false),
+    recent_doubt: doubt_after(none, @outcome, @is_crowded, @is_disturbed, is_scanned),
   }
 }
 
@@ -148,14 +148,14 @@ pub fn Party.entering(first: Size, end: Size) -> Party {
   Party { bags, events, travelers: proof_only(travelers) }
 }
 
-pub fn Party.of(newcomers: [Newcomer]) -> Party {
-  claim result.travelers == newcomers.map(newcomer => newcomer.traveler())
+pub fn Party.of(newcomers: [Newcomer], is_scanned: Bool) -> Party {
+  claim result.travelers == newcomers.map(newcomer => newcomer.traveler(is_scanned))
 
   var bags = List.filled(newcomers.size, Bag { number: 0 })
-  spec travelers = newcomers.map(newcomer => newcomer.traveler())
+  spec travelers = newcomers.map(newcomer => newcomer.traveler(is_scanned))
   for n, newcomer in newcomers {
     bags[n] = Bag { number: u32(n) }
-    bags[n].add_step(newcomer.outcome, newcomer.is_crowded, newcomer.is_disturbed, false)
+    bags[n].add_step(newcomer.outcome, newcomer.is_crowded, newcomer.is_disturbed, is_scanned)
   }
 
   Party {

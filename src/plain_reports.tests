@@ -194,7 +194,7 @@ fn findings_of(conveyor: Conveyor, section: Int, settings: Settings) -> List<Fin
 
     if entry.departures == 0 {
       outcome = if arrival.position < earliest_front { "already_on_belt" } else { "appeared" }
-      return Finding { entry, outcome, lag: none, is_crowded: false }
+      return Finding { entry, outcome, lag: none, is_crowded: is_hiding_place[entry.arrival] }
     }
 
     departure = departures[entry.departure]
@@ -312,7 +312,8 @@ fn Tracker.follow(edit self, bags: [Rider], to: Sensor, finding: Finding, events
   if events.is_empty() {
     for rider in bags { @add_row(rider.bag, to, outcome, none, doubt) }
   } else if bags.is_empty() {
-    @start(to, outcome, events[0], if outcome == "joined" { doubt } else { "untracked" })
+    is_known = outcome == "joined" or to.has_scanner
+    @start(to, outcome, events[0], if is_known { doubt } else { "untracked" })
   } else if events.size == 1 {
     @carry(bags, to, outcome, events[0], doubt)
   } else if bags.size == 1 {

@@ -13,8 +13,8 @@ import ./search { count_leading }
 import ./section { Outcome, Piece, Section }
 import ./waypoints { first_cell }
 
-// A bag that's first seen at this event. Only one that joined can be crowded or disturbed, since
-// any other has a doubt of its own.
+// A bag that's first seen at this event. If its outcome raises a doubt, that comes before its being
+// crowded or disturbed.
 pub data Newcomer {
   event: u32,
   outcome: Outcome,
@@ -23,8 +23,8 @@ pub data Newcomer {
 }
 
 // How bags cross a section. The last of its `incidents` only marks the end of both sensors' events.
-// `crowded` has a bit for each arrival, which is set if a pair or a joined shadow there may hide
-// a bag.
+// `crowded` has a bit for each arrival, which is set if a pair or a new shadow there may hide a
+// bag.
 // `leaving` and `arriving` have the shadows that hold several bags, at each end of the section.
 pub type Crossing {
   incidents: List<Incident>,
@@ -249,7 +249,7 @@ inline fn Tracker.pass(
     :appear => newcomers.push(Newcomer {
       event: incident.arrival,
       outcome: incident.outcome,
-      is_crowded: incident.outcome is :joined and has_bit(crowded, incident.arrival),
+      is_crowded: has_bit(crowded, incident.arrival),
       is_disturbed: incident.is_disturbed,
     })
     :vanish => _ = take_riders(leaving, edit next, departure)

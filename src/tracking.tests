@@ -314,6 +314,16 @@ test "a bag whose shadow only split is certain again at a scanner" {
   expect doubts_with("C", events) == ["- split - - -", "split - - -"]
 }
 
+test "the back part of a shadow that splits at a scanner is in doubt" {
+  expect doubts_with("B", "A,0,1.2 B,10,10.7 B,11,11.5") == ["- split split", "split split"]
+}
+
+test "only the first 100 m count of a shadow that's first seen at a scanner" {
+  expect doubts_with("B", "B,10,210 A,100.3,101") == ["- crowded", "crowded crowded"]
+  expect doubts_with("B", "B,10,210 A,100.301,101") == ["- crowded", "- -"]
+  expect doubts_with("A", "B,10,210 A,100.3,101") == ["- crowded", "untracked untracked"]
+}
+
 test "a scanner changes only doubts, from its own sensor on, and never hides a merge" (seed: Int) {
   (unscanned, settings) = any_transfer_scene(seed)
   var conveyor = with_scanners(unscanned, seed)
