@@ -22,6 +22,8 @@ DIGESTS = {
     "ranking": "b77df759401d1384d19d9af1ddab425d77619a7268a9bd0e2b0ff262e683278e",
     "entries": "d994d86d0ad097f3e593479c782fda098f502d6736a0b3d700f52b9e70cf3082",
     "journeys": "9b558691a685241a60a804d9af25447fcfebe5c3935916fcc20cfa15390b6c40",
+    "journeys --scanner S4 --scanner S8":
+        "6228080361dcf2dfb045bf7fec64796d5f9479cda00291d82b24a2ed40a9018e",
     "ranking --transfers transfers.csv":
         "48feecaa2ca1f80c3fa75dadfba9c8ee93302b429147d1b8f089a26c988cece3",
     "entries --transfers transfers.csv":

@@ -20,9 +20,9 @@ SENSORS = [(0, 1.5, 0), (14, 1.5, 0.002), (20, 1.8, 0.01), (45, 1.5, 0.06), (53,
 WORST_SECTIONS = ["S2", "S4"]
 
 
-def report(name):
+def report(name, *options):
     started = time.monotonic()
-    command = ["sensors.csv", "events.csv", "--speeds", "speeds.csv", "--report", name]
+    command = ["sensors.csv", "events.csv", "--speeds", "speeds.csv", "--report", name, *options]
     output = subprocess.run([os.environ["PROGRAM"], *command], check=True, stdout=subprocess.PIPE)
     print(f"{name}: {time.monotonic() - started:.2f} s")
     return output.stdout.decode().splitlines()
@@ -70,6 +70,30 @@ def check_journeys(events):
     assert certain > BAGS * 0.8 and wrong < certain / 500
 
 
+def check_scanners(events):
+    """A bag that's certain at the last sensor should be the one that the last scanner read."""
+    last, scanned, merged, cleared, wrong = f"S{len(SENSORS) - 1}", {}, set(), 0, 0
+    steps = csv.DictReader(report("journeys", "--scanner", "S5", "--scanner", "S3"))
+    for step, before in zip(steps, csv.DictReader(report("journeys")), strict=True):
+        assert list(step.values())[:6] == list(before.values())[:6], step
+        assert step["sensor"] >= "S3" or step == before, step
+        if step["outcome"] == "merged":
+            merged.add(step["bag"])
+        assert step["bag"] not in merged or step["identity"] == "uncertain", step
+        if not step["line"]:
+            continue
+
+        bags = events[int(step["line"])][3]
+        if step["sensor"] == "S5":
+            scanned[step["bag"]] = bags
+        if (step["sensor"], before["identity"], step["identity"]) == (last, "uncertain", "certain"):
+            cleared += 1
+            wrong += set(scanned[step["bag"]]).isdisjoint(bags)
+
+    print(f"{wrong} of {cleared} journeys that scanners made certain end at another bag")
+    assert cleared > BAGS / 100 and wrong < cleared / 500
+
+
 def check_ranking():
     table = report("ranking")
     print("\n".join(table))
@@ -81,3 +105,4 @@ print(f"{len(all_events)} events")
 check_ranking()
 check_entries(all_events)
 check_journeys(all_events)
+check_scanners(all_events)
