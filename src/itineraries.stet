@@ -66,6 +66,45 @@ pub proof fn doubt_is_kept(crossings: [Crossing], bag: BagId, sensor: Int, later
   if later > sensor { doubt_is_kept(crossings, bag, sensor, later - 1) }
 }
 
+// Where a bag is scanned, nothing from before then shows, but for a merge. Its doubt is the one
+// that the section would give a bag that left its seat with none.
+pub proof fn scanned_bags_start_afresh(crossings: [Crossing], bag: BagId, sensor: Int) {
+  require bag.is_scanned_at(crossings, sensor), bag.sensor < sensor
+
+  spec before = bag.at(crossings, sensor - 1)
+  spec fresh = crossings[sensor - 1].carried(Traveler { seat: before.seat })
+  claim bag.at(crossings, sensor).doubt()
+    == if fresh.doubt() is none and before.has_merged { :merged } else { fresh.doubt() }
+}
+
+// No bag is untracked where it's scanned, even if it's first seen there.
+pub proof fn scanned_bags_are_tracked(crossings: [Crossing], bag: BagId, sensor: Int) {
+  require bag.is_scanned_at(crossings, sensor)
+  claim bag.at(crossings, sensor).doubt() != :untracked
+}
+
+// Only a merge in its own journey keeps a bag in doubt past a scanner.
+pub proof fn only_merges_are_remembered(crossings: [Crossing], bag: BagId, sensor: Int) {
+  require bag.at(crossings, sensor).has_merged
+  decreases sensor
+  claim any s in 1..=sensor { bag.at(crossings, s).outcome == :merged }
+
+  if bag.at(crossings, sensor - 1).has_merged {
+    only_merges_are_remembered(crossings, bag, sensor - 1)
+  }
+}
+
+// Until a bag is scanned, its doubt is the first that was raised, whether or not it has merged.
+pub proof fn unscanned_bags_show_their_first_doubt(crossings: [Crossing], bag: BagId, sensor: Int) {
+  require every s in 1..=sensor { not bag.is_scanned_at(crossings, s) }
+  decreases sensor
+  claim bag.at(crossings, sensor).doubt() == bag.at(crossings, sensor).recent_doubt
+
+  if sensor > 0 {
+    unscanned_bags_show_their_first_doubt(crossings, bag, sensor - 1)
+  }
+}
+
 // If a section's alignment has a merge, every bag in either of its two shadows goes into the merged
 // one, and is in doubt from there on, whatever scanners it passes.
 pub proof fn merged_bags_are_in_doubt(

@@ -131,6 +131,7 @@ pub spec fn Newcomer.traveler(self, is_scanned: Bool) -> Traveler {
     seat: Seat { event: @event, rank: 0 },
     outcome: @outcome,
     recent_doubt: doubt_after(none, @outcome, @is_crowded, @is_disturbed, is_scanned),
+    has_merged: @outcome is :merged,
   }
 }
 
