@@ -33,6 +33,7 @@ speed is that of the belt that carries bags *to* it. A file with no rows still n
 
 - `--reach METERS` (5) is how far from where it's due a bag can be and still be recognized.
 - `--tolerance METERS` (0.3) is how far it can be without having slipped.
+- `--scanner NAME` says that a label scanner stands at that sensor. It can be given several times.
 
 Up to 100 of a sensor's events can begin during one stop of its belt, since staff break beams as
 they clear a jam. With more, the input is invalid, because a restart is probably missing from the
@@ -50,21 +51,31 @@ lost.
 - `--report transfers` is CSV with a row for each transfer, in the file's order. It needs
   `--transfers`. `event_line` is the shadow that the transfer was aimed at, if any.
 - `--report journeys` is CSV with a row for each bag at each sensor. Once a bag is `uncertain` it
-  stays so, and `doubt` gives the first reason:
+  stays so until it's seen at a scanner, and `doubt` gives the first reason since its last one:
 
 | Doubt | Meaning |
 |-|-|
 | `merged` | It shared a shadow with another bag. |
 | `split` | Its shadow came apart. |
 | `crowded` | Its shadow may hide a bag: one that didn't arrive was due there, or its length changed by more than the tolerance. Or the bag didn't arrive, and may be hidden in a shadow that was seen where it was due. |
-| `untracked` | It wasn't followed from the first sensor, or from a feed. |
+| `untracked` | It wasn't followed from the first sensor, a feed or a scanner. |
 | `disturbed` | A missed transfer was aimed at its shadow. Any other doubt at that sensor comes first. |
 
 A shadow is where a bag was due if it overlaps or touches the stretch of belt from the bag's front to
 its tail, widened by the tolerance at both ends.
 
-`certain` means that none of those happened. It's still an inference from shadows: in the simulated
-day of test/busy_day.py, about one such journey in a thousand ends at another bag.
+`certain` means that none of those happened since its last scanner, and that it has never merged.
+It's still an inference from shadows: in the simulated day of test/busy_day.py, about one such
+journey in a thousand ends at another bag.
+
+## Label scanners
+A bag that's seen at a scanner drops the doubt that it brought, so its row there shows only a doubt
+that the section before it raises. One that's first seen there isn't `untracked`, and one that
+doesn't arrive keeps its doubt. Scanners change only the journeys' `identity` and `doubt`. A name
+that isn't in SENSORS is a wrong option, with any report.
+
+**A scanner never makes a bag certain after a merge,** since SPEC.md says that it stays uncertain.
+Such a bag shows its first doubt since its last scanner as any other does, or `merged` if it has none.
 
 ## Diverts and side feeds
 A transfer says that at some time and place, strictly between two sensors, a `divert` should have
@@ -118,7 +129,7 @@ On four cores of an AMD EPYC, with the file in the system's cache and the output
 | `entries` | 0.17 s | 0.23 s | 105 MB |
 | `journeys` | 0.25 s | 0.32 s | 123 MB |
 
-Other input can cost more:
+Scanners add nothing to those. Other input can cost more:
 - With half a million transfers, each report takes 1.4 to 2 s and about 340 MB. Most of that goes on
   measuring every shadow of each section that has any, so a few transfers can cost nearly as much.
 - A run takes about six times as long if the events have quotes, other columns than those above in
@@ -155,15 +166,22 @@ Proved:
 - **A bag that's held in a beam isn't due early.** As its tail clears, it's taken to be at most its
   own length and 2 mm past the beam, if its belt is by then running at least as fast as the next.
 - **Both bags of a merge are in doubt to the end of their journeys,** as are any others in their
-  shadows. A bag keeps its first doubt at every later step, and no bag that shares a shadow is
-  certain (src/itineraries.stet). That's for the merges that the alignment finds. Bags that touched
-  can also come out as a match and a vanished bag, and then only `crowded` warns of it. When a bag
-  that arrives is `crowded`, and which doubt it gets, is only tested.
+  shadows, whatever scanners they pass. A bag keeps its first doubt until it's seen at a scanner, and
+  no bag that shares a shadow is certain (src/itineraries.stet). That's for the merges that the
+  alignment finds. Bags that touched can also come out as a match and a vanished bag, and then only
+  `crowded` warns of it, as far as the next scanner. When a bag that arrives is `crowded`, and which
+  doubt it gets, is only tested.
+- **A bag that's seen at a scanner starts afresh.** Its doubt there is the one that the section
+  would give a bag that had none. If that's none too, it's `merged` if it has been in a merge, and
+  otherwise certain. It's never `untracked` there (`scanned_bags_start_afresh` and the next two
+  lemmas in src/itineraries.stet). Finding the scanners' sensors by name, and whether a bag that's
+  first seen at one is `crowded`, are only tested.
 - **A bag that doesn't arrive is never certain if a shadow was seen where it was due,** whatever
-  entry that shadow is in. It's then `crowded`, unless it has a doubt already. With no such shadow it
-  gains no doubt, unless more than one divert was aimed at it, which makes it `disturbed`. It ends
-  `diverted` just if any was (`hidden_bags_are_in_doubt` in src/itineraries.stet). When a bag that
-  arrives or joins is `disturbed` is only tested.
+  entry that shadow is in. It's then `crowded`, unless it has had a doubt raised since its last
+  scanner. With no such shadow it gains no doubt, unless more than one divert was aimed at it, which
+  makes it `disturbed`. It ends `diverted` just if any was, and a scanner that it doesn't reach
+  changes nothing (`hidden_bags_are_in_doubt` in src/itineraries.stet). When a bag that arrives or
+  joins is `disturbed` is only tested.
 - **Each transfer is aimed at the nearest shadow that it can be,** or the earliest of those that tie,
   or none if all are beyond the tolerance (`Aim.is_right` in src/aims.stet). Finding its section
   from its position is only tested.
@@ -199,6 +217,7 @@ Only tested:
   their median, the bags' numbers, how bags are parted at a split, and writing the rows.
 - Transfers change nothing in the entries but the outcomes of unmatched ones, and each diverted or
   joined entry has its own row in the transfers report.
+- A scanner changes nothing but the journeys' `identity` and `doubt`, from its own sensor on.
 - A journey's plain matches are the alignment's, so that it too goes forward in time.
 - Parsing the files, giving each row to its sensor, and the refusal of bad input. The quick reader
   agrees with the plain one (src/input.stet), and test/long_log.py takes the built program through
