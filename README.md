@@ -144,70 +144,70 @@ Scanners add nothing to those. Other input can cost more:
   keep passing.
 
 ## What's proved, and what's tested
-The proofs are about the code that the command runs. They begin where an event is added to a log or
-a change of speed to a belt, and end with the entries, tallies and steps that are about to be
-printed. They cover every run that finishes, and don't show that a run will. Their lemmas are in
-src/proofs/.
+The proofs are about the code that the command runs, from after the files are parsed until just
+before a report is written. They cover every run that finishes, and don't show that a run will. Their
+lemmas are in src/proofs/.
 
-Proved:
-- **Every event is used exactly once.** A section's pieces cover it with no gap or overlap, and
-  their alignments use each of its events once (`each_event_is_used_once` in src/pieces.stet). The
-  ranking's pieces cover it too, over all of its rounds, and each section's counts add up to its
-  events. No event is forgotten while it's still needed.
-- **Nothing cheaper is missed.** Keeping to the band and cutting at waypoints lose nothing, whatever
-  events come later. The wide fill's total is the plain table's (src/cheapest.stet), and the narrow
-  fill's is never above it. Each entry has the cost that's given above.
-- **Shadows are what their events make them.** That covers each belt's odometer, when a bag left,
-  and its position, length and gap. They reach the aligner in order of time and of position.
-- **No report is begun if over 100 of a sensor's events begin during one stop of its belt**
-  (`sections_of` in src/section.stet), even if the ranking has forgotten some of them by then. The
-  search for such a stop finds one only if there is one (src/stops.stet). What the command does
-  with the search's answer, including the stop that it names and its exit code, is only tested.
-- **A bag that's held in a beam isn't due early.** As its tail clears, it's taken to be at most its
-  own length and 2 mm past the beam, if its belt is by then running at least as fast as the next.
-- **Both bags of a merge are in doubt to the end of their journeys,** as are any others in their
-  shadows, whatever scanners they pass. A bag keeps its first doubt until it's seen at a scanner, and
-  no bag that shares a shadow is certain (src/itineraries.stet). That's for the merges that the
-  alignment finds. Bags that touched can also come out as a match and a vanished bag, and then only
-  `crowded` warns of it, as far as the next scanner. When a bag that arrives is `crowded`, and which
-  doubt it gets, is only tested.
-- **A bag that's seen at a scanner starts afresh.** Its doubt there is the one that the section
-  would give a bag that had none. If that's none too, it's `merged` if it has been in a merge, and
-  otherwise certain. It's never `untracked` there (`scanned_bags_start_afresh` and the next two
-  lemmas in src/itineraries.stet). Finding the scanners' sensors by name, and whether a bag that's
-  first seen at one is `crowded`, are only tested.
-- **A bag that doesn't arrive is never certain if a shadow was seen where it was due,** whatever
-  entry that shadow is in. It's then `crowded`, unless it has had a doubt raised since its last
-  scanner. With no such shadow it gains no doubt, unless more than one divert was aimed at it, which
-  makes it `disturbed`. It ends `diverted` just if any was, and a scanner that it doesn't reach
-  changes nothing (`hidden_bags_are_in_doubt` in src/itineraries.stet). When a bag that arrives or
-  joins is `disturbed` is only tested.
+Proved, about the alignment:
+- **Every event is used exactly once** in each section that its sensor borders
+  (`each_event_is_used_once` in src/pieces.stet). In the ranking too, each section's counts add up to
+  its events.
+- **No cheaper alignment is missed.** The shortcuts under "How it aligns" lose nothing against a
+  plain, full table (src/cheapest.stet), and each entry has the cost that's given there.
+- **Events aren't lost or changed** by being stored or sorted. Each sensor's are in order, and don't
+  overlap.
+- **Each shadow is measured by the rules in NOTES.md,** from its event and the belts' speeds. That
+  covers its position, its length, the gap ahead of it and when it left.
+- **A bag that's held in a beam isn't due early, if its belt resumes at least as fast as the next.**
+  As its tail clears, its front is taken to be at most its length, plus 2 mm, past the beam.
+- **No report is begun if over 100 of a sensor's events begin during one stop of its belt,** and such
+  a stop is found only if there is one (src/stops.stet). The message and the exit code are only
+  tested.
+
+About the journeys (src/itineraries.stet):
+- **No shadow is left out,** and each bag has one step at each sensor, from where it's first seen
+  until it's lost.
+- **Every bag in a merge is uncertain for the rest of its journey,** whatever scanners it passes. No
+  two bags are shown in one shadow with either of them certain.
+- **A bag keeps its first doubt until it's seen at a scanner.**
+- **A bag that's seen at a scanner starts afresh.** It shows the doubt that a bag with none would get
+  there. If that's none, it's `merged` if it has been in a merge, and otherwise certain. It's never
+  `untracked` there.
+- **A bag that doesn't arrive is never certain if a shadow was seen where it was due.** It keeps any
+  doubt that was raised since its last scanner. Otherwise it's `crowded` if there's such a shadow, or
+  else `disturbed` if more than one divert was aimed at it. Nothing else changes its doubt.
+
+Those rules have two gaps:
+- **That a bag which arrives is marked `split`, `crowded`, `untracked` or `disturbed` when it should
+  be is only tested,** at a scanner as anywhere else. So it isn't proved that a `certain` bag had none
+  of those happen.
+- **A merge counts only if the alignment finds it, and only while the bag keeps its number.** Bags
+  that touched can also come out as vanished, and merged bags that a sensor misses start again as one
+  new bag. Any doubt about their shadow then ends at the next scanner. REVIEWS.md has examples.
+
+About transfers and the ranking:
 - **Each transfer is aimed at the nearest shadow that it can be,** or the earliest of those that tie,
-  or none if all are beyond the tolerance (`Aim.is_right` in src/aims.stet). Finding its section
-  from its position is only tested.
+  or none if all are beyond the tolerance (`Aim.is_right` in src/aims.stet).
 - **An entry is `diverted` or `joined` just if it's unmatched and such a transfer is aimed at it**
-  (`fault_outcome` in src/section.stet), and a transfer is aimed at one shadow at most. Given the
-  unmatched shadows, the transfers report credits each to just the earliest transfer that's aimed at
-  it (src/verdicts.stet). Listing those shadows, telling `unseen` from `missed`, and the ranking's
-  three columns are only tested.
-- **No shadow is left out of the journeys,** and each bag is on one page of the report, with one
-  step at each sensor until it's lost.
-- **No section is ranked below one where tracking goes wrong less often.** Each is ranked once, and
-  ties keep their order. Telling a slip from a match, or a lost bag from one that's still on the
-  belt, is only tested.
-- **An event comes out of the packed log as it went in.** Sorting a log loses none, and each
-  sensor's events are in order and don't overlap.
+  (`fault_outcome` in src/section.stet). A bag that doesn't arrive ends `diverted` just if a divert
+  was aimed at its shadow.
+- **Only the earliest transfer that's aimed at an unmatched shadow accounts for it,** and none
+  accounts for two (src/verdicts.stet). That the transfers report finds the same unmatched shadows as
+  the entries, and tells `unseen` from `missed`, is only tested.
+- **No section is ranked below one with a lower rate of faults.** Each is ranked once, and ties keep
+  their order. The counts behind the rates are proved only to add up. That each entry or transfer is
+  counted in the right column is only tested, as is telling a slip from a match, or a fault from a bag
+  that the recording cut off.
 
-Checked for every piece, on every run, by code that's proved. If a check fails the run stops,
+Checked on every alignment as it's made, by code that's proved. If a check fails the run stops,
 perhaps partway through a report:
 - No entry has a bag arrive before it left, or out of reach. A bag has left when its tail has cleared
   the beam, or if it's over half as long as the section, when its front has blocked it.
-- The entries' costs add up to exactly the fill's total.
+- The entries' costs add up to exactly the total that was found by filling the table.
 
 So in any run that finishes, **a section's entries cost exactly what its plain table says**
 (`costs_are_the_plain_tables` in src/pieces.stet), and transfers have no part in that table. That
-those checks pass is only tested. It rests on the moves being recorded and traced back rightly, and
-on the narrow fill's total not being too low.
+those checks never stop a run is only tested.
 
 Only tested:
 - Of several cheapest alignments, the one that's chosen is the one that a plain, full table gives
@@ -218,7 +218,9 @@ Only tested:
 - Transfers change nothing in the entries but the outcomes of unmatched ones, and each diverted or
   joined entry has its own row in the transfers report.
 - A scanner changes nothing but the journeys' `identity` and `doubt`, from its own sensor on.
-- A journey's plain matches are the alignment's, so that it too goes forward in time.
+- A journey has the alignment's matches, and no fault that the alignment lacks. So it too goes
+  forward in time.
+- Finding a scanner's sensor by its name, and a transfer's section by its position.
 - Parsing the files, giving each row to its sensor, and the refusal of bad input. The quick reader
   agrees with the plain one (src/input.stet), and test/long_log.py takes the built program through
   several rounds.
