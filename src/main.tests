@@ -537,6 +537,59 @@ test "scanners can be named in any order, or twice, or at the first sensor" with
   })
 }
 
+test "a jam as the log is cut doesn't make the bags on other belts vanish" with scenarios {
+  events = "C,0,0.7 A,1,1.7 A,3,3.7 A,5,5.7 C,6,66"
+  with_tool(() => {
+    expect journeys(three_sensors, events, "").stdout.count(",B,still_on_belt,") == 3
+  })
+}
+
+// The log begins at 60 s and ends at 100 s. Bag 2 was due to clear B just the tolerance before
+// then.
+const between_jams = "C,0,60 B,61,61.7 B,70.299,70.999 A,62,62.8 B,72,72.8 C,71,71.7 "
+  + "C,80.299,80.999 C,82,82.8 A,89,89.7 A,93,93.6 A,95,95.9 C,100,160"
+
+test "a log begins at its earliest clearing, and ends at its latest blocking" with scenarios {
+  stdout = """
+    bag,sensor,outcome,line,blocked_s,cleared_s,identity,doubt
+    1,A,entered,5,62.000,62.800,certain,
+    1,B,matched,6,72.000,72.800,certain,
+    1,C,matched,9,82.000,82.800,certain,
+    2,A,entered,10,89.000,89.700,certain,
+    2,B,vanished,,,,certain,
+    3,A,entered,11,93.000,93.600,certain,
+    3,B,still_on_belt,,,,certain,
+    4,A,entered,12,95.000,95.900,certain,
+    4,B,still_on_belt,,,,certain,
+    5,B,already_on_belt,3,61.000,61.700,uncertain,untracked
+    5,C,matched,7,71.000,71.700,uncertain,untracked
+    6,B,already_on_belt,4,70.299,70.999,uncertain,untracked
+    6,C,matched,8,80.299,80.999,uncertain,untracked
+    7,C,already_on_belt,2,0.000,60.000,uncertain,untracked
+    8,C,appeared,13,100.000,160.000,uncertain,untracked
+
+    """
+  with_tool(() => {
+    expect journeys(three_sensors, between_jams, "") == CommandResult { stdout }
+  })
+}
+
+test "that goes for telling an unseen transfer from a missed one" with scenarios {
+  stdout = """
+    line,kind,from,to,outcome,event_line
+    2,divert,A,B,unseen,
+    3,feed,A,B,missed,
+    4,divert,A,B,diverted,10
+    5,feed,B,C,unseen,
+
+    """
+  with_tool(() => {
+    write_rows(three_sensors, [between_jams.replace(" ", "\n")], "")
+    expect with_transfers("divert,5,30 feed,5,69 divert,5,94.3 feed,15,130", "transfers")
+      == CommandResult { stdout }
+  })
+}
+
 test "a reader that goes away ends the tool with 141" with scenarios {
   with_tool(() => {
     process = start_command("sensors events")
