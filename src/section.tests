@@ -1,3 +1,4 @@
+import ./cut_logs { cut_log }
 import ./printed { cells_of, entries_text }
 import ./scenes { queuing, scene, two_sensors, usual }
 
@@ -27,6 +28,14 @@ test "bags that the recording cuts off aren't blamed on the section" {
   expect outcomes("B,1,1.7 A,8,8.6 B,18,18.6 A,17,17.9")
     == [:already_on_belt, :matched, :still_on_belt]
   expect outcomes("") == []
+}
+
+test "wherever a faultless log is cut, and by either column, no bag vanishes or appears" (
+  seed: Int,
+) {
+  // With this reach, no bag can be taken for another.
+  log = cut_log(seed)
+  expect log.entries(Settings { ..usual, reach: 0.3 }) == log.truth
 }
 
 test "a logged stop isn't a slip, even with a bag in the beam" {
