@@ -27,6 +27,8 @@
     sensor on.
 13. A run without `--scanner` pays nothing for scanners, in time or memory. With it, the month's
     journeys take about as long.
+14. A bag that, on time, would have passed the other sensor outside the log is never `vanished` or
+    `appeared`, whichever column the log was cut by.
 
 ## Other rules that a user would notice
 - Every merge is ambiguous, since two bags that touched may have changed places.
@@ -50,8 +52,10 @@
 - A bag that really stays on its own belt until its tail clears lags by its length, times the amount
   that the speeds' ratio differs from 1. So a 0.7 m bag shows as a slip of 0.7 m if it clears the
   beam at half the next belt's speed, or is pushed onto a stopped belt.
-- A bag that would have passed a sensor before the first event, or after the last, give or take the
-  tolerance, is `already_on_belt` or `still_on_belt`. It's neither a fault nor a passage.
+- The log begins at its earliest `cleared_s`, and ends at its latest `blocked_s`, even if that comes
+  first. An unmatched bag is `already_on_belt` if its front would have passed the first sensor before
+  the log begins, give or take the tolerance. It's `still_on_belt` if its tail, however far back,
+  would have passed the second after the log ends. It's then neither a fault nor a passage.
 - A merge or a split is one fault and one passage. A `crowded` doubt isn't a fault.
 - Sections are ranked by their rate of faults, so that a busy one isn't blamed for being busy. Those
   with the same rate keep the line's order, and one that nothing passed has a rate of zero.

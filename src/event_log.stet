@@ -106,17 +106,23 @@ fn Sighting.event(self) -> Event {
   Event { blocked: Seconds.units(@blocked), cleared: Seconds.units(@cleared), line: @line }
 }
 
-// `history` has every event that was added. Like `size` and `start`, it still counts those that
-// have been forgotten.
+// `history` has every event that was added. Like `size`, `start` and `first_cleared`, it still
+// counts those that have been forgotten.
 pub type EventLog {
   runs: List<Run>,
   pub readonly size: Size,
   pub readonly start: Time? = none,
+  pub readonly first_cleared: Time? = none,
   pub readonly history: ProofOnly<List<Logged>> = proof_only([]),
 }
   claim @history.size == @size
   claim if @start is some(time) {
     @size > 0 and time.units == @history[0].blocked
+  } else {
+    @size == 0
+  }
+  claim if @first_cleared is some(time) {
+    @size > 0 and time.units == @history[0].cleared
   } else {
     @size == 0
   }
@@ -175,7 +181,7 @@ pub fn EventLog.append(edit self, take later: EventLog, lines_before: Size) {
 
   spec history = @history + moved_down(later.history, lines_before)
   spec unmoved = later.runs
-  var EventLog { runs, size, start, .. } = take later
+  var EventLog { runs, size, start, first_cleared, .. } = take later
   for _done, edit run in runs {
     invariant every r in 0.._done { is_moved(unmoved[r], runs[r], @size, lines_before) }
 
@@ -189,6 +195,7 @@ pub fn EventLog.append(edit self, take later: EventLog, lines_before: Size) {
 
   @size += size
   @start = @start else start
+  @first_cleared = @first_cleared else first_cleared
   @runs.append(runs)
   @history = proof_only(history)
 }
@@ -224,6 +231,16 @@ pub fn EventLog.end(self) -> Time? {
   }
 
   @runs.last()?.end
+}
+
+pub fn EventLog.last_blocked(self) -> Time? {
+  claim if result is some(time) {
+    @size > 0 and time.units == @history[@size - 1].blocked
+  } else {
+    @size == 0
+  }
+
+  if @size == 0 { none } else { @event(@size - 1).blocked }
 }
 
 pub fn EventLog.events(self) -> List<Event> {
@@ -523,6 +540,7 @@ fn EventLog.add_run(
   @runs.push(Run { index: @size, first, end: Seconds.units(end), steps: copy steps })
   @size += 1 + steps.size
   @start = @start else first.blocked
+  @first_cleared = @first_cleared else first.cleared
   @history = history
 }
 

@@ -4,9 +4,10 @@ part proofs/incidents
 
 import ./alignment { Alignment, Span, arrivals_before, departures_before }
 import ./conveyor { Sensor }
-import ./pairing { Move, length_weight, longest_length }
+import ./pairing { Move, length_weight }
 import ./pieces { cover, end_of }
 import ./section { Findings, Outcome, Piece, Section, last_reaches_farthest }
+import ./shadows { uncapped }
 import ./waypoints { Waypoint, first_cell }
 
 // An entry that isn't a plain match, with the first departure and the first arrival that it uses.
@@ -339,13 +340,13 @@ fn is_hidden(section: Section, piece: Piece, findings: Findings, departure: Size
   Section { from, to, tolerance, .. } = section
   Findings { departures, arrivals, .. } = findings
   (event, due) = (piece.start.departure + departure, departures.positions[departure])
-  end = due + full_length(from, event, departures.lengths[departure]) + tolerance
+  end = due + uncapped(from, event, departures.lengths[departure]) + tolerance
 
   // Of the shadows that begin by `end`, the last reaches the farthest. It's usually in this piece.
   last = arrivals.positions.partition_point(front => front <= end) - 1
   if last >= 0 and (last < arrivals.size() - 1 or piece.end.arrival == to.events.size) {
     proof last_reaches_farthest(section, event, piece.start.arrival + last + 1)
-    length = full_length(to, piece.start.arrival + last, arrivals.lengths[last])
+    length = uncapped(to, piece.start.arrival + last, arrivals.lengths[last])
     return arrivals.positions[last] + length >= due - tolerance
   }
 
@@ -359,17 +360,7 @@ fn is_hidden(section: Section, piece: Piece, findings: Findings, departure: Size
 fn full_lengths(sensor: Sensor, event: Size, lengths: [i32]) -> [Int; 2] {
   proved require sensor.remembers(0)
 
-  [full_length(sensor, event, lengths[0]), full_length(sensor, event + 1, lengths[1])]
-}
-
-fn full_length(sensor: Sensor, event: Size, length: i32) -> Int {
-  proved require sensor.remembers(0)
-
-  if length < longest_length {
-    Int(length)
-  } else {
-    sensor.length_of(sensor.events.event(event)).units
-  }
+  [uncapped(sensor, event, lengths[0]), uncapped(sensor, event + 1, lengths[1])]
 }
 
 // Returns the number of the section's arrivals whose fronts and tails pass a test, which all the

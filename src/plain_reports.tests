@@ -83,10 +83,10 @@ pub fn plain_aim(conveyor: Conveyor, transfer: Transfer, settings: Settings) -> 
 fn ends_of(conveyor: Conveyor, section: Int, tolerance: Int) -> (Int, Int) {
   (from, to) = (conveyor.sensors[section], conveyor.sensors[section + 1])
   everything = conveyor.sensors.flat_map(sensor => events_of(sensor))
-  earliest_front = traveled(to, everything.map(event => event.blocked).min() else 0)
+  earliest_front = traveled(to, everything.map(event => event.cleared).min() else 0)
     + (to.position - from.position).units
     + tolerance
-  latest_tail = traveled(to, everything.map(event => event.cleared).max() else 0) - tolerance
+  latest_tail = traveled(to, everything.map(event => event.blocked).max() else 0) - tolerance
   (earliest_front, latest_tail)
 }
 
@@ -163,17 +163,16 @@ fn findings_of(conveyor: Conveyor, section: Int, settings: Settings) -> List<Fin
   var findings = entries.map(entry => {
     verdicts = rulings.filter(ruling => ruling.is_aimed_at(entry)).map(ruling => ruling.outcome)
     if entry.arrivals == 0 {
-      is_late = departures[entry.departure].tail() > latest_tail
+      front = departures[entry.departure].position
+      tail = front + length_of(from, left[entry.departure])
       outcome = if verdicts.has("diverted") {
         "diverted"
-      } else if is_late {
+      } else if tail > latest_tail {
         "still_on_belt"
       } else {
         "vanished"
       }
 
-      front = departures[entry.departure].position
-      tail = front + length_of(from, left[entry.departure])
       is_crowded = came.any(event => {
         traveled(to, event.blocked) <= tail + tolerance
           and traveled(to, event.cleared) >= front - tolerance

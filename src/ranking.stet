@@ -130,7 +130,7 @@ simd fn Subtotal.of(section: Section, piece: Piece) -> Subtotal {
       :appear if section.is_aimed_at(:feed, piece.start.arrival + span.arrival) => {
         subtotal.counts[Int(Outcome.joined)] += 1
       }
-      :vanish => subtotal.lost_tails.push(findings.departures.at(span.departure).tail())
+      :vanish => subtotal.lost_tails.push(section.tail_due(piece, findings, span.departure))
       :appear => subtotal.new_fronts.push(findings.arrivals.positions[span.arrival])
     }
 

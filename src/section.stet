@@ -12,7 +12,7 @@ import ./pairing { Reach, longest_length }
 import ./shadows {
   Shadows, arrival_shadows, arrivals_are_readings, arrivals_of, readings_are_in_order,
   departure_shadows, departures_of, full_length, table_between, shadows_are_in_order,
-  time_of_leaving,
+  time_of_leaving, uncapped,
 }
 import ./stops { have_quiet_stops }
 import ./units { Distance, Time }
@@ -88,9 +88,10 @@ pub fn sections_of(conveyor: Conveyor, settings: Settings) -> List<Section> {
 
   sensors = conveyor.sensors
 
-  // With no events, every spot on a belt is after the recording's end.
-  start: Time = sensors.filter_map(sensor => sensor.events.start).min() else 0
-  end: Time = sensors.filter_map(sensor => sensor.events.end()).max() else 0
+  // A log may have been cut by either column, and a jam reaches far outside it in the other. With
+  // no events, every spot on a belt is after the recording's end.
+  start: Time = sensors.filter_map(sensor => sensor.events.first_cleared).min() else 0
+  end: Time = sensors.filter_map(sensor => sensor.events.last_blocked()).max() else 0
   transfers = transfers_by_section(conveyor.transfers else [], sensors.size - 1)
   var sections = List<Section>()
   for index, to in sensors[1..] {
@@ -269,6 +270,8 @@ pub inline fn Section.fault_outcome(
   findings: Findings,
   span: Span,
 ) -> Outcome? {
+  proved require @remembers(piece.start)
+
   // An unmatched shadow is diverted or joined just if a transfer is aimed at it, and no other is.
   claim (result == :diverted)
     == (span.move is :vanish and @diverts_at(piece.start.departure + span.departure) > 0)
@@ -281,13 +284,21 @@ pub inline fn Section.fault_outcome(
     :split => :split
     :vanish if @is_aimed_at(:divert, piece.start.departure + span.departure) => :diverted
     :appear if @is_aimed_at(:feed, piece.start.arrival + span.arrival) => :joined
-    :vanish => @vanish_outcome(findings.departures.at(span.departure).tail())
+    :vanish => @vanish_outcome(@tail_due(piece, findings, span.departure))
     :appear => @appear_outcome(findings.arrivals.positions[span.arrival])
   }
 }
 
 // If that shadow is unmatched, the earliest of the transfers that are aimed at it accounts for it.
 pub fn Section.is_aimed_at(self, kind: Kind, event: Size) -> Bool { @aims.count(kind, event) > 0 }
+
+// Returns where a departure's tail was due, however long it is. It counts from the piece's start.
+pub fn Section.tail_due(self, piece: Piece, findings: Findings, departure: Size) -> Int {
+  proved require @remembers(piece.start)
+
+  Shadows { positions, lengths, .. } = findings.departures
+  positions[departure] + uncapped(@from, piece.start.departure + departure, lengths[departure])
+}
 
 // `tail` is where the bag's tail was due.
 pub fn Section.vanish_outcome(self, tail: Int) -> Outcome {

@@ -30,6 +30,11 @@ test "bags that the recording cuts off aren't blamed on the section" {
   expect outcomes("") == []
 }
 
+test "all of a long shadow has to have been due before the log ends" {
+  expect outcomes("A,0,200 A,210.299,211") == [:still_on_belt, :still_on_belt]
+  expect outcomes("A,0,200 A,210.3,211") == [:vanished, :still_on_belt]
+}
+
 test "wherever a faultless log is cut, and by either column, no bag vanishes or appears" (
   seed: Int,
 ) {

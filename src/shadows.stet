@@ -225,6 +225,17 @@ inline fn lengths_between(fronts: [Int], tails: [Int]) -> List<i32> {
   List.filled_by(fronts.size, at => i32.wrap(min(tails[at] -% fronts[at], longest_length)))
 }
 
+// Returns the full length of an event's shadow, given the `length` that stops at a limit.
+pub fn uncapped(sensor: Sensor, event: Size, length: i32) -> Int {
+  proved require sensor.events.forgotten() <= event
+
+  if length < longest_length {
+    Int(length)
+  } else {
+    sensor.length_of(sensor.events.event(event)).units
+  }
+}
+
 // Returns where the shadow ahead of one of `sensor`'s events ends, as `to` measures it.
 fn tail_before(sensor: Sensor, to: Sensor, index: Size) -> Int? {
   proved require sensor.remembers(index)

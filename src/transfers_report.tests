@@ -46,7 +46,7 @@ test "a transfer accounts for a bag that the log cuts off, and is unseen if its 
 
 test "either kind is unseen just where a bag would be cut off, at either end" {
   // The log runs from 100 s to 200 s, and each of its bags is in the other section.
-  (events, kind) = ("C,100,101 C,199,200", each("divert", "feed"))
+  (events, kind) = ("C,99,100 C,200,201", each("divert", "feed"))
   transfers = ["104.299", "104.3", "193.7", "193.701"].map(time => "{kind},4,{time}").join(" ")
   expect rows(events, transfers, "A,0,1 B,10,1 C,20,1").lines().map(row => row.split(',').get(4))
     == ["unseen", "missed", "missed", "unseen"]
