@@ -3,7 +3,7 @@ import tasks
 import server/scenarios { CommandResult, run_command, start_command, write_file }
 import ./printed { entries_text }
 import ./random_stops { stopping_line }
-import ./scenes { four_sensors }
+import ./scenes { four_sensors, two_sensors }
 import ./units { Seconds }
 
 const example_sensors: Str = embed "../example/sensors.csv"
@@ -587,6 +587,46 @@ test "that goes for telling an unseen transfer from a missed one" with scenarios
     write_rows(three_sensors, [between_jams.replace(" ", "\n")], "")
     expect with_transfers("divert,5,30 feed,5,69 divert,5,94.3 feed,15,130", "transfers")
       == CommandResult { stdout }
+  })
+}
+
+test "a short log of totes that are all on time has no faults" with scenarios {
+  stdout = """
+    section  faults  passages  slipped  merged  split  vanished  appeared  median lag
+    A -> B    0.00%         5        0       0      0         0         0     0.000 m
+
+    """
+  with_tool(() => {
+    write_rows(two_sensors, regular_events("A", 0, 2, 10) + regular_events("B", 0, 2, 10), "")
+    expect reconcile("ranking") == CommandResult { stdout }
+  })
+}
+
+test "nor do unequal bags that the log cuts off pull the others out of step" with scenarios {
+  events = "A,0,0.6 B,0.5,1.4 A,1.5,2.2 B,2.6,3.3 A,4,4.8 B,5.2,5.8 A,6.5,7.4 B,7.4,8.1 A,9,9.6 "
+    + "B,10.02,10.62 A,11,11.7 B,11.49,12.19"
+  stdout = """
+    bag,sensor,outcome,line,blocked_s,cleared_s,identity,doubt
+    1,A,entered,2,0.000,0.600,certain,
+    1,B,matched,11,10.020,10.620,certain,
+    2,A,entered,4,1.500,2.200,certain,
+    2,B,matched,13,11.490,12.190,certain,
+    3,A,entered,6,4.000,4.800,certain,
+    3,B,still_on_belt,,,,certain,
+    4,A,entered,8,6.500,7.400,certain,
+    4,B,still_on_belt,,,,certain,
+    5,A,entered,10,9.000,9.600,certain,
+    5,B,still_on_belt,,,,certain,
+    6,A,entered,12,11.000,11.700,certain,
+    6,B,still_on_belt,,,,certain,
+    7,B,already_on_belt,3,0.500,1.400,uncertain,untracked
+    8,B,already_on_belt,5,2.600,3.300,uncertain,untracked
+    9,B,already_on_belt,7,5.200,5.800,uncertain,untracked
+    10,B,already_on_belt,9,7.400,8.100,uncertain,untracked
+
+    """
+  with_tool(() => {
+    expect journeys(two_sensors, events, "") == CommandResult { stdout }
   })
 }
 
