@@ -43,6 +43,11 @@ test "wherever a faultless log is cut, and by either column, no bag vanishes or 
   expect log.entries(Settings { ..usual, reach: 0.3 }) == log.truth
 }
 
+test "nor is any taken for another, however far the reach" (seed: Int) {
+  log = cut_log(seed)
+  expect log.entries(Settings { ..usual, reach: each(1, 5, 100) }) == log.truth
+}
+
 test "a logged stop isn't a slip, even with a bag in the beam" {
   expect outcomes("A,0,0.7 A,2,2.5 B,10,70.7 B,72,72.5", speeds: "B,10.2,0 B,70.2,1")
     == [:matched, :matched]
