@@ -10,7 +10,8 @@
 ## Rules that must always hold
 1. Every sensor event is used exactly once, in a match, a merge, a split or an unmatched entry, in
    each section that its sensor borders.
-2. An alignment costs exactly what the plain table says that the cheapest one costs.
+2. An alignment costs exactly what the plain table says that the cheapest one costs. In that table, a
+   shadow that's set aside at an end of the log can't pair.
 3. A bag never arrives before it left.
 4. Once a bag has been in a merge, its identity is marked uncertain for the rest of its journey.
 5. No shadow is left out of the journeys, and no bag is in two places at one sensor.
@@ -29,6 +30,8 @@
     journeys take about as long.
 14. A bag that, on time, would have passed the other sensor outside the log is never `vanished` or
     `appeared`, whichever column the log was cut by.
+15. Only a shadow that the log cuts off is set aside, and never one that's on time for a shadow at
+    the other sensor.
 
 ## Other rules that a user would notice
 - Every merge is ambiguous, since two bags that touched may have changed places.
@@ -40,7 +43,8 @@
 - Two bags can't merge unless the second has left before their shadow arrives. So on a 2 m section,
   two 0.9 m bags that touch come out as a match and a vanished bag, both `crowded`.
 - A pairing is possible if the bag arrives after it left, and within the reach of where the belt
-  should have carried it. Bags don't overtake each other.
+  should have carried it, unless either shadow is set aside (README.md). Bags don't overtake each
+  other.
 - A run covers one line of sensors. So unless a transfer accounts for it, a bag that's diverted
   vanishes, and one that joins from a side belt appears.
 - In judging what's `crowded`, all of a shadow counts for a bag that doesn't arrive, and a diverted

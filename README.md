@@ -94,6 +94,27 @@ With `--transfers`, the ranking has the columns `missed`, `diverted` and `joined
 Transfers never change an alignment. So a bag that's fed into the gap that a diverted one left in the
 same section may be matched with it, and then both transfers are missed.
 
+## The ends of a log
+A log can be cut by either column, so it's taken to begin at its earliest `cleared_s` and end at its
+latest `blocked_s`. A shadow is *cut off* if its bag, on time, would have passed the section's other
+sensor outside those times, give or take the tolerance. If it's unmatched, it's `already_on_belt` or
+`still_on_belt`, and no fault.
+
+**A shadow that's cut off is *set aside*, and pairs with nothing, if it lies beyond all of the other
+sensor's.** That's an arrival ahead of where the first departure is due, or a departure that's due
+behind the last arrival, by more than the tolerance at both its front and its tail. They're taken
+from each end of the log, up to the first that isn't. So they can't pull the other bags out of step,
+and a bag that's on time at both sensors is never set aside.
+
+These limits are left:
+- If a section's first or last bag really came early at an end of the log, its shadow is set aside
+  too. It then shows as two unmatched shadows, and not as a slip.
+- A shadow that's cut off can still be taken for a neighbor's if it's within the tolerance of the
+  other sensor's first or last, or inside it. That takes a tolerance as wide as the bags' spacing, or
+  a beam of that section that's stuck across the cut.
+- If a log is cut by `blocked_s` while a stopped belt holds a bag in a beam, that bag's event is lost.
+  If the next belt runs on meanwhile, the bag is late there, and can be `appeared`.
+
 ## How it aligns
 Times become millimeters of belt travel, so a logged stop or change of speed isn't a slip. Nor is a
 wait in a beam while the next belt runs on (src/handover.stet). A bag that crosses between belts of
@@ -137,6 +158,8 @@ Scanners add nothing to those. Other input can cost more:
 - An event takes about 110 bytes if it's out of order, lasts over 4 s, or comes over 8 s or 127
   lines after its sensor's previous one. So a shuffled file takes up to eight times as long, and
   about four times its size in memory.
+- If the rows aren't in order of time, the ranking may find that the log began too early for an
+  arrival that it set aside. It then reads the file again, and keeps all of the events.
 - A pipe is read into memory whole. So is a file with an invalid row, to find its first error.
 - A section in which few bags match has no waypoints, so it's aligned whole, on one core.
 - A reach that spans the whole recording takes time and memory in the square of the number of bags.

@@ -4,7 +4,7 @@ part proofs/pieces
 import parallel
 import ./alignment { Alignment, are_priced }
 import ./cheapest { PlainTable, table_of }
-import ./section { Piece, Section, table_is_ordered }
+import ./section { Piece, Section, settled, table_is_ordered }
 import ./shadows { arrival_shadows, departure_shadows }
 import ./waypoints {
   Waypoint, cost_after, cut_stays, find_waypoint, first_cell, is_cut, waypoint_stays,
@@ -29,14 +29,35 @@ pub spec fn lead(pieces: [Piece], section: Int, start: Waypoint, end: Waypoint) 
   }
 }
 
-pub spec fn are_cut_from(pieces: [Piece], table: PlainTable, is_complete: Bool) -> Bool {
-  every k in 0..pieces.size { pieces[k].is_cut_from(table, is_complete) }
+// The first piece has just this many arrivals, which are set aside.
+pub spec fn begin_with(pieces: [Piece], arrivals: Int) -> Bool {
+  pieces.first() is some(first)
+    and first.is_set_aside()
+    and first.end.departure == 0
+    and first.end.arrival == arrivals
 }
 
-// They make up the whole section, and meet only at waypoints.
+// From number `first` on, they meet only at waypoints, whatever events follow those of the table.
+pub spec fn are_cut_from(pieces: [Piece], first: Size, table: PlainTable) -> Bool {
+  every k in first..pieces.size { pieces[k].is_cut_from(settled(table), false) }
+}
+
+// From number `first` on they meet only at waypoints, until the last. That has just the departures
+// that are set aside.
+pub spec fn complete(pieces: [Piece], first: Size, section: Section) -> Bool {
+  pieces.size > first
+    and pieces[pieces.size - 1].is_set_aside()
+    and pieces[pieces.size - 1].start.departure == section.last_row()
+    and pieces[pieces.size - 1].start.arrival == section.to.events.size
+    and pieces[pieces.size - 1].end == section.last_cell()
+    and every k in first..pieces.size - 1 { pieces[k].is_cut_from(section.paired_table(), true) }
+}
+
+// They make up the whole section.
 pub spec fn cover(pieces: [Piece], section: Section) -> Bool {
   lead(pieces, section.index, first_cell, section.last_cell())
-    and are_cut_from(pieces, section.table(), true)
+    and begin_with(pieces, section.first_column())
+    and complete(pieces, 1, section)
 }
 
 // `pieces` has a list for each section.
@@ -68,7 +89,8 @@ pub proof fn each_event_is_used_once(section: Section, pieces: [Piece], alignmen
   }
 }
 
-// And their entries cost exactly what the section's plain table says that the cheapest do.
+// And their entries cost exactly what the section's plain table says that the cheapest do, with the
+// shadows that are set aside left unmatched.
 pub proof fn costs_are_the_plain_tables(
   section: Section,
   pieces: [Piece],
@@ -84,18 +106,19 @@ pub proof fn costs_are_the_plain_tables(
     are_priced(alignments[k].spans, alignments[k].costs, pieces[k].table(section.table()))
   }
 
-  claim alignments.sum(alignment => alignment.cost()) == section.table().total()
+  claim alignments.sum(alignment => alignment.cost()) == section.least_cost()
 
   costs_add_up(section, pieces, alignments, pieces.size)
 }
 
-// Returns each section's pieces, in order. A section that has no waypoints is one piece.
+// Returns each section's pieces, in order. The first and the last have the shadows that are set
+// aside, if any. Between those, a section that has no waypoints is one piece.
 pub fn cut_into_pieces(sections: [Section], spacing: Size = usual_spacing) -> List<List<Piece>> {
   proved require every section in sections { section.remembers(first_cell) }
   claim result.size == sections.size
   claim every s in 0..sections.size { cover(result[s], sections[s]) }
 
-  parallel.map(sections, section => pieces_after(section, first_cell, spacing, true))
+  parallel.map(sections, section => first_pieces(section, spacing, true))
 }
 
 // The number of pieces that the first `count` sections have.
@@ -137,8 +160,29 @@ pub fn by_section<Found: Owned>(
   grouped
 }
 
-// Returns a section's pieces from `start` on. Unless `is_complete`, more events may follow those in
-// its logs, so the pieces stop at a waypoint.
+// Returns a section's pieces from its start. Unless `is_complete`, more events may follow those in
+// its logs, so the pieces stop at a waypoint, and there are none until one is found.
+pub fn first_pieces(section: Section, spacing: Size, is_complete: Bool) -> List<Piece> {
+  proved require section.remembers(first_cell)
+  claim lead(result, section.index, first_cell, end_of(result, result.size, first_cell))
+  claim end_of(result, result.size, first_cell).is_up_to(section.last_cell())
+  claim result.size == 0 or begin_with(result, section.first_column())
+  claim if is_complete {
+    complete(result, 1, section)
+  } else {
+    are_cut_from(result, 1, section.table())
+  }
+
+  claim is_complete or result.size == 0 or section.table().has_events(0, section.first_column())
+
+  start = Waypoint { departure: 0, arrival: section.early_arrivals().count }
+  later = pieces_after(section, start, spacing, is_complete)
+  if later.is_empty() { return [] }
+
+  [Piece { section: section.index, start: first_cell, middle: start, end: start }] + later
+}
+
+// The same, from a cell that earlier pieces have reached.
 pub fn pieces_after(
   section: Section,
   start: Waypoint,
@@ -146,34 +190,45 @@ pub fn pieces_after(
   is_complete: Bool,
 ) -> List<Piece> {
   require spacing > 0
-  proved require start.is_up_to(section.last_cell()), section.remembers(start)
+  proved require settled(section.table()).has_cell(start.departure, start.arrival)
+  proved require section.remembers(start)
   claim lead(result, section.index, start, end_of(result, result.size, start))
-  claim are_cut_from(result, section.table(), is_complete)
+  claim if is_complete {
+    complete(result, 0, section)
+  } else {
+    are_cut_from(result, 0, section.table())
+  }
+
+  claim is_complete
+    or result.size == 0
+    or section.table().has_events(start.departure, start.arrival)
   claim every piece in result { start.is_up_to(piece.start) }
   claim end_of(result, result.size, start).is_up_to(section.last_cell())
-  claim if is_complete { end_of(result, result.size, start) == section.last_cell() }
 
   candidates = parallel.filled_by((section.from.events.size - start.departure) / spacing, at => {
     find_near(section, start.departure + (at + 1) * spacing, start.arrival)
   })
 
+  spec table = settled(section.table())
   var cuts: List<Waypoint> = [start]
   for candidate in candidates {
     // Each cut is a waypoint of what follows the one before it.
-    invariant every k in 1..cuts.size { is_cut(section.table(), cuts[k - 1], cuts[k], false) }
+    invariant every k in 1..cuts.size { is_cut(table, cuts[k - 1], cuts[k], false) }
 
     // A waypoint holds for any table that has all of the events that were searched for it.
     latest = cuts[cuts.size - 1]
     if candidate is some(found) and latest.is_up_to(found.corner) {
-      proof cut_stays(section.table(), found.corner, found.cut, section.table(), latest)
+      proof cut_stays(table, found.corner, found.cut, table, latest)
       cuts.push(found.cut)
     }
   }
 
-  // A piece has two halves, and the last one's second half may be empty.
-  if is_complete { cuts.grow_by(1 + cuts.size % 2, section.last_cell()) }
+  // A piece has two halves, and in the last two pieces, the second may be empty.
+  if is_complete {
+    cuts.grow_by(1 + cuts.size % 2, section.last_paired_cell(start))
+    cuts.grow_by(2, section.last_cell())
+  }
 
-  prove every k in 1..cuts.size { is_cut(section.table(), cuts[k - 1], cuts[k], is_complete) }
   List.filled_by((cuts.size - 1) / 2, at => Piece {
     section: section.index,
     start: cuts[2 * at],
@@ -188,7 +243,9 @@ type Candidate { corner: Waypoint, cut: Waypoint }
 // Looks for a waypoint soon after this departure, and at no arrival before `first_arrival`.
 fn find_near(section: Section, departure: Size, first_arrival: Size) -> Candidate? {
   proved require section.from.remembers(departure), section.to.remembers(first_arrival)
-  claim if result is some(found) { is_cut(section.table(), found.corner, found.cut, false) }
+  claim if result is some(found) {
+    is_cut(settled(section.table()), found.corner, found.cut, false)
+  }
 
   Section { from, to, reach, .. } = section
   departures =
@@ -199,7 +256,13 @@ fn find_near(section: Section, departure: Size, first_arrival: Size) -> Candidat
   arrival = max(nearest - 1, first_arrival)
   arrivals =
     arrival_shadows(to, arrival, min(arrival + search_size + spare_arrivals, to.events.size))
-  (departure_list, arrival_list) = (departures.list(), arrivals.list())
+
+  // A departure that's due after all of those arrivals might be set aside.
+  last_front = try arrivals.positions.last()
+  due = departures.positions.partition_point(front => front <= last_front)
+  if due == 0 { return none }
+
+  (departure_list, arrival_list) = (departures.list()[..due], arrivals.list())
   spec window = table_of(departure_list, arrival_list, reach)
   prove every i in 0..window.rows() { window.departures[i] == departures.plain()[i] }
   prove every j in 0..window.columns() { window.arrivals[j] == arrivals.plain()[j] }
@@ -210,7 +273,7 @@ fn find_near(section: Section, departure: Size, first_arrival: Size) -> Candidat
     window,
     found.departure,
     found.arrival,
-    section.table().after(departure, arrival),
+    settled(section.table()).after(departure, arrival),
     0,
     0,
   )

@@ -22,7 +22,12 @@ test "a section's pieces follow on from each other, from end to end" (seed: Int,
 test "ordinary traffic is cut about as often as was asked" {
   counts = List.filled_by(10, seed => {
     conveyor = traffic(seed, 600)
-    cut_into_pieces(sections_of(conveyor, usual), 100).flatten().size
+    cut_into_pieces(sections_of(conveyor, usual), 100)
+      .flatten()
+      .count(
+        piece => piece.start.departure < piece.end.departure
+          and piece.start.arrival < piece.end.arrival
+      )
   })
 
   // Three sections of three pieces each would be all, but some seeds have a fault every few bags.

@@ -90,6 +90,38 @@ fn ends_of(conveyor: Conveyor, section: Int, tolerance: Int) -> (Int, Int) {
   (earliest_front, latest_tail)
 }
 
+// Returns the fronts and tails of `sensor`'s whole shadows, as the section that ends at `to` has
+// them.
+fn extents_of(sensor: Sensor, to: Sensor) -> List<(Int, Int)> {
+  (shadows, events) = (plain_shadows(sensor, to), events_of(sensor))
+  List.filled_by(events.size, at => {
+    (shadows[at].position, shadows[at].position + length_of(sensor, events[at]))
+  })
+}
+
+fn entries_of(conveyor: Conveyor, section: Int, settings: Settings) -> List<PlainEntry> {
+  (from, to) = (conveyor.sensors[section], conveyor.sensors[section + 1])
+  tolerance = settings.tolerance.units
+  (earliest_front, latest_tail) = ends_of(conveyor, section, tolerance)
+  (due, seen) = (extents_of(from, to), extents_of(to, to))
+  var (departures, arrivals) = (plain_shadows(from, to), plain_shadows(to, to))
+
+  // A shadow that's set aside is given a time at which it can pair with nothing.
+  for at, (front, tail) in seen {
+    first = due.first() else break
+    if front >= earliest_front or min(first.0 - front, first.1 - tail) <= tolerance { break }
+    arrivals[at].time = Int.min_value()
+  }
+
+  for at, (front, tail) in reverse due {
+    last = seen.last() else break
+    if tail <= latest_tail or min(front - last.0, tail - last.1) <= tolerance { break }
+    departures[at].time = Int.max_value()
+  }
+
+  plain_alignment(departures, arrivals, settings.reach.units)
+}
+
 type Ruling { transfer: Transfer, event: Size?, outcome: Text }
 
 // The entry uses the shadow that the transfer is aimed at.
@@ -103,8 +135,7 @@ fn Ruling.is_aimed_at(self, entry: PlainEntry) -> Bool {
 
 fn rulings_of(conveyor: Conveyor, section: Size, settings: Settings) -> List<Ruling> {
   transfers = (conveyor.transfers else return []).filter(transfer => transfer.section == section)
-  (from, to) = (conveyor.sensors[section], conveyor.sensors[section + 1])
-  unmatched = plain_alignment(plain_shadows(from, to), plain_shadows(to, to), settings.reach.units)
+  unmatched = entries_of(conveyor, section, settings)
     .filter(entry => entry.departures == 0 or entry.arrivals == 0)
   (earliest_front, latest_tail) = ends_of(conveyor, section, settings.tolerance.units)
   has_no_events = conveyor.sensors.all(sensor => sensor.events.size == 0)
@@ -148,7 +179,7 @@ fn findings_of(conveyor: Conveyor, section: Int, settings: Settings) -> List<Fin
   (departures, arrivals) = (plain_shadows(from, to), plain_shadows(to, to))
   tolerance = settings.tolerance.units
   (earliest_front, latest_tail) = ends_of(conveyor, section, tolerance)
-  entries = plain_alignment(departures, arrivals, settings.reach.units)
+  entries = entries_of(conveyor, section, settings)
   var is_hiding_place = List.filled(arrivals.size, false), next = 0
   for entry in entries.filter(entry => entry.arrivals == 0) {
     due = departures[entry.departure]

@@ -6,9 +6,10 @@ import ./cheapest { PlainTable }
 import ./conveyor { Conveyor, are_whole }
 import ./median { Lags }
 import ./pieces {
-  are_cut_from, by_section, cover, cuts_stay, end_of, lead, pieces_after, usual_spacing,
+  are_cut_from, begin_with, by_section, complete, cover, first_pieces, cuts_stay, end_of, lead,
+  pieces_after, usual_spacing,
 }
-import ./section { Outcome, Piece, Section, Settings, sections_of }
+import ./section { EarlyArrivals, Outcome, Piece, Section, Settings, sections_of, settled }
 import ./shadows { table_between, table_grows }
 import ./stops {
   find_busy_stop, have_quiet_stops, most_events_in_a_stop, remember_latest_events, stops_stay_quiet,
@@ -175,10 +176,12 @@ fn Subtotal.tally(self, section: Section) -> Tally {
 }
 
 // A section's table has been tallied up to `reached`. `pending` departures were left over then.
+// `early` has the arrivals that were set aside, once any piece has been tallied.
 type Progress {
   section: Size,
   reached: Waypoint = first_cell,
   pending: Size = 0,
+  early: EarlyArrivals? = none,
   subtotal: Subtotal = Subtotal {},
   tallied: ProofOnly<List<Piece>> = proof_only([]),
 }
@@ -194,7 +197,7 @@ fn Progress.add(edit self, pieces: [Piece], found: [Subtotal]) {
     found[k].departures() == pieces[k].rows() and found[k].arrivals() == pieces[k].columns()
   }
 
-  claim @section == old @section and @tallied == old @tallied + pieces
+  claim @section == old @section and @early == old @early and @tallied == old @tallied + pieces
   claim @reached == end_of(pieces, pieces.size, old @reached)
   claim (old @reached).is_up_to(@reached)
 
@@ -230,7 +233,7 @@ pub fn tally_sections(
   proved require are_whole(conveyor.sensors), have_quiet_stops(conveyor.sensors)
   claim account_for(result, conveyor)
 
-  Tallier.new(conveyor, settings, spacing).finish(conveyor)
+  Tallier.new(conveyor, settings, spacing).finish(conveyor, sections_of(conveyor, settings))
 }
 
 // Does the same while the events are read, so that few of them have to be kept. The conveyor that
@@ -245,7 +248,7 @@ pub fn tally_while_reading<E: Copy>(
 
   var conveyor = reader.empty_conveyor(), tallier = Tallier.new(conveyor, settings, spacing)
   while not reader.is_done() {
-    invariant tallier.is_within(conveyor) and tallier.has_cut(conveyor, false)
+    invariant tallier.is_within(conveyor) and tallier.has_cut(conveyor)
     invariant reader.has_begun() or (tallier.is_new() and are_whole(conveyor.sensors))
     invariant have_quiet_stops(conveyor.sensors) and remember_latest_events(conveyor.sensors)
 
@@ -261,7 +264,11 @@ pub fn tally_while_reading<E: Copy>(
     tallier.catch_up(edit conveyor)
   }
 
-  tallies = tallier.finish(conveyor)
+  // Unless the rows are in order of time, a later round can move the log's beginning back.
+  sections = sections_of(conveyor, settings)
+  if not tallier.suits(sections) { fail Declined {} }
+
+  tallies = tallier.finish(conveyor, sections)
   (conveyor, tallies)
 }
 
@@ -289,20 +296,34 @@ spec fn Tallier.table(self, conveyor: Conveyor, section: Int) -> PlainTable {
 }
 
 // The pieces that it has tallied meet only at waypoints.
-spec fn Tallier.has_cut(self, conveyor: Conveyor, is_complete: Bool) -> Bool {
+spec fn Tallier.has_cut(self, conveyor: Conveyor) -> Bool {
   @sections.size == conveyor.sensors.size - 1 and every s in 0..@sections.size {
-    are_cut_from(@sections[s].tallied, @table(conveyor, s), is_complete)
+    progress = @sections[s]
+    (from, to) = (conveyor.sensors[s], conveyor.sensors[s + 1])
+    are_cut_from(progress.tallied, 1, @table(conveyor, s))
+      and if progress.early is some(early) {
+        begin_with(progress.tallied, early.count)
+          and @table(conveyor, s).has_events(0, early.count)
+          and early.are_of(from, to, @settings.tolerance.units)
+      } else {
+        progress.tallied.size == 0
+      }
   }
 }
 
+// Each of these sections sets aside the arrivals that the tallier has.
+fn Tallier.suits(self, sections: [Section]) -> Bool {
+  @sections.all(progress => progress.early?.suit(sections[progress.section]) else true)
+}
+
 proof fn keeps_its_cuts(tallier: Tallier, before: Conveyor, after: Conveyor) {
-  require tallier.has_cut(before, false), after.sensors.size == before.sensors.size
+  require tallier.has_cut(before), after.sensors.size == before.sensors.size
   require tallier.is_new() or after.adds_to(before)
-  claim tallier.has_cut(after, false)
+  claim tallier.has_cut(after)
 
   if not tallier.is_new() {
     prove every s in 0..tallier.sections.size {
-      are_cut_from(tallier.sections[s].tallied, tallier.table(after, s), false)
+      are_cut_from(tallier.sections[s].tallied, 1, tallier.table(after, s))
     } by {
       table_grows(
         before.sensors[s],
@@ -327,9 +348,9 @@ fn Tallier.new(conveyor: Conveyor, settings: Settings, spacing: Size) -> Tallier
 
 // Tallies what no later event can change, and has the logs forget the events that it's done with.
 fn Tallier.catch_up(edit self, edit conveyor: Conveyor) {
-  proved require @is_within(conveyor), @has_cut(conveyor, false), have_quiet_stops(conveyor.sensors)
+  proved require @is_within(conveyor), @has_cut(conveyor), have_quiet_stops(conveyor.sensors)
   proved require remember_latest_events(conveyor.sensors)
-  claim @is_within(conveyor) and @has_cut(conveyor, false)
+  claim @is_within(conveyor) and @has_cut(conveyor)
   claim have_quiet_stops(conveyor.sensors) and remember_latest_events(conveyor.sensors)
 
   @advance(conveyor, sections_of(conveyor, @settings), is_complete: false)
@@ -344,25 +365,26 @@ fn Tallier.catch_up(edit self, edit conveyor: Conveyor) {
   }
 }
 
-fn Tallier.finish(take self, conveyor: Conveyor) -> List<Tally> {
-  proved require @is_within(conveyor), @has_cut(conveyor, false), have_quiet_stops(conveyor.sensors)
+fn Tallier.finish(take self, conveyor: Conveyor, sections: [Section]) -> List<Tally> {
+  proved require @is_within(conveyor), @has_cut(conveyor), have_quiet_stops(conveyor.sensors)
+  proved require sections.size == @sections.size, @suits(sections)
+  proved require every s in 0..sections.size { sections[s].is_section_of(conveyor, s, @settings) }
   claim account_for(result, conveyor)
 
-  sections = sections_of(conveyor, @settings)
   @advance(conveyor, sections, is_complete: true)
   List.filled_by(sections.size, s => @sections[s].tally(sections[s]))
 }
 
 fn Tallier.advance(edit self, conveyor: Conveyor, sections: [Section], is_complete: Bool) {
-  proved require @is_within(conveyor), @has_cut(conveyor, false), have_quiet_stops(conveyor.sensors)
+  proved require @is_within(conveyor), @has_cut(conveyor), have_quiet_stops(conveyor.sensors)
   proved require sections.size == @sections.size
   proved require every s in 0..sections.size { sections[s].is_section_of(conveyor, s, @settings) }
-  claim @is_within(conveyor) and @has_cut(conveyor, is_complete)
+  proved require if is_complete { @suits(sections) }
+  claim @is_within(conveyor)
   claim if is_complete {
-    every s in 0..@sections.size {
-      @sections[s].reached.departure == conveyor.sensors[s].events.size
-        and @sections[s].reached.arrival == conveyor.sensors[s + 1].events.size
-    }
+    every s in 0..@sections.size { cover(@sections[s].tallied, sections[s]) }
+  } else {
+    @has_cut(conveyor)
   }
 
   pieces = parallel.filled_by(sections.size, s => {
@@ -379,16 +401,16 @@ fn Tallier.advance(edit self, conveyor: Conveyor, sections: [Section], is_comple
   )
 
   spec before = @sections
-  prove every s in 0..sections.size {
-    are_cut_from(before[s].tallied + pieces[s], @table(conveyor, s), is_complete)
-  }
-
   for s, section in sections {
     invariant @sections.size == sections.size
     invariant every t in s..sections.size { identical(@sections[t], before[t]) }
 
     edit progress = @sections[s]
     was_due = progress.is_due(section)
+    if progress.early is none and not pieces[s].is_empty() {
+      progress.early = section.early_arrivals()
+    }
+
     progress.add(pieces[s], found[s])
     if was_due {
       progress.pending = section.from.events.size - progress.reached.departure
@@ -404,16 +426,14 @@ fn Progress.is_due(self, section: Section) -> Bool {
 fn Progress.next_pieces(self, section: Section, spacing: Size, is_complete: Bool) -> List<Piece> {
   proved require @reached.is_up_to(section.last_cell()), section.remembers(@reached)
   claim lead(result, section.index, @reached, end_of(result, result.size, @reached))
-  claim are_cut_from(result, section.table(), is_complete)
   claim every piece in result { @reached.is_up_to(piece.start) }
   claim end_of(result, result.size, @reached).is_up_to(section.last_cell())
   claim if is_complete { end_of(result, result.size, @reached) == section.last_cell() }
 
-  if is_complete or @is_due(section) {
-    pieces_after(section, @reached, spacing, is_complete)
-  } else {
-    []
-  }
+  if not is_complete and not @is_due(section) { return [] }
+  if @early is none { return first_pieces(section, spacing, is_complete) }
+
+  pieces_after(section, @reached, spacing, is_complete)
 }
 
 // Whether a's share of faults is the greater. A section that nothing passed has a share of zero.

@@ -70,6 +70,29 @@ test "they're the same if they're tallied while the events are read" (
   expect tallies == tally_sections(whole, usual, spacing: 1000)
 }
 
+test "so are those of a log whose ends cut bags off" (seed: Int, stripe: u8) {
+  whole = traffic(seed, 300)
+  (sensors, rows) = (sensors_csv(whole), event_rows(whole, true))
+  events = header + rows[rows.size / 8..rows.size * 7 / 8].join("")
+  (_, tallies) = tally_in_rounds(sensors, events, none, 200 + 8 * Int(stripe))
+  expect tallies == tally_sections(read_conveyor(sensors, events, none), usual, spacing: 1000)
+}
+
+test "a log is declined if its last round shows that an arrival shouldn't have been set aside" {
+  // B's first bag is two meters early. C's only event says whether the log had begun by then.
+  sensors = "sensor,position_m,speed_m_s\nA,0,1\nB,10,1\nC,20,1\n"
+  bags = List.filled_by(
+    300,
+    n => "A,{100 + 3 * n},{100 + 3 * n}.7\n"
+      + if n == 0 { "B,108,108.7\n" } else { "B,{110 + 3 * n},{110 + 3 * n}.7\n" },
+  )
+
+  events = header + bags.join("") + "C,97,97.701\n"
+  (_, tallies) = tally_in_rounds(sensors, events, none, 500)
+  expect tallies == tally_sections(read_conveyor(sensors, events, none), usual)
+  expect tally_in_rounds(sensors, events.replace("97.701", "97.7"), none, 500) fails Declined {}
+}
+
 test "even the first round is measured by belts that change speed" (seed: Int) {
   whole = traffic(seed, 300)
   (sensors, events) = (sensors_csv(whole), header + event_rows(whole, true).join(""))

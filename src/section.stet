@@ -1,5 +1,5 @@
 // Works out what happened to the bags between each sensor and the next.
-part proofs/section
+part set_aside, proofs/section
 
 import ./aims { Aim, Aims, aimed_at, are_by_time }
 import ./alignment {
@@ -12,11 +12,11 @@ import ./pairing { Reach, longest_length }
 import ./shadows {
   Shadows, arrival_shadows, arrivals_are_readings, arrivals_of, readings_are_in_order,
   departure_shadows, departures_of, full_length, table_between, shadows_are_in_order,
-  time_of_leaving, uncapped,
+  time_of_leaving, uncapped, front_at, measure_front,
 }
 import ./stops { have_quiet_stops }
 import ./units { Distance, Time }
-import ./waypoints { Waypoint, cost_after, is_cut, parts_add_up, rest_splits }
+import ./waypoints { Waypoint, cost_after, first_cell, is_cut, parts_add_up, rest_splits }
 
 // `reach` is the farthest that a bag can be from where it's due and still be recognized.
 // `tolerance` is the farthest that it can be without having slipped, and the most that its length
@@ -144,6 +144,11 @@ pub spec fn Piece.rows(self) -> Int { @end.departure - @start.departure }
 
 pub spec fn Piece.columns(self) -> Int { @end.arrival - @start.arrival }
 
+// It has only one sensor's events, and one half.
+pub spec fn Piece.is_set_aside(self) -> Bool {
+  (@rows() == 0 or @columns() == 0) and @middle == @end
+}
+
 // The number of the entries in a piece's alignment that use one of its section's events.
 pub spec fn Piece.uses_of_departure(self, alignment: Alignment, index: Int) -> Int {
   within = index - @start.departure
@@ -189,11 +194,9 @@ pub spec fn Piece.is_cut_from(self, table: PlainTable, is_complete: Bool) -> Boo
   is_cut(table, @start, @middle, is_complete) and is_cut(table, @middle, @end, is_complete)
 }
 
-// The alignment has only possible entries at their plain costs, and takes just that much off the
-// least that the rest of the table can cost.
+// The alignment takes just its own cost off the least that the rest of the table can cost.
 pub spec fn Piece.is_solved_by(self, alignment: Alignment, table: PlainTable) -> Bool {
-  are_priced(alignment.spans, alignment.costs, @table(table))
-    and alignment.cost() == cost_after(table, @start) - cost_after(table, @end)
+  alignment.cost() == cost_after(table, @start) - cost_after(table, @end)
 }
 
 pub fn Section.last_cell(self) -> Waypoint {
@@ -230,7 +233,15 @@ pub fn Section.examine(self, piece: Piece) -> Findings {
   proved require @remembers(piece.start)
   claim @has_shadows(piece, result.departures, result.arrivals)
   claim piece.is_used_up_by(result.alignment)
-  claim if piece.is_cut_from(@table(), true) { piece.is_solved_by(result.alignment, @table()) }
+  claim are_priced(result.alignment.spans, result.alignment.costs, piece.table(@table()))
+  claim if piece.is_cut_from(@paired_table(), true) {
+    piece.is_solved_by(result.alignment, @paired_table())
+  }
+
+  claim if piece.is_set_aside() {
+    result.alignment.cost() == 1000 * (piece.rows() + piece.columns())
+  }
+
   claim is_path(result.alignment.spans, piece.rows(), piece.columns())
   claim result.alignment.lags.size == pairings_in(result.alignment.spans)
 
@@ -246,7 +257,7 @@ pub fn Section.examine(self, piece: Piece) -> Findings {
   }
 
   alignment = align(departures, arrivals, @reach, halfway)
-  proof if piece.is_cut_from(@table(), true) { halves_are_enough(self, piece) }
+  proof if piece.is_cut_from(@paired_table(), true) { halves_are_enough(self, piece) }
   prove every span in alignment.spans { @bags_arrive_after_leaving(piece, span) } by {
     span_goes_forward(self, piece, departures, arrivals, span)
   }

@@ -48,6 +48,32 @@ test "nor is any taken for another, however far the reach" (seed: Int) {
   expect log.entries(Settings { ..usual, reach: each(1, 5, 100) }) == log.truth
 }
 
+test "a shadow that's cut off is set aside if both its ends are beyond the other sensor's" {
+  // The log runs on, so only the arrival is cut off.
+  expect outcomes("A,0,0.7 B,9.699,10.399 A,50,50.7")
+    == [:already_on_belt, :vanished, :still_on_belt]
+  expect outcomes("A,0,0.7 B,9.7,10.399 A,50,50.7") == [:matched, :still_on_belt]
+  expect outcomes("A,0,0.7 B,9.699,10.4 A,50,50.7") == [:slipped, :still_on_belt]
+
+  // It began long before, so only the departure is.
+  expect outcomes("B,0,0.7 A,50,50.7 B,59.699,60.399")
+    == [:already_on_belt, :appeared, :still_on_belt]
+  expect outcomes("B,0,0.7 A,50,50.7 B,59.7,60.399") == [:already_on_belt, :matched]
+  expect outcomes("B,0,0.7 A,50,50.7 B,59.699,60.4") == [:already_on_belt, :slipped]
+}
+
+test "a section's first or last bag can still slip, if the log doesn't cut it off" {
+  expect outcomes("C,0,0.7 A,50,50.7 B,58,58.7 C,68,68.7", "A,0,1 B,10,1 C,20,1")
+    == [:slipped, :already_on_belt, :matched]
+}
+
+test "a real fault in a short log isn't hidden by the bags that it cuts off" {
+  totes = List.filled_by(10, n => "A,{2 * n},{2 * n}.7 B,{2 * n},{2 * n}.7").join(" ")
+  expect outcomes(totes.replace(" B,12,12.7", ""))[5..9]
+    == [:matched, :vanished, :matched, :matched]
+  expect outcomes(totes.replace(" A,6,6.7", ""))[6..9] == [:matched, :matched, :appeared]
+}
+
 test "a logged stop isn't a slip, even with a bag in the beam" {
   expect outcomes("A,0,0.7 A,2,2.5 B,10,70.7 B,72,72.5", speeds: "B,10.2,0 B,70.2,1")
     == [:matched, :matched]

@@ -5,6 +5,7 @@ part proofs/shadows
 import ./belt { runs_forward }
 import ./cheapest { PlainTable }
 import ./conveyor { Sensor }
+import ./event_log { Event }
 import ./handover { add_waits, measure_wait, wait_in_beam, wait_is_in_range }
 import ./pairing { PlainShadow, Shadow, are_in_order, longest_length, widest_gap }
 
@@ -248,9 +249,13 @@ fn tail_before(sensor: Sensor, to: Sensor, index: Size) -> Int? {
   if index == 0 { return none }
 
   ahead = sensor.events.event(index - 1)
-  position = to.belt.traveled(ahead.blocked) + (to.position - sensor.position)
-  wait = measure_wait(sensor.belt, to.belt, ahead.blocked.units, ahead.cleared.units)
-  position.units + wait + min(sensor.length_of(ahead).units, longest_length)
+  measure_front(sensor, to, ahead) + min(sensor.length_of(ahead).units, longest_length)
+}
+
+// Returns where the shadow of one of `sensor`'s events begins, as `to` measures it.
+pub fn measure_front(sensor: Sensor, to: Sensor, event: Event) -> Int {
+  position = to.belt.traveled(event.blocked) + (to.position - sensor.position)
+  position.units + measure_wait(sensor.belt, to.belt, event.blocked.units, event.cleared.units)
 }
 
 // Works out the gaps of `sensor`'s shadows from `first` on, as `to` measures them.

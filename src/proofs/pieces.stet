@@ -48,6 +48,6 @@ proof fn costs_add_up(section: Section, pieces: [Piece], alignments: [Alignment]
 }
 
 pub proof fn cuts_stay(pieces: [Piece], table: PlainTable, larger: PlainTable) {
-  require are_cut_from(pieces, table, false), table.is_part_of(larger, 0, 0)
-  claim are_cut_from(pieces, larger, false)
+  require are_cut_from(pieces, 1, table), table.is_part_of(larger, 0, 0), larger.is_ordered()
+  claim are_cut_from(pieces, 1, larger)
 }
