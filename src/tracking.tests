@@ -1,9 +1,11 @@
 import ./conveyor { Conveyor }
 import ./journey { Doubt }
+import ./plain_reports { plain_shadows }
 import ./printed { cells_of, journeys_text }
 import ./scenes {
   any_transfer_scene, bunching, chaos, four_sensors, scene, two_sensors, usual, with_scanners,
 }
+import ./units { Meters }
 
 // `event` is an index among the sensor's events, or none if the bag didn't arrive.
 type Step { event: Int?, doubt: Doubt? }
@@ -342,5 +344,34 @@ test "a scanner changes only doubts, from its own sensor on, and never hides a m
     if place == 0 or is_upstream or is_unread { expect cells == before[at] }
     if cells[2] == "merged" { _ = merged_bags.add(cells[0]) }
     if merged_bags.has(cells[0]) { expect cells[6] == "uncertain" }
+  }
+}
+
+// Returns the place of a row's sensor, and the index of its event there.
+fn sighting_in(conveyor: Conveyor, cells: [Text]) -> (Size, Size) {
+  place =
+    conveyor.sensors.find_where(sensor => sensor.name == cells[1]) else panic("a known sensor")
+  events = conveyor.sensors[place].events.events()
+  (place, events.find_where(event => "{event.line}" == cells[3]) else panic("a known event"))
+}
+
+test "no bag is certain in a shadow that isn't where it was due, and no other strays" (seed: Int) {
+  (unscanned, settings) = any_transfer_scene(seed)
+  conveyor = with_scanners(unscanned, seed)
+  rows = cells_of(journeys_text(conveyor, settings))
+  for at, cells in rows {
+    if cells[2] is not "matched" | "slipped" { continue }
+
+    (place, departure) = sighting_in(conveyor, rows[at - 1])
+    (from, to) = (conveyor.sensors[place], conveyor.sensors[place + 1])
+    front = Meters.units(plain_shadows(from, to)[departure].position)
+    tail = front + from.length_of(from.events.event(departure))
+    seen = to.events.event(sighting_in(conveyor, cells).1)
+    distance = max(to.belt.traveled(seen.blocked) - tail, front - to.belt.traveled(seen.cleared))
+    if distance > settings.tolerance {
+      expect cells[6] == "uncertain"
+    } else if cells[7] == "strayed" {
+      expect rows[at - 1][7] == "strayed" and not to.has_scanner
+    }
   }
 }
