@@ -32,6 +32,7 @@
     `appeared`, whichever column the log was cut by.
 15. Only a shadow that the log cuts off is set aside, and never one that's on time for a shadow at
     the other sensor.
+16. No bag is certain as it's paired with a shadow that isn't where it was due.
 
 ## Other rules that a user would notice
 - Every merge is ambiguous, since two bags that touched may have changed places.
@@ -50,6 +51,7 @@
 - In judging what's `crowded`, all of a shadow counts for a bag that doesn't arrive, and a diverted
   bag is one of those. For a bag that arrives, only the first 100 m of each shadow count. A bag that
   joins, or is first seen at a scanner, is one that arrives.
+- All of both shadows count in judging whether a bag has `strayed`. Its outcome is still `slipped`.
 - The next belt carries a bag from when its front blocks a beam. But as its tail clears, its front
   is at most its length past the beam, times the ratio of their speeds if the next belt is the
   faster. There's no such limit if its own belt is stopped by then.

@@ -59,6 +59,7 @@ lost.
 | `split` | Its shadow came apart. |
 | `crowded` | Its shadow may hide a bag: one that didn't arrive was due there, or its length changed by more than the tolerance. Or the bag didn't arrive, and may be hidden in a shadow that was seen where it was due. |
 | `untracked` | It wasn't followed from the first sensor, a feed or a scanner. |
+| `strayed` | It was paired, one to one, with a shadow that isn't where it was due. At one sensor, `crowded` comes first. |
 | `disturbed` | A missed transfer was aimed at its shadow. Any other doubt at that sensor comes first. |
 
 A shadow is where a bag was due if it overlaps or touches the stretch of belt from the bag's front to
@@ -201,9 +202,9 @@ About the journeys (src/itineraries.stet):
   else `disturbed` if more than one divert was aimed at it. Nothing else changes its doubt.
 
 Those rules have two gaps:
-- **That a bag which arrives is marked `split`, `crowded`, `untracked` or `disturbed` when it should
-  be is only tested,** at a scanner as anywhere else. So it isn't proved that a `certain` bag had none
-  of those happen.
+- **That a bag which arrives is marked `split`, `crowded`, `untracked`, `strayed` or `disturbed`
+  when it should be is only tested,** at a scanner as anywhere else. So it isn't proved that a
+  `certain` bag had none of those happen.
 - **A merge counts only if the alignment finds it, and only while the bag keeps its number.** Bags
   that touched can also come out as vanished, and merged bags that a sensor misses start again as one
   new bag. Any doubt about their shadow then ends at the next scanner. REVIEWS.md has examples.

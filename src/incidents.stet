@@ -17,9 +17,10 @@ import ./waypoints { Waypoint, first_cell }
 // `front_seats` is the number of bags in the first of the two shadows. Only tracking.stet knows
 // that.
 //
-// A departure that never arrives `is_hidden` if a shadow was seen where it was due. An entry
-// `is_disturbed` if a missed transfer was aimed at it, and then even a match is an incident. A
-// merge or a split never needs to be, since its own doubt comes first.
+// A departure that never arrives `is_hidden` if a shadow was seen where it was due. A pair
+// `has_strayed` if its arrival isn't there, and then it has slipped too. An entry `is_disturbed` if
+// a missed transfer was aimed at it, and then even a match is an incident. A merge or a split never
+// needs to be, since its own doubt comes first.
 pub data Incident {
   departure: u32,
   arrival: u32,
@@ -27,6 +28,7 @@ pub data Incident {
   outcome: Outcome,
   front_seats: u32 = 1,
   is_hidden: Bool = false,
+  has_strayed: Bool = false,
   is_disturbed: Bool = false,
 }
 
@@ -104,6 +106,7 @@ pub spec fn mark_losses(incidents: [Incident], section: Section) -> Bool {
       diverts = section.diverts_at(incidents[k].departure)
       incidents[k].is_hidden == section.has_shadow_where_due(incidents[k].departure)
         and (incidents[k].outcome is :diverted) == (diverts > 0)
+        and not incidents[k].has_strayed
         and incidents[k].is_disturbed == (diverts > 1)
     }
   }
@@ -247,16 +250,20 @@ fn Incidents.add_pair(
   departure: Size,
   arrival: Size,
 ) {
+  proved require section.remembers(first_cell)
   claim @entries == old @entries
     or adds_one(old @entries, @entries, :pair, :slipped, cell_in(piece, departure, arrival))
     or adds_one(old @entries, @entries, :pair, :matched, cell_in(piece, departure, arrival))
 
   (left, came) = (findings.departures.at(departure), findings.arrivals.at(arrival))
+  tail = came.position + uncapped(section.to, piece.start.arrival + arrival, i32(came.length))
   pair = Incident {
     departure: u32(piece.start.departure + departure),
     arrival: u32(piece.start.arrival + arrival),
     move: :pair,
     outcome: section.pair_outcome(i32(came.position - left.position)),
+    has_strayed: tail < left.position - section.tolerance
+      or came.position > section.tail_due(piece, findings, departure) + section.tolerance,
     is_disturbed: section.is_aimed_at(:divert, piece.start.departure + departure)
       or section.is_aimed_at(:feed, piece.start.arrival + arrival),
   }

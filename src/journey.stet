@@ -7,6 +7,7 @@ pub type Doubt =
   | split      // its shadow came apart
   | crowded    // its shadow may hide another bag, or it may be hidden in another's
   | untracked  // it wasn't followed from the first sensor, a feed or a scanner
+  | strayed    // it was paired with a shadow that wasn't where it was due
   | disturbed  // a missed transfer was aimed at its shadow
 
 table doubt_from(outcome: Outcome, is_scanned: Bool) -> Doubt? {
@@ -21,12 +22,14 @@ pub spec fn doubt_after(
   doubt: Doubt?,
   outcome: Outcome,
   is_crowded: Bool,
+  has_strayed: Bool,
   is_disturbed: Bool,
   is_scanned: Bool,
 ) -> Doubt? {
   if doubt is not none and not is_scanned { return doubt }
   if doubt_from(outcome, is_scanned) is some(own) { return own }
   if is_crowded { return :crowded }
+  if has_strayed { return :strayed }
   if is_disturbed { :disturbed } else { none }
 }
 
@@ -46,6 +49,7 @@ pub inline fn Identity.add_step(
   edit self,
   outcome: Outcome,
   is_crowded: Bool,
+  has_strayed: Bool,
   is_disturbed: Bool,
   is_scanned: Bool,
 ) {
@@ -58,5 +62,6 @@ pub inline fn Identity.add_step(
   if outcome is :merged { @has_merged = true }
   if @recent_doubt is none or is_scanned { @recent_doubt = doubt_from(outcome, is_scanned) }
   if is_crowded and @recent_doubt is none { @recent_doubt = :crowded }
+  if has_strayed and @recent_doubt is none { @recent_doubt = :strayed }
   if is_disturbed and @recent_doubt is none { @recent_doubt = :disturbed }
 }

@@ -88,12 +88,15 @@ spec fn Crossing.carried_through(
     incident.is_hidden
   }
 
+  has_strayed = not is_plain and incident.has_strayed
   is_disturbed = not is_plain and incident.is_disturbed
   is_scanned = @ends_at_scanner and arrival is not none
   Traveler {
     seat: arrival,
     outcome,
-    recent_doubt: doubt_after(before.recent_doubt, outcome, is_crowded, is_disturbed, is_scanned),
+    recent_doubt: doubt_after(
+      before.recent_doubt, outcome, is_crowded, has_strayed, is_disturbed, is_scanned,
+    ),
     has_merged: before.has_merged or outcome is :merged,
   }
 }
@@ -130,7 +133,7 @@ pub spec fn Newcomer.traveler(self, is_scanned: Bool) -> Traveler {
   Traveler {
     seat: Seat { event: @event, rank: 0 },
     outcome: @outcome,
-    recent_doubt: doubt_after(none, @outcome, @is_crowded, @is_disturbed, is_scanned),
+    recent_doubt: doubt_after(none, @outcome, @is_crowded, false, @is_disturbed, is_scanned),
     has_merged: @outcome is :merged,
   }
 }
@@ -156,7 +159,9 @@ pub fn Party.of(newcomers: [Newcomer], is_scanned: Bool) -> Party {
   spec travelers = newcomers.map(newcomer => newcomer.traveler(is_scanned))
   for n, newcomer in newcomers {
     bags[n] = Bag { number: u32(n) }
-    bags[n].add_step(newcomer.outcome, newcomer.is_crowded, newcomer.is_disturbed, is_scanned)
+    bags[n].add_step(
+      newcomer.outcome, newcomer.is_crowded, false, newcomer.is_disturbed, is_scanned,
+    )
   }
 
   Party {
@@ -270,7 +275,7 @@ inline fn Crossing.move_each(self, edit bags: [Bag], edit events: [u32]) -> List
 
       prove start <= departures[done]
       events[done] = events[done] +% shift
-      bags[done].add_step(:matched, @is_crowded(events[done]), false, @ends_at_scanner)
+      bags[done].add_step(:matched, @is_crowded(events[done]), false, false, @ends_at_scanner)
       done += 1
     }
   }
@@ -291,7 +296,9 @@ inline fn Crossing.go_through(self, incident: Incident, departure: u32, edit bag
   }
 
   is_scanned = @ends_at_scanner and incident.move is not :vanish
-  bag.add_step(incident.outcome, is_crowded, incident.is_disturbed, is_scanned)
+  bag.add_step(
+    incident.outcome, is_crowded, incident.has_strayed, incident.is_disturbed, is_scanned,
+  )
   if incident.move is :merge and departure > incident.departure { bag.seat += incident.front_seats }
   if incident.move is :split and bag.seat >= incident.front_seats {
     bag.seat -= incident.front_seats
@@ -317,11 +324,12 @@ pub inline fn Bag.add_step(
   edit self,
   outcome: Outcome,
   is_crowded: Bool,
+  has_strayed: Bool,
   is_disturbed: Bool,
   is_scanned: Bool,
 ) {
   @outcome = outcome
-  @identity.add_step(outcome, is_crowded, is_disturbed, is_scanned)
+  @identity.add_step(outcome, is_crowded, has_strayed, is_disturbed, is_scanned)
 }
 
 // `lost` has, in order, those of the bags whose travelers have no seats.

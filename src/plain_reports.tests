@@ -12,6 +12,7 @@ type Finding {
   outcome: Text,
   lag: Int?,
   is_crowded: Bool,
+  has_strayed: Bool = false,
   is_disturbed: Bool = false,
 }
 
@@ -241,6 +242,8 @@ fn findings_of(conveyor: Conveyor, section: Int, settings: Settings) -> List<Fin
       outcome: if lag.abs() > tolerance { "slipped" } else { "matched" },
       lag,
       is_crowded,
+      has_strayed: lag > length_of(from, left[entry.departure]) + tolerance
+        or -lag > length_of(to, came[entry.arrival]) + tolerance,
     }
   })
 
@@ -333,6 +336,8 @@ fn Tracker.follow(edit self, bags: [Rider], to: Sensor, finding: Finding, events
     "merged"
   } else if finding.is_crowded {
     "crowded"
+  } else if finding.has_strayed {
+    "strayed"
   } else if finding.is_disturbed {
     "disturbed"
   } else {

@@ -160,6 +160,7 @@ pub proof fn loss_is_carried(
     traveler.recent_doubt,
     :vanished,
     section.has_shadow_where_due(seat.event),
+    false,
     section.diverts_at(seat.event) > 1,
     false,
   )
