@@ -695,6 +695,16 @@ test "that comes before being disturbed, and lasts until a scanner" with scenari
   })
 }
 
+test "a second file of speeds is refused" with scenarios {
+  with_tool(() => {
+    write_rows(three_sensors, ["A,0,0.7", "B,20,20.7", "C,30,30.7"], "B,2,0 B,12,1")
+    write_file("belt_c", "sensor,time_s,speed_m_s\n")
+    refused = run_command("sensors events --speeds speeds --speeds belt_c")
+    expect refused.exit_code == 2 and refused.stdout.is_empty()
+    expect refused.stderr.contains("--speeds was given twice")
+  })
+}
+
 test "a reader that goes away ends the tool with 141" with scenarios {
   with_tool(() => {
     process = start_command("sensors events")
