@@ -705,6 +705,46 @@ test "a second file of speeds is refused" with scenarios {
   })
 }
 
+table Choice     | option: Str   | value: Str {
+  speeds         | "--speeds"    | "speeds"
+  lost_speeds    | "--speeds"    | "missing"
+  transfers      | "--transfers" | "no_transfers"
+  lost_transfers | "--transfers" | "missing"
+  entries        | "--report"    | "entries"
+  journeys       | "--report"    | "journeys"
+  short_reach    | "--reach"     | "0.5"
+  long_reach     | "--reach"     | "40"
+  no_tolerance   | "--tolerance" | "0"
+  wide_tolerance | "--tolerance" | "0.8"
+  scanner        | "--scanner"   | "curve"
+}
+
+test "a file's option can't be repeated, and any other's last value counts" (
+  choices: List<(Choice, Bool)>,
+) with scenarios {
+  var words = List<Text>(), last_words = Map<Text, Text>()
+  for (choice, is_joined) in choices.first_items(6) {
+    words.push(choice.option + (if is_joined { "=" } else { " " }) + choice.value)
+    last_words[choice.option] = "{choice.option} {choice.value}"
+  }
+
+  repeated = ["--speeds", "--transfers"].first_where(option => {
+    words.count(word => word.starts_with(option)) > 1
+  })
+
+  with_tool(() => {
+    if repeated is some(option) {
+      // It isn't even noticed that the sensors are missing.
+      refused = run_command("{each("sensors", "missing")} events {words.join(" ")}")
+      expect refused.exit_code == 2 and refused.stdout.is_empty()
+      expect refused.stderr.contains("{option} was given twice")
+    } else {
+      expect run_command("sensors events {words.join(" ")}")
+        == run_command("sensors events {last_words.values().join(" ")}")
+    }
+  })
+}
+
 test "a reader that goes away ends the tool with 141" with scenarios {
   with_tool(() => {
     process = start_command("sensors events")
