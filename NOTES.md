@@ -77,6 +77,8 @@
 - A transfer is refused unless it's a `divert` or a `feed`, strictly between two neighboring sensors.
 - A missing restart is reported only if nothing else is wrong with the input. A speed of zero in
   SENSORS begins a stop at time 0, and a further zero doesn't begin a new one.
+- A repeated `--speeds` or `--transfers` is refused before any file is read, even if it names the same
+  file. If both are repeated, `--speeds` is named.
 - A file that isn't UTF-8 counts as unreadable, so the exit code is 2.
 
 ### Transfers

@@ -35,6 +35,9 @@ speed is that of the belt that carries bags *to* it. A file with no rows still n
 - `--tolerance METERS` (0.3) is how far it can be without having slipped.
 - `--scanner NAME` says that a label scanner stands at that sensor. It can be given several times.
 
+Giving `--speeds` or `--transfers` more than once is a wrong option. Of any other, but `--scanner`,
+the last value counts.
+
 Up to 100 of a sensor's events can begin during one stop of its belt, since staff break beams as
 they clear a jam. With more, the input is invalid, because a restart is probably missing from the
 speeds. A stop lasts from when the speed becomes zero up to, but not including, when it's next above

@@ -42,6 +42,21 @@ Options is cli.Cli {
   tolerance as "--tolerance METERS"
 }
 
+// An option's last value wins, but that would silently drop a file's rows. Declaring these two as
+// Lists would have the help say that they can be repeated.
+fn read_options() -> Options {
+  options = cli.read<Options>("baggage")
+  args = Env.args()
+  before_operands = args[..args.find_where(arg => arg == "--") else args.size]
+  for option in ["--speeds", "--transfers"] {
+    if before_operands.count(arg => arg.cut('=').0 == option) > 1 {
+      fail cli.invalid("baggage", "{system.unquoted_line(option)} was given twice")
+    }
+  }
+
+  options
+}
+
 // The ways that a run can fail. Each one holds the message for the user.
 type Failure = bad_input(Text) | bad_option(Text) | read_failed(Text) | write_failed(Text)
 
@@ -235,7 +250,7 @@ fn report_error(exit_code: u8, message: Str) -> u8 {
 }
 
 fn main() -> u8 {
-  options = cli.read<Options>("baggage") catch e { return cli.report(e) }
+  options = read_options() catch e { return cli.report(e) }
   run(options) catch failure {
     return match failure {
       :bad_input(message) => report_error(1, message)

@@ -705,6 +705,14 @@ test "a second file of speeds is refused" with scenarios {
   })
 }
 
+test "a file that's named like an option doesn't repeat it" with scenarios {
+  with_tool(() => {
+    write_file("--speeds", example_events)
+    expect run_command("--speeds speeds -- sensors --speeds")
+      == run_command("sensors events --speeds speeds")
+  })
+}
+
 table Choice     | option: Str   | value: Str {
   speeds         | "--speeds"    | "speeds"
   lost_speeds    | "--speeds"    | "missing"
