@@ -695,6 +695,31 @@ test "that comes before being disturbed, and lasts until a scanner" with scenari
   })
 }
 
+test "a bag that arrives in a shadow of over 100 m is crowded" with scenarios {
+  events = "A,0,0.7 B,10,10.7 A,10,110 B,20,120 A,130,230 B,140,240.001 A,250,450 B,260,750 "
+    + "B,800,988 A,938,938.7 A,1000,1000.7 B,1010,1010.7"
+  stdout = """
+    bag,sensor,outcome,line,blocked_s,cleared_s,identity,doubt
+    1,A,entered,2,0.000,0.700,certain,
+    1,B,matched,3,10.000,10.700,certain,
+    2,A,entered,4,10.000,110.000,certain,
+    2,B,matched,5,20.000,120.000,certain,
+    3,A,entered,6,130.000,230.000,certain,
+    3,B,matched,7,140.000,240.001,uncertain,crowded
+    4,A,entered,8,250.000,450.000,certain,
+    4,B,matched,9,260.000,750.000,uncertain,crowded
+    5,A,entered,11,938.000,938.700,certain,
+    5,B,vanished,,,,uncertain,crowded
+    6,A,entered,12,1000.000,1000.700,certain,
+    6,B,matched,13,1010.000,1010.700,certain,
+    7,B,appeared,10,800.000,988.000,uncertain,crowded
+
+    """
+  with_tool(() => {
+    expect journeys(two_sensors, events, "--scanner B") == CommandResult { stdout }
+  })
+}
+
 test "a second file of speeds is refused" with scenarios {
   with_tool(() => {
     write_rows(three_sensors, ["A,0,0.7", "B,20,20.7", "C,30,30.7"], "B,2,0 B,12,1")
