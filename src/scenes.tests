@@ -208,6 +208,34 @@ pub fn queuing(seed: Int, bag_count: Int, has_transfers: Bool = false) -> Convey
   )
 }
 
+// Most shadows on this line are about 100 m long or more, and at the next sensor they may have
+// grown, shrunk, come apart or gone. Others join them, and a feed is logged for some.
+pub fn sticking(seed: Int) -> Conveyor {
+  var rng = random.new(seed), events = List<Text>(), transfers = List<Text>()
+  lengths = [700, 60_000, 99_999, 100_000, 100_001, 490_000]
+  for slot in 0..20 {
+    var length = lengths[rng.below(6)]
+    for place, name in ["A", "B", "C", "D"] {
+      if rng.chance(0.3) { length = lengths[rng.below(6)] }
+      if rng.chance(0.2) { continue }
+
+      front = 600_000 * slot + 10_000 * place + [0, 0, 200, 2000][rng.below(4)]
+      events.push("{name},{Seconds.units(front)},{Seconds.units(front + length)}")
+      if rng.chance(0.2) {
+        events.push(
+          "{name},{Seconds.units(front + length + 100)},{Seconds.units(front + length + 300)}"
+        )
+      }
+
+      if place > 0 and rng.chance(0.3) {
+        transfers.push("feed,{10 * place - 5},{Seconds.units(front - 4900)}")
+      }
+    }
+  }
+
+  scene(four_sensors, events.join(" "), transfers: transfers.join(" "))
+}
+
 // No bag is lost on this line. But a slow belt closes up the bags from a faster one, and a beam may
 // stick while many of them pass.
 pub fn bunching(seed: Int, bag_count: Int) -> Conveyor {

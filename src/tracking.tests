@@ -3,7 +3,8 @@ import ./journey { Doubt }
 import ./plain_reports { plain_shadows }
 import ./printed { cells_of, journeys_text }
 import ./scenes {
-  any_transfer_scene, bunching, chaos, four_sensors, scene, two_sensors, usual, with_scanners,
+  any_transfer_scene, bunching, chaos, four_sensors, scene, sticking, two_sensors, usual,
+  with_scanners,
 }
 import ./units { Meters }
 
@@ -373,5 +374,17 @@ test "no bag is certain in a shadow that isn't where it was due, and no other st
     } else if cells[7] == "strayed" {
       expect rows[at - 1][7] == "strayed" and not to.has_scanner
     }
+  }
+}
+
+test "no bag is certain as it arrives in a shadow of over 100 m" (seed: Int) {
+  conveyor = with_scanners(if seed % 4 == 0 { bunching(seed, 200) } else { sticking(seed) }, seed)
+  for cells in cells_of(journeys_text(conveyor, usual)) {
+    if cells[2] == "entered" { expect cells[6] == "certain" }
+    if cells[2] == "entered" or cells[3].is_empty() { continue }
+
+    (place, arrival) = sighting_in(conveyor, cells)
+    sensor = conveyor.sensors[place]
+    if sensor.length_of(sensor.events.event(arrival)) > 100 { expect cells[6] == "uncertain" }
   }
 }
