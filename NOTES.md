@@ -33,6 +33,7 @@
 15. Only a shadow that the log cuts off is set aside, and never one that's on time for a shadow at
     the other sensor.
 16. No bag is certain as it's paired with a shadow that isn't where it was due.
+17. No bag is certain as it arrives in a shadow of over 100 m.
 
 ## Other rules that a user would notice
 - Every merge is ambiguous, since two bags that touched may have changed places.
@@ -49,8 +50,10 @@
 - A run covers one line of sensors. So unless a transfer accounts for it, a bag that's diverted
   vanishes, and one that joins from a side belt appears.
 - In judging what's `crowded`, all of a shadow counts for a bag that doesn't arrive, and a diverted
-  bag is one of those. For a bag that arrives, only the first 100 m of each shadow count. A bag that
-  joins, or is first seen at a scanner, is one that arrives.
+  bag is one of those. For a bag that arrives, only the first 100 m of the first sensor's shadows
+  count. A bag that joins, or is first seen at a scanner, is one that arrives.
+- A bag that arrives in a shadow of over 100 m is `crowded` there, unless it has an earlier doubt, or
+  that section gives it `merged`, `split` or `untracked`. An `entered` row is always `certain`.
 - All of both shadows count in judging whether a bag has `strayed`. Its outcome is still `slipped`.
 - The next belt carries a bag from when its front blocks a beam. But as its tail clears, its front
   is at most its length past the beam, times the ratio of their speeds if the next belt is the
@@ -97,7 +100,7 @@
 - A missed transfer is one fault and one passage. A diverted or joined shadow is a passage and no
   fault, and an unseen transfer is neither.
 - Every bag in a diverted shadow ends `diverted`. A joined bag starts `certain`, or `crowded` if a
-  bag that didn't arrive was due there.
+  bag that didn't arrive was due there, or its shadow is over 100 m long.
 - Each bag in the shadow that a missed transfer was aimed at is `disturbed`, from its row at the
   section's second sensor. Any other doubt that it has, or gets there, comes first. So a divert
   that's logged twice leaves its bag `diverted` and `disturbed`.

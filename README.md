@@ -60,7 +60,7 @@ lost.
 |-|-|
 | `merged` | It shared a shadow with another bag. |
 | `split` | Its shadow came apart. |
-| `crowded` | Its shadow may hide a bag: one that didn't arrive was due there, or its length changed by more than the tolerance. Or the bag didn't arrive, and may be hidden in a shadow that was seen where it was due. |
+| `crowded` | Its shadow may hide a bag: one that didn't arrive was due there, its length changed by more than the tolerance, or it's over 100 m long (except at the first sensor). Or the bag didn't arrive, and may be hidden in a shadow that was seen where it was due. |
 | `untracked` | It wasn't followed from the first sensor, a feed or a scanner. |
 | `strayed` | It was paired, one to one, with a shadow that isn't where it was due. At one sensor, `crowded` comes first. |
 | `disturbed` | A missed transfer was aimed at its shadow. Any other doubt at that sensor comes first. |

@@ -4,7 +4,7 @@ part proofs/incidents
 
 import ./alignment { Alignment, Span, arrivals_before, departures_before }
 import ./conveyor { Sensor }
-import ./pairing { Move, length_weight }
+import ./pairing { Move, length_weight, longest_length }
 import ./pieces { cover, end_of }
 import ./section { Findings, Outcome, Piece, Section, last_reaches_farthest }
 import ./shadows { uncapped }
@@ -118,14 +118,14 @@ pub data Range { first: u32, end: u32 }
 // `part_lengths` has, for each merge or split, the full lengths of its two shadows in millimeters.
 //
 // A pair may hide a bag if its length changed by more than the tolerance, as it does when an unseen
-// bag joins or leaves it. Those pairs' arrivals are `resized`. And two bags that ride side by side
-// cast the shadow of one, which looks the same as if the other had vanished. So `hiding_places`
-// has, for each bag that never arrived, the arrivals that are within the tolerance of where it was
-// due.
+// bag joins or leaves it, and a stuck beam's shadow may hide anything. Those arrivals are
+// `odd_sized`. And two bags that ride side by side cast the shadow of one, which looks the same as
+// if the other had vanished. So `hiding_places` has, for each bag that never arrived, the arrivals
+// that are within the tolerance of where it was due.
 pub data Incidents {
   entries: List<Incident> = [],
   part_lengths: List<[Int; 2]> = [],
-  resized: List<u32> = [],
+  odd_sized: List<u32> = [],
   hiding_places: List<Range> = [],
 }
 
@@ -161,7 +161,7 @@ fn Incidents.append(edit self, later: Incidents) {
 
   @entries.extend(later.entries)
   @part_lengths.extend(later.part_lengths)
-  @resized.extend(later.resized)
+  @odd_sized.extend(later.odd_sized)
   @hiding_places.extend(later.hiding_places)
 }
 
@@ -174,7 +174,8 @@ pub fn Incidents.of(section: Section, piece: Piece) -> Incidents {
 
   findings = section.examine(piece)
   spans = findings.alignment.spans
-  var incidents = Incidents {}, pairings: Size = 0
+  var incidents = Incidents { odd_sized: stuck_arrivals(section, piece, findings) }
+  var pairings: Size = 0
   var suspect = next_suspect(section, findings.alignment, 0)
   for _done, span in spans {
     invariant suspect >= pairings
@@ -224,6 +225,22 @@ pub fn Incidents.of(section: Section, piece: Piece) -> Incidents {
   incidents
 }
 
+// Returns the piece's arrivals that are too long to be anything but a stuck beam.
+simd fn stuck_arrivals(section: Section, piece: Piece, findings: Findings) -> List<u32> {
+  proved require section.remembers(first_cell)
+
+  lengths = findings.arrivals.lengths
+  if lengths.count(length => length == longest_length) == 0 { return [] }
+
+  var stuck = List<u32>()
+  for at, length in lengths {
+    arrival = piece.start.arrival + at
+    if uncapped(section.to, arrival, length) > longest_length { stuck.push(u32(arrival)) }
+  }
+
+  stuck
+}
+
 // Returns the first pairing from `first` on that may have slipped, changed its length or been
 // disturbed, or the number of pairings if none may. A change of length would show in its cost.
 simd fn next_suspect(section: Section, alignment: Alignment, first: Size) -> Size {
@@ -269,7 +286,7 @@ fn Incidents.add_pair(
   }
 
   if pair.outcome is :slipped or pair.is_disturbed { @entries.push(pair) }
-  if section.exceeds_tolerance(i32(came.length - left.length)) { @resized.push(pair.arrival) }
+  if section.exceeds_tolerance(i32(came.length - left.length)) { @odd_sized.push(pair.arrival) }
 }
 
 inline fn Incidents.add_fault(

@@ -1,6 +1,6 @@
 import ./plain_reports { plain_journeys }
 import ./printed { journeys_text }
-import ./scenes { any_scene, any_transfer_scene, bunching, usual, with_scanners }
+import ./scenes { any_scene, any_transfer_scene, bunching, sticking, usual, with_scanners }
 
 test "the journeys are the plain ones" (seed: Int) {
   (conveyor, settings) = any_scene(seed)
@@ -9,6 +9,11 @@ test "the journeys are the plain ones" (seed: Int) {
 
 test "so are those of bags that bunch up, or pass a stuck beam" (seed: Int) {
   conveyor = bunching(seed, 200)
+  expect journeys_text(conveyor, usual) == plain_journeys(conveyor, usual)
+}
+
+test "so are those of shadows that are about 100 m long" (seed: Int) {
+  conveyor = with_scanners(sticking(seed), seed)
   expect journeys_text(conveyor, usual) == plain_journeys(conveyor, usual)
 }
 

@@ -191,6 +191,8 @@ fn findings_of(conveyor: Conveyor, section: Int, settings: Settings) -> List<Fin
   }
 
   (left, came) = (events_of(from), events_of(to))
+  for at, event in came { is_hiding_place[at] |= length_of(to, event) > 100_000 }
+
   rulings = rulings_of(conveyor, section, settings)
   var findings = entries.map(entry => {
     verdicts = rulings.filter(ruling => ruling.is_aimed_at(entry)).map(ruling => ruling.outcome)

@@ -340,7 +340,7 @@ inline fn has_bit(bits: [u64], index: u32) -> Bool { (bits[index / 64] >> (index
 
 fn crowded_bits(found: Incidents, arrivals: Size) -> List<u64> {
   var bits = List.filled(arrivals.ceil_div(64), u64(0)), marked: u32 = 0
-  for arrival in found.resized { bits[arrival / 64] |= 1 << (arrival % 64) }
+  for arrival in found.odd_sized { bits[arrival / 64] |= 1 << (arrival % 64) }
 
   // The ranges begin in order, so no arrival has to be marked twice.
   for range in found.hiding_places {

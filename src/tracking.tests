@@ -180,9 +180,11 @@ test "a joined bag is certain, unless a bag that didn't arrive was due there" {
     """
 }
 
-test "only the first 100 m of a joined shadow count" {
-  expect journey_rows(two_sensors, "B,10,210 A,100.3,101", "feed,5,5").ends_with(",crowded")
-  expect journey_rows(two_sensors, "B,10,210 A,100.301,101", "feed,5,5").ends_with(",certain,")
+test "all of a joined shadow counts, and one of over 100 m is always crowded" {
+  expect journey_rows(two_sensors, "B,10,110 A,100.3,101", "feed,5,5").ends_with(",crowded")
+  expect journey_rows(two_sensors, "B,10,110 A,100.301,101", "feed,5,5").ends_with(",certain,")
+  expect journey_rows(two_sensors, "B,10,210 A,100.301,101", "feed,5,5").ends_with(",crowded")
+  expect journey_rows(two_sensors, "B,10,110.001", "feed,5,5").ends_with(",crowded")
 }
 
 test "a missed transfer disturbs the bags that it was aimed at, unless they have another doubt" {
@@ -321,9 +323,11 @@ test "the back part of a shadow that splits at a scanner is in doubt" {
   expect doubts_with("B", "A,0,1.2 B,10,10.7 B,11,11.5") == ["- split split", "split split"]
 }
 
-test "only the first 100 m count of a shadow that's first seen at a scanner" {
+test "a shadow of over 100 m that's first seen at a scanner is always crowded" {
+  expect doubts_with("B", "B,10,110 A,100.3,101") == ["- crowded", "crowded crowded"]
+  expect doubts_with("B", "B,10,110 A,100.301,101") == ["- -", "- -"]
   expect doubts_with("B", "B,10,210 A,100.3,101") == ["- crowded", "crowded crowded"]
-  expect doubts_with("B", "B,10,210 A,100.301,101") == ["- crowded", "- -"]
+  expect doubts_with("B", "B,10,210 A,100.301,101") == ["- crowded", "crowded crowded"]
   expect doubts_with("A", "B,10,210 A,100.3,101") == ["- crowded", "untracked untracked"]
 }
 
