@@ -3,8 +3,10 @@ part proofs/pieces
 
 import parallel
 import ./alignment { Alignment, are_priced }
-import ./cheapest { PlainTable, table_of }
-import ./section { Piece, Section, settled, table_is_ordered }
+import ./cheapest { PlainTable, starts_at_zero, table_of }
+import ./section {
+  Piece, Section, settled, settled_rows_are_paired, settled_rows_stay, table_is_ordered,
+}
 import ./shadows { arrival_shadows, departure_shadows }
 import ./waypoints {
   Waypoint, cost_after, cut_stays, find_waypoint, first_cell, is_cut, waypoint_stays,
@@ -108,7 +110,9 @@ pub proof fn costs_are_the_plain_tables(
 
   claim alignments.sum(alignment => alignment.cost()) == section.least_cost()
 
-  costs_add_up(section, pieces, alignments, pieces.size)
+  settled_rows_are_paired(section)
+  costs_add_up(section, pieces, alignments, pieces.size - 1)
+  starts_at_zero(section.paired_table().after(section.last_row(), section.to.events.size))
 }
 
 // Returns each section's pieces, in order. The first and the last have the shadows that are set
@@ -214,6 +218,7 @@ pub fn pieces_after(
   for candidate in candidates {
     // Each cut is a waypoint of what follows the one before it.
     invariant every k in 1..cuts.size { is_cut(table, cuts[k - 1], cuts[k], false) }
+    invariant cuts.size == 1 or section.table().has_events(start.departure, start.arrival)
 
     // A waypoint holds for any table that has all of the events that were searched for it.
     latest = cuts[cuts.size - 1]
@@ -225,7 +230,14 @@ pub fn pieces_after(
 
   // A piece has two halves, and in the last two pieces, the second may be empty.
   if is_complete {
+    spec paired = section.paired_table()
+    proof settled_rows_are_paired(section)
+    prove every k in 1..cuts.size { is_cut(paired, cuts[k - 1], cuts[k], false) } by {
+      cut_stays(table, cuts[k - 1], cuts[k], paired, cuts[k - 1])
+    }
+
     cuts.grow_by(1 + cuts.size % 2, section.last_paired_cell(start))
+    prove every k in 1..cuts.size { is_cut(paired, cuts[k - 1], cuts[k], true) }
     cuts.grow_by(2, section.last_cell())
   }
 
@@ -245,6 +257,7 @@ fn find_near(section: Section, departure: Size, first_arrival: Size) -> Candidat
   proved require section.from.remembers(departure), section.to.remembers(first_arrival)
   claim if result is some(found) {
     is_cut(settled(section.table()), found.corner, found.cut, false)
+      and section.table().has_events(found.corner.departure, found.corner.arrival)
   }
 
   Section { from, to, reach, .. } = section

@@ -2,15 +2,17 @@
 import parallel
 import ./alignment { arrivals_before, departures_before, pairings_in }
 import ./bulk_input { BulkReader, Declined }
-import ./cheapest { PlainTable }
-import ./conveyor { Conveyor, are_whole }
+import ./conveyor { Conveyor, Sensor, are_whole }
 import ./median { Lags }
+import ./pairing { Reach }
 import ./pieces {
-  are_cut_from, begin_with, by_section, complete, cover, first_pieces, cuts_stay, end_of, lead,
-  pieces_after, usual_spacing,
+  are_cut_from, begin_with, by_section, complete, cover, first_pieces, cuts_are_completed,
+  cuts_stay, end_of, lead, pieces_after, usual_spacing,
 }
-import ./section { EarlyArrivals, Outcome, Piece, Section, Settings, sections_of, settled }
-import ./shadows { table_between, table_grows }
+import ./section {
+  EarlyArrivals, Outcome, Piece, Section, Settings, early_arrivals_stay, sections_of, settled,
+}
+import ./shadows { shadows_are_in_order, table_between, table_grows }
 import ./stops {
   find_busy_stop, have_quiet_stops, most_events_in_a_stop, remember_latest_events, stops_stay_quiet,
 }
@@ -249,6 +251,7 @@ pub fn tally_while_reading<E: Copy>(
   var conveyor = reader.empty_conveyor(), tallier = Tallier.new(conveyor, settings, spacing)
   while not reader.is_done() {
     invariant tallier.is_within(conveyor) and tallier.has_cut(conveyor)
+    invariant tallier.settings == settings
     invariant reader.has_begun() or (tallier.is_new() and are_whole(conveyor.sensors))
     invariant have_quiet_stops(conveyor.sensors) and remember_latest_events(conveyor.sensors)
 
@@ -289,31 +292,76 @@ spec fn Tallier.is_new(self) -> Bool {
   every s in 0..@sections.size { @sections[s].tallied.size == 0 }
 }
 
-spec fn Tallier.table(self, conveyor: Conveyor, section: Int) -> PlainTable {
-  require 0 <= section < conveyor.sensors.size - 1
+// The pieces that it has tallied begin with the early arrivals, and then meet only at waypoints.
+spec fn Progress.has_cut(self, from: Sensor, to: Sensor, reach: Int, tolerance: Int) -> Bool {
+  opaque
 
-  table_between(conveyor.sensors[section], conveyor.sensors[section + 1], @settings.reach.units)
+  early = @early else return @tallied.size == 0
+  table = table_between(from, to, reach)
+  begin_with(@tallied, early.count)
+    and are_cut_from(@tallied, 1, table)
+    and table.has_events(0, early.count)
+    and early.are_of(from, to, tolerance)
 }
 
-// The pieces that it has tallied meet only at waypoints.
+spec fn Progress.has_cut_section(self, section: Section) -> Bool {
+  @has_cut(section.from, section.to, section.reach, section.tolerance)
+}
+
 spec fn Tallier.has_cut(self, conveyor: Conveyor) -> Bool {
   @sections.size == conveyor.sensors.size - 1 and every s in 0..@sections.size {
-    progress = @sections[s]
-    (from, to) = (conveyor.sensors[s], conveyor.sensors[s + 1])
-    are_cut_from(progress.tallied, 1, @table(conveyor, s))
-      and if progress.early is some(early) {
-        begin_with(progress.tallied, early.count)
-          and @table(conveyor, s).has_events(0, early.count)
-          and early.are_of(from, to, @settings.tolerance.units)
-      } else {
-        progress.tallied.size == 0
-      }
+    @sections[s].has_cut(
+      conveyor.sensors[s],
+      conveyor.sensors[s + 1],
+      @settings.reach.units,
+      @settings.tolerance.units,
+    )
   }
 }
 
-// Each of these sections sets aside the arrivals that the tallier has.
+// The section sets aside the same arrivals as the pieces that were tallied did.
+fn Progress.suits(self, section: Section) -> Bool { @early?.suit(section) else true }
+
 fn Tallier.suits(self, sections: [Section]) -> Bool {
-  @sections.all(progress => progress.early?.suit(sections[progress.section]) else true)
+  require sections.size == @sections.size
+  claim result == every s in 0..sections.size { @sections[s].suits(sections[s]) }
+
+  for s, section in sections {
+    if not @sections[s].suits(section) { return false }
+  }
+
+  true
+}
+
+proof fn progress_keeps_its_cuts(
+  progress: Progress,
+  before: Conveyor,
+  after: Conveyor,
+  reach: Reach,
+  tolerance: Int,
+) {
+  spec s = progress.section
+
+  require s + 1 < before.sensors.size, after.sensors.size == before.sensors.size
+
+  spec (from, to) = (before.sensors[s], before.sensors[s + 1])
+  spec (later_from, later_to) = (after.sensors[s], after.sensors[s + 1])
+
+  require progress.has_cut(from, to, reach, tolerance)
+  require progress.tallied.size == 0 or after.adds_to(before)
+
+  claim progress.has_cut(later_from, later_to, reach, tolerance)
+
+  if progress.early is some(early) {
+    table_grows(from, to, later_from, later_to, reach)
+    shadows_are_in_order(later_from, later_to)
+    cuts_stay(
+      progress.tallied,
+      table_between(from, to, reach),
+      table_between(later_from, later_to, reach),
+    )
+    early_arrivals_stay(early, from, to, later_from, later_to, tolerance)
+  }
 }
 
 proof fn keeps_its_cuts(tallier: Tallier, before: Conveyor, after: Conveyor) {
@@ -321,25 +369,18 @@ proof fn keeps_its_cuts(tallier: Tallier, before: Conveyor, after: Conveyor) {
   require tallier.is_new() or after.adds_to(before)
   claim tallier.has_cut(after)
 
-  if not tallier.is_new() {
-    prove every s in 0..tallier.sections.size {
-      are_cut_from(tallier.sections[s].tallied, 1, tallier.table(after, s))
-    } by {
-      table_grows(
-        before.sensors[s],
-        before.sensors[s + 1],
-        after.sensors[s],
-        after.sensors[s + 1],
-        tallier.settings.reach.units,
-      )
-      cuts_stay(tallier.sections[s].tallied, tallier.table(before, s), tallier.table(after, s))
-    }
+  (reach, tolerance) = (tallier.settings.reach.units, tallier.settings.tolerance.units)
+  prove every s in 0..tallier.sections.size {
+    tallier.sections[s].has_cut(after.sensors[s], after.sensors[s + 1], reach, tolerance)
+  } by {
+    progress_keeps_its_cuts(tallier.sections[s], before, after, reach, tolerance)
   }
 }
 
 fn Tallier.new(conveyor: Conveyor, settings: Settings, spacing: Size) -> Tallier {
   proved require are_whole(conveyor.sensors)
-  claim result.is_within(conveyor) and result.is_new()
+  claim result.is_within(conveyor) and result.is_new() and result.has_cut(conveyor)
+  claim result.settings == settings and every progress in result.sections { progress.early is none }
 
   var sections = List<Progress>()
   for section in 0..conveyor.sensors.size - 1 { sections.push(Progress { section }) }
@@ -350,11 +391,14 @@ fn Tallier.new(conveyor: Conveyor, settings: Settings, spacing: Size) -> Tallier
 fn Tallier.catch_up(edit self, edit conveyor: Conveyor) {
   proved require @is_within(conveyor), @has_cut(conveyor), have_quiet_stops(conveyor.sensors)
   proved require remember_latest_events(conveyor.sensors)
-  claim @is_within(conveyor) and @has_cut(conveyor)
+  claim @is_within(conveyor) and @has_cut(conveyor) and @settings == old @settings
   claim have_quiet_stops(conveyor.sensors) and remember_latest_events(conveyor.sensors)
 
   @advance(conveyor, sections_of(conveyor, @settings), is_complete: false)
+  spec before = conveyor
   for place in 0..conveyor.sensors.size {
+    invariant conveyor.adds_to(before)
+
     edit sensor = conveyor.sensors[place]
     departures_done = @sections.get(place)?.reached.departure else sensor.events.size
     arrivals_done = @sections.get(place - 1)?.reached.arrival else sensor.events.size
@@ -363,6 +407,8 @@ fn Tallier.catch_up(edit self, edit conveyor: Conveyor) {
     needed = min(departures_done, arrivals_done) - 1
     sensor.forget_before(min(needed, sensor.events.size - most_events_in_a_stop))
   }
+
+  proof keeps_its_cuts(self, before, conveyor)
 }
 
 fn Tallier.finish(take self, conveyor: Conveyor, sections: [Section]) -> List<Tally> {
@@ -380,7 +426,7 @@ fn Tallier.advance(edit self, conveyor: Conveyor, sections: [Section], is_comple
   proved require sections.size == @sections.size
   proved require every s in 0..sections.size { sections[s].is_section_of(conveyor, s, @settings) }
   proved require if is_complete { @suits(sections) }
-  claim @is_within(conveyor)
+  claim @is_within(conveyor) and @settings == old @settings
   claim if is_complete {
     every s in 0..@sections.size { cover(@sections[s].tallied, sections[s]) }
   } else {
@@ -404,18 +450,60 @@ fn Tallier.advance(edit self, conveyor: Conveyor, sections: [Section], is_comple
   for s, section in sections {
     invariant @sections.size == sections.size
     invariant every t in s..sections.size { identical(@sections[t], before[t]) }
+    invariant every t in 0..s { @sections[t].has_advanced(sections[t], is_complete) }
 
-    edit progress = @sections[s]
-    was_due = progress.is_due(section)
-    if progress.early is none and not pieces[s].is_empty() {
-      progress.early = section.early_arrivals()
-    }
-
-    progress.add(pieces[s], found[s])
-    if was_due {
-      progress.pending = section.from.events.size - progress.reached.departure
-    }
+    @sections[s].advance(section, pieces[s], found[s], proof_only(is_complete))
   }
+}
+
+// It can go on with these pieces.
+spec fn Progress.is_followed_by(
+  self,
+  pieces: [Piece],
+  section: Section,
+  is_complete: Bool,
+) -> Bool {
+  opaque
+
+  end = end_of(pieces, pieces.size, @reached)
+  lead(pieces, @section, @reached, end)
+    and end.is_up_to(section.last_cell())
+    and if is_complete {
+      cover(@tallied + pieces, section)
+    } else {
+      are_cut_from(@tallied + pieces, 1, section.table())
+        and (@early is not none
+          or pieces.size == 0
+          or (begin_with(pieces, section.first_column())
+            and section.table().has_events(0, section.first_column())))
+    }
+}
+
+spec fn Progress.has_advanced(self, section: Section, is_complete: Bool) -> Bool {
+  @reached.is_up_to(section.last_cell())
+    and section.remembers(@reached)
+    and if is_complete { cover(@tallied, section) } else { @has_cut_section(section) }
+}
+
+fn Progress.advance(
+  edit self,
+  section: Section,
+  pieces: [Piece],
+  found: [Subtotal],
+  _is_complete: ProofOnly<Bool>,
+) {
+  proved require section.remembers(@reached), @has_cut_section(section)
+  proved require @is_followed_by(pieces, section, _is_complete), found.size == pieces.size
+  proved require every k in 0..pieces.size {
+    found[k].departures() == pieces[k].rows() and found[k].arrivals() == pieces[k].columns()
+  }
+
+  claim @section == old @section and @has_advanced(section, _is_complete)
+
+  was_due = @is_due(section)
+  if @early is none and not pieces.is_empty() { @early = section.early_arrivals() }
+  @add(pieces, found)
+  if was_due { @pending = section.from.events.size - @reached.departure }
 }
 
 // A section that had no waypoints isn't searched again until it's twice as long.
@@ -425,15 +513,19 @@ fn Progress.is_due(self, section: Section) -> Bool {
 
 fn Progress.next_pieces(self, section: Section, spacing: Size, is_complete: Bool) -> List<Piece> {
   proved require @reached.is_up_to(section.last_cell()), section.remembers(@reached)
-  claim lead(result, section.index, @reached, end_of(result, result.size, @reached))
-  claim every piece in result { @reached.is_up_to(piece.start) }
-  claim end_of(result, result.size, @reached).is_up_to(section.last_cell())
-  claim if is_complete { end_of(result, result.size, @reached) == section.last_cell() }
+  proved require @section == section.index, @has_cut_section(section)
+  proved require if is_complete { @suits(section) }
+  claim @is_followed_by(result, section, is_complete)
+  claim every piece in result {
+    piece.section == section.index and @reached.is_up_to(piece.start)
+  }
 
   if not is_complete and not @is_due(section) { return [] }
   if @early is none { return first_pieces(section, spacing, is_complete) }
 
-  pieces_after(section, @reached, spacing, is_complete)
+  later = pieces_after(section, @reached, spacing, is_complete)
+  proof if is_complete { cuts_are_completed(@tallied, later, section) }
+  later
 }
 
 // Whether a's share of faults is the greater. A section that nothing passed has a share of zero.

@@ -1,12 +1,12 @@
 // Works out what happened to the bags between each sensor and the next.
-part set_aside, proofs/section
+part set_aside, proofs/section, proofs/set_aside
 
 import ./aims { Aim, Aims, aimed_at, are_by_time }
 import ./alignment {
   Alignment, Span, align, are_priced, goes_forward, left_before, is_path, pairings_in, uses_arrival,
   uses_departure,
 }
-import ./cheapest { PlainTable }
+import ./cheapest { PlainTable, parts_are_ordered }
 import ./conveyor { Conveyor, Kind, Sensor, Transfer }
 import ./pairing { Reach, longest_length }
 import ./shadows {
@@ -50,7 +50,7 @@ pub data Section {
   earliest_front: Int,
   latest_tail: Int,
   aims: Aims,
-}
+} where tolerance >= 0
 
 pub spec fn Section.is_section_of(
   self,

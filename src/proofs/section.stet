@@ -56,21 +56,26 @@ proof fn span_goes_forward(
 }
 
 proof fn halves_are_enough(section: Section, piece: Piece) {
-  require piece.is_cut_from(section.table(), true)
+  spec paired = section.paired_table()
+
+  require piece.is_cut_from(paired, true)
 
   spec table = piece.table(section.table())
-  spec share = cost_after(section.table(), piece.start) - cost_after(section.table(), piece.end)
+  spec share = cost_after(paired, piece.start) - cost_after(paired, piece.end)
   claim table.total() >= share
   claim table.total_via(
     piece.middle.departure - piece.start.departure,
     piece.middle.arrival - piece.start.arrival,
   ) == share
 
-  table_is_ordered(section)
-  parts_add_up(section.table(), piece.start, piece.middle, piece.end)
-  rest_splits(section.table(), piece.start, piece.middle, section.last_cell())
-  rest_splits(section.table(), piece.middle, piece.end, section.last_cell())
-  rest_splits(section.table(), piece.start, piece.end, section.last_cell())
+  last = Waypoint { departure: paired.rows(), arrival: paired.columns() }
+  settled_rows_are_paired(section)
+  prove piece.table(paired).departures == table.departures
+  prove piece.table(paired).arrivals == table.arrivals
+  parts_add_up(paired, piece.start, piece.middle, piece.end)
+  rest_splits(paired, piece.start, piece.middle, last)
+  rest_splits(paired, piece.middle, piece.end, last)
+  rest_splits(paired, piece.start, piece.end, last)
 }
 
 // Just the first `begun` arrivals begin by the end of the stretch where this departure was due.
