@@ -6,8 +6,9 @@ import ./alignment {
   Alignment, Span, align, are_priced, goes_forward, left_before, is_path, pairings_in, uses_arrival,
   uses_departure,
 }
+import ./belt { runs_forward }
 import ./cheapest { PlainTable, parts_are_ordered }
-import ./conveyor { Conveyor, Kind, Sensor, Transfer }
+import ./conveyor { Conveyor, Kind, Sensor, Transfer, have_no_events }
 import ./pairing { Reach, longest_length }
 import ./shadows {
   Shadows, arrival_shadows, arrivals_are_readings, arrivals_of, readings_are_in_order,
@@ -78,6 +79,43 @@ pub spec fn Section.aims_all(self, transfers: [Transfer]) -> Bool {
     and every aim in @aims.list { aim.is_right(@from, @to, @tolerance) }
 }
 
+// The log could have been cut at these times, by either column.
+pub spec fn is_cut_to(sensors: [Sensor], start: Int, end: Int) -> Bool {
+  not have_no_events(sensors) and every s in 0..sensors.size {
+    every event in sensors[s].events.history { event.cleared >= start and event.blocked <= end }
+  }
+}
+
+// Wherever its log was cut, it expects no bag at a sensor outside those times.
+pub spec fn Section.allows_for_cuts(self, sensors: [Sensor]) -> Bool {
+  opaque
+
+  distance = @to.position.units - @from.position.units
+  every start: Size {
+    every end: Size {
+      if is_cut_to(sensors, start, end) {
+        @earliest_front >= @to.belt.reading(start) + distance + @tolerance
+          and @latest_tail <= @to.belt.reading(end) - @tolerance
+      }
+    }
+  }
+}
+
+// Returns when the log begins and ends. It may have been cut by either column, and a jam reaches
+// far outside it in the other. With no events, every spot on a belt is after the end.
+fn ends_of_log(sensors: [Sensor]) -> (Time, Time) {
+  claim every start: Size {
+    every end: Size {
+      if is_cut_to(sensors, start, end) { result.0.units >= start and result.1.units <= end }
+    }
+  }
+
+  (
+    sensors.filter_map(sensor => sensor.events.first_cleared).min() else 0,
+    sensors.filter_map(sensor => sensor.events.last_blocked()).max() else 0,
+  )
+}
+
 // Returns a section for each sensor but the last.
 pub fn sections_of(conveyor: Conveyor, settings: Settings) -> List<Section> {
   // Every report is made of sections, so none is begun for a log that lacks a restart.
@@ -85,13 +123,10 @@ pub fn sections_of(conveyor: Conveyor, settings: Settings) -> List<Section> {
   claim result.size == conveyor.sensors.size - 1
   claim every s in 0..result.size { result[s].is_section_of(conveyor, s, settings) }
   claim every s in 0..result.size { result[s].aims_all(conveyor.transfers else []) }
+  claim every s in 0..result.size { result[s].allows_for_cuts(conveyor.sensors) }
 
   sensors = conveyor.sensors
-
-  // A log may have been cut by either column, and a jam reaches far outside it in the other. With
-  // no events, every spot on a belt is after the recording's end.
-  start: Time = sensors.filter_map(sensor => sensor.events.first_cleared).min() else 0
-  end: Time = sensors.filter_map(sensor => sensor.events.last_blocked()).max() else 0
+  (start, end) = ends_of_log(sensors)
   transfers = transfers_by_section(conveyor.transfers else [], sensors.size - 1)
   var sections = List<Section>()
   for index, to in sensors[1..] {
@@ -110,6 +145,8 @@ pub fn sections_of(conveyor: Conveyor, settings: Settings) -> List<Section> {
       latest_tail: (to.belt.traveled(end) - settings.tolerance).units,
       aims: Aims.new(transfers[index], from, to, settings.tolerance.units),
     })
+
+    proof ends_allow_for_cuts(sections[index], sensors, start.units, end.units)
   }
 
   sections
@@ -281,7 +318,12 @@ pub inline fn Section.fault_outcome(
   findings: Findings,
   span: Span,
 ) -> Outcome? {
-  proved require @remembers(piece.start)
+  proved require @remembers(piece.start),
+    @has_shadows(piece, findings.departures, findings.arrivals)
+
+  // A bag is only blamed on the section if it was expected at both sensors.
+  claim if result == :vanished { @is_expected(piece.start.departure + span.departure) }
+  claim if result == :appeared { @was_expected(piece.start.arrival + span.arrival) }
 
   // An unmatched shadow is diverted or joined just if a transfer is aimed at it, and no other is.
   claim (result == :diverted)
@@ -298,6 +340,17 @@ pub inline fn Section.fault_outcome(
     :vanish => @vanish_outcome(@tail_due(piece, findings, span.departure))
     :appear => @appear_outcome(findings.arrivals.positions[span.arrival])
   }
+}
+
+// This departure's tail is due within the log.
+pub spec fn Section.is_expected(self, departure: Int) -> Bool {
+  0 <= departure < @from.events.size
+    and front_at(@from, @to, departure) + full_length(@from, departure) <= @latest_tail
+}
+
+// This arrival's front would have left within it.
+pub spec fn Section.was_expected(self, arrival: Int) -> Bool {
+  0 <= arrival < @to.events.size and front_at(@to, @to, arrival) >= @earliest_front
 }
 
 // If that shadow is unmatched, the earliest of the transfers that are aimed at it accounts for it.

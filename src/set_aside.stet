@@ -51,6 +51,22 @@ pub spec fn Section.last_row(self) -> Int {
   (range_list(0, @from.events.size).find_last_where(i => not @is_late(i)) else -1) + 1
 }
 
+// A departure and an arrival that's on time for it are never set aside, however short the log is.
+pub proof fn bags_on_time_are_kept(section: Section, departure: Int, arrival: Int) {
+  spec table = section.table()
+
+  require table.has_events(departure, arrival)
+  require (table.arrivals[arrival].position - table.departures[departure].position).abs()
+    <= section.tolerance
+
+  claim departure < section.last_row() and arrival >= section.first_column()
+
+  table_is_ordered(section)
+  prove table.departures[0].position <= table.departures[departure].position
+  prove table.arrivals[arrival].position <= table.arrivals[table.columns() - 1].position
+  prove not section.is_early(arrival) and not section.is_late(departure)
+}
+
 // Where a shadow lies on the section's belt, however long it is.
 type Extent { front: Int, tail: Int }
 
