@@ -397,8 +397,6 @@ fn Tallier.catch_up(edit self, edit conveyor: Conveyor) {
   @advance(conveyor, sections_of(conveyor, @settings), is_complete: false)
   spec before = conveyor
   for place in 0..conveyor.sensors.size {
-    invariant conveyor.adds_to(before)
-
     edit sensor = conveyor.sensors[place]
     departures_done = @sections.get(place)?.reached.departure else sensor.events.size
     arrivals_done = @sections.get(place - 1)?.reached.arrival else sensor.events.size
@@ -448,7 +446,6 @@ fn Tallier.advance(edit self, conveyor: Conveyor, sections: [Section], is_comple
 
   spec before = @sections
   for s, section in sections {
-    invariant @sections.size == sections.size
     invariant every t in s..sections.size { identical(@sections[t], before[t]) }
     invariant every t in 0..s { @sections[t].has_advanced(sections[t], is_complete) }
 

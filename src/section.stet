@@ -7,7 +7,7 @@ import ./alignment {
   uses_departure,
 }
 import ./belt { runs_forward }
-import ./cheapest { PlainTable, parts_are_ordered }
+import ./cheapest { PlainTable }
 import ./conveyor { Conveyor, Kind, Sensor, Transfer, have_no_events }
 import ./pairing { Reach, longest_length }
 import ./shadows {

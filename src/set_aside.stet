@@ -62,8 +62,6 @@ pub proof fn bags_on_time_are_kept(section: Section, departure: Int, arrival: In
   claim departure < section.last_row() and arrival >= section.first_column()
 
   table_is_ordered(section)
-  prove table.departures[0].position <= table.departures[departure].position
-  prove table.arrivals[arrival].position <= table.arrivals[table.columns() - 1].position
   prove not section.is_early(arrival) and not section.is_late(departure)
 }
 
@@ -94,9 +92,6 @@ pub fn Section.early_arrivals(self) -> EarlyArrivals {
 
   var count: Size = 0, least_front = Int.min_value()
   while @from.events.size > 0 and count < @to.events.size {
-    invariant count <= @to.events.size
-    invariant every j in 0..count { @is_early(j) and front_at(@to, @to, j) < least_front }
-
     seen = @extent(@to, count)
     is_cut_off = @appear_outcome(seen.front) is :already_on_belt
     if not (is_cut_off and @is_ahead(seen, @extent(@from, 0))) { break }
@@ -131,9 +126,6 @@ pub fn Section.last_paired_cell(self, start: Waypoint) -> Waypoint {
 
   var cell = @last_cell()
   while cell.arrival > 0 and cell.departure > start.departure {
-    invariant @last_row() <= cell.departure <= @from.events.size
-    invariant cell.arrival == @to.events.size
-
     due = @extent(@from, cell.departure - 1)
     is_cut_off = @vanish_outcome(due.tail) is :still_on_belt
     if not (is_cut_off and @is_ahead(@extent(@to, cell.arrival - 1), due)) { break }

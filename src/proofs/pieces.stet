@@ -53,6 +53,7 @@ pub proof fn cuts_stay(pieces: [Piece], table: PlainTable, larger: PlainTable) {
   require are_cut_from(pieces, 1, table), table.is_part_of(larger, 0, 0), larger.is_ordered()
   claim are_cut_from(pieces, 1, larger)
 
+  // The settled rows only grow, so both halves of each piece still end at waypoints.
   settled_rows_stay(table, larger)
   prove every k in 1..pieces.size { pieces[k].is_cut_from(settled(larger), false) } by {
     cut_stays(settled(table), pieces[k].start, pieces[k].middle, settled(larger), pieces[k].start)

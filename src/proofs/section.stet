@@ -70,6 +70,8 @@ proof fn halves_are_enough(section: Section, piece: Piece) {
 
   last = Waypoint { departure: paired.rows(), arrival: paired.columns() }
   settled_rows_are_paired(section)
+
+  // The piece has the same shadows in either table.
   prove piece.table(paired).departures == table.departures
   prove piece.table(paired).arrivals == table.arrivals
   parts_add_up(paired, piece.start, piece.middle, piece.end)

@@ -8,14 +8,11 @@ pub proof fn settled_rows_are_paired(section: Section) {
 
   prove not section.is_late(settled(section.table()).rows() - 1)
   table_is_ordered(section)
-  parts_are_ordered(paired, section.table(), 0, 0)
 }
 
 pub proof fn settled_rows_stay(table: PlainTable, larger: PlainTable) {
   require table.is_part_of(larger, 0, 0), larger.is_ordered()
   claim settled(table).is_part_of(settled(larger), 0, 0)
-
-  prove settled(table).rows() == 0 or is_due_by_end(larger, settled(table).rows() - 1)
 }
 
 pub proof fn early_arrivals_stay(
