@@ -269,7 +269,9 @@ pub fn tally_while_reading<E: Copy>(
 
   // Unless the rows are in order of time, a later round can move the log's beginning back.
   sections = sections_of(conveyor, settings)
-  if not tallier.suits(sections) { fail Declined {} }
+  for s, section in sections {
+    if not tallier.sections[s].suits(section) { fail Declined {} }
+  }
 
   tallies = tallier.finish(conveyor, sections)
   (conveyor, tallies)
@@ -322,15 +324,9 @@ spec fn Tallier.has_cut(self, conveyor: Conveyor) -> Bool {
 // The section sets aside the same arrivals as the pieces that were tallied did.
 fn Progress.suits(self, section: Section) -> Bool { @early?.suit(section) else true }
 
-fn Tallier.suits(self, sections: [Section]) -> Bool {
-  require sections.size == @sections.size
-  claim result == every s in 0..sections.size { @sections[s].suits(sections[s]) }
-
-  for s, section in sections {
-    if not @sections[s].suits(section) { return false }
-  }
-
-  true
+spec fn Tallier.suits(self, sections: [Section]) -> Bool {
+  sections.size == @sections.size
+    and every s in 0..sections.size { @sections[s].suits(sections[s]) }
 }
 
 proof fn progress_keeps_its_cuts(
@@ -411,12 +407,14 @@ fn Tallier.catch_up(edit self, edit conveyor: Conveyor) {
 
 fn Tallier.finish(take self, conveyor: Conveyor, sections: [Section]) -> List<Tally> {
   proved require @is_within(conveyor), @has_cut(conveyor), have_quiet_stops(conveyor.sensors)
-  proved require sections.size == @sections.size, @suits(sections)
+  proved require @suits(sections)
   proved require every s in 0..sections.size { sections[s].is_section_of(conveyor, s, @settings) }
   claim account_for(result, conveyor)
 
   @advance(conveyor, sections, is_complete: true)
-  List.filled_by(sections.size, s => @sections[s].tally(sections[s]))
+  var tallies = List<Tally>()
+  for s, section in sections { tallies.push(@sections[s].tally(section)) }
+  tallies
 }
 
 fn Tallier.advance(edit self, conveyor: Conveyor, sections: [Section], is_complete: Bool) {
