@@ -70,7 +70,7 @@ its tail, widened by the tolerance at both ends.
 
 `certain` means that none of those happened since its last scanner, and that it has never merged.
 It's still an inference from shadows: in the simulated day of test/busy_day.py, about one such
-journey in a thousand ends at another bag.
+journey in 7,000 ends at another bag.
 
 ## Label scanners
 A bag that's seen at a scanner drops the doubt that it brought, so its row there shows only a doubt

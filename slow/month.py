@@ -21,15 +21,15 @@ SENSORS = [(0, 1.5, 0), (14, 1.5, 0.002), (20, 1.8, 0.01), (45, 1.5, 0.07), (53,
 DIGESTS = {
     "ranking": "b77df759401d1384d19d9af1ddab425d77619a7268a9bd0e2b0ff262e683278e",
     "entries": "d994d86d0ad097f3e593479c782fda098f502d6736a0b3d700f52b9e70cf3082",
-    "journeys": "9b558691a685241a60a804d9af25447fcfebe5c3935916fcc20cfa15390b6c40",
+    "journeys": "5519171a93411632a41ba56b9d164783a7b592bcda01caf989fa64b13d4fbaf5",
     "journeys --scanner S4 --scanner S8":
-        "6228080361dcf2dfb045bf7fec64796d5f9479cda00291d82b24a2ed40a9018e",
+        "2aa78d92c4b25eead280baf1b31be9b985150eaddd087b07ee80c58e4d2b425b",
     "ranking --transfers transfers.csv":
         "48feecaa2ca1f80c3fa75dadfba9c8ee93302b429147d1b8f089a26c988cece3",
     "entries --transfers transfers.csv":
         "26000685873386d43cd7684dc01a35d70f382f79997908eac69ef8a66578186c",
     "journeys --transfers transfers.csv":
-        "87ca5388b9944706980b6745910a6ca91c6e05f790967a674ad5b9bffa5ac3fd",
+        "b3b080e00dc04a4f9e0cc8b29f022440b2d2b33548b51ba25ee5055e9a50e1ee",
     "transfers --transfers transfers.csv":
         "b9a0f66edff05d96d087550e9ca3ee1dd440ab3c99dc511e6c36574755184c4d",
 }

@@ -67,7 +67,7 @@ def check_journeys(events):
             wrong += events[steps[0][0]][3][0] not in events[steps[-1][0]][3]
 
     print(f"{wrong} of {certain} certain journeys end at another bag")
-    assert certain > BAGS * 0.8 and wrong < certain / 500
+    assert certain > BAGS * 0.8 and wrong < certain / 3000
 
 
 def check_scanners(events):
