@@ -1,11 +1,10 @@
 # Notes
 
 ## Open questions about the spec
-- **Should a scanner clear the doubt of a bag that has been in a merge?** The scanners' ticket has
-  every bag drop its doubt there. But SPEC.md says that identities stay uncertain after a merge (rule
-  4), and the ticket doesn't mention that. So rule 4 is kept: where such a bag would be `certain`, it's
-  `uncertain` and `merged`. If a scanner should clear it, say whether that goes for bags that still
-  share a shadow there too.
+- **Should a bag that's held in a beam as a log is cut count as outside it?** If the log is cut by
+  `blocked_s`, that bag's event is lost. If the next belt runs on while it waits, it reaches the next
+  sensor more than a trip after the log begins, so it's `appeared`. Rule 14 is kept for bags that are
+  on time, since nothing in the log says that this one waited.
 
 ## Rules that must always hold
 1. Every sensor event is used exactly once, in a match, a merge, a split or an unmatched entry, in
@@ -13,7 +12,8 @@
 2. An alignment costs exactly what the plain table says that the cheapest one costs. In that table, a
    shadow that's set aside at an end of the log can't pair.
 3. A bag never arrives before it left.
-4. Once a bag has been in a merge, its identity is marked uncertain for the rest of its journey.
+4. Once a bag has been in a merge, its identity is marked uncertain for the rest of its journey. No
+   scanner clears that.
 5. No shadow is left out of the journeys, and no bag is in two places at one sensor.
 6. A section where tracking goes wrong more often is never ranked below one where it does less often.
 7. No report is printed from a log in which more than 100 of a sensor's events begin during one stop

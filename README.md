@@ -152,7 +152,7 @@ On four cores of an AMD EPYC, with the file in the system's cache and the output
 |-|-|-|-|
 | `ranking` | 0.14 s | 0.20 s | 34 MB |
 | `entries` | 0.17 s | 0.23 s | 105 MB |
-| `journeys` | 0.25 s | 0.32 s | 123 MB |
+| `journeys` | 0.25 s | 0.32 s | 125 MB |
 
 Scanners add nothing to those. Other input can cost more:
 - With half a million transfers, each report takes 1.4 to 2 s and about 340 MB. Most of that goes on
@@ -180,7 +180,14 @@ Proved, about the alignment:
   (`each_event_is_used_once` in src/pieces.stet). In the ranking too, each section's counts add up to
   its events.
 - **No cheaper alignment is missed.** The shortcuts under "How it aligns" lose nothing against a
-  plain, full table (src/cheapest.stet), and each entry has the cost that's given there.
+  plain, full table of the shadows that aren't set aside (src/cheapest.stet), and each entry has the
+  cost that's given there.
+- **Just the shadows that "The ends of a log" describes are set aside,** given which are cut off,
+  and never one that's on time for a shadow at the other sensor (src/set_aside.stet).
+- **Wherever a log is cut, and by either column, no entry is `vanished` or `appeared` if its bag, on
+  time, would have passed the other sensor outside it** (`allows_for_cuts` and `fault_outcome` in
+  src/section.stet). That the log is taken to be no shorter than it is, and that the ranking and the
+  journeys have the same outcomes as the entries, is only tested.
 - **Events aren't lost or changed** by being stored or sorted. Each sensor's are in order, and don't
   overlap.
 - **Each shadow is measured by the rules in NOTES.md,** from its event and the belts' speeds. That
@@ -232,9 +239,9 @@ perhaps partway through a report:
   the beam, or if it's over half as long as the section, when its front has blocked it.
 - The entries' costs add up to exactly the total that was found by filling the table.
 
-So in any run that finishes, **a section's entries cost exactly what its plain table says**
-(`costs_are_the_plain_tables` in src/pieces.stet), and transfers have no part in that table. That
-those checks never stop a run is only tested.
+So in any run that finishes, **a section's entries cost exactly what its plain table says,** with the
+shadows that are set aside left unmatched (`costs_are_the_plain_tables` in src/pieces.stet).
+Transfers have no part in that table. That those checks never stop a run is only tested.
 
 Only tested:
 - Of several cheapest alignments, the one that's chosen is the one that a plain, full table gives
@@ -248,11 +255,16 @@ Only tested:
 - A journey has the alignment's matches, and no fault that the alignment lacks. So it too goes
   forward in time.
 - Finding a scanner's sensor by its name, and a transfer's section by its position.
+- Refusing a second `--speeds` or `--transfers`.
 - Parsing the files, giving each row to its sensor, and the refusal of bad input. The quick reader
   agrees with the plain one (src/input.stet), and test/long_log.py takes the built program through
   several rounds.
 - On a line where nothing goes wrong, and belts queue behind each other, every bag matches exactly,
   and a transfer is aimed at the bag that was really at its place.
+- In pieces of 1 to 50 s that are cut from a faultless line's log, each bag that's seen at both
+  sensors matches its own shadow, and the rest are no fault (src/cut_logs.tests).
+- No bag is certain as it arrives in a shadow of over 100 m, or is paired with one that isn't where it
+  was due.
 - On a line that loses no bag, though bags close up and beams stick, none is certain to have gone.
 - In a simulated day of 50,000 bags with known faults, over 99.8% of the pairings are right, and the
   two worst sections are ranked first.
