@@ -1,8 +1,8 @@
 import random
 import ./input { read_conveyor }
+import ./input_files { events_header, sensors_file, speeds_header }
 
-const sensors_csv =
-  "sensor,position_m,speed_m_s\nA,0,1\nB,10,2\n\"C,1\",20,1\na_name_too_long_to_scan,30,1"
+const sensors_csv = sensors_file("A,0,1 B,10,2 \"C,1\",20,1 a_name_too_long_to_scan,30,1")
 
 const cells = ["A", "B", "\"C,1\"", "a_name_too_long_to_scan"]
 
@@ -36,8 +36,11 @@ fn random_spelling(edit rng: random.Rng, number: Seconds) -> Text {
   }
 }
 
+fn columns_of(header: Str) -> List<Str> { header.trim_end().split(',').list() }
+
 // Writes a valid file, in one of many styles. Each row has a time, and `other` of that time.
-fn random_file(edit rng: random.Rng, columns: [Str], other: fn(Seconds) -> Seconds) -> Text {
+fn random_file(edit rng: random.Rng, usual_header: Str, other: fn(Seconds) -> Seconds) -> Text {
+  columns = columns_of(usual_header)
   order = [[0, 1, 2], [0, 1, 2], [0, 2, 1], [2, 0, 1]][rng.below(4)]
   ending = ["\n", "\n", "\r\n"][rng.below(3)]
   var lines = List<Text>(), time = Seconds.units([0, 9_999_999_000_000][rng.below(2)])
@@ -59,12 +62,8 @@ fn random_file(edit rng: random.Rng, columns: [Str], other: fn(Seconds) -> Secon
 
 fn random_files(edit rng: random.Rng) -> [List<u8>; 2] {
   [
-    random_file(edit rng, ["sensor", "blocked_s", "cleared_s"], time => time + 0.5).into_bytes(),
-    random_file(
-      edit rng,
-      ["sensor", "time_s", "speed_m_s"],
-      time => Seconds.units(time.units % 7000),
-    ).into_bytes(),
+    random_file(edit rng, events_header, time => time + 0.5).into_bytes(),
+    random_file(edit rng, speeds_header, time => Seconds.units(time.units % 7000)).into_bytes(),
   ]
 }
 
@@ -100,23 +99,24 @@ test "a damaged file is declined, or read as input.stet reads it" (seed: Int) {
 test "what can't have happened is declined" {
   rows =
     each("A,2,2", "A,1,10000000000.001", "Z,1,2", "A,1,3\nA,2,4", "A,1,2\r", "\u{feff}A,1,2", " ")
-  expect in_bulk("sensor,blocked_s,cleared_s\n{rows}", none) is none
+  expect in_bulk(events_header + rows, none) is none
 }
 
 test "so are impossible speeds" {
   rows = each("A,1,100.001", "A,10000000000.001,1", "A,1,1\nA,1,2")
-  expect in_bulk("sensor,blocked_s,cleared_s\n", "sensor,time_s,speed_m_s\n{rows}") is none
+  expect in_bulk(events_header, speeds_header + rows) is none
 }
 
 test "a cell with a line break is declined, even if its lines look like rows" {
-  events = "sensor,blocked_s,cleared_s,note\nA,1,2,\"\nA,3,4,x\nA,5,6,\"\n"
+  events = "{events_header.trim_end()},note\nA,1,2,\"\nA,3,4,x\nA,5,6,\"\n"
   expect in_bulk(events, none, Sizes { stripe: each(1..30) }) is none
 }
 
-// Returns a file with no rows, whose header has the columns that `chosen` has bits for.
-fn header_of(columns: [Str], chosen: Int) -> Text {
+// Returns a file with no rows, whose header has the columns that `chosen` has bits for. They're
+// chosen from the usual ones and a note.
+fn header_of(usual_header: Str, chosen: Int) -> Text {
   var names = List<Str>()
-  for at, name in columns {
+  for at, name in columns_of(usual_header) + ["note"] {
     if (chosen >> at) & 1 == 1 { names.push(name) }
   }
 
@@ -125,8 +125,8 @@ fn header_of(columns: [Str], chosen: Int) -> Text {
 
 test "both readers take a file with no rows just if its header has every column" {
   (in_events, in_speeds) = (each(0..16), each(0..16))
-  events = header_of(["sensor", "blocked_s", "cleared_s", "note"], in_events)
-  speeds = header_of(["sensor", "time_s", "speed_m_s", "note"], in_speeds)
+  events = header_of(events_header, in_events)
+  speeds = header_of(speeds_header, in_speeds)
   is_valid = (in_events & in_speeds & 7) == 7
   expect (plainly(events, speeds) is not none) == is_valid
   expect (in_bulk(events, speeds) is not none) == is_valid

@@ -1,8 +1,5 @@
 import ./event_log { Event }
-
-const sensors_header = "sensor,position_m,speed_m_s\n"
-const events_header = "sensor,blocked_s,cleared_s\n"
-const speeds_header = "sensor,time_s,speed_m_s\n"
+import ./input_files { events_header, sensors_header, speeds_header, transfers_header }
 
 fn read_rows(sensors: Str = "A,0,1\nB,10,2", events: Str = "", speeds: Str = "") -> Conveyor {
   read_conveyor(sensors_header + sensors, events_header + events, speeds_header + speeds)
@@ -56,8 +53,6 @@ test "a belt has one speed at a time" {
     == "speeds: the speed from line 2 is set again for the same time, on line 4"
   expect refusal(speeds: "C,5,0") == "speeds: there's no sensor named \"C\", on line 2"
 }
-
-const transfers_header = "kind,position_m,time_s\n"
 
 fn transfers_in(text: Str) -> List<Transfer> {
   read_transfers(text, read_rows("A,1,1\nB,10,1\nC,20,1").sensors)

@@ -1,9 +1,10 @@
 // These tests run the real main on a simulated machine.
 import tasks
 import server/scenarios { CommandResult, run_command, start_command, write_file }
+import ./input_files { events_file, sensors_file, speeds_file, transfers_file, transfers_header }
 import ./printed { entries_text }
 import ./random_stops { stopping_line }
-import ./scenes { four_sensors, two_sensors }
+import ./scenes { four_sensors, three_sensors, two_sensors }
 import ./units { Seconds }
 
 const example_sensors: Str = embed "../example/sensors.csv"
@@ -16,7 +17,7 @@ fn with_tool(scene: fn()) {
     ("sensors", example_sensors),
     ("events", example_events),
     ("speeds", example_speeds),
-    ("no_transfers", "kind,position_m,time_s\n"),
+    ("no_transfers", transfers_header),
   ]
   scenarios.run(main, autostart: false, files: files.map(x => (x.0, x.1.bytes)), scene)
 }
@@ -40,7 +41,7 @@ test "the example's ranking" with scenarios {
 
 test "with no events, no section has a rate" with scenarios {
   with_tool(() => {
-    write_file("events", "sensor,blocked_s,cleared_s\n")
+    write_file("events", events_file(""))
     expect run_command("sensors events").stdout.lines()[1].words().list()
       == ["scanner", "->", "incline", "-", "0", "0", "0", "0", "0", "0", "-"]
   })
@@ -104,8 +105,8 @@ test "the reach and the tolerance can be set" with scenarios {
 
 test "a name is quoted if it needs to be" with scenarios {
   with_tool(() => {
-    write_file("sensors", "sensor,position_m,speed_m_s\n\"A,1\",0,1\nB,2,1")
-    write_file("events", "sensor,blocked_s,cleared_s\n\"A,1\",0,0.5\nB,2,2.5")
+    write_file("sensors", sensors_file("\"A,1\",0,1 B,2,1"))
+    write_file("events", events_file("\"A,1\",0,0.5 B,2,2.5"))
     expect entries("").stdout.ends_with("\n\"A,1\",B,matched,2,3,0.000,0\n")
   })
 }
@@ -121,7 +122,7 @@ test "events that are out of order are ranked the same" with scenarios {
 
 test "each failure has its exit code" with scenarios {
   with_tool(() => {
-    write_file("bad", "sensor,blocked_s,cleared_s\ngate,1,2\n")
+    write_file("bad", events_file("gate,1,2"))
     stderr = "baggage: in the events file, there's no sensor named \"gate\", on line 2\n"
     expect run_command("sensors bad") == CommandResult { exit_code: 1, stderr }
     expect run_command("sensors x")
@@ -143,10 +144,11 @@ fn regular_events(sensor: Str, start: Seconds, period: Seconds, count: Size) -> 
   List.filled_by(count, at => "{sensor},{start + period * at},{start + period * at + 0.7}")
 }
 
-fn write_rows(sensors: Str, events: [Text], speeds: Str) {
-  write_file("sensors", "sensor,position_m,speed_m_s\n" + sensors.replace(" ", "\n"))
-  write_file("events", "sensor,blocked_s,cleared_s\n" + events.join("\n"))
-  write_file("speeds", "sensor,time_s,speed_m_s\n" + speeds.replace(" ", "\n"))
+// Writes the files that `scene` would read.
+fn write_rows(sensors: Str, events: Str, speeds: Str = "") {
+  write_file("sensors", sensors_file(sensors))
+  write_file("events", events_file(events))
+  write_file("speeds", speeds_file(speeds))
 }
 
 fn reconcile(report: Str, options: Str = "") -> CommandResult {
@@ -165,7 +167,7 @@ fn missing_restart(sensor: Str, began: Str) -> CommandResult {
 test "bags that keep passing on a stopped belt are refused" with scenarios {
   events = regular_events("scanner", 30, 3, 101) + regular_events("incline", 34, 3, 101)
   with_tool(() => {
-    write_rows("scanner,0,1 incline,4,1", events, "incline,20,0 incline,180,0")
+    write_rows("scanner,0,1 incline,4,1", events.join(" "), "incline,20,0 incline,180,0")
     expect reconcile(each("ranking", "entries", "journeys")) == missing_restart("incline", "20.000")
   })
 }
@@ -174,7 +176,7 @@ test "the first sensor's stop is named, though another's began earlier" with sce
   events = regular_events("scanner", 30.5, 3, 101) + regular_events("incline", 34.5, 3, 101)
   speeds = "incline,12.25,0 scanner,30.5,0 scanner,330.501,1"
   with_tool(() => {
-    write_rows("scanner,0,1 incline,4,1", events.reversed(), speeds)
+    write_rows("scanner,0,1 incline,4,1", events.reversed().join(" "), speeds)
     expect reconcile("journeys") == missing_restart("scanner", "30.500")
   })
 }
@@ -191,7 +193,7 @@ test "staff may break a beam 100 times in each stop" with scenarios {
     + regular_events("incline", 200, 1, 100)
   speeds = "incline,20,0 incline,120,1 incline,200,0 incline,300,1"
   with_tool(() => {
-    write_rows("scanner,0,1 incline,10,1", events, speeds)
+    write_rows("scanner,0,1 incline,10,1", events.join(" "), speeds)
     expect reconcile("ranking") == CommandResult { stdout }
   })
 }
@@ -199,8 +201,9 @@ test "staff may break a beam 100 times in each stop" with scenarios {
 test "any other refusal comes before a missing restart" with scenarios {
   stderr = "baggage: in the events file, the beam is blocked again before line 103 clears it, "
     + "on line 104\n"
+  events = regular_events("A", 0, 1, 101) + regular_events("B", 500, 0.5, 2)
   with_tool(() => {
-    write_rows("A,0,0 B,4,1", regular_events("A", 0, 1, 101) + regular_events("B", 500, 0.5, 2), "")
+    write_rows("A,0,0 B,4,1", events.join(" "))
     expect reconcile(each("ranking", "entries")) == CommandResult { exit_code: 1, stderr }
   })
 }
@@ -224,17 +227,15 @@ test "a log is refused just if a stop has over 100 events, and the first such st
 }
 
 fn with_transfers(rows: Str, report: Str) -> CommandResult {
-  write_file("transfers", "kind,position_m,time_s\n" + rows.replace(" ", "\n"))
+  write_file("transfers", transfers_file(rows))
   run_command("sensors events --speeds speeds --transfers transfers --report {report}")
 }
-
-const three_sensors = "A,0,1 B,10,1 C,20,1"
 
 test "a transfer at a sensor is refused, and so is a file of them that's missing" with scenarios {
   stderr =
     "baggage: in the transfers file, 10.000 m isn't strictly between two sensors, on line 3\n"
   with_tool(() => {
-    write_rows(three_sensors, ["A,0,0.7", "B,10,10.7", "C,20,20.7"], "")
+    write_rows(three_sensors, "A,0,0.7 B,10,10.7 C,20,20.7")
     expect with_transfers("divert,4,4.3 feed,10,15", each(Report.all).name)
       == CommandResult { exit_code: 1, stderr }
     expect run_command("sensors events --transfers x")
@@ -246,7 +247,7 @@ test "a transfer at a sensor is refused, and so is a file of them that's missing
 fn planned(report: Str) -> CommandResult {
   events = "A,0,0.7 A,8,8.5 A,16,16.9 A,24,24.6 A,32,32.8 A,40,41 B,10,10.7 B,26,26.9 B,42,42.8 "
     + "B,50,51 C,20,20.7 C,28,28.6 C,36,36.9 C,60,61"
-  write_rows(three_sensors, [events.replace(" ", "\n")], "")
+  write_rows(three_sensors, events)
   with_transfers("divert,4,12.25 divert,4,28.3 divert,4,36.4 feed,15,23.3", report)
 }
 
@@ -310,7 +311,7 @@ test "so do the journeys, in which a bag that a divert missed stays in doubt" wi
 test "the transfers have a report, if there's a file of them" with scenarios {
   header = "line,kind,from,to,outcome,event_line\n"
   with_tool(() => {
-    write_rows("\"A,1\",0,1 B,10,1", ["\"A,1\",0,0.7"], "")
+    write_rows("\"A,1\",0,1 B,10,1", "\"A,1\",0,0.7")
     expect with_transfers("divert,4,4.3", "transfers")
       == CommandResult { stdout: header + "2,divert,\"A,1\",B,diverted,2\n" }
     expect with_transfers("", "transfers") == CommandResult { stdout: header }
@@ -324,7 +325,7 @@ test "the transfers have a report, if there's a file of them" with scenarios {
 test "a missing restart is reported after a bad transfer" with scenarios {
   report = each(Report.all).name
   with_tool(() => {
-    write_rows("A,0,0 B,4,1", regular_events("A", 0, 1, 101), "")
+    write_rows("A,0,0 B,4,1", regular_events("A", 0, 1, 101).join(" "))
     expect with_transfers("feed,4,1", report).stderr.contains("in the transfers file")
     expect with_transfers("feed,2,1", report) == missing_restart("A", "0.000")
   })
@@ -336,10 +337,10 @@ fn unknown_scanner(name: Str) -> CommandResult {
 
 test "a scanner has to stand at a sensor" with scenarios {
   // Events that are out of order take the ranking another way.
-  events = each("A,0,0.7", "A,5,5.7\nA,0,0.7")
+  events = each("A,0,0.7", "A,5,5.7 A,0,0.7")
   report = each(Report.all).name
   with_tool(() => {
-    write_rows("A,0,1 B,10,1", [events, "B,10,10.7"], "")
+    write_rows(two_sensors, "{events} B,10,10.7")
     expect reconcile(report, "--scanner B --scanner Gate9") == unknown_scanner("Gate9")
     expect reconcile(report, "--scanner b --scanner Gate9") == unknown_scanner("b")
     expect reconcile(report, "--scanner A,B") == unknown_scanner("A,B")
@@ -350,7 +351,7 @@ test "a scanner has to stand at a sensor" with scenarios {
 test "anything that's wrong with the files comes before an unknown scanner" with scenarios {
   report = each(Report.all).name
   with_tool(() => {
-    write_rows("A,0,0 B,4,1", regular_events("A", 0, 1, 101), "")
+    write_rows("A,0,0 B,4,1", regular_events("A", 0, 1, 101).join(" "))
     expect reconcile(report, "--scanner Gate9") == missing_restart("A", "0.000")
 
     write_file(each("sensors", "events", "speeds"), "x\n")
@@ -362,7 +363,7 @@ test "anything that's wrong with the files comes before an unknown scanner" with
 test "that goes for a bad transfer, and for a file that's missing" with scenarios {
   report = each(Report.all).name
   with_tool(() => {
-    write_rows(three_sensors, ["A,0,0.7"], "")
+    write_rows(three_sensors, "A,0,0.7")
     expect with_transfers("feed,10,15", "{report} --scanner Gate9").exit_code == 1
     expect run_command("sensors events --transfers x --report {report} --scanner Gate9")
       == CommandResult { exit_code: 2, stderr: "baggage: \"x\": no such file or folder\n" }
@@ -382,7 +383,7 @@ test "scanners change no report but the journeys" with scenarios {
 
     """
   with_tool(() => {
-    write_rows(four_sensors, [doubts_at_b.replace(" ", "\n")], "")
+    write_rows(four_sensors, doubts_at_b)
     expect run_command("sensors events --scanner C") == CommandResult { stdout }
     for report in ["ranking", "entries", "transfers"] {
       expect with_transfers("divert,4,4.3 feed,5,21.3", "{report} --scanner C --scanner B")
@@ -392,7 +393,7 @@ test "scanners change no report but the journeys" with scenarios {
 }
 
 fn journeys(sensors: Str, events: Str, options: Str) -> CommandResult {
-  write_rows(sensors, [events.replace(" ", "\n")], "")
+  write_rows(sensors, events)
   reconcile("journeys", options)
 }
 
@@ -528,7 +529,7 @@ test "scanners can be named in any order, or twice, or at the first sensor" with
 
     """
   with_tool(() => {
-    write_file("transfers", "kind,position_m,time_s\ndivert,4.000,20.400\ndivert,34.000,34.300\n")
+    write_file("transfers", transfers_file("divert,4.000,20.400 divert,34.000,34.300"))
     expect journeys(
       "{four_sensors} E,40,1",
       events,
@@ -584,7 +585,7 @@ test "that goes for telling an unseen transfer from a missed one" with scenarios
 
     """
   with_tool(() => {
-    write_rows(three_sensors, [between_jams.replace(" ", "\n")], "")
+    write_rows(three_sensors, between_jams)
     expect with_transfers("divert,5,30 feed,5,69 divert,5,94.3 feed,15,130", "transfers")
       == CommandResult { stdout }
   })
@@ -596,8 +597,9 @@ test "a short log of totes that are all on time has no faults" with scenarios {
     A -> B    0.00%         5        0       0      0         0         0     0.000 m
 
     """
+  events = regular_events("A", 0, 2, 10) + regular_events("B", 0, 2, 10)
   with_tool(() => {
-    write_rows(two_sensors, regular_events("A", 0, 2, 10) + regular_events("B", 0, 2, 10), "")
+    write_rows(two_sensors, events.join(" "))
     expect reconcile("ranking") == CommandResult { stdout }
   })
 }
@@ -689,7 +691,7 @@ test "that comes before being disturbed, and lasts until a scanner" with scenari
 
     """
   with_tool(() => {
-    write_file("transfers", "kind,position_m,time_s\ndivert,3,13.3\nfeed,7,21.8\n")
+    write_file("transfers", transfers_file("divert,3,13.3 feed,7,21.8"))
     expect journeys(three_sensors, events, "--transfers transfers --scanner C")
       == CommandResult { stdout }
   })
@@ -722,8 +724,8 @@ test "a bag that arrives in a shadow of over 100 m is crowded" with scenarios {
 
 test "a second file of speeds is refused" with scenarios {
   with_tool(() => {
-    write_rows(three_sensors, ["A,0,0.7", "B,20,20.7", "C,30,30.7"], "B,2,0 B,12,1")
-    write_file("belt_c", "sensor,time_s,speed_m_s\n")
+    write_rows(three_sensors, "A,0,0.7 B,20,20.7 C,30,30.7", "B,2,0 B,12,1")
+    write_file("belt_c", speeds_file(""))
     refused = run_command("sensors events --speeds speeds --speeds belt_c")
     expect refused.exit_code == 2 and refused.stdout.is_empty()
     expect refused.stderr.contains("--speeds was given twice")

@@ -1,5 +1,6 @@
 // Makes logs whose stops have about as many events as are allowed, and judges them plainly.
 import random
+import ./input_files { events_header, sensors_header, speeds_header }
 import ./units { Seconds }
 
 // The three files, and the sensor and the start of the stop that they have to be refused for.
@@ -54,9 +55,9 @@ pub fn stopping_line(seed: Int, is_shuffled: Bool) -> StoppingLine {
   if is_shuffled { rng.shuffle(edit events) } else { events.sort_by(event => event.0) }
   rng.shuffle(edit speeds)
   StoppingLine {
-    sensors: "sensor,position_m,speed_m_s\n" + sensors,
-    events: "sensor,blocked_s,cleared_s\n" + events.map(event => event.1).join(""),
-    speeds: "sensor,time_s,speed_m_s\n" + speeds.join(""),
+    sensors: sensors_header + sensors,
+    events: events_header + events.map(event => event.1).join(""),
+    speeds: speeds_header + speeds.join(""),
     busy_stop,
   }
 }

@@ -1,10 +1,11 @@
 import ./bulk_input { BulkReader, Declined, Sizes, read_from_bytes }
 import ./input { read_conveyor }
+import ./input_files { events_header, sensors_file, sensors_header, speeds_file }
 import ./plain_reports { plain_tallies }
 import ./printed { small_spacing }
 import ./random_stops { stopping_line }
 import ./ranking { tally_sections, tally_while_reading }
-import ./scenes { any_scene, any_transfer_scene, traffic, usual }
+import ./scenes { any_scene, any_transfer_scene, three_sensors, traffic, usual }
 
 fn cells(conveyor: Conveyor, tallies: [Tally]) -> List<Text> {
   tallies.map(tally => ranking_row(conveyor, tally)[2..].join(" "))
@@ -22,8 +23,6 @@ test "so are they with transfers" (seed: Int) {
     == plain_tallies(conveyor, settings)
 }
 
-const header = "sensor,blocked_s,cleared_s\n"
-
 // Returns the rows of the conveyor's events, a sensor at a time or else in order of time.
 fn event_rows(whole: Conveyor, is_by_time: Bool) -> List<Text> {
   var rows = whole.sensors.flat_map(sensor => {
@@ -36,8 +35,7 @@ fn event_rows(whole: Conveyor, is_by_time: Bool) -> List<Text> {
 }
 
 fn sensors_csv(whole: Conveyor) -> Text {
-  "sensor,position_m,speed_m_s\n"
-    + whole.sensors.map(sensor => "{sensor.name},{sensor.position},1\n").join("")
+  sensors_header + whole.sensors.map(sensor => "{sensor.name},{sensor.position},1\n").join("")
 }
 
 fn tally_in_rounds(
@@ -65,7 +63,7 @@ test "they're the same if they're tallied while the events are read" (
   stripe: u8,
 ) {
   whole = traffic(seed, 300)
-  events = header + event_rows(whole, is_by_time).join("")
+  events = events_header + event_rows(whole, is_by_time).join("")
   (_, tallies) = tally_in_rounds(sensors_csv(whole), events, none, 200 + 8 * Int(stripe))
   expect tallies == tally_sections(whole, usual, spacing: 1000)
 }
@@ -73,21 +71,21 @@ test "they're the same if they're tallied while the events are read" (
 test "so are those of a log whose ends cut bags off" (seed: Int, stripe: u8) {
   whole = traffic(seed, 300)
   (sensors, rows) = (sensors_csv(whole), event_rows(whole, true))
-  events = header + rows[rows.size / 8..rows.size * 7 / 8].join("")
+  events = events_header + rows[rows.size / 8..rows.size * 7 / 8].join("")
   (_, tallies) = tally_in_rounds(sensors, events, none, 200 + 8 * Int(stripe))
   expect tallies == tally_sections(read_conveyor(sensors, events, none), usual, spacing: 1000)
 }
 
 test "a log is declined if its last round shows that an arrival shouldn't have been set aside" {
   // B's first bag is two meters early. C's only event says whether the log had begun by then.
-  sensors = "sensor,position_m,speed_m_s\nA,0,1\nB,10,1\nC,20,1\n"
+  sensors = sensors_file(three_sensors)
   bags = List.filled_by(
     300,
     n => "A,{100 + 3 * n},{100 + 3 * n}.7\n"
       + if n == 0 { "B,108,108.7\n" } else { "B,{110 + 3 * n},{110 + 3 * n}.7\n" },
   )
 
-  events = header + bags.join("") + "C,97,97.701\n"
+  events = events_header + bags.join("") + "C,97,97.701\n"
   (_, tallies) = tally_in_rounds(sensors, events, none, 500)
   expect tallies == tally_sections(read_conveyor(sensors, events, none), usual)
   expect tally_in_rounds(sensors, events.replace("97.701", "97.7"), none, 500) fails Declined {}
@@ -95,8 +93,8 @@ test "a log is declined if its last round shows that an arrival shouldn't have b
 
 test "even the first round is measured by belts that change speed" (seed: Int) {
   whole = traffic(seed, 300)
-  (sensors, events) = (sensors_csv(whole), header + event_rows(whole, true).join(""))
-  speeds = "sensor,time_s,speed_m_s\nA,0,1.1\nB,0,1.05\nB,100,0\nB,103,1\n"
+  (sensors, events) = (sensors_csv(whole), events_header + event_rows(whole, true).join(""))
+  speeds = speeds_file("A,0,1.1 B,0,1.05 B,100,0 B,103,1")
   (_, tallies) = tally_in_rounds(sensors, events, speeds, 2000)
   expect tallies == tally_sections(read_conveyor(sensors, events, speeds), usual, spacing: 1000)
 }
@@ -105,8 +103,12 @@ test "even the first round is measured by belts that change speed" (seed: Int) {
 test "ordinary traffic's events are forgotten as they're tallied" {
   forgetful = List.filled_by(10, seed => {
     whole = traffic(seed, 300)
-    (conveyor, _) =
-      tally_in_rounds(sensors_csv(whole), header + event_rows(whole, true).join(""), none, 1000)
+    (conveyor, _) = tally_in_rounds(
+      sensors_csv(whole),
+      events_header + event_rows(whole, true).join(""),
+      none,
+      1000,
+    )
     conveyor.sensors.all(sensor => not sensor.events.is_whole())
   })
 
@@ -119,7 +121,12 @@ test "an event that's out of order is declined, whichever round it's in" {
   var rows = event_rows(whole, true)
   first = rows.remove(0)
   rows.insert(each(40, 100, rows.size), first)
-  expect tally_in_rounds(sensors_csv(whole), header + rows.join(""), none, 300) fails Declined {}
+  expect tally_in_rounds(
+    sensors_csv(whole),
+    events_header + rows.join(""),
+    none,
+    300,
+  ) fails Declined {}
 }
 
 test "a stop's events are counted across rounds, though others are forgotten" (

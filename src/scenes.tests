@@ -2,6 +2,7 @@
 import random
 import ./conveyor { Conveyor }
 import ./input { read_conveyor, read_transfers }
+import ./input_files { events_file, sensors_file, speeds_file, transfers_file }
 import ./section { Settings }
 import ./units { Meters, MetersPerSecond, Seconds }
 
@@ -9,23 +10,19 @@ pub const usual = Settings { reach: 5, tolerance: 0.3 }
 
 // The belts run at 1 m/s, so that a second is a meter.
 pub const two_sensors = "A,0,1 B,10,1"
+pub const three_sensors = "A,0,1 B,10,1 C,20,1"
 pub const four_sensors = "A,0,1 B,10,1 C,20,1 D,30,1"
 
 // Each argument has a file's rows, with spaces between them.
 pub fn scene(sensors: Str, events: Str, speeds: Str = "", transfers: Str? = none) -> Conveyor {
-  var conveyor = read_conveyor(
-    "sensor,position_m,speed_m_s\n" + sensors.replace(" ", "\n"),
-    "sensor,blocked_s,cleared_s\n" + events.replace(" ", "\n"),
-    "sensor,time_s,speed_m_s\n" + speeds.replace(" ", "\n"),
-  )
+  var conveyor = read_conveyor(sensors_file(sensors), events_file(events), speeds_file(speeds))
 
   if transfers is some(rows) { add_transfers(edit conveyor, rows) }
   conveyor
 }
 
 fn add_transfers(edit conveyor: Conveyor, rows: Str) {
-  conveyor.transfers =
-    read_transfers("kind,position_m,time_s\n" + rows.replace(" ", "\n"), conveyor.sensors)
+  conveyor.transfers = read_transfers(transfers_file(rows), conveyor.sensors)
 }
 
 // Puts a scanner at about half of the sensors.

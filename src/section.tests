@@ -1,6 +1,6 @@
 import ./cut_logs { cut_log }
 import ./printed { cells_of, entries_text }
-import ./scenes { queuing, scene, two_sensors, usual }
+import ./scenes { queuing, scene, three_sensors, two_sensors, usual }
 
 fn outcomes(events: Str, sensors: Str = two_sensors, speeds: Str = "") -> List<Outcome> {
   cells_of(entries_text(scene(sensors, events, speeds), usual))
@@ -63,7 +63,7 @@ test "a shadow that's cut off is set aside if both its ends are beyond the other
 }
 
 test "a section's first or last bag can still slip, if the log doesn't cut it off" {
-  expect outcomes("C,0,0.7 A,50,50.7 B,58,58.7 C,68,68.7", "A,0,1 B,10,1 C,20,1")
+  expect outcomes("C,0,0.7 A,50,50.7 B,58,58.7 C,68,68.7", three_sensors)
     == [:slipped, :already_on_belt, :matched]
 }
 

@@ -3,8 +3,8 @@ import ./journey { Doubt }
 import ./plain_reports { plain_shadows }
 import ./printed { cells_of, journeys_text }
 import ./scenes {
-  any_transfer_scene, bunching, chaos, four_sensors, scene, sticking, two_sensors, usual,
-  with_scanners,
+  any_transfer_scene, bunching, chaos, four_sensors, scene, sticking, three_sensors, two_sensors,
+  usual, with_scanners,
 }
 import ./units { Meters }
 
@@ -140,7 +140,7 @@ test "a lost bag is in doubt if a shadow is within the tolerance, ahead or behin
 test "that goes for a bag that's still on the belt, and one that has a doubt keeps it" {
   events = "A,0,0.7 B,10,10.7 C,20,20.7 A,21,22 B,31,32 B,32.2,33 "
     + "C,41,42 A,60,61 A,61.2,62 B,70,71 B,71.2,72 C,80,81"
-  expect journey_rows("A,0,1 B,10,1 C,20,1", events) == """
+  expect journey_rows(three_sensors, events) == """
     1,A,entered,2,0.000,0.700,certain,
     1,B,matched,3,10.000,10.700,certain,
     1,C,matched,4,20.000,20.700,certain,
@@ -191,7 +191,7 @@ test "a missed transfer disturbs the bags that it was aimed at, unless they have
   events = "A,0,0.7 A,0.9,1.5 A,10,10.5 A,10.7,11.7 A,30,30.8 B,10,11.3 B,20,20.5 B,20.7,21.7 "
     + "B,40,40.8 C,30.7,31.7 C,40,40.6 C,50,50.8"
   transfers = "divert,14,14.6 divert,14,24.25 feed,16,36.2 feed,17,37.3 feed,16,46.4"
-  expect journey_rows("A,0,1 B,10,1 C,20,1", events, transfers) == """
+  expect journey_rows(three_sensors, events, transfers) == """
     1,A,entered,2,0.000,0.700,certain,
     1,B,merged,7,10.000,11.300,uncertain,merged
     1,C,diverted,,,,uncertain,merged

@@ -1,6 +1,6 @@
 import ./plain_reports { plain_transfers }
 import ./printed { transfers_text }
-import ./scenes { any_transfer_scene, scene, two_sensors, usual }
+import ./scenes { any_transfer_scene, scene, three_sensors, two_sensors, usual }
 
 test "the transfers are judged as the plain version judges them" (seed: Int) {
   (conveyor, settings) = any_transfer_scene(seed)
@@ -48,7 +48,7 @@ test "either kind is unseen just where a bag would be cut off, at either end" {
   // The log runs from 100 s to 200 s, and each of its bags is in the other section.
   (events, kind) = ("C,99,100 C,200,201", each("divert", "feed"))
   transfers = ["104.299", "104.3", "193.7", "193.701"].map(time => "{kind},4,{time}").join(" ")
-  expect rows(events, transfers, "A,0,1 B,10,1 C,20,1").lines().map(row => row.split(',').get(4))
+  expect rows(events, transfers, three_sensors).lines().map(row => row.split(',').get(4))
     == ["unseen", "missed", "missed", "unseen"]
 }
 
