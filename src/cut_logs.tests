@@ -1,7 +1,7 @@
 // Cuts a piece out of the log of a line where nothing goes wrong, and says what became of its bags.
 import random
 import ./conveyor { Conveyor }
-import ./printed { cells_of, entries_text }
+import ./printed { printed_entries }
 import ./scenes { scene }
 import ./section { Settings }
 import ./units { Meters, MetersPerSecond, Seconds }
@@ -11,9 +11,9 @@ pub data CutLog { conveyor: Conveyor, truth: List<Text> }
 
 // The last section only leads to a jam, so it's left out.
 pub fn CutLog.entries(self, settings: Settings) -> List<Text> {
-  cells_of(entries_text(@conveyor, settings))
-    .filter(cells => cells[1] != "jam")
-    .map(cells => cells[..5].join(","))
+  printed_entries(@conveyor, settings)
+    .filter(row => row.to != "jam")
+    .map(row => "{row.from},{row.to},{row.outcome},{row.from_lines},{row.to_lines}")
 }
 
 // Each bag is when its front passes the first sensor, and its length. They're all totes, or of any

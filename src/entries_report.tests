@@ -1,5 +1,5 @@
 import ./plain_reports { plain_entries }
-import ./printed { cells_of, entries_text, transfers_text }
+import ./printed { EntryRow, entries_text, printed_entries, printed_transfers }
 import ./scenes { any_scene, any_transfer_scene }
 
 test "the entries are the plain ones" (seed: Int) {
@@ -14,25 +14,25 @@ test "so are they with transfers" (seed: Int) {
 
 test "transfers change nothing but the outcomes of unmatched entries" (seed: Int) {
   var (conveyor, settings) = any_transfer_scene(seed)
-  after = cells_of(entries_text(conveyor, settings))
+  after = printed_entries(conveyor, settings)
   conveyor.transfers = none
-  before = cells_of(entries_text(conveyor, settings))
+  before = printed_entries(conveyor, settings)
   expect after.size == before.size
-  for at, cells in before {
-    expect after[at][..2] == cells[..2] and after[at][3..] == cells[3..]
-    expect after[at][2] == cells[2]
-      or (after[at][2] == "diverted" and cells[4].is_empty())
-      or (after[at][2] == "joined" and cells[3].is_empty())
+  for at, row in before {
+    expect EntryRow { ..after[at], outcome: row.outcome } == row
+    expect after[at].outcome == row.outcome
+      or (after[at].outcome == "diverted" and row.to_lines.is_empty())
+      or (after[at].outcome == "joined" and row.from_lines.is_empty())
   }
 }
 
 test "each diverted or joined shadow has a transfer of its own" (seed: Int) {
   (conveyor, settings) = any_transfer_scene(seed)
-  shadows = cells_of(entries_text(conveyor, settings))
-    .filter(cells => cells[2] is "diverted" | "joined")
-    .map(cells => "{cells[0]} {cells[2]} {cells[3]}{cells[4]}")
-  transfers = cells_of(transfers_text(conveyor, settings))
-    .filter(cells => cells[4] is "diverted" | "joined")
-    .map(cells => "{cells[2]} {cells[4]} {cells[5]}")
+  shadows = printed_entries(conveyor, settings)
+    .filter(row => row.outcome is "diverted" | "joined")
+    .map(row => "{row.from} {row.outcome} {row.from_lines}{row.to_lines}")
+  transfers = printed_transfers(conveyor, settings)
+    .filter(row => row.outcome is "diverted" | "joined")
+    .map(row => "{row.from} {row.outcome} {row.event_line}")
   expect shadows.sorted() == transfers.sorted()
 }

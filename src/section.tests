@@ -1,17 +1,17 @@
 import ./cut_logs { cut_log }
-import ./printed { cells_of, entries_text }
+import ./printed { printed_entries }
 import ./scenes { queuing, scene, three_sensors, two_sensors, usual }
 
 fn outcomes(events: Str, sensors: Str = two_sensors, speeds: Str = "") -> List<Outcome> {
-  cells_of(entries_text(scene(sensors, events, speeds), usual))
-    .map(cells => Outcome.from_name(cells[2]) else panic("an entry has an outcome"))
+  printed_entries(scene(sensors, events, speeds), usual)
+    .map(row => Outcome.from_name(row.outcome) else panic("an entry has an outcome"))
 }
 
 test "a bag has slipped if it's beyond the tolerance, either way" {
   expect outcomes("A,0,0.7 B,10.3,11") == [:matched]
   expect outcomes("A,0,0.7 B,10.301,11") == [:slipped]
   expect outcomes("A,0,0.7 B,9.699,10.4") == [:slipped]
-  expect cells_of(entries_text(scene(two_sensors, "A,0,0.7 B,12,12.7"), usual))[0][5] == "2.000"
+  expect printed_entries(scene(two_sensors, "A,0,0.7 B,12,12.7"), usual)[0].lag == "2.000"
 }
 
 test "two bags merge, and one shadow splits" {
@@ -94,8 +94,8 @@ test "a bag hasn't waited if the next belt pulls it off a stopped one" {
 }
 
 test "however its belts queue, a line where nothing goes wrong has only exact matches" (seed: Int) {
-  entries = cells_of(entries_text(queuing(seed, 12), usual))
-  expect entries.map(cells => "{cells[2]} {cells[5]} {cells[6]}")
+  entries = printed_entries(queuing(seed, 12), usual)
+  expect entries.map(row => "{row.outcome} {row.lag} {row.cost}")
     == List.filled(3 * 12, Text("matched 0.000 0"))
 }
 

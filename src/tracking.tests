@@ -1,7 +1,7 @@
 import ./conveyor { Conveyor }
 import ./journey { Doubt }
 import ./plain_reports { plain_shadows }
-import ./printed { cells_of, journeys_text }
+import ./printed { JourneyRow, journeys_text, printed_journeys }
 import ./scenes {
   any_transfer_scene, bunching, chaos, four_sensors, scene, sticking, three_sensors, two_sensors,
   usual, with_scanners,
@@ -12,19 +12,30 @@ import ./units { Meters }
 type Step { event: Int?, doubt: Doubt? }
 type Journey { first_sensor: Int, steps: List<Step> }
 
+// Returns the place of a row's sensor in the line.
+fn place_of(conveyor: Conveyor, row: JourneyRow) -> Size {
+  conveyor.sensors.find_where(sensor => sensor.name == row.sensor) else panic("a known sensor")
+}
+
+// Returns the index of a row's event among its sensor's, unless its bag didn't arrive.
+fn event_of(conveyor: Conveyor, row: JourneyRow) -> Size? {
+  if row.is_lost() { return none }
+
+  events = conveyor.sensors[place_of(conveyor, row)].events.events()
+  index = events.find_where(event => "{event.line}" == row.line) else panic("a known event")
+  index
+}
+
 // Reads the journeys back from their report.
 fn journeys_of(conveyor: Conveyor) -> List<Journey> {
-  rows = cells_of(journeys_text(conveyor, usual))
-  rows.chunks_by(cells => cells[0]).map(own_rows => {
-    first_sensor = conveyor.sensors.find_where(sensor => sensor.name == own_rows[0][1])
-      else panic("a known sensor")
+  rows = printed_journeys(conveyor, usual)
+  rows.chunks_by(row => row.bag).map(own_rows => {
+    first_sensor = place_of(conveyor, own_rows[0])
     steps = List.filled_by(own_rows.size, at => {
-      (cells, sensor) = (own_rows[at], conveyor.sensors[first_sensor + at])
-      expect cells[1] == sensor.name and (cells[6] == "certain") == cells[7].is_empty()
-      Step {
-        event: sensor.events.events().find_where(event => "{event.line}" == cells[3]),
-        doubt: Doubt.from_name(cells[7]),
-      }
+      row = own_rows[at]
+      expect place_of(conveyor, row) == first_sensor + at
+      expect (row.identity == "certain") == row.doubt.is_empty()
+      Step { event: event_of(conveyor, row), doubt: Doubt.from_name(row.doubt) }
     })
 
     Journey { first_sensor, steps }
@@ -67,13 +78,13 @@ test "a bag is uncertain if another may be riding beside it" {
   expect stories("A,0.8,1.7 A,2.001,2.5 B,10.8,11.7 {onward}") == ["A0 B0 C0 D0", "A1 lost"]
 }
 
-fn journey_rows(sensors: Str, events: Str, transfers: Str? = none) -> Text {
+fn rows_text(sensors: Str, events: Str, transfers: Str? = none) -> Text {
   journeys_text(scene(sensors, events, transfers: transfers), usual).lines()[1..].join("\n")
 }
 
 test "the third bag of a merge is in doubt, since it may be in the shadow" {
   events = "A,1,1.7 A,1.8,2.5 A,2.6,3.3 B,11,13.1 A,40,40.7 B,50,50.7"
-  expect journey_rows(two_sensors, events) == """
+  expect rows_text(two_sensors, events) == """
     1,A,entered,2,1.000,1.700,certain,
     1,B,merged,5,11.000,13.100,uncertain,merged
     2,A,entered,3,1.800,2.500,certain,
@@ -87,7 +98,7 @@ test "the third bag of a merge is in doubt, since it may be in the shadow" {
 
 test "so are three long bags whose shadow matches none of them" {
   events = "A,0,0.7 B,10,10.7 A,21,22.2 A,22.3,23.5 A,23.6,24.8 B,31,34.6 A,60,60.7 B,70,70.7"
-  expect journey_rows(two_sensors, events) == """
+  expect rows_text(two_sensors, events) == """
     1,A,entered,2,0.000,0.700,certain,
     1,B,matched,3,10.000,10.700,certain,
     2,A,entered,4,21.000,22.200,certain,
@@ -104,7 +115,7 @@ test "so are three long bags whose shadow matches none of them" {
 
 test "so is a bag that touches another on a section too short for a merge" {
   events = "A,1,1.9 A,2.2,3.1 B,3,4.8 A,40,40.7 B,42,42.7"
-  expect journey_rows("A,0,1 B,2,1", events) == """
+  expect rows_text("A,0,1 B,2,1", events) == """
     1,A,entered,2,1.000,1.900,certain,
     1,B,matched,4,3.000,4.800,uncertain,crowded
     2,A,entered,3,2.200,3.100,certain,
@@ -117,7 +128,7 @@ test "so is a bag that touches another on a section too short for a merge" {
 test "a lost bag is in doubt if a shadow is within the tolerance, ahead or behind" {
   events = "A,1,2 A,2.3,3.1 B,11,12 A,21,22 A,22.301,23.101 B,31,32 "
     + "A,41,41.8 A,42.1,43.1 B,52.1,53.1 A,61,61.8 A,62.101,63.101 B,72.101,73.101"
-  expect journey_rows(two_sensors, events) == """
+  expect rows_text(two_sensors, events) == """
     1,A,entered,2,1.000,2.000,certain,
     1,B,matched,4,11.000,12.000,uncertain,crowded
     2,A,entered,3,2.300,3.100,certain,
@@ -140,7 +151,7 @@ test "a lost bag is in doubt if a shadow is within the tolerance, ahead or behin
 test "that goes for a bag that's still on the belt, and one that has a doubt keeps it" {
   events = "A,0,0.7 B,10,10.7 C,20,20.7 A,21,22 B,31,32 B,32.2,33 "
     + "C,41,42 A,60,61 A,61.2,62 B,70,71 B,71.2,72 C,80,81"
-  expect journey_rows(three_sensors, events) == """
+  expect rows_text(three_sensors, events) == """
     1,A,entered,2,0.000,0.700,certain,
     1,B,matched,3,10.000,10.700,certain,
     1,C,matched,4,20.000,20.700,certain,
@@ -170,7 +181,7 @@ test "all of a long shadow counts, at either sensor" {
 test "a joined bag is certain, unless a bag that didn't arrive was due there" {
   // The second bag is diverted, and a much longer one is fed into its place.
   events = "A,0,0.7 B,10,10.7 B,20,20.6 A,20,20.4 B,30,32.5"
-  expect journey_rows(two_sensors, events, "feed,5,15.3 divert,2,22.2 feed,5,26") == """
+  expect rows_text(two_sensors, events, "feed,5,15.3 divert,2,22.2 feed,5,26") == """
     1,A,entered,2,0.000,0.700,certain,
     1,B,matched,3,10.000,10.700,certain,
     2,A,entered,5,20.000,20.400,certain,
@@ -181,17 +192,17 @@ test "a joined bag is certain, unless a bag that didn't arrive was due there" {
 }
 
 test "all of a joined shadow counts, and one of over 100 m is always crowded" {
-  expect journey_rows(two_sensors, "B,10,110 A,100.3,101", "feed,5,5").ends_with(",crowded")
-  expect journey_rows(two_sensors, "B,10,110 A,100.301,101", "feed,5,5").ends_with(",certain,")
-  expect journey_rows(two_sensors, "B,10,210 A,100.301,101", "feed,5,5").ends_with(",crowded")
-  expect journey_rows(two_sensors, "B,10,110.001", "feed,5,5").ends_with(",crowded")
+  expect rows_text(two_sensors, "B,10,110 A,100.3,101", "feed,5,5").ends_with(",crowded")
+  expect rows_text(two_sensors, "B,10,110 A,100.301,101", "feed,5,5").ends_with(",certain,")
+  expect rows_text(two_sensors, "B,10,210 A,100.301,101", "feed,5,5").ends_with(",crowded")
+  expect rows_text(two_sensors, "B,10,110.001", "feed,5,5").ends_with(",crowded")
 }
 
 test "a missed transfer disturbs the bags that it was aimed at, unless they have another doubt" {
   events = "A,0,0.7 A,0.9,1.5 A,10,10.5 A,10.7,11.7 A,30,30.8 B,10,11.3 B,20,20.5 B,20.7,21.7 "
     + "B,40,40.8 C,30.7,31.7 C,40,40.6 C,50,50.8"
   transfers = "divert,14,14.6 divert,14,24.25 feed,16,36.2 feed,17,37.3 feed,16,46.4"
-  expect journey_rows(three_sensors, events, transfers) == """
+  expect rows_text(three_sensors, events, transfers) == """
     1,A,entered,2,0.000,0.700,certain,
     1,B,merged,7,10.000,11.300,uncertain,merged
     1,C,diverted,,,,uncertain,merged
@@ -222,14 +233,14 @@ table Fate | events: Str                   | row: Str {
 
 test "a bag that two diverts were aimed at is in doubt, whatever becomes of it" {
   fate = each(Fate.all)
-  expect journey_rows(two_sensors, fate.events, "divert,4,4.3 divert,5,5.3").lines()[1] == fate.row
+  expect rows_text(two_sensors, fate.events, "divert,4,4.3 divert,5,5.3").lines()[1] == fate.row
 }
 
 test "on a line that loses no bag, none is certain to have gone" (seed: Int) {
   line = bunching(seed, 200)
   for conveyor in [line, with_scanners(line, seed)] {
-    rows = cells_of(journeys_text(conveyor, usual))
-    expect rows.filter(cells => cells[3].is_empty() and cells[6] == "certain") == []
+    rows = printed_journeys(conveyor, usual)
+    expect rows.filter(row => row.is_lost() and row.identity == "certain") == []
   }
 }
 
@@ -331,64 +342,61 @@ test "a shadow of over 100 m that's first seen at a scanner is always crowded" {
   expect doubts_with("A", "B,10,210 A,100.3,101") == ["- crowded", "untracked untracked"]
 }
 
+fn without_doubt(row: JourneyRow) -> JourneyRow { JourneyRow { ..row, identity: "", doubt: "" } }
+
 test "a scanner changes only doubts, from its own sensor on, and never hides a merge" (seed: Int) {
   (unscanned, settings) = any_transfer_scene(seed)
   var conveyor = with_scanners(unscanned, seed)
-  before = cells_of(journeys_text(conveyor, settings))
+  before = printed_journeys(conveyor, settings)
 
   // One scanner is added or taken away.
   place = seed.floor_mod(conveyor.sensors.size)
   conveyor.sensors[place].has_scanner = not conveyor.sensors[place].has_scanner
-  after = cells_of(journeys_text(conveyor, settings))
-  expect after.map(cells => cells[..6].list()) == before.map(cells => cells[..6].list())
+  after = printed_journeys(conveyor, settings)
+  expect after.map(row => without_doubt(row)) == before.map(row => without_doubt(row))
 
   var merged_bags = Set<Text>()
-  for at, cells in after {
-    is_upstream = conveyor.sensors[..place].any(sensor => sensor.name == cells[1])
-    is_unread = cells[1] == conveyor.sensors[place].name and cells[3].is_empty()
-    if place == 0 or is_upstream or is_unread { expect cells == before[at] }
-    if cells[2] == "merged" { _ = merged_bags.add(cells[0]) }
-    if merged_bags.has(cells[0]) { expect cells[6] == "uncertain" }
+  for at, row in after {
+    is_upstream = place_of(conveyor, row) < place
+    is_unread = place_of(conveyor, row) == place and row.is_lost()
+    if place == 0 or is_upstream or is_unread { expect row == before[at] }
+    if row.outcome == "merged" { _ = merged_bags.add(row.bag) }
+    if merged_bags.has(row.bag) { expect row.identity == "uncertain" }
   }
-}
-
-// Returns the place of a row's sensor, and the index of its event there.
-fn sighting_in(conveyor: Conveyor, cells: [Text]) -> (Size, Size) {
-  place =
-    conveyor.sensors.find_where(sensor => sensor.name == cells[1]) else panic("a known sensor")
-  events = conveyor.sensors[place].events.events()
-  (place, events.find_where(event => "{event.line}" == cells[3]) else panic("a known event"))
 }
 
 test "no bag is certain in a shadow that isn't where it was due, and no other strays" (seed: Int) {
   (unscanned, settings) = any_transfer_scene(seed)
   conveyor = with_scanners(unscanned, seed)
-  rows = cells_of(journeys_text(conveyor, settings))
-  for at, cells in rows {
-    if cells[2] is not "matched" | "slipped" { continue }
+  rows = printed_journeys(conveyor, settings)
+  for at, row in rows {
+    if row.outcome is not "matched" | "slipped" { continue }
 
-    (place, departure) = sighting_in(conveyor, rows[at - 1])
+    place = place_of(conveyor, rows[at - 1])
+    departure = event_of(conveyor, rows[at - 1]) else panic("a lost bag went on")
     (from, to) = (conveyor.sensors[place], conveyor.sensors[place + 1])
     front = Meters.units(plain_shadows(from, to)[departure].position)
     tail = front + from.length_of(from.events.event(departure))
-    seen = to.events.event(sighting_in(conveyor, cells).1)
+    seen = to.events.event(event_of(conveyor, row) else panic("a paired bag was lost"))
     distance = max(to.belt.traveled(seen.blocked) - tail, front - to.belt.traveled(seen.cleared))
     if distance > settings.tolerance {
-      expect cells[6] == "uncertain"
-    } else if cells[7] == "strayed" {
-      expect rows[at - 1][7] == "strayed" and not to.has_scanner
+      expect row.identity == "uncertain"
+    } else if row.doubt == "strayed" {
+      expect rows[at - 1].doubt == "strayed" and not to.has_scanner
     }
   }
 }
 
 test "no bag is certain as it arrives in a shadow of over 100 m" (seed: Int) {
   conveyor = with_scanners(if seed % 4 == 0 { bunching(seed, 200) } else { sticking(seed) }, seed)
-  for cells in cells_of(journeys_text(conveyor, usual)) {
-    if cells[2] == "entered" { expect cells[6] == "certain" }
-    if cells[2] == "entered" or cells[3].is_empty() { continue }
+  for row in printed_journeys(conveyor, usual) {
+    if row.outcome == "entered" {
+      expect row.identity == "certain"
+      continue
+    }
 
-    (place, arrival) = sighting_in(conveyor, cells)
-    sensor = conveyor.sensors[place]
-    if sensor.length_of(sensor.events.event(arrival)) > 100 { expect cells[6] == "uncertain" }
+    sensor = conveyor.sensors[place_of(conveyor, row)]
+    arrival = event_of(conveyor, row) else continue
+    if sensor.length_of(sensor.events.event(arrival)) > 100 { expect row.identity == "uncertain" }
   }
 }

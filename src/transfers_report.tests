@@ -1,5 +1,5 @@
 import ./plain_reports { plain_transfers }
-import ./printed { transfers_text }
+import ./printed { printed_transfers, transfers_text }
 import ./scenes { any_transfer_scene, scene, three_sensors, two_sensors, usual }
 
 test "the transfers are judged as the plain version judges them" (seed: Int) {
@@ -48,7 +48,8 @@ test "either kind is unseen just where a bag would be cut off, at either end" {
   // The log runs from 100 s to 200 s, and each of its bags is in the other section.
   (events, kind) = ("C,99,100 C,200,201", each("divert", "feed"))
   transfers = ["104.299", "104.3", "193.7", "193.701"].map(time => "{kind},4,{time}").join(" ")
-  expect rows(events, transfers, three_sensors).lines().map(row => row.split(',').get(4))
+  conveyor = scene(three_sensors, events, transfers: transfers)
+  expect printed_transfers(conveyor, usual).map(row => row.outcome)
     == ["unseen", "missed", "missed", "unseen"]
 }
 
