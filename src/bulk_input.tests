@@ -96,13 +96,13 @@ test "a damaged file is declined, or read as input.stet reads it" (seed: Int) {
   }
 }
 
-test "what can't have happened is declined" {
+test "impossible or malformed events are declined" {
   rows =
     each("A,2,2", "A,1,10000000000.001", "Z,1,2", "A,1,3\nA,2,4", "A,1,2\r", "\u{feff}A,1,2", " ")
   expect in_bulk(events_header + rows, none) is none
 }
 
-test "so are impossible speeds" {
+test "impossible speeds are declined" {
   rows = each("A,1,100.001", "A,10000000000.001,1", "A,1,1\nA,1,2")
   expect in_bulk(events_header, speeds_header + rows) is none
 }

@@ -12,4 +12,6 @@ test "tiny tables cost what the plain table does" {
   for seed in 0..2000 { expect_plain_cost(seed, 4) }
 }
 
-test "so do tables whose diagonals take several vectors" (seed: Int) { expect_plain_cost(seed, 50) }
+test "tables whose diagonals take several vectors cost what the plain table does" (seed: Int) {
+  expect_plain_cost(seed, 50)
+}

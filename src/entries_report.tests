@@ -7,7 +7,7 @@ test "the entries are the plain ones" (seed: Int) {
   expect entries_text(conveyor, settings) == plain_entries(conveyor, settings)
 }
 
-test "so are they with transfers" (seed: Int) {
+test "the entries are the plain ones when there are transfers" (seed: Int) {
   (conveyor, settings) = any_transfer_scene(seed)
   expect entries_text(conveyor, settings) == plain_entries(conveyor, settings)
 }

@@ -7,22 +7,22 @@ test "the journeys are the plain ones" (seed: Int) {
   expect journeys_text(conveyor, settings) == plain_journeys(conveyor, settings)
 }
 
-test "so are those of bags that bunch up, or pass a stuck beam" (seed: Int) {
+test "the journeys are the plain ones when bags bunch up, or pass a stuck beam" (seed: Int) {
   conveyor = bunching(seed, 200)
   expect journeys_text(conveyor, usual) == plain_journeys(conveyor, usual)
 }
 
-test "so are those of shadows that are about 100 m long" (seed: Int) {
+test "the journeys are the plain ones when shadows are about 100 m long" (seed: Int) {
   conveyor = with_scanners(sticking(seed), seed)
   expect journeys_text(conveyor, usual) == plain_journeys(conveyor, usual)
 }
 
-test "so are those with transfers" (seed: Int) {
+test "the journeys are the plain ones when there are transfers" (seed: Int) {
   (conveyor, settings) = any_transfer_scene(seed)
   expect journeys_text(conveyor, settings) == plain_journeys(conveyor, settings)
 }
 
-test "so are those with scanners" (seed: Int, has_transfers: Bool) {
+test "the journeys are the plain ones when there are scanners" (seed: Int, has_transfers: Bool) {
   (unscanned, settings) = if has_transfers { any_transfer_scene(seed) } else { any_scene(seed) }
   conveyor = with_scanners(unscanned, seed)
   expect journeys_text(conveyor, settings) == plain_journeys(conveyor, settings)

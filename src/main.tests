@@ -26,7 +26,7 @@ fn entries(options: Str) -> CommandResult {
   run_command("sensors events --report entries {options}")
 }
 
-test "the example's ranking" with scenarios {
+test "the example's sections are ranked by their rate of faults" with scenarios {
   stdout = """
     section             faults  passages  slipped  merged  split  vanished  appeared  median lag
     scanner -> incline  28.57%         7        1       0      0         1         0     0.000 m
@@ -47,7 +47,7 @@ test "with no events, no section has a rate" with scenarios {
   })
 }
 
-test "the example's entries" with scenarios {
+test "the example's entries have a slip, a loss, a merge and a split" with scenarios {
   stdout = """
     from,to,outcome,from_lines,to_lines,lag_m,cost
     scanner,incline,matched,2,6,0.000,0
@@ -74,7 +74,7 @@ test "the example's entries" with scenarios {
   })
 }
 
-test "the example's journeys" with scenarios {
+test "the example's journeys keep its merged bags in doubt" with scenarios {
   merged_bags = """
     3,scanner,entered,4,6.000,6.900,certain,
     3,incline,matched,10,18.000,18.900,certain,
@@ -283,7 +283,8 @@ test "the entries show what transfers account for" with scenarios {
   with_tool(() => { expect planned("entries") == CommandResult { stdout } })
 }
 
-test "so do the journeys, in which a bag that a divert missed stays in doubt" with scenarios {
+test "the journeys show what transfers account for, and doubt a bag that a divert missed"
+    with scenarios {
   stdout = """
     bag,sensor,outcome,line,blocked_s,cleared_s,identity,doubt
     1,A,entered,2,0.000,0.700,certain,
@@ -360,7 +361,7 @@ test "anything that's wrong with the files comes before an unknown scanner" with
   })
 }
 
-test "that goes for a bad transfer, and for a file that's missing" with scenarios {
+test "a bad transfer, or a file that's missing, comes before an unknown scanner" with scenarios {
   report = each(Report.all).name
   with_tool(() => {
     write_rows(three_sensors, "A,0,0.7")
@@ -422,7 +423,7 @@ test "a bag drops its doubt at a scanner" with scenarios {
   })
 }
 
-test "it shows a doubt from the section that ends there" with scenarios {
+test "a bag at a scanner shows a doubt from the section that ends there" with scenarios {
   events = "A,0.000,0.700 A,8.000,8.700 A,24.000,24.800 B,10.000,10.700 B,18.000,19.200 "
     + "B,26.000,26.600 B,34.000,34.800 C,20.000,20.700 C,28.000,28.500 C,28.600,29.200 "
     + "C,36.000,37.000 C,44.000,44.800 D,30.000,30.700 D,38.000,38.500 D,38.600,39.200 "
@@ -575,7 +576,7 @@ test "a log begins at its earliest clearing, and ends at its latest blocking" wi
   })
 }
 
-test "that goes for telling an unseen transfer from a missed one" with scenarios {
+test "a jam across an end of the log doesn't make an unseen transfer a missed one" with scenarios {
   stdout = """
     line,kind,from,to,outcome,event_line
     2,divert,A,B,unseen,
@@ -604,7 +605,7 @@ test "a short log of totes that are all on time has no faults" with scenarios {
   })
 }
 
-test "nor do unequal bags that the log cuts off pull the others out of step" with scenarios {
+test "unequal bags that a short log cuts off don't pull the others out of step" with scenarios {
   events = "A,0,0.6 B,0.5,1.4 A,1.5,2.2 B,2.6,3.3 A,4,4.8 B,5.2,5.8 A,6.5,7.4 B,7.4,8.1 A,9,9.6 "
     + "B,10.02,10.62 A,11,11.7 B,11.49,12.19"
   stdout = """
@@ -668,7 +669,7 @@ test "a bag has strayed if its shadow isn't where it was due, unless it's crowde
   })
 }
 
-test "that comes before being disturbed, and lasts until a scanner" with scenarios {
+test "straying comes before being disturbed, and lasts until a scanner" with scenarios {
   events = "A,0,0.7 B,10,10.7 C,20,20.7 A,10,10.7 A,11.5,12.2 A,13,13.7 B,21.5,22.2 B,23,23.7 "
     + "B,24.5,25.2 C,31.5,32.2 C,33,33.7 C,36.5,37.2 A,30,30.7 B,40,40.7 C,50,50.7"
   stdout = """

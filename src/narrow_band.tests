@@ -11,7 +11,7 @@ fn row_of_bags(count: Int, spacing: Int, time: Int, start: Int = 0) -> List<Shad
   List.filled_by(count, i => Shadow { time, position: start + spacing * i, length: 500, gap: 300 })
 }
 
-test "a table that it fills costs what the plain table does" (seed: Int) {
+test "a table that's filled as a narrow band costs what the plain table does" (seed: Int) {
   problem = random_problem(seed, 50)
   if cost_in_frames(problem.departures, problem.arrivals, problem.reach) is some(cost) {
     expect cost == plain_cost(problem.departures, problem.arrivals, problem.reach)
@@ -46,7 +46,7 @@ test "the longest piece's savings fit in a lane" {
   expect cost_in_frames(departures, arrivals, 5000) == departures.size * merge_or_split_cost
 }
 
-test "a longer piece is left to the other way of filling" {
+test "a piece that's too long for the lanes is left to the other way of filling" {
   extra = each(0, 1)
   arrivals = row_of_bags(max_events - 1 + extra, 3000, 1)
   cost = cost_in_frames(row_of_bags(1, 3000, 0), arrivals, 5000)

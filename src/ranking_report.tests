@@ -17,7 +17,7 @@ test "each section's counts and median are the plain ones" (seed: Int) {
     == plain_tallies(conveyor, settings)
 }
 
-test "so are they with transfers" (seed: Int) {
+test "each section's counts and median are the plain ones when there are transfers" (seed: Int) {
   (conveyor, settings) = any_transfer_scene(seed)
   expect cells(conveyor, tally_sections(conveyor, settings, small_spacing))
     == plain_tallies(conveyor, settings)
@@ -57,7 +57,7 @@ fn tally_in_rounds(
   )
 }
 
-test "they're the same if they're tallied while the events are read" (
+test "a log that's tallied in rounds has the same tallies as when it's read whole" (
   seed: Int,
   is_by_time: Bool,
   stripe: u8,
@@ -68,7 +68,10 @@ test "they're the same if they're tallied while the events are read" (
   expect tallies == tally_sections(whole, usual, spacing: 1000)
 }
 
-test "so are those of a log whose ends cut bags off" (seed: Int, stripe: u8) {
+test "a log whose ends cut bags off has the same tallies in rounds as whole" (
+  seed: Int,
+  stripe: u8,
+) {
   whole = traffic(seed, 300)
   (sensors, rows) = (sensors_csv(whole), event_rows(whole, true))
   events = events_header + rows[rows.size / 8..rows.size * 7 / 8].join("")

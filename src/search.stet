@@ -10,6 +10,6 @@ pub inline fn count_leading<T>(items: [T], test: fn(T) -> Bool) -> Size {
   low + items[low..min(bound - 1, items.size)].partition_point(test)
 }
 
-test "it agrees with counting" (items: List<u8>, limit: u8) {
+test "count_leading agrees with counting every item" (items: List<u8>, limit: u8) {
   expect count_leading(items.sorted(), item => item < limit) == items.count(item => item < limit)
 }

@@ -43,7 +43,7 @@ test "wherever a faultless log is cut, and by either column, no bag vanishes or 
   expect log.entries(Settings { ..usual, reach: 0.3 }) == log.truth
 }
 
-test "nor is any taken for another, however far the reach" (seed: Int) {
+test "wherever a faultless log is cut, no reach lets a bag be taken for another" (seed: Int) {
   log = cut_log(seed)
   expect log.entries(Settings { ..usual, reach: each(1, 5, 100) }) == log.truth
 }

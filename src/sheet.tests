@@ -13,7 +13,7 @@ test "numbers are written as usual, on both sides of each power of ten" {
     == "{Seconds.units(signed)},"
 }
 
-test "so are any others" (bits: u32, shift: u8) {
+test "numbers of any size are written as usual" (bits: u32, shift: u8) {
   number = Int(bits) >> (shift % 32)
   expect written((edit sheet, at) => put_number(edit sheet, at, number, '\n')) == "{number}\n"
   expect written((edit sheet, at) => put_thousandths(edit sheet, at, -number))

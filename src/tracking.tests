@@ -57,7 +57,7 @@ fn stories(events: Str) -> List<Text> {
   })
 }
 
-test "a bag that only slips stays certain" {
+test "a bag that slips stays certain if its shadow is still where it was due" {
   expect stories("A,0,0.7 B,11,11.7 C,21,21.7 D,31,31.7") == ["A0 B0 C0 D0"]
 }
 
@@ -96,7 +96,7 @@ test "the third bag of a merge is in doubt, since it may be in the shadow" {
     """
 }
 
-test "so are three long bags whose shadow matches none of them" {
+test "three long bags whose shadow matches none of them are in doubt" {
   events = "A,0,0.7 B,10,10.7 A,21,22.2 A,22.3,23.5 A,23.6,24.8 B,31,34.6 A,60,60.7 B,70,70.7"
   expect rows_text(two_sensors, events) == """
     1,A,entered,2,0.000,0.700,certain,
@@ -113,7 +113,7 @@ test "so are three long bags whose shadow matches none of them" {
     """
 }
 
-test "so is a bag that touches another on a section too short for a merge" {
+test "a bag that touches another on a section too short for a merge is in doubt" {
   events = "A,1,1.9 A,2.2,3.1 B,3,4.8 A,40,40.7 B,42,42.7"
   expect rows_text("A,0,1 B,2,1", events) == """
     1,A,entered,2,1.000,1.900,certain,
@@ -148,7 +148,7 @@ test "a lost bag is in doubt if a shadow is within the tolerance, ahead or behin
     """
 }
 
-test "that goes for a bag that's still on the belt, and one that has a doubt keeps it" {
+test "a bag that's still on the belt can be crowded, and a lost bag keeps an earlier doubt" {
   events = "A,0,0.7 B,10,10.7 C,20,20.7 A,21,22 B,31,32 B,32.2,33 "
     + "C,41,42 A,60,61 A,61.2,62 B,70,71 B,71.2,72 C,80,81"
   expect rows_text(three_sensors, events) == """
@@ -169,7 +169,7 @@ test "that goes for a bag that's still on the belt, and one that has a doubt kee
     """
 }
 
-test "all of a long shadow counts, at either sensor" {
+test "all of a long shadow, at either sensor, counts in crowding a lost bag" {
   // B's beam is stuck for 200 m of belt. The bags are due 150 m into that, and 0.301 m after it.
   expect stories("B,10,210 A,150,150.7 A,200.301,201")[..2] == ["A0 lost?", "A1 lost"]
 
@@ -317,7 +317,7 @@ test "no scanner makes a bag certain after a merge, but a later doubt shows" {
     == ["- merged merged split crowded", "- merged merged split merged"]
 }
 
-test "that goes for a merge that an earlier doubt hid" {
+test "no scanner makes a bag certain after a merge that an earlier doubt hid" {
   events = "A,0,0.3 B,10,10.7 B,11,11.5 C,20,21.2 D,30,31.2 E,40,41.2"
   expect doubts_with("", events)
     == ["- crowded crowded crowded crowded", "untracked untracked untracked untracked"]

@@ -52,7 +52,7 @@ test "the whole alignment goes through every waypoint that's found" (seed: Int) 
   _ = check_waypoints(seed)
 }
 
-test "even those rows of bags have some waypoints" {
+test "the generated rows of bags have some waypoints" {
   expect List.filled_by(100, seed => check_waypoints(seed)).sum() >= 200
 }
 
