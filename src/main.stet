@@ -17,7 +17,7 @@ import ./tracking { track }
 import ./transfers_report { transfers_table }
 import ./units { Distance }
 
-type Report = ranking | journeys | entries | transfers
+pub type Report = ranking | journeys | entries | transfers
 
 // Aligns the bags seen at successive conveyor sensors, and finds where tracking goes wrong.
 data Options {
