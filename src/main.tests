@@ -2,9 +2,10 @@
 // with main_ do the same, for one subject each.
 import tasks
 import server/scenarios { CommandResult, run_command, start_command, write_file }
-import ./commands { entries }
+import ./commands { entries, write_rows }
 import ./input_files { events_file, sensors_file, transfers_header }
 import ./printed { entries_text }
+import ./scenes { four_sensors }
 
 const example_sensors: Str = embed "../example/sensors.csv"
 pub const example_events: Str = embed "../example/events.csv"
@@ -31,6 +32,24 @@ test "the example's sections are ranked by their rate of faults" with scenarios 
     """
   with_tool(() => {
     expect run_command("sensors events --speeds speeds") == CommandResult { stdout }
+  })
+}
+
+test "sections with the same rate keep the line's order, and an idle one comes last"
+    with scenarios {
+  events = "A,0,0.7 A,5,5.8 B,10.1,10.8 B,15.5,16.3 C,20.1,20.8 C,25.5,26.3 D,29.9,30.6 "
+    + "D,35.1,35.9 A,200,200.7"
+  stdout = """
+    section  faults  passages  slipped  merged  split  vanished  appeared  median lag
+    A -> B   50.00%         2        1       0      0         0         0     0.500 m
+    C -> D   50.00%         2        1       0      0         0         0    -0.200 m
+    B -> C    0.00%         2        0       0      0         0         0     0.000 m
+    D -> E        -         0        0       0      0         0         0           -
+
+    """
+  with_tool(() => {
+    write_rows("{four_sensors} E,1000,1", events)
+    expect run_command("sensors events --report ranking") == CommandResult { stdout }
   })
 }
 
@@ -94,6 +113,25 @@ test "a name is quoted if it needs to be" with scenarios {
     write_file("sensors", sensors_file("\"A,1\",0,1 B,2,1"))
     write_file("events", events_file("\"A,1\",0,0.5 B,2,2.5"))
     expect entries("").stdout.ends_with("\n\"A,1\",B,matched,2,3,0.000,0\n")
+  })
+}
+
+test "files may have other columns in any order, CR LF, and no ending on the last line"
+    with scenarios {
+  events = "plc,cleared_s,sensor,blocked_s\r\nx,0.8,\"A,1\",0\r\nx,4.6,\"A,1\",4\r\n"
+    + "y,5.4,B,5\r\ny,9.4,B,9.1\r\nz,15.8,C,15\r\nz,19.4,C,19.1\r\nz,19.8,C,19.5"
+  stdout = """
+    from,to,outcome,from_lines,to_lines,lag_m,cost
+    "A,1",B,matched,2,4,0.000,0
+    "A,1",B,matched,3,5,0.200,50
+    B,C,matched,4,6,0.000,0
+    B,C,split,5,7 8,0.000,525
+
+    """
+  with_tool(() => {
+    write_file("sensors", "speed_m_s,sensor,position_m\r\n1,\"A,1\",0\r\n2,B,10\r\n1,C,20")
+    write_file("events", events)
+    expect entries("") == CommandResult { stdout }
   })
 }
 

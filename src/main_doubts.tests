@@ -3,7 +3,30 @@ import server/scenarios { CommandResult, write_file }
 import ./commands { journeys }
 import ./input_files { transfers_file }
 import ./main { with_tool }
-import ./scenes { three_sensors, two_sensors }
+import ./scenes { four_sensors, three_sensors, two_sensors }
+
+test "bags that merge twice keep that doubt as they're parted" with scenarios {
+  events = "A,0,0.4 A,0.5,1.3 A,1.7,2.3 B,10,11.2 B,11.7,12.3 C,20,21.8 D,30,30.4 D,30.8,32.2"
+  stdout = """
+    bag,sensor,outcome,line,blocked_s,cleared_s,identity,doubt
+    1,A,entered,2,0.000,0.400,certain,
+    1,B,merged,5,10.000,11.200,uncertain,merged
+    1,C,merged,7,20.000,21.800,uncertain,merged
+    1,D,split,8,30.000,30.400,uncertain,merged
+    2,A,entered,3,0.500,1.300,certain,
+    2,B,merged,5,10.000,11.200,uncertain,merged
+    2,C,merged,7,20.000,21.800,uncertain,merged
+    2,D,split,9,30.800,32.200,uncertain,merged
+    3,A,entered,4,1.700,2.300,certain,
+    3,B,matched,6,11.700,12.300,certain,
+    3,C,merged,7,20.000,21.800,uncertain,merged
+    3,D,split,9,30.800,32.200,uncertain,merged
+
+    """
+  with_tool(() => {
+    expect journeys(four_sensors, events, "") == CommandResult { stdout }
+  })
+}
 
 test "a bag has strayed if its shadow isn't where it was due, unless it's crowded" with scenarios {
   events = "A,0,0.7 B,10,10.7 C,20,20.7 A,10,10.7 B,21,21.7 C,31,31.7 A,20,20.7 B,31.001,31.701 "

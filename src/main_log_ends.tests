@@ -97,3 +97,59 @@ test "unequal bags that a short log cuts off don't pull the others out of step" 
     expect journeys(two_sensors, events, "") == CommandResult { stdout }
   })
 }
+
+test "an early bag is set aside at either end of the log, but slips between them" with scenarios {
+  events = "A,0,0.7 B,9.699,10.399 A,20,20.8 B,29.699,30.499 A,40,40.6 B,50,50.6 A,60,60.9 "
+    + "B,69.699,70.599"
+  stdout = """
+    bag,sensor,outcome,line,blocked_s,cleared_s,identity,doubt
+    1,A,entered,2,0.000,0.700,certain,
+    1,B,vanished,,,,uncertain,crowded
+    2,A,entered,4,20.000,20.800,certain,
+    2,B,slipped,5,29.699,30.499,certain,
+    3,A,entered,6,40.000,40.600,certain,
+    3,B,matched,7,50.000,50.600,certain,
+    4,A,entered,8,60.000,60.900,certain,
+    4,B,still_on_belt,,,,uncertain,crowded
+    5,B,already_on_belt,3,9.699,10.399,uncertain,untracked
+    6,B,appeared,9,69.699,70.599,uncertain,untracked
+
+    """
+  with_tool(() => {
+    expect journeys(two_sensors, events, "") == CommandResult { stdout }
+  })
+}
+
+test "a long shadow is still on the belt if its whole tail is due after the log ends"
+    with scenarios {
+  events = "A,0,0.7 B,10,10.7 A,20,220 C,20,20.7 C,230.299,231"
+  stdout = """
+    bag,sensor,outcome,line,blocked_s,cleared_s,identity,doubt
+    1,A,entered,2,0.000,0.700,certain,
+    1,B,matched,3,10.000,10.700,certain,
+    1,C,matched,5,20.000,20.700,certain,
+    2,A,entered,4,20.000,220.000,certain,
+    2,B,still_on_belt,,,,certain,
+    3,C,appeared,6,230.299,231.000,uncertain,untracked
+
+    """
+  with_tool(() => {
+    expect journeys(three_sensors, events, "") == CommandResult { stdout }
+  })
+}
+
+test "a bag that was held in a beam as the log was cut can appear" with scenarios {
+  // Its event at A began before the log did, so nothing says that it waited.
+  events = "B,101,101.7 A,132,132.8 B,140,140.7 B,142,142.8"
+  stdout = """
+    from,to,outcome,from_lines,to_lines,lag_m,cost
+    A,B,already_on_belt,,2,,1000
+    A,B,appeared,,4,,1000
+    A,B,matched,3,5,0.000,300
+
+    """
+  with_tool(() => {
+    write_rows(two_sensors, events, "A,99.2,0 A,130.2,1")
+    expect reconcile("entries") == CommandResult { stdout }
+  })
+}

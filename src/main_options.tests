@@ -24,6 +24,14 @@ test "a second file of speeds is refused" with scenarios {
   })
 }
 
+test "the same file of transfers is refused a second time, before any file is read" with scenarios {
+  with_tool(() => {
+    refused = run_command("sensors missing --transfers no_transfers --transfers=no_transfers")
+    expect refused.exit_code == 2 and refused.stdout.is_empty()
+    expect refused.stderr.contains("--transfers was given twice")
+  })
+}
+
 test "a file that's named like an option doesn't repeat it" with scenarios {
   with_tool(() => {
     write_file("--speeds", example_events)

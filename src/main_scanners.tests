@@ -93,6 +93,30 @@ test "a bag drops its doubt at a scanner" with scenarios {
   })
 }
 
+test "a scanner clears a strayed bag, but not the bags that merged" with scenarios {
+  events = "A,0,0.8 A,1.1,1.7 A,8,8.7 B,10,11.4 B,20,20.7 C,20,20.8 C,21.1,21.7 C,30,30.7 "
+    + "D,30,30.8 D,31.1,31.7 D,40,40.7"
+  stdout = """
+    bag,sensor,outcome,line,blocked_s,cleared_s,identity,doubt
+    1,A,entered,2,0.000,0.800,certain,
+    1,B,merged,5,10.000,11.400,uncertain,merged
+    1,C,split,7,20.000,20.800,uncertain,merged
+    1,D,matched,10,30.000,30.800,uncertain,merged
+    2,A,entered,3,1.100,1.700,certain,
+    2,B,merged,5,10.000,11.400,uncertain,merged
+    2,C,split,8,21.100,21.700,uncertain,merged
+    2,D,matched,11,31.100,31.700,uncertain,merged
+    3,A,entered,4,8.000,8.700,certain,
+    3,B,slipped,6,20.000,20.700,uncertain,strayed
+    3,C,matched,9,30.000,30.700,uncertain,strayed
+    3,D,matched,12,40.000,40.700,certain,
+
+    """
+  with_tool(() => {
+    expect journeys(four_sensors, events, "--scanner D") == CommandResult { stdout }
+  })
+}
+
 test "a bag at a scanner shows a doubt from the section that ends there" with scenarios {
   events = "A,0.000,0.700 A,8.000,8.700 A,24.000,24.800 B,10.000,10.700 B,18.000,19.200 "
     + "B,26.000,26.600 B,34.000,34.800 C,20.000,20.700 C,28.000,28.500 C,28.600,29.200 "
