@@ -82,7 +82,9 @@ pub fn Sensor.add_events(edit self, take later: EventLog) -> Bool {
   claim @events.history == if result { both } else { old @events.history }
 
   if not later.is_in_order() { return false }
-  if @events.end() is some(end) and later.start is some(start) and start < end { return false }
+  if @events.last_cleared() is some(end) and later.first_blocked is some(start) and start < end {
+    return false
+  }
 
   @events.append(later, 0)
   true

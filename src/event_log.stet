@@ -106,17 +106,18 @@ fn Sighting.event(self) -> Event {
   Event { blocked: Seconds.units(@blocked), cleared: Seconds.units(@cleared), line: @line }
 }
 
-// `history` has every event that was added. Like `size`, `start` and `first_cleared`, it still
-// counts those that have been forgotten.
+// `history` has every event that was added. Like `size` and the first event's times, it still
+// counts those that have been forgotten. When the whole log begins and ends depends on every
+// sensor.
 pub type EventLog {
   runs: List<Run>,
   pub readonly size: Size,
-  pub readonly start: Time? = none,
+  pub readonly first_blocked: Time? = none,
   pub readonly first_cleared: Time? = none,
   pub readonly history: ProofOnly<List<Logged>> = proof_only([]),
 }
   claim @history.size == @size
-  claim if @start is some(time) {
+  claim if @first_blocked is some(time) {
     @size > 0 and time.units == @history[0].blocked
   } else {
     @size == 0
@@ -181,7 +182,7 @@ pub fn EventLog.append(edit self, take later: EventLog, lines_before: Size) {
 
   spec history = @history + moved_down(later.history, lines_before)
   spec unmoved = later.runs
-  var EventLog { runs, size, start, first_cleared, .. } = take later
+  var EventLog { runs, size, first_blocked, first_cleared, .. } = take later
   for _done, edit run in runs {
     invariant every r in 0.._done { is_moved(unmoved[r], runs[r], @size, lines_before) }
 
@@ -194,7 +195,7 @@ pub fn EventLog.append(edit self, take later: EventLog, lines_before: Size) {
   prove every run in @runs { run.holds(history) }
 
   @size += size
-  @start = @start else start
+  @first_blocked = @first_blocked else first_blocked
   @first_cleared = @first_cleared else first_cleared
   @runs.append(runs)
   @history = proof_only(history)
@@ -223,7 +224,7 @@ pub fn EventLog.forget_before(edit self, index: Int) {
   @runs.remove_range(0, max(@runs.partition_point(run => run.index <= index) - 1, 0))
 }
 
-pub fn EventLog.end(self) -> Time? {
+pub fn EventLog.last_cleared(self) -> Time? {
   claim if result is some(time) {
     @size > 0 and time.units == @history[@size - 1].cleared
   } else {
@@ -539,7 +540,7 @@ fn EventLog.add_run(
 
   @runs.push(Run { index: @size, first, end: Seconds.units(end), steps: copy steps })
   @size += 1 + steps.size
-  @start = @start else first.blocked
+  @first_blocked = @first_blocked else first.blocked
   @first_cleared = @first_cleared else first.cleared
   @history = history
 }

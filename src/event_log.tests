@@ -20,9 +20,10 @@ test "a log gives back its events, and knows whether they're in order" (seed: In
   events = random_events(seed)
   log = EventLog.new(events)
   expect log.events() == events
-  expect log.start == events.first()?.blocked and log.end() == events.last()?.cleared
+  expect log.first_blocked == events.first()?.blocked
   expect log.first_cleared == events.first()?.cleared
   expect log.last_blocked() == events.last()?.blocked
+  expect log.last_cleared() == events.last()?.cleared
 
   var is_in_order = true
   for at in 1..events.size { is_in_order &= events[at - 1].cleared <= events[at].blocked }
@@ -68,9 +69,10 @@ test "a log keeps the events that it wasn't told to forget" (seed: Int, choice: 
   var log = EventLog.new(events)
   log.forget_before(first)
   expect log.lines(first, events.size) == events[first..].map(event => Int(event.line))
-  expect log.start == events.first()?.blocked and log.end() == events.last()?.cleared
+  expect log.first_blocked == events.first()?.blocked
   expect log.first_cleared == events.first()?.cleared
   expect log.last_blocked() == events.last()?.blocked
+  expect log.last_cleared() == events.last()?.cleared
 }
 
 test "a later log's lines are counted on" (first_seed: Int, second_seed: Int) {

@@ -345,7 +345,7 @@ inline fn Incidents.add_fault(
         piece,
         findings,
         span,
-        (front, _) => front <= due.tail() + section.tolerance,
+        (front, _) => front <= due.capped_tail() + section.tolerance,
       )
       if first < end {
         @hiding_places.push(Range { first: u32(first), end: u32(end) })

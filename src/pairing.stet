@@ -75,7 +75,8 @@ pub fn is_too_late(departure: Shadow, arrival: Shadow, reach: Reach) -> Bool {
 
 fn offset_cost(offset: Int) -> Int { min(offset.abs(), offset_limit) / offset_divisor }
 
-pub fn Shadow.tail(self) -> Int { @position + @length }
+// Its length stops at `longest_length`, so a longer shadow's whole tail is farther back.
+pub fn Shadow.capped_tail(self) -> Int { @position + @length }
 
 // Returns the cost of one move, given the shadows that it uses.
 pub fn cost_of(departures: [Shadow], arrivals: [Shadow]) -> Int {
@@ -101,7 +102,8 @@ pub fn cost_of(departures: [Shadow], arrivals: [Shadow]) -> Int {
   if departures.size == 1 and arrivals.size == 1 { return cost }
 
   // Two bags that were far apart are less likely to touch, and that shows at the tail.
-  tail_offset = arrivals[arrivals.size - 1].tail() - departures[departures.size - 1].tail()
+  tail_offset =
+    arrivals[arrivals.size - 1].capped_tail() - departures[departures.size - 1].capped_tail()
   cost + merge_or_split_cost + offset_cost(tail_offset)
 }
 

@@ -184,8 +184,8 @@ fn findings_of(conveyor: Conveyor, section: Int, settings: Settings) -> List<Fin
   var is_hiding_place = List.filled(arrivals.size, false), next = 0
   for entry in entries.filter(entry => entry.arrivals == 0) {
     due = departures[entry.departure]
-    while next < arrivals.size and arrivals[next].position <= due.tail() + tolerance {
-      is_hiding_place[next] = arrivals[next].tail() >= due.position - tolerance
+    while next < arrivals.size and arrivals[next].position <= due.capped_tail() + tolerance {
+      is_hiding_place[next] = arrivals[next].capped_tail() >= due.position - tolerance
       next += 1
     }
   }

@@ -37,7 +37,7 @@ pub spec fn front_at(sensor: Sensor, to: Sensor, index: Int) -> Int {
     + (to.position.units - sensor.position.units)
 }
 
-spec fn tail_at(sensor: Sensor, to: Sensor, index: Int) -> Int {
+spec fn capped_tail_at(sensor: Sensor, to: Sensor, index: Int) -> Int {
   require 0 <= index < sensor.events.size
 
   front_at(sensor, to, index) + min(full_length(sensor, index), longest_length)
@@ -47,7 +47,7 @@ spec fn shadow_of(sensor: Sensor, to: Sensor, index: Int, time: Int) -> PlainSha
   require 0 <= index < sensor.events.size
 
   position = front_at(sensor, to, index)
-  gap = if index == 0 { widest_gap } else { position - tail_at(sensor, to, index - 1) }
+  gap = if index == 0 { widest_gap } else { position - capped_tail_at(sensor, to, index - 1) }
   PlainShadow {
     time,
     position,
@@ -237,11 +237,11 @@ pub fn uncapped(sensor: Sensor, event: Size, length: i32) -> Int {
   }
 }
 
-// Returns where the shadow ahead of one of `sensor`'s events ends, as `to` measures it.
-fn tail_before(sensor: Sensor, to: Sensor, index: Size) -> Int? {
+// Returns the capped tail of the shadow ahead of one of `sensor`'s events, as `to` measures it.
+fn capped_tail_before(sensor: Sensor, to: Sensor, index: Size) -> Int? {
   proved require sensor.remembers(index)
   claim if result is some(tail) {
-    0 < index <= sensor.events.size and tail == tail_at(sensor, to, index - 1)
+    0 < index <= sensor.events.size and tail == capped_tail_at(sensor, to, index - 1)
   } else {
     index == 0
   }
@@ -286,7 +286,7 @@ inline fn Shadows.new(
   }
 
   var gaps = List.filled(times.size, i32(widest_gap))
-  if tail_before(sensor, to, first) is some(tail) and times.size > 0 {
+  if capped_tail_before(sensor, to, first) is some(tail) and times.size > 0 {
     gaps[0] = gap_between(tail, positions[0])
   }
 
