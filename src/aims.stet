@@ -6,7 +6,7 @@ import ./belt { runs_forward }
 import ./conveyor { Kind, Sensor, Transfer }
 import ./shadows {
   arrival_shadows, arrivals_are_readings, departure_shadows, front_at, full_length,
-  readings_are_in_order, shadows_are_in_order,
+  readings_are_in_order, shadows_are_in_order, whole_tail_at,
 }
 
 // One of the first sensor's shadows for a divert, or of the second's for a feed.
@@ -30,8 +30,7 @@ spec fn Aim.distance_to(self, event: Int, from: Sensor, to: Sensor) -> Int? {
   (began, time) = (sensor.events.history[event].blocked, @transfer.time.units)
   if (if @transfer.kind is :divert { began >= time } else { began <= time }) { return none }
 
-  front = front_at(sensor, to, event)
-  distance(front, front + full_length(sensor, event), @spot)
+  distance(front_at(sensor, to, event), whole_tail_at(sensor, to, event), @spot)
 }
 
 // Its event is the earliest of the nearest, or none if all are farther than the tolerance.

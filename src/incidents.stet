@@ -7,7 +7,7 @@ import ./conveyor { Sensor }
 import ./pairing { Move, length_weight, longest_length }
 import ./pieces { cover, end_of }
 import ./section { Findings, Outcome, Piece, Section, last_reaches_farthest }
-import ./shadows { uncapped }
+import ./shadows { Extent, uncapped }
 import ./waypoints { Waypoint, first_cell }
 
 // An entry that isn't a plain match, with the first departure and the first arrival that it uses.
@@ -273,14 +273,14 @@ fn Incidents.add_pair(
     or adds_one(old @entries, @entries, :pair, :matched, cell_in(piece, departure, arrival))
 
   (left, came) = (findings.departures.at(departure), findings.arrivals.at(arrival))
-  tail = came.position + uncapped(section.to, piece.start.arrival + arrival, i32(came.length))
+  (due, seen) =
+    (section.where_due(piece, findings, departure), section.where_seen(piece, findings, arrival))
   pair = Incident {
     departure: u32(piece.start.departure + departure),
     arrival: u32(piece.start.arrival + arrival),
     move: :pair,
     outcome: section.pair_outcome(i32(came.position - left.position)),
-    has_strayed: tail < left.position - section.tolerance
-      or came.position > section.tail_due(piece, findings, departure) + section.tolerance,
+    has_strayed: not seen.is_near(due, section.tolerance),
     is_disturbed: section.is_aimed_at(:divert, piece.start.departure + departure)
       or section.is_aimed_at(:feed, piece.start.arrival + arrival),
   }
@@ -338,14 +338,14 @@ inline fn Incidents.add_fault(
         piece,
         findings,
         span,
-        (_, tail) => tail < due.position - section.tolerance,
+        seen => seen.tail < due.position - section.tolerance,
       )
       end = count_arrivals(
         section,
         piece,
         findings,
         span,
-        (front, _) => front <= due.capped_tail() + section.tolerance,
+        seen => seen.front <= due.capped_tail() + section.tolerance,
       )
       if first < end {
         @hiding_places.push(Range { first: u32(first), end: u32(end) })
@@ -361,22 +361,21 @@ fn is_hidden(section: Section, piece: Piece, findings: Findings, departure: Size
   proved require section.has_shadows(piece, findings.departures, findings.arrivals)
   claim result == section.has_shadow_where_due(piece.start.departure + departure)
 
-  Section { from, to, tolerance, .. } = section
-  Findings { departures, arrivals, .. } = findings
-  (event, due) = (piece.start.departure + departure, departures.positions[departure])
-  end = due + uncapped(from, event, departures.lengths[departure]) + tolerance
+  (to, tolerance, arrivals) = (section.to, section.tolerance, findings.arrivals)
+  due = section.where_due(piece, findings, departure)
+  spec event = piece.start.departure + departure
 
   // Of the shadows that begin by `end`, the last reaches the farthest. It's usually in this piece.
+  end = due.tail + tolerance
   last = arrivals.positions.partition_point(front => front <= end) - 1
   if last >= 0 and (last < arrivals.size() - 1 or piece.end.arrival == to.events.size) {
     proof last_reaches_farthest(section, event, piece.start.arrival + last + 1)
-    length = uncapped(to, piece.start.arrival + last, arrivals.lengths[last])
-    return arrivals.positions[last] + length >= due - tolerance
+    return section.where_seen(piece, findings, last).is_near(due, tolerance)
   }
 
-  begun = section.count_arrivals((front, _) => front <= end)
+  begun = section.count_arrivals(seen => seen.front <= end)
   proof last_reaches_farthest(section, event, begun)
-  begun > 0 and to.belt.traveled(to.events.event(begun - 1).cleared).units >= due - tolerance
+  begun > 0 and Extent.measure(to, to, begun - 1).is_near(due, tolerance)
 }
 
 // Returns the lengths of an event and the next. `lengths` begins with those of their shadows, which
@@ -387,21 +386,20 @@ fn full_lengths(sensor: Sensor, event: Size, lengths: [i32]) -> [Int; 2] {
   [uncapped(sensor, event, lengths[0]), uncapped(sensor, event + 1, lengths[1])]
 }
 
-// Returns the number of the section's arrivals whose fronts and tails pass a test, which all the
+// Returns the number of the section's arrivals whose extents pass a test, which all the
 // later ones have to fail. The last of them is usually near `span`.
 inline fn count_arrivals(
   section: Section,
   piece: Piece,
   findings: Findings,
   span: Span,
-  test: fn(Int, Int) -> Bool,
+  test: fn(Extent) -> Bool,
 ) -> Size {
-  arrivals = findings.arrivals
-  (first, end) = (max(span.arrival - 3, 0), min(span.arrival + 3, arrivals.size()))
+  proved require section.remembers(piece.start)
+
+  (first, end) = (max(span.arrival - 3, 0), min(span.arrival + 3, findings.arrivals.size()))
   var passed = first
-  for at in first..end {
-    passed += Int(test(arrivals.positions[at], arrivals.positions[at] + arrivals.lengths[at]))
-  }
+  for at in first..end { passed += Int(test(section.where_seen(piece, findings, at))) }
 
   if first < passed < end { piece.start.arrival + passed } else { section.count_arrivals(test) }
 }

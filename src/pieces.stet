@@ -265,7 +265,7 @@ fn find_near(section: Section, departure: Size, first_arrival: Size) -> Candidat
     departure_shadows(from, to, departure, min(departure + search_size, from.events.size))
   if departures.size() == 0 { return none }
 
-  nearest = section.count_arrivals((front, _) => front < departures.positions[0] - reach)
+  nearest = section.count_arrivals(seen => seen.front < departures.positions[0] - reach)
   arrival = max(nearest - 1, first_arrival)
   arrivals =
     arrival_shadows(to, arrival, min(arrival + search_size + spare_arrivals, to.events.size))

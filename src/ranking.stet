@@ -133,7 +133,7 @@ simd fn Subtotal.of(section: Section, piece: Piece) -> Subtotal {
       :appear if section.is_aimed_at(:feed, piece.start.arrival + span.arrival) => {
         subtotal.counts[Int(Outcome.joined)] += 1
       }
-      :vanish => subtotal.lost_tails.push(section.tail_due(piece, findings, span.departure))
+      :vanish => subtotal.lost_tails.push(section.where_due(piece, findings, span.departure).tail)
       :appear => subtotal.new_fronts.push(findings.arrivals.positions[span.arrival])
     }
 

@@ -9,11 +9,11 @@ import ./alignment {
 import ./belt { runs_forward }
 import ./cheapest { PlainTable }
 import ./conveyor { Conveyor, Kind, Sensor, Transfer, have_no_events }
-import ./pairing { Reach, longest_length }
+import ./pairing { Reach }
 import ./shadows {
-  Shadows, arrival_shadows, arrivals_are_readings, arrivals_of, readings_are_in_order,
+  Extent, Shadows, arrival_shadows, arrivals_are_readings, arrivals_of, readings_are_in_order,
   departure_shadows, departures_of, full_length, table_between, shadows_are_in_order,
-  time_of_leaving, uncapped, front_at, measure_front,
+  time_of_leaving, front_at, whole_tail_at,
 }
 import ./stops { have_quiet_stops }
 import ./units { Distance, Time }
@@ -164,12 +164,10 @@ fn transfers_by_section(transfers: [Transfer], count: Size) -> List<List<Transfe
   grouped
 }
 
-// Returns the number of arrivals whose shadows' fronts and tails pass a test, which all the later
-// ones have to fail.
-pub fn Section.count_arrivals(self, test: fn(Int, Int) -> Bool) -> Size {
+// Returns the number of arrivals whose extents pass a test, which all the later ones have to fail.
+pub fn Section.count_arrivals(self, test: fn(Extent) -> Bool) -> Size {
   @to.events.partition_point((blocked, cleared) => {
-    front = @to.belt.traveled(blocked).units
-    test(front, min(@to.belt.traveled(cleared).units, front + longest_length))
+    test(Extent { front: @to.belt.traveled(blocked).units, tail: @to.belt.traveled(cleared).units })
   })
 }
 
@@ -337,15 +335,14 @@ pub inline fn Section.fault_outcome(
     :split => :split
     :vanish if @is_aimed_at(:divert, piece.start.departure + span.departure) => :diverted
     :appear if @is_aimed_at(:feed, piece.start.arrival + span.arrival) => :joined
-    :vanish => @vanish_outcome(@tail_due(piece, findings, span.departure))
+    :vanish => @vanish_outcome(@where_due(piece, findings, span.departure).tail)
     :appear => @appear_outcome(findings.arrivals.positions[span.arrival])
   }
 }
 
 // This departure's tail is due within the log.
 pub spec fn Section.is_expected(self, departure: Int) -> Bool {
-  0 <= departure < @from.events.size
-    and front_at(@from, @to, departure) + full_length(@from, departure) <= @latest_tail
+  0 <= departure < @from.events.size and whole_tail_at(@from, @to, departure) <= @latest_tail
 }
 
 // This arrival's front would have left within it.
@@ -356,12 +353,17 @@ pub spec fn Section.was_expected(self, arrival: Int) -> Bool {
 // If that shadow is unmatched, the earliest of the transfers that are aimed at it accounts for it.
 pub fn Section.is_aimed_at(self, kind: Kind, event: Size) -> Bool { @aims.count(kind, event) > 0 }
 
-// Returns where a departure's tail was due, however long it is. It counts from the piece's start.
-pub fn Section.tail_due(self, piece: Piece, findings: Findings, departure: Size) -> Int {
+// In these two, the index counts from the piece's start.
+pub inline fn Section.where_due(self, piece: Piece, findings: Findings, departure: Size) -> Extent {
   proved require @remembers(piece.start)
 
-  Shadows { positions, lengths, .. } = findings.departures
-  positions[departure] + uncapped(@from, piece.start.departure + departure, lengths[departure])
+  findings.departures.extent(departure, @from, piece.start.departure)
+}
+
+pub inline fn Section.where_seen(self, piece: Piece, findings: Findings, arrival: Size) -> Extent {
+  proved require @remembers(piece.start)
+
+  findings.arrivals.extent(arrival, @to, piece.start.arrival)
 }
 
 // `tail` is where the bag's tail was due.

@@ -16,9 +16,8 @@ spec fn arrives_ahead(
 ) -> Bool {
   if not (0 <= departure < from.events.size and 0 <= arrival < to.events.size) { return false }
 
-  (due, front) = (front_at(from, to, departure), front_at(to, to, arrival))
-  front < due - tolerance
-    and front + full_length(to, arrival) < due + full_length(from, departure) - tolerance
+  front_at(to, to, arrival) < front_at(from, to, departure) - tolerance
+    and whole_tail_at(to, to, arrival) < whole_tail_at(from, to, departure) - tolerance
 }
 
 spec fn Section.is_early(self, arrival: Int) -> Bool {
@@ -28,7 +27,7 @@ spec fn Section.is_early(self, arrival: Int) -> Bool {
 
 spec fn Section.is_late(self, departure: Int) -> Bool {
   arrives_ahead(@from, @to, @tolerance, departure, @to.events.size - 1)
-    and front_at(@from, @to, departure) + full_length(@from, departure) > @latest_tail
+    and whole_tail_at(@from, @to, departure) > @latest_tail
 }
 
 // The arrivals before this one are set aside.
@@ -65,19 +64,6 @@ pub proof fn bags_on_time_are_kept(section: Section, departure: Int, arrival: In
   prove not section.is_early(arrival) and not section.is_late(departure)
 }
 
-// Where a shadow lies on the section's belt, however long it is.
-type Extent { front: Int, tail: Int }
-
-fn Section.extent(self, sensor: Sensor, index: Size) -> Extent {
-  proved require index >= sensor.events.forgotten()
-  claim index < sensor.events.size and result.front == front_at(sensor, @to, index)
-  claim result.tail == result.front + full_length(sensor, index)
-
-  event = sensor.events.event(index)
-  front = measure_front(sensor, @to, event)
-  Extent { front, tail: front + sensor.length_of(event).units }
-}
-
 fn Section.is_ahead(self, seen: Extent, due: Extent) -> Bool {
   seen.front < due.front - @tolerance and seen.tail < due.tail - @tolerance
 }
@@ -92,9 +78,9 @@ pub fn Section.early_arrivals(self) -> EarlyArrivals {
 
   var count: Size = 0, least_front = Int.min_value()
   while @from.events.size > 0 and count < @to.events.size {
-    seen = @extent(@to, count)
+    seen = Extent.measure(@to, @to, count)
     is_cut_off = @appear_outcome(seen.front) is :already_on_belt
-    if not (is_cut_off and @is_ahead(seen, @extent(@from, 0))) { break }
+    if not (is_cut_off and @is_ahead(seen, Extent.measure(@from, @to, 0))) { break }
 
     (count, least_front) = (count + 1, max(least_front, seen.front + 1))
   }
@@ -126,9 +112,9 @@ pub fn Section.last_paired_cell(self, start: Waypoint) -> Waypoint {
 
   var cell = @last_cell()
   while cell.arrival > 0 and cell.departure > start.departure {
-    due = @extent(@from, cell.departure - 1)
+    due = Extent.measure(@from, @to, cell.departure - 1)
     is_cut_off = @vanish_outcome(due.tail) is :still_on_belt
-    if not (is_cut_off and @is_ahead(@extent(@to, cell.arrival - 1), due)) { break }
+    if not (is_cut_off and @is_ahead(Extent.measure(@to, @to, cell.arrival - 1), due)) { break }
 
     cell.departure -= 1
   }

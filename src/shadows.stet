@@ -37,6 +37,14 @@ pub spec fn front_at(sensor: Sensor, to: Sensor, index: Int) -> Int {
     + (to.position.units - sensor.position.units)
 }
 
+// The same for its tail, however far back that is.
+pub spec fn whole_tail_at(sensor: Sensor, to: Sensor, index: Int) -> Int {
+  require 0 <= index < sensor.events.size
+
+  front_at(sensor, to, index) + full_length(sensor, index)
+}
+
+// The aligner counts only this much of a shadow.
 spec fn capped_tail_at(sensor: Sensor, to: Sensor, index: Int) -> Int {
   require 0 <= index < sensor.events.size
 
@@ -237,6 +245,34 @@ pub fn uncapped(sensor: Sensor, event: Size, length: i32) -> Int {
   }
 }
 
+// Where a whole shadow lies on a section's belt, or is due there, however long it is.
+pub data Extent { front: Int, tail: Int }
+
+// Returns the extent of one of `sensor`'s events, as `to` measures it.
+pub fn Extent.measure(sensor: Sensor, to: Sensor, index: Size) -> Extent {
+  proved require index >= sensor.events.forgotten()
+  claim index < sensor.events.size and result.front == front_at(sensor, to, index)
+  claim result.tail == whole_tail_at(sensor, to, index)
+
+  event = sensor.events.event(index)
+  front = measure_front(sensor, to, event)
+  Extent { front, tail: front + sensor.length_of(event).units }
+}
+
+// Does the same more quickly, for one of these shadows. They're of `sensor`'s events from `first`
+// on.
+pub inline fn Shadows.extent(self, at: Size, sensor: Sensor, first: Size) -> Extent {
+  proved require sensor.events.forgotten() <= first
+
+  front = @positions[at]
+  Extent { front, tail: front + uncapped(sensor, first + at, @lengths[at]) }
+}
+
+// They overlap or touch, once either is widened by the tolerance at both ends.
+pub inline fn Extent.is_near(self, other: Extent, tolerance: Int) -> Bool {
+  @front <= other.tail + tolerance and @tail >= other.front - tolerance
+}
+
 // Returns the capped tail of the shadow ahead of one of `sensor`'s events, as `to` measures it.
 fn capped_tail_before(sensor: Sensor, to: Sensor, index: Size) -> Int? {
   proved require sensor.remembers(index)
@@ -253,7 +289,7 @@ fn capped_tail_before(sensor: Sensor, to: Sensor, index: Size) -> Int? {
 }
 
 // Returns where the shadow of one of `sensor`'s events begins, as `to` measures it.
-pub fn measure_front(sensor: Sensor, to: Sensor, event: Event) -> Int {
+fn measure_front(sensor: Sensor, to: Sensor, event: Event) -> Int {
   position = to.belt.traveled(event.blocked) + (to.position - sensor.position)
   position.units + measure_wait(sensor.belt, to.belt, event.blocked.units, event.cleared.units)
 }
