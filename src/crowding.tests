@@ -1,4 +1,3 @@
-// Tests which bags are crowded.
 import ./printed { printed_journeys }
 import ./scenes { bunching, sticking, three_sensors, two_sensors, usual, with_scanners }
 import ./stories { event_of, place_of, rows_text, stories }

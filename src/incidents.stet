@@ -2,12 +2,12 @@
 // from one shadow to the next.
 part proofs/incidents
 
+import arrays
 import ./alignment { Alignment, Span, arrivals_before, departures_before }
-import ./conveyor { Sensor }
-import ./pairing { Move, length_weight, longest_length }
+import ./crowding { CrowdedArrivals, is_crowded_loss }
+import ./pairing { Move, length_weight }
 import ./pieces { cover, end_of }
-import ./section { Findings, Outcome, Piece, Section, last_reaches_farthest }
-import ./shadows { Extent, uncapped }
+import ./section { Findings, Outcome, Piece, Section }
 import ./waypoints { Waypoint, first_cell }
 
 // An entry that isn't a plain match, with the first departure and the first arrival that it uses.
@@ -17,7 +17,7 @@ import ./waypoints { Waypoint, first_cell }
 // `front_seats` is the number of bags in the first of the two shadows. Only tracking.stet knows
 // that.
 //
-// A departure that never arrives `is_hidden` if a shadow was seen where it was due. A pair
+// A departure that never arrives `is_crowded_loss` if a shadow was seen where it was due. A pair
 // `has_strayed` if its arrival isn't there, and then it has slipped too. An entry `is_disturbed` if
 // a missed transfer was aimed at it, and then even a match is an incident. A merge or a split never
 // needs to be, since its own doubt comes first.
@@ -27,7 +27,7 @@ pub data Incident {
   move: Move,
   outcome: Outcome,
   front_seats: u32 = 1,
-  is_hidden: Bool = false,
+  is_crowded_loss: Bool = false,
   has_strayed: Bool = false,
   is_disturbed: Bool = false,
 }
@@ -98,13 +98,13 @@ pub spec fn include_faults(incidents: [Incident], piece: Piece, spans: [Span]) -
   }
 }
 
-// Of the departures that never arrive, just those with a shadow where they were due are hidden. One
-// divert accounts for such a departure, and a second disturbs it.
+// Of the departures that never arrive, just those with a shadow where they were due are crowded.
+// One divert accounts for such a departure, and a second disturbs it.
 pub spec fn mark_losses(incidents: [Incident], section: Section) -> Bool {
   every k in 0..incidents.size {
     if incidents[k].move is :vanish {
       diverts = section.diverts_at(incidents[k].departure)
-      incidents[k].is_hidden == section.has_shadow_where_due(incidents[k].departure)
+      incidents[k].is_crowded_loss == section.has_shadow_where_due(incidents[k].departure)
         and (incidents[k].outcome is :diverted) == (diverts > 0)
         and not incidents[k].has_strayed
         and incidents[k].is_disturbed == (diverts > 1)
@@ -112,21 +112,11 @@ pub spec fn mark_losses(incidents: [Incident], section: Section) -> Bool {
   }
 }
 
-// The arrivals in `first..end`.
-pub data Range { first: u32, end: u32 }
-
 // `part_lengths` has, for each merge or split, the full lengths of its two shadows in millimeters.
-//
-// A pair may hide a bag if its length changed by more than the tolerance, as it does when an unseen
-// bag joins or leaves it, and a stuck beam's shadow may hide anything. Those arrivals are
-// `odd_sized`. And two bags that ride side by side cast the shadow of one, which looks the same as
-// if the other had vanished. So `hiding_places` has, for each bag that never arrived, the arrivals
-// that are within the tolerance of where it was due.
 pub data Incidents {
   entries: List<Incident> = [],
   part_lengths: List<[Int; 2]> = [],
-  odd_sized: List<u32> = [],
-  hiding_places: List<Range> = [],
+  crowded: CrowdedArrivals = CrowdedArrivals.new(),
 }
 
 // Joins what was found in each of the pieces that cover a section.
@@ -161,8 +151,7 @@ fn Incidents.append(edit self, later: Incidents) {
 
   @entries.extend(later.entries)
   @part_lengths.extend(later.part_lengths)
-  @odd_sized.extend(later.odd_sized)
-  @hiding_places.extend(later.hiding_places)
+  @crowded.append(later.crowded)
 }
 
 pub fn Incidents.of(section: Section, piece: Piece) -> Incidents {
@@ -174,7 +163,7 @@ pub fn Incidents.of(section: Section, piece: Piece) -> Incidents {
 
   findings = section.examine(piece)
   spans = findings.alignment.spans
-  var incidents = Incidents { odd_sized: stuck_arrivals(section, piece, findings) }
+  var incidents = Incidents { crowded: CrowdedArrivals.stuck_in(section, piece, findings) }
   var pairings: Size = 0
   var suspect = next_suspect(section, findings.alignment, 0)
   for _done, span in spans {
@@ -190,6 +179,11 @@ pub fn Incidents.of(section: Section, piece: Piece) -> Incidents {
 
     if section.fault_outcome(piece, findings, span) is some(outcome) {
       incidents.add_fault(section, piece, findings, span, outcome)
+      match span.move {
+        :merge | :split => incidents.part_lengths.push(part_lengths(section, piece, findings, span))
+        :vanish => incidents.crowded.add_where_due(section, piece, findings, span)
+        :pair | :appear => {}
+      }
     }
 
     prove include_faults(incidents.entries, piece, spans[.._done + 1])
@@ -223,22 +217,6 @@ pub fn Incidents.of(section: Section, piece: Piece) -> Incidents {
   }
 
   incidents
-}
-
-// Returns the piece's arrivals that are too long to be anything but a stuck beam.
-simd fn stuck_arrivals(section: Section, piece: Piece, findings: Findings) -> List<u32> {
-  proved require section.remembers(first_cell)
-
-  lengths = findings.arrivals.lengths
-  if lengths.count(length => length == longest_length) == 0 { return [] }
-
-  var stuck = List<u32>()
-  for at, length in lengths {
-    arrival = piece.start.arrival + at
-    if uncapped(section.to, arrival, length) > longest_length { stuck.push(u32(arrival)) }
-  }
-
-  stuck
 }
 
 // Returns the first pairing from `first` on that may have slipped, changed its length or been
@@ -286,7 +264,7 @@ fn Incidents.add_pair(
   }
 
   if pair.outcome is :slipped or pair.is_disturbed { @entries.push(pair) }
-  if section.exceeds_tolerance(i32(came.length - left.length)) { @odd_sized.push(pair.arrival) }
+  @crowded.add_if_resized(section, left, came, pair.arrival)
 }
 
 inline fn Incidents.add_fault(
@@ -317,89 +295,22 @@ inline fn Incidents.add_fault(
     arrival: u32(arrival),
     move: span.move,
     outcome,
-    is_hidden: span.move is :vanish and is_hidden(section, piece, findings, span.departure),
+    is_crowded_loss: span.move is :vanish
+      and is_crowded_loss(section, piece, findings, span.departure),
 
     // The first transfer accounts for the shadow, so any other is missed.
     is_disturbed: (span.move is :vanish and section.aims.count(:divert, departure) > 1)
       or (span.move is :appear and section.aims.count(:feed, arrival) > 1),
   })
-
-  match span.move {
-    :merge => @part_lengths.push(
-      full_lengths(section.from, departure, findings.departures.lengths[span.departure..])
-    )
-    :split => @part_lengths.push(
-      full_lengths(section.to, arrival, findings.arrivals.lengths[span.arrival..])
-    )
-    :vanish => {
-      due = findings.departures.at(span.departure)
-      first = count_arrivals(
-        section,
-        piece,
-        findings,
-        span,
-        seen => seen.tail < due.position - section.tolerance,
-      )
-      end = count_arrivals(
-        section,
-        piece,
-        findings,
-        span,
-        seen => seen.front <= due.capped_tail() + section.tolerance,
-      )
-      if first < end {
-        @hiding_places.push(Range { first: u32(first), end: u32(end) })
-      }
-    }
-    :pair | :appear => {}
-  }
 }
 
-// `departure` counts from the piece's start.
-fn is_hidden(section: Section, piece: Piece, findings: Findings, departure: Size) -> Bool {
+// Returns the full lengths of the two shadows that merge, or that one splits into.
+fn part_lengths(section: Section, piece: Piece, findings: Findings, span: Span) -> [Int; 2] {
   proved require section.remembers(first_cell)
-  proved require section.has_shadows(piece, findings.departures, findings.arrivals)
-  claim result == section.has_shadow_where_due(piece.start.departure + departure)
 
-  (to, tolerance, arrivals) = (section.to, section.tolerance, findings.arrivals)
-  due = section.where_due(piece, findings, departure)
-  spec event = piece.start.departure + departure
-
-  // Of the shadows that begin by `end`, the last reaches the farthest. It's usually in this piece.
-  end = due.tail + tolerance
-  last = arrivals.positions.partition_point(front => front <= end) - 1
-  if last >= 0 and (last < arrivals.size() - 1 or piece.end.arrival == to.events.size) {
-    proof last_reaches_farthest(section, event, piece.start.arrival + last + 1)
-    return section.where_seen(piece, findings, last).is_near(due, tolerance)
-  }
-
-  begun = section.count_arrivals(seen => seen.front <= end)
-  proof last_reaches_farthest(section, event, begun)
-  begun > 0 and Extent.measure(to, to, begun - 1).is_near(due, tolerance)
-}
-
-// Returns the lengths of an event and the next. `lengths` begins with those of their shadows, which
-// stop at a limit.
-fn full_lengths(sensor: Sensor, event: Size, lengths: [i32]) -> [Int; 2] {
-  proved require sensor.remembers(0)
-
-  [uncapped(sensor, event, lengths[0]), uncapped(sensor, event + 1, lengths[1])]
-}
-
-// Returns the number of the section's arrivals whose extents pass a test, which all the
-// later ones have to fail. The last of them is usually near `span`.
-inline fn count_arrivals(
-  section: Section,
-  piece: Piece,
-  findings: Findings,
-  span: Span,
-  test: fn(Extent) -> Bool,
-) -> Size {
-  proved require section.remembers(piece.start)
-
-  (first, end) = (max(span.arrival - 3, 0), min(span.arrival + 3, findings.arrivals.size()))
-  var passed = first
-  for at in first..end { passed += Int(test(section.where_seen(piece, findings, at))) }
-
-  if first < passed < end { piece.start.arrival + passed } else { section.count_arrivals(test) }
+  arrays.map([0, 1], part => if span.move is :merge {
+    section.where_due(piece, findings, span.departure + part).length()
+  } else {
+    section.where_seen(piece, findings, span.arrival + part).length()
+  })
 }

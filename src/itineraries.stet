@@ -136,7 +136,7 @@ pub proof fn merged_bags_are_in_doubt(
 // A bag that doesn't arrive is never certain if a shadow was seen where it was due. If none was, it
 // gains no doubt, unless more than one divert was aimed at it. It ends diverted just if any was.
 // A scanner that it doesn't reach makes no difference.
-pub proof fn hidden_bags_are_in_doubt(
+pub proof fn crowded_losses_are_in_doubt(
   crossings: [Crossing],
   section: Section,
   pieces: [Piece],

@@ -85,7 +85,7 @@ spec fn Crossing.carried_through(
   is_crowded = if arrival is some(there) {
     (is_plain or incident.move is :pair) and @has_crowded_bit(there.event)
   } else {
-    incident.is_hidden
+    incident.is_crowded_loss
   }
 
   has_strayed = not is_plain and incident.has_strayed
@@ -291,7 +291,7 @@ inline fn Crossing.go_through(self, incident: Incident, departure: u32, edit bag
 
   is_crowded = match incident.move {
     :pair => @is_crowded(incident.arrival)
-    :vanish => incident.is_hidden
+    :vanish => incident.is_crowded_loss
     :merge | :split | :appear => false
   }
 

@@ -234,17 +234,6 @@ inline fn lengths_between(fronts: [Int], tails: [Int]) -> List<i32> {
   List.filled_by(fronts.size, at => i32.wrap(min(tails[at] -% fronts[at], longest_length)))
 }
 
-// Returns the full length of an event's shadow, given the `length` that stops at a limit.
-pub fn uncapped(sensor: Sensor, event: Size, length: i32) -> Int {
-  proved require sensor.events.forgotten() <= event
-
-  if length < longest_length {
-    Int(length)
-  } else {
-    sensor.length_of(sensor.events.event(event)).units
-  }
-}
-
 // Where a whole shadow lies on a section's belt, or is due there, however long it is.
 pub data Extent { front: Int, tail: Int }
 
@@ -265,8 +254,12 @@ pub inline fn Shadows.extent(self, at: Size, sensor: Sensor, first: Size) -> Ext
   proved require sensor.events.forgotten() <= first
 
   front = @positions[at]
-  Extent { front, tail: front + uncapped(sensor, first + at, @lengths[at]) }
+  if @lengths[at] < longest_length { return Extent { front, tail: front + @lengths[at] } }
+
+  Extent { front, tail: front + sensor.length_of(sensor.events.event(first + at)).units }
 }
+
+pub inline fn Extent.length(self) -> Int { @tail - @front }
 
 // They overlap or touch, once either is widened by the tolerance at both ends.
 pub inline fn Extent.is_near(self, other: Extent, tolerance: Int) -> Bool {

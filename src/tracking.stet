@@ -24,8 +24,8 @@ pub data Newcomer {
 
 // How bags cross a section. The last of its `incidents` only marks the end of both sensors' events.
 // `crowded` has a bit for each arrival, which is set if a pair or a new shadow there may hide a
-// bag.
-// `leaving` and `arriving` have the shadows that hold several bags, at each end of the section.
+// bag. `leaving` and `arriving` have the shadows that hold several bags, at each end of the
+// section.
 pub type Crossing {
   incidents: List<Incident>,
   crowded: List<u64>,
@@ -105,7 +105,7 @@ pub fn track(sections: [Section], pieces: [List<Piece>]) -> List<Crossing> {
 }
 
 // It spans all of the section's events, has every fault in the alignments of these pieces, and
-// knows which of its lost bags are hidden, and whether the others are scanned.
+// knows which of its lost bags are crowded, and whether the others are scanned.
 pub spec fn Crossing.is_of(self, section: Section, pieces: [Piece]) -> Bool {
   section.remembers(first_cell)
     and @departures() == section.from.events.size
@@ -137,7 +137,7 @@ fn Tracker.cross(edit self, section: Section, take found: Incidents) -> Crossing
   claim are_among((old found).entries, result.incidents)
   claim if mark_losses((old found).entries, section) { mark_losses(result.incidents, section) }
 
-  crowded = crowded_bits(found, section.to.events.size)
+  crowded = found.crowded.bits(section.to.events.size)
   var incidents = take found.entries, newcomers = List<Newcomer>()
   incidents.push(Incident {
     departure: u32(section.from.events.size),
@@ -337,16 +337,3 @@ fn best_cut(lengths: [Int], front: Int, back: Int) -> Size {
 }
 
 inline fn has_bit(bits: [u64], index: u32) -> Bool { (bits[index / 64] >> (index % 64)) & 1 == 1 }
-
-fn crowded_bits(found: Incidents, arrivals: Size) -> List<u64> {
-  var bits = List.filled(arrivals.ceil_div(64), u64(0)), marked: u32 = 0
-  for arrival in found.odd_sized { bits[arrival / 64] |= 1 << (arrival % 64) }
-
-  // The ranges begin in order, so no arrival has to be marked twice.
-  for range in found.hiding_places {
-    for arrival in max(range.first, marked)..range.end { bits[arrival / 64] |= 1 << (arrival % 64) }
-    marked = max(marked, range.end)
-  }
-
-  bits
-}
