@@ -10,6 +10,15 @@ pub type Doubt =
   | strayed    // it was paired with a shadow that wasn't where it was due
   | disturbed  // a missed transfer was aimed at its shadow
 
+// What a section shows about one bag. It `is_scanned` if it's seen at a sensor that has a scanner.
+pub data Evidence {
+  outcome: Outcome,
+  is_scanned: Bool,
+  is_crowded: Bool = false,
+  has_strayed: Bool = false,
+  is_disturbed: Bool = false,
+}
+
 table doubt_from(outcome: Outcome, is_scanned: Bool) -> Doubt? {
   :merged                       | _     => :merged
   :split                        | _     => :split
@@ -18,19 +27,12 @@ table doubt_from(outcome: Outcome, is_scanned: Bool) -> Doubt? {
   :matched or :slipped or :vanished or :still_on_belt or :diverted or :joined | _ => none
 }
 
-pub spec fn doubt_after(
-  doubt: Doubt?,
-  outcome: Outcome,
-  is_crowded: Bool,
-  has_strayed: Bool,
-  is_disturbed: Bool,
-  is_scanned: Bool,
-) -> Doubt? {
-  if doubt is not none and not is_scanned { return doubt }
-  if doubt_from(outcome, is_scanned) is some(own) { return own }
-  if is_crowded { return :crowded }
-  if has_strayed { return :strayed }
-  if is_disturbed { :disturbed } else { none }
+pub spec fn doubt_after(doubt: Doubt?, evidence: Evidence) -> Doubt? {
+  if doubt is not none and not evidence.is_scanned { return doubt }
+  if doubt_from(evidence.outcome, evidence.is_scanned) is some(own) { return own }
+  if evidence.is_crowded { return :crowded }
+  if evidence.has_strayed { return :strayed }
+  if evidence.is_disturbed { :disturbed } else { none }
 }
 
 // `recent_doubt` is the first that a bag's journey has raised since its last scanner. Only
@@ -44,21 +46,16 @@ pub inline fn Identity.doubt(self) -> Doubt? {
   if @recent_doubt is none and @has_merged { :merged } else { @recent_doubt }
 }
 
-// A bag `is_scanned` if it's seen at a sensor that has a scanner.
-pub inline fn Identity.add_step(
-  edit self,
-  outcome: Outcome,
-  is_crowded: Bool,
-  has_strayed: Bool,
-  is_disturbed: Bool,
-  is_scanned: Bool,
-) {
+pub inline fn Identity.add_step(edit self, evidence: Evidence) {
   // A bag that has been in a merge is never shown as certain again.
-  claim if outcome is :merged or old @has_merged { @has_merged and @doubt() is not none }
+  claim if evidence.outcome is :merged or old @has_merged { @has_merged and @doubt() is not none }
 
   // Only a scanner drops any other doubt.
-  claim if old @recent_doubt is not none and not is_scanned { @recent_doubt == old @recent_doubt }
+  claim if old @recent_doubt is not none and not evidence.is_scanned {
+    @recent_doubt == old @recent_doubt
+  }
 
+  Evidence { outcome, is_scanned, is_crowded, has_strayed, is_disturbed } = evidence
   if outcome is :merged { @has_merged = true }
   if @recent_doubt is none or is_scanned { @recent_doubt = doubt_from(outcome, is_scanned) }
   if is_crowded and @recent_doubt is none { @recent_doubt = :crowded }

@@ -88,15 +88,18 @@ spec fn Crossing.carried_through(
     incident.is_crowded_loss
   }
 
-  has_strayed = not is_plain and incident.has_strayed
-  is_disturbed = not is_plain and incident.is_disturbed
-  is_scanned = @ends_at_scanner and arrival is not none
+  evidence = Evidence {
+    outcome,
+    is_scanned: @ends_at_scanner and arrival is not none,
+    is_crowded,
+    has_strayed: not is_plain and incident.has_strayed,
+    is_disturbed: not is_plain and incident.is_disturbed,
+  }
+
   Traveler {
     seat: arrival,
     outcome,
-    recent_doubt: doubt_after(
-      before.recent_doubt, outcome, is_crowded, has_strayed, is_disturbed, is_scanned,
-    ),
+    recent_doubt: doubt_after(before.recent_doubt, evidence),
     has_merged: before.has_merged or outcome is :merged,
   }
 }
@@ -130,10 +133,17 @@ pub type Party {
 pub spec fn entrant(event: Int) -> Traveler { Traveler { seat: Seat { event, rank: 0 } } }
 
 pub spec fn Newcomer.traveler(self, is_scanned: Bool) -> Traveler {
+  evidence = Evidence {
+    outcome: @outcome,
+    is_scanned,
+    is_crowded: @is_crowded,
+    is_disturbed: @is_disturbed,
+  }
+
   Traveler {
     seat: Seat { event: @event, rank: 0 },
     outcome: @outcome,
-    recent_doubt: doubt_after(none, @outcome, @is_crowded, false, @is_disturbed, is_scanned),
+    recent_doubt: doubt_after(none, evidence),
     has_merged: @outcome is :merged,
   }
 }
@@ -159,9 +169,8 @@ pub fn Party.of(newcomers: [Newcomer], is_scanned: Bool) -> Party {
   spec travelers = newcomers.map(newcomer => newcomer.traveler(is_scanned))
   for n, newcomer in newcomers {
     bags[n] = Bag { number: u32(n) }
-    bags[n].add_step(
-      newcomer.outcome, newcomer.is_crowded, false, newcomer.is_disturbed, is_scanned,
-    )
+    Newcomer { outcome, is_crowded, is_disturbed, .. } = newcomer
+    bags[n].add_step(Evidence { outcome, is_scanned, is_crowded, is_disturbed })
   }
 
   Party {
@@ -275,7 +284,12 @@ inline fn Crossing.move_each(self, edit bags: [Bag], edit events: [u32]) -> List
 
       prove start <= departures[done]
       events[done] = events[done] +% shift
-      bags[done].add_step(:matched, @is_crowded(events[done]), false, false, @ends_at_scanner)
+      bags[done].add_step(Evidence {
+        outcome: :matched,
+        is_scanned: @ends_at_scanner,
+        is_crowded: @is_crowded(events[done]),
+      })
+
       done += 1
     }
   }
@@ -295,10 +309,14 @@ inline fn Crossing.go_through(self, incident: Incident, departure: u32, edit bag
     :merge | :split | :appear => false
   }
 
-  is_scanned = @ends_at_scanner and incident.move is not :vanish
-  bag.add_step(
-    incident.outcome, is_crowded, incident.has_strayed, incident.is_disturbed, is_scanned,
-  )
+  bag.add_step(Evidence {
+    outcome: incident.outcome,
+    is_scanned: @ends_at_scanner and incident.move is not :vanish,
+    is_crowded,
+    has_strayed: incident.has_strayed,
+    is_disturbed: incident.is_disturbed,
+  })
+
   if incident.move is :merge and departure > incident.departure { bag.seat += incident.front_seats }
   if incident.move is :split and bag.seat >= incident.front_seats {
     bag.seat -= incident.front_seats
@@ -320,16 +338,9 @@ spec fn Crossing.has_crowded_bit(self, arrival: Int) -> Bool {
   0 <= arrival < 64 * @crowded.size and (@crowded[arrival / 64] >> (arrival % 64)) & 1 == 1
 }
 
-pub inline fn Bag.add_step(
-  edit self,
-  outcome: Outcome,
-  is_crowded: Bool,
-  has_strayed: Bool,
-  is_disturbed: Bool,
-  is_scanned: Bool,
-) {
-  @outcome = outcome
-  @identity.add_step(outcome, is_crowded, has_strayed, is_disturbed, is_scanned)
+pub inline fn Bag.add_step(edit self, evidence: Evidence) {
+  @outcome = evidence.outcome
+  @identity.add_step(evidence)
 }
 
 // `lost` has, in order, those of the bags whose travelers have no seats.

@@ -7,7 +7,7 @@ import ./incidents {
   Cell, Incident, Incidents, are_among, cell_after, cell_of, faults_stay, include_faults, link,
   mark_losses,
 }
-import ./journey { Doubt, Identity, doubt_after }
+import ./journey { Doubt, Evidence, Identity, doubt_after }
 import ./pieces { by_section, cover_all }
 import ./search { count_leading }
 import ./section { Outcome, Piece, Section }

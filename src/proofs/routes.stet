@@ -156,12 +156,13 @@ pub proof fn loss_is_carried(
   require crossing.is_of(section, pieces), traveler.seat == seat, crossing.has_leaving(seat)
   require crossing.route(seat) is none
   claim (crossing.carried(traveler).outcome == :diverted) == (section.diverts_at(seat.event) > 0)
-  claim crossing.carried(traveler).recent_doubt == doubt_after(
-    traveler.recent_doubt,
-    :vanished,
-    section.has_shadow_where_due(seat.event),
-    false,
-    section.diverts_at(seat.event) > 1,
-    false,
-  )
+
+  spec evidence = Evidence {
+    outcome: :vanished,
+    is_scanned: false,
+    is_crowded: section.has_shadow_where_due(seat.event),
+    is_disturbed: section.diverts_at(seat.event) > 1,
+  }
+
+  claim crossing.carried(traveler).recent_doubt == doubt_after(traveler.recent_doubt, evidence)
 }
