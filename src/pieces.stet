@@ -179,7 +179,7 @@ pub fn first_pieces(section: Section, spacing: Size, is_complete: Bool) -> List<
 
   claim is_complete or result.size == 0 or section.table().has_events(0, section.first_column())
 
-  start = Waypoint { departure: 0, arrival: section.early_arrivals().count }
+  start = Waypoint { departure: 0, arrival: section.set_aside_arrivals().count }
   later = pieces_after(section, start, spacing, is_complete)
   if later.is_empty() { return [] }
 

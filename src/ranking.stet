@@ -10,7 +10,8 @@ import ./pieces {
   cuts_stay, end_of, lead, pieces_after, usual_spacing,
 }
 import ./section {
-  EarlyArrivals, Outcome, Piece, Section, Settings, early_arrivals_stay, sections_of, settled,
+  SetAsideArrivals, Outcome, Piece, Section, Settings, set_aside_arrivals_stay, sections_of,
+  settled,
 }
 import ./shadows { shadows_are_in_order, table_between, table_grows }
 import ./stops {
@@ -162,13 +163,13 @@ fn Subtotal.tally(self, section: Section) -> Tally {
   for _done, tail in @lost_tails {
     invariant departures_in(counts) == departures_in(@counts) + _done
 
-    counts[Int(section.vanish_outcome(tail))] += 1
+    counts[Int(section.ends.vanish_outcome(tail))] += 1
   }
 
   for _done, front in @new_fronts {
     invariant arrivals_in(counts) == arrivals_in(@counts) + _done
 
-    counts[Int(section.appear_outcome(front))] += 1
+    counts[Int(section.ends.appear_outcome(front))] += 1
   }
 
   // Each diverted or joined shadow takes one transfer, and the rest that could be seen are missed.
@@ -178,12 +179,12 @@ fn Subtotal.tally(self, section: Section) -> Tally {
 }
 
 // A section's table has been tallied up to `reached`. `pending` departures were left over then.
-// `early` has the arrivals that were set aside, once any piece has been tallied.
+// `set_aside` has the arrivals that were set aside, once any piece has been tallied.
 type Progress {
   section: Size,
   reached: Waypoint = first_cell,
   pending: Size = 0,
-  early: EarlyArrivals? = none,
+  set_aside: SetAsideArrivals? = none,
   subtotal: Subtotal = Subtotal {},
   tallied: ProofOnly<List<Piece>> = proof_only([]),
 }
@@ -199,7 +200,9 @@ fn Progress.add(edit self, pieces: [Piece], found: [Subtotal]) {
     found[k].departures() == pieces[k].rows() and found[k].arrivals() == pieces[k].columns()
   }
 
-  claim @section == old @section and @early == old @early and @tallied == old @tallied + pieces
+  claim @section == old @section
+    and @set_aside == old @set_aside
+    and @tallied == old @tallied + pieces
   claim @reached == end_of(pieces, pieces.size, old @reached)
   claim (old @reached).is_up_to(@reached)
 
@@ -294,16 +297,17 @@ spec fn Tallier.is_new(self) -> Bool {
   every s in 0..@sections.size { @sections[s].tallied.size == 0 }
 }
 
-// The pieces that it has tallied begin with the early arrivals, and then meet only at waypoints.
+// The pieces that it has tallied begin with the arrivals that are set aside, and then meet only at
+// waypoints.
 spec fn Progress.has_cut(self, from: Sensor, to: Sensor, reach: Int, tolerance: Int) -> Bool {
   opaque
 
-  early = @early else return @tallied.size == 0
+  set_aside = @set_aside else return @tallied.size == 0
   table = table_between(from, to, reach)
-  begin_with(@tallied, early.count)
+  begin_with(@tallied, set_aside.count)
     and are_cut_from(@tallied, 1, table)
-    and table.has_events(0, early.count)
-    and early.are_of(from, to, tolerance)
+    and table.has_events(0, set_aside.count)
+    and set_aside.are_of(from, to, tolerance)
 }
 
 spec fn Progress.has_cut_section(self, section: Section) -> Bool {
@@ -322,7 +326,9 @@ spec fn Tallier.has_cut(self, conveyor: Conveyor) -> Bool {
 }
 
 // The section sets aside the same arrivals as the pieces that were tallied did.
-fn Progress.suits(self, section: Section) -> Bool { @early?.suit(section) else true }
+fn Progress.suits(self, section: Section) -> Bool {
+  @set_aside?.are_confirmed_by(section) else true
+}
 
 spec fn Tallier.suits(self, sections: [Section]) -> Bool {
   sections.size == @sections.size
@@ -348,7 +354,7 @@ proof fn progress_keeps_its_cuts(
 
   claim progress.has_cut(later_from, later_to, reach, tolerance)
 
-  if progress.early is some(early) {
+  if progress.set_aside is some(set_aside) {
     table_grows(from, to, later_from, later_to, reach)
     shadows_are_in_order(later_from, later_to)
     cuts_stay(
@@ -356,7 +362,7 @@ proof fn progress_keeps_its_cuts(
       table_between(from, to, reach),
       table_between(later_from, later_to, reach),
     )
-    early_arrivals_stay(early, from, to, later_from, later_to, tolerance)
+    set_aside_arrivals_stay(set_aside, from, to, later_from, later_to, tolerance)
   }
 }
 
@@ -376,7 +382,8 @@ proof fn keeps_its_cuts(tallier: Tallier, before: Conveyor, after: Conveyor) {
 fn Tallier.new(conveyor: Conveyor, settings: Settings, spacing: Size) -> Tallier {
   proved require are_whole(conveyor.sensors)
   claim result.is_within(conveyor) and result.is_new() and result.has_cut(conveyor)
-  claim result.settings == settings and every progress in result.sections { progress.early is none }
+  claim result.settings == settings
+    and every progress in result.sections { progress.set_aside is none }
 
   var sections = List<Progress>()
   for section in 0..conveyor.sensors.size - 1 { sections.push(Progress { section }) }
@@ -467,7 +474,7 @@ spec fn Progress.is_followed_by(
       cover(@tallied + pieces, section)
     } else {
       are_cut_from(@tallied + pieces, 1, section.table())
-        and (@early is not none
+        and (@set_aside is not none
           or pieces.size == 0
           or (begin_with(pieces, section.first_column())
             and section.table().has_events(0, section.first_column())))
@@ -496,7 +503,7 @@ fn Progress.advance(
   claim @section == old @section and @has_advanced(section, _is_complete)
 
   was_due = @is_due(section)
-  if @early is none and not pieces.is_empty() { @early = section.early_arrivals() }
+  if @set_aside is none and not pieces.is_empty() { @set_aside = section.set_aside_arrivals() }
   @add(pieces, found)
   if was_due { @pending = section.from.events.size - @reached.departure }
 }
@@ -516,7 +523,7 @@ fn Progress.next_pieces(self, section: Section, spacing: Size, is_complete: Bool
   }
 
   if not is_complete and not @is_due(section) { return [] }
-  if @early is none { return first_pieces(section, spacing, is_complete) }
+  if @set_aside is none { return first_pieces(section, spacing, is_complete) }
 
   later = pieces_after(section, @reached, spacing, is_complete)
   proof if is_complete { cuts_are_completed(@tallied, later, section) }

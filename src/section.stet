@@ -1,5 +1,5 @@
 // Works out what happened to the bags between each sensor and the next.
-part set_aside, proofs/section, proofs/set_aside
+part log_ends, proofs/section, proofs/log_ends
 
 import ./aims { Aim, Aims, aimed_at, are_by_time }
 import ./alignment {
@@ -39,17 +39,13 @@ pub type Outcome =
   | joined
 
 // The belt from one sensor to the next. Distances are in millimeters, on that belt's odometer.
-//
-// A bag isn't expected at a sensor that it would have passed outside the recording. That's one
-// whose front is before `earliest_front`, or whose tail is due after `latest_tail`.
 pub data Section {
   index: Size,
   from: read Sensor,
   to: read Sensor,
   reach: Reach,
   tolerance: i32,
-  earliest_front: Int,
-  latest_tail: Int,
+  ends: LogEnds,
   aims: Aims,
 } where tolerance >= 0
 
@@ -79,43 +75,6 @@ pub spec fn Section.aims_all(self, transfers: [Transfer]) -> Bool {
     and every aim in @aims.list { aim.is_right(@from, @to, @tolerance) }
 }
 
-// The log could have been cut at these times, by either column.
-pub spec fn is_cut_to(sensors: [Sensor], start: Int, end: Int) -> Bool {
-  not have_no_events(sensors) and every s in 0..sensors.size {
-    every event in sensors[s].events.history { event.cleared >= start and event.blocked <= end }
-  }
-}
-
-// Wherever its log was cut, it expects no bag at a sensor outside those times.
-pub spec fn Section.allows_for_cuts(self, sensors: [Sensor]) -> Bool {
-  opaque
-
-  distance = @to.position.units - @from.position.units
-  every start: Size {
-    every end: Size {
-      if is_cut_to(sensors, start, end) {
-        @earliest_front >= @to.belt.reading(start) + distance + @tolerance
-          and @latest_tail <= @to.belt.reading(end) - @tolerance
-      }
-    }
-  }
-}
-
-// Returns when the log begins and ends. It may have been cut by either column, and a jam reaches
-// far outside it in the other. With no events, every spot on a belt is after the end.
-fn ends_of_log(sensors: [Sensor]) -> (Time, Time) {
-  claim every start: Size {
-    every end: Size {
-      if is_cut_to(sensors, start, end) { result.0.units >= start and result.1.units <= end }
-    }
-  }
-
-  (
-    sensors.filter_map(sensor => sensor.events.first_cleared).min() else 0,
-    sensors.filter_map(sensor => sensor.events.last_blocked()).max() else 0,
-  )
-}
-
 // Returns a section for each sensor but the last.
 pub fn sections_of(conveyor: Conveyor, settings: Settings) -> List<Section> {
   // Every report is made of sections, so none is begun for a log that lacks a restart.
@@ -126,7 +85,7 @@ pub fn sections_of(conveyor: Conveyor, settings: Settings) -> List<Section> {
   claim every s in 0..result.size { result[s].allows_for_cuts(conveyor.sensors) }
 
   sensors = conveyor.sensors
-  (start, end) = ends_of_log(sensors)
+  (start, end) = times_of_log(sensors)
   transfers = transfers_by_section(conveyor.transfers else [], sensors.size - 1)
   var sections = List<Section>()
   for index, to in sensors[1..] {
@@ -139,10 +98,7 @@ pub fn sections_of(conveyor: Conveyor, settings: Settings) -> List<Section> {
       to,
       reach: settings.reach.units,
       tolerance: i32(settings.tolerance.units),
-      earliest_front: (
-        to.belt.traveled(start) + (to.position - from.position) + settings.tolerance
-      ).units,
-      latest_tail: (to.belt.traveled(end) - settings.tolerance).units,
+      ends: LogEnds.new(start, end, from, to, settings.tolerance),
       aims: Aims.new(transfers[index], from, to, settings.tolerance.units),
     })
 
@@ -335,19 +291,9 @@ pub inline fn Section.fault_outcome(
     :split => :split
     :vanish if @is_aimed_at(:divert, piece.start.departure + span.departure) => :diverted
     :appear if @is_aimed_at(:feed, piece.start.arrival + span.arrival) => :joined
-    :vanish => @vanish_outcome(@where_due(piece, findings, span.departure).tail)
-    :appear => @appear_outcome(findings.arrivals.positions[span.arrival])
+    :vanish => @ends.vanish_outcome(@where_due(piece, findings, span.departure).tail)
+    :appear => @ends.appear_outcome(findings.arrivals.positions[span.arrival])
   }
-}
-
-// This departure's tail is due within the log.
-pub spec fn Section.is_expected(self, departure: Int) -> Bool {
-  0 <= departure < @from.events.size and whole_tail_at(@from, @to, departure) <= @latest_tail
-}
-
-// This arrival's front would have left within it.
-pub spec fn Section.was_expected(self, arrival: Int) -> Bool {
-  0 <= arrival < @to.events.size and front_at(@to, @to, arrival) >= @earliest_front
 }
 
 // If that shadow is unmatched, the earliest of the transfers that are aimed at it accounts for it.
@@ -364,22 +310,6 @@ pub inline fn Section.where_seen(self, piece: Piece, findings: Findings, arrival
   proved require @remembers(piece.start)
 
   findings.arrivals.extent(arrival, @to, piece.start.arrival)
-}
-
-// `tail` is where the bag's tail was due.
-pub fn Section.vanish_outcome(self, tail: Int) -> Outcome {
-  if tail > @latest_tail { :still_on_belt } else { :vanished }
-}
-
-pub fn Section.appear_outcome(self, front: Int) -> Outcome {
-  if front < @earliest_front { :already_on_belt } else { :appeared }
-}
-
-// A transfer isn't to blame if the shadow that it lacks could be outside the recording.
-pub fn Section.is_unseen(self, aim: Aim) -> Bool {
-  aim.event is none
-    and (@appear_outcome(aim.spot) is :already_on_belt
-      or @vanish_outcome(aim.spot) is :still_on_belt)
 }
 
 pub spec fn Section.diverts_at(self, departure: Int) -> Int {

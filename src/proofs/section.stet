@@ -107,26 +107,3 @@ pub proof fn last_reaches_farthest(section: Section, departure: Int, begun: Int)
     readings_are_in_order(to, begun, j)
   }
 }
-
-proof fn ends_allow_for_cuts(section: Section, sensors: [Sensor], first: Size, last: Size) {
-  spec (from, to, tolerance) = (section.from, section.to, section.tolerance)
-
-  require section.earliest_front
-    == to.belt.reading(first) + to.position.units - from.position.units + tolerance
-  require section.latest_tail == to.belt.reading(last) - tolerance
-  require every start: Size {
-    every end: Size {
-      if is_cut_to(sensors, start, end) { first >= start and last <= end }
-    }
-  }
-
-  claim section.allows_for_cuts(sensors)
-
-  prove every start in 0..=first { to.belt.reading(start) <= to.belt.reading(first) } by {
-    runs_forward(to.belt, start, first)
-  }
-
-  prove every end in last..=1 << 56 { to.belt.reading(last) <= to.belt.reading(end) } by {
-    runs_forward(to.belt, last, end)
-  }
-}
