@@ -8,7 +8,7 @@ import ./conveyor { Conveyor, are_whole }
 import ./entries_report { entries_header, entry_rows }
 import ./input { InputError, read_conveyor, read_transfers }
 import ./journeys_report { JourneysReport, journeys_header }
-import ./pieces { cut_into_pieces }
+import ./pieces { divide_into_pieces }
 import ./ranking { tally_sections, tally_while_reading }
 import ./ranking_report { ranking_table }
 import ./section { Piece, Settings, sections_of }
@@ -206,13 +206,13 @@ fn print_entries(conveyor: Conveyor, settings: Settings) {
 
   // The parts that it prints are the sections' pieces, each once and in order.
   claim before print_in_order<Piece>(_, parts, _) {
-    last cut_into_pieces returned pieces and parts == pieces.flat_map(own => own)
+    last divide_into_pieces returned pieces and parts == pieces.flat_map(own => own)
   }
 
   sections = sections_of(conveyor, settings)
   print_in_order(
     entries_header,
-    cut_into_pieces(sections).flatten(),
+    divide_into_pieces(sections).flatten(),
     piece => entry_rows(sections[piece.section], piece),
   )
 }
@@ -221,7 +221,7 @@ fn print_journeys(conveyor: Conveyor, settings: Settings) {
   proved require are_whole(conveyor.sensors), have_quiet_stops(conveyor.sensors)
 
   sections = sections_of(conveyor, settings)
-  crossings = track(sections, cut_into_pieces(sections))
+  crossings = track(sections, divide_into_pieces(sections))
   journeys = JourneysReport.new(conveyor, crossings)
   print_in_order(journeys_header, journeys.pages(), page => journeys.rows(page))
 }
@@ -230,7 +230,7 @@ fn print_transfers(conveyor: Conveyor, settings: Settings) {
   proved require are_whole(conveyor.sensors), have_quiet_stops(conveyor.sensors)
 
   sections = sections_of(conveyor, settings)
-  print(transfers_table(sections, cut_into_pieces(sections)))
+  print(transfers_table(sections, divide_into_pieces(sections)))
 }
 
 fn run(options: Options) {

@@ -1,4 +1,4 @@
-// Cuts the sections' tables at waypoints, into pieces that fit in a core's cache.
+// Divides the sections' tables at waypoints, into pieces that fit in a core's cache.
 part proofs/pieces
 
 import parallel
@@ -9,7 +9,8 @@ import ./section {
 }
 import ./shadows { arrival_shadows, departure_shadows }
 import ./waypoints {
-  Waypoint, cost_after, cut_stays, find_waypoint, first_cell, is_cut, waypoint_stays,
+  Waypoint, can_divide_at, cost_after, find_waypoint, first_cell, is_waypoint_after,
+  waypoint_after_stays, waypoint_stays,
 }
 
 // A waypoint is looked for once in this many departures.
@@ -41,7 +42,7 @@ pub spec fn begin_with(pieces: [Piece], arrivals: Int) -> Bool {
 
 // From number `first` on, they meet only at waypoints, whatever events follow those of the table.
 pub spec fn are_cut_from(pieces: [Piece], first: Size, table: PlainTable) -> Bool {
-  every k in first..pieces.size { pieces[k].is_cut_from(settled(table), false) }
+  every k in first..pieces.size { pieces[k].ends_at_waypoints(settled(table)) }
 }
 
 // From number `first` on they meet only at waypoints, until the last. That has just the departures
@@ -52,7 +53,7 @@ pub spec fn complete(pieces: [Piece], first: Size, section: Section) -> Bool {
     and pieces[pieces.size - 1].start.departure == section.last_row()
     and pieces[pieces.size - 1].start.arrival == section.to.events.size
     and pieces[pieces.size - 1].end == section.last_cell()
-    and every k in first..pieces.size - 1 { pieces[k].is_cut_from(section.paired_table(), true) }
+    and every k in first..pieces.size - 1 { pieces[k].divides(section.paired_table()) }
 }
 
 // They make up the whole section.
@@ -117,7 +118,7 @@ pub proof fn costs_are_the_plain_tables(
 
 // Returns each section's pieces, in order. The first and the last have the shadows that are set
 // aside, if any. Between those, a section that has no waypoints is one piece.
-pub fn cut_into_pieces(sections: [Section], spacing: Size = usual_spacing) -> List<List<Piece>> {
+pub fn divide_into_pieces(sections: [Section], spacing: Size = usual_spacing) -> List<List<Piece>> {
   proved require every section in sections { section.remembers(first_cell) }
   claim result.size == sections.size
   claim every s in 0..sections.size { cover(result[s], sections[s]) }
@@ -217,14 +218,14 @@ pub fn pieces_after(
   var cuts: List<Waypoint> = [start]
   for candidate in candidates {
     // Each cut is a waypoint of what follows the one before it.
-    invariant every k in 1..cuts.size { is_cut(table, cuts[k - 1], cuts[k], false) }
+    invariant every k in 1..cuts.size { is_waypoint_after(table, cuts[k - 1], cuts[k]) }
     invariant cuts.size == 1 or section.table().has_events(start.departure, start.arrival)
 
     // A waypoint holds for any table that has all of the events that were searched for it.
     latest = cuts[cuts.size - 1]
     if candidate is some(found) and latest.is_up_to(found.corner) {
-      proof cut_stays(table, found.corner, found.cut, table, latest)
-      cuts.push(found.cut)
+      proof waypoint_after_stays(table, found.corner, found.waypoint, table, latest)
+      cuts.push(found.waypoint)
     }
   }
 
@@ -232,12 +233,12 @@ pub fn pieces_after(
   if is_complete {
     spec paired = section.paired_table()
     proof settled_rows_are_paired(section)
-    prove every k in 1..cuts.size { is_cut(paired, cuts[k - 1], cuts[k], false) } by {
-      cut_stays(table, cuts[k - 1], cuts[k], paired, cuts[k - 1])
+    prove every k in 1..cuts.size { is_waypoint_after(paired, cuts[k - 1], cuts[k]) } by {
+      waypoint_after_stays(table, cuts[k - 1], cuts[k], paired, cuts[k - 1])
     }
 
     cuts.grow_by(1 + cuts.size % 2, section.last_paired_cell(start))
-    prove every k in 1..cuts.size { is_cut(paired, cuts[k - 1], cuts[k], true) }
+    prove every k in 1..cuts.size { can_divide_at(paired, cuts[k - 1], cuts[k]) }
     cuts.grow_by(2, section.last_cell())
   }
 
@@ -249,14 +250,14 @@ pub fn pieces_after(
   })
 }
 
-// `cut` was found among the events after `corner`.
-type Candidate { corner: Waypoint, cut: Waypoint }
+// `waypoint` was found among the events after `corner`.
+type Candidate { corner: Waypoint, waypoint: Waypoint }
 
 // Looks for a waypoint soon after this departure, and at no arrival before `first_arrival`.
 fn find_near(section: Section, departure: Size, first_arrival: Size) -> Candidate? {
   proved require section.from.remembers(departure), section.to.remembers(first_arrival)
   claim if result is some(found) {
-    is_cut(settled(section.table()), found.corner, found.cut, false)
+    is_waypoint_after(settled(section.table()), found.corner, found.waypoint)
       and section.table().has_events(found.corner.departure, found.corner.arrival)
   }
 
@@ -292,6 +293,6 @@ fn find_near(section: Section, departure: Size, first_arrival: Size) -> Candidat
   )
   Candidate {
     corner: Waypoint { departure, arrival },
-    cut: Waypoint { departure: departure + found.departure, arrival: arrival + found.arrival },
+    waypoint: Waypoint { departure: departure + found.departure, arrival: arrival + found.arrival },
   }
 }

@@ -4,7 +4,7 @@ import ./section { sections_of }
 test "a section's pieces follow on from each other, from end to end" (seed: Int, spacing: u8) {
   conveyor = traffic(seed, 150)
   sections = sections_of(conveyor, usual)
-  pieces = cut_into_pieces(sections, 1 + Int(spacing)).flatten()
+  pieces = divide_into_pieces(sections, 1 + Int(spacing)).flatten()
   expect pieces.is_sorted_by(piece => piece.section)
   for section in sections {
     var reached = (0, 0)
@@ -19,10 +19,10 @@ test "a section's pieces follow on from each other, from end to end" (seed: Int,
   }
 }
 
-test "ordinary traffic is cut about as often as was asked" {
+test "ordinary traffic is divided about as often as was asked" {
   counts = List.filled_by(10, seed => {
     conveyor = traffic(seed, 600)
-    cut_into_pieces(sections_of(conveyor, usual), 100)
+    divide_into_pieces(sections_of(conveyor, usual), 100)
       .flatten()
       .count(
         piece => piece.start.departure < piece.end.departure

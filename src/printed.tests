@@ -3,7 +3,7 @@
 import ./conveyor { Conveyor }
 import ./entries_report { entries_header, entry_rows }
 import ./journeys_report { JourneysReport, journeys_header }
-import ./pieces { cut_into_pieces }
+import ./pieces { divide_into_pieces }
 import ./section { Settings, sections_of }
 import ./tracking { track }
 import ./transfers_report { transfers_table }
@@ -12,20 +12,20 @@ pub const small_spacing = 10
 
 pub fn entries_text(conveyor: Conveyor, settings: Settings) -> Text {
   sections = sections_of(conveyor, settings)
-  pieces = cut_into_pieces(sections, small_spacing).flatten()
+  pieces = divide_into_pieces(sections, small_spacing).flatten()
   entries_header + pieces.flat_map(piece => entry_rows(sections[piece.section], piece)).utf8_lossy()
 }
 
 pub fn journeys_text(conveyor: Conveyor, settings: Settings) -> Text {
   sections = sections_of(conveyor, settings)
-  crossings = track(sections, cut_into_pieces(sections, small_spacing))
+  crossings = track(sections, divide_into_pieces(sections, small_spacing))
   report = JourneysReport.new(conveyor, crossings)
   journeys_header + report.pages(50).flat_map(page => report.rows(page)).utf8_lossy()
 }
 
 pub fn transfers_text(conveyor: Conveyor, settings: Settings) -> Text {
   sections = sections_of(conveyor, settings)
-  transfers_table(sections, cut_into_pieces(sections, small_spacing))
+  transfers_table(sections, divide_into_pieces(sections, small_spacing))
 }
 
 pub data EntryRow {

@@ -17,7 +17,9 @@ import ./shadows {
 }
 import ./stops { have_quiet_stops }
 import ./units { Distance, Time }
-import ./waypoints { Waypoint, cost_after, first_cell, is_cut, parts_add_up, rest_splits }
+import ./waypoints {
+  Waypoint, can_divide_at, cost_after, first_cell, is_waypoint_after, parts_add_up, rest_splits,
+}
 
 // `reach` is the farthest that a bag can be from where it's due and still be recognized.
 // `tolerance` is the farthest that it can be without having slipped, and the most that its length
@@ -181,8 +183,14 @@ pub spec fn Piece.table(self, whole: PlainTable) -> PlainTable {
   whole.part(@start.departure, @start.arrival, @end.departure, @end.arrival)
 }
 
-pub spec fn Piece.is_cut_from(self, table: PlainTable, is_complete: Bool) -> Bool {
-  is_cut(table, @start, @middle, is_complete) and is_cut(table, @middle, @end, is_complete)
+// Both its halves end at waypoints.
+pub spec fn Piece.ends_at_waypoints(self, table: PlainTable) -> Bool {
+  is_waypoint_after(table, @start, @middle) and is_waypoint_after(table, @middle, @end)
+}
+
+// Each ends at a waypoint, or at the table's last cell.
+pub spec fn Piece.divides(self, table: PlainTable) -> Bool {
+  can_divide_at(table, @start, @middle) and can_divide_at(table, @middle, @end)
 }
 
 // The alignment takes just its own cost off the least that the rest of the table can cost.
@@ -225,9 +233,7 @@ pub fn Section.examine(self, piece: Piece) -> Findings {
   claim @has_shadows(piece, result.departures, result.arrivals)
   claim piece.is_used_up_by(result.alignment)
   claim are_priced(result.alignment.spans, result.alignment.costs, piece.table(@table()))
-  claim if piece.is_cut_from(@paired_table(), true) {
-    piece.is_solved_by(result.alignment, @paired_table())
-  }
+  claim if piece.divides(@paired_table()) { piece.is_solved_by(result.alignment, @paired_table()) }
 
   claim if piece.is_set_aside() {
     result.alignment.cost() == 1000 * (piece.rows() + piece.columns())
@@ -248,7 +254,7 @@ pub fn Section.examine(self, piece: Piece) -> Findings {
   }
 
   alignment = align(departures, arrivals, @reach, halfway)
-  proof if piece.is_cut_from(@paired_table(), true) { halves_are_enough(self, piece) }
+  proof if piece.divides(@paired_table()) { halves_are_enough(self, piece) }
   prove every span in alignment.spans { @bags_arrive_after_leaving(piece, span) } by {
     span_goes_forward(self, piece, departures, arrivals, span)
   }

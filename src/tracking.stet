@@ -306,31 +306,31 @@ fn Tracker.part(edit self, riders: Riders, arrival: Size, part_lengths: [Int; 2]
   claim bags_in(@shared, arrival) == result
   claim bags_in(@shared, arrival + 1) == riders.count() - result
 
-  cut = riders.first
-    + best_cut(@lengths[riders.first..riders.end], part_lengths[0], part_lengths[1])
-  if cut - riders.first > 1 {
-    @share(Riders { event: arrival, first: riders.first, end: cut })
+  parting = riders.first
+    + bags_in_front(@lengths[riders.first..riders.end], part_lengths[0], part_lengths[1])
+  if parting - riders.first > 1 {
+    @share(Riders { event: arrival, first: riders.first, end: parting })
   }
 
-  if riders.end - cut > 1 {
-    @share(Riders { event: arrival + 1, first: cut, end: riders.end })
+  if riders.end - parting > 1 {
+    @share(Riders { event: arrival + 1, first: parting, end: riders.end })
   }
 
-  cut - riders.first
+  parting - riders.first
 }
 
 // Guesses how many of a shadow's bags are in the front part when it splits. Each part gets at least
 // one.
-fn best_cut(lengths: [Int], front: Int, back: Int) -> Size {
+fn bags_in_front(lengths: [Int], front: Int, back: Int) -> Size {
   require lengths.size >= 2
   claim 1 <= result < lengths.size
 
   total = lengths.sum()
   var ahead = 0, best: Size = 1, least_error = Int.max_value()
-  for cut in 1..lengths.size {
-    ahead += lengths[cut - 1]
+  for parting in 1..lengths.size {
+    ahead += lengths[parting - 1]
     error = (ahead - front).abs() + (total - ahead - back).abs()
-    if error < least_error { (best, least_error) = (cut, error) }
+    if error < least_error { (best, least_error) = (parting, error) }
   }
 
   best

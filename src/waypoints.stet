@@ -37,13 +37,18 @@ pub spec fn is_waypoint(window: PlainTable, row: Int, column: Int) -> Bool {
   }
 }
 
-// `end` is a waypoint of what follows `start`. If the table is complete, its last cell will do too.
-pub spec fn is_cut(table: PlainTable, start: Waypoint, end: Waypoint, is_complete: Bool) -> Bool {
+// `end` is a waypoint of what follows `start`.
+pub spec fn is_waypoint_after(table: PlainTable, start: Waypoint, end: Waypoint) -> Bool {
   rest = table.after(start.departure, start.arrival)
   start.is_up_to(end)
     and table.has_cell(end.departure, end.arrival)
-    and ((is_complete and end.departure == table.rows() and end.arrival == table.columns())
-      or is_waypoint(rest, end.departure - start.departure, end.arrival - start.arrival))
+    and is_waypoint(rest, end.departure - start.departure, end.arrival - start.arrival)
+}
+
+// If no events will be added to a table, its last cell will do too.
+pub spec fn can_divide_at(table: PlainTable, start: Waypoint, end: Waypoint) -> Bool {
+  is_waypoint_after(table, start, end)
+    or (start.is_up_to(end) and end.departure == table.rows() and end.arrival == table.columns())
 }
 
 // The least that the events between two cells can cost, and those after one.

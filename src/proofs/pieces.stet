@@ -55,9 +55,21 @@ pub proof fn cuts_stay(pieces: [Piece], table: PlainTable, larger: PlainTable) {
 
   // The settled rows only grow, so both halves of each piece still end at waypoints.
   settled_rows_stay(table, larger)
-  prove every k in 1..pieces.size { pieces[k].is_cut_from(settled(larger), false) } by {
-    cut_stays(settled(table), pieces[k].start, pieces[k].middle, settled(larger), pieces[k].start)
-    cut_stays(settled(table), pieces[k].middle, pieces[k].end, settled(larger), pieces[k].middle)
+  prove every k in 1..pieces.size { pieces[k].ends_at_waypoints(settled(larger)) } by {
+    waypoint_after_stays(
+      settled(table),
+      pieces[k].start,
+      pieces[k].middle,
+      settled(larger),
+      pieces[k].start,
+    )
+    waypoint_after_stays(
+      settled(table),
+      pieces[k].middle,
+      pieces[k].end,
+      settled(larger),
+      pieces[k].middle,
+    )
   }
 }
 
@@ -68,8 +80,8 @@ pub proof fn cuts_are_completed(pieces: [Piece], later: [Piece], section: Sectio
 
   (table, paired) = (settled(section.table()), section.paired_table())
   settled_rows_are_paired(section)
-  prove every k in 1..pieces.size { pieces[k].is_cut_from(paired, true) } by {
-    cut_stays(table, pieces[k].start, pieces[k].middle, paired, pieces[k].start)
-    cut_stays(table, pieces[k].middle, pieces[k].end, paired, pieces[k].middle)
+  prove every k in 1..pieces.size { pieces[k].divides(paired) } by {
+    waypoint_after_stays(table, pieces[k].start, pieces[k].middle, paired, pieces[k].start)
+    waypoint_after_stays(table, pieces[k].middle, pieces[k].end, paired, pieces[k].middle)
   }
 }

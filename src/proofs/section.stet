@@ -58,7 +58,7 @@ proof fn span_goes_forward(
 proof fn halves_are_enough(section: Section, piece: Piece) {
   spec paired = section.paired_table()
 
-  require piece.is_cut_from(paired, true)
+  require piece.divides(paired)
 
   spec table = piece.table(section.table())
   spec share = cost_after(paired, piece.start) - cost_after(paired, piece.end)

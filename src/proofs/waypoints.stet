@@ -396,15 +396,15 @@ pub proof fn parts_add_up(table: PlainTable, start: Waypoint, middle: Waypoint, 
   corners_agree(first, both, row, column)
 }
 
-// The rest of a table costs at most what its next part and the rest of that do, and at a cut, just
-// that.
+// The rest of a table costs at most what its next part and the rest of that do, and just that where
+// it can be divided.
 pub proof fn rest_splits(table: PlainTable, start: Waypoint, end: Waypoint, last: Waypoint) {
   require table.is_ordered(), start.is_up_to(end), end.is_up_to(last)
   require last.departure == table.rows(), last.arrival == table.columns()
 
   spec both = cost_between(table, start, end) + cost_after(table, end)
   claim cost_after(table, start) <= both
-  claim if is_cut(table, start, end, true) { cost_after(table, start) == both }
+  claim if can_divide_at(table, start, end) { cost_after(table, start) == both }
 
   rest = table.after(start.departure, start.arrival)
   (row, column) = (end.departure - start.departure, end.arrival - start.arrival)
@@ -417,16 +417,18 @@ pub proof fn rest_splits(table: PlainTable, start: Waypoint, end: Waypoint, last
   }
 }
 
-// A cut stays one if the table grows, or if it's taken from an earlier start.
-pub proof fn cut_stays(
+// A waypoint stays one if the table grows, or if it's taken from an earlier start.
+pub proof fn waypoint_after_stays(
   table: PlainTable,
   start: Waypoint,
   end: Waypoint,
   larger: PlainTable,
   earlier: Waypoint,
 ) {
-  require is_cut(table, start, end, false), table.is_part_of(larger, 0, 0), earlier.is_up_to(start)
-  claim is_cut(larger, earlier, end, false)
+  require is_waypoint_after(table, start, end),
+    table.is_part_of(larger, 0, 0),
+    earlier.is_up_to(start)
+  claim is_waypoint_after(larger, earlier, end)
 
   waypoint_stays(
     table.after(start.departure, start.arrival),
