@@ -13,7 +13,9 @@ import ./row_scanner { Row, margin, scan_rows }
 import ./sensor_names { Names }
 import ./units { MetersPerSecond, Seconds, Speed, Time }
 
-// The input is invalid, or it has a row that isn't one line of ordinary length.
+// The input has to be read some other way. It may be invalid, but a valid file is declined too if a
+// row isn't one line of ordinary length. So is a valid log that's read in rounds, if a sensor's
+// events are out of order, or a later round changes which arrivals are set aside.
 pub data Declined {}
 
 // A stripe is one core's job, and it's read a window at a time so that the text stays in cache. A

@@ -9,8 +9,8 @@ import ./entries_report { entries_header, entry_rows }
 import ./input { InputError, read_conveyor, read_transfers }
 import ./journeys_report { JourneysReport, journeys_header }
 import ./pieces { divide_into_pieces }
-import ./ranking { tally_sections, tally_while_reading }
 import ./ranking_report { ranking_table }
+import ./rounds { tally_sections, tally_while_reading }
 import ./section { Piece, Settings, sections_of }
 import ./stops { find_busy_stop, have_quiet_stops }
 import ./tracking { track }

@@ -1,547 +1,5 @@
 // Ranks the sections by how often tracking goes wrong in them.
-import parallel
-import ./alignment { arrivals_before, departures_before, pairings_in }
-import ./bulk_input { BulkReader, Declined }
-import ./conveyor { Conveyor, Sensor, are_whole }
-import ./median { Lags }
-import ./pairing { Reach }
-import ./pieces {
-  are_cut_from, begin_with, by_section, complete, cover, first_pieces, cuts_are_completed,
-  cuts_stay, end_of, lead, pieces_after, usual_spacing,
-}
-import ./section {
-  SetAsideArrivals, Outcome, Piece, Section, Settings, set_aside_arrivals_stay, sections_of,
-  settled,
-}
-import ./shadows { shadows_are_in_order, table_between, table_grows }
-import ./stops {
-  find_busy_stop, have_quiet_stops, most_events_in_a_stop, remember_latest_events, stops_stay_quiet,
-}
-import ./units { Meters }
-import ./waypoints { Waypoint, first_cell }
-
-// `section` is its index. `passages` counts its entries, apart from those that the recording cut
-// off, and its `missed` transfers. A `median_lag` that's far from zero suggests a wrong position or
-// speed in the input.
-pub type Tally {
-  pub readonly section: Size,
-  pub readonly passages: Size,
-  pub readonly faults: Size,
-  pub readonly counts: Counts,
-  pub readonly missed: Size,
-  pub readonly median_lag: Meters?,
-}
-  claim @faults
-    == count_of(@counts, :slipped)
-      + count_of(@counts, :merged)
-      + count_of(@counts, :split)
-      + count_of(@counts, :vanished)
-      + count_of(@counts, :appeared)
-      + @missed
-  claim @passages
-    == count_of(@counts, :matched)
-      + count_of(@counts, :diverted)
-      + count_of(@counts, :joined)
-      + @faults
-
-pub const fault_kinds: List<Outcome> = [:slipped, :merged, :split, :vanished, :appeared]
-pub const planned_kinds: List<Outcome> = [:diverted, :joined]
-
-// The number of entries with each outcome, by its position in Outcome.all.
-pub type Counts = [Size; Outcome.all.size]
-
-spec fn count_of(counts: Counts, outcome: Outcome) -> Int { counts[Int(outcome)] }
-
-// The number of departures that entries with these outcomes use between them.
-spec fn departures_in(counts: Counts) -> Int {
-  count_of(counts, :matched)
-    + count_of(counts, :slipped)
-    + 2 * count_of(counts, :merged)
-    + count_of(counts, :split)
-    + count_of(counts, :vanished)
-    + count_of(counts, :still_on_belt)
-    + count_of(counts, :diverted)
-}
-
-spec fn arrivals_in(counts: Counts) -> Int {
-  count_of(counts, :matched)
-    + count_of(counts, :slipped)
-    + count_of(counts, :merged)
-    + 2 * count_of(counts, :split)
-    + count_of(counts, :appeared)
-    + count_of(counts, :already_on_belt)
-    + count_of(counts, :joined)
-}
-
-// There's a tally for each section, whose entries add up to all of both sensors' events.
-pub spec fn account_for(tallies: [Tally], conveyor: Conveyor) -> Bool {
-  tallies.size == conveyor.sensors.size - 1 and every s in 0..tallies.size {
-    tallies[s].section == s
-      and departures_in(tallies[s].counts) == conveyor.sensors[s].events.size
-      and arrivals_in(tallies[s].counts) == conveyor.sensors[s + 1].events.size
-  }
-}
-
-fn Tally.new(section: Size, counts: Counts, missed: Size, median_lag: Meters?) -> Tally {
-  faults = fault_kinds.sum(outcome => counts[Int(outcome)]) + missed
-  planned = planned_kinds.sum(outcome => counts[Int(outcome)])
-  passages = counts[Int(Outcome.matched)] + planned + faults
-  Tally { section, passages, faults, counts, missed, median_lag }
-}
-
-// What has been found in some of a section's pieces. Unless a transfer accounts for it, an
-// unmatched entry's outcome depends on when the recording starts and ends, which may not be known
-// yet. So `counts` leaves those out, and the lists have where each one's tail was due or its front
-// arrived.
-type Subtotal {
-  counts: Counts = [0; Outcome.all.size],
-  lags: Lags = Lags.new([]),
-  lost_tails: List<Int> = [],
-  new_fronts: List<Int> = [],
-}
-
-spec fn Subtotal.departures(self) -> Int { departures_in(@counts) + @lost_tails.size }
-
-spec fn Subtotal.arrivals(self) -> Int { arrivals_in(@counts) + @new_fronts.size }
-
-simd fn Subtotal.of(section: Section, piece: Piece) -> Subtotal {
-  proved require section.remembers(piece.start)
-  claim result.departures() == piece.rows() and result.arrivals() == piece.columns()
-
-  findings = section.examine(piece)
-  lags = findings.alignment.lags
-
-  // Every pairing is first taken for a pair, since nearly all of them are.
-  var subtotal = Subtotal { lags: Lags.new(lags) }, pairings: Size = 0
-  slips = lags.count(lag => section.exceeds_tolerance(lag))
-  subtotal.counts[Int(Outcome.slipped)] = slips
-  subtotal.counts[Int(Outcome.matched)] = lags.size - slips
-  spans = findings.alignment.spans
-  for _done, span in spans {
-    invariant pairings == pairings_in(spans[.._done])
-    invariant subtotal.departures() == departures_before(spans, _done) + lags.size - pairings
-    invariant subtotal.arrivals() == arrivals_before(spans, _done) + lags.size - pairings
-
-    match span.move {
-      :pair => {}
-      :merge | :split => {
-        subtotal.counts[Int(section.pair_outcome(lags[pairings]))] -= 1
-        subtotal.counts[Int(if span.move is :merge { Outcome.merged } else { Outcome.split })] += 1
-      }
-      :vanish if section.is_aimed_at(:divert, piece.start.departure + span.departure) => {
-        subtotal.counts[Int(Outcome.diverted)] += 1
-      }
-      :appear if section.is_aimed_at(:feed, piece.start.arrival + span.arrival) => {
-        subtotal.counts[Int(Outcome.joined)] += 1
-      }
-      :vanish => subtotal.lost_tails.push(section.where_due(piece, findings, span.departure).tail)
-      :appear => subtotal.new_fronts.push(findings.arrivals.positions[span.arrival])
-    }
-
-    pairings += span.pairings()
-  }
-
-  subtotal
-}
-
-fn Subtotal.add(edit self, more: Subtotal) {
-  claim @departures() == (old self).departures() + more.departures()
-  claim @arrivals() == (old self).arrivals() + more.arrivals()
-
-  for at, count in more.counts { @counts[at] += count }
-  @lags.add(more.lags)
-  @lost_tails.extend(more.lost_tails)
-  @new_fronts.extend(more.new_fronts)
-}
-
-fn Subtotal.tally(self, section: Section) -> Tally {
-  claim result.section == section.index
-  claim departures_in(result.counts) == @departures()
-  claim arrivals_in(result.counts) == @arrivals()
-
-  var counts = copy @counts
-  for _done, tail in @lost_tails {
-    invariant departures_in(counts) == departures_in(@counts) + _done
-
-    counts[Int(section.ends.vanish_outcome(tail))] += 1
-  }
-
-  for _done, front in @new_fronts {
-    invariant arrivals_in(counts) == arrivals_in(@counts) + _done
-
-    counts[Int(section.ends.appear_outcome(front))] += 1
-  }
-
-  // Each diverted or joined shadow takes one transfer, and the rest that could be seen are missed.
-  seen = section.aims.list.count(aim => not section.is_unseen(aim))
-  missed = seen - planned_kinds.sum(outcome => counts[Int(outcome)])
-  Tally.new(section.index, counts, missed, @lags.median().map(lag => Meters.units(lag)))
-}
-
-// A section's table has been tallied up to `reached`. `pending` departures were left over then.
-// `set_aside` has the arrivals that were set aside, once any piece has been tallied.
-type Progress {
-  section: Size,
-  reached: Waypoint = first_cell,
-  pending: Size = 0,
-  set_aside: SetAsideArrivals? = none,
-  subtotal: Subtotal = Subtotal {},
-  tallied: ProofOnly<List<Piece>> = proof_only([]),
-}
-  // Each piece, in whichever round, was tallied once and began where the one before it ended.
-  claim lead(@tallied, @section, first_cell, @reached)
-  claim @subtotal.departures() == @reached.departure and @subtotal.arrivals() == @reached.arrival
-
-// Adds the next pieces, and what was found in each.
-fn Progress.add(edit self, pieces: [Piece], found: [Subtotal]) {
-  proved require lead(pieces, @section, @reached, end_of(pieces, pieces.size, @reached))
-  proved require found.size == pieces.size
-  proved require every k in 0..pieces.size {
-    found[k].departures() == pieces[k].rows() and found[k].arrivals() == pieces[k].columns()
-  }
-
-  claim @section == old @section
-    and @set_aside == old @set_aside
-    and @tallied == old @tallied + pieces
-  claim @reached == end_of(pieces, pieces.size, old @reached)
-  claim (old @reached).is_up_to(@reached)
-
-  spec start = @reached
-  var subtotal = replace(edit @subtotal, Subtotal {}), reached = @reached
-  for k, piece in pieces {
-    invariant reached == end_of(pieces, k, start) and start.is_up_to(reached)
-
-    subtotal.add(found[k])
-    reached = piece.end
-  }
-
-  (@subtotal, @reached) = (subtotal, reached)
-  @tallied = proof_only(@tallied + pieces)
-}
-
-fn Progress.tally(self, section: Section) -> Tally {
-  // A section is ranked on pieces that cover it.
-  proved require cover(@tallied, section)
-  claim result.section == section.index
-  claim departures_in(result.counts) == section.from.events.size
-  claim arrivals_in(result.counts) == section.to.events.size
-
-  @subtotal.tally(section)
-}
-
-// Returns a tally for each section, in the line's order.
-pub fn tally_sections(
-  conveyor: Conveyor,
-  settings: Settings,
-  spacing: Size = usual_spacing,
-) -> List<Tally> {
-  proved require are_whole(conveyor.sensors), have_quiet_stops(conveyor.sensors)
-  claim account_for(result, conveyor)
-
-  Tallier.new(conveyor, settings, spacing).finish(conveyor, sections_of(conveyor, settings))
-}
-
-// Does the same while the events are read, so that few of them have to be kept. The conveyor that
-// it returns has forgotten most of them.
-pub fn tally_while_reading<E: Copy>(
-  take reader: BulkReader,
-  read_at: concurrent fn(Int, edit [u8]) -> Int fails E,
-  settings: Settings,
-  spacing: Size = usual_spacing,
-) -> (Conveyor, List<Tally>) {
-  claim if succeeds { account_for(result.1, result.0) }
-
-  var conveyor = reader.empty_conveyor(), tallier = Tallier.new(conveyor, settings, spacing)
-  while not reader.is_done() {
-    invariant tallier.is_within(conveyor) and tallier.has_cut(conveyor)
-    invariant tallier.settings == settings
-    invariant reader.has_begun() or (tallier.is_new() and are_whole(conveyor.sensors))
-    invariant have_quiet_stops(conveyor.sensors) and remember_latest_events(conveyor.sensors)
-
-    spec before = conveyor
-    reader.read_round(edit conveyor, read_at)
-    if find_busy_stop(conveyor.sensors) is not none { fail Declined {} }
-
-    proof {
-      keeps_its_cuts(tallier, before, conveyor)
-      stops_stay_quiet(before, conveyor)
-    }
-
-    tallier.catch_up(edit conveyor)
-  }
-
-  // Unless the rows are in order of time, a later round can move the log's beginning back.
-  sections = sections_of(conveyor, settings)
-  for s, section in sections {
-    if not tallier.sections[s].suits(section) { fail Declined {} }
-  }
-
-  tallies = tallier.finish(conveyor, sections)
-  (conveyor, tallies)
-}
-
-type Tallier { settings: Settings, spacing: Size, sections: List<Progress> }
-  claim every s in 0..@sections.size { @sections[s].section == s }
-
-// It has tallied only events that the conveyor has had, and none that it needs is forgotten.
-spec fn Tallier.is_within(self, conveyor: Conveyor) -> Bool {
-  @sections.size == conveyor.sensors.size - 1 and every s in 0..@sections.size {
-    @sections[s].reached.departure <= conveyor.sensors[s].events.size
-      and @sections[s].reached.arrival <= conveyor.sensors[s + 1].events.size
-      and conveyor.sensors[s].remembers(@sections[s].reached.departure)
-      and conveyor.sensors[s + 1].remembers(@sections[s].reached.arrival)
-  }
-}
-
-spec fn Tallier.is_new(self) -> Bool {
-  every s in 0..@sections.size { @sections[s].tallied.size == 0 }
-}
-
-// The pieces that it has tallied begin with the arrivals that are set aside, and then meet only at
-// waypoints.
-spec fn Progress.has_cut(self, from: Sensor, to: Sensor, reach: Int, tolerance: Int) -> Bool {
-  opaque
-
-  set_aside = @set_aside else return @tallied.size == 0
-  table = table_between(from, to, reach)
-  begin_with(@tallied, set_aside.count)
-    and are_cut_from(@tallied, 1, table)
-    and table.has_events(0, set_aside.count)
-    and set_aside.are_of(from, to, tolerance)
-}
-
-spec fn Progress.has_cut_section(self, section: Section) -> Bool {
-  @has_cut(section.from, section.to, section.reach, section.tolerance)
-}
-
-spec fn Tallier.has_cut(self, conveyor: Conveyor) -> Bool {
-  @sections.size == conveyor.sensors.size - 1 and every s in 0..@sections.size {
-    @sections[s].has_cut(
-      conveyor.sensors[s],
-      conveyor.sensors[s + 1],
-      @settings.reach.units,
-      @settings.tolerance.units,
-    )
-  }
-}
-
-// The section sets aside the same arrivals as the pieces that were tallied did.
-fn Progress.suits(self, section: Section) -> Bool {
-  @set_aside?.are_confirmed_by(section) else true
-}
-
-spec fn Tallier.suits(self, sections: [Section]) -> Bool {
-  sections.size == @sections.size
-    and every s in 0..sections.size { @sections[s].suits(sections[s]) }
-}
-
-proof fn progress_keeps_its_cuts(
-  progress: Progress,
-  before: Conveyor,
-  after: Conveyor,
-  reach: Reach,
-  tolerance: Int,
-) {
-  spec s = progress.section
-
-  require s + 1 < before.sensors.size, after.sensors.size == before.sensors.size
-
-  spec (from, to) = (before.sensors[s], before.sensors[s + 1])
-  spec (later_from, later_to) = (after.sensors[s], after.sensors[s + 1])
-
-  require progress.has_cut(from, to, reach, tolerance)
-  require progress.tallied.size == 0 or after.adds_to(before)
-
-  claim progress.has_cut(later_from, later_to, reach, tolerance)
-
-  if progress.set_aside is some(set_aside) {
-    table_grows(from, to, later_from, later_to, reach)
-    shadows_are_in_order(later_from, later_to)
-    cuts_stay(
-      progress.tallied,
-      table_between(from, to, reach),
-      table_between(later_from, later_to, reach),
-    )
-    set_aside_arrivals_stay(set_aside, from, to, later_from, later_to, tolerance)
-  }
-}
-
-proof fn keeps_its_cuts(tallier: Tallier, before: Conveyor, after: Conveyor) {
-  require tallier.has_cut(before), after.sensors.size == before.sensors.size
-  require tallier.is_new() or after.adds_to(before)
-  claim tallier.has_cut(after)
-
-  (reach, tolerance) = (tallier.settings.reach.units, tallier.settings.tolerance.units)
-  prove every s in 0..tallier.sections.size {
-    tallier.sections[s].has_cut(after.sensors[s], after.sensors[s + 1], reach, tolerance)
-  } by {
-    progress_keeps_its_cuts(tallier.sections[s], before, after, reach, tolerance)
-  }
-}
-
-fn Tallier.new(conveyor: Conveyor, settings: Settings, spacing: Size) -> Tallier {
-  proved require are_whole(conveyor.sensors)
-  claim result.is_within(conveyor) and result.is_new() and result.has_cut(conveyor)
-  claim result.settings == settings
-    and every progress in result.sections { progress.set_aside is none }
-
-  var sections = List<Progress>()
-  for section in 0..conveyor.sensors.size - 1 { sections.push(Progress { section }) }
-  Tallier { settings, spacing, sections }
-}
-
-// Tallies what no later event can change, and has the logs forget the events that it's done with.
-fn Tallier.catch_up(edit self, edit conveyor: Conveyor) {
-  proved require @is_within(conveyor), @has_cut(conveyor), have_quiet_stops(conveyor.sensors)
-  proved require remember_latest_events(conveyor.sensors)
-  claim @is_within(conveyor) and @has_cut(conveyor) and @settings == old @settings
-  claim have_quiet_stops(conveyor.sensors) and remember_latest_events(conveyor.sensors)
-
-  @advance(conveyor, sections_of(conveyor, @settings), is_complete: false)
-  spec before = conveyor
-  for place in 0..conveyor.sensors.size {
-    edit sensor = conveyor.sensors[place]
-    departures_done = @sections.get(place)?.reached.departure else sensor.events.size
-    arrivals_done = @sections.get(place - 1)?.reached.arrival else sensor.events.size
-
-    // A shadow's gap is measured from the event before it, and a stop may go on in the next round.
-    needed = min(departures_done, arrivals_done) - 1
-    sensor.forget_before(min(needed, sensor.events.size - most_events_in_a_stop))
-  }
-
-  proof keeps_its_cuts(self, before, conveyor)
-}
-
-fn Tallier.finish(take self, conveyor: Conveyor, sections: [Section]) -> List<Tally> {
-  proved require @is_within(conveyor), @has_cut(conveyor), have_quiet_stops(conveyor.sensors)
-  proved require @suits(sections)
-  proved require every s in 0..sections.size { sections[s].is_section_of(conveyor, s, @settings) }
-  claim account_for(result, conveyor)
-
-  @advance(conveyor, sections, is_complete: true)
-  var tallies = List<Tally>()
-  for s, section in sections { tallies.push(@sections[s].tally(section)) }
-  tallies
-}
-
-fn Tallier.advance(edit self, conveyor: Conveyor, sections: [Section], is_complete: Bool) {
-  proved require @is_within(conveyor), @has_cut(conveyor), have_quiet_stops(conveyor.sensors)
-  proved require sections.size == @sections.size
-  proved require every s in 0..sections.size { sections[s].is_section_of(conveyor, s, @settings) }
-  proved require if is_complete { @suits(sections) }
-  claim @is_within(conveyor) and @settings == old @settings
-  claim if is_complete {
-    every s in 0..@sections.size { cover(@sections[s].tallied, sections[s]) }
-  } else {
-    @has_cut(conveyor)
-  }
-
-  pieces = parallel.filled_by(sections.size, s => {
-    @sections[s].next_pieces(sections[s], @spacing, is_complete)
-  })
-
-  prove every piece in pieces.flat_map(own => own) {
-    piece.section < sections.size and sections[piece.section].remembers(piece.start)
-  }
-
-  found = by_section(
-    parallel.map(pieces.flatten(), piece => Subtotal.of(sections[piece.section], piece)),
-    pieces,
-  )
-
-  spec before = @sections
-  for s, section in sections {
-    invariant every t in s..sections.size { identical(@sections[t], before[t]) }
-    invariant every t in 0..s { @sections[t].has_advanced(sections[t], is_complete) }
-
-    @sections[s].advance(section, pieces[s], found[s], proof_only(is_complete))
-  }
-}
-
-// It can go on with these pieces.
-spec fn Progress.is_followed_by(
-  self,
-  pieces: [Piece],
-  section: Section,
-  is_complete: Bool,
-) -> Bool {
-  opaque
-
-  end = end_of(pieces, pieces.size, @reached)
-  lead(pieces, @section, @reached, end)
-    and end.is_up_to(section.last_cell())
-    and if is_complete {
-      cover(@tallied + pieces, section)
-    } else {
-      are_cut_from(@tallied + pieces, 1, section.table())
-        and (@set_aside is not none
-          or pieces.size == 0
-          or (begin_with(pieces, section.first_column())
-            and section.table().has_events(0, section.first_column())))
-    }
-}
-
-spec fn Progress.has_advanced(self, section: Section, is_complete: Bool) -> Bool {
-  @reached.is_up_to(section.last_cell())
-    and section.remembers(@reached)
-    and if is_complete { cover(@tallied, section) } else { @has_cut_section(section) }
-}
-
-fn Progress.advance(
-  edit self,
-  section: Section,
-  pieces: [Piece],
-  found: [Subtotal],
-  _is_complete: ProofOnly<Bool>,
-) {
-  proved require section.remembers(@reached), @has_cut_section(section)
-  proved require @is_followed_by(pieces, section, _is_complete), found.size == pieces.size
-  proved require every k in 0..pieces.size {
-    found[k].departures() == pieces[k].rows() and found[k].arrivals() == pieces[k].columns()
-  }
-
-  claim @section == old @section and @has_advanced(section, _is_complete)
-
-  was_due = @is_due(section)
-  if @set_aside is none and not pieces.is_empty() { @set_aside = section.set_aside_arrivals() }
-  @add(pieces, found)
-  if was_due { @pending = section.from.events.size - @reached.departure }
-}
-
-// A section that had no waypoints isn't searched again until it's twice as long.
-fn Progress.is_due(self, section: Section) -> Bool {
-  section.from.events.size - @reached.departure >= 2 * @pending
-}
-
-fn Progress.next_pieces(self, section: Section, spacing: Size, is_complete: Bool) -> List<Piece> {
-  proved require @reached.is_up_to(section.last_cell()), section.remembers(@reached)
-  proved require @section == section.index, @has_cut_section(section)
-  proved require if is_complete { @suits(section) }
-  claim @is_followed_by(result, section, is_complete)
-  claim every piece in result {
-    piece.section == section.index and @reached.is_up_to(piece.start)
-  }
-
-  if not is_complete and not @is_due(section) { return [] }
-  if @set_aside is none { return first_pieces(section, spacing, is_complete) }
-
-  later = pieces_after(section, @reached, spacing, is_complete)
-  proof if is_complete { cuts_are_completed(@tallied, later, section) }
-  later
-}
-
-// Whether a's share of faults is the greater. A section that nothing passed has a share of zero.
-spec fn fails_more_often(a: Tally, b: Tally) -> Bool {
-  if a.passages == 0 { return false }
-  if b.passages == 0 { return a.faults > 0 }
-  a.faults * b.passages > b.faults * a.passages
-}
-
-fn Tally.is_worse_than(self, other: Tally) -> Bool {
-  claim result == fails_more_often(self, other)
-
-  i128(@faults) * max(other.passages, 1) > i128(other.faults) * max(@passages, 1)
-}
+import ./tallies { Tally }
 
 // Returns the worst section first. Sections with the same rate stay in the line's order.
 pub fn rank(take tallies: List<Tally>) -> List<Tally> {
@@ -554,8 +12,21 @@ pub fn rank(take tallies: List<Tally>) -> List<Tally> {
 
   claim keeps_ties(result, old tallies, (a, b) => fails_more_often(a, b))
 
-  prove is_strict_weak_order(tallies, (a, b) => a.is_worse_than(b))
+  prove is_strict_weak_order(tallies, (a, b) => is_worse(a, b))
 
-  tallies.sort_with((a, b) => a.is_worse_than(b))
+  tallies.sort_with((a, b) => is_worse(a, b))
   tallies
+}
+
+// Whether a's share of faults is the greater. A section that nothing passed has a share of zero.
+spec fn fails_more_often(a: Tally, b: Tally) -> Bool {
+  if a.passages == 0 { return false }
+  if b.passages == 0 { return a.faults > 0 }
+  a.faults * b.passages > b.faults * a.passages
+}
+
+fn is_worse(tally: Tally, other: Tally) -> Bool {
+  claim result == fails_more_often(tally, other)
+
+  i128(tally.faults) * max(other.passages, 1) > i128(other.faults) * max(tally.passages, 1)
 }

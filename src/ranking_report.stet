@@ -1,7 +1,8 @@
 // Writes the ranking for people to read.
 import unicode
 import ./conveyor { Conveyor }
-import ./ranking { Tally, fault_kinds, planned_kinds, rank }
+import ./ranking { rank }
+import ./tallies { Tally, fault_kinds, planned_kinds }
 
 // Returns a table of the sections, with the worst first.
 pub fn ranking_table(conveyor: Conveyor, take tallies: List<Tally>) -> Text {

@@ -1,0 +1,166 @@
+// Counts each section's outcomes, a piece at a time.
+import ./alignment { arrivals_before, departures_before, pairings_in }
+import ./conveyor { Conveyor }
+import ./median { Lags }
+import ./section { Outcome, Piece, Section }
+import ./units { Meters }
+
+// `section` is its index. `passages` counts its entries, apart from those that the recording cut
+// off, and its `missed` transfers. A `median_lag` that's far from zero suggests a wrong position or
+// speed in the input.
+pub type Tally {
+  pub readonly section: Size,
+  pub readonly passages: Size,
+  pub readonly faults: Size,
+  pub readonly counts: Counts,
+  pub readonly missed: Size,
+  pub readonly median_lag: Meters?,
+}
+  claim @faults
+    == count_of(@counts, :slipped)
+      + count_of(@counts, :merged)
+      + count_of(@counts, :split)
+      + count_of(@counts, :vanished)
+      + count_of(@counts, :appeared)
+      + @missed
+  claim @passages
+    == count_of(@counts, :matched)
+      + count_of(@counts, :diverted)
+      + count_of(@counts, :joined)
+      + @faults
+
+pub const fault_kinds: List<Outcome> = [:slipped, :merged, :split, :vanished, :appeared]
+pub const planned_kinds: List<Outcome> = [:diverted, :joined]
+
+// The number of entries with each outcome, by its position in Outcome.all.
+pub type Counts = [Size; Outcome.all.size]
+
+spec fn count_of(counts: Counts, outcome: Outcome) -> Int { counts[Int(outcome)] }
+
+// The number of departures that entries with these outcomes use between them.
+pub spec fn departures_in(counts: Counts) -> Int {
+  count_of(counts, :matched)
+    + count_of(counts, :slipped)
+    + 2 * count_of(counts, :merged)
+    + count_of(counts, :split)
+    + count_of(counts, :vanished)
+    + count_of(counts, :still_on_belt)
+    + count_of(counts, :diverted)
+}
+
+pub spec fn arrivals_in(counts: Counts) -> Int {
+  count_of(counts, :matched)
+    + count_of(counts, :slipped)
+    + count_of(counts, :merged)
+    + 2 * count_of(counts, :split)
+    + count_of(counts, :appeared)
+    + count_of(counts, :already_on_belt)
+    + count_of(counts, :joined)
+}
+
+// There's a tally for each section, whose entries add up to all of both sensors' events.
+pub spec fn account_for(tallies: [Tally], conveyor: Conveyor) -> Bool {
+  tallies.size == conveyor.sensors.size - 1 and every s in 0..tallies.size {
+    tallies[s].section == s
+      and departures_in(tallies[s].counts) == conveyor.sensors[s].events.size
+      and arrivals_in(tallies[s].counts) == conveyor.sensors[s + 1].events.size
+  }
+}
+
+pub fn Tally.new(section: Size, counts: Counts, missed: Size, median_lag: Meters?) -> Tally {
+  faults = fault_kinds.sum(outcome => counts[Int(outcome)]) + missed
+  planned = planned_kinds.sum(outcome => counts[Int(outcome)])
+  passages = counts[Int(Outcome.matched)] + planned + faults
+  Tally { section, passages, faults, counts, missed, median_lag }
+}
+
+// What has been found in some of a section's pieces. Unless a transfer accounts for it, an
+// unmatched entry's outcome depends on when the recording starts and ends, which may not be known
+// yet. So `counts` leaves those out, and the lists have where each one's tail was due or its front
+// arrived.
+pub type Subtotal {
+  counts: Counts = [0; Outcome.all.size],
+  lags: Lags = Lags.new([]),
+  lost_tails: List<Int> = [],
+  new_fronts: List<Int> = [],
+}
+
+pub fn Subtotal.new() -> Subtotal { Subtotal {} }
+
+pub spec fn Subtotal.departures(self) -> Int { departures_in(@counts) + @lost_tails.size }
+
+pub spec fn Subtotal.arrivals(self) -> Int { arrivals_in(@counts) + @new_fronts.size }
+
+pub simd fn Subtotal.of(section: Section, piece: Piece) -> Subtotal {
+  proved require section.remembers(piece.start)
+  claim result.departures() == piece.rows() and result.arrivals() == piece.columns()
+
+  findings = section.examine(piece)
+  lags = findings.alignment.lags
+
+  // Every pairing is first taken for a pair, since nearly all of them are.
+  var subtotal = Subtotal { lags: Lags.new(lags) }, pairings: Size = 0
+  slips = lags.count(lag => section.exceeds_tolerance(lag))
+  subtotal.counts[Int(Outcome.slipped)] = slips
+  subtotal.counts[Int(Outcome.matched)] = lags.size - slips
+  spans = findings.alignment.spans
+  for _done, span in spans {
+    invariant pairings == pairings_in(spans[.._done])
+    invariant subtotal.departures() == departures_before(spans, _done) + lags.size - pairings
+    invariant subtotal.arrivals() == arrivals_before(spans, _done) + lags.size - pairings
+
+    match span.move {
+      :pair => {}
+      :merge | :split => {
+        subtotal.counts[Int(section.pair_outcome(lags[pairings]))] -= 1
+        subtotal.counts[Int(if span.move is :merge { Outcome.merged } else { Outcome.split })] += 1
+      }
+      :vanish if section.is_aimed_at(:divert, piece.start.departure + span.departure) => {
+        subtotal.counts[Int(Outcome.diverted)] += 1
+      }
+      :appear if section.is_aimed_at(:feed, piece.start.arrival + span.arrival) => {
+        subtotal.counts[Int(Outcome.joined)] += 1
+      }
+      :vanish => subtotal.lost_tails.push(section.where_due(piece, findings, span.departure).tail)
+      :appear => subtotal.new_fronts.push(findings.arrivals.positions[span.arrival])
+    }
+
+    pairings += span.pairings()
+  }
+
+  subtotal
+}
+
+pub fn Subtotal.add(edit self, more: Subtotal) {
+  claim @departures() == (old self).departures() + more.departures()
+  claim @arrivals() == (old self).arrivals() + more.arrivals()
+
+  for at, count in more.counts { @counts[at] += count }
+  @lags.add(more.lags)
+  @lost_tails.extend(more.lost_tails)
+  @new_fronts.extend(more.new_fronts)
+}
+
+pub fn Subtotal.tally(self, section: Section) -> Tally {
+  claim result.section == section.index
+  claim departures_in(result.counts) == @departures()
+  claim arrivals_in(result.counts) == @arrivals()
+
+  var counts = copy @counts
+  for _done, tail in @lost_tails {
+    invariant departures_in(counts) == departures_in(@counts) + _done
+
+    counts[Int(section.ends.vanish_outcome(tail))] += 1
+  }
+
+  for _done, front in @new_fronts {
+    invariant arrivals_in(counts) == arrivals_in(@counts) + _done
+
+    counts[Int(section.ends.appear_outcome(front))] += 1
+  }
+
+  // Each diverted or joined shadow takes one transfer, and the rest that could be seen are missed.
+  seen = section.aims.list.count(aim => not section.is_unseen(aim))
+  missed = seen - planned_kinds.sum(outcome => counts[Int(outcome)])
+  Tally.new(section.index, counts, missed, @lags.median().map(lag => Meters.units(lag)))
+}
