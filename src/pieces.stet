@@ -1,4 +1,10 @@
-// Divides the sections' tables at waypoints, into pieces that fit in a core's cache.
+// Divides the sections' tables into pieces that fit in a core's cache.
+//
+// A section begins with an *opening* piece, which has the arrivals that are set aside, and ends
+// with a *closing* one, which has the departures that are. Either may be empty. The pieces between
+// them meet at waypoints, so if there are no waypoints, there's just one.
+//
+// While a log is still being read, a piece is *settled* if no later event can change its alignment.
 part proofs/pieces
 
 import parallel
@@ -9,8 +15,8 @@ import ./section {
 }
 import ./shadows { arrival_shadows, departure_shadows }
 import ./waypoints {
-  Waypoint, can_divide_at, cost_after, find_waypoint, first_cell, is_waypoint_after,
-  waypoint_after_stays, waypoint_stays,
+  Waypoint, cost_after, find_waypoint, first_cell, is_waypoint_after, waypoint_after_stays,
+  waypoint_stays,
 }
 
 // A waypoint is looked for once in this many departures.
@@ -32,35 +38,43 @@ pub spec fn lead(pieces: [Piece], section: Int, start: Waypoint, end: Waypoint) 
   }
 }
 
-// The first piece has just this many arrivals, which are set aside.
-pub spec fn begin_with(pieces: [Piece], arrivals: Int) -> Bool {
-  pieces.first() is some(first)
-    and first.is_set_aside()
-    and first.end.departure == 0
-    and first.end.arrival == arrivals
+spec fn is_opening(piece: Piece, set_aside_arrivals: Int) -> Bool {
+  piece.is_set_aside() and piece.end.departure == 0 and piece.end.arrival == set_aside_arrivals
 }
 
-// From number `first` on, they meet only at waypoints, whatever events follow those of the table.
-pub spec fn are_cut_from(pieces: [Piece], first: Size, table: PlainTable) -> Bool {
-  every k in first..pieces.size { pieces[k].ends_at_waypoints(settled(table)) }
+spec fn is_closing(piece: Piece, section: Section) -> Bool {
+  piece.is_set_aside()
+    and piece.start.departure == section.last_row()
+    and piece.start.arrival == section.to.events.size
+    and piece.end == section.last_cell()
 }
 
-// From number `first` on they meet only at waypoints, until the last. That has just the departures
-// that are set aside.
-pub spec fn complete(pieces: [Piece], first: Size, section: Section) -> Bool {
-  pieces.size > first
-    and pieces[pieces.size - 1].is_set_aside()
-    and pieces[pieces.size - 1].start.departure == section.last_row()
-    and pieces[pieces.size - 1].start.arrival == section.to.events.size
-    and pieces[pieces.size - 1].end == section.last_cell()
-    and every k in first..pieces.size - 1 { pieces[k].divides(section.paired_table()) }
+// They meet at waypoints, whatever events follow those of the table.
+pub spec fn are_settled(pieces: [Piece], table: PlainTable) -> Bool {
+  every piece in pieces { piece.ends_at_waypoints(settled(table)) }
+}
+
+// They're an opening piece, and then settled ones.
+pub spec fn begin_a_cover(pieces: [Piece], set_aside_arrivals: Int, table: PlainTable) -> Bool {
+  [opening, ..] = pieces else return false
+  is_opening(opening, set_aside_arrivals)
+    and table.has_events(0, set_aside_arrivals)
+    and are_settled(pieces[1..], table)
+}
+
+// They meet at waypoints until the last, which is a closing piece.
+pub spec fn end_a_cover(pieces: [Piece], section: Section) -> Bool {
+  closing = pieces.last() else return false
+  is_closing(closing, section)
+    and every piece in pieces[..pieces.size - 1] { piece.divides(section.paired_table()) }
 }
 
 // They make up the whole section.
 pub spec fn cover(pieces: [Piece], section: Section) -> Bool {
+  [opening, ..] = pieces else return false
   lead(pieces, section.index, first_cell, section.last_cell())
-    and begin_with(pieces, section.first_column())
-    and complete(pieces, 1, section)
+    and is_opening(opening, section.first_column())
+    and end_a_cover(pieces[1..], section)
 }
 
 // `pieces` has a list for each section.
@@ -116,138 +130,124 @@ pub proof fn costs_are_the_plain_tables(
   starts_at_zero(section.paired_table().after(section.last_row(), section.to.events.size))
 }
 
-// Returns each section's pieces, in order. The first and the last have the shadows that are set
-// aside, if any. Between those, a section that has no waypoints is one piece.
+// Returns each section's pieces, in order.
 pub fn divide_into_pieces(sections: [Section], spacing: Size = usual_spacing) -> List<List<Piece>> {
   proved require every section in sections { section.remembers(first_cell) }
   claim result.size == sections.size
   claim every s in 0..sections.size { cover(result[s], sections[s]) }
 
-  parallel.map(sections, section => first_pieces(section, spacing, true))
+  parallel.map(sections, section => all_pieces(section, spacing))
 }
 
-// The number of pieces that the first `count` sections have.
-pub spec fn pieces_in(pieces: [List<Piece>], count: Int) -> Int {
-  require 0 <= count <= pieces.size
+pub fn all_pieces(section: Section, spacing: Size) -> List<Piece> {
+  proved require section.remembers(first_cell)
+  claim cover(result, section)
 
-  pieces[..count].flat_map(own => own).size
+  opening = opening_piece(section)
+  [opening] + remaining_pieces(section, opening.end, spacing)
 }
 
-// Takes what was found in each of `pieces.flatten()`, and returns a list of it for each section.
-pub fn by_section<Found: Owned>(
-  take found: List<Found>,
-  pieces: [List<Piece>],
-) -> List<List<Found>> {
-  spec all = pieces.flat_map(own => own)
-  proved require found.size == all.size
-  claim result.size == pieces.size
-  claim every s in 0..pieces.size {
-    result[s].size == pieces[s].size and every k in 0..pieces[s].size {
-      at = pieces_in(pieces, s) + k
-      at < all.size and all[at] == pieces[s][k] and identical(result[s][k], (old found)[at])
-    }
-  }
+// Returns the rest of a section's pieces, from a cell that earlier ones have reached.
+pub fn remaining_pieces(section: Section, start: Waypoint, spacing: Size) -> List<Piece> {
+  proved require settled(section.table()).has_cell(start.departure, start.arrival)
+  proved require section.remembers(start)
+  claim lead(result, section.index, start, section.last_cell()) and end_a_cover(result, section)
+  claim every piece in result { start.is_up_to(piece.start) }
 
-  var grouped = List.filled_by(pieces.size, _ => List<Found>())
-  for done in reverse 0..pieces.size {
-    invariant grouped.size == pieces.size and found.size == pieces_in(pieces, done)
-    invariant every at in 0..found.size { identical(found[at], (old found)[at]) }
-    invariant every s in done..pieces.size {
-      grouped[s].size == pieces[s].size and every k in 0..pieces[s].size {
-        at = pieces_in(pieces, s) + k
-        at < all.size and all[at] == pieces[s][k] and identical(grouped[s][k], (old found)[at])
-      }
-    }
+  waypoints = waypoints_from(section, start, spacing)
+  proof waypoints_are_paired(waypoints, section)
+  closing = closing_piece(section, start)
+  var pieces = pieces_between(section.index, waypoints)
 
-    grouped[done] = found.split_off(found.size - pieces[done].size)
-  }
-
-  grouped
+  // One more piece leads to the closing one, by way of any waypoint that's left over.
+  unused = waypoints[2 * pieces.size..]
+  middle = unused.get(1) else closing.start
+  pieces.push(Piece { section: section.index, start: unused[0], middle, end: closing.start })
+  pieces.push(closing)
+  pieces
 }
 
-// Returns a section's pieces from its start. Unless `is_complete`, more events may follow those in
-// its logs, so the pieces stop at a waypoint, and there are none until one is found.
-pub fn first_pieces(section: Section, spacing: Size, is_complete: Bool) -> List<Piece> {
+// Returns the opening piece and the settled ones after it, or nothing until one is settled.
+pub fn first_settled_pieces(section: Section, spacing: Size) -> List<Piece> {
   proved require section.remembers(first_cell)
   claim lead(result, section.index, first_cell, end_of(result, result.size, first_cell))
   claim end_of(result, result.size, first_cell).is_up_to(section.last_cell())
-  claim result.size == 0 or begin_with(result, section.first_column())
-  claim if is_complete {
-    complete(result, 1, section)
-  } else {
-    are_cut_from(result, 1, section.table())
-  }
+  claim result.size == 0 or begin_a_cover(result, section.first_column(), section.table())
 
-  claim is_complete or result.size == 0 or section.table().has_events(0, section.first_column())
-
-  start = Waypoint { departure: 0, arrival: section.set_aside_arrivals().count }
-  later = pieces_after(section, start, spacing, is_complete)
-  if later.is_empty() { return [] }
-
-  [Piece { section: section.index, start: first_cell, middle: start, end: start }] + later
+  opening = opening_piece(section)
+  later = next_settled_pieces(section, opening.end, spacing)
+  if later.is_empty() { [] } else { [opening] + later }
 }
 
-// The same, from a cell that earlier pieces have reached.
-pub fn pieces_after(
-  section: Section,
-  start: Waypoint,
-  spacing: Size,
-  is_complete: Bool,
-) -> List<Piece> {
-  require spacing > 0
+// Returns the pieces that are settled, from a cell that earlier ones have reached.
+pub fn next_settled_pieces(section: Section, start: Waypoint, spacing: Size) -> List<Piece> {
   proved require settled(section.table()).has_cell(start.departure, start.arrival)
   proved require section.remembers(start)
   claim lead(result, section.index, start, end_of(result, result.size, start))
-  claim if is_complete {
-    complete(result, 0, section)
-  } else {
-    are_cut_from(result, 0, section.table())
-  }
-
-  claim is_complete
-    or result.size == 0
-    or section.table().has_events(start.departure, start.arrival)
+  claim are_settled(result, section.table())
+  claim result.size == 0 or section.table().has_events(start.departure, start.arrival)
   claim every piece in result { start.is_up_to(piece.start) }
   claim end_of(result, result.size, start).is_up_to(section.last_cell())
+
+  pieces_between(section.index, waypoints_from(section, start, spacing))
+}
+
+fn opening_piece(section: Section) -> Piece {
+  proved require section.remembers(first_cell)
+
+  end = Waypoint { departure: 0, arrival: section.set_aside_arrivals().count }
+  Piece { section: section.index, start: first_cell, middle: end, end }
+}
+
+fn closing_piece(section: Section, reached: Waypoint) -> Piece {
+  proved require section.remembers(reached), reached.departure <= section.last_row()
+
+  end = section.last_cell()
+  Piece { section: section.index, start: section.last_paired_cell(reached), middle: end, end }
+}
+
+// A piece has two halves, so the last waypoint may be left over.
+fn pieces_between(section: Size, waypoints: [Waypoint]) -> List<Piece> {
+  List.filled_by((waypoints.size - 1) / 2, at => Piece {
+    section,
+    start: waypoints[2 * at],
+    middle: waypoints[2 * at + 1],
+    end: waypoints[2 * at + 2],
+  })
+}
+
+// Each is a waypoint of what follows the one before it.
+spec fn form_a_chain(waypoints: [Waypoint], table: PlainTable) -> Bool {
+  every k in 1..waypoints.size { is_waypoint_after(table, waypoints[k - 1], waypoints[k]) }
+}
+
+// Returns `start`, and then the waypoints that are found after it.
+fn waypoints_from(section: Section, start: Waypoint, spacing: Size) -> List<Waypoint> {
+  require spacing > 0
+  spec table = settled(section.table())
+  proved require table.has_cell(start.departure, start.arrival), section.remembers(start)
+  claim result.first() == start and form_a_chain(result, table)
+  claim every waypoint in result { start.is_up_to(waypoint) }
+  claim result.size == 1 or section.table().has_events(start.departure, start.arrival)
 
   candidates = parallel.filled_by((section.from.events.size - start.departure) / spacing, at => {
     find_near(section, start.departure + (at + 1) * spacing, start.arrival)
   })
 
-  spec table = settled(section.table())
-  var cuts: List<Waypoint> = [start]
+  var waypoints: List<Waypoint> = [start]
   for candidate in candidates {
-    // Each cut is a waypoint of what follows the one before it.
-    invariant every k in 1..cuts.size { is_waypoint_after(table, cuts[k - 1], cuts[k]) }
-    invariant cuts.size == 1 or section.table().has_events(start.departure, start.arrival)
+    invariant form_a_chain(waypoints, table)
+    invariant waypoints.size == 1 or section.table().has_events(start.departure, start.arrival)
 
     // A waypoint holds for any table that has all of the events that were searched for it.
-    latest = cuts[cuts.size - 1]
+    latest = waypoints[waypoints.size - 1]
     if candidate is some(found) and latest.is_up_to(found.corner) {
       proof waypoint_after_stays(table, found.corner, found.waypoint, table, latest)
-      cuts.push(found.waypoint)
+      waypoints.push(found.waypoint)
     }
   }
 
-  // A piece has two halves, and in the last two pieces, the second may be empty.
-  if is_complete {
-    spec paired = section.paired_table()
-    proof settled_rows_are_paired(section)
-    prove every k in 1..cuts.size { is_waypoint_after(paired, cuts[k - 1], cuts[k]) } by {
-      waypoint_after_stays(table, cuts[k - 1], cuts[k], paired, cuts[k - 1])
-    }
-
-    cuts.grow_by(1 + cuts.size % 2, section.last_paired_cell(start))
-    prove every k in 1..cuts.size { can_divide_at(paired, cuts[k - 1], cuts[k]) }
-    cuts.grow_by(2, section.last_cell())
-  }
-
-  List.filled_by((cuts.size - 1) / 2, at => Piece {
-    section: section.index,
-    start: cuts[2 * at],
-    middle: cuts[2 * at + 1],
-    end: cuts[2 * at + 2],
-  })
+  waypoints
 }
 
 // `waypoint` was found among the events after `corner`.
@@ -295,4 +295,43 @@ fn find_near(section: Section, departure: Size, first_arrival: Size) -> Candidat
     corner: Waypoint { departure, arrival },
     waypoint: Waypoint { departure: departure + found.departure, arrival: arrival + found.arrival },
   }
+}
+
+// The number of pieces that the first `count` sections have.
+pub spec fn pieces_in(pieces: [List<Piece>], count: Int) -> Int {
+  require 0 <= count <= pieces.size
+
+  pieces[..count].flat_map(own => own).size
+}
+
+// Takes what was found in each of `pieces.flatten()`, and returns a list of it for each section.
+pub fn by_section<Found: Owned>(
+  take found: List<Found>,
+  pieces: [List<Piece>],
+) -> List<List<Found>> {
+  spec all = pieces.flat_map(own => own)
+  proved require found.size == all.size
+  claim result.size == pieces.size
+  claim every s in 0..pieces.size {
+    result[s].size == pieces[s].size and every k in 0..pieces[s].size {
+      at = pieces_in(pieces, s) + k
+      at < all.size and all[at] == pieces[s][k] and identical(result[s][k], (old found)[at])
+    }
+  }
+
+  var grouped = List.filled_by(pieces.size, _ => List<Found>())
+  for done in reverse 0..pieces.size {
+    invariant grouped.size == pieces.size and found.size == pieces_in(pieces, done)
+    invariant every at in 0..found.size { identical(found[at], (old found)[at]) }
+    invariant every s in done..pieces.size {
+      grouped[s].size == pieces[s].size and every k in 0..pieces[s].size {
+        at = pieces_in(pieces, s) + k
+        at < all.size and all[at] == pieces[s][k] and identical(grouped[s][k], (old found)[at])
+      }
+    }
+
+    grouped[done] = found.split_off(found.size - pieces[done].size)
+  }
+
+  grouped
 }

@@ -6,8 +6,8 @@ import ./bulk_input { BulkReader, Declined }
 import ./conveyor { Conveyor, Sensor, are_whole }
 import ./pairing { Reach }
 import ./pieces {
-  are_cut_from, begin_with, by_section, complete, cover, first_pieces, cuts_are_completed,
-  cuts_stay, end_of, lead, pieces_after, usual_spacing,
+  all_pieces, begin_a_cover, cover, end_of, first_settled_pieces, lead, next_settled_pieces,
+  pieces_stay_settled, remaining_pieces, settled_pieces_lead_on, usual_spacing,
 }
 import ./section {
   Piece, Section, SetAsideArrivals, Settings, sections_of, set_aside_arrivals_stay, settled,
@@ -16,7 +16,9 @@ import ./shadows { shadows_are_in_order, table_between, table_grows }
 import ./stops {
   find_busy_stop, have_quiet_stops, most_events_in_a_stop, remember_latest_events, stops_stay_quiet,
 }
-import ./tallies { Subtotal, Tally, account_for, arrivals_in, departures_in }
+import ./tallies {
+  Subtotal, Tally, account_for, are_subtotals_of, arrivals_in, departures_in, subtotals_of,
+}
 import ./waypoints { Waypoint, first_cell }
 
 // A section's table has been tallied up to `reached`. `pending` departures were left over then.
@@ -36,11 +38,7 @@ type Progress {
 // Adds the next pieces, and what was found in each.
 fn Progress.add(edit self, pieces: [Piece], found: [Subtotal]) {
   proved require lead(pieces, @section, @reached, end_of(pieces, pieces.size, @reached))
-  proved require found.size == pieces.size
-  proved require every k in 0..pieces.size {
-    found[k].departures() == pieces[k].rows() and found[k].arrivals() == pieces[k].columns()
-  }
-
+  proved require are_subtotals_of(found, pieces)
   claim @section == old @section
     and @set_aside == old @set_aside
     and @tallied == old @tallied + pieces
@@ -94,7 +92,7 @@ pub fn tally_while_reading<E: Copy>(
 
   var conveyor = reader.empty_conveyor(), tallier = Tallier.new(conveyor, settings, spacing)
   while not reader.is_done() {
-    invariant tallier.is_within(conveyor) and tallier.has_cut(conveyor)
+    invariant tallier.is_within(conveyor) and tallier.is_settled(conveyor)
     invariant tallier.settings == settings
     invariant reader.has_begun() or (tallier.is_new() and are_whole(conveyor.sensors))
     invariant have_quiet_stops(conveyor.sensors) and remember_latest_events(conveyor.sensors)
@@ -104,7 +102,7 @@ pub fn tally_while_reading<E: Copy>(
     if find_busy_stop(conveyor.sensors) is not none { fail Declined {} }
 
     proof {
-      keeps_its_cuts(tallier, before, conveyor)
+      tallier_stays_settled(tallier, before, conveyor)
       stops_stay_quiet(before, conveyor)
     }
 
@@ -114,7 +112,7 @@ pub fn tally_while_reading<E: Copy>(
   // Unless the rows are in order of time, a later round can move the log's beginning back.
   sections = sections_of(conveyor, settings)
   for s, section in sections {
-    if not tallier.sections[s].suits(section) { fail Declined {} }
+    if not tallier.sections[s].sets_aside_the_same(section) { fail Declined {} }
   }
 
   tallies = tallier.finish(conveyor, sections)
@@ -138,26 +136,22 @@ spec fn Tallier.is_new(self) -> Bool {
   every s in 0..@sections.size { @sections[s].tallied.size == 0 }
 }
 
-// The pieces that it has tallied begin with the arrivals that are set aside, and then meet only at
-// waypoints.
-spec fn Progress.has_cut(self, from: Sensor, to: Sensor, reach: Int, tolerance: Int) -> Bool {
+// No later event of these two sensors can change what it has tallied.
+spec fn Progress.is_settled(self, from: Sensor, to: Sensor, reach: Int, tolerance: Int) -> Bool {
   opaque
 
   set_aside = @set_aside else return @tallied.size == 0
-  table = table_between(from, to, reach)
-  begin_with(@tallied, set_aside.count)
-    and are_cut_from(@tallied, 1, table)
-    and table.has_events(0, set_aside.count)
+  begin_a_cover(@tallied, set_aside.count, table_between(from, to, reach))
     and set_aside.are_of(from, to, tolerance)
 }
 
-spec fn Progress.has_cut_section(self, section: Section) -> Bool {
-  @has_cut(section.from, section.to, section.reach, section.tolerance)
+spec fn Progress.is_settled_in(self, section: Section) -> Bool {
+  @is_settled(section.from, section.to, section.reach, section.tolerance)
 }
 
-spec fn Tallier.has_cut(self, conveyor: Conveyor) -> Bool {
+spec fn Tallier.is_settled(self, conveyor: Conveyor) -> Bool {
   @sections.size == conveyor.sensors.size - 1 and every s in 0..@sections.size {
-    @sections[s].has_cut(
+    @sections[s].is_settled(
       conveyor.sensors[s],
       conveyor.sensors[s + 1],
       @settings.reach.units,
@@ -167,18 +161,18 @@ spec fn Tallier.has_cut(self, conveyor: Conveyor) -> Bool {
 }
 
 // The section sets aside the same arrivals as the pieces that were tallied did.
-fn Progress.suits(self, section: Section) -> Bool {
+fn Progress.sets_aside_the_same(self, section: Section) -> Bool {
   @set_aside?.are_confirmed_by(section) else true
 }
 
-spec fn Tallier.suits(self, sections: [Section]) -> Bool {
+spec fn Tallier.sets_aside_the_same(self, sections: [Section]) -> Bool {
   sections.size == @sections.size
-    and every s in 0..sections.size { @sections[s].suits(sections[s]) }
+    and every s in 0..sections.size { @sections[s].sets_aside_the_same(sections[s]) }
 }
 
 fn Tallier.new(conveyor: Conveyor, settings: Settings, spacing: Size) -> Tallier {
   proved require are_whole(conveyor.sensors)
-  claim result.is_within(conveyor) and result.is_new() and result.has_cut(conveyor)
+  claim result.is_within(conveyor) and result.is_new() and result.is_settled(conveyor)
   claim result.settings == settings
     and every progress in result.sections { progress.set_aside is none }
 
@@ -189,12 +183,12 @@ fn Tallier.new(conveyor: Conveyor, settings: Settings, spacing: Size) -> Tallier
 
 // Tallies what no later event can change, and has the logs forget the events that it's done with.
 fn Tallier.catch_up(edit self, edit conveyor: Conveyor) {
-  proved require @is_within(conveyor), @has_cut(conveyor), have_quiet_stops(conveyor.sensors)
+  proved require @is_within(conveyor), @is_settled(conveyor), have_quiet_stops(conveyor.sensors)
   proved require remember_latest_events(conveyor.sensors)
-  claim @is_within(conveyor) and @has_cut(conveyor) and @settings == old @settings
+  claim @is_within(conveyor) and @is_settled(conveyor) and @settings == old @settings
   claim have_quiet_stops(conveyor.sensors) and remember_latest_events(conveyor.sensors)
 
-  @advance(conveyor, sections_of(conveyor, @settings), is_complete: false)
+  @add_settled_pieces(conveyor, sections_of(conveyor, @settings))
   spec before = conveyor
   for place in 0..conveyor.sensors.size {
     edit sensor = conveyor.sensors[place]
@@ -206,123 +200,103 @@ fn Tallier.catch_up(edit self, edit conveyor: Conveyor) {
     sensor.forget_before(min(needed, sensor.events.size - most_events_in_a_stop))
   }
 
-  proof keeps_its_cuts(self, before, conveyor)
+  proof tallier_stays_settled(self, before, conveyor)
 }
 
 fn Tallier.finish(take self, conveyor: Conveyor, sections: [Section]) -> List<Tally> {
-  proved require @is_within(conveyor), @has_cut(conveyor), have_quiet_stops(conveyor.sensors)
-  proved require @suits(sections)
+  proved require @is_within(conveyor), @is_settled(conveyor), have_quiet_stops(conveyor.sensors)
+  proved require @sets_aside_the_same(sections)
   proved require every s in 0..sections.size { sections[s].is_section_of(conveyor, s, @settings) }
   claim account_for(result, conveyor)
 
-  @advance(conveyor, sections, is_complete: true)
+  pieces = parallel.filled_by(sections.size, s => @sections[s].last_pieces(sections[s], @spacing))
+  found = subtotals_of(sections, pieces)
   var tallies = List<Tally>()
-  for s, section in sections { tallies.push(@sections[s].tally(section)) }
-  tallies
-}
-
-fn Tallier.advance(edit self, conveyor: Conveyor, sections: [Section], is_complete: Bool) {
-  proved require @is_within(conveyor), @has_cut(conveyor), have_quiet_stops(conveyor.sensors)
-  proved require sections.size == @sections.size
-  proved require every s in 0..sections.size { sections[s].is_section_of(conveyor, s, @settings) }
-  proved require if is_complete { @suits(sections) }
-  claim @is_within(conveyor) and @settings == old @settings
-  claim if is_complete {
-    every s in 0..@sections.size { cover(@sections[s].tallied, sections[s]) }
-  } else {
-    @has_cut(conveyor)
-  }
-
-  pieces = parallel.filled_by(sections.size, s => {
-    @sections[s].next_pieces(sections[s], @spacing, is_complete)
-  })
-
-  prove every piece in pieces.flat_map(own => own) {
-    piece.section < sections.size and sections[piece.section].remembers(piece.start)
-  }
-
-  found = by_section(
-    parallel.map(pieces.flatten(), piece => Subtotal.of(sections[piece.section], piece)),
-    pieces,
-  )
-
   spec before = @sections
   for s, section in sections {
     invariant every t in s..sections.size { identical(@sections[t], before[t]) }
-    invariant every t in 0..s { @sections[t].has_advanced(sections[t], is_complete) }
 
-    @sections[s].advance(section, pieces[s], found[s], proof_only(is_complete))
+    @sections[s].add(pieces[s], found[s])
+    tallies.push(@sections[s].tally(section))
+  }
+
+  tallies
+}
+
+// Returns the pieces that complete a section, once its log has been read.
+fn Progress.last_pieces(self, section: Section, spacing: Size) -> List<Piece> {
+  proved require @reached.is_up_to(section.last_cell()), section.remembers(@reached)
+  proved require @section == section.index, @is_settled_in(section), @sets_aside_the_same(section)
+  claim lead(result, @section, @reached, section.last_cell()) and cover(@tallied + result, section)
+  claim every piece in result { @reached.is_up_to(piece.start) }
+
+  if @set_aside is none { return all_pieces(section, spacing) }
+
+  later = remaining_pieces(section, @reached, spacing)
+  proof settled_pieces_lead_on(@tallied[1..], later, section)
+  later
+}
+
+fn Tallier.add_settled_pieces(edit self, conveyor: Conveyor, sections: [Section]) {
+  proved require @is_within(conveyor), @is_settled(conveyor), sections.size == @sections.size
+  proved require every s in 0..sections.size { sections[s].is_section_of(conveyor, s, @settings) }
+  claim @is_within(conveyor) and @is_settled(conveyor) and @settings == old @settings
+
+  pieces = parallel.filled_by(sections.size, s => @sections[s].next_pieces(sections[s], @spacing))
+  found = subtotals_of(sections, pieces)
+  spec before = @sections
+  for s, section in sections {
+    invariant every t in s..sections.size { identical(@sections[t], before[t]) }
+    invariant every t in 0..s { @sections[t].is_ready_for(sections[t]) }
+
+    @sections[s].advance(section, pieces[s], found[s])
   }
 }
 
-// It can go on with these pieces.
-spec fn Progress.is_followed_by(
-  self,
-  pieces: [Piece],
-  section: Section,
-  is_complete: Bool,
-) -> Bool {
+// It would still be settled after these pieces.
+spec fn Progress.can_go_on_with(self, pieces: [Piece], section: Section) -> Bool {
   opaque
 
   end = end_of(pieces, pieces.size, @reached)
   lead(pieces, @section, @reached, end)
     and end.is_up_to(section.last_cell())
-    and if is_complete {
-      cover(@tallied + pieces, section)
+    and if @set_aside is some(set_aside) {
+      begin_a_cover(@tallied + pieces, set_aside.count, section.table())
     } else {
-      are_cut_from(@tallied + pieces, 1, section.table())
-        and (@set_aside is not none
-          or pieces.size == 0
-          or (begin_with(pieces, section.first_column())
-            and section.table().has_events(0, section.first_column())))
+      pieces.size == 0 or begin_a_cover(pieces, section.first_column(), section.table())
     }
 }
 
-spec fn Progress.has_advanced(self, section: Section, is_complete: Bool) -> Bool {
-  @reached.is_up_to(section.last_cell())
-    and section.remembers(@reached)
-    and if is_complete { cover(@tallied, section) } else { @has_cut_section(section) }
+spec fn Progress.is_ready_for(self, section: Section) -> Bool {
+  @reached.is_up_to(section.last_cell()) and section.remembers(@reached) and @is_settled_in(section)
 }
 
-fn Progress.advance(
-  edit self,
-  section: Section,
-  pieces: [Piece],
-  found: [Subtotal],
-  _is_complete: ProofOnly<Bool>,
-) {
-  proved require section.remembers(@reached), @has_cut_section(section)
-  proved require @is_followed_by(pieces, section, _is_complete), found.size == pieces.size
-  proved require every k in 0..pieces.size {
-    found[k].departures() == pieces[k].rows() and found[k].arrivals() == pieces[k].columns()
-  }
-
-  claim @section == old @section and @has_advanced(section, _is_complete)
-
-  was_due = @is_due(section)
-  if @set_aside is none and not pieces.is_empty() { @set_aside = section.set_aside_arrivals() }
-  @add(pieces, found)
-  if was_due { @pending = section.from.events.size - @reached.departure }
-}
-
-// A section that had no waypoints isn't searched again until it's twice as long.
-fn Progress.is_due(self, section: Section) -> Bool {
-  section.from.events.size - @reached.departure >= 2 * @pending
-}
-
-fn Progress.next_pieces(self, section: Section, spacing: Size, is_complete: Bool) -> List<Piece> {
-  proved require @reached.is_up_to(section.last_cell()), section.remembers(@reached)
-  proved require @section == section.index, @has_cut_section(section)
-  proved require if is_complete { @suits(section) }
-  claim @is_followed_by(result, section, is_complete)
+// Returns the pieces that have become settled.
+fn Progress.next_pieces(self, section: Section, spacing: Size) -> List<Piece> {
+  proved require @section == section.index, @is_ready_for(section)
+  claim @can_go_on_with(result, section)
   claim every piece in result {
     piece.section == section.index and @reached.is_up_to(piece.start)
   }
 
-  if not is_complete and not @is_due(section) { return [] }
-  if @set_aside is none { return first_pieces(section, spacing, is_complete) }
+  if not @is_worth_searching(section) { return [] }
+  if @set_aside is none { return first_settled_pieces(section, spacing) }
 
-  later = pieces_after(section, @reached, spacing, is_complete)
-  proof if is_complete { cuts_are_completed(@tallied, later, section) }
-  later
+  next_settled_pieces(section, @reached, spacing)
+}
+
+fn Progress.advance(edit self, section: Section, pieces: [Piece], found: [Subtotal]) {
+  proved require section.remembers(@reached), @is_settled_in(section)
+  proved require @can_go_on_with(pieces, section), are_subtotals_of(found, pieces)
+  claim @section == old @section and @is_ready_for(section)
+
+  was_searched = @is_worth_searching(section)
+  if @set_aside is none and not pieces.is_empty() { @set_aside = section.set_aside_arrivals() }
+  @add(pieces, found)
+  if was_searched { @pending = section.from.events.size - @reached.departure }
+}
+
+// A section that had no waypoints isn't searched again until it's twice as long.
+fn Progress.is_worth_searching(self, section: Section) -> Bool {
+  section.from.events.size - @reached.departure >= 2 * @pending
 }

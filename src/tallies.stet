@@ -1,7 +1,9 @@
 // Counts each section's outcomes, a piece at a time.
+import parallel
 import ./alignment { arrivals_before, departures_before, pairings_in }
 import ./conveyor { Conveyor }
 import ./median { Lags }
+import ./pieces { by_section }
 import ./section { Outcome, Piece, Section }
 import ./units { Meters }
 
@@ -91,7 +93,33 @@ pub spec fn Subtotal.departures(self) -> Int { departures_in(@counts) + @lost_ta
 
 pub spec fn Subtotal.arrivals(self) -> Int { arrivals_in(@counts) + @new_fronts.size }
 
-pub simd fn Subtotal.of(section: Section, piece: Piece) -> Subtotal {
+pub spec fn are_subtotals_of(found: [Subtotal], pieces: [Piece]) -> Bool {
+  found.size == pieces.size and every k in 0..pieces.size {
+    found[k].departures() == pieces[k].rows() and found[k].arrivals() == pieces[k].columns()
+  }
+}
+
+// Aligns and counts the pieces, on all cores. They and the result have a list for each section.
+pub fn subtotals_of(sections: [Section], pieces: [List<Piece>]) -> List<List<Subtotal>> {
+  proved require pieces.size == sections.size
+  proved require every s in 0..pieces.size {
+    every piece in pieces[s] { piece.section == s and sections[s].remembers(piece.start) }
+  }
+
+  claim result.size == pieces.size
+  claim every s in 0..pieces.size { are_subtotals_of(result[s], pieces[s]) }
+
+  prove every piece in pieces.flat_map(own => own) {
+    piece.section < sections.size and sections[piece.section].remembers(piece.start)
+  }
+
+  by_section(
+    parallel.map(pieces.flatten(), piece => Subtotal.of(sections[piece.section], piece)),
+    pieces,
+  )
+}
+
+simd fn Subtotal.of(section: Section, piece: Piece) -> Subtotal {
   proved require section.remembers(piece.start)
   claim result.departures() == piece.rows() and result.arrivals() == piece.columns()
 

@@ -49,39 +49,49 @@ proof fn costs_add_up(section: Section, pieces: [Piece], alignments: [Alignment]
   if count > 1 { costs_add_up(section, pieces, alignments, count - 1) }
 }
 
-pub proof fn cuts_stay(pieces: [Piece], table: PlainTable, larger: PlainTable) {
-  require are_cut_from(pieces, 1, table), table.is_part_of(larger, 0, 0), larger.is_ordered()
-  claim are_cut_from(pieces, 1, larger)
+proof fn waypoints_are_paired(waypoints: [Waypoint], section: Section) {
+  spec (table, paired) = (settled(section.table()), section.paired_table())
 
-  // The settled rows only grow, so both halves of each piece still end at waypoints.
-  settled_rows_stay(table, larger)
-  prove every k in 1..pieces.size { pieces[k].ends_at_waypoints(settled(larger)) } by {
-    waypoint_after_stays(
-      settled(table),
-      pieces[k].start,
-      pieces[k].middle,
-      settled(larger),
-      pieces[k].start,
-    )
-    waypoint_after_stays(
-      settled(table),
-      pieces[k].middle,
-      pieces[k].end,
-      settled(larger),
-      pieces[k].middle,
-    )
+  require form_a_chain(waypoints, table)
+
+  claim table.is_part_of(paired, 0, 0)
+  claim paired.rows() == section.last_row() and paired.columns() == section.to.events.size
+  claim form_a_chain(waypoints, paired)
+
+  settled_rows_are_paired(section)
+  prove every k in 1..waypoints.size {
+    is_waypoint_after(paired, waypoints[k - 1], waypoints[k])
+  } by {
+    waypoint_after_stays(table, waypoints[k - 1], waypoints[k], paired, waypoints[k - 1])
   }
 }
 
-// Pieces that were cut before the log ended can begin those that cover the section.
-pub proof fn cuts_are_completed(pieces: [Piece], later: [Piece], section: Section) {
-  require pieces.size > 0, are_cut_from(pieces, 1, section.table()), complete(later, 0, section)
-  claim complete(pieces + later, 1, section)
+proof fn piece_keeps_its_waypoints(piece: Piece, table: PlainTable, larger: PlainTable) {
+  require piece.ends_at_waypoints(table), table.is_part_of(larger, 0, 0)
+  claim piece.ends_at_waypoints(larger)
 
-  (table, paired) = (settled(section.table()), section.paired_table())
+  waypoint_after_stays(table, piece.start, piece.middle, larger, piece.start)
+  waypoint_after_stays(table, piece.middle, piece.end, larger, piece.middle)
+}
+
+pub proof fn pieces_stay_settled(pieces: [Piece], table: PlainTable, larger: PlainTable) {
+  require are_settled(pieces, table), table.is_part_of(larger, 0, 0), larger.is_ordered()
+  claim are_settled(pieces, larger)
+
+  // The settled rows only grow, so both halves of each piece still end at waypoints.
+  settled_rows_stay(table, larger)
+  prove every piece in pieces { piece.ends_at_waypoints(settled(larger)) } by {
+    piece_keeps_its_waypoints(piece, settled(table), settled(larger))
+  }
+}
+
+// Pieces that were settled before the log ended can be among those that cover the section.
+pub proof fn settled_pieces_lead_on(pieces: [Piece], later: [Piece], section: Section) {
+  require are_settled(pieces, section.table()), end_a_cover(later, section)
+  claim end_a_cover(pieces + later, section)
+
   settled_rows_are_paired(section)
-  prove every k in 1..pieces.size { pieces[k].divides(paired) } by {
-    waypoint_after_stays(table, pieces[k].start, pieces[k].middle, paired, pieces[k].start)
-    waypoint_after_stays(table, pieces[k].middle, pieces[k].end, paired, pieces[k].middle)
+  prove every piece in pieces { piece.divides(section.paired_table()) } by {
+    piece_keeps_its_waypoints(piece, settled(section.table()), section.paired_table())
   }
 }

@@ -1,7 +1,7 @@
 // What has been tallied stays settled as more events are read.
 part of rounds
 
-proof fn progress_keeps_its_cuts(
+proof fn progress_stays_settled(
   progress: Progress,
   before: Conveyor,
   after: Conveyor,
@@ -15,16 +15,16 @@ proof fn progress_keeps_its_cuts(
   spec (from, to) = (before.sensors[s], before.sensors[s + 1])
   spec (later_from, later_to) = (after.sensors[s], after.sensors[s + 1])
 
-  require progress.has_cut(from, to, reach, tolerance)
+  require progress.is_settled(from, to, reach, tolerance)
   require progress.tallied.size == 0 or after.adds_to(before)
 
-  claim progress.has_cut(later_from, later_to, reach, tolerance)
+  claim progress.is_settled(later_from, later_to, reach, tolerance)
 
   if progress.set_aside is some(set_aside) {
     table_grows(from, to, later_from, later_to, reach)
     shadows_are_in_order(later_from, later_to)
-    cuts_stay(
-      progress.tallied,
+    pieces_stay_settled(
+      progress.tallied[1..],
       table_between(from, to, reach),
       table_between(later_from, later_to, reach),
     )
@@ -32,15 +32,15 @@ proof fn progress_keeps_its_cuts(
   }
 }
 
-proof fn keeps_its_cuts(tallier: Tallier, before: Conveyor, after: Conveyor) {
-  require tallier.has_cut(before), after.sensors.size == before.sensors.size
+proof fn tallier_stays_settled(tallier: Tallier, before: Conveyor, after: Conveyor) {
+  require tallier.is_settled(before), after.sensors.size == before.sensors.size
   require tallier.is_new() or after.adds_to(before)
-  claim tallier.has_cut(after)
+  claim tallier.is_settled(after)
 
   (reach, tolerance) = (tallier.settings.reach.units, tallier.settings.tolerance.units)
   prove every s in 0..tallier.sections.size {
-    tallier.sections[s].has_cut(after.sensors[s], after.sensors[s + 1], reach, tolerance)
+    tallier.sections[s].is_settled(after.sensors[s], after.sensors[s + 1], reach, tolerance)
   } by {
-    progress_keeps_its_cuts(tallier.sections[s], before, after, reach, tolerance)
+    progress_stays_settled(tallier.sections[s], before, after, reach, tolerance)
   }
 }
