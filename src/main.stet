@@ -10,9 +10,10 @@ import ./input { InputError, read_conveyor, read_transfers }
 import ./journeys_report { JourneysReport, journeys_header }
 import ./pieces { divide_into_pieces }
 import ./ranking_report { ranking_table }
-import ./rounds { tally_sections, tally_while_reading }
+import ./rounds { tally_while_reading }
 import ./section { Piece, Settings, sections_of }
 import ./stops { find_busy_stop, have_quiet_stops }
+import ./tallies { tally_sections }
 import ./tracking { track }
 import ./transfers_report { transfers_table }
 import ./units { Distance }

@@ -1,7 +1,7 @@
 import ./plain_reports { plain_tallies }
 import ./printed { small_spacing }
-import ./rounds { tally_sections }
 import ./scenes { any_scene, any_transfer_scene }
+import ./tallies { tally_sections }
 
 fn cells(conveyor: Conveyor, tallies: [Tally]) -> List<Text> {
   tallies.map(tally => ranking_row(conveyor, tally)[2..].join(" "))

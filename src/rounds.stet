@@ -17,71 +17,11 @@ import ./stops {
   find_busy_stop, have_quiet_stops, most_events_in_a_stop, remember_latest_events, stops_stay_quiet,
 }
 import ./tallies {
-  Subtotal, Tally, account_for, are_subtotals_of, arrivals_in, departures_in, subtotals_of,
-}
-import ./waypoints { Waypoint, first_cell }
-
-// A section's table has been tallied up to `reached`. `pending` departures were left over then.
-// `set_aside` has the arrivals that were set aside, once any piece has been tallied.
-type Progress {
-  section: Size,
-  reached: Waypoint = first_cell,
-  pending: Size = 0,
-  set_aside: SetAsideArrivals? = none,
-  subtotal: Subtotal = Subtotal.new(),
-  tallied: ProofOnly<List<Piece>> = proof_only([]),
-}
-  // Each piece, in whichever round, was tallied once and began where the one before it ended.
-  claim lead(@tallied, @section, first_cell, @reached)
-  claim @subtotal.departures() == @reached.departure and @subtotal.arrivals() == @reached.arrival
-
-// Adds the next pieces, and what was found in each.
-fn Progress.add(edit self, pieces: [Piece], found: [Subtotal]) {
-  proved require lead(pieces, @section, @reached, end_of(pieces, pieces.size, @reached))
-  proved require are_subtotals_of(found, pieces)
-  claim @section == old @section
-    and @set_aside == old @set_aside
-    and @tallied == old @tallied + pieces
-  claim @reached == end_of(pieces, pieces.size, old @reached)
-  claim (old @reached).is_up_to(@reached)
-
-  spec start = @reached
-  var subtotal = replace(edit @subtotal, Subtotal.new()), reached = @reached
-  for k, piece in pieces {
-    invariant reached == end_of(pieces, k, start) and start.is_up_to(reached)
-
-    subtotal.add(found[k])
-    reached = piece.end
-  }
-
-  (@subtotal, @reached) = (subtotal, reached)
-  @tallied = proof_only(@tallied + pieces)
+  RunningTally, Subtotal, Tally, account_for, are_subtotals_of, finish_tallies, subtotals_of,
 }
 
-fn Progress.tally(self, section: Section) -> Tally {
-  // A section is ranked on pieces that cover it.
-  proved require cover(@tallied, section)
-  claim result.section == section.index
-  claim departures_in(result.counts) == section.from.events.size
-  claim arrivals_in(result.counts) == section.to.events.size
-
-  @subtotal.tally(section)
-}
-
-// Returns a tally for each section, in the line's order.
-pub fn tally_sections(
-  conveyor: Conveyor,
-  settings: Settings,
-  spacing: Size = usual_spacing,
-) -> List<Tally> {
-  proved require are_whole(conveyor.sensors), have_quiet_stops(conveyor.sensors)
-  claim account_for(result, conveyor)
-
-  Tallier.new(conveyor, settings, spacing).finish(conveyor, sections_of(conveyor, settings))
-}
-
-// Does the same while the events are read, so that few of them have to be kept. The conveyor that
-// it returns has forgotten most of them.
+// Returns a tally for each section, in the line's order, and a conveyor that has forgotten most of
+// its events.
 pub fn tally_while_reading<E: Copy>(
   take reader: BulkReader,
   read_at: concurrent fn(Int, edit [u8]) -> Int fails E,
@@ -119,29 +59,33 @@ pub fn tally_while_reading<E: Copy>(
   (conveyor, tallies)
 }
 
+// `set_aside` is none until a piece has been tallied. `pending` departures were left over after the
+// latest search for waypoints.
+type Progress { so_far: RunningTally, set_aside: SetAsideArrivals? = none, pending: Size = 0 }
+
 type Tallier { settings: Settings, spacing: Size, sections: List<Progress> }
-  claim every s in 0..@sections.size { @sections[s].section == s }
+  claim every s in 0..@sections.size { @sections[s].so_far.section == s }
 
 // It has tallied only events that the conveyor has had, and none that it needs is forgotten.
 spec fn Tallier.is_within(self, conveyor: Conveyor) -> Bool {
   @sections.size == conveyor.sensors.size - 1 and every s in 0..@sections.size {
-    @sections[s].reached.departure <= conveyor.sensors[s].events.size
-      and @sections[s].reached.arrival <= conveyor.sensors[s + 1].events.size
-      and conveyor.sensors[s].remembers(@sections[s].reached.departure)
-      and conveyor.sensors[s + 1].remembers(@sections[s].reached.arrival)
+    @sections[s].so_far.reached.departure <= conveyor.sensors[s].events.size
+      and @sections[s].so_far.reached.arrival <= conveyor.sensors[s + 1].events.size
+      and conveyor.sensors[s].remembers(@sections[s].so_far.reached.departure)
+      and conveyor.sensors[s + 1].remembers(@sections[s].so_far.reached.arrival)
   }
 }
 
 spec fn Tallier.is_new(self) -> Bool {
-  every s in 0..@sections.size { @sections[s].tallied.size == 0 }
+  every s in 0..@sections.size { @sections[s].so_far.tallied.size == 0 }
 }
 
-// No later event of these two sensors can change what it has tallied.
+// No later event can change what it has tallied, unless it moves the log's beginning back.
 spec fn Progress.is_settled(self, from: Sensor, to: Sensor, reach: Int, tolerance: Int) -> Bool {
   opaque
 
-  set_aside = @set_aside else return @tallied.size == 0
-  begin_a_cover(@tallied, set_aside.count, table_between(from, to, reach))
+  set_aside = @set_aside else return @so_far.tallied.size == 0
+  begin_a_cover(@so_far.tallied, set_aside.count, table_between(from, to, reach))
     and set_aside.are_of(from, to, tolerance)
 }
 
@@ -177,7 +121,10 @@ fn Tallier.new(conveyor: Conveyor, settings: Settings, spacing: Size) -> Tallier
     and every progress in result.sections { progress.set_aside is none }
 
   var sections = List<Progress>()
-  for section in 0..conveyor.sensors.size - 1 { sections.push(Progress { section }) }
+  for section in 0..conveyor.sensors.size - 1 {
+    sections.push(Progress { so_far: RunningTally.new(section) })
+  }
+
   Tallier { settings, spacing, sections }
 }
 
@@ -192,8 +139,8 @@ fn Tallier.catch_up(edit self, edit conveyor: Conveyor) {
   spec before = conveyor
   for place in 0..conveyor.sensors.size {
     edit sensor = conveyor.sensors[place]
-    departures_done = @sections.get(place)?.reached.departure else sensor.events.size
-    arrivals_done = @sections.get(place - 1)?.reached.arrival else sensor.events.size
+    departures_done = @sections.get(place)?.so_far.reached.departure else sensor.events.size
+    arrivals_done = @sections.get(place - 1)?.so_far.reached.arrival else sensor.events.size
 
     // A shadow's gap is measured from the event before it, and a stop may go on in the next round.
     needed = min(departures_done, arrivals_done) - 1
@@ -210,30 +157,23 @@ fn Tallier.finish(take self, conveyor: Conveyor, sections: [Section]) -> List<Ta
   claim account_for(result, conveyor)
 
   pieces = parallel.filled_by(sections.size, s => @sections[s].last_pieces(sections[s], @spacing))
-  found = subtotals_of(sections, pieces)
-  var tallies = List<Tally>()
-  spec before = @sections
-  for s, section in sections {
-    invariant every t in s..sections.size { identical(@sections[t], before[t]) }
-
-    @sections[s].add(pieces[s], found[s])
-    tallies.push(@sections[s].tally(section))
-  }
-
-  tallies
+  var running = List<RunningTally>()
+  for progress in take @sections { running.push(take progress.so_far) }
+  finish_tallies(running, sections, pieces)
 }
 
 // Returns the pieces that complete a section, once its log has been read.
 fn Progress.last_pieces(self, section: Section, spacing: Size) -> List<Piece> {
-  proved require @reached.is_up_to(section.last_cell()), section.remembers(@reached)
-  proved require @section == section.index, @is_settled_in(section), @sets_aside_the_same(section)
-  claim lead(result, @section, @reached, section.last_cell()) and cover(@tallied + result, section)
-  claim every piece in result { @reached.is_up_to(piece.start) }
+  proved require @so_far.section == section.index, @is_ready_for(section)
+  proved require @sets_aside_the_same(section)
+  claim lead(result, @so_far.section, @so_far.reached, section.last_cell())
+    and cover(@so_far.tallied + result, section)
+  claim every piece in result { @so_far.reached.is_up_to(piece.start) }
 
   if @set_aside is none { return all_pieces(section, spacing) }
 
-  later = remaining_pieces(section, @reached, spacing)
-  proof settled_pieces_lead_on(@tallied[1..], later, section)
+  later = remaining_pieces(section, @so_far.reached, spacing)
+  proof settled_pieces_lead_on(@so_far.tallied[1..], later, section)
   later
 }
 
@@ -257,46 +197,51 @@ fn Tallier.add_settled_pieces(edit self, conveyor: Conveyor, sections: [Section]
 spec fn Progress.can_go_on_with(self, pieces: [Piece], section: Section) -> Bool {
   opaque
 
-  end = end_of(pieces, pieces.size, @reached)
-  lead(pieces, @section, @reached, end)
+  end = end_of(pieces, pieces.size, @so_far.reached)
+  lead(pieces, @so_far.section, @so_far.reached, end)
     and end.is_up_to(section.last_cell())
     and if @set_aside is some(set_aside) {
-      begin_a_cover(@tallied + pieces, set_aside.count, section.table())
+      begin_a_cover(@so_far.tallied + pieces, set_aside.count, section.table())
     } else {
       pieces.size == 0 or begin_a_cover(pieces, section.first_column(), section.table())
     }
 }
 
+// It's settled, and the section has the events that it needs to go on.
 spec fn Progress.is_ready_for(self, section: Section) -> Bool {
-  @reached.is_up_to(section.last_cell()) and section.remembers(@reached) and @is_settled_in(section)
+  @so_far.reached.is_up_to(section.last_cell())
+    and section.remembers(@so_far.reached)
+    and @is_settled_in(section)
 }
 
 // Returns the pieces that have become settled.
 fn Progress.next_pieces(self, section: Section, spacing: Size) -> List<Piece> {
-  proved require @section == section.index, @is_ready_for(section)
+  proved require @so_far.section == section.index, @is_ready_for(section)
   claim @can_go_on_with(result, section)
   claim every piece in result {
-    piece.section == section.index and @reached.is_up_to(piece.start)
+    piece.section == section.index and @so_far.reached.is_up_to(piece.start)
   }
 
   if not @is_worth_searching(section) { return [] }
   if @set_aside is none { return first_settled_pieces(section, spacing) }
 
-  next_settled_pieces(section, @reached, spacing)
+  next_settled_pieces(section, @so_far.reached, spacing)
 }
 
 fn Progress.advance(edit self, section: Section, pieces: [Piece], found: [Subtotal]) {
-  proved require section.remembers(@reached), @is_settled_in(section)
+  proved require section.remembers(@so_far.reached), @is_settled_in(section)
   proved require @can_go_on_with(pieces, section), are_subtotals_of(found, pieces)
-  claim @section == old @section and @is_ready_for(section)
+  claim @so_far.section == old @so_far.section and @is_ready_for(section)
 
   was_searched = @is_worth_searching(section)
   if @set_aside is none and not pieces.is_empty() { @set_aside = section.set_aside_arrivals() }
-  @add(pieces, found)
-  if was_searched { @pending = section.from.events.size - @reached.departure }
+  @so_far.add(pieces, found)
+  if was_searched {
+    @pending = section.from.events.size - @so_far.reached.departure
+  }
 }
 
 // A section that had no waypoints isn't searched again until it's twice as long.
 fn Progress.is_worth_searching(self, section: Section) -> Bool {
-  section.from.events.size - @reached.departure >= 2 * @pending
+  section.from.events.size - @so_far.reached.departure >= 2 * @pending
 }

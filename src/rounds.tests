@@ -4,6 +4,7 @@ import ./input_files { events_header, sensors_file, sensors_header, speeds_file 
 import ./printed { small_spacing }
 import ./random_stops { stopping_line }
 import ./scenes { three_sensors, traffic, usual }
+import ./tallies { tally_sections }
 
 // Returns the rows of the conveyor's events, a sensor at a time or else in order of time.
 fn event_rows(whole: Conveyor, is_by_time: Bool) -> List<Text> {

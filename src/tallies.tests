@@ -1,4 +1,3 @@
-import ./rounds { tally_sections }
 import ./scenes { scene, two_sensors, usual }
 
 test "the median lag ignores an outlier, and bags that didn't arrive" {

@@ -8,7 +8,7 @@ proof fn progress_stays_settled(
   reach: Reach,
   tolerance: Int,
 ) {
-  spec s = progress.section
+  spec s = progress.so_far.section
 
   require s + 1 < before.sensors.size, after.sensors.size == before.sensors.size
 
@@ -16,7 +16,7 @@ proof fn progress_stays_settled(
   spec (later_from, later_to) = (after.sensors[s], after.sensors[s + 1])
 
   require progress.is_settled(from, to, reach, tolerance)
-  require progress.tallied.size == 0 or after.adds_to(before)
+  require progress.so_far.tallied.size == 0 or after.adds_to(before)
 
   claim progress.is_settled(later_from, later_to, reach, tolerance)
 
@@ -24,7 +24,7 @@ proof fn progress_stays_settled(
     table_grows(from, to, later_from, later_to, reach)
     shadows_are_in_order(later_from, later_to)
     pieces_stay_settled(
-      progress.tallied[1..],
+      progress.so_far.tallied[1..],
       table_between(from, to, reach),
       table_between(later_from, later_to, reach),
     )
