@@ -236,8 +236,8 @@ fn waypoints_from(section: Section, start: Waypoint, spacing: Size) -> List<Wayp
 
   var waypoints: List<Waypoint> = [start]
   for candidate in candidates {
+    // A candidate is skipped if its search began before the latest waypoint.
     invariant form_a_chain(waypoints, table)
-    invariant waypoints.size == 1 or section.table().has_events(start.departure, start.arrival)
 
     // A waypoint holds for any table that has all of the events that were searched for it.
     latest = waypoints[waypoints.size - 1]

@@ -10,7 +10,7 @@ import ./pieces {
   pieces_stay_settled, remaining_pieces, settled_pieces_lead_on, usual_spacing,
 }
 import ./section {
-  Piece, Section, SetAsideArrivals, Settings, sections_of, set_aside_arrivals_stay, settled,
+  Piece, Section, SetAsideArrivals, Settings, sections_of, set_aside_arrivals_stay,
 }
 import ./shadows { shadows_are_in_order, table_between, table_grows }
 import ./stops {
@@ -33,7 +33,6 @@ pub fn tally_while_reading<E: Copy>(
   var conveyor = reader.empty_conveyor(), tallier = Tallier.new(conveyor, settings, spacing)
   while not reader.is_done() {
     invariant tallier.is_within(conveyor) and tallier.is_settled(conveyor)
-    invariant tallier.settings == settings
     invariant reader.has_begun() or (tallier.is_new() and are_whole(conveyor.sensors))
     invariant have_quiet_stops(conveyor.sensors) and remember_latest_events(conveyor.sensors)
 

@@ -70,6 +70,7 @@ proof fn piece_keeps_its_waypoints(piece: Piece, table: PlainTable, larger: Plai
   require piece.ends_at_waypoints(table), table.is_part_of(larger, 0, 0)
   claim piece.ends_at_waypoints(larger)
 
+  // Each half ends at a waypoint of its own.
   waypoint_after_stays(table, piece.start, piece.middle, larger, piece.start)
   waypoint_after_stays(table, piece.middle, piece.end, larger, piece.middle)
 }
