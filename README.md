@@ -1,11 +1,15 @@
 # Baggage belt sequence reconciler
 
-Between label scanners, a conveyor knows each bag only as a shadow crossing a light beam. This
-command aligns each sensor's shadows with the next one's, by their lengths and spacing. It finds
-where bags slip, merge, split, vanish or appear, reconstructs their journeys, and ranks the sections
-where tracking most often goes wrong.
+This command helps an engineer to find where an airport's conveyor loses track of bags.
 
-Build it with `stet release -o out/baggage`, and try the example:
+Between label scanners, a conveyor knows each bag only as a *shadow* crossing a sensor's light beam.
+The command reads a log of those *events*, and aligns each sensor's shadows with the next one's, by
+their lengths and spacing. The belt between two sensors is a *section*. It finds where bags slip,
+merge, split, vanish or appear, reconstructs their journeys, and ranks the sections where tracking
+most often goes wrong.
+
+## Running it
+Build it with `stet release -o out/baggage`. Then rank the sections of the example line:
 
     $ out/baggage example/sensors.csv example/events.csv --speeds example/speeds.csv
     section             faults  passages  slipped  merged  split  vanished  appeared  median lag
@@ -13,14 +17,21 @@ Build it with `stet release -o out/baggage`, and try the example:
     incline -> curve    20.00%         5        0       1      0         0         0     0.000 m
     curve -> sorter     20.00%         5        0       0      1         0         0     0.000 m
 
-    $ out/baggage example/sensors.csv example/events.csv --speeds example/speeds.csv --report journeys | grep '^[b3]'
+The worst section comes first. Seven bags went through it, of which one slipped and one vanished. To
+see what became of one bag, ask for the journeys:
+
+    $ out/baggage example/sensors.csv example/events.csv --speeds example/speeds.csv --report journeys | grep -E '^(bag|3),'
     bag,sensor,outcome,line,blocked_s,cleared_s,identity,doubt
     3,scanner,entered,4,6.000,6.900,certain,
     3,incline,matched,10,18.000,18.900,certain,
     3,curve,merged,17,34.000,37.000,uncertain,merged
     3,sorter,split,21,44.000,44.600,uncertain,merged
 
+Bag 3 shared a shadow with another at the curve, so from there on its identity is uncertain.
+
 ## Input
+The command is `baggage SENSORS EVENTS`, followed by any options.
+
 The files are CSV with a header, in meters and seconds, to at most three decimal places. A sensor's
 speed is that of the belt that carries bags *to* it. A file with no rows still needs its header.
 
@@ -43,13 +54,17 @@ they clear a jam. With more, the input is invalid, because a restart is probably
 speeds. A stop lasts from when the speed becomes zero up to, but not including, when it's next above
 zero. The message names the first such sensor in the line, and when its earliest such stop began.
 
+Some damage isn't noticed:
+- A missing restart with up to 100 events isn't refused, and can leave its section with no passages.
+- A last line with no ending is believed, even if it was cut inside a number.
+
 The exit code is 1 for invalid data, 2 for a wrong option or an unreadable file, and 3 if output was
 lost.
 
 ## Reports
-- `--report ranking`, the default, lists the sections by their share of faults. *Lag* is how far a
-  bag arrived behind where it was due. A median that's far from zero suggests that a position or a
-  speed in the input is wrong.
+- `--report ranking`, the default, lists the sections by the share of their *passages*, or trips
+  through them, that were faults. *Lag* is how far a bag arrived behind where it was due. A median
+  that's far from zero suggests that a position or a speed in the input is wrong.
 - `--report entries` is each section's alignment, as CSV. Events are named by their line in EVENTS.
 - `--report transfers` is CSV with a row for each transfer, in the file's order. It needs
   `--transfers`. `event_line` is the shadow that the transfer was aimed at, if any.
@@ -81,6 +96,11 @@ that isn't in SENSORS is a wrong option, with any report.
 **A scanner never makes a bag certain after a merge,** since SPEC.md says that it stays uncertain.
 Such a bag shows its first doubt since its last scanner as any other does, or `merged` if it has none.
 
+But a merge counts only if the alignment finds it, and only while the bag keeps its number. Bags that
+touched can also come out as vanished, and merged bags that a sensor misses start again as one new
+bag. Any doubt about their shadow then ends at the next scanner, so a shadow that holds several bags
+can be one `certain` bag.
+
 ## Diverts and side feeds
 A transfer says that at some time and place, strictly between two sensors, a `divert` should have
 taken a bag off the belt or a `feed` put one on. That point of the belt is its *spot*. A divert is
@@ -95,8 +115,11 @@ the tolerance. NOTES.md has the exact rules.
 
 With `--transfers`, the ranking has the columns `missed`, `diverted` and `joined` too.
 
-Transfers never change an alignment. So a bag that's fed into the gap that a diverted one left in the
-same section may be matched with it, and then both transfers are missed.
+Transfers never change an alignment, so one that worked can still show as missed:
+- A bag that's fed into the gap that a diverted one left in the same section may be matched with it,
+  and then both transfers are missed.
+- A divert and a feed near each other can shift all the bags between them into slips.
+- A small diverted bag can be taken for part of a merge.
 
 ## The ends of a log
 A log can be cut by either column, so it's taken to begin at its earliest `cleared_s` and end at its
@@ -131,18 +154,20 @@ account for both sensors' events, in order:
 | Merge or split | The same with two lengths added together, + 500, + ¼ of the tail's lag either way (up to 400) |
 | Unmatched | 1000 |
 
-Fractions round down, lengths count up to 100 m, and gaps count up to 5 m. Every possible pairing
-lies in a band of the table (src/band.stet).
+Fractions round down, lengths count up to 100 m, and gaps count up to 5 m. A bag can only arrive after
+it has left. That's when its tail has cleared the beam, or if it's over half as long as the section,
+when its front has blocked it. Every possible pairing lies in a band of the table (src/band.stet).
 
 1. The events are scanned on all cores (src/bulk_input.stet), and most are packed into four bytes
    (src/event_log.stet).
-2. Each table is cut into pieces, at *waypoints*: cells that every cheapest alignment has to go
+2. Each table is divided into pieces, at *waypoints*: cells that every cheapest alignment has to go
    through (src/waypoints.stet). So the pieces can be aligned on any core, within its cache.
 3. A piece is filled along its diagonals. A band of up to eight cells across stays in vector
    registers (src/narrow_band.stet). A wider one, or a piece of over 150,000 events, goes through
    memory (src/diagonals.stet).
-4. The ranking and the entries are made a piece at a time. For the journeys, only what went wrong
-   in each section is kept, and bags are followed as they're printed (src/tracking.stet).
+4. The ranking and the entries are made a piece at a time, and the ranking usually while the file is
+   still being read (src/rounds.stet). For the journeys, only what went wrong in each section is
+   kept, and bags are followed as they're printed (src/tracking.stet).
 
 ## Speed
 slow/month.py simulates a month of one busy line, which is 18 million events at 12 sensors (584 MB).
@@ -169,102 +194,54 @@ Scanners add nothing to those. Other input can cost more:
 - A reach that spans the whole recording takes time and memory in the square of the number of bags.
   So does a section that's shorter than the reach, if its belt is logged as barely moving while bags
   keep passing.
+- The month takes about 1.5 GB at `--reach 100`. It takes over 8 GB if one belt is logged as creeping
+  at 0.001 m/s, even on a section that's longer than the reach.
 
 ## What's proved, and what's tested
-The proofs are about the code that the command runs, from after the files are parsed until just
-before a report is written. They cover every run that finishes, and don't show that a run will. Their
-lemmas are in src/proofs/.
+### What you can rely on
+These are proved for every run that finishes, from after the files are parsed until just before a
+report is written.
 
-Proved, about the alignment:
-- **Every event is used exactly once** in each section that its sensor borders
-  (`each_event_is_used_once` in src/pieces.stet). In the ranking too, each section's counts add up to
-  its events.
-- **No cheaper alignment is missed.** The shortcuts under "How it aligns" lose nothing against a
-  plain, full table of the shadows that aren't set aside (src/cheapest.stet), and each entry has the
-  cost that's given there.
-- **Just the shadows that "The ends of a log" describes are set aside,** given which are cut off,
-  and never one that's on time for a shadow at the other sensor (src/set_aside.stet).
-- **Wherever a log is cut, and by either column, no entry is `vanished` or `appeared` if its bag, on
-  time, would have passed the other sensor outside it** (`allows_for_cuts` and `fault_outcome` in
-  src/section.stet). That the log is taken to be no shorter than it is, and that the ranking and the
-  journeys have the same outcomes as the entries, is only tested.
-- **Events aren't lost or changed** by being stored or sorted. Each sensor's are in order, and don't
-  overlap.
-- **Each shadow is measured by the rules in NOTES.md,** from its event and the belts' speeds. That
-  covers its position, its length, the gap ahead of it and when it left.
-- **A bag that's held in a beam isn't due early, if its belt resumes at least as fast as the next.**
-  As its tail clears, its front is taken to be at most its length, plus 2 mm, past the beam.
-- **No report is begun if over 100 of a sensor's events begin during one stop of its belt,** and such
-  a stop is found only if there is one (src/stops.stet). The message and the exit code are only
-  tested.
+- **Every event is used exactly once** in each section that its sensor borders. Its shadow is measured
+  by the rules here and in NOTES.md. A bag that's held in a beam isn't due over 2 mm early, if its
+  belt resumes at least as fast as the next.
+- **No cheaper alignment is missed,** by the costs above, of the shadows that aren't set aside.
+- **Just the shadows that "The ends of a log" describes are set aside,** given which are cut off, and
+  never one that's on time for a shadow at the other sensor. Wherever a log is cut, no entry is
+  `vanished` or `appeared` if its bag, on time, would have passed the other sensor outside it.
+- **The journeys leave out no shadow,** and have each bag once at each sensor, from where it's first
+  seen until it's lost.
+- **A bag in a merge is uncertain for the rest of its journey,** and no bag is certain in a shadow
+  that it's shown to share. Any other doubt lasts just until the bag is seen at a scanner.
+- **A bag that doesn't arrive is never certain if a shadow was seen where it was due.**
+- **Each transfer is aimed at the nearest shadow that it can be,** or the earliest of those that tie.
+  An entry is `diverted` or `joined` just if it's unmatched and such a transfer is aimed at it. Only
+  the earliest of those accounts for it, and none accounts for two.
+- **No section is ranked below one with a lower rate of faults,** and ties keep the line's order. Each
+  section's counts add up to its events.
+- **No report is begun if over 100 of a sensor's events begin during one stop of its belt.**
 
-About the journeys (src/itineraries.stet):
-- **No shadow is left out,** and each bag has one step at each sensor, from where it's first seen
-  until it's lost.
-- **Every bag in a merge is uncertain for the rest of its journey,** whatever scanners it passes. No
-  two bags are shown in one shadow with either of them certain.
-- **A bag keeps its first doubt until it's seen at a scanner.**
-- **A bag that's seen at a scanner starts afresh.** It shows the doubt that a bag with none would get
-  there. If that's none, it's `merged` if it has been in a merge, and otherwise certain. It's never
-  `untracked` there.
-- **A bag that doesn't arrive is never certain if a shadow was seen where it was due.** It keeps any
-  doubt that was raised since its last scanner. Otherwise it's `crowded` if there's such a shadow, or
-  else `disturbed` if more than one divert was aimed at it. Nothing else changes its doubt.
+Two more rules are checked on every alignment as it's made. **No bag arrives before it left,** or out
+of reach, and **the entries' costs add up to exactly the least that the table found.** If a check
+fails the run stops, perhaps partway through a report.
 
-Those rules have two gaps:
-- **That a bag which arrives is marked `split`, `crowded`, `untracked`, `strayed` or `disturbed`
-  when it should be is only tested,** at a scanner as anywhere else. So it isn't proved that a
-  `certain` bag had none of those happen.
-- **A merge counts only if the alignment finds it, and only while the bag keeps its number.** Bags
-  that touched can also come out as vanished, and merged bags that a sensor misses start again as one
-  new bag. Any doubt about their shadow then ends at the next scanner. REVIEWS.md has examples.
+### What's only tested
+- It's only tested that a run finishes, and that those checks never stop one.
+- It's only tested that a bag which arrives is marked `split`, `crowded`, `untracked`, `strayed` or
+  `disturbed` when it should be. So it isn't proved that a `certain` bag had none of those happen.
+- Reading the files and options is only tested, as are the messages and exit codes. That includes
+  finding a scanner's sensor and a transfer's section.
+- Telling a slip from a match, a fault from a bag that the log cuts off, and `unseen` from `missed` is
+  only tested, apart from the rule above about a log that's cut. So is putting each count in the right
+  column, and that the log is taken to be no shorter than it is.
+- It's only tested that the four reports agree with each other, and so that a journey goes forward in
+  time. The same goes for transfers and scanners changing no more than this page says.
+- The lags and their median, the bags' numbers, how bags are parted at a split, the choice among
+  equally cheap alignments, and writing the rows are only tested. Each report is compared with a slow,
+  plain version's, on generated logs.
+- No proof says that the cheapest alignment is what really happened. On simulated lines where nothing
+  goes wrong, every bag that's seen at both sensors matches, even if belts queue or the log is only 1
+  to 50 s long. In a simulated day of 50,000 bags with known faults, over 99.8% of the pairings are
+  right, and the two worst sections are ranked first.
 
-About transfers and the ranking:
-- **Each transfer is aimed at the nearest shadow that it can be,** or the earliest of those that tie,
-  or none if all are beyond the tolerance (`Aim.is_right` in src/aims.stet).
-- **An entry is `diverted` or `joined` just if it's unmatched and such a transfer is aimed at it**
-  (`fault_outcome` in src/section.stet). A bag that doesn't arrive ends `diverted` just if a divert
-  was aimed at its shadow.
-- **Only the earliest transfer that's aimed at an unmatched shadow accounts for it,** and none
-  accounts for two (src/verdicts.stet). That the transfers report finds the same unmatched shadows as
-  the entries, and tells `unseen` from `missed`, is only tested.
-- **No section is ranked below one with a lower rate of faults.** Each is ranked once, and ties keep
-  their order. The counts behind the rates are proved only to add up. That each entry or transfer is
-  counted in the right column is only tested, as is telling a slip from a match, or a fault from a bag
-  that the recording cut off.
-
-Checked on every alignment as it's made, by code that's proved. If a check fails the run stops,
-perhaps partway through a report:
-- No entry has a bag arrive before it left, or out of reach. A bag has left when its tail has cleared
-  the beam, or if it's over half as long as the section, when its front has blocked it.
-- The entries' costs add up to exactly the total that was found by filling the table.
-
-So in any run that finishes, **a section's entries cost exactly what its plain table says,** with the
-shadows that are set aside left unmatched (`costs_are_the_plain_tables` in src/pieces.stet).
-Transfers have no part in that table. That those checks never stop a run is only tested.
-
-Only tested:
-- Of several cheapest alignments, the one that's chosen is the one that a plain, full table gives
-  (src/plain_table.tests), wherever the table is cut. That's tried on thousands of generated
-  sequences that include ties, and positions and totals that wrap in the vector lanes.
-- Each report is what a plain version prints (src/plain_reports.tests). That covers the lags and
-  their median, the bags' numbers, how bags are parted at a split, and writing the rows.
-- Transfers change nothing in the entries but the outcomes of unmatched ones, and each diverted or
-  joined entry has its own row in the transfers report.
-- A scanner changes nothing but the journeys' `identity` and `doubt`, from its own sensor on.
-- A journey has the alignment's matches, and no fault that the alignment lacks. So it too goes
-  forward in time.
-- Finding a scanner's sensor by its name, and a transfer's section by its position.
-- Refusing a second `--speeds` or `--transfers`.
-- Parsing the files, giving each row to its sensor, and the refusal of bad input. The quick reader
-  agrees with the plain one (src/input.stet), and test/long_log.py takes the built program through
-  several rounds.
-- On a line where nothing goes wrong, and belts queue behind each other, every bag matches exactly,
-  and a transfer is aimed at the bag that was really at its place.
-- In pieces of 1 to 50 s that are cut from a faultless line's log, each bag that's seen at both
-  sensors matches its own shadow, and the rest are no fault (src/cut_logs.tests).
-- No bag is certain as it arrives in a shadow of over 100 m, or is paired with one that isn't where it
-  was due.
-- On a line that loses no bag, though bags close up and beams stick, none is certain to have gone.
-- In a simulated day of 50,000 bags with known faults, over 99.8% of the pairings are right, and the
-  two worst sections are ranked first.
+`stet prove --list-claims` lists the exact claims, and `stet test --scripts` runs the tests.
