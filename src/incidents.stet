@@ -2,7 +2,6 @@
 // from one shadow to the next.
 part proofs/incidents
 
-import arrays
 import ./alignment { Alignment, Span, arrivals_before, departures_before }
 import ./crowding { CrowdedArrivals, is_crowded_loss }
 import ./pairing { Move, length_weight }
@@ -308,9 +307,15 @@ inline fn Incidents.add_fault(
 fn part_lengths(section: Section, piece: Piece, findings: Findings, span: Span) -> [Int; 2] {
   proved require section.remembers(first_cell)
 
-  arrays.map([0, 1], part => if span.move is :merge {
-    section.where_due(piece, findings, span.departure + part).length()
+  if span.move is :merge {
+    [
+      section.where_due(piece, findings, span.departure).length(),
+      section.where_due(piece, findings, span.departure + 1).length(),
+    ]
   } else {
-    section.where_seen(piece, findings, span.arrival + part).length()
-  })
+    [
+      section.where_seen(piece, findings, span.arrival).length(),
+      section.where_seen(piece, findings, span.arrival + 1).length(),
+    ]
+  }
 }
